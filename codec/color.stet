@@ -1,0 +1,15 @@
+// Colors, packed as 0xRRGGBB.
+
+pub type Color = u32
+
+// Blue is 0, green is 1 and red is 2.
+pub type Channel = Int where 0 <= it <= 2
+
+pub inline fn rgb(red: u8, green: u8, blue: u8) -> Color {
+  (u32(red) << 16) | (u32(green) << 8) | u32(blue)
+}
+
+pub inline fn level(color: Color, channel: Channel) -> u8 { u8.wrap(color >> (8 * channel)) }
+
+// Stirs a value into a hash, whose high bits are the best mixed.
+pub inline fn mix(hash: u32, value: u32) -> u32 { (hash.rotate_left(13) ^ value) *% 0x9e37_79b1 }
