@@ -1,0 +1,92 @@
+// A whole screen's pixels, and their coding as plain pixels. Strips of rows are coded separately,
+// so that they can be spread over the cores.
+import parallel
+import ./color { Color, level, rgb }
+import ./plain
+import ./range_coder { Coder, Reader, Writer }
+
+// The format stores a width or a height in 16 bits.
+pub type Side = Int where 0 <= it <= 65_535
+
+pub data Canvas { width: Side, height: Side, pixels: List<Color> }
+
+// Each strip learns its own model, so smaller strips would compress less well.
+const strip_pixels = 1 << 20
+
+pub fn Canvas.of_rgb(width: Side, height: Side, bytes: [u8]) -> Canvas {
+  require bytes.size == 3 * width * height
+
+  pixels =
+    List.filled_by(width * height, i => rgb(bytes[3 * i], bytes[3 * i + 1], bytes[3 * i + 2]))
+  Canvas { width, height, pixels }
+}
+
+pub fn Canvas.to_rgb(self) -> List<u8> {
+  var bytes = List.filled(3 * @pixels.size, u8(0))
+  for i, pixel in @pixels {
+    bytes[3 * i] = level(pixel, 2)
+    bytes[3 * i + 1] = level(pixel, 1)
+    bytes[3 * i + 2] = level(pixel, 0)
+  }
+
+  bytes
+}
+
+// Returns the index of each strip's first pixel, and then the number of pixels.
+fn strip_bounds(width: Side, height: Side) -> List<Int> {
+  var bounds: List<Int> = [0]
+  if width == 0 { return bounds }
+  rows = strip_pixels / width
+  for strip in 1..=height.ceil_div(rows) { bounds.push(min(strip * rows, height) * width) }
+  bounds
+}
+
+pub fn strip_count(width: Side, height: Side) -> Size { strip_bounds(width, height).size - 1 }
+
+// The pixels are left as they were. They're only `edit` because reading shares this code.
+pub fn Canvas.write_strips(edit self) -> List<List<u8>> {
+  width = @width
+  parallel.map_parts(edit @pixels, strip_bounds(width, @height), (_, edit strip) => {
+    var writer = Writer.new(strip_slots)
+    code_strip(edit writer, width, edit strip)
+    writer.finish()
+  })
+}
+
+// Returns none if a strip is damaged.
+pub fn read_strips(width: Side, height: Side, strips: [[u8]]) -> Canvas? {
+  require strips.size == strip_count(width, height)
+
+  var pixels = List.filled(width * height, u32(0))
+  finished = parallel.map_parts(edit pixels, strip_bounds(width, height), (number, edit strip) => {
+    var reader = Reader.new(strip_slots, strips[number])
+    code_strip(edit reader, width, edit strip)
+    reader.is_finished()
+  })
+
+  if finished.has(false) { none } else { Canvas { width, height, pixels } }
+}
+
+const repeat_odds = plain.slot_count
+const strip_slots = repeat_odds + 2
+
+fn code_strip<C: Coder>(edit coder: C, width: Side, edit pixels: [Color]) {
+  plain.code_row(edit coder, 0, [], edit pixels[..width], 0)
+
+  var is_repeat = false
+  for start in width..pixels.size by width {
+    is_same = pixels[start - width..start] == pixels[start..start + width]
+    is_repeat = coder.code_bit(repeat_odds + Int(is_repeat), is_same)
+    if is_repeat {
+      pixels.copy_items(start - width, start, width)
+    } else {
+      plain.code_row(
+        edit coder,
+        0,
+        pixels[start - width..start],
+        edit pixels[start..start + width],
+        0,
+      )
+    }
+  }
+}

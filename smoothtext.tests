@@ -1,0 +1,42 @@
+import random
+
+fn noise(width: Side, height: Side, seed: Int) -> Screen {
+  var rng = random.new(seed)
+  Screen { width, height, rgb: rng.bytes(3 * width * height) }
+}
+
+test "noise of any small size is restored" (seed: u8) {
+  screen = noise(each(0, 1, 2, 17), each(0, 1, 2, 9), seed)
+  expect unpack(pack(screen)) == screen
+}
+
+test "a screen of several strips is restored" {
+  // At the largest width, a strip has 16 rows.
+  var screen = Screen { width: 65_535, height: 17, rgb: List.filled(3 * 65_535 * 17, u8(9)) }
+  screen.rgb[screen.rgb.size - 1] = 10
+  packed = pack(screen)
+  expect packed.size < 100 and unpack(packed) == screen
+}
+
+test "bytes that are cut short or changed are refused" {
+  packed = pack(noise(5, 4, 1))
+  for at in 0..packed.size {
+    expected: UnpackError = if at < 4 { :unknown_format } else { :damaged }
+    var changed = copy packed
+    changed[at] ^= 0x10
+    expect refusal(packed[..at]) == expected and refusal(changed) == expected
+  }
+
+  expect refusal(packed + [0]) == :damaged
+}
+
+fn refusal(packed: [u8]) -> UnpackError? {
+  _ = unpack(packed) catch e { return e }
+  none
+}
+
+test "a screen with more pixels than the caller allows is refused" {
+  packed = pack(noise(5, 4, 1))
+  expect unpack(packed, max_pixels: 19) fails :too_many_pixels(20)
+  expect unpack(packed, max_pixels: 20) succeeds
+}
