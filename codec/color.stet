@@ -6,6 +6,8 @@ pub type Color = u32
 pub type Channel = Int where 0 <= it <= 2
 
 pub inline fn rgb(red: u8, green: u8, blue: u8) -> Color {
+  claim level(result, 2) == red and level(result, 1) == green and level(result, 0) == blue by bits
+
   (u32(red) << 16) | (u32(green) << 8) | u32(blue)
 }
 
