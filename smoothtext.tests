@@ -1,4 +1,6 @@
 import random
+import ./demo/board { draw_board }
+import ./demo/drawing { Font, Rounding }
 
 fn noise(width: Side, height: Side, seed: Int) -> Screen {
   var rng = random.new(seed)
@@ -7,6 +9,11 @@ fn noise(width: Side, height: Side, seed: Int) -> Screen {
 
 test "noise of any small size is restored" (seed: u8) {
   screen = noise(each(0, 1, 2, 17), each(0, 1, 2, 9), seed)
+  expect unpack(pack(screen)) == screen
+}
+
+test "a board of prices is restored" {
+  (screen, _) = draw_board(300, 90, Font.new(each(9, 16), each(Rounding.all)), 1)
   expect unpack(pack(screen)) == screen
 }
 

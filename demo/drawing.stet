@@ -1,0 +1,107 @@
+// Draws smoothed text for the demo and the tests. It shares no code with the coder.
+import ../smoothtext { Screen }
+
+// Each stroke is a series of points "xy". A digit spans 0 to 4 across, and 0 to 8 down.
+table strokes(character: u8) -> Str {
+  '0'  => "10 30 41 47 38 18 07 01 10"
+  '1'  => "02 20 28,08 48"
+  '2'  => "01 10 30 41 43 08 48"
+  '3'  => "01 10 30 41 43 34 24,34 45 47 38 18 07"
+  '4'  => "38 30 06 46"
+  '5'  => "40 00 03 33 44 47 38 18 07"
+  '6'  => "30 20 02 07 18 38 47 45 34 04"
+  '7'  => "00 40 18"
+  '8'  => "14 03 01 10 30 41 43 34 14 05 07 18 38 47 45 34"
+  '9'  => "18 28 46 41 30 10 01 03 14 44"
+  '.'  => "27 28"
+  '+'  => "04 44,22 26"
+  '-'  => "14 34"
+  'A'  => "08 20 48,15 35"
+  'E'  => "40 00 08 48,04 34"
+  'K'  => "00 08,40 04 48"
+  'N'  => "08 00 48 40"
+  'R'  => "08 00 30 41 43 34 04,24 48"
+  'T'  => "00 40,20 28"
+  else => ""
+}
+
+// Renderers differ in whether they round the whole blend, or the ink's and the background's shares.
+pub type Rounding = once | twice
+
+pub type Font {
+  pub readonly advance: Int,
+  pub readonly height: Int,
+  rounding: Rounding,
+  tiles: List<List<u8>>,  // The coverage of each ASCII character.
+}
+
+pub fn Font.new(height: Int, rounding: Rounding = :once) -> Font {
+  advance = height * 9 / 16
+  tiles = List.filled_by(128, character => tile(u8(character), advance, height))
+  Font { advance, height, rounding, tiles }
+}
+
+data Point { x: F64, y: F64 }
+
+fn tile(character: u8, width: Int, height: Int) -> List<u8> {
+  var coverage = List.filled(width * height, u8(0))
+  unit = F64(height) / 14.0
+  for stroke in strokes(character).split(',') {
+    points = stroke.words().map(xy => Point {
+      x: (F64(xy[0] - '0') * 1.1 + 1.7) * unit,
+      y: (F64(xy[1] - '0') + 3.0) * unit,
+    })
+
+    for end in 1..points.size {
+      for i, edit pixel in coverage {
+        center = Point { x: F64(i % width) + 0.5, y: F64(i / width) + 0.5 }
+        inside = 0.6 * unit + 0.5 - center.distance_to_line(points[end - 1], points[end])
+        pixel = max(pixel, u8((255.0 * inside).to_int_clamped(0, 255)))
+      }
+    }
+  }
+
+  coverage
+}
+
+fn Point.distance_to_line(self, from: Point, to: Point) -> F64 {
+  (dx, dy) = (to.x - from.x, to.y - from.y)
+  along = (((@x - from.x) * dx + (@y - from.y) * dy) / (dx * dx + dy * dy)).clamp(0.0, 1.0)
+  ((from.x + along * dx - @x).powi(2) + (from.y + along * dy - @y).powi(2)).sqrt()
+}
+
+// Colors are 0xRRGGBB.
+pub fn blank(width: Int, height: Int, color: u32) -> Screen {
+  Screen { width, height, rgb: color.be_bytes()[1..].repeat(width * height) }
+}
+
+// Whatever falls outside the screen is left out.
+pub fn fill(edit screen: Screen, left: Int, top: Int, width: Int, height: Int, color: u32) {
+  for y in top..top + height {
+    for x in left..left + width { paint(edit screen, x, y, color, 255, :once) }
+  }
+}
+
+pub fn Font.draw(self, edit screen: Screen, left: Int, top: Int, text: Str, ink: u32) {
+  for column, character in text.bytes {
+    for i, coverage in @tiles[character] {
+      x = left + column * @advance + i % @advance
+      if coverage > 0 {
+        paint(edit screen, x, top + i / @advance, ink, coverage, @rounding)
+      }
+    }
+  }
+}
+
+fn paint(edit screen: Screen, x: Int, y: Int, ink: u32, coverage: Int, rounding: Rounding) {
+  if not (0 <= x < screen.width and 0 <= y < screen.height) { return }
+  for channel in 0..3 {
+    at = 3 * (y * screen.width + x) + channel
+    ink_share = Int(u8.wrap(ink >> (16 - 8 * channel))) * coverage
+    background_share = Int(screen.rgb[at]) * (255 - coverage)
+    screen.rgb[at] = u8(match rounding {
+      :once => (ink_share + background_share + 127) / 255
+      :twice => (ink_share + 127) / 255 + (background_share + 127) / 255
+    })
+  }
+}
