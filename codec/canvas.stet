@@ -10,6 +10,25 @@ pub type Side = Int where 0 <= it <= 65_535
 
 pub data Canvas { width: Side, height: Side, pixels: List<Color> }
 
+// The right and bottom edges are just outside it.
+pub data Rect { left: Int, top: Int, right: Int, bottom: Int }
+
+pub inline fn Rect.width(self) -> Int { @right - @left }
+pub inline fn Rect.height(self) -> Int { @bottom - @top }
+pub inline fn Rect.area(self) -> Int { @width() * @height() }
+
+pub inline fn Canvas.at(self, x: Int, y: Int) -> Color { @pixels[y * @width + x] }
+
+pub fn Canvas.is_clear(self, box: Rect, background: Color) -> Bool {
+  for y in box.top..box.bottom {
+    for x in box.left..box.right {
+      if @at(x, y) != background { return false }
+    }
+  }
+
+  true
+}
+
 // Each strip learns its own model, so smaller strips would compress less well.
 const strip_pixels = 1 << 20
 

@@ -13,5 +13,16 @@ pub inline fn rgb(red: u8, green: u8, blue: u8) -> Color {
 
 pub inline fn level(color: Color, channel: Channel) -> u8 { u8.wrap(color >> (8 * channel)) }
 
+// The sum of the differences in each channel. A blend's distance from its background is
+// proportional to its coverage, whatever the ink.
+pub inline fn distance(a: Color, b: Color) -> Int {
+  var sum = 0
+  for channel in 0..3 {
+    sum += (Int(level(a, channel)) - Int(level(b, channel))).abs()
+  }
+
+  sum
+}
+
 // Stirs a value into a hash, whose high bits are the best mixed.
 pub inline fn mix(hash: u32, value: u32) -> u32 { (hash.rotate_left(13) ^ value) *% 0x9e37_79b1 }
