@@ -29,6 +29,37 @@ pub fn Canvas.is_clear(self, box: Rect, background: Color) -> Bool {
   true
 }
 
+// Shrinks a box to the ink in it. There has to be some.
+pub fn Canvas.trim(self, loose: Rect, background: Color) -> Rect {
+  var box = loose
+  while @is_clear(Rect { ..box, bottom: box.top + 1 }, background) { box.top += 1 }
+  while @is_clear(Rect { ..box, top: box.bottom - 1 }, background) { box.bottom -= 1 }
+  while @is_clear(Rect { ..box, right: box.left + 1 }, background) { box.left += 1 }
+  while @is_clear(Rect { ..box, left: box.right - 1 }, background) { box.right -= 1 }
+  box
+}
+
+// Moves a box's pixels to the end of a list, and leaves the background in their place.
+pub fn Canvas.lift(edit self, box: Rect, background: Color, edit lifted: List<Color>) {
+  for y in box.top..box.bottom {
+    edit row = @pixels[y * @width + box.left..y * @width + box.right]
+    lifted.extend(row)
+    row.fill(background)
+  }
+}
+
+// Undoes `lift`. It works by exclusive or, so boxes that overlap can be put back in any order.
+pub fn Canvas.put_back(edit self, box: Rect, background: Color, lifted: [Color]) {
+  require lifted.size == box.area()
+
+  for y in 0..box.height() {
+    start = (box.top + y) * @width + box.left
+    for x, edit pixel in @pixels[start..start + box.width()] {
+      pixel ^= lifted[y * box.width() + x] ^ background
+    }
+  }
+}
+
 // Each strip learns its own model, so smaller strips would compress less well.
 const strip_pixels = 1 << 20
 
