@@ -1,0 +1,97 @@
+// The masks that have been learned, numbered from 0 and hashed by their shapes.
+//
+// All of its memory is set aside when it's made. When that's used up it forgets every mask, and
+// learns again those that are still on the screen.
+import ./blend { Coverage }
+import ./chains { Chains }
+import ./shape { Shape }
+
+// The format stores the limit in 32 bits.
+pub type MemoryLimit = Int where 0 <= it <= 0xffff_ffff
+
+// `start` is where its coverage begins.
+data Entry { start: u32 = 0, width: u16 = 0, height: u16 = 0 }
+
+const entry_bytes = 8 + chains.bytes_per_entry
+
+// There's an entry for each this many bytes of coverage.
+const typical_area = 80
+
+pub data Mask { width: Int, height: Int, coverage: [Coverage] }
+
+pub type Dictionary {
+  pub readonly limit: MemoryLimit,
+  pub readonly size: Size = 0,
+  entries: List<Entry>,
+  by_shape: Chains,
+  coverage: List<Coverage>,
+  coverage_used: Size = 0,
+}
+  claim @memory() <= @limit
+
+pub fn Dictionary.new(limit: MemoryLimit) -> Dictionary {
+  claim result.limit == limit
+
+  capacity = usable(limit) / (entry_bytes + typical_area)
+  Dictionary {
+    limit,
+    entries: List.filled(capacity, Entry {}),
+    by_shape: Chains.new(capacity),
+    coverage: List.filled(capacity * typical_area, u8(0)),
+  }
+}
+
+// The allocator rounds each list up, by as much as a quarter or a page, so that's left unspent.
+fn usable(limit: MemoryLimit) -> Size { max(limit - min(limit / 4, 65_536) - 256, 0) }
+
+// The bytes that its lists take.
+pub spec fn Dictionary.memory(self) -> Int {
+  8 * @entries.size + chains.bytes_per_entry * @by_shape.capacity() + @coverage.size
+}
+
+// Whether a mask of this area would fit, if all the others were forgotten.
+pub fn Dictionary.can_hold(self, area: Int) -> Bool { 0 < area <= @coverage.size }
+
+// Returns the new mask's number.
+pub fn Dictionary.learn(edit self, mask: Mask) -> Size {
+  require @can_hold(mask.coverage.size), mask.coverage.size == mask.width * mask.height
+  claim never allocates
+  claim @limit == old @limit
+
+  if @size == @entries.size or @coverage_used + mask.coverage.size > @coverage.size {
+    @forget_all()
+  }
+
+  (number, start) = (@size, @coverage_used)
+  @size += 1
+  @coverage_used += mask.coverage.size
+  @coverage[start..@coverage_used].copy_from(mask.coverage)
+  @entries[number] = Entry { start: u32(start), width: u16(mask.width), height: u16(mask.height) }
+  @by_shape.add(Shape.of(mask.width, mask.height, i => mask.coverage[i]).key(), number)
+  number
+}
+
+pub fn Dictionary.forget_all(edit self) {
+  claim @limit == old @limit
+
+  @by_shape.clear()
+  (@size, @coverage_used) = (0, 0)
+}
+
+pub fn Dictionary.mask(self, number: Int) -> Mask {
+  require 0 <= number < @size
+
+  Entry { start, width, height } = @entries[number]
+  Mask { width, height, coverage: @coverage[start..Int(start) + Int(width) * height] }
+}
+
+// Visits the numbers of masks that have this size and may have nearly this center.
+pub inline fn Dictionary.each_near(self, shape: Shape, visit: fn(Int)) {
+  for key in shape.nearby_keys() {
+    _ = @by_shape.find(key, number => {
+      entry = @entries[number]
+      if entry.width == shape.width and entry.height == shape.height { visit(number) }
+      false
+    })
+  }
+}
