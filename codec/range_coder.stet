@@ -18,11 +18,14 @@ pub trait Coder {
 
   recall(self, slot: Int) -> u32
   remember(edit self, slot: Int, value: u32)
+
+  // Whether the rest can be skipped, because the input is damaged or a trial is over its budget.
+  has_given_up(self) -> Bool
 }
 
 const full_range: u64 = 1 << 32
 
-// A byte is shifted out whenever the range falls below this.
+// A byte is shifted out whenever the range falls to this.
 const min_range: u64 = 1 << 24
 
 // A slot's top 24 bits hold the chance of `true` minus a half, so that zero means even odds. Its
@@ -32,7 +35,7 @@ const step_sizes: List<u16> = List.filled_by(256, seen => u16(65_536 / (seen + 2
 
 // Returns the part of the range that stands for `true`. Neither part is ever empty.
 inline fn true_share(range: u64, odds: u32) -> u64 {
-  require min_range <= range <= full_range
+  require min_range < range <= full_range
   claim 0 < result < range
 
   (range * u64(((odds ^ even_odds) >> 16) | 1)) >> 16
@@ -49,7 +52,23 @@ inline fn updated(odds: u32, bit: Bool) -> u32 {
 // The last byte and any 0xff bytes after it are held back, since a carry may still change them.
 data Interval { low: u64 = 0, range: u64 = full_range, held: u8 = 0, held_count: Int = 1 }
 
-pub type Writer { model: List<u32>, interval: Interval = Interval {}, output: List<u8> = [] }
+// Exactly how much has been written, to a fraction of a bit: 8 * bytes - log2(range), plus a
+// constant.
+pub data Length { bytes: Int, range: u64 } where min_range < range <= full_range
+
+// The ranges differ by less than a byte's worth, so they matter only if the bytes are equal.
+pub fn Length.is_less_than(self, other: Length) -> Bool {
+  @bytes < other.bytes or (@bytes == other.bytes and @range > other.range)
+}
+
+pub type Writer {
+  model: List<u32>,
+  interval: Interval = Interval {},
+  output: List<u8> = [],
+  is_on_trial: Bool = false,
+  budget: Length? = none,
+  overwritten: List<(Int, u32)> = [],  // The slots that a trial has changed, with their old values.
+}
 
 pub fn Writer.new(slot_count: Size) -> Writer { Writer { model: List.filled(slot_count, u32(0)) } }
 
@@ -73,11 +92,37 @@ pub Writer is Coder {
   }
 
   inline fn recall(self, slot: Int) -> u32 { @model[slot] }
-  inline fn remember(edit self, slot: Int, value: u32) { @model[slot] = value }
+
+  inline fn remember(edit self, slot: Int, value: u32) {
+    if @is_on_trial { @overwritten.push((slot, @model[slot])) }
+    @model[slot] = value
+  }
+
+  fn has_given_up(self) -> Bool { @budget is some(budget) and budget.is_less_than(@length()) }
+}
+
+pub fn Writer.length(self) -> Length {
+  Length { bytes: @output.size + @interval.held_count, range: @interval.range }
+}
+
+// Really writes something, to learn the length that it leads to, and then takes it back. Once the
+// length is over the budget, `write` may stop early.
+pub fn Writer.length_after(edit self, budget: Length?, write: fn(edit Writer)) -> Length {
+  require not @is_on_trial
+
+  (interval, output_size) = (@interval, @output.size)
+  (@is_on_trial, @budget) = (true, budget)
+  write(edit self)
+  length = @length()
+
+  while @overwritten.pop() is some((slot, value)) { @model[slot] = value }
+  @output.truncate(output_size)
+  (@interval, @is_on_trial, @budget) = (interval, false, none)
+  length
 }
 
 inline fn Writer.normalize(edit self) {
-  while @interval.range < min_range {
+  while @interval.range <= min_range {
     @interval.range <<= 8
     @shift_byte()
   }
@@ -151,10 +196,11 @@ pub Reader is Coder {
 
   inline fn recall(self, slot: Int) -> u32 { @model[slot] }
   inline fn remember(edit self, slot: Int, value: u32) { @model[slot] = value }
+  fn has_given_up(self) -> Bool { @is_damaged }
 }
 
 inline fn Reader.normalize(edit self) {
-  while @range < min_range {
+  while @range <= min_range {
     @range <<= 8
     @offset = (@offset << 8) | u64(@next_byte())
   }

@@ -65,3 +65,39 @@ test "any bytes can be read without a panic" (bytes: List<u8>, steps: List<Step>
   var reader = Reader.new(3, bytes)
   expect code_steps(edit reader, steps).size == steps.size
 }
+
+test "a trial gives the real length, and leaves no trace" (before: List<Step>, tried: List<Step>) {
+  var writer = Writer.new(3)
+  _ = code_steps(edit writer, before)
+  untouched = copy writer
+  length = writer.length_after(none, (edit trial) => { _ = code_steps(edit trial, tried) })
+  expect writer == untouched
+
+  _ = code_steps(edit writer, tried)
+  expect writer.length() == length
+}
+
+test "a trial gives up only once it's over its budget" {
+  var writer = Writer.new(0)
+  budget = writer.length_after(none, (edit trial) => { _ = trial.code_raw(9, 0) })
+  _ = writer.length_after(budget, (edit trial) => {
+    for bits in 1..20 {
+      _ = trial.code_raw(1, 0)
+      expect trial.has_given_up() == (bits > 9)
+    }
+  })
+
+  expect not writer.has_given_up()
+}
+
+test "lengths are ordered by their bits" {
+  var writer = Writer.new(0), lengths = List<Length>()
+  for _ in 0..40 {
+    lengths.push(writer.length())
+    _ = writer.code_raw(1, 1)
+  }
+
+  for i, a in lengths {
+    for j, b in lengths { expect a.is_less_than(b) == (i < j) }
+  }
+}
