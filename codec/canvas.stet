@@ -19,6 +19,10 @@ pub inline fn Rect.area(self) -> Int { @width() * @height() }
 
 pub inline fn Canvas.at(self, x: Int, y: Int) -> Color { @pixels[y * @width + x] }
 
+pub fn Canvas.contains(self, box: Rect) -> Bool {
+  0 <= box.left < box.right <= @width and 0 <= box.top < box.bottom <= @height
+}
+
 pub fn Canvas.is_clear(self, box: Rect, background: Color) -> Bool {
   for y in box.top..box.bottom {
     for x in box.left..box.right {

@@ -12,6 +12,40 @@ pub inline fn code_tree<C: Coder>(edit coder: C, slots: Int, width: Int, value: 
   node - (1 << width)
 }
 
+const max_width = 32
+const learned_width = 11
+pub const number_slots = max_width + (2 << learned_width)
+
+// Codes the width of value + 1 in unary, and then its lower bits. Each number below 4,095 has odds
+// of its own, so one that's common becomes cheap.
+pub fn code_number<C: Coder>(edit coder: C, slots: Int, value: Int) -> Int {
+  require 0 <= value < 1 << max_width
+
+  given = value + 1
+  var width = 0
+  while width < max_width and coder.code_bit(slots + width, given >> (width + 1) > 0) { width += 1 }
+
+  lower = if width <= learned_width {
+    code_tree(edit coder, slots + max_width + (1 << width), width, given)
+  } else {
+    code_wide(edit coder, width, given)
+  }
+
+  (1 << width) + lower - 1
+}
+
+pub fn code_signed<C: Coder>(edit coder: C, slots: Int, value: Int) -> Int {
+  code = code_number(edit coder, slots, if value < 0 { -2 * value - 1 } else { 2 * value })
+  if code % 2 == 1 { -(code + 1) / 2 } else { code / 2 }
+}
+
+// Codes from 8 to 32 bits, at one bit each.
+pub fn code_wide<C: Coder>(edit coder: C, width: Int, value: Int) -> Int {
+  half = width / 2
+  high = coder.code_raw(width - half, value >> half)
+  (high << half) | coder.code_raw(half, value)
+}
+
 // How far a level is from its prediction. It wraps, so that any level can be reached.
 pub inline fn residual(actual: u8, predicted: u8) -> i8 {
   claim corrected(predicted, result) == actual

@@ -4,6 +4,7 @@
 import ./canvas { Canvas, Rect }
 import ./color { Color }
 
+// The largest cell. These are part of the format, since a reader refuses a larger one.
 pub const max_height = 96
 pub const max_width = 256
 

@@ -24,6 +24,21 @@ pub const slot_count = residual_odds + 3 * magnitudes * residual_slots
 
 data Neighbors { left: Color, above: Color, above_left: Color, above_right: Color }
 
+// Codes a small picture, row by row.
+pub fn code_rows<C: Coder>(
+  edit coder: C,
+  slots: Int,
+  width: Int,
+  edit pixels: [Color],
+  outside: Color,
+) {
+  for start in 0..pixels.size by width {
+    if coder.has_given_up() { return }
+    above = max(start - width, 0)
+    code_row(edit coder, slots, pixels[above..start], edit pixels[start..start + width], outside)
+  }
+}
+
 // Codes a row, given the one above it, which is empty for the first. Whatever lies beyond the edges
 // is taken to have the color `outside`.
 pub fn code_row<C: Coder>(

@@ -1,21 +1,14 @@
 import ./range_coder { Reader, Writer }
 
-fn code_rows<C: Coder>(edit coder: C, edit pixels: [Color], width: Int, outside: Color) {
-  for start in 0..pixels.size by width {
-    above_start = max(start - width, 0)
-    code_row(edit coder, 0, pixels[above_start..start], edit pixels[start..start + width], outside)
-  }
-}
-
 // Returns the size of the coded pixels.
 fn expect_round_trip(pixels: [Color], width: Int, outside: Color = 0) -> Size {
   var writer = Writer.new(slot_count), written = copy pixels
-  code_rows(edit writer, edit written, width, outside)
+  code_rows(edit writer, 0, width, edit written, outside)
   expect written == pixels
   bytes = writer.finish()
 
   var reader = Reader.new(slot_count, bytes), restored = List.filled(pixels.size, u32(0))
-  code_rows(edit reader, edit restored, width, outside)
+  code_rows(edit reader, 0, width, edit restored, outside)
   expect restored == pixels and reader.is_finished()
   bytes.size
 }
