@@ -1,0 +1,110 @@
+// Codes one cell after another, and keeps the canvas and the dictionary in step with them.
+//
+// A writer puts each cell back on its canvas just as a reader does, so both always see the same
+// one.
+import ./blend { Coverage }
+import ./canvas { Canvas }
+import ./color { Color, level, rgb }
+import ./corrections { code_corrected }
+import ./dictionary { Dictionary, Mask }
+import ./heading { Heading, Trail, code_heading, unread }
+import ./numbers { code_number, number_slots }
+import ./plain
+import ./range_coder { Coder, Reader }
+
+// Where each part of the model starts, after the headings' part.
+const count_slots = heading.slot_count
+const mask_slots = count_slots + number_slots
+const plain_slots = mask_slots + plain.slot_count
+const correction_slots = plain_slots + plain.slot_count
+pub const slot_count = correction_slots + corrections.slot_count
+
+// The cell that's being coded. A writer fills this in beforehand, and a reader has it filled in.
+// `coverage` is only used for a new mask.
+pub data Draft {
+  heading: Heading = unread,
+  pixels: List<Color> = [],
+  coverage: List<Coverage> = [],
+}
+
+pub fn code_count<C: Coder>(edit coder: C, count: Int) -> Int {
+  code_number(edit coder, count_slots, count)
+}
+
+// Returns false for a cell that no writer could have made.
+pub fn code_cell<C: Coder>(
+  edit coder: C,
+  trail: Trail,
+  dictionary: Dictionary,
+  canvas: Canvas,
+  edit draft: Draft,
+) -> Bool {
+  draft.heading =
+    code_heading(edit coder, trail, dictionary, canvas, draft.heading) else return false
+  Heading { kind, box, colors } = draft.heading
+  resize(edit draft.pixels, box.area(), 0)
+  match kind {
+    :known(number) => {
+      mask = dictionary.mask(number)
+      code_corrected(edit coder, correction_slots, colors, mask.coverage, edit draft.pixels)
+    }
+    :new => {
+      if not dictionary.can_hold(box.area()) { return false }
+      resize(edit draft.coverage, box.area(), 0)
+      code_mask(edit coder, box.width(), edit draft.coverage)
+      code_corrected(edit coder, correction_slots, colors, draft.coverage, edit draft.pixels)
+    }
+    :plain =>
+      plain.code_rows(edit coder, plain_slots, box.width(), edit draft.pixels, colors.background)
+  }
+
+  true
+}
+
+// A mask is predicted as if it were a picture in grays.
+fn code_mask<C: Coder>(edit coder: C, width: Int, edit coverage: [Coverage]) {
+  var grays = coverage.map(gray => rgb(gray, gray, gray))
+  plain.code_rows(edit coder, mask_slots, width, edit grays, 0)
+  for i, gray in grays { coverage[i] = level(gray, 1) }
+}
+
+fn resize<T: Copy>(edit items: List<T>, size: Int, filler: T) {
+  from filler
+
+  items.truncate(size)
+  items.grow_to(size, filler)
+}
+
+// Puts a coded cell on the canvas, and learns from it.
+pub fn finish_cell(
+  draft: Draft,
+  edit trail: Trail,
+  edit dictionary: Dictionary,
+  edit canvas: Canvas,
+) {
+  Heading { kind, box, colors } = draft.heading
+  canvas.put_back(box, colors.background, draft.pixels)
+  trail = trail.then(draft.heading)
+  if kind is :new {
+    number =
+      dictionary.learn(Mask { width: box.width(), height: box.height(), coverage: draft.coverage })
+    trail.last.kind = :known(number)
+  }
+}
+
+// Returns false if the bytes are damaged.
+pub fn read_cells(bytes: [u8], edit dictionary: Dictionary, edit canvas: Canvas) -> Bool {
+  var reader = Reader.new(slot_count, bytes), trail = Trail {}, draft = Draft {}
+
+  // A cell can cost much less than a bit, so this is what keeps a small input from taking hours.
+  var area_left = canvas.pixels.size
+  for _ in 0..code_count(edit reader, 0) {
+    draft.heading = unread
+    if not code_cell(edit reader, trail, dictionary, canvas, edit draft) { return false }
+    area_left -= draft.pixels.size
+    if area_left < 0 or reader.is_damaged { return false }
+    finish_cell(draft, edit trail, edit dictionary, edit canvas)
+  }
+
+  reader.is_finished()
+}
