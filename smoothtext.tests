@@ -14,7 +14,7 @@ test "noise of any small size is restored" (seed: u8) {
 
 test "a board of prices is restored" {
   (screen, _) = draw_board(300, 90, Font.new(each(9, 16), each(Rounding.all)), 1)
-  expect unpack(pack(screen)) == screen
+  expect unpack(pack(screen, memory_limit: each(0, 700, 2000, 100_000))) == screen
 }
 
 test "a screen of several strips is restored" {
@@ -46,4 +46,10 @@ test "a screen with more pixels than the caller allows is refused" {
   packed = pack(noise(5, 4, 1))
   expect unpack(packed, max_pixels: 19) fails :too_many_pixels(20)
   expect unpack(packed, max_pixels: 20) succeeds
+}
+
+test "a screen that was packed with a larger dictionary than the caller allows is refused" {
+  packed = pack(noise(5, 4, 1), memory_limit: 5000)
+  expect unpack(packed, memory_limit: 4999) fails :needs_memory(5000)
+  expect unpack(packed, memory_limit: 5000) succeeds
 }

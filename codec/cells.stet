@@ -68,9 +68,7 @@ fn code_mask<C: Coder>(edit coder: C, width: Int, edit coverage: [Coverage]) {
   for i, gray in grays { coverage[i] = level(gray, 1) }
 }
 
-fn resize<T: Copy>(edit items: List<T>, size: Int, filler: T) {
-  from filler
-
+fn resize<T: Plain>(edit items: List<T>, size: Int, filler: T) {
   items.truncate(size)
   items.grow_to(size, filler)
 }

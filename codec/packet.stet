@@ -2,24 +2,28 @@
 //
 //   4 bytes    "STC1"
 //   2 + 2      the width and the height
+//   4          the dictionary's memory limit
 //   4          the CRC-32C of the screen's RGB bytes
-//   sections   each strip of the canvas, as its size in LEB128 and then its bytes
+//   sections   each strip of the canvas, and then the cells, each as its size in LEB128 and then its bytes
 //   4          the CRC-32C of everything above
 import crc
 import cursor
 import ./canvas { Side, strip_count }
+import ./dictionary { MemoryLimit }
 
 const magic = "STC1"
 
-pub data Header { width: Side, height: Side, pixel_checksum: u32 }
-pub data Packet { header: Header, strips: List<[u8]> }
+pub data Header { width: Side, height: Side, memory_limit: MemoryLimit, pixel_checksum: u32 }
+pub data Packet { header: Header, strips: List<[u8]>, cells: [u8] }
 
-pub fn write(header: Header, strips: [List<u8>]) -> List<u8> {
+pub fn write(header: Header, strips: [List<u8>], cells: [u8]) -> List<u8> {
   var bytes = copy magic.bytes
   bytes.put_le16(u16(header.width))
   bytes.put_le16(u16(header.height))
+  bytes.put_le32(u32(header.memory_limit))
   bytes.put_le32(header.pixel_checksum)
   for strip in strips { cursor.put_length_prefixed(edit bytes, strip) }
+  cursor.put_length_prefixed(edit bytes, cells)
   bytes.put_le32(crc.crc32c(0, bytes))
   bytes
 }
@@ -35,7 +39,14 @@ pub fn read(bytes: [u8]) -> Packet? {
 
 fn read_fields(bytes: [u8]) -> Packet? {
   var input = cursor.new(bytes), strips = List<[u8]>()
-  header = Header { width: input.le16(), height: input.le16(), pixel_checksum: input.le32() }
+  header = Header {
+    width: input.le16(),
+    height: input.le16(),
+    memory_limit: input.le32(),
+    pixel_checksum: input.le32(),
+  }
+
   for _ in 0..strip_count(header.width, header.height) { strips.push(input.length_prefixed()) }
-  if input.is_at_end() { Packet { header, strips } } else { none }
+  cells = input.length_prefixed()
+  if input.is_at_end() { Packet { header, strips, cells } } else { none }
 }

@@ -1,0 +1,97 @@
+// Decides how to write each cell.
+import ./blend { Colors }
+import ./canvas { Canvas }
+import ./cells { Draft, code_cell, code_count, finish_cell }
+import ./dictionary { Dictionary }
+import ./finder { Cell, Cells }
+import ./heading { Heading, Trail }
+import ./matcher
+import ./range_coder { Length, Writer }
+
+// How many cells were written in each way.
+pub data Counts { reused: Size = 0, learned: Size = 0, plain: Size = 0 }
+
+// `canvas` is what the cells were lifted from, and they're all put back.
+pub fn write_cells(
+  found: Cells,
+  edit dictionary: Dictionary,
+  edit canvas: Canvas,
+) -> (List<u8>, Counts) {
+  var writer = Writer.new(cells.slot_count), trail = Trail {}, draft = Draft {}, counts = Counts {}
+  _ = code_count(edit writer, found.list.size)
+  for cell in found.list {
+    draft.pixels.clear()
+    draft.pixels.extend(found.pixels_of(cell))
+    choose(edit writer, trail, dictionary, canvas, cell, edit draft)
+    write(edit writer, trail, dictionary, canvas, edit draft)
+    finish_cell(draft, edit trail, edit dictionary, edit canvas)
+
+    match draft.heading.kind {
+      :known(_) => counts.reused += 1
+      :new => counts.learned += 1
+      :plain => counts.plain += 1
+    }
+  }
+
+  (writer.finish(), counts)
+}
+
+// Completes a draft that has the cell's pixels. The writer is left as it was.
+fn choose(
+  edit writer: Writer,
+  trail: Trail,
+  dictionary: Dictionary,
+  canvas: Canvas,
+  cell: Cell,
+  edit draft: Draft,
+) {
+  as_plain = Heading { kind: :plain, box: cell.box, colors: cell.colors }
+  if recognize(dictionary, trail, cell, draft) is some(as_known) {
+    // Both are really written, position and all, and the plain pixels only until they've lost.
+    known_length = length_as(edit writer, trail, dictionary, canvas, as_known, edit draft, none)
+    plain_length =
+      length_as(edit writer, trail, dictionary, canvas, as_plain, edit draft, known_length)
+    draft.heading = if known_length.is_less_than(plain_length) { as_known } else { as_plain }
+  } else if dictionary.can_hold(cell.box.area()) {
+    draft.heading = Heading { ..as_plain, kind: :new }
+    draft.coverage = draft.pixels.map(pixel => cell.colors.unblend(pixel))
+  } else {
+    draft.heading = as_plain
+  }
+}
+
+fn recognize(dictionary: Dictionary, trail: Trail, cell: Cell, draft: Draft) -> Heading? {
+  background = cell.colors.background
+  number = try matcher.closest_mask(dictionary, cell.box.width(), background, draft.pixels)
+  likely = [trail.last.colors.ink, cell.colors.ink]
+  ink = matcher.ink_for(dictionary.mask(number).coverage, background, draft.pixels, likely)
+  Heading { kind: :known(number), box: cell.box, colors: Colors { background, ink } }
+}
+
+fn length_as(
+  edit writer: Writer,
+  trail: Trail,
+  dictionary: Dictionary,
+  canvas: Canvas,
+  heading: Heading,
+  edit draft: Draft,
+  budget: Length?,
+) -> Length {
+  draft.heading = heading
+  writer.length_after(
+    budget,
+    (edit trial) => write(edit trial, trail, dictionary, canvas, edit draft),
+  )
+}
+
+fn write(
+  edit writer: Writer,
+  trail: Trail,
+  dictionary: Dictionary,
+  canvas: Canvas,
+  edit draft: Draft,
+) {
+  if not code_cell(edit writer, trail, dictionary, canvas, edit draft) {
+    panic("the chooser drafted a cell that the format doesn't allow")
+  }
+}
