@@ -14,7 +14,7 @@ test "noise of any small size is restored" (seed: u8) {
 
 test "a board of prices is restored" {
   (screen, _) = draw_board(300, 90, Font.new(each(9, 16), each(Rounding.all)), 1)
-  expect unpack(pack(screen, memory_limit: each(0, 700, 2000, 100_000))) == screen
+  expect unpack(pack(screen, memory_limit: each(0, 1000, 8000, 400_000))) == screen
 }
 
 test "a screen of several strips is restored" {

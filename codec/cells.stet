@@ -11,10 +11,12 @@ import ./heading { Heading, Trail, code_heading, unread }
 import ./numbers { code_number, number_slots }
 import ./plain
 import ./range_coder { Coder, Reader }
+import ./renditions { Key }
 
 // Where each part of the model starts, after the headings' part.
 const count_slots = heading.slot_count
-const mask_slots = count_slots + number_slots
+const as_before_odds = count_slots + number_slots
+const mask_slots = as_before_odds + 1
 const plain_slots = mask_slots + plain.slot_count
 const correction_slots = plain_slots + plain.slot_count
 pub const slot_count = correction_slots + corrections.slot_count
@@ -45,8 +47,13 @@ pub fn code_cell<C: Coder>(
   resize(edit draft.pixels, box.area(), 0)
   match kind {
     :known(number) => {
-      mask = dictionary.mask(number)
-      code_corrected(edit coder, correction_slots, colors, mask.coverage, edit draft.pixels)
+      seen = dictionary.renditions.get(Key { mask: u32(number), colors })
+      if seen is some(pixels) and coder.code_bit(as_before_odds, draft.pixels == pixels) {
+        draft.pixels.copy_from(pixels)
+      } else {
+        mask = dictionary.mask(number)
+        code_corrected(edit coder, correction_slots, colors, mask.coverage, edit draft.pixels)
+      }
     }
     :new => {
       if not dictionary.can_hold(box.area()) { return false }
@@ -83,11 +90,16 @@ pub fn finish_cell(
   Heading { kind, box, colors } = draft.heading
   canvas.put_back(box, colors.background, draft.pixels)
   trail = trail.then(draft.heading)
-  if kind is :new {
-    number =
+  number = match kind {
+    :known(known) => known
+    :new =>
       dictionary.learn(Mask { width: box.width(), height: box.height(), coverage: draft.coverage })
-    trail.last.kind = :known(number)
+    :plain => return
   }
+
+  trail.last.kind = :known(number)
+  key = Key { mask: u32(number), colors }
+  if dictionary.renditions.get(key) is none { dictionary.add_rendition(key, draft.pixels) }
 }
 
 // Returns false if the bytes are damaged.

@@ -53,3 +53,13 @@ test "cells with more pixels than the canvas are refused" {
 test "any bytes can be read without a panic" (bytes: List<u8>) {
   if read_drafts(concat([[0], bytes])) is some(pixels) { expect pixels.size == 6 }
 }
+
+test "corrections are paid for once, and other pixels can still follow" {
+  first = draft_at(0, :new, 0xff, [0xff, 0x55])
+  corrected = draft_at(2, :known(0), 0xfe, [0x81_92_a3, 0xb4_c5_d6])
+  again = write_drafts([first, corrected, draft_at(4, :known(0), 0xfe, corrected.pixels)])
+  other = write_drafts([first, corrected, draft_at(4, :known(0), 0xfe, [0x81_92_a3, 0xb4_c5_d7])])
+  expect read_drafts(again) == [0xff, 0x55, 0x81_92_a3, 0xb4_c5_d6, 0x81_92_a3, 0xb4_c5_d6]
+  expect read_drafts(other) == [0xff, 0x55, 0x81_92_a3, 0xb4_c5_d6, 0x81_92_a3, 0xb4_c5_d7]
+  expect again.size + 5 <= other.size
+}

@@ -16,6 +16,8 @@ pub fn Chains.new(capacity: Size) -> Chains {
 
 pub fn Chains.capacity(self) -> Size { @links.size }
 
+pub spec fn Chains.memory(self) -> Int { 4 * @heads.size + 4 * @links.size }
+
 // Numbers have to be added in order, starting from 0 after each `clear`.
 pub fn Chains.add(edit self, hash: u32, number: Size) {
   require number < @capacity()

@@ -2,11 +2,13 @@
 import ./blend { Colors }
 import ./canvas { Canvas }
 import ./cells { Draft, code_cell, code_count, finish_cell }
+import ./color { Color }
 import ./dictionary { Dictionary }
 import ./finder { Cell, Cells }
 import ./heading { Heading, Trail }
 import ./matcher
 import ./range_coder { Length, Writer }
+import ./renditions { Key }
 
 // How many cells were written in each way.
 pub data Counts { reused: Size = 0, learned: Size = 0, plain: Size = 0 }
@@ -46,7 +48,7 @@ fn choose(
   edit draft: Draft,
 ) {
   as_plain = Heading { kind: :plain, box: cell.box, colors: cell.colors }
-  if recognize(dictionary, trail, cell, draft) is some(as_known) {
+  if recognize(dictionary, trail, cell, draft.pixels) is some(as_known) {
     // Both are really written, position and all, and the plain pixels only until they've lost.
     known_length = length_as(edit writer, trail, dictionary, canvas, as_known, edit draft, none)
     plain_length =
@@ -60,12 +62,28 @@ fn choose(
   }
 }
 
-fn recognize(dictionary: Dictionary, trail: Trail, cell: Cell, draft: Draft) -> Heading? {
+fn recognize(dictionary: Dictionary, trail: Trail, cell: Cell, pixels: [Color]) -> Heading? {
+  key = try (seen_before(dictionary, cell, pixels) else lookalike(dictionary, trail, cell, pixels))
+  Heading { kind: :known(key.mask), box: cell.box, colors: key.colors }
+}
+
+// Most cells on a screen repeat an earlier one exactly.
+fn seen_before(dictionary: Dictionary, cell: Cell, pixels: [Color]) -> Key? {
+  dictionary.renditions.key_of(pixels, key => {
+    key.colors.background == cell.colors.background
+      and dictionary.mask(key.mask).width == cell.box.width()
+  })
+}
+
+fn lookalike(dictionary: Dictionary, trail: Trail, cell: Cell, pixels: [Color]) -> Key? {
   background = cell.colors.background
-  number = try matcher.closest_mask(dictionary, cell.box.width(), background, draft.pixels)
+  number = try matcher.closest_mask(dictionary, cell.box.width(), background, pixels)
   likely = [trail.last.colors.ink, cell.colors.ink]
-  ink = matcher.ink_for(dictionary.mask(number).coverage, background, draft.pixels, likely)
-  Heading { kind: :known(number), box: cell.box, colors: Colors { background, ink } }
+  ink = matcher.ink_for(dictionary.mask(number).coverage, background, pixels, likely)
+  key = Key { mask: u32(number), colors: Colors { background, ink } }
+
+  // If the mask has come out otherwise in these colors, then this is another character.
+  if dictionary.renditions.get(key) is some(seen) and seen != pixels { none } else { key }
 }
 
 fn length_as(

@@ -1,9 +1,12 @@
-// The masks that have been learned, numbered from 0 and hashed by their shapes.
+// The masks that have been learned, numbered from 0 and hashed by their shapes, and how they've
+// come out in particular colors.
 //
 // All of its memory is set aside when it's made. When that's used up it forgets every mask, and
 // learns again those that are still on the screen.
 import ./blend { Coverage }
 import ./chains { Chains }
+import ./color { Color }
+import ./renditions { Key, Renditions }
 import ./shape { Shape }
 
 // The format stores the limit in 32 bits.
@@ -12,7 +15,7 @@ pub type MemoryLimit = Int where 0 <= it <= 0xffff_ffff
 // `start` is where its coverage begins.
 data Entry { start: u32 = 0, width: u16 = 0, height: u16 = 0 }
 
-const entry_bytes = 8 + chains.bytes_per_entry
+const entry_bytes = 8
 
 // There's an entry for each this many bytes of coverage.
 const typical_area = 80
@@ -26,18 +29,22 @@ pub type Dictionary {
   by_shape: Chains,
   coverage: List<Coverage>,
   coverage_used: Size = 0,
+  pub readonly renditions: Renditions,
 }
   claim @memory() <= @limit
 
 pub fn Dictionary.new(limit: MemoryLimit) -> Dictionary {
   claim result.limit == limit
 
-  capacity = usable(limit) / (entry_bytes + typical_area)
+  // A mask is a quarter the size of a rendition, but forgetting one costs more.
+  for_masks = usable(limit) / 4
+  capacity = for_masks / (entry_bytes + chains.bytes_per_entry + typical_area)
   Dictionary {
     limit,
     entries: List.filled(capacity, Entry {}),
     by_shape: Chains.new(capacity),
     coverage: List.filled(capacity * typical_area, u8(0)),
+    renditions: Renditions.new(usable(limit) - for_masks),
   }
 }
 
@@ -46,7 +53,7 @@ fn usable(limit: MemoryLimit) -> Size { max(limit - min(limit / 4, 65_536) - 256
 
 // The bytes that its lists take.
 pub spec fn Dictionary.memory(self) -> Int {
-  8 * @entries.size + chains.bytes_per_entry * @by_shape.capacity() + @coverage.size
+  entry_bytes * @entries.size + @by_shape.memory() + @coverage.size + @renditions.memory()
 }
 
 // Whether a mask of this area would fit, if all the others were forgotten.
@@ -71,10 +78,19 @@ pub fn Dictionary.learn(edit self, mask: Mask) -> Size {
   number
 }
 
+pub fn Dictionary.add_rendition(edit self, key: Key, pixels: [Color]) {
+  require pixels.size == @mask(key.mask).coverage.size
+  claim never allocates
+  claim @limit == old @limit
+
+  @renditions.add(key, pixels)
+}
+
 pub fn Dictionary.forget_all(edit self) {
   claim @limit == old @limit
 
   @by_shape.clear()
+  @renditions.forget_all()
   (@size, @coverage_used) = (0, 0)
 }
 

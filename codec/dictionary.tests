@@ -1,4 +1,5 @@
 import bytes
+import ./blend { Colors }
 
 fn near(dictionary: Dictionary, shape: Shape) -> List<Int> {
   var numbers = List<Int>()
@@ -7,7 +8,7 @@ fn near(dictionary: Dictionary, shape: Shape) -> List<Int> {
 }
 
 test "a mask is found by its shape, at another scale and with other rounding" {
-  var dictionary = Dictionary.new(10_000)
+  var dictionary = Dictionary.new(40_000)
   falling = dictionary.learn(Mask { width: 2, height: 2, coverage: [255, 40, 0, 100] })
   _ = dictionary.learn(Mask { width: 2, height: 2, coverage: [0, 100, 255, 255] })
   _ = dictionary.learn(Mask { width: 4, height: 1, coverage: [255, 40, 0, 100] })
@@ -15,7 +16,7 @@ test "a mask is found by its shape, at another scale and with other rounding" {
 }
 
 type Row = List<u8> where 1 <= it.size <= 300
-type SmallLimit = Int where 0 <= it <= 3000
+type SmallLimit = Int where 0 <= it <= 12_000
 
 test "it keeps the latest masks, and never outgrows its limit" (
   limit: SmallLimit,
@@ -27,6 +28,9 @@ test "it keeps the latest masks, and never outgrows its limit" (
     number = dictionary.learn(Mask { width: row.size, height: 1, coverage: row })
     if number == 0 { model.clear() }
     model.push(row)
+    key = Key { mask: u32(number), colors: Colors { background: 0, ink: 1 } }
+    expect dictionary.renditions.get(key) is none
+    dictionary.add_rendition(key, row.map(coverage => u32(coverage)))
 
     expect number == model.size - 1 and dictionary.size == model.size
     for i, kept in model { expect dictionary.mask(i).coverage == kept }
@@ -51,7 +55,7 @@ test "the allocator's rounding is within the limit, at every scale" {
 }
 
 test "it forgets only when it's full" {
-  var dictionary = Dictionary.new(1650)
+  var dictionary = Dictionary.new(5600)
   (area, room) = each((1, 10), (typical_area, 10), (3 * typical_area, 3))
   mask = List.filled(area, u8(9))
   for count in 0..2 * room {

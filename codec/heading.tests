@@ -6,7 +6,7 @@ fn black_canvas(width: Int) -> Canvas {
 }
 
 fn one_mask() -> Dictionary {
-  var dictionary = Dictionary.new(1000)
+  var dictionary = Dictionary.new(4000)
   _ = dictionary.learn(Mask { width: 2, height: 3, coverage: [1, 2, 3, 4, 5, 6] })
   dictionary
 }
@@ -69,5 +69,5 @@ test "an unknown mask, or a box that's off the canvas, is refused" {
   bytes = write_all([heading_at(:known(0), 298, 0, 0, 1)])
   expect read_all(bytes, 1, one_mask(), 300).size == 1
   expect read_all(bytes, 1, one_mask(), 299).is_empty()
-  expect read_all(bytes, 1, Dictionary.new(1000), 300).is_empty()
+  expect read_all(bytes, 1, Dictionary.new(4000), 300).is_empty()
 }

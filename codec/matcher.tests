@@ -5,7 +5,7 @@ const ring: List<u8> = [90, 240, 90, 240, 0, 240, 90, 240, 90]
 const cross: List<u8> = [20, 240, 20, 240, 240, 240, 20, 240, 20]
 
 fn holding(masks: [List<u8>]) -> Dictionary {
-  var dictionary = Dictionary.new(2000)
+  var dictionary = Dictionary.new(8000)
   for coverage in masks { _ = dictionary.learn(Mask { width: 3, height: 3, coverage }) }
   dictionary
 }

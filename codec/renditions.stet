@@ -1,0 +1,99 @@
+// Remembers how masks came out in particular colors, corrections and all.
+//
+// A renderer rounds the same way each time, so the corrections for a character in a pair of colors
+// only have to be paid for once. When there's no room left, all renditions are forgotten.
+import ./blend { Colors }
+import ./chains { Chains }
+import ./color { Color, mix }
+
+pub data Key { mask: u32, colors: Colors }
+
+data Entry { key: Key, start: u32, area: u32 }
+
+const vacant = Entry {
+  key: Key { mask: 0, colors: Colors { background: 0, ink: 0 } },
+  start: 0,
+  area: 0,
+}
+
+const entry_bytes = 20
+
+// There's an entry for each this many pixels.
+const typical_area = 80
+
+pub type Renditions {
+  size: Size = 0,
+  entries: List<Entry>,
+  by_key: Chains,
+  by_pixels: Chains,
+  pixels: List<Color>,
+  pixels_used: Size = 0,
+}
+
+pub fn Renditions.new(memory: Size) -> Renditions {
+  claim result.memory() <= memory
+
+  capacity = memory / (entry_bytes + 2 * chains.bytes_per_entry + 4 * typical_area)
+  Renditions {
+    entries: List.filled(capacity, vacant),
+    by_key: Chains.new(capacity),
+    by_pixels: Chains.new(capacity),
+    pixels: List.filled(capacity * typical_area, u32(0)),
+  }
+}
+
+// The bytes that its lists take.
+pub spec fn Renditions.memory(self) -> Int {
+  entry_bytes * @entries.size + @by_key.memory() + @by_pixels.memory() + 4 * @pixels.size
+}
+
+// Does nothing if there could never be room for the pixels.
+pub fn Renditions.add(edit self, key: Key, pixels: [Color]) {
+  claim @memory() == (old self).memory()
+  claim never allocates
+
+  if not 0 < pixels.size <= @pixels.size { return }
+  if @size == @entries.size or @pixels_used + pixels.size > @pixels.size { @forget_all() }
+
+  @entries[@size] = Entry { key, start: u32(@pixels_used), area: u32(pixels.size) }
+  @pixels[@pixels_used..@pixels_used + pixels.size].copy_from(pixels)
+  @by_key.add(key.hash(), @size)
+  @by_pixels.add(hash_pixels(pixels), @size)
+  @size += 1
+  @pixels_used += pixels.size
+}
+
+pub fn Renditions.forget_all(edit self) {
+  claim @memory() == (old self).memory()
+
+  @by_key.clear()
+  @by_pixels.clear()
+  (@size, @pixels_used) = (0, 0)
+}
+
+// Returns the pixels that were last added with this key.
+pub fn Renditions.get(self, key: Key) -> [Color]? {
+  @pixels_of(try @by_key.find(key.hash(), number => @entries[number].key == key))
+}
+
+// Returns a key that passes the test, and that these very pixels were added with.
+pub inline fn Renditions.key_of(self, pixels: [Color], is_wanted: fn(Key) -> Bool) -> Key? {
+  found = try @by_pixels.find(hash_pixels(pixels), number => {
+    @pixels_of(number) == pixels and is_wanted(@entries[number].key)
+  })
+
+  @entries[found].key
+}
+
+fn Renditions.pixels_of(self, number: Int) -> [Color] {
+  Entry { start, area, .. } = @entries[number]
+  @pixels[start..Int(start) + area]
+}
+
+fn Key.hash(self) -> u32 { mix(mix(mix(0, @mask), @colors.background), @colors.ink) }
+
+fn hash_pixels(pixels: [Color]) -> u32 {
+  var hash = u32(0)
+  for pixel in pixels { hash = mix(hash, pixel) }
+  hash
+}
