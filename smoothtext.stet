@@ -10,6 +10,7 @@ import ./codec/chooser
 import ./codec/dictionary { Dictionary }
 import ./codec/finder
 import ./codec/packet { Header }
+import ./codec/sift
 
 pub type Side = canvas.Side
 
@@ -41,7 +42,8 @@ UnpackError is Shown {
 pub fn pack(screen: Screen, memory_limit: MemoryLimit = default_memory_limit) -> List<u8> {
   var picture = Canvas.of_rgb(screen.width, screen.height, screen.rgb)
   var dictionary = Dictionary.new(memory_limit)
-  found = finder.lift_cells(edit picture)
+  var found = finder.lift_cells(edit picture)
+  sift.sift(edit found, dictionary, edit picture, sift.allowance_for(picture))
   strips = picture.write_strips()
   (cell_bytes, _) = chooser.write_cells(found, edit dictionary, edit picture)
 

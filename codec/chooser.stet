@@ -48,13 +48,23 @@ fn choose(
   edit draft: Draft,
 ) {
   as_plain = Heading { kind: :plain, box: cell.box, colors: cell.colors }
+  var is_worth_learning = dictionary.can_hold(cell.box.area())
   if recognize(dictionary, trail, cell, draft.pixels) is some(as_known) {
     // Both are really written, position and all, and the plain pixels only until they've lost.
     known_length = length_as(edit writer, trail, dictionary, canvas, as_known, edit draft, none)
     plain_length =
       length_as(edit writer, trail, dictionary, canvas, as_plain, edit draft, known_length)
-    draft.heading = if known_length.is_less_than(plain_length) { as_known } else { as_plain }
-  } else if dictionary.can_hold(cell.box.area()) {
+    if known_length.is_less_than(plain_length) {
+      draft.heading = as_known
+      return
+    }
+
+    // The known mask fits badly. A second one would be paid back only by this cell's copies.
+    is_worth_learning =
+      is_worth_learning and cell.is_repeated and seen_before(dictionary, cell, draft.pixels) is none
+  }
+
+  if is_worth_learning {
     draft.heading = Heading { ..as_plain, kind: :new }
     draft.coverage = draft.pixels.map(pixel => cell.colors.unblend(pixel))
   } else {

@@ -26,3 +26,9 @@ pub inline fn distance(a: Color, b: Color) -> Int {
 
 // Stirs a value into a hash, whose high bits are the best mixed.
 pub inline fn mix(hash: u32, value: u32) -> u32 { (hash.rotate_left(13) ^ value) *% 0x9e37_79b1 }
+
+pub fn hash_pixels(pixels: [Color]) -> u32 {
+  var hash = u32(0)
+  for pixel in pixels { hash = mix(hash, pixel) }
+  hash
+}

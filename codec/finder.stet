@@ -8,8 +8,8 @@ import ./color { Color, distance }
 import ./outline { Outliner }
 import ./split
 
-// `start` is where its pixels begin in Cells.pixels.
-pub data Cell { box: Rect, colors: Colors, start: Int }
+// `start` is where its pixels begin in Cells.pixels. `is_repeated` is set by the sift module.
+pub data Cell { box: Rect, colors: Colors, start: Int, is_repeated: Bool = false }
 
 // Cells may overlap, but between them they never have more pixels than the canvas.
 pub data Cells { list: List<Cell> = [], pixels: List<Color> = [] }

@@ -4,7 +4,7 @@
 // only have to be paid for once. When there's no room left, all renditions are forgotten.
 import ./blend { Colors }
 import ./chains { Chains }
-import ./color { Color, mix }
+import ./color { Color, hash_pixels, mix }
 
 pub data Key { mask: u32, colors: Colors }
 
@@ -91,9 +91,3 @@ fn Renditions.pixels_of(self, number: Int) -> [Color] {
 }
 
 fn Key.hash(self) -> u32 { mix(mix(mix(0, @mask), @colors.background), @colors.ink) }
-
-fn hash_pixels(pixels: [Color]) -> u32 {
-  var hash = u32(0)
-  for pixel in pixels { hash = mix(hash, pixel) }
-  hash
-}
