@@ -53,3 +53,43 @@ test "a screen that was packed with a larger dictionary than the caller allows i
   expect unpack(packed, memory_limit: 4999) fails :needs_memory(5000)
   expect unpack(packed, memory_limit: 5000) succeeds
 }
+
+fn small_board(seed: Int) -> Screen { draw_board(300, 60, Font.new(14, :twice), seed).0 }
+
+test "a series learns its characters once" {
+  var packer = Packer.new(), unpacker = Unpacker.new()
+  screen = small_board(1)
+  first = packer.pack(screen)
+  expect packer.counts.learned > 10
+  second = packer.pack(screen)
+  expect packer.counts.learned == 0 and 3 * second.size < first.size
+  expect unpacker.unpack(first) == screen and unpacker.unpack(second) == screen
+}
+
+test "a series is restored, though its dictionary keeps filling up" {
+  var packer = Packer.new(each(1500, 6000, 20_000)), unpacker = Unpacker.new()
+  for seed in 0..4 {
+    expect unpacker.unpack(packer.pack(small_board(seed))) == small_board(seed)
+  }
+}
+
+test "a screen that's out of order or damaged is refused, and the series can still go on" {
+  var packer = Packer.new(), unpacker = Unpacker.new()
+  series = List.filled_by(3, seed => packer.pack(small_board(seed)))
+  expect unpack(series[1]) fails :out_of_order
+
+  expect unpacker.unpack(series[0]) == small_board(0)
+  expect unpacker.unpack(series[2]) fails :out_of_order
+  expect unpacker.unpack(series[1][..50]) fails :damaged
+  expect unpacker.unpack(series[1]) == small_board(1)
+  expect unpacker.unpack(series[1]) fails :out_of_order
+  expect unpacker.unpack(series[2]) == small_board(2)
+}
+
+test "after a restart, a screen needs none of the earlier ones" {
+  var packer = Packer.new(), unpacker = Unpacker.new()
+  _ = unpacker.unpack(packer.pack(small_board(1)))
+  packer.restart()
+  packed = packer.pack(small_board(2))
+  expect packed == pack(small_board(2)) and unpacker.unpack(packed) == small_board(2)
+}

@@ -87,6 +87,8 @@ pub fn finish_cell(
   edit dictionary: Dictionary,
   edit canvas: Canvas,
 ) {
+  claim dictionary.limit == (old dictionary).limit
+
   Heading { kind, box, colors } = draft.heading
   canvas.put_back(box, colors.background, draft.pixels)
   trail = trail.then(draft.heading)
@@ -104,6 +106,8 @@ pub fn finish_cell(
 
 // Returns false if the bytes are damaged.
 pub fn read_cells(bytes: [u8], edit dictionary: Dictionary, edit canvas: Canvas) -> Bool {
+  claim dictionary.limit == (old dictionary).limit
+
   var reader = Reader.new(slot_count, bytes), trail = Trail {}, draft = Draft {}
 
   // A cell can cost much less than a bit, so this is what keeps a small input from taking hours.

@@ -19,6 +19,8 @@ pub fn write_cells(
   edit dictionary: Dictionary,
   edit canvas: Canvas,
 ) -> (List<u8>, Counts) {
+  claim dictionary.limit == (old dictionary).limit
+
   var writer = Writer.new(cells.slot_count), trail = Trail {}, draft = Draft {}, counts = Counts {}
   _ = code_count(edit writer, found.list.size)
   for cell in found.list {

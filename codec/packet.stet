@@ -3,6 +3,7 @@
 //   4 bytes    "STC1"
 //   2 + 2      the width and the height
 //   4          the dictionary's memory limit
+//   1 or 5     0 if the dictionary starts empty, or else 1 and the last 4 bytes of the screen before
 //   4          the CRC-32C of the screen's RGB bytes
 //   sections   each strip of the canvas, and then the cells, each as its size in LEB128 and then its bytes
 //   4          the CRC-32C of everything above
@@ -13,7 +14,14 @@ import ./dictionary { MemoryLimit }
 
 const magic = "STC1"
 
-pub data Header { width: Side, height: Side, memory_limit: MemoryLimit, pixel_checksum: u32 }
+pub data Header {
+  width: Side,
+  height: Side,
+  memory_limit: MemoryLimit,
+  follows: u32?,
+  pixel_checksum: u32,
+}
+
 pub data Packet { header: Header, strips: List<[u8]>, cells: [u8] }
 
 pub fn write(header: Header, strips: [List<u8>], cells: [u8]) -> List<u8> {
@@ -21,12 +29,17 @@ pub fn write(header: Header, strips: [List<u8>], cells: [u8]) -> List<u8> {
   bytes.put_le16(u16(header.width))
   bytes.put_le16(u16(header.height))
   bytes.put_le32(u32(header.memory_limit))
+  bytes.push(u8(Int(header.follows is not none)))
+  if header.follows is some(earlier) { bytes.put_le32(earlier) }
   bytes.put_le32(header.pixel_checksum)
   for strip in strips { cursor.put_length_prefixed(edit bytes, strip) }
   cursor.put_length_prefixed(edit bytes, cells)
   bytes.put_le32(crc.crc32c(0, bytes))
   bytes
 }
+
+// A packet is known by its checksum, which depends on all those before it in its series.
+pub fn id(bytes: [u8]) -> u32 { bytes.load_le32(bytes.size - 4) }
 
 pub fn has_magic(bytes: [u8]) -> Bool { bytes.starts_with(magic) }
 
@@ -43,6 +56,11 @@ fn read_fields(bytes: [u8]) -> Packet? {
     width: input.le16(),
     height: input.le16(),
     memory_limit: input.le32(),
+    follows: match input.u8() {
+      0 => none
+      1 => input.le32()
+      else => return none
+    },
     pixel_checksum: input.le32(),
   }
 
