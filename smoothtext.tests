@@ -1,6 +1,6 @@
 import random
 import ./demo/board { draw_board }
-import ./demo/drawing { Font, Rounding }
+import ./demo/drawing { Font, Rounding, blank }
 
 fn noise(width: Side, height: Side, seed: Int) -> Screen {
   var rng = random.new(seed)
@@ -92,4 +92,44 @@ test "after a restart, a screen needs none of the earlier ones" {
   packer.restart()
   packed = packer.pack(small_board(2))
   expect packed == pack(small_board(2)) and unpacker.unpack(packed) == small_board(2)
+}
+
+type Color = u32 where it <= 0xff_ffff
+
+const alphabet = "0123456789.+-AEKNRT"
+
+fn alphabet_in(font: Font, background: Color, ink: Color) -> Screen {
+  var screen = blank(font.advance * alphabet.size + 8, font.height + 4, background)
+  font.draw(edit screen, 4, 2, alphabet, ink)
+  screen
+}
+
+// The most that any one channel differs.
+fn contrast(a: Color, b: Color) -> Int {
+  List.filled_by(4, i => (Int(a.be_bytes()[i]) - b.be_bytes()[i]).abs()).max() else 0
+}
+
+test "characters that were learned in white on black are recognized in other colors" (seed: u32) {
+  var rng = random.new(seed), packer = Packer.new(100_000), unpacker = Unpacker.new()
+  (background, ink) = (u32(rng.below(1 << 24)), u32(rng.below(1 << 24)))
+  rounding = Rounding.all[rng.below(2)]
+  font = Font.new(16, rounding)
+  _ = unpacker.unpack(packer.pack(alphabet_in(font, 0, 0xff_ff_ff)))
+  expect packer.counts == Counts { learned: alphabet.size }
+
+  screen = alphabet_in(font, background, ink)
+  packed = packer.pack(screen)
+  expect unpacker.unpack(packed) == screen
+
+  // In fainter text, an edge can round away altogether, which leaves another shape.
+  if contrast(background, ink) >= 64 {
+    expect packer.counts == Counts { reused: alphabet.size }
+    if rounding == :once { expect packed.size < 45 + 2 * alphabet.size }
+  }
+}
+
+test "a board of prices costs a fraction of its plain pixels" {
+  (screen, characters) = draw_board(1000, 400, Font.new(16), 1)
+  size = pack(screen).size
+  expect size < 2 * characters and 5 * size < pack(screen, memory_limit: 0).size
 }

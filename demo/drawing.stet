@@ -32,12 +32,12 @@ pub type Font {
   pub readonly advance: Int,
   pub readonly height: Int,
   rounding: Rounding,
-  tiles: List<List<u8>>,  // The coverage of each ASCII character.
+  tiles: List<List<u8>>,  // The coverage for each byte, which is blank if it has no strokes.
 }
 
 pub fn Font.new(height: Int, rounding: Rounding = :once) -> Font {
   advance = height * 9 / 16
-  tiles = List.filled_by(128, character => tile(u8(character), advance, height))
+  tiles = List.filled_by(256, character => tile(u8(character), advance, height))
   Font { advance, height, rounding, tiles }
 }
 
