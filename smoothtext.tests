@@ -1,6 +1,7 @@
 import random
 import ./demo/board { draw_board }
-import ./demo/drawing { Font, Rounding, blank }
+import ./demo/drawing { Font, Rounding, blank, fill }
+import ./demo/ppm
 
 fn noise(width: Side, height: Side, seed: Int) -> Screen {
   var rng = random.new(seed)
@@ -132,4 +133,72 @@ test "a board of prices costs a fraction of its plain pixels" {
   (screen, characters) = draw_board(1000, 400, Font.new(16), 1)
   size = pack(screen).size
   expect size < 2 * characters and 5 * size < pack(screen, memory_limit: 0).size
+}
+
+// Cairo and FreeType drew this: four prices in four pairs of colors, then ordinary text, text with
+// colored fringes, and a gradient.
+const cairo_ppm: [u8] = embed "samples/cairo.ppm"
+const cairo_packed: [u8] = embed "samples/cairo.stc"
+
+fn cairo_screen() -> Screen { ppm.read(cairo_ppm) else panic("the sample is a PPM file") }
+
+test "a real renderer's text is restored, and its digits are recognized in each color" {
+  var packer = Packer.new()
+  expect unpack(packer.pack(cairo_screen())) == cairo_screen()
+  expect packer.counts.reused >= 3 * 11
+}
+
+// If this fails, the format has changed, and screens that people have kept can't be read.
+test "a screen that an earlier version packed can still be unpacked" {
+  expect unpack(cairo_packed) == cairo_screen()
+}
+
+// Changes a byte, and then mends the packet's checksum, as an attacker could.
+fn forged(packed: [u8], at: Int, change: u8) -> List<u8> {
+  var bytes = copy packed[..packed.size - 4]
+  bytes[at] ^= change
+  bytes.put_le32(crc.crc32c(0, bytes))
+  bytes
+}
+
+test "damage behind a good checksum gives the right screen or none" (seed: u32) {
+  var rng = random.new(seed)
+  packed = forged(cairo_packed, rng.below(cairo_packed.size - 4), u8(rng.between(1, 255)))
+  screen = unpack(packed, max_pixels: 20_000) catch _ { return }
+  expect screen == cairo_screen()
+}
+
+test "after a forged screen has spoiled the dictionary, only a new series is accepted" {
+  var packer = Packer.new(), unpacker = Unpacker.new()
+  series = List.filled_by(2, seed => packer.pack(small_board(seed)))
+  _ = unpacker.unpack(series[0])
+  expect unpacker.unpack(forged(series[1], series[1].size - 20, 0x55)) fails :damaged
+  expect unpacker.unpack(series[1]) fails :out_of_order
+  expect unpacker.unpack(series[0]) == small_board(0)
+}
+
+// Text lands on other text, across patches, and partly off the screen.
+fn collage(edit rng: random.Rng, font: Font) -> Screen {
+  colors: List<Color> = [0, 0xff_ff_ff, 0x01_00_00, 0xe0_30_30, u32(rng.below(1 << 24))]
+  var screen = blank(rng.between(1, 70), rng.between(1, 40), colors[rng.below(5)])
+  for _ in 0..rng.below(12) {
+    (x, y, color) = (rng.between(-8, 60), rng.between(-8, 36), colors[rng.below(5)])
+    if rng.below(4) == 0 {
+      fill(edit screen, x, y, rng.between(1, 40), rng.between(1, 16), color)
+    } else {
+      font.draw(edit screen, x, y, "{rng.below(300)}.1", color)
+    }
+  }
+
+  screen
+}
+
+test "any series of collages is restored" (seed: u32) {
+  var rng = random.new(seed), unpacker = Unpacker.new()
+  var packer = Packer.new([0, 900, 3000, 50_000][rng.below(4)])
+  font = Font.new(rng.between(6, 14), Rounding.all[rng.below(2)])
+  for _ in 0..3 {
+    screen = collage(edit rng, font)
+    expect unpacker.unpack(packer.pack(screen)) == screen
+  }
 }
