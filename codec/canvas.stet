@@ -19,6 +19,10 @@ pub inline fn Rect.area(self) -> Int { @width() * @height() }
 
 pub inline fn Canvas.at(self, x: Int, y: Int) -> Color { @pixels[y * @width + x] }
 
+// The packer's effort is limited in proportion to this. A small screen may take as long as a 4K
+// one.
+pub fn Canvas.budgeted_area(self) -> Int { max(@pixels.size, 3840 * 2160) }
+
 pub fn Canvas.contains(self, box: Rect) -> Bool {
   0 <= box.left < box.right <= @width and 0 <= box.top < box.bottom <= @height
 }

@@ -24,7 +24,12 @@ const band_width = 64
 const looks_per_row = 8 * band_width
 const max_saved_rows = 256
 
+// Even the smallest text that can be read has more pixels than this for each character. Finding
+// more cells than that would mean spending too long on specks, so the rest are left on the canvas.
+const min_pixels_per_cell = 40
+
 type Finder {
+  max_cells: Int,
   cells: Cells = Cells {},
   in_debt_until: List<Int>,  // A row for each band, in units of looks.
   scan_row: Int = 0,
@@ -33,7 +38,11 @@ type Finder {
 // Leaves each cell's background in its place.
 pub fn lift_cells(edit canvas: Canvas) -> Cells {
   bands = canvas.width.ceil_div(band_width)
-  var finder = Finder { in_debt_until: List.filled(bands, -max_saved_rows * looks_per_row) }
+  var finder = Finder {
+    max_cells: canvas.budgeted_area() / min_pixels_per_cell,
+    in_debt_until: List.filled(bands, -max_saved_rows * looks_per_row),
+  }
+
   for y in 1..canvas.height {
     finder.scan_row = y
     var x = 0
@@ -59,7 +68,7 @@ fn next_corner(canvas: Canvas, from: Int, y: Int) -> Int? {
 }
 
 fn Finder.can_afford(self, x: Int) -> Bool {
-  @in_debt_until[x / band_width] <= @scan_row * looks_per_row
+  @cells.list.size < @max_cells and @in_debt_until[x / band_width] <= @scan_row * looks_per_row
 }
 
 // Lifts the word at a corner, and those on each side of it.

@@ -17,27 +17,31 @@ pub fn closest_mask(
   pixels: [Color],
 ) -> Int? {
   strengths = pixels.map(pixel => distance(pixel, background))
+  mass = strengths.sum()
   var closest: Int? = none, least = max_mismatch
   dictionary.each_near(Shape.of(width, pixels.size / width, i => strengths[i]), number => {
-    misplaced = mismatch(strengths, dictionary.mask(number).coverage)
-    if misplaced < least { (closest, least) = (number, misplaced) }
+    if mismatch_below(least, strengths, mass, dictionary.mask(number).coverage) is some(mismatch) {
+      (closest, least) = (number, mismatch)
+    }
   })
 
   closest
 }
 
-// Scales both to the same amount of ink, so that the colors don't matter.
-fn mismatch(strengths: [Int], mask: [Coverage]) -> Int {
-  require strengths.size == mask.size
+// Returns none as soon as the mismatch reaches the bound. The cell and the mask are scaled to the
+// same amount of ink, so that the colors don't matter.
+fn mismatch_below(bound: Int, strengths: [Int], cell_mass: Int, mask: [Coverage]) -> Int? {
+  require strengths.size == mask.size, mask.size > 0
 
-  cell_mass = strengths.sum()
   mask_mass = mask.sum(coverage => Int(coverage))
+  whole = cell_mass * mask_mass
   var misplaced = 0
   for i, strength in strengths {
-    misplaced += (strength * mask_mass - Int(mask[i]) * cell_mass).abs()
+    misplaced += 1000 * (strength * mask_mass - Int(mask[i]) * cell_mass).abs()
+    if misplaced >= bound * whole { return none }
   }
 
-  if cell_mass * mask_mass == 0 { 1000 } else { 1000 * misplaced / (cell_mass * mask_mass) }
+  misplaced / whole
 }
 
 // Returns the ink in which a mask gives these pixels. `likely` are inks that would be cheap to

@@ -8,7 +8,7 @@ import ./finder { Cell, Cells }
 // A cell that repeats another is quick to pack, but an unfamiliar one takes ten times as long. So a
 // screen has an allowance for those, in pixels, which keeps even random marks to under a second.
 // It's enough for a 4K screen on which every number has colors of its own.
-pub fn allowance_for(canvas: Canvas) -> Int { max(canvas.pixels.size, 3840 * 2160) * 3 / 5 }
+pub fn allowance_for(canvas: Canvas) -> Int { canvas.budgeted_area() / 2 }
 
 const effort_per_cell = 24
 
