@@ -202,3 +202,13 @@ test "any series of collages is restored" (seed: u32) {
     expect unpacker.unpack(packer.pack(screen)) == screen
   }
 }
+
+test "a dictionary that's too small for a screen keeps what fits, and makes room for the next" {
+  var packer = Packer.new(4000)
+  screen = draw_board(1000, 200, Font.new(14), 1).0
+  expect packer.pack(screen).size < pack(screen, memory_limit: 0).size
+  expect 0 < packer.counts.learned <= 7 and packer.counts.plain > 0
+
+  _ = packer.pack(draw_board(1000, 200, Font.new(16), 1).0)
+  expect 0 < packer.counts.learned <= 7 and packer.counts.reused > 100
+}

@@ -34,6 +34,17 @@ fn grays(level_at: fn(Int, Int) -> Int) -> Screen {
   Screen { width, height, rgb }
 }
 
+// Blots of random colors. The bottom half repeats the top, but from too far back to be remembered.
+fn blots_twice(edit rng: random.Rng) -> Screen {
+  rows = 1088
+  var rgb = rng.bytes(3 * width * rows)
+  for i, edit byte in rgb {
+    if i / 3 % 10 == 0 or i / (3 * width) % 16 == 0 { byte = 0 }
+  }
+
+  Screen { width, height, rgb: concat([rgb, rgb[..3 * width * (height - rows)]]) }
+}
+
 fn main() {
   for size in [12, 16, 40] {
     (screen, characters) = draw_board(width, height, Font.new(size, :twice), 1)
@@ -50,4 +61,6 @@ fn main() {
     grays((x, y) => if x % 10 == 0 or y % 16 == 0 { 0 } else { rng.below(256) }),
     raw_size / 3,
   )
+
+  check("blots that repeat once", blots_twice(edit rng), raw_size)
 }

@@ -23,10 +23,18 @@ pub fn write_cells(
 
   var writer = Writer.new(cells.slot_count), trail = Trail {}, draft = Draft {}, counts = Counts {}
   _ = code_count(edit writer, found.list.size)
+
+  // Masks from earlier screens may be forgotten to make room, but not this screen's own. If those
+  // don't all fit, learning them over and over would cost more than their plain pixels.
+  var may_forget = dictionary.size > 0
   for cell in found.list {
+    has_room = dictionary.has_room(cell.box.area())
+    may_learn = has_room or (may_forget and dictionary.can_hold(cell.box.area()))
+
     draft.pixels.clear()
     draft.pixels.extend(found.pixels_of(cell))
-    choose(edit writer, trail, dictionary, canvas, cell, edit draft)
+    choose(edit writer, trail, dictionary, canvas, cell, may_learn, edit draft)
+    if draft.heading.kind is :new and not has_room { may_forget = false }
     write(edit writer, trail, dictionary, canvas, edit draft)
     finish_cell(draft, edit trail, edit dictionary, edit canvas)
 
@@ -47,10 +55,11 @@ fn choose(
   dictionary: Dictionary,
   canvas: Canvas,
   cell: Cell,
+  may_learn: Bool,
   edit draft: Draft,
 ) {
   as_plain = Heading { kind: :plain, box: cell.box, colors: cell.colors }
-  var is_worth_learning = dictionary.can_hold(cell.box.area())
+  var is_worth_learning = may_learn
   if recognize(dictionary, trail, cell, draft.pixels) is some(as_known) {
     // Both are really written, position and all, and the plain pixels only until they've lost.
     known_length = length_as(edit writer, trail, dictionary, canvas, as_known, edit draft, none)

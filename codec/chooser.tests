@@ -27,7 +27,7 @@ fn expect_cheaper_choices(take picture: Canvas) -> (Int, Int) {
   for cell in found.list {
     pixels = found.pixels_of(cell)
     var draft = Draft { pixels }
-    choose(edit writer, trail, dictionary, canvas, cell, edit draft)
+    choose(edit writer, trail, dictionary, canvas, cell, true, edit draft)
 
     if recognize(dictionary, trail, cell, pixels) is some(offer) {
       as_plain = Heading { kind: :plain, box: cell.box, colors: cell.colors }

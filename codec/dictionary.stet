@@ -59,15 +59,18 @@ pub spec fn Dictionary.memory(self) -> Int {
 // Whether a mask of this area would fit, if all the others were forgotten.
 pub fn Dictionary.can_hold(self, area: Int) -> Bool { 0 < area <= @coverage.size }
 
+// Whether it would fit beside them.
+pub fn Dictionary.has_room(self, area: Int) -> Bool {
+  @size < @entries.size and area <= @coverage.size - @coverage_used
+}
+
 // Returns the new mask's number.
 pub fn Dictionary.learn(edit self, mask: Mask) -> Size {
   require @can_hold(mask.coverage.size), mask.coverage.size == mask.width * mask.height
   claim never allocates
   claim @limit == old @limit
 
-  if @size == @entries.size or @coverage_used + mask.coverage.size > @coverage.size {
-    @forget_all()
-  }
+  if not @has_room(mask.coverage.size) { @forget_all() }
 
   (number, start) = (@size, @coverage_used)
   @size += 1

@@ -51,8 +51,8 @@ fn spend_on(cell: Cell, pixels: [Color], edit allowance: Int) -> Bool {
   is_text = is_blend(cell.colors, pixels)
   if not is_text and not cell.is_repeated { return false }
 
-  // Large corrections take as long again as the mask does.
-  allowance -= effort_per_cell + pixels.size * if is_text { 1 } else { 2 }
+  // Large corrections take about twice as long as the mask does.
+  allowance -= effort_per_cell + pixels.size * if is_text { 1 } else { 3 }
   true
 }
 
