@@ -55,6 +55,12 @@ test "a screen that was packed with a larger dictionary than the caller allows i
   expect unpack(packed, memory_limit: 5000) succeeds
 }
 
+test "a refusal names the limit to raise" {
+  expect "{UnpackError.needs_memory(5000)}" == "the screen needs a memory_limit of 5000 bytes"
+  expect "{UnpackError.too_many_pixels(20)}"
+    == "the screen has 20 pixels, which is more than max_pixels"
+}
+
 fn small_board(seed: Int) -> Screen { draw_board(300, 60, Font.new(14, :twice), seed).0 }
 
 test "a series learns its characters once" {
@@ -164,8 +170,8 @@ fn forged(packed: [u8], at: Int, change: u8) -> List<u8> {
 test "damage behind a good checksum gives the right screen or none" (seed: u32) {
   var rng = random.new(seed)
   packed = forged(cairo_packed, rng.below(cairo_packed.size - 4), u8(rng.between(1, 255)))
-  screen = unpack(packed, max_pixels: 20_000) catch _ { return }
-  expect screen == cairo_screen()
+  screen: Screen? = (some(unpack(packed, max_pixels: 20_000))) catch _ { none }
+  expect screen is none or screen == cairo_screen()
 }
 
 test "after a forged screen has spoiled the dictionary, only a new series is accepted" {

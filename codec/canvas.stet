@@ -37,13 +37,11 @@ pub fn Canvas.is_clear(self, box: Rect, background: Color) -> Bool {
   true
 }
 
-// Shrinks a box to the ink in it. There has to be some.
-pub fn Canvas.trim(self, loose: Rect, background: Color) -> Rect {
+// Shrinks a box to the rows that have ink. There has to be some.
+pub fn Canvas.trim_rows(self, loose: Rect, background: Color) -> Rect {
   var box = loose
   while @is_clear(Rect { ..box, bottom: box.top + 1 }, background) { box.top += 1 }
   while @is_clear(Rect { ..box, top: box.bottom - 1 }, background) { box.bottom -= 1 }
-  while @is_clear(Rect { ..box, right: box.left + 1 }, background) { box.left += 1 }
-  while @is_clear(Rect { ..box, left: box.right - 1 }, background) { box.right -= 1 }
   box
 }
 

@@ -133,7 +133,7 @@ fn Finder.outline(edit self, canvas: Canvas, background: Color, start: Rect) -> 
 fn Finder.lift_word(edit self, edit canvas: Canvas, background: Color, word: Rect) {
   var left = word.left
   for right in split.character_ends(canvas, word, background) {
-    box = canvas.trim(Rect { ..word, left, right }, background)
+    box = canvas.trim_rows(Rect { ..word, left, right }, background)
     start = @cells.pixels.size
     canvas.lift(box, background, edit @cells.pixels)
     ink = @cells.pixels[start..].max_by(pixel => distance(pixel, background))
