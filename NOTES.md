@@ -1,13 +1,26 @@
 # Notes
 
 ## Open questions
-- **How large is "a full screen"?** SPEC.md doesn't say. We take it to be 3840 × 2160.
+- **How large is "a full screen"?** SPEC.md doesn't say. We take it to be 3840 × 2160. A larger one takes longer in proportion.
 - **What is the dictionary's memory limit?** SPEC.md gives no number, so the caller chooses it.
+- **What do "the plain pixels" cost?** We take it to be what the same cell would cost if it were predicted from its neighbors, at the same point in the same screen. The choice is made cell by cell, so it doesn't promise the smallest whole screen. On random specks, cells cost about a fifth more than predicting the whole screen would.
+- **Do screenshots have an alpha channel?** We assume not. A pixel is three bytes.
 
 ## Rules that must always hold
 1. I get back every pixel that I packed, whatever was on the screen.
-2. A character that has been learned once is recognized in other colors, and then costs me only a few bits.
+2. A character that has been learned once is recognized in other colors, and then costs me only a number, a position, its colors and any corrections.
 3. A known mask is reused only when it and its corrections cost less than the plain pixels.
 4. The dictionary never takes more memory than I allowed it.
 5. A full screen packs within a second.
 6. Damaged bytes are refused. They never give me a wrong picture or crash my program.
+
+## Other rules
+- A screen may be from 0 to 65,535 pixels wide and high, and a memory limit from 0 bytes to just under 4 GiB.
+- The same screens and limit always give the same bytes, on any number of cores.
+- Screens that were packed earlier must still unpack. Any change to the models in codec/, or to what the dictionary keeps, is a change of format.
+- A character may be learned again if it's so faint that an edge rounds away, if it overlaps its neighbor, or if it's drawn at another fraction of a pixel.
+- Text with subpixel smoothing is restored exactly, but is mostly recognized only in colors that it has already appeared in.
+- Text on a gradient or a picture, and any mark over 96 pixels high or 256 wide, is coded as plain pixels.
+- When the dictionary is full, it forgets all its masks and starts again, but at most once in a screen, and not in a screen that began with none. Cells that then don't fit are coded as plain pixels.
+- To keep within the second, a 4K screen gets about 200,000 cells, and unfamiliar ones may cover about half of it. The rest is coded as plain pixels.
+- A refused screen doesn't lose an Unpacker's place in its series, unless the damage was hidden behind a matching checksum. Then only the first screen of a series is accepted.
