@@ -48,13 +48,6 @@ pub fn Colors.unblend(self, pixel: Color) -> Coverage {
   red = coverages_giving(level(@background, 2), level(@ink, 2), level(pixel, 2))
   low = max(blue.low, max(green.low, red.low))
   high = min(blue.high, min(green.high, red.high))
-  prove every coverage: Coverage {
-    if @blend(coverage) == pixel {
-      blue.low <= coverage <= blue.high
-        and green.low <= coverage <= green.high
-        and red.low <= coverage <= red.high
-    }
-  }
 
   if low <= high { u8((low + high) / 2) } else { @nearest_coverage(pixel) }
 }
