@@ -72,4 +72,4 @@ The slowest 4K screens that we could make up, in bench/full_screen.stet, take ab
 - A known mask is reused only when it and its corrections cost less than the cell's plain pixels. This is tested against writing both in full.
 - Characters that were learned in white on black are recognized in random colors, if some channel differs by 64 or more.
 - A 4K screen packs within a second.
-- Damaged, forged or out-of-order bytes never give a wrong screen or a panic. Indexes and sums that aren't proved safe are checked at run time.
+- Damaged or out-of-order bytes give no wrong screen and no panic, even if the packet's own checksum was mended. The checksums are CRCs, so they don't show who packed a screen. Indexes and sums that aren't proved safe are checked at run time.
