@@ -93,7 +93,7 @@ pub fn Font.draw(self, edit screen: Screen, left: Int, top: Int, text: Str, ink:
   }
 }
 
-fn paint(edit screen: Screen, x: Int, y: Int, ink: u32, coverage: Int, rounding: Rounding) {
+pub fn paint(edit screen: Screen, x: Int, y: Int, ink: u32, coverage: Int, rounding: Rounding) {
   if not (0 <= x < screen.width and 0 <= y < screen.height) { return }
   for channel in 0..3 {
     at = 3 * (y * screen.width + x) + channel
