@@ -2,17 +2,14 @@
 
 pub module
 
-import crc
 import system
-import ./codec/canvas { Canvas }
-import ./codec/cells
-import ./codec/chooser
-import ./codec/dictionary { Dictionary }
-import ./codec/finder
-import ./codec/packet { Header }
-import ./codec/sift
+import ./codec/geometry
+import ./stc1/chooser
+import ./stc1/dictionary { Dictionary }
+import ./stc1/packet { Header }
+import ./stc1/series
 
-pub type Side = canvas.Side
+pub type Side = geometry.Side
 
 // The most bytes that the dictionary may take.
 pub type MemoryLimit = dictionary.MemoryLimit
@@ -80,21 +77,8 @@ pub fn Packer.new(memory_limit: MemoryLimit = default_memory_limit) -> Packer {
 pub fn Packer.pack(edit self, screen: Screen) -> List<u8> {
   claim @memory_limit == old @memory_limit
 
-  var picture = Canvas.of_rgb(screen.width, screen.height, screen.rgb)
-  var found = finder.lift_cells(edit picture)
-  sift.sift(edit found, @dictionary, edit picture, sift.allowance_for(picture))
-  strips = picture.write_strips()
-  (cell_bytes, counts) = chooser.write_cells(found, edit @dictionary, edit picture)
-
-  header = Header {
-    width: screen.width,
-    height: screen.height,
-    memory_limit: @memory_limit,
-    follows: @last_id,
-    pixel_checksum: crc.crc32c(0, screen.rgb),
-  }
-
-  packed = packet.write(header, strips, cell_bytes)
+  (packed, counts) =
+    series.pack(screen.width, screen.height, screen.rgb, @last_id, edit @dictionary)
   (@last_id, @counts) = (packet.id(packed), counts)
   packed
 }
@@ -132,11 +116,10 @@ pub fn Unpacker.unpack(edit self, packed: [u8]) -> Screen fails UnpackError {
 
   if not packet.has_magic(packed) { fail :unknown_format }
   parts = packet.read(packed) else fail :damaged
-  Header { width, height, memory_limit, follows, pixel_checksum } = parts.header
+  Header { width, height, memory_limit, follows, .. } = parts.header
   if width * height > @max_pixels { fail :too_many_pixels(width * height) }
   if memory_limit > @memory_limit { fail :needs_memory(memory_limit) }
   if follows is not none and follows != @last_id { fail :out_of_order }
-  var picture = canvas.read_strips(width, height, parts.strips) else fail :damaged
 
   // From here on, a failure leaves the dictionary half taught, so no screen may follow on from it.
   @last_id = none
@@ -145,9 +128,7 @@ pub fn Unpacker.unpack(edit self, packed: [u8]) -> Screen fails UnpackError {
     @dictionary = Dictionary.new(memory_limit)
   }
 
-  if not cells.read_cells(parts.cells, edit @dictionary, edit picture) { fail :damaged }
-  rgb = picture.to_rgb()
-  if crc.crc32c(0, rgb) != pixel_checksum { fail :damaged }
+  rgb = series.unpack(parts, edit @dictionary) else fail :damaged
   @last_id = packet.id(packed)
   Screen { width, height, rgb }
 }

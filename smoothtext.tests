@@ -1,3 +1,4 @@
+import crc
 import random
 import ./demo/board { draw_board }
 import ./demo/drawing { Font, Rounding, blank, fill }
@@ -157,6 +158,15 @@ test "a real renderer's text is restored, and its digits are recognized in each 
 // If this fails, the format has changed, and screens that people have kept can't be read.
 test "a screen that an earlier version packed can still be unpacked" {
   expect unpack(cairo_packed) == cairo_screen()
+}
+
+// Its dictionary of 20,000 bytes fills up with renditions along the way.
+const old_series = embed "samples/series/"
+
+test "a series that an earlier version packed can still be unpacked" {
+  var unpacker = Unpacker.new()
+  expect old_series.size == 3
+  for seed, (_, packed) in old_series { expect unpacker.unpack(packed) == small_board(seed) }
 }
 
 // Changes a byte, and then mends the packet's checksum, as an attacker could.

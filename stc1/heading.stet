@@ -1,11 +1,12 @@
 // Codes what a cell is, where it goes and what its colors are.
-import ./blend { Colors }
-import ./canvas { Canvas, Rect }
-import ./color { Color, mix }
+import ../codec/blend { Colors }
+import ../codec/color { Color, mix }
+import ../codec/geometry { Rect }
+import ../codec/numbers { code_number, code_signed, code_tree, code_wide, number_slots }
+import ../codec/range_coder { Coder }
+import ./canvas { Canvas }
 import ./dictionary { Dictionary }
-import ./numbers { code_number, code_signed, code_tree, code_wide, number_slots }
 import ./outline { max_height, max_width }
-import ./range_coder { Coder }
 
 pub type Kind =
   | known(Int)  // It uses the mask with this number.

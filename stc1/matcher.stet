@@ -1,9 +1,9 @@
 // Recognizes a cell as a known mask in some ink.
-import ./blend { Colors, Coverage }
-import ./color { Color, distance, level, rgb }
-import ./corrections { worst_error }
+import ../codec/blend { Colors, Coverage }
+import ../codec/color { Color, distance, level, rgb }
+import ../codec/corrections { worst_error }
+import ../codec/shape { Shape }
 import ./dictionary { Dictionary }
-import ./shape { Shape }
 
 // The share of a cell's ink, in thousandths, that may be out of place in a mask that's offered for
 // it. Rounding moves less than this, and another character moves much more.

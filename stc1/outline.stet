@@ -1,8 +1,9 @@
 // Grows a rectangle around a mark on a flat background, until no ink crosses its edges.
 //
 // These are only guesses at what's text. A wrong one costs bytes, but can't cost a pixel.
-import ./canvas { Canvas, Rect }
-import ./color { Color }
+import ../codec/color { Color }
+import ../codec/geometry { Rect }
+import ./canvas { Canvas }
 
 // The largest cell. These are part of the format, since a reader refuses a larger one.
 pub const max_height = 96

@@ -1,5 +1,5 @@
+import ../codec/color { Color }
 import ./canvas { Canvas }
-import ./color { Color }
 
 // Makes a canvas from rows of characters. A dot is black, the digits 1 to 9 are grays up to white,
 // and anything else is a blue.

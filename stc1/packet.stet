@@ -9,7 +9,8 @@
 //   4          the CRC-32C of everything above
 import crc
 import cursor
-import ./canvas { Side, strip_count }
+import ../codec/geometry { Side }
+import ./canvas { strip_count }
 import ./dictionary { MemoryLimit }
 
 const magic = "STC1"

@@ -2,9 +2,9 @@
 //
 // A renderer rounds the same way each time, so the corrections for a character in a pair of colors
 // only have to be paid for once. When there's no room left, all renditions are forgotten.
-import ./blend { Colors }
-import ./chains { Chains }
-import ./color { Color, hash_pixels, mix }
+import ../codec/blend { Colors }
+import ../codec/chains { Chains }
+import ../codec/color { Color, hash_pixels, mix }
 
 pub data Key { mask: u32, colors: Colors }
 

@@ -1,21 +1,12 @@
 // A whole screen's pixels, and their coding as plain pixels. Strips of rows are coded separately,
 // so that they can be spread over the cores.
 import parallel
-import ./color { Color, level, rgb }
-import ./plain
-import ./range_coder { Coder, Reader, Writer }
-
-// The format stores a width or a height in 16 bits.
-pub type Side = Int where 0 <= it <= 65_535
+import ../codec/color { Color, level, rgb }
+import ../codec/geometry { Rect, Side }
+import ../codec/plain
+import ../codec/range_coder { Coder, Reader, Writer }
 
 pub data Canvas { width: Side, height: Side, pixels: List<Color> }
-
-// The right and bottom edges are just outside it.
-pub data Rect { left: Int, top: Int, right: Int, bottom: Int }
-
-pub inline fn Rect.width(self) -> Int { @right - @left }
-pub inline fn Rect.height(self) -> Int { @bottom - @top }
-pub inline fn Rect.area(self) -> Int { @width() * @height() }
 
 pub inline fn Canvas.at(self, x: Int, y: Int) -> Color { @pixels[y * @width + x] }
 

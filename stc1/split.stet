@@ -1,7 +1,8 @@
 // Splits a word whose characters touch. Smoothing often joins them by faint pixels, and without
 // splitting, every pair of neighbors would need a mask of its own.
-import ./canvas { Canvas, Rect }
-import ./color { Color, distance }
+import ../codec/color { Color, distance }
+import ../codec/geometry { Rect }
+import ./canvas { Canvas }
 
 // `peak` is a column's strongest pixel, and `bond` is the strongest pair of pixels that joins it to
 // the column on its left, as a product.

@@ -3,11 +3,11 @@
 //
 // All of its memory is set aside when it's made. When that's used up it forgets every mask, and
 // learns again those that are still on the screen.
-import ./blend { Coverage }
-import ./chains { Chains }
-import ./color { Color }
+import ../codec/blend { Coverage }
+import ../codec/chains { Chains }
+import ../codec/color { Color }
+import ../codec/shape { Shape }
 import ./renditions { Key, Renditions }
-import ./shape { Shape }
 
 // The format stores the limit in 32 bits.
 pub type MemoryLimit = Int where 0 <= it <= 0xffff_ffff

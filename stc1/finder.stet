@@ -2,9 +2,10 @@
 //
 // There's no grid. A scan finds the top of some character, and the finder then follows its line to
 // the left and right, so that the cells of a number or a sentence come out in reading order.
-import ./blend { Colors }
-import ./canvas { Canvas, Rect }
-import ./color { Color, distance }
+import ../codec/blend { Colors }
+import ../codec/color { Color, distance }
+import ../codec/geometry { Rect }
+import ./canvas { Canvas }
 import ./outline { Outliner }
 import ./split
 

@@ -1,5 +1,5 @@
 import bytes
-import ./blend { Colors }
+import ../codec/blend { Colors }
 
 fn near(dictionary: Dictionary, shape: Shape) -> List<Int> {
   var numbers = List<Int>()

@@ -1,7 +1,7 @@
 // Returns to the canvas the cells that aren't worth a mask, before any time is spent on them.
-import ./blend { Colors }
+import ../codec/blend { Colors }
+import ../codec/color { Color, distance, hash_pixels }
 import ./canvas { Canvas }
-import ./color { Color, distance, hash_pixels }
 import ./dictionary { Dictionary }
 import ./finder { Cell, Cells }
 

@@ -1,0 +1,11 @@
+// Sizes and boxes, in pixels.
+
+// The format stores a width or a height in 16 bits.
+pub type Side = Int where 0 <= it <= 65_535
+
+// The right and bottom edges are just outside it.
+pub data Rect { left: Int, top: Int, right: Int, bottom: Int }
+
+pub inline fn Rect.width(self) -> Int { @right - @left }
+pub inline fn Rect.height(self) -> Int { @bottom - @top }
+pub inline fn Rect.area(self) -> Int { @width() * @height() }
