@@ -1,0 +1,288 @@
+// Codes a block of bytes by how often each one occurs, with tabled asymmetric numeral systems
+// (tANS). That takes about a nanosecond a byte, and a common byte can cost well under a bit.
+//
+// A block is a Mode, and then the bytes themselves, the one byte that they all are, or else a
+// table of weights and a string of bits. The writer works from the last byte to the first, so the
+// bits are read from their end.
+import cursor { Cursor }
+import cursor/low_bits
+
+pub type Damaged {}
+
+type Mode = stored | constant | weighted
+
+pub const max_size = (1 << 24) - 1
+
+// A table of weights wouldn't pay for itself in a shorter block.
+const min_weighted = 24
+
+// A table has 1 << width states.
+const min_width = 5
+const max_width = 12
+const max_states = 1 << max_width
+type Width = Int where min_width <= it <= max_width
+
+// The bytes take turns among four states, so that the processor can overlap their steps. Together
+// they use at most 48 bits, which one load or store can move.
+const lanes = 4
+
+pub fn write(edit out: List<u8>, bytes: [u8]) {
+  require bytes.size <= max_size
+
+  [first, ..] = bytes else return
+  if bytes[1..] == bytes[..bytes.size - 1] {
+    out.extend([u8(Int(Mode.constant)), first])
+    return
+  }
+
+  start = out.size
+  if bytes.size >= min_weighted {
+    out.push(u8(Int(Mode.weighted)))
+    write_weighted(edit out, bytes)
+    if out.size - start <= bytes.size { return }
+    out.truncate(start)
+  }
+
+  out.push(u8(Int(Mode.stored)))
+  out.extend(bytes)
+}
+
+pub fn read(edit input: Cursor, size: Size) -> List<u8> fails Damaged | cursor.Error {
+  if size == 0 { return [] }
+  match Mode.all.get(input.u8()) else fail Damaged {} {
+    :stored => copy input.bytes(size)
+    :constant => List.filled(size, input.u8())
+    :weighted => {
+      table = Table.of(read_grades(edit input), size)
+      var bytes = List.filled(size, u8(0))
+      if not decode(table, input.length_prefixed(), edit bytes) { fail Damaged {} }
+      bytes
+    }
+  }
+}
+
+fn write_weighted(edit out: List<u8>, bytes: [u8]) {
+  counts = histogram(bytes)
+  grades = counts[..(counts.find_last_where(count => count > 0) else 0) + 1].map(grade_of)
+  write_grades(edit out, grades)
+  encode(Table.of(grades, bytes.size), bytes, edit out)
+}
+
+// Counts in four tables, so that a run of one byte doesn't wait on a single counter.
+fn histogram(bytes: [u8]) -> [u32; 256] {
+  require bytes.size <= max_size
+
+  var counts = [[u32(0); 256]; 4]
+  for at in 0..bytes.size / 8 {
+    eight = bytes.load_le64(8 * at)
+    for k in 0..8 {
+      edit count = counts[k % 4][u8.wrap(eight >> (8 * k))]
+      count = count +% 1  // There are too few bytes for this to wrap.
+    }
+  }
+
+  for byte in bytes[bytes.size / 8 * 8..] { counts[0][byte] += 1 }
+  for byte in 0..256 {
+    counts[0][byte] += counts[1][byte] + counts[2][byte] + counts[3][byte]
+  }
+
+  counts[0]
+}
+
+// A byte's count, to the nearest half of a doubling. Zero means that it doesn't occur.
+type Grade = Int where 0 <= it <= 48
+
+fn grade_of(count: u32) -> Grade { (u64(count) * count).bit_width() }
+
+fn weight_of(grade: Grade) -> Int {
+  if grade == 0 { 0 } else { (5 + 2 * (1 - grade % 2)) << ((grade - 1) / 2) }
+}
+
+// Each grade is written as its difference from the last, in Elias's gamma code.
+fn write_grades(edit out: List<u8>, grades: [Grade]) {
+  out.push(u8(grades.size - 1))
+  var word = u64(0), count = 0, last = 0
+  for grade in grades {
+    code = if grade > last { 2 * (grade - last) } else { 2 * (last - grade) + 1 }
+    zeros = code.bit_width() - 1
+    gamma = (2 * (code - (1 << zeros)) + 1) << zeros
+    low_bits.append(edit out, edit word, edit count, u64(gamma), 2 * zeros + 1)
+    last = grade
+  }
+
+  low_bits.pad(edit out, edit word, edit count)
+}
+
+fn read_grades(edit input: Cursor) -> List<Grade> fails Damaged | cursor.Error {
+  count = Int(input.u8()) + 1
+  var grades = List<Grade>(), at = 0, last = 0
+  grades.reserve(count)
+  for _ in 0..count {
+    if at > 8 * input.rest.size { fail Damaged {} }
+    word = low_bits.peek_at(input.rest, at)
+    zeros = word.trailing_zeros()
+    if zeros > 7 { fail Damaged {} }
+    code = (1 << zeros) + (Int(u16.wrap(word >> (zeros + 1))) & ((1 << zeros) - 1))
+    last += if code % 2 == 0 { code / 2 } else { -(code / 2) }
+    grades.push(Grade.of(last) else fail Damaged {})
+    at += 2 * zeros + 1
+  }
+
+  _ = input.bytes(at.ceil_div(8))
+  if last == 0 { fail Damaged {} }
+  grades
+}
+
+// `shares` says how many states stand for each byte, and `bytes` which byte each state stands for.
+data Table { width: Width, shares: List<Int>, bytes: List<u8> }
+
+// Each byte that occurs gets one state, and the rest are shared out by weight.
+fn Table.of(grades: [Grade], size: Size) -> Table {
+  used = grades.count(grade => grade > 0)
+  width = max(size.bit_width() - 4, used.bit_width() + 1).clamp(min_width, max_width)
+  states = 1 << width
+  total = grades.sum(weight_of)
+  var shares = grades.map(grade => max(weight_of(grade) * states - total, 0))
+  all_excess = shares.sum() + 1
+
+  var excess = 1, given = 0, bytes = List.filled(states, u8(0)), state = 0
+  step = states / 2 + states / 8 + 3
+  for byte, edit share in shares {
+    if grades[byte] == 0 { continue }
+    excess += share
+    due = excess * (states - used) / all_excess
+    (share, given) = (1 + due - given, due)
+    for _ in 0..share {
+      bytes[state] = u8(byte)
+      state = (state + step) & (states - 1)
+    }
+  }
+
+  Table { width, shares, bytes }
+}
+
+// (state + bits) >> 16 is how many bits leave a state, and `start` finds the next in a table.
+data Transition { bits: u32 = 0, start: u32 = 0 }
+
+// Here a state runs from 1 << width up to twice that.
+simd fn encode(table: Table, bytes: [u8], edit out: List<u8>) {
+  states = 1 << table.width
+  var transitions = [Transition {}; 256], starts = [u16(0); 256], start = 0
+  for byte, share in table.shares {
+    if share == 0 { continue }
+    most = table.width - max((share - 1).bit_width() - 1, 0)
+    transitions[byte] = Transition {
+      bits: u32.wrap((most << 16) - (share << most)),
+      start: u32.wrap(start - share),
+    }
+
+    starts[byte] = u16(start)
+    start += share
+  }
+
+  var next = [u16(0); max_states]
+  for state, byte in table.bytes {
+    next[starts[byte]] = u16(states + state)
+    starts[byte] += 1
+  }
+
+  var packed = List.filled((bytes.size + lanes + 1) * table.width / 8 + 16, u8(0))
+  var bits = Bits {}, a = u32(states), b = a, c = a, d = a
+  for byte in reverse bytes[bytes.size / lanes * lanes..] {
+    a = bits.step(a, transitions[byte], next)
+    bits.flush(edit packed)
+  }
+
+  for group in reverse 0..bytes.size / lanes {
+    four = bytes.chunk(group, lanes)
+    d = bits.step(d, transitions[four[3]], next)
+    c = bits.step(c, transitions[four[2]], next)
+    b = bits.step(b, transitions[four[1]], next)
+    a = bits.step(a, transitions[four[0]], next)
+    bits.flush(edit packed)
+  }
+
+  for state in [d, c, b, a] { bits.add(state, u32(table.width)) }
+  bits.add(1, 1)  // This marks the end.
+  bits.flush(edit packed)
+  cursor.put_length_prefixed(edit out, packed[..bits.at + Int(bits.count > 0)])
+}
+
+// Bits that are waiting to be stored at `at`. They're flushed before there can be 64.
+data Bits { word: u64 = 0, count: u32 = 0, at: Size = 0 }
+
+inline fn Bits.add(edit self, value: u32, count: u32) {
+  @word |= (u64(value) & ((u64(1) << (count & 63)) - 1)) <<% (@count & 63)
+  @count = @count +% count
+}
+
+inline fn Bits.flush(edit self, edit packed: [u8]) {
+  packed.store_le64(@at, @word)
+  @at += @count >> 3
+  @word >>= @count & 56
+  @count &= 7
+}
+
+inline fn Bits.step(edit self, state: u32, transition: Transition, next: [u16; max_states]) -> u32 {
+  count = (state +% transition.bits) >> 16
+  @add(state, count)
+  next[((state >> (count & 31)) +% transition.start) % max_states]
+}
+
+// A state gives a byte, and the next state is `base` plus `bits` bits of the input.
+data Step { byte: u8 = 0, bits: u8 = 0, base: u16 = 0 }
+
+// Returns false unless the bits run out exactly, with every lane back where the writer began.
+simd fn decode(table: Table, packed: [u8], edit bytes: [u8]) -> Bool {
+  var steps = [Step {}; max_states], ranks = [u16(0); 256]
+  for byte, share in table.shares { ranks[byte] = u16(share) }
+  for state, byte in table.bytes {
+    rank = Int(ranks[byte])
+    ranks[byte] += 1
+    bits = table.width + 1 - rank.bit_width()
+    steps[state] = Step { byte, bits: u8(bits), base: u16((rank << bits) - (1 << table.width)) }
+  }
+
+  // The padding lets eight bytes be loaded below any bit that a group of bytes can reach.
+  last = packed.last() else return false
+  if last == 0 { return false }
+  padding = 24
+  padded = concat([[u8(0); padding], packed])
+  var window = Window.below(padded, 8 * (padded.size - 1) + last.bit_width() - 1)
+  width = u8(table.width)
+  var a = window.take_bits(width), b = window.take_bits(width)
+  var c = window.take_bits(width), d = window.take_bits(width)
+
+  for group in 0..bytes.size / lanes {
+    if window.position() < 8 * padding { return false }
+    window = Window.below(padded, window.position())
+    edit four = bytes.chunk(group, lanes)
+    (four[0], a) = window.step(steps[a % max_states])
+    (four[1], b) = window.step(steps[b % max_states])
+    (four[2], c) = window.step(steps[c % max_states])
+    (four[3], d) = window.step(steps[d % max_states])
+  }
+
+  window = Window.below(padded, window.position())
+  for edit byte in bytes[bytes.size / lanes * lanes..] { (byte, a) = window.step(steps[a]) }
+  window.position() == 8 * padding and a | b | c | d == 0
+}
+
+// At least 56 bits of the input, of which the lowest `count` are unread.
+data Window { word: u64, start: Int, count: u32 }
+
+inline fn Window.below(padded: [u8], at: Int) -> Window {
+  byte = (at >> 3) - 7
+  Window { word: padded.load_le64(byte), start: 8 * byte, count: 56 + u32(at & 7) }
+}
+
+inline fn Window.take_bits(edit self, bits: u8) -> u32 {
+  @count = @count -% u32(bits)
+  u32.wrap((@word >> (@count & 63)) & ((u64(1) << (bits & 63)) - 1))
+}
+
+inline fn Window.step(edit self, step: Step) -> (u8, u32) {
+  (step.byte, u32(step.base) +% @take_bits(step.bits))
+}
+
+inline fn Window.position(self) -> Int { @start + @count }
