@@ -7,7 +7,7 @@
 import cursor { Cursor }
 import cursor/low_bits
 
-pub type Damaged {}
+pub data Damaged {}
 
 type Mode = stored | constant | weighted
 
