@@ -1,0 +1,59 @@
+// Which pixels of a strip are hidden by cells, so that the backdrop needn't get them right.
+import ./geometry { Rect, Side }
+import ./picture { bits_between }
+
+// A word has a bit for each pixel of a *block*: 64 pixels of one row. A block's words are in order
+// of their rows, so that one vector operation reaches 16 rows of a character.
+pub type Cover { top: Side, rows: Side, words: List<u64> }
+
+const group = 16
+
+pub fn Cover.new(strip: Rect) -> Cover {
+  words = List.filled(strip.right.ceil_div(64) * strip.height() + group, u64(0))
+  var cover = Cover { top: strip.top, rows: strip.height(), words }
+
+  // What lies beyond the right edge counts as hidden.
+  if strip.right % 64 != 0 {
+    cover.add(Rect { ..strip, left: strip.right, right: strip.right.round_up(64) })
+  }
+
+  cover
+}
+
+pub inline fn Cover.word(self, block: Side, y: Side) -> u64 { @words[block * @rows + y - @top] }
+
+// Both of these ignore any rows outside the strip.
+pub inline fn Cover.add(edit self, box: Rect) {
+  each_group(@top, @rows, box, (at, count, bits) => {
+    edit words = @words[at..at + group]
+    var marked = [u64(0); group]
+    for k in 0..group {
+      marked[k] = words[k] | if k < count { bits } else { 0 }
+    }
+
+    for k in 0..group { words[k] = marked[k] }
+  })
+}
+
+pub inline fn Cover.hides(self, box: Rect) -> Bool {
+  var showing = u64(0)
+  each_group(@top, @rows, box, (at, count, bits) => {
+    words = @words[at..at + group]
+    for k in 0..group {
+      showing |= if k < count { bits & ~words[k] } else { 0 }
+    }
+  })
+
+  showing == 0
+}
+
+// Passes `visit` the place of a group's first word, how many of the box's rows are left, and its
+// columns.
+inline fn each_group(top: Side, rows: Side, box: Rect, visit: fn(Int, Int, u64)) {
+  (left, right) = (u32(box.left), u32(box.right))
+  (first, end) = (max(i32(box.top) - top, 0), min(i32(box.bottom) - top, rows))
+  for block in Int(left / 64)..(Int(right) + 63) / 64 {
+    bits = bits_between(left - 64 * block, right - 64 * block)
+    for row in first..end by group { visit(block * rows + row, end - row, bits) }
+  }
+}

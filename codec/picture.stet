@@ -1,0 +1,207 @@
+// Looks at a screen's RGB bytes where they are, many pixels at a time.
+import hint
+import masks
+import ./color { Color, mix, rgb }
+import ./geometry { Rect, Side }
+
+// Three bytes for each pixel, row by row from the top.
+pub data Picture { width: Side, height: Side, rgb: [u8] }
+
+// The largest cell. These are part of the format, since a reader refuses a larger one.
+pub const max_height = 96
+pub const max_width = 256
+pub type CellWidth = Int where 1 <= it <= max_width
+pub type CellHeight = Int where 1 <= it <= max_height
+
+// A cell's pixels as RGB bytes, whose rows are `stride` bytes apart. Rows are handled 32 bytes at a
+// time, which is only quick if `bytes` goes on for that long after the last one.
+pub data Patch { bytes: [u8], stride: u32, width: CellWidth, height: CellHeight }
+
+pub const patch_slack = 32
+
+pub inline fn color_at(bytes: [u8], x: Int) -> Color {
+  rgb(bytes[3 * x], bytes[3 * x + 1], bytes[3 * x + 2])
+}
+
+pub inline fn Picture.at(self, x: Side, y: Side) -> Color { color_at(@rgb, y * @width + x) }
+
+// Returns the bytes from a pixel to the end of the picture.
+pub inline fn Picture.from(self, x: Side, y: Side) -> [u8] { @rgb[3 * (y * @width + x)..] }
+
+pub inline fn Picture.patch(self, box: Rect) -> Patch {
+  Patch {
+    bytes: @from(box.left, box.top),
+    stride: u32(3 * @width),
+    width: box.width(),
+    height: box.height(),
+  }
+}
+
+pub inline fn Patch.packed(bytes: [u8], width: CellWidth, height: CellHeight) -> Patch {
+  Patch { bytes, stride: u32(3 * width), width, height }
+}
+
+// Calls `look` with the first `size` bytes, and makes up zeros for any that are missing.
+pub inline fn padded<T: Plain>(bytes: [u8], size: Size, look: fn([u8]) -> T) -> T {
+  if bytes.size >= size { return look(bytes[..size]) }
+  hint.cold_path()
+  look(with_zeros(bytes, size)[..size])
+}
+
+pub fn with_zeros(bytes: [u8], size: Size) -> List<u8> {
+  hint.no_inline()
+
+  var longer = copy bytes
+  longer.grow_to(size, 0)
+  longer
+}
+
+// Has a bit for each of 64 pixels, which is set if the pixel isn't of this color.
+pub inline fn unlike_color(pixels: [u8], color: Color) -> u64 {
+  require pixels.size == 192
+
+  masks.bitmask_x64(x => color_at(pixels, x) != color)
+}
+
+// Has a bit for each of 64 pairs of pixels, which is set if they differ.
+pub inline fn unlike_pixels(a: [u8], b: [u8]) -> u64 {
+  require a.size == 192, b.size == 192
+
+  var differences = [u8(0); 192]
+  for i in 0..192 { differences[i] = a[i] ^ b[i] }
+  masks.bitmask_x64(x => color_at(differences, x) != 0)
+}
+
+// Has the bits from `low` up to but not including `high`, as far as those are in 0..64.
+pub inline fn bits_between(low: Int, high: Int) -> u64 { bits_below(high) & ~bits_below(low) }
+
+inline fn bits_below(place: Int) -> u64 {
+  if place >= 64 { ~u64(0) } else { (u64(1) << max(place, 0)) - 1 }
+}
+
+// Returns the bytes of a column of the patch that's 32 bytes wide.
+inline fn Patch.column<T: Plain>(self, start: Size, look: fn([u8]) -> T) -> T {
+  padded(@bytes[start..], (@height - 1) * @stride + 32, look)
+}
+
+pub inline fn Patch.has_same_pixels(self, other: Patch) -> Bool {
+  require @width == other.width, @height == other.height
+
+  for start in 0..3 * @width by 32 {
+    differing = @column(start, ours => other.column(start, theirs => {
+      var differences = [u8(0); 32]
+      for y in 0..@height {
+        a = ours[y * @stride..y * @stride + 32]
+        b = theirs[y * other.stride..y * other.stride + 32]
+        for i in 0..32 { differences[i] |= a[i] ^ b[i] }
+      }
+
+      masks.bitmask_x32(i => differences[i] != 0)
+    }))
+
+    if differing.trailing_zeros() < min(3 * @width - start, 32) { return false }
+  }
+
+  true
+}
+
+// The 32 bytes that start at 32 - n have 0xff in their first n.
+const ramp: [u8; 64] = make_ramp()
+
+fn make_ramp() -> [u8; 64] {
+  var bytes = [u8(0); 64]
+  bytes[..32].fill(0xff)
+  bytes
+}
+
+inline fn first_bytes(count: Int) -> [u8] {
+  start = 32 - count.clamp(0, 32)
+  ramp[start..start + 32]
+}
+
+// Depends only on the size and the pixels. Its high bits are the best mixed.
+pub inline fn Patch.hash(self) -> u32 {
+  var hash = u32((@width << 8) | @height)
+  for start in 0..3 * @width by 32 {
+    wanted = first_bytes(3 * @width - start)
+    hash = mix(hash, @column(start, bytes => {
+      var sums = [u32(0); 8]
+      for y in 0..@height {
+        row = bytes[y * @stride..y * @stride + 32]
+        for k in 0..8 {
+          sums[k] = (sums[k].rotate_left(5) +% (row.load_le32(4 * k) & wanted.load_le32(4 * k)))
+            ^ (sums[k] >> 3)
+        }
+      }
+
+      var total = u32(0)
+      for k in 0..8 { total = total +% sums[k] *% lane_factors[k] }
+      total
+    }))
+  }
+
+  hash
+}
+
+const lane_factors: [u32; 8] = [
+  0x9e37_79b1, 0x85eb_ca77, 0xc2b2_ae3d, 0x27d4_eb2f, 0x1656_67b1, 0xcc9e_2d51, 0x1b87_3593,
+  0x7feb_352d,
+]
+
+// Copies the patch to the start of `out`, whose rows are `stride` bytes apart.
+pub inline fn Patch.draw(self, edit out: [u8], stride: u32) {
+  size = 3 * @width
+  reach = size.round_up(32)
+  if (@height - 1) * stride + reach > out.size or (@height - 1) * @stride + reach > @bytes.size {
+    hint.cold_path()
+    @draw_exactly(edit out, stride)
+    return
+  }
+
+  for start in 0..size by 32 {
+    wanted = first_bytes(size - start)
+    source = @bytes[start..start + (@height - 1) * @stride + 32]
+    edit target = out[start..start + (@height - 1) * stride + 32]
+    for y in 0..@height {
+      from = source[y * @stride..y * @stride + 32]
+      edit to = target[y * stride..y * stride + 32]
+      var row = [u8(0); 32]
+      for i in 0..32 { row[i] = (from[i] & wanted[i]) | (to[i] & ~wanted[i]) }
+      for i in 0..32 { to[i] = row[i] }
+    }
+  }
+}
+
+fn Patch.draw_exactly(self, edit out: [u8], stride: u32) {
+  hint.no_inline()
+
+  for y in 0..@height { out[y * stride..y * stride + 3 * @width].copy_from(@row(y)) }
+}
+
+pub inline fn Patch.row(self, y: Int) -> [u8] { @bytes[y * @stride..y * @stride + 3 * @width] }
+
+// Returns the patch of the rows from `top` up to `bottom`.
+pub inline fn Patch.rows(self, top: Int, bottom: Int) -> Patch {
+  Patch { ..self, bytes: @bytes[top * @stride..], height: bottom - top }
+}
+
+// Replaces the list's contents with the patch's colors.
+pub fn Patch.read_colors(self, edit colors: List<Color>) {
+  colors.clear()
+  for y in 0..@height {
+    row = @row(y)
+    for x in 0..@width { colors.push(color_at(row, x)) }
+  }
+}
+
+pub fn append_colors(edit bytes: List<u8>, colors: [Color]) {
+  start = bytes.size
+  bytes.grow_by(3 * colors.size, 0)
+  for i, color in colors { set_color(edit bytes[start..], i, color) }
+}
+
+pub inline fn set_color(edit bytes: [u8], x: Int, color: Color) {
+  edit pixel = bytes[3 * x..3 * x + 3]
+  pixel.store_be16(0, u16.wrap(color >> 8))
+  pixel[2] = u8.wrap(color)
+}
