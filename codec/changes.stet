@@ -1,0 +1,114 @@
+// Finds where a row differs from the backdrop's row above it, apart from what cells hide. Those
+// pixels are all that the finder and the backdrop have to look at.
+import masks
+import ./color { Color }
+import ./cover { Cover }
+import ./geometry { Side }
+import ./picture { color_at, unlike_pixels }
+
+// A row is passed as RGB bytes, with a pixel of padding before it and a block after its last block.
+pub inline fn padded_size(width: Side) -> Size { 3 + 192 * (width.ceil_div(64) + 1) }
+
+// A block of 64 pixels in which some have changed. Each u64 has a bit for each pixel. An *edge* is
+// a pixel that differs from the one on its left.
+pub data Block { number: u16 = 0, changed: u64 = 0, edges: u64 = 0, edges_above: u64 = 0 }
+
+// Fills the start of `blocks`, and returns how many there are. In a strip's first row, every pixel
+// that shows counts as changed.
+pub simd fn find_changes(
+  row: [u8],
+  above: [u8],
+  cover: Cover,
+  y: Side,
+  is_first: Bool,
+  edit blocks: [Block],
+) -> Size {
+  require blocks.size <= 1024,
+    row.size >= 3 + 192 * blocks.size,
+    above.size >= 3 + 192 * blocks.size
+
+  var count: Size = 0
+  forced = if is_first { ~u64(0) } else { 0 }
+  for number in 0..blocks.size {
+    at = 3 + 192 * number
+    changed =
+      (unlike_pixels(row[at..at + 192], above[at..at + 192]) | forced) & ~cover.word(number, y)
+    if changed == 0 { continue }
+
+    blocks[count] = Block {
+      number: u16(number),
+      changed,
+      edges: unlike_pixels(row[at..at + 192], row[at - 3..at + 189]) & ~u64(Int(number == 0)),
+      edges_above: unlike_pixels(above[at..at + 192], above[at - 3..at + 189])
+        & ~u64(Int(number == 0)),
+    }
+
+    count += 1
+  }
+
+  count
+}
+
+// A block with more edges than this in the row above is a texture, and not text on a flat color.
+const max_edges_above = 20
+
+// Visits each pixel that may be at the top of a character, and passes the color that's behind it.
+// A strip's first row has nothing known above it.
+pub inline fn each_corner(
+  blocks: [Block],
+  row: [u8],
+  above: [u8],
+  is_first: Bool,
+  visit: fn(Side, Color),
+) {
+  var before = Block {}
+  for block in blocks {
+    if before.number + 1 != block.number { before = Block {} }
+    if block.edges_above.count_ones() <= max_edges_above {
+      fresh = fresh_starts(block, before)
+      peaks = if is_first { 0 } else { peak_starts(block, before) & ~fresh }
+      var corners = peaks | fresh
+      while corners != 0 {
+        place = corners.trailing_zeros()
+        corners = masks.clear_first_set_bit(corners)
+        x = 64 * Int(block.number) + place
+        visit(x, if (peaks >> place) & 1 == 1 { color_at(above, x + 1) } else { color_at(row, x) })
+      }
+    }
+
+    before = block
+  }
+}
+
+// Moves each pixel's bit to the right, and brings in those of the block before.
+inline fn shifted(bits: u64, before: u64, by: Int) -> u64 { (bits <<% by) | (before >> (64 - by)) }
+
+// Finds the starts of runs of changes that have one flat color above them and at both upper
+// corners. Any other run carries on something from the rows above, such as a chart's line.
+inline fn peak_starts(block: Block, before: Block) -> u64 {
+  starts = block.changed & ~shifted(block.changed, before.changed, 1)
+  flat = block.changed & ~block.edges_above
+
+  // Adding a start's bit carries it along its run, to where the changes or the flat color end.
+  sum = flat +% (starts & flat)
+  var ends = sum & ~block.changed & ~block.edges_above, peaks = u64(0)
+  while ends != 0 {
+    earlier = starts & (ends ^ (ends - 1))
+    peaks |= u64(1) << (earlier.bit_width() - 1)
+    ends = masks.clear_first_set_bit(ends)
+  }
+
+  if sum < flat { peaks | (u64(1) << (starts.bit_width() - 1)) } else { peaks }
+}
+
+// Finds the edges that follow four changed pixels of one color. That's where text touches the top
+// of its field, or of the strip.
+inline fn fresh_starts(block: Block, before: Block) -> u64 {
+  (even, even_before) = (block.changed & ~block.edges, before.changed & ~before.edges)
+  block.changed
+    & block.edges
+    & shifted(even, even_before, 1)
+    & shifted(even, even_before, 2)
+    & shifted(even, even_before, 3)
+    & shifted(block.changed, before.changed, 4)
+}
