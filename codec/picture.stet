@@ -186,18 +186,38 @@ pub inline fn Patch.rows(self, top: Int, bottom: Int) -> Patch {
 }
 
 // Replaces the list's contents with the patch's colors.
-pub fn Patch.read_colors(self, edit colors: List<Color>) {
-  colors.clear()
+pub simd fn Patch.read_colors(self, edit colors: List<Color>) {
+  colors.grow_to(@width * @height + 8, 0)
   for y in 0..@height {
-    row = @row(y)
-    for x in 0..@width { colors.push(color_at(row, x)) }
+    for start in 0..@width by 8 {
+      eight = padded(@bytes[y * @stride + 3 * start..], 32, pixels => {
+        var loaded = [u32(0); 8]
+        for x in 0..8 { loaded[x] = color_at(pixels, x) }
+        loaded
+      })
+
+      edit part = colors[y * @width + start..][..8]
+      for x in 0..8 { part[x] = eight[x] }
+    }
   }
+
+  colors.truncate(@width * @height)
 }
 
 pub fn append_colors(edit bytes: List<u8>, colors: [Color]) {
   start = bytes.size
   bytes.grow_by(3 * colors.size, 0)
-  for i, color in colors { set_color(edit bytes[start..], i, color) }
+  set_colors(edit bytes[start..], colors)
+}
+
+pub simd fn set_colors(edit bytes: [u8], colors: [Color]) {
+  require bytes.size == 3 * colors.size
+
+  for x, color in colors {
+    bytes[3 * x] = u8.wrap(color >> 16)
+    bytes[3 * x + 1] = u8.wrap(color >> 8)
+    bytes[3 * x + 2] = u8.wrap(color)
+  }
 }
 
 pub inline fn set_color(edit bytes: [u8], x: Int, color: Color) {

@@ -3,6 +3,10 @@ import random
 fn colors_of(patch: Patch) -> List<Color> {
   var colors = List<Color>()
   patch.read_colors(edit colors)
+  expect colors == List.filled_by(
+    patch.width * patch.height,
+    i => color_at(patch.row(i / patch.width), i % patch.width),
+  )
   colors
 }
 

@@ -1,0 +1,81 @@
+// All that's kept from one screen to the next: masks, their renditions, and where those were.
+//
+// All of its memory is set aside when it's made. It forgets only between screens, so that the
+// strips of a screen can share it.
+import ./color { Color }
+import ./layout { Layout, Placement }
+import ./mask_table { Mask, MaskTable }
+import ./renditions { Key, Renditions }
+
+// The format stores the limit in 32 bits.
+pub type MemoryLimit = Int where 0 <= it <= 0xffff_ffff
+
+pub type Dictionary {
+  pub readonly limit: MemoryLimit,
+  pub readonly masks: MaskTable,
+  pub readonly renditions: Renditions,
+  pub readonly layout: Layout,
+}
+  claim @memory() <= @limit
+
+pub fn Dictionary.new(limit: MemoryLimit) -> Dictionary {
+  claim result.limit == limit
+
+  // A mask is a third the size of a rendition, but forgetting one costs more.
+  eighth = usable(limit) / 8
+  Dictionary {
+    limit,
+    masks: MaskTable.new(2 * eighth),
+    renditions: Renditions.new(5 * eighth),
+    layout: Layout.new(eighth),
+  }
+}
+
+// The allocator rounds each list up, by as much as a quarter or a page, so that's left unspent.
+fn usable(limit: MemoryLimit) -> Size { max(limit - min(limit / 4, 65_536) - 256, 0) }
+
+// The bytes that its lists take.
+pub spec fn Dictionary.memory(self) -> Int {
+  @masks.memory() + @renditions.memory() + @layout.memory()
+}
+
+// Returns the new mask's number.
+pub fn Dictionary.learn(edit self, mask: Mask) -> Size {
+  require @masks.has_room(mask.coverage.size), mask.coverage.size == mask.width * mask.height
+  claim never allocates
+  claim @limit == old @limit
+
+  @masks.learn(mask)
+}
+
+// Returns the rendition's number, or none if there's no room for it or the key already has one.
+pub fn Dictionary.add_rendition(edit self, key: Key, pixels: [Color], hash: u32?) -> Int? {
+  claim never allocates
+  claim @limit == old @limit
+
+  if not @renditions.has_room(pixels.size) or @renditions.find(key) is not none { return none }
+  Mask { width, height, .. } = @masks.get(key.mask)
+  @renditions.add(key, width, height, pixels, hash)
+}
+
+// Takes the placements in each strip of a screen.
+pub fn Dictionary.set_layout(edit self, strips: [List<Placement>]) {
+  claim never allocates
+  claim @limit == old @limit
+
+  @layout.clear()
+  for placements in strips {
+    invariant @limit == old @limit
+
+    @layout.add_strip(placements)
+  }
+}
+
+// Forgets all but the first `mask_count` masks, and every rendition.
+pub fn Dictionary.forget(edit self, mask_count: Size) {
+  claim @limit == old @limit
+
+  @masks.truncate(mask_count)
+  @renditions.forget_all()
+  @layout.clear()
+}

@@ -1,0 +1,92 @@
+import bytes
+import ./blend { Colors }
+import ./picture { Patch }
+import ./shape { Shape }
+import ./sketch { Sketch }
+
+fn near(dictionary: Dictionary, shape: Shape) -> List<Int> {
+  var numbers = List<Int>()
+  dictionary.masks.each_near(shape, number => numbers.push_unique(number))
+  numbers
+}
+
+test "a mask is found by its shape until it's forgotten" {
+  var dictionary = Dictionary.new(40_000)
+  falling = dictionary.learn(Mask { width: 2, height: 2, coverage: [255, 40, 0, 100] })
+  rising = dictionary.learn(Mask { width: 2, height: 2, coverage: [0, 100, 255, 255] })
+  like_falling = Shape.of(2, 2, i => [60, 9, 0, 24][i])
+  like_rising = Shape.of(2, 2, i => [0, 24, 60, 60][i])
+  expect near(dictionary, like_falling) == [falling] and near(dictionary, like_rising) == [rising]
+
+  dictionary.forget(1)
+  expect near(dictionary, like_falling) == [falling] and near(dictionary, like_rising).is_empty()
+  expect dictionary.learn(Mask { width: 1, height: 1, coverage: [7] }) == 1
+  expect dictionary.masks.get(0).coverage == [255, 40, 0, 100]
+}
+
+type Row = List<u8> where 1 <= it.size <= 256
+type SmallLimit = Int where 0 <= it <= 12_000
+
+test "it gives back what it had room for, and never outgrows its limit" (
+  limit: SmallLimit,
+  rows: List<Row>,
+) {
+  var dictionary = Dictionary.new(limit), model = List<Row>()
+  for row in rows {
+    if not dictionary.masks.has_room(row.size) {
+      dictionary.forget(0)
+      model.clear()
+      continue
+    }
+
+    expect dictionary.learn(Mask { width: row.size, height: 1, coverage: row }) == model.size
+    key = Key { mask: u32(model.size), colors: Colors { background: 0, ink: 1 } }
+    model.push(row)
+    for i, kept in model { expect dictionary.masks.get(i).coverage == kept }
+
+    colors = row.map(coverage => u32(coverage))
+    drawn = Sketch.of(row.size, colors)
+    patch = Patch.packed(drawn.rgb, row.size, 1)
+    expect dictionary.renditions.find(key) is none
+    number = dictionary.add_rendition(key, colors, patch.hash())
+    expect dictionary.renditions.find(key) == number
+    expect dictionary.add_rendition(key, colors, none) is none
+    if number is some(added) {
+      expect dictionary.renditions.patch(added).has_same_pixels(patch)
+      expect dictionary.renditions.find_pixels(patch, patch.hash(), 0) == added
+      expect dictionary.renditions.find_pixels(patch, patch.hash(), 9) is none
+    }
+
+    dictionary.set_layout([List.filled(row.size, Placement {})])
+  }
+
+  expect heap_bytes(dictionary) <= limit
+}
+
+// Measures the real layout and the allocator's rounding, which the claim about memory can't see.
+fn heap_bytes(dictionary: Dictionary) -> Int {
+  (whole, empty) = (bytes.memory_size(dictionary), bytes.memory_size(Dictionary.new(0)))
+  (whole else panic("it can be measured")) - (empty else panic("it can be measured"))
+}
+
+test "the allocator's rounding is within the limit, at every scale" {
+  var limit = 864
+  while limit < 8 << 20 {
+    expect heap_bytes(Dictionary.new(limit)) <= limit
+    limit += limit / 9
+  }
+}
+
+test "a layout keeps the first placements that fit, until it's forgotten" {
+  var dictionary = Dictionary.new(6000)
+  strips = List.filled_by(3, top => List.filled_by(40, left => Placement {
+    left: u16(left),
+    top: u16(top),
+  }))
+
+  dictionary.set_layout(strips)
+  expect dictionary.layout.strip(0) == strips[0] and dictionary.layout.strip(1) == strips[1][..24]
+  expect dictionary.layout.strip(2).is_empty()
+  dictionary.forget(0)
+  expect dictionary.layout.strip(0).is_empty()
+}

@@ -1,0 +1,123 @@
+// Remembers how masks came out in particular colors, corrections and all.
+//
+// A renderer rounds the same way each time, so the corrections for a character in a pair of colors
+// only have to be paid for once. The pixels are kept as a screen has them, so that they can be
+// compared and drawn as they are.
+import ./blend { Colors }
+import ./chains { Chains }
+import ./color { Color, mix }
+import ./picture { CellHeight, CellWidth, Patch, patch_slack, set_colors }
+
+pub data Key { mask: u32, colors: Colors }
+
+// `start` is where its pixels begin.
+data Entry { key: Key, start: u32, last_column: u8, last_row: u8 }
+
+const vacant = Entry {
+  key: Key { mask: 0, colors: Colors { background: 0, ink: 0 } },
+  start: 0,
+  last_column: 0,
+  last_row: 0,
+}
+
+const entry_bytes = 20
+
+// There's an entry for each this many bytes of pixels.
+const typical_bytes = 3 * 64
+
+pub type Renditions {
+  size: Size = 0,
+  entries: List<Entry>,
+  by_key: Chains,
+  by_pixels: Chains,
+  bytes: List<u8>,
+  bytes_used: Size = 0,
+}
+
+pub fn Renditions.new(memory: Size) -> Renditions {
+  claim result.memory() <= memory
+
+  capacity = memory / (entry_bytes + 2 * chains.bytes_per_entry + typical_bytes)
+  Renditions {
+    entries: List.filled(capacity, vacant),
+    by_key: Chains.new(capacity),
+    by_pixels: Chains.new(capacity),
+    bytes: List.filled(capacity * typical_bytes, u8(0)),
+  }
+}
+
+// The bytes that its lists take.
+pub spec fn Renditions.memory(self) -> Int {
+  entry_bytes * @entries.size + @by_key.memory() + @by_pixels.memory() + @bytes.size
+}
+
+pub fn Renditions.has_room(self, area: Int) -> Bool {
+  @size < @entries.size and 3 * area + patch_slack <= @bytes.size - @bytes_used
+}
+
+pub fn Renditions.is_half_full(self) -> Bool {
+  2 * @size > @entries.size or 2 * @bytes_used > @bytes.size
+}
+
+// Returns the rendition's number. Only a packer looks pixels up, so only it passes their hash.
+pub fn Renditions.add(
+  edit self,
+  key: Key,
+  width: CellWidth,
+  height: CellHeight,
+  pixels: [Color],
+  hash: u32?,
+) -> Size {
+  require pixels.size == width * height, @has_room(pixels.size)
+  claim @memory() == (old self).memory()
+  claim never allocates
+
+  (number, start) = (@size, @bytes_used)
+  @size += 1
+  @bytes_used += 3 * pixels.size
+  set_colors(edit @bytes[start..@bytes_used], pixels)
+  @entries[number] = Entry {
+    key,
+    start: u32(start),
+    last_column: u8(width - 1),
+    last_row: u8(height - 1),
+  }
+
+  @by_key.add(key.hash(), number)
+  if hash is some(of_pixels) { @by_pixels.add(of_pixels, number) }
+  number
+}
+
+pub fn Renditions.forget_all(edit self) {
+  claim @memory() == (old self).memory()
+
+  if @size == 0 { return }
+  @by_key.clear()
+  @by_pixels.clear()
+  (@size, @bytes_used) = (0, 0)
+}
+
+// Returns the number of the rendition that was last added with this key.
+pub inline fn Renditions.find(self, key: Key) -> Int? {
+  @by_key.find(key.hash(), number => @entries[number].key == key)
+}
+
+// Returns the number of a rendition that has these very pixels, on this background.
+pub inline fn Renditions.find_pixels(self, patch: Patch, hash: u32, background: Color) -> Int? {
+  @by_pixels.find(hash, number => {
+    kept = @patch(number)
+    @key(number).colors.background == background
+      and kept.width == patch.width
+      and kept.height == patch.height
+      and kept.has_same_pixels(patch)
+  })
+}
+
+pub inline fn Renditions.key(self, number: Int) -> Key { @entries[number].key }
+
+pub inline fn Renditions.patch(self, number: Int) -> Patch {
+  Entry { start, last_column, last_row, .. } = @entries[number]
+  Patch.packed(@bytes[start..], Int(last_column) + 1, Int(last_row) + 1)
+}
+
+inline fn Key.hash(self) -> u32 { mix(mix(mix(0, @mask), @colors.background), @colors.ink) }
