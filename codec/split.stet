@@ -8,29 +8,32 @@ import ./picture { Patch, max_width, padded }
 pub type Splitter {
   peaks: [u32; max_width + 16] = [0; max_width + 16],
   bonds: [u32; max_width + 16] = [0; max_width + 16],
+  pub readonly ends: [u16; max_width] = [0; max_width],
 }
 
 pub fn Splitter.new() -> Splitter { Splitter {} }
 
-// Visits the right edge of each character, from the word's left edge. Each has some ink, if the
-// word does.
-pub inline fn Splitter.each_end(edit self, word: Patch, background: Color, visit: fn(Int)) {
+// Returns how many characters there are, and leaves their right edges in `ends`, counted from the
+// word's left edge. Each has some ink, if the word does.
+pub inline fn Splitter.split(edit self, word: Patch, background: Color) -> Size {
   @measure(word, background)
   var peak = 0
   for x in 0..word.width { peak = max(peak, @peaks[x]) }
 
   // Between each two solid columns, cut at the weakest bond, unless even that one is strong. The
   // bond is kept in the high bits, so that the least number is the first of the weakest.
-  var weakest = 0, has_started = false
+  var weakest = 0, has_started = false, count = 0
   for x in 0..word.width {
     weakest = min(weakest, (Int(@bonds[x]) << 8) + x)
     is_solid = 3 * Int(@peaks[x]) >= peak
-    if is_solid & has_started & (6 * (weakest >> 8) < peak * peak) { visit(weakest & 0xff) }
+    @ends[count] = u16(weakest & 0xff)
+    count += Int(is_solid & has_started & (6 * (weakest >> 8) < peak * peak))
     weakest = if is_solid { 1 << 40 } else { weakest }
     has_started = has_started | is_solid
   }
 
-  visit(word.width)
+  @ends[count] = u16(word.width)
+  count + 1
 }
 
 // Takes 16 columns at a time. The first of them has no neighbor, so the next group does it again.

@@ -5,13 +5,9 @@ import ./geometry { Rect }
 import ./sketch { Sketch, sketch }
 
 fn ends(word: Sketch, background: Color = 0) -> List<Int> {
-  var splitter = Splitter.new(), found = List<Int>()
-  splitter.each_end(
-    Patch.packed(word.rgb, word.width, word.height),
-    background,
-    end => found.push(end),
-  )
-  found
+  var splitter = Splitter.new()
+  count = splitter.split(Patch.packed(word.rgb, word.width, word.height), background)
+  splitter.ends[..count].map(end => Int(end))
 }
 
 test "characters are cut apart where they touch most faintly" {
