@@ -9,3 +9,8 @@ pub data Rect { left: Int, top: Int, right: Int, bottom: Int }
 pub inline fn Rect.width(self) -> Int { @right - @left }
 pub inline fn Rect.height(self) -> Int { @bottom - @top }
 pub inline fn Rect.area(self) -> Int { @width() * @height() }
+
+// Whether a box that isn't empty lies wholly inside this one.
+pub inline fn Rect.contains(self, box: Rect) -> Bool {
+  @left <= box.left < box.right <= @right and @top <= box.top < box.bottom <= @bottom
+}

@@ -1,0 +1,202 @@
+// Codes what a cell is, where it goes and what its colors are.
+//
+// A heading begins with an *opening*, which is the same whatever kind of cell follows. So a writer
+// can weigh the kinds against each other without writing that part twice.
+import ./blend { Colors }
+import ./color { Color, mix }
+import ./geometry { Rect }
+import ./mask_table { MaskTable }
+import ./numbers { code_number, code_signed, code_wide, number_slots }
+import ./picture { max_height }
+import ./range_coder { Coder }
+
+pub type Kind =
+  | known(Int)  // It uses the mask with this number.
+  | new         // Its mask follows, and is learned.
+  | plain       // Its pixels follow, and nothing is learned.
+
+pub data Heading { kind: Kind, box: Rect, colors: Colors }
+
+// What a Reader is given in place of the value to write.
+pub const unread = Heading {
+  kind: :plain,
+  box: Rect { left: 0, top: 0, right: 1, bottom: 1 },
+  colors: Colors { background: 0, ink: 0 },
+}
+
+// The cells before this one, which predict it. A key is a mask's number plus one, or else zero.
+pub data Trail { last: Heading = unread, last_key: u32 = 0, key_before_last: u32 = 0 }
+
+pub inline fn Trail.then(self, heading: Heading) -> Trail {
+  Trail { last: heading, last_key: heading.kind.key(), key_before_last: @last_key }
+}
+
+// From the bottom right corner of one cell to the bottom left corner of the next.
+data Step { across: Int, down: Int }
+
+// A cell that isn't the next character of a word has a jump.
+pub data Opening { jump: Step?, background: Color }
+
+// What a cell that isn't of a known mask spends on its size.
+pub const size_bytes = 2
+
+const hash_bits = 10
+const hashed = 1 << hash_bits
+const spacing_bits = 13
+
+// Where each part of a palette starts.
+const listed_colors = 0
+const color_places = listed_colors + hashed
+const color_count = color_places + 2 * hashed
+const place_odds = color_count + 1
+const palette_slots = place_odds + number_slots
+
+// Where each part of the model starts. Most have a half for neighbors and a half for jumps.
+const jump_odds = 0
+const kind_odds = jump_odds + hashed
+const spacing_odds = kind_odds + 4
+const color_odds = spacing_odds + 1
+const mask_odds = color_odds + 4
+const spacings = mask_odds + 2 * number_slots
+const across_odds = spacings + (1 << spacing_bits)
+const down_odds = across_odds + 2 * number_slots
+const last_inks = down_odds + 2 * number_slots
+const backgrounds = last_inks + hashed
+const inks = backgrounds + palette_slots
+pub const slot_count = inks + palette_slots
+
+pub inline fn code_opening<C: Coder>(
+  edit coder: C,
+  trail: Trail,
+  box: Rect,
+  given_background: Color,
+) -> Opening {
+  // Prices tend to end two digits after a period, so the cell before last says most about a jump.
+  is_jump =
+    coder.code_bit(jump_odds + place(trail.key_before_last), not is_neighbor(trail.last.box, box))
+  jump: Step? = if is_jump {
+    code_step(edit coder, number_slots, step_between(trail.last.box, box))
+  } else {
+    none
+  }
+
+  last = trail.last.colors.background
+  is_same = coder.code_bit(color_odds + Int(is_jump), given_background == last)
+  Opening {
+    jump,
+    background: if is_same { last } else { code_color(edit coder, backgrounds, given_background) },
+  }
+}
+
+// Codes the rest of a heading. Returns none for a mask that isn't known, or a box that's too large
+// or off the screen.
+pub inline fn code_heading<C: Coder>(
+  edit coder: C,
+  trail: Trail,
+  opening: Opening,
+  masks: MaskTable,
+  screen: Rect,
+  given: Heading,
+) -> Heading? {
+  is_jump = opening.jump is not none
+  kind = code_kind(edit coder, is_jump, given.kind)
+  (width, height) = if kind is :known(number) {
+    if number >= masks.size { return none }
+    mask = masks.get(number)
+    (mask.width, mask.height)
+  } else {
+    size = coder.code_raw(8 * size_bytes, ((given.box.width() - 1) << 8) | (given.box.height() - 1))
+    ((size >> 8) + 1, (size & 0xff) + 1)
+  }
+
+  last = trail.last.box
+  step = opening.jump
+    else code_spacing(edit coder, trail.last_key, kind.key(), step_between(last, given.box))
+  (left, bottom) = (last.right + step.across, last.bottom + step.down)
+  box = Rect { left, top: bottom - height, right: left + width, bottom }
+  if height > max_height or not screen.contains(box) { return none }
+
+  background = opening.background
+  ink = if kind is :plain {
+    background
+  } else {
+    code_ink(edit coder, is_jump, background, given.colors.ink)
+  }
+
+  Heading { kind, box, colors: Colors { background, ink } }
+}
+
+inline fn step_between(last: Rect, box: Rect) -> Step {
+  Step { across: box.left - last.right, down: box.bottom - last.bottom }
+}
+
+// Whether a box seems to be the next character of the same word.
+inline fn is_neighbor(last: Rect, box: Rect) -> Bool {
+  height = max(last.height(), box.height())
+  0 <= box.left - last.right <= 4 + (height >> 3) and (box.bottom - last.bottom).abs() <= height + 4
+}
+
+inline fn code_kind<C: Coder>(edit coder: C, is_jump: Bool, given: Kind) -> Kind {
+  odds = kind_odds + 2 * Int(is_jump)
+  if coder.code_bit(odds, given is :known(_)) {
+    number = if given is :known(known) { known } else { 0 }
+    return :known(code_number(edit coder, mask_odds + Int(is_jump) * number_slots, number))
+  }
+
+  if coder.code_bit(odds + 1, given is :new) { :new } else { :plain }
+}
+
+fn code_step<C: Coder>(edit coder: C, half: Int, given: Step) -> Step {
+  down = code_signed(edit coder, down_odds + half, given.down)
+  Step { across: code_signed(edit coder, across_odds + half, given.across), down }
+}
+
+// A font puts the same space between a pair of characters each time, so that's remembered.
+inline fn code_spacing<C: Coder>(edit coder: C, before: u32, after: u32, given: Step) -> Step {
+  slot = spacings + Int(mix(mix(0, before), after) >> (32 - spacing_bits))
+  saved = coder.recall(slot)
+  usual = Step { across: Int(saved >> 8) - 1, down: i8.wrap(saved) }
+  if saved != 0 and coder.code_bit(spacing_odds, given == usual) { return usual }
+
+  step = code_step(edit coder, 0, given)
+  coder.remember(slot, u32.wrap(((step.across + 1) << 8) | (step.down & 0xff)))
+  step
+}
+
+// Tries the ink that was last used on this background first.
+inline fn code_ink<C: Coder>(
+  edit coder: C,
+  is_jump: Bool,
+  background: Color,
+  given: Color,
+) -> Color {
+  last = coder.recall(last_inks + place(background))
+  if coder.code_bit(color_odds + 2 + Int(is_jump), given == last) { return last }
+
+  ink = code_color(edit coder, inks, given)
+  coder.remember(last_inks + place(background), ink)
+  ink
+}
+
+// Codes a color's place in a palette, or else zero and the color, which then gets the next place.
+fn code_color<C: Coder>(edit coder: C, palette: Int, given: Color) -> Color {
+  likely = Int(coder.recall(palette + color_places + Int(mix(0, given) >> (31 - hash_bits))))
+  is_listed = coder.recall(palette + listed_colors + likely) == given
+  listed = code_number(edit coder, palette + place_odds, if is_listed { likely } else { 0 })
+  if listed != 0 {
+    return coder.recall(palette + listed_colors + listed % hashed)
+  }
+
+  color = u32(code_wide(edit coder, 24, given))
+  next = coder.recall(palette + color_count) % (hashed - 1) + 1
+  coder.remember(palette + color_count, next)
+  coder.remember(palette + listed_colors + next, color)
+  coder.remember(palette + color_places + Int(mix(0, color) >> (31 - hash_bits)), next)
+  color
+}
+
+inline fn Kind.key(self) -> u32 {
+  if self is :known(number) { u32(number + 1) } else { 0 }
+}
+
+inline fn place(value: u32) -> Int { Int(mix(0, value) >> (32 - hash_bits)) }
