@@ -61,6 +61,8 @@ pub fn Length.is_less_than(self, other: Length) -> Bool {
   @bytes < other.bytes or (@bytes == other.bytes and @range > other.range)
 }
 
+pub fn Length.plus_bytes(self, count: Int) -> Length { Length { ..self, bytes: @bytes + count } }
+
 pub type Writer {
   model: List<u32>,
   interval: Interval = Interval {},
@@ -108,16 +110,36 @@ pub fn Writer.length(self) -> Length {
 // Really writes something, to learn the length that it leads to, and then takes it back. Once the
 // length is over the budget, `write` may stop early.
 pub fn Writer.length_after(edit self, budget: Length?, write: fn(edit Writer)) -> Length {
+  @try_out(budget, write, _ => false)
+}
+
+// Writes something, and takes it back unless the length that it leads to is less than `bound`.
+// Returns that length either way.
+pub inline fn Writer.keep_if_below(edit self, bound: Length, write: fn(edit Writer)) -> Length {
+  @try_out(none, write, length => length.is_less_than(bound))
+}
+
+inline fn Writer.try_out(
+  edit self,
+  budget: Length?,
+  write: fn(edit Writer),
+  is_kept: fn(Length) -> Bool,
+) -> Length {
   require not @is_on_trial
 
   (interval, output_size) = (@interval, @output.size)
   (@is_on_trial, @budget) = (true, budget)
   write(edit self)
-  length = @length()
+  (@is_on_trial, @budget) = (false, none)
 
-  while @overwritten.pop() is some((slot, value)) { @model[slot] = value }
-  @output.truncate(output_size)
-  (@interval, @is_on_trial, @budget) = (interval, false, none)
+  length = @length()
+  if not is_kept(length) {
+    for (slot, value) in reverse @overwritten { @model[slot] = value }
+    @output.truncate(output_size)
+    @interval = interval
+  }
+
+  @overwritten.clear()
   length
 }
 

@@ -77,6 +77,14 @@ test "a trial gives the real length, and leaves no trace" (before: List<Step>, t
   expect writer.length() == length
 }
 
+test "what's written is kept only if it ends below the bound" {
+  var writer = Writer.new(0)
+  (start, width) = (writer.length(), each(7, 8, 9))
+  length =
+    writer.keep_if_below(start.plus_bytes(1), (edit trial) => { _ = trial.code_raw(width, 5) })
+  expect start.is_less_than(length) and writer.length() == if width < 8 { length } else { start }
+}
+
 test "a trial gives up only once it's over its budget" {
   var writer = Writer.new(0)
   budget = writer.length_after(none, (edit trial) => { _ = trial.code_raw(9, 0) })

@@ -1,0 +1,150 @@
+// Decides how to write each cell, and writes it.
+import ./blend { Colors }
+import ./cells { Draft, code_cell }
+import ./dictionary { Dictionary }
+import ./finder { Cell }
+import ./geometry { Rect }
+import ./heading { Heading, Opening, Trail, code_opening, size_bytes }
+import ./matcher
+import ./picture { Picture }
+import ./range_coder { Length, Writer }
+import ./renditions { Key }
+import ./sift { is_blend }
+
+// How many cells were written in each way.
+pub data Counts { reused: Size = 0, learned: Size = 0, plain: Size = 0 }
+
+pub fn Counts.plus(self, more: Counts) -> Counts {
+  Counts {
+    reused: @reused + more.reused,
+    learned: @learned + more.learned,
+    plain: @plain + more.plain,
+  }
+}
+
+// After each cell, `draft` says how it was written, and the caller moves the trail on.
+pub data Chooser { writer: Writer, trail: Trail = Trail {}, draft: Draft = Draft {} }
+
+// A known mask, in colors that it may already have a rendition in.
+pub data Offer { key: Key, rendition: Int? }
+
+// Returns the offer of a cell's own rendition, if a reader would find that by its key.
+pub inline fn exact_offer(dictionary: Dictionary, rendition: Int) -> Offer? {
+  key = dictionary.renditions.key(rendition)
+  if dictionary.renditions.find(key) == rendition { Offer { key, rendition } } else { none }
+}
+
+// Returns the offer of a mask that looks like the cell.
+pub fn Chooser.lookalike(
+  edit self,
+  dictionary: Dictionary,
+  picture: Picture,
+  cell: Cell,
+) -> Offer? {
+  picture.patch(cell.box).read_colors(edit @draft.pixels)
+  background = cell.colors.background
+  number = try matcher.closest_mask(dictionary.masks, cell.box.width(), background, @draft.pixels)
+  likely = [@trail.last.colors.ink, cell.colors.ink]
+  ink = matcher.ink_for(dictionary.masks.get(number).coverage, background, @draft.pixels, likely)
+  key = Key { mask: u32(number), colors: Colors { background, ink } }
+
+  // If the mask has come out otherwise in these colors, then this is another character.
+  if dictionary.renditions.find(key) is none { Offer { key, rendition: none } } else { none }
+}
+
+// Writes a cell as the mask that's offered, if that costs less than its plain pixels. Otherwise
+// it's written as a new mask if `may_learn` agrees, which is told whether the cell has to have
+// copies to be worth one.
+pub inline fn Chooser.write(
+  edit self,
+  dictionary: Dictionary,
+  picture: Picture,
+  cell: Cell,
+  offer: Offer?,
+  may_learn: fn(Bool) -> Bool,
+) {
+  opening = code_opening(edit @writer, @trail, cell.box, cell.colors.background)
+  if offer is some(offered) and @reuse(dictionary, picture, cell, opening, offered) { return }
+
+  // After a mask that fits badly, a second one would be paid back only by this cell's copies.
+  picture.patch(cell.box).read_colors(edit @draft.pixels)
+  is_new = offer?.rendition is none
+    and may_learn(offer is not none or not is_blend(cell.colors, @draft.pixels))
+  if is_new {
+    @draft.coverage = @draft.pixels.map(pixel => cell.colors.unblend(pixel))
+  }
+
+  @draft.heading = Heading {
+    kind: if is_new { :new } else { :plain },
+    box: cell.box,
+    colors: cell.colors,
+  }
+
+  @draft.rendition = none
+  write_draft(edit @writer, @trail, opening, dictionary, picture, edit @draft)
+}
+
+// Writes the offer and returns true, if that's shorter than the plain pixels would be. Both are
+// really written, and the plain pixels only until they've lost.
+fn Chooser.reuse(
+  edit self,
+  dictionary: Dictionary,
+  picture: Picture,
+  cell: Cell,
+  opening: Opening,
+  offer: Offer,
+) -> Bool {
+  // This is never more than the plain pixels' length, and usually more than the offer's.
+  var floor = @writer.length().plus_bytes(size_bytes)
+  if offer.rendition is none {
+    floor = @plain_length(dictionary, picture, cell, opening, floor.plus_bytes(cell.box.area() / 6))
+  }
+
+  loop {
+    @draft.heading = Heading {
+      kind: :known(offer.key.mask),
+      box: cell.box,
+      colors: offer.key.colors,
+    }
+
+    @draft.rendition = offer.rendition
+    length = @writer.keep_if_below(floor, (edit trial) => {
+      write_draft(edit trial, @trail, opening, dictionary, picture, edit @draft)
+    })
+
+    if length.is_less_than(floor) { return true }
+    floor = @plain_length(dictionary, picture, cell, opening, length)
+    if not length.is_less_than(floor) { return false }
+  }
+}
+
+// Returns the length that the plain pixels lead to, or a shorter one that's over the budget.
+fn Chooser.plain_length(
+  edit self,
+  dictionary: Dictionary,
+  picture: Picture,
+  cell: Cell,
+  opening: Opening,
+  budget: Length,
+) -> Length {
+  picture.patch(cell.box).read_colors(edit @draft.pixels)
+  @draft.heading = Heading { kind: :plain, box: cell.box, colors: cell.colors }
+  @draft.rendition = none
+  @writer.length_after(budget, (edit trial) => {
+    write_draft(edit trial, @trail, opening, dictionary, picture, edit @draft)
+  })
+}
+
+simd fn write_draft(
+  edit writer: Writer,
+  trail: Trail,
+  opening: Opening,
+  dictionary: Dictionary,
+  picture: Picture,
+  edit draft: Draft,
+) {
+  screen = Rect { left: 0, top: 0, right: picture.width, bottom: picture.height }
+  if not code_cell(edit writer, trail, opening, dictionary, screen, true, edit draft) {
+    panic("the chooser drafted a cell that the format doesn't allow")
+  }
+}

@@ -1,0 +1,89 @@
+import ../demo/drawing { Font, blank }
+import ./cover { Cover }
+import ./finder { Finder }
+import ./scan
+import ./sketch { Sketch, sketch }
+
+// Writes a cell in full on a copy of the writer, with no trial and no budget.
+fn Chooser.bits_as(self, dictionary: Dictionary, picture: Picture, take draft: Draft) -> F64 {
+  var spare = copy @writer, tried = take draft
+  picture.patch(tried.heading.box).read_colors(edit tried.pixels)
+  opening = code_opening(edit spare, @trail, tried.heading.box, tried.heading.colors.background)
+  write_draft(edit spare, @trail, opening, dictionary, picture, edit tried)
+  8.0 * F64(spare.length().bytes) - F64(spare.length().range).log2()
+}
+
+// Returns how many masks that were offered were reused, and how many were turned down.
+fn expect_cheaper_choices(drawn: Sketch) -> (Int, Int) {
+  picture = drawn.picture()
+  var dictionary = Dictionary.new(100_000)
+  var chooser = Chooser { writer: Writer.new(cells.lesson_slot_count) }, reused = 0, turned_down = 0
+  for cell in cells_of(picture) {
+    rendition =
+      dictionary.renditions.find_pixels(picture.patch(cell.box), cell.hash, cell.colors.background)
+    offer = if rendition is some(number) {
+      exact_offer(dictionary, number)
+    } else {
+      chooser.lookalike(dictionary, picture, cell)
+    }
+
+    var expected: Heading? = none
+    if offer is some(offered) {
+      as_known = Heading {
+        kind: :known(offered.key.mask),
+        box: cell.box,
+        colors: offered.key.colors,
+      }
+
+      as_plain = Heading { kind: :plain, box: cell.box, colors: cell.colors }
+      if chooser.bits_as(dictionary, picture, Draft { heading: as_known, rendition })
+          < chooser.bits_as(dictionary, picture, Draft { heading: as_plain }) {
+        expected = as_known
+        reused += 1
+      } else {
+        turned_down += 1
+      }
+    }
+
+    chooser.write(dictionary, picture, cell, offer, _ => true)
+    if expected is none {
+      expect chooser.draft.heading.kind is :plain | :new
+    } else {
+      expect chooser.draft.heading == expected
+    }
+
+    cells.learn_from(edit chooser.draft, edit dictionary, cell.hash)
+    chooser.trail = chooser.trail.then(chooser.draft.heading)
+  }
+
+  (reused, turned_down)
+}
+
+fn cells_of(picture: Picture) -> List<Cell> {
+  strip = Rect { left: 0, top: 0, right: picture.width, bottom: picture.height }
+  empty = Dictionary.new(0)
+  var cover = Cover.new(strip)
+  var finder = Finder.new(picture, empty.renditions, strip, strip.area(), 1 << 20)
+  _ = scan.scan(picture, strip, edit cover, edit finder)
+  finder.cells
+}
+
+type Ink = u32 where it <= 0xff_ffff
+
+test "a known mask is reused exactly when it costs less than the plain pixels" (a: Ink, b: Ink) {
+  font = Font.new(10, :twice)
+  var screen = blank(60, 22, 0x20_20_20)
+  font.draw(edit screen, 2, 1, "1.-7 1.-7", a)
+  font.draw(edit screen, 2, 11, "7-.1 7-.1", b)
+  _ = expect_cheaper_choices(Sketch { width: 60, height: 22, rgb: screen.rgb })
+}
+
+// The second bar is close enough to the first to be offered its mask. But it's one flat blue, and
+// nearly every pixel of the mask would need correcting.
+const mottled_then_flat = [
+  "..............", ".98989..zzzzz.", ".89898..zzzzz.", ".98989..zzzzz.", "..............",
+]
+
+test "a mask whose corrections cost more than the plain pixels is turned down" {
+  expect expect_cheaper_choices(sketch(mottled_then_flat)) == (0, 1)
+}
