@@ -1,6 +1,17 @@
 // Where the renditions were on the last screen, strip by strip. Most are still there on the next.
+import ./geometry { Rect }
+import ./picture { Patch }
 
 pub data Placement { left: u16 = 0, top: u16 = 0, rendition: u32 = 0 }
+
+pub inline fn Placement.of(box: Rect, rendition: Int) -> Placement {
+  Placement { left: u16(box.left), top: u16(box.top), rendition: u32(rendition) }
+}
+
+// `patch` is its rendition's.
+pub inline fn Placement.box(self, patch: Patch) -> Rect {
+  Rect { left: @left, top: @top, right: Int(@left) + patch.width, bottom: Int(@top) + patch.height }
+}
 
 const placement_bytes = 8
 

@@ -1,0 +1,134 @@
+// Codes the cells that the dictionary had no renditions of when the screen began, and learns from
+// each in turn. It's the one part of a screen that isn't spread over the cores.
+import ./cells { Draft, code_count, learn_from, lesson_slot_count, read_cell }
+import ./chooser { Chooser, Counts, exact_offer }
+import ./dictionary { Dictionary }
+import ./finder { Cell }
+import ./heading { Trail }
+import ./layout { Placement }
+import ./picture { Picture, append_colors }
+import ./range_coder { Reader, Writer }
+import ./strips { PackedStrip, Stamp, Strips }
+
+// What the dictionary forgets before a screen.
+pub type Forgetting = nothing | renditions | everything
+
+// The dictionary ran out of room, and the screen would be better packed again after forgetting
+// this.
+pub data Full { forgetting: Forgetting }
+
+// Returns no bytes if there are no such cells. Adds to the strips' placements.
+pub simd fn write(
+  picture: Picture,
+  edit packed: [PackedStrip],
+  edit dictionary: Dictionary,
+) -> (List<u8>, Counts) fails Full {
+  claim dictionary.limit == (old dictionary).limit
+
+  strips = Strips { width: picture.width, height: picture.height }
+  found = unfamiliar_cells(strips, packed)
+  if found.is_empty() { return ([], Counts {}) }
+
+  // What earlier screens left may be forgotten to make room, but not this screen's own. If those
+  // don't all fit, learning them over and over would cost more than their plain pixels.
+  (has_old_masks, has_old_renditions) =
+    (dictionary.masks.is_half_full(), dictionary.renditions.is_half_full())
+  var chooser = Chooser { writer: Writer.new(lesson_slot_count) }
+  var counts = Counts {}
+  var copies = Map<u32, Int>()
+  _ = code_count(edit chooser.writer, found.size)
+  for cell in found {
+    rendition =
+      dictionary.renditions.find_pixels(picture.patch(cell.box), cell.hash, cell.colors.background)
+    offer = if rendition is some(number) {
+      exact_offer(dictionary, number)
+    } else {
+      chooser.lookalike(dictionary, picture, cell)
+    }
+
+    var lacks_room = false
+    chooser.write(dictionary, picture, cell, offer, needs_copies => {
+      if needs_copies and not has_copies(cell, found, edit copies) { return false }
+      lacks_room = not dictionary.masks.has_room(cell.box.area())
+      not lacks_room
+    })
+
+    if lacks_room and has_old_masks { fail Full { forgetting: :everything } }
+    match chooser.draft.heading.kind {
+      :known(_) => counts.reused += 1
+      :new => counts.learned += 1
+      :plain => counts.plain += 1
+    }
+
+    learn_from(edit chooser.draft, edit dictionary, cell.hash)
+    chooser.trail = chooser.trail.then(chooser.draft.heading)
+    if chooser.draft.rendition is some(number) {
+      strips.each_touched(
+        cell.box,
+        strip => packed[strip].placements.push(Placement.of(cell.box, number)),
+      )
+    } else if has_old_renditions and chooser.draft.heading.kind is :known(_) {
+      fail Full { forgetting: :renditions }
+    }
+  }
+
+  (chooser.writer.finish(), counts)
+}
+
+// A cell that crosses from one strip to another is usually found in both, and is listed once.
+fn unfamiliar_cells(strips: Strips, packed: [PackedStrip]) -> List<Cell> {
+  var found = List<Cell>(), crossing = Set<(Int, Int, Int, Int)>()
+  found.reserve_exact(packed.sum(strip => strip.unfamiliar.size))
+  for number, one in packed {
+    strip = strips.strip(number)
+    for cell in one.unfamiliar {
+      box = cell.box
+      if strip.contains(box) or crossing.add((box.left, box.top, box.right, box.bottom)) {
+        found.push(cell)
+      }
+    }
+  }
+
+  found
+}
+
+// Few screens need the cells' hashes counted, so that's done when it's first asked.
+fn has_copies(cell: Cell, found: [Cell], edit copies: Map<u32, Int>) -> Bool {
+  if copies.is_empty() {
+    for other in found { copies.increment(other.hash) }
+  }
+
+  copies.get(cell.hash) != 1
+}
+
+// `stamps` has a list for each strip, of the cells that touch it.
+pub data Lessons { stamps: List<List<Stamp>>, loose_pixels: List<u8> = [] }
+
+// Returns none if the bytes are damaged.
+pub simd fn read(bytes: [u8], strips: Strips, edit dictionary: Dictionary) -> Lessons? {
+  claim dictionary.limit == (old dictionary).limit
+
+  var lessons = Lessons { stamps: List.filled(strips.count(), List<Stamp>()) }
+  if bytes.is_empty() { return lessons }
+  var reader = Reader.new(lesson_slot_count, bytes), trail = Trail {}, draft = Draft {}
+
+  // A cell can cost much less than a bit, so this is what keeps a small input from taking hours.
+  var area_left = strips.screen().area()
+  for _ in 0..code_count(edit reader, 0) {
+    if not read_cell(edit reader, trail, dictionary, strips.screen(), true, edit draft) {
+      return none
+    }
+
+    box = draft.heading.box
+    area_left -= box.area()
+    if area_left < 0 { return none }
+
+    learn_from(edit draft, edit dictionary, none)
+    trail = trail.then(draft.heading)
+    stamp = Stamp { box, rendition: draft.rendition, start: lessons.loose_pixels.size }
+    if draft.rendition is none { append_colors(edit lessons.loose_pixels, draft.pixels) }
+    strips.each_touched(box, strip => lessons.stamps[strip].push(stamp))
+  }
+
+  if reader.is_finished() { lessons } else { none }
+}
