@@ -3,11 +3,15 @@
 pub module
 
 import system
+import ./codec/chooser
+import ./codec/dictionary { Dictionary }
 import ./codec/geometry
-import ./stc1/chooser
-import ./stc1/dictionary { Dictionary }
-import ./stc1/packet { Header }
-import ./stc1/series
+import ./codec/packet { Header }
+import ./codec/picture { Picture }
+import ./codec/series
+import ./stc1/dictionary as stc1_dictionary
+import ./stc1/packet as stc1_packet
+import ./stc1/series as stc1_series
 
 pub type Side = geometry.Side
 
@@ -77,8 +81,8 @@ pub fn Packer.new(memory_limit: MemoryLimit = default_memory_limit) -> Packer {
 pub fn Packer.pack(edit self, screen: Screen) -> List<u8> {
   claim @memory_limit == old @memory_limit
 
-  (packed, counts) =
-    series.pack(screen.width, screen.height, screen.rgb, @last_id, edit @dictionary)
+  picture = Picture { width: screen.width, height: screen.height, rgb: screen.rgb }
+  (packed, counts) = series.pack(picture, @last_id, edit @dictionary)
   (@last_id, @counts) = (packet.id(packed), counts)
   packed
 }
@@ -87,17 +91,22 @@ pub fn Packer.pack(edit self, screen: Screen) -> List<u8> {
 pub fn Packer.restart(edit self) {
   claim @memory_limit == old @memory_limit
 
-  @dictionary.forget_all()
+  @dictionary.forget(0)
   @last_id = none
 }
 
+// It holds a dictionary for one format at a time, and the other's limit is zero.
 pub type Unpacker {
   pub readonly memory_limit: MemoryLimit,
   max_pixels: Size,
-  dictionary: Dictionary,
-  last_id: u32? = none,
+  dictionary: Dictionary = Dictionary.new(0),
+  stc1_dictionary: stc1_dictionary.Dictionary = stc1_dictionary.Dictionary.new(0),
+  last: (Format, u32)? = none,
 }
-  claim @dictionary.limit <= @memory_limit and @dictionary.memory() <= @memory_limit
+  claim @dictionary.limit + @stc1_dictionary.limit <= @memory_limit
+  claim @dictionary.memory() + @stc1_dictionary.memory() <= @memory_limit
+
+type Format = stc1 | stc2
 
 // It refuses screens that were packed with a larger `memory_limit`.
 pub fn Unpacker.new(
@@ -106,7 +115,7 @@ pub fn Unpacker.new(
 ) -> Unpacker {
   claim result.memory_limit == memory_limit
 
-  Unpacker { memory_limit, max_pixels, dictionary: Dictionary.new(0) }
+  Unpacker { memory_limit, max_pixels }
 }
 
 // Takes the next screen of the series, or the first of any series. A screen that's refused doesn't
@@ -114,21 +123,46 @@ pub fn Unpacker.new(
 pub fn Unpacker.unpack(edit self, packed: [u8]) -> Screen fails UnpackError {
   claim @memory_limit == old @memory_limit
 
+  if stc1_packet.has_magic(packed) { return @unpack_stc1(packed) }
   if not packet.has_magic(packed) { fail :unknown_format }
   parts = packet.read(packed) else fail :damaged
   Header { width, height, memory_limit, follows, .. } = parts.header
-  if width * height > @max_pixels { fail :too_many_pixels(width * height) }
+  @begin(:stc2, width * height, memory_limit, follows)
+  rgb = series.unpack(parts, edit @dictionary) else fail :damaged
+  @last = (:stc2, packet.id(packed))
+  Screen { width, height, rgb }
+}
+
+// Unpacks what earlier versions packed.
+fn Unpacker.unpack_stc1(edit self, packed: [u8]) -> Screen fails UnpackError {
+  claim @memory_limit == old @memory_limit
+
+  parts = stc1_packet.read(packed) else fail :damaged
+  stc1_packet.Header { width, height, memory_limit, follows, .. } = parts.header
+  @begin(:stc1, width * height, memory_limit, follows)
+  rgb = stc1_series.unpack(parts, edit @stc1_dictionary) else fail :damaged
+  @last = (:stc1, stc1_packet.id(packed))
+  Screen { width, height, rgb }
+}
+
+// Checks a screen's header, and starts a new dictionary if the screen starts a series.
+fn Unpacker.begin(edit self, format: Format, pixels: Size, memory_limit: MemoryLimit, follows: u32?)
+    fails UnpackError {
+  claim @memory_limit == old @memory_limit
+
+  if pixels > @max_pixels { fail :too_many_pixels(pixels) }
   if memory_limit > @memory_limit { fail :needs_memory(memory_limit) }
-  if follows is not none and follows != @last_id { fail :out_of_order }
+  if follows is some(id) and @last != (format, id) { fail :out_of_order }
 
   // From here on, a failure leaves the dictionary half taught, so no screen may follow on from it.
-  @last_id = none
+  @last = none
   if follows is none {
-    @dictionary = Dictionary.new(0)  // This frees the old one first, so there are never two.
-    @dictionary = Dictionary.new(memory_limit)
+    // This frees the old one first, so there are never two.
+    @dictionary = Dictionary.new(0)
+    @stc1_dictionary = stc1_dictionary.Dictionary.new(0)
+    match format {
+      :stc1 => @stc1_dictionary = stc1_dictionary.Dictionary.new(memory_limit)
+      :stc2 => @dictionary = Dictionary.new(memory_limit)
+    }
   }
-
-  rgb = series.unpack(parts, edit @dictionary) else fail :damaged
-  @last_id = packet.id(packed)
-  Screen { width, height, rgb }
 }

@@ -1,5 +1,5 @@
-// Codes what's behind a strip's cells. A row starts as a copy of the one above, or as black, so
-// only its changes take any time. Pixels that a cell hides are left as they come.
+// Codes what's behind a strip's cells. A row starts as a copy of the one above, or as the strip's
+// base color, so only its changes take any time. Pixels that a cell hides are left as they come.
 //
 // A change is a *stroke*: a gap since the last one, a paint, and perhaps a length. Each part goes
 // in a stream of its own. A paint is a color that the neighbors predict, one from the palette, a
@@ -70,6 +70,7 @@ inline fn Buffer.add(edit self, byte: u8, is_wanted: Bool = true) {
 const place_bits = 13
 
 pub type Writer {
+  base: Color,
   pub readonly above: List<u8>,  // The last row, as a reader will have it, with padding.
   palette: Palette = Palette {},
   places: [u16; 1 << place_bits] = [0; 1 << place_bits],  // Where each color may be, by its hash.
@@ -82,8 +83,8 @@ pub type Writer {
   errors: Errors = Errors {},
 }
 
-pub fn Writer.new(width: Side) -> Writer {
-  Writer { above: List.filled(padded_size(width), u8(0)) }
+pub fn Writer.new(width: Side, base: Color) -> Writer {
+  Writer { base, above: base.be_bytes()[1..].repeat(padded_size(width) / 3) }
 }
 
 // `row` is padded, and `blocks` are its changes. The cover may have grown since they were found.
@@ -231,6 +232,7 @@ inline fn write_length(edit lengths: List<u8>, length: Int) {
 }
 
 pub fn Writer.finish(self, edit out: List<u8>) {
+  out.extend(@base.be_bytes()[1..])
   gaps = @gaps.bytes[..@gaps.size]
   stream.write(edit out, gaps[..(gaps.find_last_where(code => code != end_of_row) else -1) + 1])
   stream.write(edit out, @gap_rests.bytes[..@gap_rests.size])
@@ -264,6 +266,8 @@ inline fn fill(edit pixels: [u8], color: Color) {
 pub simd fn read(edit input: Cursor, width: Side, edit rgb: [u8]) fails Damaged | cursor.Error {
   require width > 0
 
+  base = input.be24()
+
   // Each pixel may have a stroke, and each row an end and some long gaps.
   most = 2 * rgb.size
   gaps = stream.read(edit input, most)
@@ -290,6 +294,7 @@ pub simd fn read(edit input: Cursor, width: Side, edit rgb: [u8]) fails Damaged 
   var paint: Size = 0
   var paint_rest: Size = 0
   var error: Size = 0
+  fill(edit row[..3 * width], base)
   for code in gaps {
     if code & end_of_row == end_of_row {
       if code == long_gap {

@@ -7,14 +7,14 @@ import ./sketch { Sketch }
 fn written(picture: Sketch, hidden: [Rect]) -> List<u8> {
   var cover = Cover.new(Rect { left: 0, top: 0, right: picture.width, bottom: picture.height })
   for box in hidden { cover.add(box) }
-  var writer = Writer.new(picture.width), out = List<u8>()
+  var writer = Writer.new(picture.width, color_at(picture.rgb, 0)), out = List<u8>()
   var blocks = List.filled(picture.width.ceil_div(64), Block {})
   for y in 0..picture.height {
     row = with_zeros(
       [0, 0, 0] + picture.rgb.chunk(y, 3 * picture.width),
       padded_size(picture.width),
     )
-    count = changes.find_changes(row, writer.above, cover, y, y == 0, edit blocks)
+    count = changes.find_changes(row, writer.above, cover, y, false, edit blocks)
     writer.write_row(row, cover, y, edit blocks[..count])
   }
 

@@ -59,7 +59,7 @@ pub fn Dictionary.add_rendition(edit self, key: Key, pixels: [Color], hash: u32?
 }
 
 // Takes the placements in each strip of a screen.
-pub fn Dictionary.set_layout(edit self, strips: [List<Placement>]) {
+pub fn Dictionary.set_layout(edit self, strips: [[Placement]]) {
   claim never allocates
   claim @limit == old @limit
 

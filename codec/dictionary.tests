@@ -84,7 +84,7 @@ test "a layout keeps the first placements that fit, until it's forgotten" {
     top: u16(top),
   }))
 
-  dictionary.set_layout(strips)
+  dictionary.set_layout(strips.map(strip => strip[..]))
   expect dictionary.layout.strip(0) == strips[0] and dictionary.layout.strip(1) == strips[1][..24]
   expect dictionary.layout.strip(2).is_empty()
   dictionary.forget(0)

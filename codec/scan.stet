@@ -13,7 +13,7 @@ pub simd fn scan(
   edit cover: Cover,
   edit finder: Finder,
 ) -> backdrop.Writer {
-  var writer = backdrop.Writer.new(picture.width), spare = List<u8>()
+  var writer = backdrop.Writer.new(picture.width, picture.at(0, strip.top)), spare = List<u8>()
   var blocks = List.filled(picture.width.ceil_div(64), Block {})
   size = padded_size(picture.width)
   for y in strip.top..strip.bottom {
@@ -26,10 +26,14 @@ pub simd fn scan(
 
     row = if is_inside { picture.rgb[start..start + size] } else { spare[..] }
 
-    count = find_changes(row, writer.above, cover, y, y == strip.top, edit blocks)
+    var count = find_changes(row, writer.above, cover, y, y == strip.top, edit blocks)
     each_corner(blocks[..count], row, writer.above, y == strip.top, (x, background) => {
       finder.lift_line(x, y, background, edit cover)
     })
+
+    if y == strip.top {
+      count = find_changes(row, writer.above, cover, y, false, edit blocks)
+    }
 
     writer.write_row(row, cover, y, edit blocks[..count])
   }

@@ -33,8 +33,8 @@ fn expect_round_trip(
     expect picture.from(0, strips.strip(number).top).starts_with(restored)
   }
 
-  packing.set_layout(packed.map(strip => strip.placements))
-  unpacking.set_layout(packed.map(strip => strip.placements))
+  packing.set_layout(packed.map(strip => strip.placements[..]))
+  unpacking.set_layout(packed.map(strip => strip.placements[..]))
   (counts.plus(packed[0].counts).plus(packed[1].counts), packed.sum(strip => strip.bytes.size))
 }
 

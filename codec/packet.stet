@@ -1,0 +1,74 @@
+// The layout of a packed screen. Numbers are little-endian.
+//
+//   4 bytes    "STC2"
+//   2 + 2      the width and the height
+//   4          the dictionary's memory limit
+//   1 or 5     0 if a series starts here, or else 1 + a Forgetting and the last 4 bytes of the screen before
+//   4          the CRC-32C of each strip's CRC-32C of its RGB bytes
+//   sections   each strip, and then the lessons, each as its size in LEB128 and then its bytes
+//   4          the CRC-32C of everything above
+import crc
+import cursor
+import ./dictionary { MemoryLimit }
+import ./geometry { Side }
+import ./lessons { Forgetting }
+import ./strips { Strips }
+
+const magic = "STC2"
+
+pub data Header {
+  width: Side,
+  height: Side,
+  memory_limit: MemoryLimit,
+  follows: u32?,
+  forgetting: Forgetting,
+  pixel_checksum: u32,
+}
+
+pub data Packet { header: Header, strips: List<[u8]>, lessons: [u8] }
+
+pub fn write(packet: Packet) -> List<u8> {
+  Header { width, height, memory_limit, follows, forgetting, pixel_checksum } = packet.header
+  var bytes = List<u8>()
+  bytes.reserve_exact(32 + packet.strips.sum(strip => 4 + strip.size) + packet.lessons.size)
+  bytes.extend(magic)
+  bytes.put_le16(u16(width))
+  bytes.put_le16(u16(height))
+  bytes.put_le32(u32(memory_limit))
+  bytes.push(if follows is none { 0 } else { u8(1 + Int(forgetting)) })
+  if follows is some(earlier) { bytes.put_le32(earlier) }
+  bytes.put_le32(pixel_checksum)
+  for strip in packet.strips { cursor.put_length_prefixed(edit bytes, strip) }
+  cursor.put_length_prefixed(edit bytes, packet.lessons)
+  bytes.put_le32(crc.crc32c(0, bytes))
+  bytes
+}
+
+// A packet is known by its checksum, which depends on all those before it in its series.
+pub fn id(bytes: [u8]) -> u32 { bytes.load_le32(bytes.size - 4) }
+
+pub fn has_magic(bytes: [u8]) -> Bool { bytes.starts_with(magic) }
+
+// Returns none if the bytes are damaged.
+pub fn read(bytes: [u8]) -> Packet? {
+  checked = try bytes.slice(0, bytes.size - 4)
+  if bytes.le32(checked.size) != crc.crc32c(0, checked) { return none }
+  read_fields(try checked.strip_prefix(magic)) catch _ { none }
+}
+
+fn read_fields(bytes: [u8]) -> Packet? {
+  var input = cursor.new(bytes), strips = List<[u8]>()
+  (width, height, memory_limit, link) = (input.le16(), input.le16(), input.le32(), input.u8())
+  header = Header {
+    width,
+    height,
+    memory_limit,
+    follows: if link == 0 { none } else { input.le32() },
+    forgetting: if link == 0 { :nothing } else { try Forgetting.all.get(link - 1) },
+    pixel_checksum: input.le32(),
+  }
+
+  for _ in 0..(Strips { width, height }).count() { strips.push(input.length_prefixed()) }
+  lessons = input.length_prefixed()
+  if input.is_at_end() { Packet { header, strips, lessons } } else { none }
+}

@@ -1,0 +1,117 @@
+// Packs and unpacks the next screen of a series: its strips on all the cores, and its lessons on
+// one.
+import crc
+import parallel
+import ./chooser { Counts }
+import ./dictionary { Dictionary }
+import ./layout { Placement }
+import ./lessons { Forgetting, Full }
+import ./packet { Header, Packet }
+import ./picture { Picture }
+import ./strips { Strips }
+
+pub fn pack(picture: Picture, follows: u32?, edit dictionary: Dictionary) -> (List<u8>, Counts) {
+  claim dictionary.limit == (old dictionary).limit
+
+  // Each new try begins with less in the dictionary, so there are at most three.
+  mask_count = dictionary.masks.size
+  var forgetting = Forgetting.nothing
+  loop {
+    invariant dictionary.limit == (old dictionary).limit
+
+    return try_to_pack(picture, follows, forgetting, edit dictionary) catch Full(full) {
+      forgetting = full.forgetting
+      forget(edit dictionary, forgetting, mask_count)
+      continue
+    }
+  }
+}
+
+// `mask_count` is how many masks the last screen left.
+fn forget(edit dictionary: Dictionary, forgetting: Forgetting, mask_count: Size) {
+  claim dictionary.limit == (old dictionary).limit
+
+  match forgetting {
+    :nothing => {}
+    :renditions => dictionary.forget(mask_count)
+    :everything => dictionary.forget(0)
+  }
+}
+
+fn try_to_pack(
+  picture: Picture,
+  follows: u32?,
+  forgetting: Forgetting,
+  edit dictionary: Dictionary,
+) -> (List<u8>, Counts) fails Full {
+  claim dictionary.limit == (old dictionary).limit
+
+  Picture { width, height, .. } = picture
+  var packed = parallel.filled_by(
+    (Strips { width, height }).count(),
+    number => strips.pack(picture, number, dictionary),
+  )
+  (lesson_bytes, lesson_counts) = lessons.write(picture, edit packed, edit dictionary)
+  dictionary.set_layout(packed.map(strip => strip.placements[..]))
+
+  var counts = lesson_counts
+  for strip in packed { counts = counts.plus(strip.counts) }
+  pixel_checksum = checksum_of(packed.map(strip => strip.checksum))
+  header = Header {
+    width,
+    height,
+    memory_limit: dictionary.limit,
+    follows,
+    forgetting,
+    pixel_checksum,
+  }
+
+  (
+    packet.write(Packet {
+      header,
+      strips: packed.map(strip => strip.bytes[..]),
+      lessons: lesson_bytes,
+    }),
+    counts,
+  )
+}
+
+fn checksum_of(strip_checksums: [u32]) -> u32 {
+  var checksum = u32(0)
+  for one in strip_checksums { checksum = crc.crc32c(checksum, one.le_bytes()) }
+  checksum
+}
+
+// Returns the screen's RGB bytes, or none if the packet is damaged.
+pub fn unpack(parts: Packet, edit dictionary: Dictionary) -> List<u8>? {
+  claim dictionary.limit == (old dictionary).limit
+
+  Header { width, height, forgetting, pixel_checksum, .. } = parts.header
+  cut = Strips { width, height }
+  forget(edit dictionary, forgetting, dictionary.masks.size)
+  taught = try lessons.read(parts.lessons, cut, edit dictionary)
+
+  var rgb = List.filled(3 * width * height, u8(0))
+  bounds = List.filled_by(cut.count() + 1, number => 3 * width * min(number * cut.rows(), height))
+  unpacked = parallel.map_parts(edit rgb, bounds, (number, edit strip) => {
+    strips.unpack(
+      parts.strips[number],
+      cut,
+      number,
+      dictionary,
+      taught.stamps[number],
+      taught.loose_pixels,
+      edit strip,
+    )
+  })
+
+  var checksums = List<u32>(), layout = List<[Placement]>()
+  for strip in unpacked {
+    some((checksum, placements)) = strip else return none
+    checksums.push(checksum)
+    layout.push(placements)
+  }
+
+  dictionary.set_layout(layout)
+  if checksum_of(checksums) == pixel_checksum { rgb } else { none }
+}
