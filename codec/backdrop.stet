@@ -13,7 +13,7 @@ import ./cover { Cover }
 import ./entropy { Damaged }
 import ./geometry { Side }
 import ./photo { Errors }
-import ./picture { bits_between, color_at, set_color, unlike_color }
+import ./picture { bits_between, block_bytes, color_at, set_color, unlike_color }
 import ./stream
 import ./texture { Sampler }
 
@@ -173,7 +173,8 @@ inline fn end_of_run(
   for i, block in blocks {
     if block.number != x / 64 + i { break }
     start = 64 * Int(block.number)
-    others = unlike_color(row[3 * start..3 * start + 192], color) & ~cover.word(block.number, y)
+    others =
+      unlike_color(row[3 * start..3 * start + block_bytes], color) & ~cover.word(block.number, y)
     stop = (others & bits_between(from, 64)).trailing_zeros()
     reached = block.changed & bits_between(from, stop)
     if reached != 0 { end = start + reached.bit_width() }

@@ -4,7 +4,7 @@ import masks
 import ./color { Color }
 import ./cover { Cover }
 import ./geometry { Side }
-import ./picture { color_at, unlike_pixels }
+import ./picture { block_bytes, color_at, unlike_pixels }
 
 // A row is passed as RGB bytes, with a pixel of padding before it and a block after its last block.
 pub inline fn padded_size(width: Side) -> Size { 3 + 192 * (width.ceil_div(64) + 1) }
@@ -23,31 +23,30 @@ pub simd fn find_changes(
   is_first: Bool,
   edit blocks: [Block],
 ) -> Size {
-  require blocks.size <= 1024,
-    row.size >= 3 + 192 * blocks.size,
-    above.size >= 3 + 192 * blocks.size
+  require blocks.size <= 1024
+  require row.size >= 192 * blocks.size + 64, above.size >= 192 * blocks.size + 64
 
+  // Which blocks have changes is hard to predict, so they're listed without a branch.
   var count: Size = 0
   forced = if is_first { ~u64(0) } else { 0 }
   for number in 0..blocks.size {
-    at = 3 + 192 * number
-    changed =
-      (unlike_pixels(row[at..at + 192], above[at..at + 192]) | forced) & ~cover.word(number, y)
-    if changed == 0 { continue }
+    differing = unlike_pixels(block_at(row, 64 * number + 1), block_at(above, 64 * number + 1))
+    changed = (differing | forced) & ~cover.word(number, y)
+    (blocks[count].number, blocks[count].changed) = (u16(number), changed)
+    count += Int(changed != 0)
+  }
 
-    blocks[count] = Block {
-      number: u16(number),
-      changed,
-      edges: unlike_pixels(row[at..at + 192], row[at - 3..at + 189]) & ~u64(Int(number == 0)),
-      edges_above: unlike_pixels(above[at..at + 192], above[at - 3..at + 189])
-        & ~u64(Int(number == 0)),
-    }
-
-    count += 1
+  for edit block in blocks[..count] {
+    x = 64 * Int(block.number)
+    inside = ~u64(Int(x == 0))
+    block.edges = unlike_pixels(block_at(row, x + 1), block_at(row, x)) & inside
+    block.edges_above = unlike_pixels(block_at(above, x + 1), block_at(above, x)) & inside
   }
 
   count
 }
+
+inline fn block_at(row: [u8], x: Size) -> [u8] { row[3 * x..3 * x + block_bytes] }
 
 // A block with more edges than this in the row above is a texture, and not text on a flat color.
 const max_edges_above = 20

@@ -4,7 +4,7 @@
 import masks
 import ./color { Color }
 import ./geometry { Rect }
-import ./picture { Picture, bits_between, max_height, max_width, padded, unlike_color }
+import ./picture { Picture, bits_between, block_bytes, max_height, max_width, padded, unlike_color }
 
 // A run of one color that's this long is a rule or a panel's edge, and not part of a character.
 const rule_length = 32
@@ -38,7 +38,7 @@ pub inline fn Outliner.start(edit self, background: Color, box: Rect) {
 
 inline fn Outliner.ink(self, x: Int, y: Int) -> u64 {
   if not 0 <= y < @picture.height { return 0 }
-  padded(@picture.from(x, y), 192, pixels => unlike_color(pixels, @background))
+  padded(@picture.from(x, y), block_bytes, pixels => unlike_color(pixels, @background))
     & bits_between(0, @picture.width - x)
 }
 
@@ -165,7 +165,7 @@ inline fn Outliner.crosses(edit self, left: Int, right: Int, inside: Int, outsid
 pub simd fn is_on_rule(picture: Picture, x: Int, y: Int) -> Bool {
   left = max(x - (rule_length - 1), 0)
   color = picture.at(x, y)
-  others = padded(picture.from(left, y), 192, pixels => unlike_color(pixels, color))
+  others = padded(picture.from(left, y), block_bytes, pixels => unlike_color(pixels, color))
     | ~bits_between(0, picture.width - left)
   place = x - left
   (others >> place).trailing_zeros() + min((others <<% (63 - place)).leading_zeros() - 1, place)

@@ -56,20 +56,38 @@ pub fn with_zeros(bytes: [u8], size: Size) -> List<u8> {
   longer
 }
 
-// Has a bit for each of 64 pixels, which is set if the pixel isn't of this color.
-pub inline fn unlike_color(pixels: [u8], color: Color) -> u64 {
-  require pixels.size == 192
+// A *block* is 64 pixels of a row. It's loaded 16 pixels at a time, and that takes this many bytes.
+pub const block_bytes = 3 * 48 + 64
 
-  masks.bitmask_x64(x => color_at(pixels, x) != color)
+// Has a bit for each pixel of a block, which is set if the pixel isn't of this color.
+pub inline fn unlike_color(pixels: [u8], color: Color) -> u64 {
+  require pixels.size == block_bytes
+
+  block_bits(i => pixels[i], color)
 }
 
-// Has a bit for each of 64 pairs of pixels, which is set if they differ.
+// Has a bit for each pair of pixels in two blocks, which is set if they differ.
 pub inline fn unlike_pixels(a: [u8], b: [u8]) -> u64 {
-  require a.size == 192, b.size == 192
+  require a.size == block_bytes, b.size == block_bytes
 
-  var differences = [u8(0); 192]
-  for i in 0..192 { differences[i] = a[i] ^ b[i] }
-  masks.bitmask_x64(x => color_at(differences, x) != 0)
+  block_bits(i => a[i] ^ b[i], 0)
+}
+
+// Has a bit for each pixel of a block that's made of these bytes, which is set unless it has this
+// color.
+pub inline fn block_bits(byte_at: fn(Int) -> u8, color: Color) -> u64 {
+  var bits = u64(0)
+  for part in 0..4 {
+    var bytes = [u8(0); 64]
+    for i in 0..64 { bytes[i] = byte_at(48 * part + i) }
+
+    // With blue highest, the bytes only have to be spread out, and not also reversed.
+    wanted = color.swap_bytes() >> 8
+    unlike = masks.bitmask_x16(x => rgb(bytes[3 * x + 2], bytes[3 * x + 1], bytes[3 * x]) != wanted)
+    bits |= u64(unlike) << (16 * part)
+  }
+
+  bits
 }
 
 // Has the bits from `low` up to but not including `high`, as far as those are in 0..64.

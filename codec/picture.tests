@@ -23,7 +23,7 @@ fn box_within(edit rng: random.Rng, width: Int, height: Int) -> Rect {
 
 test "rows are compared as they would be a pixel at a time" (seed: u32) {
   var rng = random.new(seed)
-  (a, b) = (sparse_bytes(edit rng, 192), sparse_bytes(edit rng, 192))
+  (a, b) = (sparse_bytes(edit rng, block_bytes), sparse_bytes(edit rng, block_bytes))
   color = color_at(a, rng.below(64))
   (by_color, by_pixels) = (unlike_color(a, color), unlike_pixels(a, b))
   for x in 0..64 {

@@ -1,8 +1,7 @@
 // Tells a photograph from lines and patterns, which have few colors. This only makes a choice.
-import masks
 import ./changes { Block }
 import ./color { Color, mix }
-import ./picture { color_at }
+import ./picture { block_bits, block_bytes, color_at }
 
 const seen_bits = 10
 
@@ -30,8 +29,8 @@ pub inline fn Sampler.next_photo(
   for i in from..blocks.size {
     if busy(blocks[i]).count_ones() < busy_to_start { continue }
     at = 192 * Int(blocks[i].number)
-    if not is_smooth(busy(blocks[i]), row[at..at + 192], above[at..at + 192])
-        and not @is_novel(busy(blocks[i]), row[at..at + 192]) {
+    if not is_smooth(busy(blocks[i]), row[at..at + block_bytes], above[at..at + block_bytes])
+        and not @is_novel(busy(blocks[i]), row[at..at + block_bytes]) {
       continue
     }
 
@@ -50,15 +49,10 @@ inline fn goes_on(photo: Block, next: Block) -> Bool {
 
 // Whether three in four of the busy pixels are within 16 levels of the one above.
 inline fn is_smooth(busy_bits: u64, pixels: [u8], above: [u8]) -> Bool {
-  require pixels.size == 192, above.size == 192
+  require pixels.size == block_bytes, above.size == block_bytes
 
-  var far = [u8(0); 192]
-  for i in 0..192 {
-    far[i] = (max(pixels[i], above[i]) - min(pixels[i], above[i])) & 0xf0
-  }
-
-  4 * (masks.bitmask_x64(x => color_at(far, x) != 0) & busy_bits).count_ones()
-    <= busy_bits.count_ones()
+  far = block_bits(i => (max(pixels[i], above[i]) - min(pixels[i], above[i])) & 0xf0, 0)
+  4 * (far & busy_bits).count_ones() <= busy_bits.count_ones()
 }
 
 // Whether nearly all the pixels are busy, and most have colors that haven't been seen lately.
