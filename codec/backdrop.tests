@@ -14,7 +14,15 @@ fn written(picture: Sketch, hidden: [Rect]) -> List<u8> {
       [0, 0, 0] + picture.rgb.chunk(y, 3 * picture.width),
       padded_size(picture.width),
     )
-    count = changes.find_changes(row, writer.above, cover, y, false, edit blocks)
+    count = changes.find_changes(
+      row,
+      writer.above,
+      List.filled(blocks.size, ~u64(0)),
+      cover,
+      y,
+      false,
+      edit blocks,
+    )
     writer.write_row(row, cover, y, edit blocks[..count])
   }
 

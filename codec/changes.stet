@@ -13,26 +13,49 @@ pub inline fn padded_size(width: Side) -> Size { 3 + 192 * (width.ceil_div(64) +
 // a pixel that differs from the one on its left.
 pub data Block { number: u16 = 0, changed: u64 = 0, edges: u64 = 0, edges_above: u64 = 0 }
 
-// Fills the start of `blocks`, and returns how many there are. In a strip's first row, every pixel
-// that shows counts as changed.
+// Sets a bit for each pixel of a row that differs from the one above it on the screen. This is the
+// first look at the row, so the work is done while memory is being waited for.
+pub simd fn compare_rows(row: [u8], above: [u8], edit differing: [u64]) {
+  require differing.size <= 1024
+  require row.size >= 192 * differing.size + 64, above.size >= 192 * differing.size + 64
+
+  for number, edit word in differing {
+    for line in 0..3 { row.prefetch(192 * number + 64 * line + prefetch_distance) }
+    word = unlike_pixels(block_at(row, 64 * number + 1), block_at(above, 64 * number + 1))
+  }
+}
+
+const prefetch_distance = 2048
+
+// Fills the start of `blocks`, and returns how many there are. `differing` is from `compare_rows`,
+// or all ones in a strip's first row. With `is_all`, every pixel that shows counts as changed.
 pub simd fn find_changes(
   row: [u8],
   above: [u8],
+  differing: [u64],
   cover: Cover,
   y: Side,
-  is_first: Bool,
+  is_all: Bool,
   edit blocks: [Block],
 ) -> Size {
-  require blocks.size <= 1024
+  require blocks.size <= 1024, differing.size == blocks.size
   require row.size >= 192 * blocks.size + 64, above.size >= 192 * blocks.size + 64
 
-  // Which blocks have changes is hard to predict, so they're listed without a branch.
-  var count: Size = 0
-  forced = if is_first { ~u64(0) } else { 0 }
-  for number in 0..blocks.size {
-    differing = unlike_pixels(block_at(row, 64 * number + 1), block_at(above, 64 * number + 1))
-    changed = (differing | forced) & ~cover.word(number, y)
-    (blocks[count].number, blocks[count].changed) = (u16(number), changed)
+  // The backdrop's row above is the screen's, except where it's hidden. Which blocks have changes
+  // is hard to predict, so they're listed without a branch.
+  var suspects: Size = 0, count: Size = 0
+  cover.each_in_row(y, blocks.size, (number, hidden, hidden_above) => {
+    blocks[suspects].number = u16(number)
+    suspects += Int((differing[number] | hidden_above) & ~hidden != 0)
+  })
+
+  forced = if is_all { ~u64(0) } else { 0 }
+  for i in 0..suspects {
+    number = blocks[i].number
+    x = 64 * Int(number) + 1
+    changed =
+      (unlike_pixels(block_at(row, x), block_at(above, x)) | forced) & ~cover.word(number, y)
+    (blocks[count].number, blocks[count].changed) = (number, changed)
     count += Int(changed != 0)
   }
 

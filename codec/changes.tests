@@ -16,7 +16,8 @@ fn corners(indent: Int, above: Str, row: Str, hidden: Int = 0) -> List<(Int, Col
   }
 
   var blocks = List.filled(width.ceil_div(64), Block {}), found = List<(Int, Color)>()
-  count = find_changes(rows[1], rows[0], cover, 0, false, edit blocks)
+  count =
+    find_changes(rows[1], rows[0], List.filled(blocks.size, ~u64(0)), cover, 0, false, edit blocks)
   each_corner(
     blocks[..count],
     rows[1],

@@ -1,5 +1,5 @@
 import ../demo/drawing { Font, blank }
-import ./cover { Cover }
+import ./carrier { Carrier }
 import ./finder { Finder }
 import ./scan
 import ./sketch { Sketch, sketch }
@@ -62,9 +62,9 @@ fn expect_cheaper_choices(drawn: Sketch) -> (Int, Int) {
 fn cells_of(picture: Picture) -> List<Cell> {
   strip = Rect { left: 0, top: 0, right: picture.width, bottom: picture.height }
   empty = Dictionary.new(0)
-  var cover = Cover.new(strip)
+  var carrier = Carrier.new(picture, empty.renditions, strip, [])
   var finder = Finder.new(picture, empty.renditions, strip, strip.area(), 1 << 20)
-  _ = scan.scan(picture, strip, edit cover, edit finder)
+  _ = scan.scan(picture, strip, edit carrier, edit finder)
   finder.cells
 }
 

@@ -22,6 +22,14 @@ pub fn Cover.new(strip: Rect) -> Cover {
 
 pub inline fn Cover.word(self, block: Side, y: Side) -> u64 { @words[block * @rows + y - @top] }
 
+// Visits each block of a row, with its word and the one above. The first row has only itself above.
+pub inline fn Cover.each_in_row(self, y: Side, blocks: Size, visit: fn(Size, u64, u64)) {
+  require blocks <= 1024
+
+  (here, above) = (@words[y - @top..], @words[max(y - @top - 1, 0)..])
+  for block in 0..blocks { visit(block, here[block * @rows], above[block * @rows]) }
+}
+
 // Both of these ignore any rows outside the strip.
 pub inline fn Cover.add(edit self, box: Rect) {
   each_group(@top, @rows, box, (at, count, bits) => {

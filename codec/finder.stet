@@ -35,7 +35,7 @@ pub type Finder {
   renditions: read Renditions,
   strip: Rect,
   max_cells: Int,
-  area_left: Int,
+  pub area_left: Int,
   sift: Sift,
   outliner: Outliner,
   splitter: Splitter = Splitter.new(),

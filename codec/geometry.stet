@@ -14,3 +14,12 @@ pub inline fn Rect.area(self) -> Int { @width() * @height() }
 pub inline fn Rect.contains(self, box: Rect) -> Bool {
   @left <= box.left < box.right <= @right and @top <= box.top < box.bottom <= @bottom
 }
+
+// Whether a box has some rows in a strip, and goes past neither its right edge nor the screen's
+// bottom.
+pub inline fn Rect.touches(self, strip: Rect, screen_height: Int) -> Bool {
+  (@right <= strip.right)
+    & (@bottom <= screen_height)
+    & (@top < strip.bottom)
+    & (strip.top < @bottom)
+}

@@ -158,7 +158,12 @@ inline fn Outliner.crosses(edit self, left: Int, right: Int, inside: Int, outsid
 
   // Most ink is too narrow to be a rule, which the window shows.
   place = x - @origin
-  if 16 <= place < 48 and (@row(outside) >> (place - 16)) & 0x1_0000_0001 == 0 { return true }
+  if 0 <= place < 64 {
+    after = (~(@row(outside) >> place)).trailing_zeros()
+    before = (~(@row(outside) <<% (63 - place))).leading_zeros()
+    if (before <= place) & (place + after < 64) & (before + after <= rule_length) { return true }
+  }
+
   not is_on_rule(@picture, x, outside)
 }
 
@@ -174,7 +179,7 @@ pub simd fn is_on_rule(picture: Picture, x: Int, y: Int) -> Bool {
 
 // The columns that have ink just above the line and just below it, or at the picture's edge.
 inline fn Outliner.may_be_walls(self) -> u64 {
-  @row(max(@top - 1, 0)) & @row(min(@bottom, @picture.height - 1))
+  @row(max(@top - 1, 0)) & @row(min(@bottom, @picture.height - 1)) & @row(@top) & @row(@bottom - 1)
 }
 
 // Whether a column has one color from above the line to below it. No stroke of a character does, so

@@ -120,4 +120,12 @@ pub inline fn Renditions.patch(self, number: Int) -> Patch {
   Patch.packed(@bytes[start..], Int(last_column) + 1, Int(last_row) + 1)
 }
 
+// Each of these starts to load what a later call will need, since few renditions stay in a core's
+// cache.
+pub inline fn Renditions.prefetch_entry(self, number: Int) { @entries.prefetch(number) }
+
+pub inline fn Renditions.prefetch_pixels(self, number: Int) {
+  for line in 0..4 { @bytes.prefetch(Int(@entries[number].start) + 64 * line) }
+}
+
 inline fn Key.hash(self) -> u32 { mix(mix(mix(0, @mask), @colors.background), @colors.ink) }

@@ -12,10 +12,10 @@ fn scanned(width: Int, rgb: [u8], top: Int = 0) -> (List<Cell>, List<u8>) {
   picture = Picture { width, height: rgb.size / (3 * width), rgb }
   strip = Rect { left: 0, top, right: width, bottom: picture.height }
   renditions = Renditions.new(0)
-  var cover = Cover.new(strip)
+  var carrier = Carrier.new(picture, renditions, strip, [])
   var finder = Finder.new(picture, renditions, strip, strip.area(), 1 << 20)
   var bytes = List<u8>(), behind = List.filled(3 * strip.area(), u8(0))
-  scan(picture, strip, edit cover, edit finder).finish(edit bytes)
+  scan(picture, strip, edit carrier, edit finder).0.finish(edit bytes)
   var input = cursor.new(bytes)
   backdrop.read(edit input, width, edit behind)
   (finder.cells, behind)

@@ -7,9 +7,9 @@
 import crc
 import cursor
 import ./backdrop
+import ./carrier { Carrier }
 import ./cells { Draft, code_count, code_gone, read_cell, strip_slot_count }
 import ./chooser { Chooser, Counts, Offer, exact_offer }
-import ./cover { Cover }
 import ./dictionary { Dictionary }
 import ./finder { Cell, Finder }
 import ./geometry { Rect, Side }
@@ -60,42 +60,26 @@ pub data PackedStrip {
 pub simd fn pack(picture: Picture, number: Size, dictionary: Dictionary) -> PackedStrip {
   strips = Strips { width: picture.width, height: picture.height }
   strip = strips.strip(number)
-  var packed = PackedStrip {
-    checksum: crc.crc32c(0, picture.from(0, strip.top)[..3 * strip.area()]),
-  }
+  earlier = dictionary.layout.strip(number)
 
   // A cell can cost much less than a bit, so a reader refuses more of them than would fill the
   // strip.
-  var cover = Cover.new(strip), area_left = strip.area()
-  earlier = dictionary.layout.strip(number)
-  var is_gone = List.filled(earlier.size, true)
-  packed.placements.reserve(earlier.size + earlier.size / 8)
+  var finder =
+    Finder.new(picture, dictionary.renditions, strip, strip.area(), strips.budgeted_area())
+  var carrier = Carrier.new(picture, dictionary.renditions, strip, earlier)
+  (behind, checksum) = scan(picture, strip, edit carrier, edit finder)
+
+  var packed = PackedStrip { checksum }
+  behind.finish(edit packed.bytes)
+  packed.placements.reserve(earlier.size + finder.cells.size)
   for i, placement in earlier {
-    patch = dictionary.renditions.patch(placement.rendition)
-    box = placement.box(patch)
-    if box.area() <= area_left
-        and strips.touches(strip, box)
-        and patch.has_same_pixels(picture.patch(box)) {
-      is_gone[i] = false
-      area_left -= box.area()
-      cover.add(box)
-      packed.placements.push(placement)
-      packed.counts.reused += Int(box.top >= strip.top)
-    }
+    if carrier.is_gone[i] { continue }
+    packed.placements.push(placement)
+    packed.counts.reused += Int(placement.top >= strip.top)
   }
 
-  var finder = Finder.new(picture, dictionary.renditions, strip, area_left, strips.budgeted_area())
-  scan(picture, strip, edit cover, edit finder).finish(edit packed.bytes)
-  packed.write_cells(picture, strip, dictionary, edit is_gone, finder.cells)
+  packed.write_cells(picture, strip, dictionary, edit carrier.is_gone, finder.cells)
   packed
-}
-
-// Whether a box is on the screen, and at least partly in a strip.
-inline fn Strips.touches(self, strip: Rect, box: Rect) -> Bool {
-  box.right <= @width
-    and box.bottom <= @height
-    and box.top < strip.bottom
-    and strip.top < box.bottom
 }
 
 simd fn PackedStrip.write_cells(
@@ -198,7 +182,7 @@ simd fn read_cells(
     patch = dictionary.renditions.patch(placement.rendition)
     box = placement.box(patch)
     area_left -= box.area()
-    if area_left < 0 or not strips.touches(strip, box) { return none }
+    if area_left < 0 or not box.touches(strip, strips.height) { return none }
     draw(patch, box, strip, edit rgb)
     placements.push(placement)
   }
@@ -211,7 +195,7 @@ simd fn read_cells(
 
     box = draft.heading.box
     area_left -= box.area()
-    if area_left < 0 or not strips.touches(strip, box) { return none }
+    if area_left < 0 or not box.touches(strip, strips.height) { return none }
     trail = trail.then(draft.heading)
 
     if draft.rendition is some(rendition) {
