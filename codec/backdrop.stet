@@ -263,90 +263,134 @@ inline fn fill(edit pixels: [u8], color: Color) {
   }
 }
 
-// Fills `rgb`, which is a whole number of rows.
-pub simd fn read(edit input: Cursor, width: Side, edit rgb: [u8]) fails Damaged | cursor.Error {
-  require width > 0
+// How far a reader has got in each stream.
+data Progress {
+  gap: Size = 0,
+  gap_rest: Size = 0,
+  paint: Size = 0,
+  paint_rest: Size = 0,
+  length: Size = 0,
+  error: Size = 0,
+}
 
+// The two streams of rests have a spare byte at the end, so that they can be read without a branch.
+pub type Reader {
+  width: Side,
+  gaps: List<u8>,
+  gap_rests: List<u8>,
+  paints: List<u8>,
+  paint_rests: List<u8>,
+  lengths: List<u8>,
+  errors: Errors,
+  row: List<u8>,
+  palette: Palette = Palette {},
+  progress: Progress = Progress {},
+  pub readonly rows_read: Size = 0,
+}
+
+pub fn Reader.new(edit input: Cursor, width: Side, rows: Side) -> Reader
+    fails Damaged | cursor.Error {
   base = input.be24()
+  var row = List.filled(3 * width + 1, u8(0))
+  fill(edit row[..3 * width], base)
 
   // Each pixel may have a stroke, and each row an end and some long gaps.
-  most = 2 * rgb.size
-  gaps = stream.read(edit input, most)
-  gap_rests = stream.read(edit input, most) + [0]
-  paints = stream.read(edit input, most)
-  paint_rests = stream.read(edit input, most) + [0]
-  length_bytes = stream.read(edit input, most)
-  errors = Errors {
-    green: stream.read(edit input, most),
-    red: stream.read(edit input, most),
-    blue: stream.read(edit input, most),
+  most = 2 * width * rows
+  reader = Reader {
+    width,
+    gaps: stream.read(edit input, most),
+    gap_rests: stream.read(edit input, most) + [0],
+    paints: stream.read(edit input, most),
+    paint_rests: stream.read(edit input, most) + [0],
+    lengths: stream.read(edit input, most),
+    errors: Errors {
+      green: stream.read(edit input, most),
+      red: stream.read(edit input, most),
+      blue: stream.read(edit input, most),
+    },
+    row,
   }
 
-  if errors.red.size != errors.green.size or errors.blue.size != errors.green.size {
-    fail Damaged {}
-  }
+  size = reader.errors.green.size
+  if reader.errors.red.size != size or reader.errors.blue.size != size { fail Damaged {} }
+  reader
+}
 
-  var row = List.filled(3 * width + 1, u8(0))
-  var palette = Palette {}
-  var lengths = cursor.new(length_bytes)
-  var x: Size = 0
-  var y: Size = 0
-  var gap_rest: Size = 0
-  var paint: Size = 0
-  var paint_rest: Size = 0
-  var error: Size = 0
-  fill(edit row[..3 * width], base)
-  for code in gaps {
+// Whether the streams held exactly what has been read.
+pub fn Reader.is_finished(self) -> Bool {
+  @progress == Progress {
+    gap: @gaps.size,
+    gap_rest: @gap_rests.size - 1,
+    paint: @paints.size,
+    paint_rest: @paint_rests.size - 1,
+    length: @lengths.size,
+    error: @errors.green.size,
+  }
+}
+
+// Fills in the strip's RGB bytes until this many rows are done.
+pub fn Reader.read_to(edit self, rows: Int, edit rgb: [u8]) fails Damaged | cursor.Error {
+  while @rows_read < rows {
+    @read_row()
+    rgb.chunk(@rows_read, 3 * @width).copy_from(@row[..3 * @width])
+    @rows_read += 1
+  }
+}
+
+simd fn Reader.read_row(edit self) fails Damaged | cursor.Error {
+  var at = copy @progress, x: Size = 0, lengths = cursor.new(@lengths[@progress.length..])
+  (width, gaps, gap_rests, paints, paint_rests) =
+    (@width, @gaps[..], @gap_rests[..], @paints[..], @paint_rests[..])
+  edit row = @row[..3 * width + 1]
+  while at.gap < gaps.size {
+    code = gaps[at.gap]
+    at.gap += 1
     if code & end_of_row == end_of_row {
-      if code == long_gap {
-        x += max_gap + 1
-        continue
-      }
-
-      if 3 * width * (y + 1) >= rgb.size { fail Damaged {} }
-      rgb.chunk(y, 3 * width).copy_from(row[..3 * width])
-      (x, y) = (0, y + 1)
+      if code == end_of_row { break }
+      x += max_gap + 1
       continue
     }
 
-    if gap_rest >= gap_rests.size or paint >= paints.size or paint_rest >= paint_rests.size {
+    if at.gap_rest >= gap_rests.size
+        or at.paint >= paints.size
+        or at.paint_rest >= paint_rests.size {
       fail Damaged {}
     }
 
     page = Int(code & end_of_row) - short_gaps
-    x += short_gaps + max(page, 256 * page + gap_rests[gap_rest])
-    gap_rest += Int(page >= 0)
+    x += short_gaps + page + (255 * max(page, 0) + gap_rests[at.gap_rest]) * Int(page >= 0)
+    at.gap_rest += Int(page >= 0)
     length = if code >= has_length { read_length(edit lengths) } else { 1 }
     if x + length > width { fail Damaged {} }
 
-    kind = paints[paint]
-    paint += 1
+    kind = paints[at.paint]
+    at.paint += 1
     if kind == photo_paint {
       hint.cold_path()
-      if length > errors.green.size - error { fail Damaged {} }
-      errors.restore_span(error, edit row[3 * x..3 * (x + length)])
-      (x, error) = (x + length, error + length)
+      if length > @errors.green.size - at.error { fail Damaged {} }
+      @errors.restore_span(at.error, edit row[3 * x..3 * (x + length)])
+      (x, at.error) = (x + length, at.error + length)
       continue
     }
 
-    place_page = max(Int(kind) - first_place, 0) - short_places
-    place = short_places + max(place_page, 16 * place_page + (paint_rests[paint_rest] & 15))
-    paint_rest += Int(place_page >= 0)
+    is_paged = kind >= first_place + short_places
+    place = Int(page_starts[kind]) + (paint_rests[at.paint_rest] & 15) * u8(Int(is_paged))
+    at.paint_rest += Int(is_paged)
     if place >= palette_size { fail Damaged {} }
 
     above = row.load_be32(3 * x) >> 8
-    (follower, listed) = (copy palette.follower(above), palette.colors[place])
+    (follower, listed) = (copy @palette.follower(above), @palette.colors[place])
     var color = if kind == predicted_paint { follower } else { listed }
     if kind == new_paint {
       hint.cold_path()
-      if error >= errors.green.size { fail Damaged {} }
-      color = errors.pixel(error, palette.last)
-      error += 1
-      _ = palette.add(color)
+      if at.error >= @errors.green.size { fail Damaged {} }
+      color = @errors.pixel(at.error, @palette.last)
+      at.error += 1
+      _ = @palette.add(color)
     }
 
-    palette.follower(above) = color
-    palette.last = color
+    @palette.follower(above) = color
+    @palette.last = color
     if length == 1 {
       set_color(edit row, x, color)
     } else {
@@ -356,13 +400,14 @@ pub simd fn read(edit input: Cursor, width: Side, edit rgb: [u8]) fails Damaged 
     x += length
   }
 
-  for rest in y..rgb.size / (3 * width) { rgb.chunk(rest, 3 * width).copy_from(row[..3 * width]) }
-  if (gap_rest + 1, paint, paint_rest + 1, error)
-        != (gap_rests.size, paints.size, paint_rests.size, errors.green.size)
-      or not lengths.is_at_end() {
-    fail Damaged {}
-  }
+  @progress = Progress { ..at, length: @lengths.size - lengths.remaining() }
 }
+
+// The first place in the palette that each paint's code can stand for.
+const page_starts: List<u16> = List.filled_by(256, code => {
+  place = max(code - first_place, 0)
+  u16(max(place, short_places + 16 * (place - short_places)))
+})
 
 inline fn read_length(edit lengths: Cursor) -> Int fails Damaged | cursor.Error {
   short = lengths.u8()

@@ -32,8 +32,9 @@ fn written(picture: Sketch, hidden: [Rect]) -> List<u8> {
 
 fn read_whole(bytes: [u8], width: Int, height: Int) -> List<u8>? {
   var input = cursor.new(bytes), pixels = List.filled(3 * width * height, u8(0x55))
-  read(edit input, width, edit pixels) catch _ { return none }
-  if input.is_at_end() { pixels } else { none }
+  var reader = Reader.new(edit input, width, height) catch _ { return none }
+  reader.read_to(height, edit pixels) catch _ { return none }
+  if reader.is_finished() and input.is_at_end() { pixels } else { none }
 }
 
 // Returns the size of the coded pixels.

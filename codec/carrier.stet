@@ -1,9 +1,14 @@
-// Carries the last screen's cells over to a strip of this one, wherever their pixels are the same.
+// Carries the last screen's cells over to a strip of this one. Most have the same pixels as before,
+// and most of the rest have those of another rendition, as when a background fades.
 import ./cover { Cover }
 import ./geometry { Rect }
 import ./layout { Placement, order_by_top }
 import ./picture { Picture }
 import ./renditions { Renditions }
+
+pub const gone = u32.max_value()
+
+data Changed { index: u32, hash: u32, box: Rect }
 
 // It works down the strip a few rows at a time, while they're in the cache.
 pub type Carrier {
@@ -14,7 +19,8 @@ pub type Carrier {
   order: List<u32>,
   done: Size = 0,
   pub readonly tallest: Int,
-  pub is_gone: List<Bool>,
+  changed: List<Changed> = [],
+  pub readonly successors: List<u32>,  // For each earlier placement, the rendition there now.
 }
 
 pub fn Carrier.new(
@@ -36,7 +42,7 @@ pub fn Carrier.new(
     earlier,
     order,
     tallest,
-    is_gone: List.filled(earlier.size, true),
+    successors: List.filled(earlier.size, gone),
   }
 }
 
@@ -56,12 +62,39 @@ pub simd fn Carrier.advance(edit self, row: Int, edit cover: Cover, edit area_le
     placement = @earlier[index]
     patch = @renditions.patch(placement.rendition)
     box = placement.box(patch)
-    if box.area() <= area_left
-        and box.touches(@strip, @picture.height)
-        and patch.has_same_pixels(@picture.patch(box)) {
-      @is_gone[index] = false
+    if box.area() > area_left or not box.touches(@strip, @picture.height) { continue }
+    if patch.has_same_pixels(@picture.patch(box)) {
+      @successors[index] = placement.rendition
       area_left -= box.area()
       cover.add(box)
+    } else {
+      hash = @picture.patch(box).hash()
+      @renditions.prefetch_chain(hash)
+      @changed.push(Changed { index, hash, box })
     }
   }
+
+  @find_successors(edit cover, edit area_left)
+}
+
+// Each step of a search waits for memory, so all the searches take their steps together.
+simd fn Carrier.find_successors(edit self, edit cover: Cover, edit area_left: Int) {
+  for cell in @changed {
+    if @renditions.likeliest(cell.hash) is some(number) { @renditions.prefetch_entry(number) }
+  }
+
+  for cell in @changed {
+    if @renditions.likeliest(cell.hash) is some(number) { @renditions.prefetch_pixels(number) }
+  }
+
+  for cell in @changed {
+    if cell.box.area() <= area_left
+        and @renditions.find_pixels(@picture.patch(cell.box), cell.hash) is some(number) {
+      @successors[cell.index] = u32(number)
+      area_left -= cell.box.area()
+      cover.add(cell.box)
+    }
+  }
+
+  @changed.clear()
 }

@@ -16,7 +16,8 @@ const count_slots = heading.slot_count
 const as_before_odds = count_slots + number_slots
 const group_odds = as_before_odds + 1
 const gone_odds = group_odds + 2
-const correction_slots = gone_odds + 2
+const replaced_odds = gone_odds + 2
+const correction_slots = replaced_odds + 2
 const plain_slots = correction_slots + corrections.slot_count
 const mask_slots = plain_slots + plain.slot_count
 pub const strip_slot_count = mask_slots
@@ -54,6 +55,11 @@ pub fn code_gone<C: Coder>(edit coder: C, edit is_gone: [Bool]) {
       was_gone = false
     }
   }
+}
+
+// Codes whether another cell takes the place of one that's gone.
+pub inline fn code_is_replaced<C: Coder>(edit coder: C, was_last: Bool, given: Bool) -> Bool {
+  coder.code_bit(replaced_odds + Int(was_last), given)
 }
 
 // Codes all of a cell but its opening. Returns false for one that no writer could have made.
@@ -119,19 +125,23 @@ fn resize<T: Plain>(edit items: List<T>, size: Int, filler: T) {
   items.grow_to(size, filler)
 }
 
-// Returns false if the bytes are damaged.
-pub inline fn read_cell(
+// Reads what follows an opening. Returns false if the bytes are damaged.
+pub simd fn read_cell(
   edit reader: Reader,
   trail: Trail,
+  opening: Opening,
   dictionary: Dictionary,
   screen: Rect,
   may_teach: Bool,
   edit draft: Draft,
 ) -> Bool {
   (draft.heading, draft.rendition) = (unread, none)
-  opening = code_opening(edit reader, trail, unread.box, 0)
   code_cell(edit reader, trail, opening, dictionary, screen, may_teach, edit draft)
     and not reader.is_damaged
+}
+
+pub inline fn read_opening(edit reader: Reader, trail: Trail) -> Opening {
+  code_opening(edit reader, trail, unread.box, 0)
 }
 
 // Learns a coded cell's mask, if it's new, and how the mask came out, if there's room. The draft is

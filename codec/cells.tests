@@ -28,7 +28,11 @@ fn read_drafts(bytes: [u8], count: Int, limit: Int = 5000, may_teach: Bool = tru
   var reader = Reader.new(lesson_slot_count, bytes), trail = Trail {}, draft = Draft {}
   var dictionary = Dictionary.new(limit), pixels = List<Color>()
   for _ in 0..count {
-    if not read_cell(edit reader, trail, dictionary, screen, may_teach, edit draft) { return none }
+    opening = read_opening(edit reader, trail)
+    if not read_cell(edit reader, trail, opening, dictionary, screen, may_teach, edit draft) {
+      return none
+    }
+
     if draft.rendition is some(number) {
       dictionary.renditions.patch(number).read_colors(edit draft.pixels)
     }

@@ -47,4 +47,18 @@ pub inline fn Chains.find(self, hash: u32, matches: fn(Int) -> Bool) -> Int? {
   none
 }
 
-fn Chains.head_of(self, hash: u32) -> Int { (Int(hash) * @heads.size) >> 32 }
+// Whether every entry with this hash could still be found after one more was added.
+pub fn Chains.has_room(self, hash: u32) -> Bool {
+  var count = 0
+  _ = @find(hash, _ => {
+    count += 1
+    false
+  })
+
+  count < max_steps
+}
+
+// Starts to load what a search for this hash will need first.
+pub inline fn Chains.prefetch(self, hash: u32) { @heads.prefetch(@head_of(hash)) }
+
+inline fn Chains.head_of(self, hash: u32) -> Int { (Int(hash) * @heads.size) >> 32 }

@@ -28,10 +28,12 @@ pub data Chooser { writer: Writer, trail: Trail = Trail {}, draft: Draft = Draft
 // A known mask, in colors that it may already have a rendition in.
 pub data Offer { key: Key, rendition: Int? }
 
-// Returns the offer of a cell's own rendition, if a reader would find that by its key.
-pub inline fn exact_offer(dictionary: Dictionary, rendition: Int) -> Offer? {
-  key = dictionary.renditions.key(rendition)
-  if dictionary.renditions.find(key) == rendition { Offer { key, rendition } } else { none }
+pub inline fn Offer.of(dictionary: Dictionary, rendition: Int) -> Offer {
+  Offer { key: dictionary.renditions.key(rendition), rendition }
+}
+
+pub inline fn Chooser.open(edit self, cell: Cell) -> Opening {
+  code_opening(edit @writer, @trail, cell.box, cell.colors.background)
 }
 
 // Returns the offer of a mask that looks like the cell.
@@ -60,10 +62,10 @@ pub inline fn Chooser.write(
   dictionary: Dictionary,
   picture: Picture,
   cell: Cell,
+  opening: Opening,
   offer: Offer?,
   may_learn: fn(Bool) -> Bool,
 ) {
-  opening = code_opening(edit @writer, @trail, cell.box, cell.colors.background)
   if offer is some(offered) and @reuse(dictionary, picture, cell, opening, offered) { return }
 
   // After a mask that fits badly, a second one would be paid back only by this cell's copies.

@@ -19,10 +19,9 @@ fn expect_cheaper_choices(drawn: Sketch) -> (Int, Int) {
   var dictionary = Dictionary.new(100_000)
   var chooser = Chooser { writer: Writer.new(cells.lesson_slot_count) }, reused = 0, turned_down = 0
   for cell in cells_of(picture) {
-    rendition =
-      dictionary.renditions.find_pixels(picture.patch(cell.box), cell.hash, cell.colors.background)
+    rendition = dictionary.renditions.find_pixels(picture.patch(cell.box), cell.hash)
     offer = if rendition is some(number) {
-      exact_offer(dictionary, number)
+      Offer.of(dictionary, number)
     } else {
       chooser.lookalike(dictionary, picture, cell)
     }
@@ -45,7 +44,8 @@ fn expect_cheaper_choices(drawn: Sketch) -> (Int, Int) {
       }
     }
 
-    chooser.write(dictionary, picture, cell, offer, _ => true)
+    opening = chooser.open(cell)
+    chooser.write(dictionary, picture, cell, opening, offer, _ => true)
     if expected is none {
       expect chooser.draft.heading.kind is :plain | :new
     } else {

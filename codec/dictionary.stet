@@ -53,7 +53,7 @@ pub fn Dictionary.add_rendition(edit self, key: Key, pixels: [Color], hash: u32?
   claim never allocates
   claim @limit == old @limit
 
-  if not @renditions.has_room(pixels.size) or @renditions.find(key) is not none { return none }
+  if not @renditions.has_room(pixels.size) or not @renditions.is_free(key) { return none }
   Mask { width, height, .. } = @masks.get(key.mask)
   @renditions.add(key, width, height, pixels, hash)
 }

@@ -53,8 +53,10 @@ test "it gives back what it had room for, and never outgrows its limit" (
     expect dictionary.add_rendition(key, colors, none) is none
     if number is some(added) {
       expect dictionary.renditions.patch(added).has_same_pixels(patch)
-      expect dictionary.renditions.find_pixels(patch, patch.hash(), 0) == added
-      expect dictionary.renditions.find_pixels(patch, patch.hash(), 9) is none
+      expect dictionary.renditions.find_pixels(patch, patch.hash()) == added
+      other = Sketch.of(row.size, colors.map(color => color + 256))
+      expect dictionary.renditions.find_pixels(Patch.packed(other.rgb, row.size, 1), patch.hash())
+        is none
     }
 
     dictionary.set_layout([List.filled(row.size, Placement {})])

@@ -153,17 +153,17 @@ simd fn Finder.lift(
 
   patch = @picture.patch(box)
   hash = patch.hash()
-  rendition = @renditions.find_pixels(patch, hash, background)
-  ink = if rendition is some(number) {
-    @renditions.key(number).colors.ink
+  rendition = @renditions.find_pixels(patch, hash)
+  colors = if rendition is some(number) {
+    @renditions.key(number).colors
   } else {
     if only_if_known { return false }
-    @sift.admit(patch, hash, background) else return false
+    Colors { background, ink: @sift.admit(patch, hash, background) else return false }
   }
 
   @area_left -= box.area()
   cover.add(box)
-  @cells.push(Cell { box, colors: Colors { background, ink }, hash, rendition })
+  @cells.push(Cell { box, colors, hash, rendition })
   true
 }
 

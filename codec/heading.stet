@@ -9,6 +9,7 @@ import ./mask_table { MaskTable }
 import ./numbers { code_number, code_signed, code_wide, number_slots }
 import ./picture { max_height }
 import ./range_coder { Coder }
+import ./renditions { Key }
 
 pub type Kind =
   | known(Int)  // It uses the mask with this number.
@@ -34,8 +35,12 @@ pub inline fn Trail.then(self, heading: Heading) -> Trail {
 // From the bottom right corner of one cell to the bottom left corner of the next.
 data Step { across: Int, down: Int }
 
-// A cell that isn't the next character of a word has a jump.
-pub data Opening { jump: Step?, background: Color }
+// A cell that isn't the next character of a word is a jump. `step` is none if it's still to be
+// coded.
+pub data Opening { is_jump: Bool, step: Step?, background: Color, likely: Likely? = none }
+
+// What a cell that replaces another is likely to have.
+data Likely { mask: u32, ink: Color }
 
 // What a cell that isn't of a known mask spends on its size.
 pub const size_bytes = 2
@@ -54,7 +59,8 @@ const palette_slots = place_odds + number_slots
 // Where each part of the model starts. Most have a half for neighbors and a half for jumps.
 const jump_odds = 0
 const kind_odds = jump_odds + hashed
-const spacing_odds = kind_odds + 4
+const likely_odds = kind_odds + 4
+const spacing_odds = likely_odds + 2
 const color_odds = spacing_odds + 1
 const mask_odds = color_odds + 4
 const spacings = mask_odds + 2 * number_slots
@@ -74,17 +80,51 @@ pub inline fn code_opening<C: Coder>(
   // Prices tend to end two digits after a period, so the cell before last says most about a jump.
   is_jump =
     coder.code_bit(jump_odds + place(trail.key_before_last), not is_neighbor(trail.last.box, box))
-  jump: Step? = if is_jump {
+  step: Step? = if is_jump {
     code_step(edit coder, number_slots, step_between(trail.last.box, box))
   } else {
     none
   }
 
-  last = trail.last.colors.background
-  is_same = coder.code_bit(color_odds + Int(is_jump), given_background == last)
   Opening {
-    jump,
-    background: if is_same { last } else { code_color(edit coder, backgrounds, given_background) },
+    is_jump,
+    step,
+    background: code_background(edit coder, trail, is_jump, given_background),
+  }
+}
+
+// Codes the opening of a cell that takes the place of one on the last screen, which had this box
+// and key.
+pub inline fn code_replacing<C: Coder>(
+  edit coder: C,
+  trail: Trail,
+  box: Rect,
+  key: Key,
+  given_background: Color,
+) -> Opening {
+  is_jump = not is_neighbor(trail.last.box, box)
+  Opening {
+    is_jump,
+    step: step_between(trail.last.box, box),
+    background: code_background(edit coder, trail, is_jump, given_background),
+    likely: Likely {
+      mask: key.mask,
+      ink: if is_jump { key.colors.ink } else { trail.last.colors.ink },
+    },
+  }
+}
+
+inline fn code_background<C: Coder>(
+  edit coder: C,
+  trail: Trail,
+  is_jump: Bool,
+  given: Color,
+) -> Color {
+  last = trail.last.colors.background
+  if coder.code_bit(color_odds + Int(is_jump), given == last) {
+    last
+  } else {
+    code_color(edit coder, backgrounds, given)
   }
 }
 
@@ -98,8 +138,7 @@ pub inline fn code_heading<C: Coder>(
   screen: Rect,
   given: Heading,
 ) -> Heading? {
-  is_jump = opening.jump is not none
-  kind = code_kind(edit coder, is_jump, given.kind)
+  kind = code_kind(edit coder, opening, given.kind)
   (width, height) = if kind is :known(number) {
     if number >= masks.size { return none }
     mask = masks.get(number)
@@ -110,18 +149,14 @@ pub inline fn code_heading<C: Coder>(
   }
 
   last = trail.last.box
-  step = opening.jump
+  step = opening.step
     else code_spacing(edit coder, trail.last_key, kind.key(), step_between(last, given.box))
   (left, bottom) = (last.right + step.across, last.bottom + step.down)
   box = Rect { left, top: bottom - height, right: left + width, bottom }
   if height > max_height or not screen.contains(box) { return none }
 
   background = opening.background
-  ink = if kind is :plain {
-    background
-  } else {
-    code_ink(edit coder, is_jump, background, given.colors.ink)
-  }
+  ink = if kind is :plain { background } else { code_ink(edit coder, opening, given.colors.ink) }
 
   Heading { kind, box, colors: Colors { background, ink } }
 }
@@ -136,7 +171,13 @@ inline fn is_neighbor(last: Rect, box: Rect) -> Bool {
   0 <= box.left - last.right <= 4 + (height >> 3) and (box.bottom - last.bottom).abs() <= height + 4
 }
 
-inline fn code_kind<C: Coder>(edit coder: C, is_jump: Bool, given: Kind) -> Kind {
+inline fn code_kind<C: Coder>(edit coder: C, opening: Opening, given: Kind) -> Kind {
+  is_jump = opening.is_jump
+  if opening.likely is some(likely)
+      and coder.code_bit(likely_odds + Int(is_jump), given == :known(likely.mask)) {
+    return :known(likely.mask)
+  }
+
   odds = kind_odds + 2 * Int(is_jump)
   if coder.code_bit(odds, given is :known(_)) {
     number = if given is :known(known) { known } else { 0 }
@@ -163,15 +204,11 @@ inline fn code_spacing<C: Coder>(edit coder: C, before: u32, after: u32, given: 
   step
 }
 
-// Tries the ink that was last used on this background first.
-inline fn code_ink<C: Coder>(
-  edit coder: C,
-  is_jump: Bool,
-  background: Color,
-  given: Color,
-) -> Color {
-  last = coder.recall(last_inks + place(background))
-  if coder.code_bit(color_odds + 2 + Int(is_jump), given == last) { return last }
+// Tries the likely ink first, or else the one that was last used on this background.
+inline fn code_ink<C: Coder>(edit coder: C, opening: Opening, given: Color) -> Color {
+  background = opening.background
+  last = opening.likely?.ink else coder.recall(last_inks + place(background))
+  if coder.code_bit(color_odds + 2 + Int(opening.is_jump), given == last) { return last }
 
   ink = code_color(edit coder, inks, given)
   coder.remember(last_inks + place(background), ink)

@@ -1,14 +1,15 @@
 // Codes the cells that the dictionary had no renditions of when the screen began, and learns from
 // each in turn. It's the one part of a screen that isn't spread over the cores.
-import ./cells { Draft, code_count, learn_from, lesson_slot_count, read_cell }
-import ./chooser { Chooser, Counts, exact_offer }
+import ./cells { Draft, code_count, learn_from, lesson_slot_count, read_cell, read_opening }
+import ./chooser { Chooser, Counts, Offer }
 import ./dictionary { Dictionary }
 import ./finder { Cell }
 import ./heading { Trail }
 import ./layout { Placement }
-import ./picture { Picture, append_colors }
+import ./picture { Picture }
 import ./range_coder { Reader, Writer }
-import ./strips { PackedStrip, Stamp, Strips }
+import ./stamps { Stamps }
+import ./strips { PackedStrip, Strips }
 
 // What the dictionary forgets before a screen.
 pub type Forgetting = nothing | renditions | everything
@@ -38,16 +39,16 @@ pub simd fn write(
   var copies = Map<u32, Int>()
   _ = code_count(edit chooser.writer, found.size)
   for cell in found {
-    rendition =
-      dictionary.renditions.find_pixels(picture.patch(cell.box), cell.hash, cell.colors.background)
+    rendition = dictionary.renditions.find_pixels(picture.patch(cell.box), cell.hash)
     offer = if rendition is some(number) {
-      exact_offer(dictionary, number)
+      Offer.of(dictionary, number)
     } else {
       chooser.lookalike(dictionary, picture, cell)
     }
 
     var lacks_room = false
-    chooser.write(dictionary, picture, cell, offer, needs_copies => {
+    opening = chooser.open(cell)
+    chooser.write(dictionary, picture, cell, opening, offer, needs_copies => {
       if needs_copies and not has_copies(cell, found, edit copies) { return false }
       lacks_room = not dictionary.masks.has_room(cell.box.area())
       not lacks_room
@@ -101,21 +102,19 @@ fn has_copies(cell: Cell, found: [Cell], edit copies: Map<u32, Int>) -> Bool {
   copies.get(cell.hash) != 1
 }
 
-// `stamps` has a list for each strip, of the cells that touch it.
-pub data Lessons { stamps: List<List<Stamp>>, loose_pixels: List<u8> = [] }
-
-// Returns none if the bytes are damaged.
-pub simd fn read(bytes: [u8], strips: Strips, edit dictionary: Dictionary) -> Lessons? {
+// Returns the cells that touch each strip, or none if the bytes are damaged.
+pub simd fn read(bytes: [u8], strips: Strips, edit dictionary: Dictionary) -> List<Stamps>? {
   claim dictionary.limit == (old dictionary).limit
 
-  var lessons = Lessons { stamps: List.filled(strips.count(), List<Stamp>()) }
+  var lessons = List.filled(strips.count(), Stamps {})
   if bytes.is_empty() { return lessons }
   var reader = Reader.new(lesson_slot_count, bytes), trail = Trail {}, draft = Draft {}
 
   // A cell can cost much less than a bit, so this is what keeps a small input from taking hours.
   var area_left = strips.screen().area()
   for _ in 0..code_count(edit reader, 0) {
-    if not read_cell(edit reader, trail, dictionary, strips.screen(), true, edit draft) {
+    opening = read_opening(edit reader, trail)
+    if not read_cell(edit reader, trail, opening, dictionary, strips.screen(), true, edit draft) {
       return none
     }
 
@@ -125,9 +124,7 @@ pub simd fn read(bytes: [u8], strips: Strips, edit dictionary: Dictionary) -> Le
 
     learn_from(edit draft, edit dictionary, none)
     trail = trail.then(draft.heading)
-    stamp = Stamp { box, rendition: draft.rendition, start: lessons.loose_pixels.size }
-    if draft.rendition is none { append_colors(edit lessons.loose_pixels, draft.pixels) }
-    strips.each_touched(box, strip => lessons.stamps[strip].push(stamp))
+    strips.each_touched(box, strip => { _ = lessons[strip].add(draft) })
   }
 
   if reader.is_finished() { lessons } else { none }

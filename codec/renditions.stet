@@ -10,14 +10,15 @@ import ./picture { CellHeight, CellWidth, Patch, patch_slack, set_colors }
 
 pub data Key { mask: u32, colors: Colors }
 
-// `start` is where its pixels begin.
-data Entry { key: Key, start: u32, last_column: u8, last_row: u8 }
+// `start` is where its pixels begin, and `check` is the low half of their hash.
+data Entry { key: Key, start: u32, last_column: u8, last_row: u8, check: u16 }
 
 const vacant = Entry {
   key: Key { mask: 0, colors: Colors { background: 0, ink: 0 } },
   start: 0,
   last_column: 0,
   last_row: 0,
+  check: 0,
 }
 
 const entry_bytes = 20
@@ -55,6 +56,11 @@ pub fn Renditions.has_room(self, area: Int) -> Bool {
   @size < @entries.size and 3 * area + patch_slack <= @bytes.size - @bytes_used
 }
 
+// Whether a key has no rendition yet, and one could be added with every key still to be found.
+pub fn Renditions.is_free(self, key: Key) -> Bool {
+  @find(key) is none and @by_key.has_room(key.hash())
+}
+
 pub fn Renditions.is_half_full(self) -> Bool {
   2 * @size > @entries.size or 2 * @bytes_used > @bytes.size
 }
@@ -81,6 +87,7 @@ pub fn Renditions.add(
     start: u32(start),
     last_column: u8(width - 1),
     last_row: u8(height - 1),
+    check: u16.wrap(hash else 0),
   }
 
   @by_key.add(key.hash(), number)
@@ -102,13 +109,12 @@ pub inline fn Renditions.find(self, key: Key) -> Int? {
   @by_key.find(key.hash(), number => @entries[number].key == key)
 }
 
-// Returns the number of a rendition that has these very pixels, on this background.
-pub inline fn Renditions.find_pixels(self, patch: Patch, hash: u32, background: Color) -> Int? {
+// Returns the number of a rendition that has these very pixels.
+pub inline fn Renditions.find_pixels(self, patch: Patch, hash: u32) -> Int? {
   @by_pixels.find(hash, number => {
     kept = @patch(number)
-    @key(number).colors.background == background
-      and kept.width == patch.width
-      and kept.height == patch.height
+    @entries[number].check == u16.wrap(hash)
+      and (kept.width, kept.height) == (patch.width, patch.height)
       and kept.has_same_pixels(patch)
   })
 }
@@ -127,5 +133,10 @@ pub inline fn Renditions.prefetch_entry(self, number: Int) { @entries.prefetch(n
 pub inline fn Renditions.prefetch_pixels(self, number: Int) {
   for line in 0..4 { @bytes.prefetch(Int(@entries[number].start) + 64 * line) }
 }
+
+pub inline fn Renditions.prefetch_chain(self, hash: u32) { @by_pixels.prefetch(hash) }
+
+// Returns the rendition that `find_pixels` would look at first.
+pub inline fn Renditions.likeliest(self, hash: u32) -> Int? { @by_pixels.find(hash, _ => true) }
 
 inline fn Key.hash(self) -> u32 { mix(mix(mix(0, @mask), @colors.background), @colors.ink) }

@@ -17,7 +17,8 @@ fn scanned(width: Int, rgb: [u8], top: Int = 0) -> (List<Cell>, List<u8>) {
   var bytes = List<u8>(), behind = List.filled(3 * strip.area(), u8(0))
   scan(picture, strip, edit carrier, edit finder).0.finish(edit bytes)
   var input = cursor.new(bytes)
-  backdrop.read(edit input, width, edit behind)
+  var reader = backdrop.Reader.new(edit input, width, strip.height())
+  reader.read_to(strip.height(), edit behind)
   (finder.cells, behind)
 }
 

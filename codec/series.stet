@@ -94,15 +94,7 @@ pub fn unpack(parts: Packet, edit dictionary: Dictionary) -> List<u8>? {
   var rgb = List.filled(3 * width * height, u8(0))
   bounds = List.filled_by(cut.count() + 1, number => 3 * width * min(number * cut.rows(), height))
   unpacked = parallel.map_parts(edit rgb, bounds, (number, edit strip) => {
-    strips.unpack(
-      parts.strips[number],
-      cut,
-      number,
-      dictionary,
-      taught.stamps[number],
-      taught.loose_pixels,
-      edit strip,
-    )
+    strips.unpack(parts.strips[number], cut, number, dictionary, taught[number], edit strip)
   })
 
   var checksums = List<u32>(), layout = List<[Placement]>()

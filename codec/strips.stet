@@ -1,23 +1,26 @@
 // Packs and unpacks one strip of a screen. Strips only read the dictionary, so they can be spread
 // over the cores.
 //
-// A strip's bytes are its backdrop, and then its cells: which of the last screen's are gone, and
-// the others that the dictionary has renditions of. If all are gone and there are no others, that
-// part is left out. Cells that the dictionary has to learn from are left for the lessons.
-import crc
+// A strip's bytes are its backdrop, and then its cells: which of the last screen's are gone, those
+// that replace them, and the others that the dictionary has renditions of. If all are gone and
+// there are no others, that part is left out. Cells that the dictionary has to learn from are left
+// for the lessons.
 import cursor
 import ./backdrop
-import ./carrier { Carrier }
-import ./cells { Draft, code_count, code_gone, read_cell, strip_slot_count }
-import ./chooser { Chooser, Counts, Offer, exact_offer }
+import ./carrier { Carrier, gone }
+import ./cells {
+  Draft, code_count, code_gone, code_is_replaced, read_cell, read_opening, strip_slot_count,
+}
+import ./chooser { Chooser, Counts, Offer }
 import ./dictionary { Dictionary }
 import ./finder { Cell, Finder }
 import ./geometry { Rect, Side }
-import ./heading { Trail }
+import ./heading { Opening, Trail, code_replacing }
 import ./layout { Placement }
-import ./picture { Patch, Picture, append_colors }
+import ./picture { Picture }
 import ./range_coder { Reader, Writer }
 import ./scan { scan }
+import ./stamps { Stamps }
 
 // How a screen is cut into strips.
 pub data Strips { width: Side, height: Side }
@@ -71,150 +74,159 @@ pub simd fn pack(picture: Picture, number: Size, dictionary: Dictionary) -> Pack
 
   var packed = PackedStrip { checksum }
   behind.finish(edit packed.bytes)
-  packed.placements.reserve(earlier.size + finder.cells.size)
-  for i, placement in earlier {
-    if carrier.is_gone[i] { continue }
-    packed.placements.push(placement)
-    packed.counts.reused += Int(placement.top >= strip.top)
+  packed.unfamiliar = finder.cells.filter(cell => cell.rendition is none)
+  if packed.unfamiliar.size == finder.cells.size
+      and carrier.successors.all(successor => successor == gone) {
+    return packed
   }
 
-  packed.write_cells(picture, strip, dictionary, edit carrier.is_gone, finder.cells)
+  var chooser = Chooser { writer: Writer.new(strip_slot_count) }
+  packed.placements.reserve(earlier.size + finder.cells.size)
+  packed.write_carried(edit chooser, picture, strip, dictionary, earlier, carrier.successors)
+  _ = code_count(edit chooser.writer, finder.cells.size - packed.unfamiliar.size)
+  for cell in finder.cells {
+    if cell.rendition is none { continue }
+    opening = chooser.open(cell)
+    packed.write_cell(edit chooser, picture, strip, dictionary, cell, opening)
+  }
+
+  packed.bytes.append(chooser.writer.finish())
   packed
 }
 
-simd fn PackedStrip.write_cells(
+simd fn PackedStrip.write_carried(
   edit self,
+  edit chooser: Chooser,
   picture: Picture,
   strip: Rect,
   dictionary: Dictionary,
-  edit is_gone: [Bool],
-  found: [Cell],
+  earlier: [Placement],
+  successors: [u32],
 ) {
-  var familiar = List<u32>()
-  for i, cell in found {
-    if cell.rendition is some(number) and exact_offer(dictionary, number) is not none {
-      familiar.push(u32(i))
-    } else {
-      @unfamiliar.push(cell)
-    }
-  }
-
-  if familiar.is_empty() and not is_gone.has(false) { return }
-  var chooser = Chooser { writer: Writer.new(strip_slot_count) }
+  var is_gone = List.filled_by(earlier.size, i => successors[i] != earlier[i].rendition)
+  var was_replaced = false
   code_gone(edit chooser.writer, edit is_gone)
-  _ = code_count(edit chooser.writer, familiar.size)
-  for i in familiar {
-    cell = found[i]
-    offer = cell.rendition.map(number => Offer {
-      key: dictionary.renditions.key(number),
-      rendition: number,
-    })
-
-    chooser.write(dictionary, picture, cell, offer, _ => false)
-    chooser.trail = chooser.trail.then(chooser.draft.heading)
-
-    // A cell that crosses into another strip is in both, and is counted where its top is.
-    share = Int(cell.box.top >= strip.top)
-    if chooser.draft.rendition is some(number) {
-      @placements.push(Placement.of(cell.box, number))
-      @counts.reused += share
-    } else {
-      @counts.plain += share
+  for i, placement in earlier {
+    if not is_gone[i] {
+      @placements.push(placement)
+      @counts.reused += Int(placement.top >= strip.top)
+      continue
     }
-  }
 
-  @bytes.append(chooser.writer.finish())
+    was_replaced = code_is_replaced(edit chooser.writer, was_replaced, successors[i] != gone)
+    if not was_replaced { continue }
+    (renditions, number) = (dictionary.renditions, successors[i])
+    box = placement.box(renditions.patch(number))
+    cell = Cell { box, colors: renditions.key(number).colors, hash: 0, rendition: Int(number) }
+    opening = code_replacing(
+      edit chooser.writer,
+      chooser.trail,
+      box,
+      renditions.key(placement.rendition),
+      cell.colors.background,
+    )
+    @write_cell(edit chooser, picture, strip, dictionary, cell, opening)
+  }
 }
 
-// A cell from the lessons. If it has no rendition, its pixels are at `start` in a list of such.
-pub data Stamp { box: Rect, rendition: Int?, start: Int }
+inline fn PackedStrip.write_cell(
+  edit self,
+  edit chooser: Chooser,
+  picture: Picture,
+  strip: Rect,
+  dictionary: Dictionary,
+  cell: Cell,
+  opening: Opening,
+) {
+  offer = cell.rendition.map(number => Offer.of(dictionary, number))
+  chooser.write(dictionary, picture, cell, opening, offer, _ => false)
+  chooser.trail = chooser.trail.then(chooser.draft.heading)
+
+  // A cell that crosses into another strip is in both, and is counted where its top is.
+  share = Int(cell.box.top >= strip.top)
+  if chooser.draft.rendition is some(number) {
+    @placements.push(Placement.of(cell.box, number))
+    @counts.reused += share
+  } else {
+    @counts.plain += share
+  }
+}
 
 // Fills in a strip's RGB bytes. Returns their checksum and the strip's part of the next layout, or
-// none if the bytes are damaged.
-pub simd fn unpack(
+// none if the bytes are damaged. `taught` has the cells from the lessons.
+pub fn unpack(
   bytes: [u8],
   strips: Strips,
   number: Size,
   dictionary: Dictionary,
-  stamps: [Stamp],
-  loose_pixels: [u8],
+  taught: Stamps,
   edit rgb: [u8],
 ) -> (u32, List<Placement>)? {
   strip = strips.strip(number)
-  var input = cursor.new(bytes), placements = List<Placement>()
-  backdrop.read(edit input, strips.width, edit rgb) catch _ { return none }
-  if not input.is_at_end() {
-    placements = try read_cells(input.rest, strips, number, dictionary, edit rgb)
+  var input = cursor.new(bytes)
+  var behind = backdrop.Reader.new(edit input, strips.width, strip.height()) catch _ { return none }
+  var stamps = if input.is_at_end() {
+    Stamps {}
+  } else {
+    try read_cells(input.rest, strips, number, dictionary)
   }
 
-  for stamp in stamps {
-    if stamp.rendition is some(rendition) {
-      draw(dictionary.renditions.patch(rendition), stamp.box, strip, edit rgb)
-      placements.push(Placement.of(stamp.box, rendition))
-    } else {
-      draw(
-        Patch.packed(loose_pixels[stamp.start..], stamp.box.width(), stamp.box.height()),
-        stamp.box,
-        strip,
-        edit rgb,
-      )
-    }
+  stamps.extend(taught)
+  checksum = stamps.paint(
+    edit behind,
+    dictionary.renditions,
+    strip,
+    strips.height,
+    edit rgb,
+  ) catch _ {
+    return none
   }
 
-  (crc.crc32c(0, rgb), placements)
+  (checksum, stamps.placements)
 }
 
-simd fn read_cells(
-  bytes: [u8],
-  strips: Strips,
-  number: Size,
-  dictionary: Dictionary,
-  edit rgb: [u8],
-) -> List<Placement>? {
+simd fn read_cells(bytes: [u8], strips: Strips, number: Size, dictionary: Dictionary) -> Stamps? {
   (strip, earlier) = (strips.strip(number), dictionary.layout.strip(number))
   var reader = Reader.new(strip_slot_count, bytes), is_gone = List.filled(earlier.size, false)
   code_gone(edit reader, edit is_gone)
 
-  var placements = List<Placement>(), area_left = strip.area()
-  placements.reserve(earlier.size + earlier.size / 8)
+  var stamps = Stamps {}
+  var trail = Trail {}
+  var draft = Draft {}
+  var area_left = strip.area()
+  var was_replaced = false
+  stamps.placements.reserve(earlier.size + earlier.size / 4)
   for i, placement in earlier {
-    if is_gone[i] { continue }
-    patch = dictionary.renditions.patch(placement.rendition)
-    box = placement.box(patch)
-    area_left -= box.area()
-    if area_left < 0 or not box.touches(strip, strips.height) { return none }
-    draw(patch, box, strip, edit rgb)
-    placements.push(placement)
-  }
+    box = placement.box(dictionary.renditions.patch(placement.rendition))
+    if not is_gone[i] {
+      area_left -= box.area()
+      stamps.placements.push(placement)
+      continue
+    }
 
-  var trail = Trail {}, draft = Draft {}, loose = List<u8>()
-  for _ in 0..code_count(edit reader, 0) {
-    if not read_cell(edit reader, trail, dictionary, strips.screen(), false, edit draft) {
+    was_replaced = code_is_replaced(edit reader, was_replaced, false)
+    if not was_replaced { continue }
+    opening =
+      code_replacing(edit reader, trail, box, dictionary.renditions.key(placement.rendition), 0)
+    if not read_cell(edit reader, trail, opening, dictionary, strips.screen(), false, edit draft) {
       return none
     }
 
-    box = draft.heading.box
-    area_left -= box.area()
-    if area_left < 0 or not box.touches(strip, strips.height) { return none }
+    area_left -= stamps.add(draft)
     trail = trail.then(draft.heading)
-
-    if draft.rendition is some(rendition) {
-      draw(dictionary.renditions.patch(rendition), box, strip, edit rgb)
-      placements.push(Placement.of(box, rendition))
-    } else {
-      loose.clear()
-      append_colors(edit loose, draft.pixels)
-      draw(Patch.packed(loose, box.width(), box.height()), box, strip, edit rgb)
-    }
+    if area_left < 0 { return none }
   }
 
-  if reader.is_finished() { placements } else { none }
-}
+  for _ in 0..code_count(edit reader, 0) {
+    opening = read_opening(edit reader, trail)
+    if not read_cell(edit reader, trail, opening, dictionary, strips.screen(), false, edit draft) {
+      return none
+    }
 
-// Draws as much of a cell as is in the strip. Cells hold the screen's own pixels, so those that
-// overlap can be drawn in any order.
-inline fn draw(patch: Patch, box: Rect, strip: Rect, edit rgb: [u8]) {
-  (top, bottom) = (max(box.top, strip.top), min(box.bottom, strip.bottom))
-  start = 3 * ((top - strip.top) * strip.right + box.left)
-  patch.rows(top - box.top, bottom - box.top).draw(edit rgb[start..], u32(3 * strip.right))
+    area_left -= stamps.add(draft)
+    trail = trail.then(draft.heading)
+    if area_left < 0 { return none }
+  }
+
+  if area_left >= 0 and reader.is_finished() { stamps } else { none }
 }

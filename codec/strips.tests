@@ -21,15 +21,8 @@ fn expect_round_trip(
   taught = lessons.read(bytes, strips, edit unpacking) else panic("the lessons were refused")
   for number, strip in packed {
     var restored = List.filled(3 * strips.strip(number).area(), u8(0))
-    expect unpack(
-      strip.bytes,
-      strips,
-      number,
-      unpacking,
-      taught.stamps[number],
-      taught.loose_pixels,
-      edit restored,
-    ) == (strip.checksum, copy strip.placements)
+    expect unpack(strip.bytes, strips, number, unpacking, taught[number], edit restored)
+      == (strip.checksum, copy strip.placements)
     expect picture.from(0, strips.strip(number).top).starts_with(restored)
   }
 
