@@ -219,6 +219,31 @@ test "any series of collages is restored" (seed: u32) {
   }
 }
 
+// At this width, a strip has 128 rows.
+fn fading(font: Font, shade: Color) -> Screen {
+  var screen = blank(4096, 130, 0x10_10_10)
+  font.draw(edit screen, 4, 4, "0123456789 9876543210", 0xff_ff_ff)
+  fill(edit screen, 0, 30, 100, 20, shade)
+  font.draw(edit screen, 4, 32, "40.96", 0xff_ff_ff)
+  screen
+}
+
+test "a flash's shades are paid for once, though its screens have several strips" {
+  set_time_limit(120s)
+  var packer = Packer.new(100_000), unpacker = Unpacker.new(), sizes = List<Int>()
+  font = Font.new(16, :twice)
+  for shade in [u32(0x10_90_10), 0x10_70_10, 0x10_90_10, 0x10_70_10, 0x10_70_10] {
+    screen = fading(font, shade)
+    packed = packer.pack(screen)
+    expect unpacker.unpack(packed) == screen
+    expect packer.counts
+      == if sizes.is_empty() { Counts { reused: 14, learned: 11 } } else { Counts { reused: 25 } }
+    sizes.push(packed.size)
+  }
+
+  expect sizes[4] < sizes[3] < sizes[1]
+}
+
 test "a dictionary that's too small for a screen keeps what fits, and makes room for the next" {
   var packer = Packer.new(4000)
   screen = draw_board(1000, 200, Font.new(14), 1).0

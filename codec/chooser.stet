@@ -1,6 +1,7 @@
 // Decides how to write each cell, and writes it.
 import ./blend { Colors }
 import ./cells { Draft, code_cell }
+import ./color { Color }
 import ./dictionary { Dictionary }
 import ./finder { Cell }
 import ./geometry { Rect }
@@ -36,18 +37,12 @@ pub inline fn Chooser.open(edit self, cell: Cell) -> Opening {
   code_opening(edit @writer, @trail, cell.box, cell.colors.background)
 }
 
-// Returns the offer of a mask that looks like the cell.
-pub fn Chooser.lookalike(
-  edit self,
-  dictionary: Dictionary,
-  picture: Picture,
-  cell: Cell,
-) -> Offer? {
-  picture.patch(cell.box).read_colors(edit @draft.pixels)
+// Returns the offer of a mask that looks like the cell, whose colors are `pixels`.
+pub fn lookalike(dictionary: Dictionary, cell: Cell, pixels: [Color], last_ink: Color) -> Offer? {
   background = cell.colors.background
-  number = try matcher.closest_mask(dictionary.masks, cell.box.width(), background, @draft.pixels)
-  likely = [@trail.last.colors.ink, cell.colors.ink]
-  ink = matcher.ink_for(dictionary.masks.get(number).coverage, background, @draft.pixels, likely)
+  number = try matcher.closest_mask(dictionary.masks, cell.box.width(), background, pixels)
+  coverage = dictionary.masks.get(number).coverage
+  ink = matcher.ink_for(coverage, background, pixels, [last_ink, cell.colors.ink])
   key = Key { mask: u32(number), colors: Colors { background, ink } }
 
   // If the mask has come out otherwise in these colors, then this is another character.
@@ -99,7 +94,7 @@ fn Chooser.reuse(
   // This is never more than the plain pixels' length, and usually more than the offer's.
   var floor = @writer.length().plus_bytes(size_bytes)
   if offer.rendition is none {
-    floor = @plain_length(dictionary, picture, cell, opening, floor.plus_bytes(cell.box.area() / 6))
+    floor = @plain_length(dictionary, picture, cell, opening, floor.plus_bytes(cell.box.area() / 3))
   }
 
   loop {

@@ -23,7 +23,8 @@ fn expect_cheaper_choices(drawn: Sketch) -> (Int, Int) {
     offer = if rendition is some(number) {
       Offer.of(dictionary, number)
     } else {
-      chooser.lookalike(dictionary, picture, cell)
+      picture.patch(cell.box).read_colors(edit chooser.draft.pixels)
+      lookalike(dictionary, cell, chooser.draft.pixels, chooser.trail.last.colors.ink)
     }
 
     var expected: Heading? = none

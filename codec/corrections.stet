@@ -5,7 +5,7 @@ import ./numbers { code_residual, corrected, residual, residual_slots }
 import ./range_coder { Coder }
 
 // Errors from rounding differ so much from larger ones that they have their own odds.
-const rounding_error = 2
+pub const rounding_error = 2
 const fractions = 4
 const contrasts = 3
 const trends = 6

@@ -5,6 +5,7 @@
 import ./color { Color }
 import ./layout { Layout, Placement }
 import ./mask_table { Mask, MaskTable }
+import ./picture { Patch }
 import ./renditions { Key, Renditions }
 
 // The format stores the limit in 32 bits.
@@ -56,6 +57,20 @@ pub fn Dictionary.add_rendition(edit self, key: Key, pixels: [Color], hash: u32?
   if not @renditions.has_room(pixels.size) or not @renditions.is_free(key) { return none }
   Mask { width, height, .. } = @masks.get(key.mask)
   @renditions.add(key, width, height, pixels, hash)
+}
+
+// Returns the rendition that has this key and these pixels, and adds one if it can. Several strips
+// of a screen may have come across the same one.
+pub fn Dictionary.adopt(edit self, key: Key, patch: Patch, hash: u32?) -> Int? {
+  claim @limit == old @limit
+
+  if @renditions.find(key) is some(number) {
+    return if @renditions.patch(number).has_same_pixels(patch) { number } else { none }
+  }
+
+  var pixels = List<Color>()
+  patch.read_colors(edit pixels)
+  @add_rendition(key, pixels, hash)
 }
 
 // Takes the placements in each strip of a screen.

@@ -1,6 +1,5 @@
 import bytes
 import ./blend { Colors }
-import ./picture { Patch }
 import ./shape { Shape }
 import ./sketch { Sketch }
 

@@ -1,7 +1,7 @@
 // Codes the cells that the dictionary had no renditions of when the screen began, and learns from
 // each in turn. It's the one part of a screen that isn't spread over the cores.
 import ./cells { Draft, code_count, learn_from, lesson_slot_count, read_cell, read_opening }
-import ./chooser { Chooser, Counts, Offer }
+import ./chooser { Chooser, Counts, Offer, lookalike }
 import ./dictionary { Dictionary }
 import ./finder { Cell }
 import ./heading { Trail }
@@ -43,7 +43,8 @@ pub simd fn write(
     offer = if rendition is some(number) {
       Offer.of(dictionary, number)
     } else {
-      chooser.lookalike(dictionary, picture, cell)
+      picture.patch(cell.box).read_colors(edit chooser.draft.pixels)
+      lookalike(dictionary, cell, chooser.draft.pixels, chooser.trail.last.colors.ink)
     }
 
     var lacks_room = false

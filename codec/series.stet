@@ -52,6 +52,13 @@ fn try_to_pack(
     number => strips.pack(picture, number, dictionary),
   )
   (lesson_bytes, lesson_counts) = lessons.write(picture, edit packed, edit dictionary)
+  for edit strip in packed {
+    for cell in strip.recolored {
+      number = dictionary.adopt(cell.key, picture.patch(cell.box), cell.hash) else continue
+      strip.placements.push(Placement.of(cell.box, number))
+    }
+  }
+
   dictionary.set_layout(packed.map(strip => strip.placements[..]))
 
   var counts = lesson_counts
@@ -97,13 +104,15 @@ pub fn unpack(parts: Packet, edit dictionary: Dictionary) -> List<u8>? {
     strips.unpack(parts.strips[number], cut, number, dictionary, taught[number], edit strip)
   })
 
-  var checksums = List<u32>(), layout = List<[Placement]>()
-  for strip in unpacked {
-    some((checksum, placements)) = strip else return none
+  var checksums = List<u32>(), layout = List<List<Placement>>()
+  for strip in take unpacked {
+    some((checksum, taken)) = take strip else return none
+    var stamps = take taken
+    stamps.adopt(edit dictionary)
     checksums.push(checksum)
-    layout.push(placements)
+    layout.push(take stamps.placements)
   }
 
-  dictionary.set_layout(layout)
+  dictionary.set_layout(layout.map(placements => placements[..]))
   if checksum_of(checksums) == pixel_checksum { rgb } else { none }
 }

@@ -33,7 +33,7 @@ pub fn Sift.admit(edit self, patch: Patch, hash: u32, background: Color) -> Colo
   patch.read_colors(edit @pixels)
   ink = strongest(@pixels, background)
   is_text = is_blend(Colors { background, ink }, @pixels)
-  is_kept = is_text or earlier is not none or @benefit_of_doubt > 0
+  is_kept = is_text or earlier is not none or (@benefit_of_doubt > 0 and is_upright(patch))
   @verdicts[hash] = Verdict { ink, is_kept }
   if not is_kept { return none }
 
@@ -42,6 +42,9 @@ pub fn Sift.admit(edit self, patch: Patch, hash: u32, background: Color) -> Colo
   @allowance -= effort_per_cell + @pixels.size * if is_text { 1 } else { 3 }
   ink
 }
+
+// Whether a cell has the proportions of a character, and not those of a piece of a chart's line.
+fn is_upright(patch: Patch) -> Bool { patch.width <= min(patch.height + 4, 32) }
 
 // Returns a pixel that's as far as any from the background.
 simd fn strongest(pixels: [Color], background: Color) -> Color {

@@ -3,14 +3,16 @@ import crc
 import cursor
 import ./backdrop
 import ./cells { Draft }
+import ./dictionary { Dictionary }
 import ./entropy { Damaged }
 import ./geometry { Rect }
 import ./layout { Placement, order_by_top }
 import ./picture { Patch, append_colors }
-import ./renditions { Renditions }
+import ./renditions { Key, Renditions }
 
-// A cell that has no rendition. `start` is where its pixels begin.
-data Loose { box: Rect, start: Size }
+// A cell that has no rendition. `start` is where its pixels begin, and `key` is there if it's
+// of a known mask.
+data Loose { box: Rect, start: Size, key: Key? }
 
 pub data Stamps { placements: List<Placement> = [], loose: List<Loose> = [], pixels: List<u8> = [] }
 
@@ -20,20 +22,42 @@ pub inline fn Stamps.add(edit self, draft: Draft) -> Int {
   if draft.rendition is some(number) {
     @placements.push(Placement.of(box, number))
   } else {
-    @loose.push(Loose { box, start: @pixels.size })
+    key: Key? = if draft.heading.kind is :known(mask) {
+      Key { mask: u32(mask), colors: draft.heading.colors }
+    } else {
+      none
+    }
+
+    @loose.push(Loose { box, start: @pixels.size, key })
     append_colors(edit @pixels, draft.pixels)
   }
 
   box.area()
 }
 
+// Adds cells from the lessons, which the dictionary has already had its chance to learn.
 pub fn Stamps.extend(edit self, more: Stamps) {
   @placements.extend(more.placements)
   for cell in more.loose {
-    @loose.push(Loose { ..cell, start: @pixels.size + cell.start })
+    @loose.push(Loose { box: cell.box, start: @pixels.size + cell.start, key: none })
   }
 
   @pixels.extend(more.pixels)
+}
+
+fn Stamps.patch(self, cell: Loose) -> Patch {
+  Patch.packed(@pixels[cell.start..], cell.box.width(), cell.box.height())
+}
+
+// Makes renditions of the cells that are known masks in new colors, and places them.
+pub fn Stamps.adopt(edit self, edit dictionary: Dictionary) {
+  claim dictionary.limit == (old dictionary).limit
+
+  for cell in @loose {
+    if cell.key is some(key) and dictionary.adopt(key, @patch(cell), none) is some(number) {
+      @placements.push(Placement.of(cell.box, number))
+    }
+  }
 }
 
 // A strip is too large to stay in the cache, so it's finished this many rows at a time.
@@ -44,7 +68,7 @@ const lookahead = 6
 
 // Fills in the strip's RGB bytes, and returns their CRC-32C.
 pub simd fn Stamps.paint(
-  edit self,
+  self,
   edit behind: backdrop.Reader,
   renditions: Renditions,
   strip: Rect,
@@ -52,7 +76,7 @@ pub simd fn Stamps.paint(
   edit rgb: [u8],
 ) -> u32 fails Damaged | cursor.Error {
   order = order_by_top(@placements, strip).map(index => @placements[index])
-  @loose.sort_by_int(cell => cell.box.top)
+  loose = @loose.sorted_by(cell => cell.box.top)
   var placed: Size = 0, drawn: Size = 0, checksum = u32(0)
   for top in strip.top..strip.bottom by band_rows {
     bottom = min(top + band_rows, strip.bottom)
@@ -63,9 +87,8 @@ pub simd fn Stamps.paint(
       placed += 1
     }
 
-    while @loose.get(drawn) is some(cell) and cell.box.top < bottom {
-      patch = Patch.packed(@pixels[cell.start..], cell.box.width(), cell.box.height())
-      draw(patch, cell.box, edit behind, strip, screen_height, edit rgb)
+    while loose.get(drawn) is some(cell) and cell.box.top < bottom {
+      draw(@patch(cell), cell.box, edit behind, strip, screen_height, edit rgb)
       drawn += 1
     }
 
@@ -76,7 +99,7 @@ pub simd fn Stamps.paint(
     )
   }
 
-  if placed < order.size or drawn < @loose.size or not behind.is_finished() { fail Damaged {} }
+  if placed < order.size or drawn < loose.size or not behind.is_finished() { fail Damaged {} }
   checksum
 }
 

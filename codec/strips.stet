@@ -11,7 +11,9 @@ import ./carrier { Carrier, gone }
 import ./cells {
   Draft, code_count, code_gone, code_is_replaced, read_cell, read_opening, strip_slot_count,
 }
-import ./chooser { Chooser, Counts, Offer }
+import ./chooser { Chooser, Counts, Offer, lookalike }
+import ./color { Color }
+import ./corrections { rounding_error, worst_error }
 import ./dictionary { Dictionary }
 import ./finder { Cell, Finder }
 import ./geometry { Rect, Side }
@@ -19,6 +21,7 @@ import ./heading { Opening, Trail, code_replacing }
 import ./layout { Placement }
 import ./picture { Picture }
 import ./range_coder { Reader, Writer }
+import ./renditions { Key }
 import ./scan { scan }
 import ./stamps { Stamps }
 
@@ -51,12 +54,16 @@ pub inline fn Strips.each_touched(self, box: Rect, visit: fn(Int)) {
 // as a 4K one.
 fn Strips.budgeted_area(self) -> Int { max(@width * @height, 3840 * 2160) / @count() }
 
+// A cell of a known mask in new colors, which is to become a rendition once the strips are done.
+pub data Recolored { box: Rect, key: Key, hash: u32 }
+
 // `checksum` is the CRC-32C of its pixels, and `placements` are its part of the next layout.
 pub data PackedStrip {
   bytes: List<u8> = [],
   checksum: u32,
   placements: List<Placement> = [],
   unfamiliar: List<Cell> = [],
+  recolored: List<Recolored> = [],
   counts: Counts = Counts {},
 }
 
@@ -74,24 +81,58 @@ pub simd fn pack(picture: Picture, number: Size, dictionary: Dictionary) -> Pack
 
   var packed = PackedStrip { checksum }
   behind.finish(edit packed.bytes)
-  packed.unfamiliar = finder.cells.filter(cell => cell.rendition is none)
-  if packed.unfamiliar.size == finder.cells.size
-      and carrier.successors.all(successor => successor == gone) {
-    return packed
+  carried = carrier.successors.count(successor => successor != gone)
+  offers = offers_for(finder.cells, carried, picture, strips, dictionary)
+  for i, cell in finder.cells {
+    if offers[i] is none { packed.unfamiliar.push(cell) }
   }
 
+  if carried == 0 and packed.unfamiliar.size == offers.size { return packed }
   var chooser = Chooser { writer: Writer.new(strip_slot_count) }
-  packed.placements.reserve(earlier.size + finder.cells.size)
+  packed.placements.reserve(earlier.size + offers.size)
   packed.write_carried(edit chooser, picture, strip, dictionary, earlier, carrier.successors)
-  _ = code_count(edit chooser.writer, finder.cells.size - packed.unfamiliar.size)
-  for cell in finder.cells {
-    if cell.rendition is none { continue }
+  _ = code_count(edit chooser.writer, offers.size - packed.unfamiliar.size)
+  for i, cell in finder.cells {
+    offer = offers[i] else continue
     opening = chooser.open(cell)
-    packed.write_cell(edit chooser, picture, strip, dictionary, cell, opening)
+    packed.write_cell(edit chooser, picture, strip, dictionary, cell, opening, offer)
   }
 
   packed.bytes.append(chooser.writer.finish())
   packed
+}
+
+// Returns what's offered for each cell, or none if it's left for the lessons.
+fn offers_for(
+  found: [Cell],
+  carried: Int,
+  picture: Picture,
+  strips: Strips,
+  dictionary: Dictionary,
+) -> List<Offer?> {
+  // The lessons would pay a rendition's corrections just once, but they run on one core. So a strip
+  // pays them itself for a few cells that have few copies, as when a flash fades through new
+  // shades.
+  unfamiliar = found.count(cell => cell.rendition is none)
+  may_recolor = strips.count() > 1
+    and 0 < 2 * unfamiliar <= carried + found.size
+    and 2 * Set.of(found.filter(cell => cell.rendition is none).map(cell => cell.hash)).size
+      > unfamiliar
+
+  var pixels = List<Color>(), last_ink = u32(0)
+  found.map(cell => {
+    if cell.rendition is some(number) {
+      last_ink = cell.colors.ink
+      return some(Offer.of(dictionary, number))
+    }
+
+    if not may_recolor or not dictionary.renditions.has_room(cell.box.area()) { return none }
+    picture.patch(cell.box).read_colors(edit pixels)
+    offer = try lookalike(dictionary, cell, pixels, last_ink)
+    last_ink = offer.key.colors.ink
+    coverage = dictionary.masks.get(offer.key.mask).coverage
+    if worst_error(offer.key.colors, coverage, pixels) <= rounding_error { offer } else { none }
+  })
 }
 
 simd fn PackedStrip.write_carried(
@@ -125,7 +166,15 @@ simd fn PackedStrip.write_carried(
       renditions.key(placement.rendition),
       cell.colors.background,
     )
-    @write_cell(edit chooser, picture, strip, dictionary, cell, opening)
+    @write_cell(
+      edit chooser,
+      picture,
+      strip,
+      dictionary,
+      cell,
+      opening,
+      Offer.of(dictionary, number),
+    )
   }
 }
 
@@ -137,22 +186,27 @@ inline fn PackedStrip.write_cell(
   dictionary: Dictionary,
   cell: Cell,
   opening: Opening,
+  offer: Offer,
 ) {
-  offer = cell.rendition.map(number => Offer.of(dictionary, number))
   chooser.write(dictionary, picture, cell, opening, offer, _ => false)
   chooser.trail = chooser.trail.then(chooser.draft.heading)
 
   // A cell that crosses into another strip is in both, and is counted where its top is.
   share = Int(cell.box.top >= strip.top)
-  if chooser.draft.rendition is some(number) {
-    @placements.push(Placement.of(cell.box, number))
-    @counts.reused += share
-  } else {
+  if chooser.draft.heading.kind is :plain {
     @counts.plain += share
+    return
+  }
+
+  @counts.reused += share
+  if offer.rendition is some(number) {
+    @placements.push(Placement.of(cell.box, number))
+  } else {
+    @recolored.push(Recolored { box: cell.box, key: offer.key, hash: cell.hash })
   }
 }
 
-// Fills in a strip's RGB bytes. Returns their checksum and the strip's part of the next layout, or
+// Fills in a strip's RGB bytes. Returns their checksum and the strip's cells, or
 // none if the bytes are damaged. `taught` has the cells from the lessons.
 pub fn unpack(
   bytes: [u8],
@@ -161,7 +215,7 @@ pub fn unpack(
   dictionary: Dictionary,
   taught: Stamps,
   edit rgb: [u8],
-) -> (u32, List<Placement>)? {
+) -> (u32, Stamps)? {
   strip = strips.strip(number)
   var input = cursor.new(bytes)
   var behind = backdrop.Reader.new(edit input, strips.width, strip.height()) catch _ { return none }
@@ -182,7 +236,7 @@ pub fn unpack(
     return none
   }
 
-  (checksum, stamps.placements)
+  (checksum, stamps)
 }
 
 simd fn read_cells(bytes: [u8], strips: Strips, number: Size, dictionary: Dictionary) -> Stamps? {

@@ -21,8 +21,15 @@ fn expect_round_trip(
   taught = lessons.read(bytes, strips, edit unpacking) else panic("the lessons were refused")
   for number, strip in packed {
     var restored = List.filled(3 * strips.strip(number).area(), u8(0))
-    expect unpack(strip.bytes, strips, number, unpacking, taught[number], edit restored)
-      == (strip.checksum, copy strip.placements)
+    (checksum, stamps) = unpack(
+      strip.bytes,
+      strips,
+      number,
+      unpacking,
+      taught[number],
+      edit restored,
+    ) else panic("a strip was refused")
+    expect checksum == strip.checksum and stamps.placements == strip.placements
     expect picture.from(0, strips.strip(number).top).starts_with(restored)
   }
 
