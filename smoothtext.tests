@@ -219,6 +219,13 @@ test "any series of collages is restored" (seed: u32) {
   }
 }
 
+test "a solid mark is restored on two backgrounds, though its pixels don't show which" {
+  var screen = blank(60, 12, 0x10_10_10), packer = Packer.new(), unpacker = Unpacker.new()
+  fill(edit screen, 30, 0, 30, 12, 0x00_60_00)
+  for left in [8, 45] { fill(edit screen, left, 4, 2, 3, 0xff_ff_ff) }
+  for _ in 0..2 { expect unpacker.unpack(packer.pack(screen)) == screen }
+}
+
 // At this width, a strip has 128 rows.
 fn fading(font: Font, shade: Color) -> Screen {
   var screen = blank(4096, 130, 0x10_10_10)

@@ -33,7 +33,7 @@ const first_place = 3
 const short_places = 128
 const palette_size = 2048
 
-const follower_bits = 10
+const follower_bits = 12
 
 // The colors in order of their first use, and the color that came after each pair of neighbors.
 type Palette {

@@ -33,8 +33,14 @@ pub inline fn Offer.of(dictionary: Dictionary, rendition: Int) -> Offer {
   Offer { key: dictionary.renditions.key(rendition), rendition }
 }
 
-pub inline fn Chooser.open(edit self, cell: Cell) -> Opening {
-  code_opening(edit @writer, @trail, cell.box, cell.colors.background)
+// A rendition with the cell's very pixels may have another background, and then that one is coded.
+pub inline fn Chooser.open(edit self, cell: Cell, offer: Offer?) -> Opening {
+  code_opening(
+    edit @writer,
+    @trail,
+    cell.box,
+    offer?.key.colors.background else cell.colors.background,
+  )
 }
 
 // Returns the offer of a mask that looks like the cell, whose colors are `pixels`.
@@ -61,6 +67,8 @@ pub inline fn Chooser.write(
   offer: Offer?,
   may_learn: fn(Bool) -> Bool,
 ) {
+  require offer is none or offer?.key.colors.background == opening.background
+
   if offer is some(offered) and @reuse(dictionary, picture, cell, opening, offered) { return }
 
   // After a mask that fits badly, a second one would be paid back only by this cell's copies.

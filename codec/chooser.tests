@@ -35,7 +35,7 @@ fn expect_cheaper_choices(drawn: Sketch) -> (Int, Int) {
         colors: offered.key.colors,
       }
 
-      as_plain = Heading { kind: :plain, box: cell.box, colors: cell.colors }
+      as_plain = Heading { ..as_known, kind: :plain }
       if chooser.bits_as(dictionary, picture, Draft { heading: as_known, rendition })
           < chooser.bits_as(dictionary, picture, Draft { heading: as_plain }) {
         expected = as_known
@@ -45,7 +45,7 @@ fn expect_cheaper_choices(drawn: Sketch) -> (Int, Int) {
       }
     }
 
-    opening = chooser.open(cell)
+    opening = chooser.open(cell, offer)
     chooser.write(dictionary, picture, cell, opening, offer, _ => true)
     if expected is none {
       expect chooser.draft.heading.kind is :plain | :new

@@ -70,20 +70,18 @@ pub fn Finder.new(
 // Lifts the word at a corner, and those on each side of it, and adds them to the cover.
 pub simd fn Finder.lift_line(edit self, x: Int, y: Int, background: Color, edit cover: Cover) {
   if (cover.word(x / 64, y) >> (x % 64)) & 1 == 1 or not @can_afford(x, y) { return }
-  if @picture.at(x, y) == background or is_on_rule(@picture, x, y) { return }
-  is_at_top = y == @strip.top or @picture.at(x, y - 1) != background
-  if is_at_top and is_one_color(@picture, x, y, y + grid_line_height) { return }
+  if not @may_start_text(x, y, background) { return }
 
   // Whatever is in the rows above has had its chance. This is what soon stops a chart's line.
   first = @cells.size
+  (seed_limit, limit) = if y == @strip.top { (0, 0) } else { (y - 2, y - 16) }
   @outliner.start(background, Rect { left: x, top: y, right: x + 1, bottom: y + 1 })
-  var line =
-    @lift_word(x, y, if y == @strip.top { 0 } else { y - 2 }, background, edit cover) else return
+  var line = @lift_word(x, y, seed_limit, background, edit cover) else return
 
   // A line keeps the rows of all its words, so that it isn't lost at a period or a dash.
   while @outliner.next_ink(line.left - 1, -1) is some(column) {
     count = @cells.size
-    word = @lift_word(column, y, 0, background, edit cover) else break
+    word = @lift_word(column, y, limit, background, edit cover) else break
     @cells[first..].rotate_right(@cells.size - count)
     line = Rect { ..word, right: max(line.right, word.right) }
   }
@@ -93,10 +91,35 @@ pub simd fn Finder.lift_line(edit self, x: Int, y: Int, background: Color, edit 
   }
 
   while @outliner.next_ink(line.right, 1) is some(column) {
-    line = @lift_word(column, y, 0, background, edit cover) else break
+    line = @lift_word(column, y, limit, background, edit cover) else break
   }
 
   share_inks(edit @cells[first..])
+}
+
+inline fn Finder.may_start_text(self, x: Int, y: Int, background: Color) -> Bool {
+  if @picture.at(x, y) == background { return false }
+
+  // With no background above it, it has to be at the top of a field, and not on a thin line.
+  if y == @strip.top or @picture.at(x, y - 1) != background {
+    is_field = @has_color_before(x, y + 2, background)
+      or (y == @strip.top and @has_color_before(x, y - 2, background))
+    if not is_field or is_one_color(@picture, x, y, y + grid_line_height) { return false }
+  }
+
+  x + 1 == @picture.width
+    or @picture.at(x + 1, y) != @picture.at(x, y)
+    or not is_on_rule(@picture, x, y)
+}
+
+// Whether one of the four pixels to the left of a place has a color. Any row off the screen does.
+inline fn Finder.has_color_before(self, x: Int, y: Int, color: Color) -> Bool {
+  if not 0 <= y < @picture.height { return true }
+  for column in max(x - 4, 0)..x {
+    if @picture.at(column, y) == color { return true }
+  }
+
+  x == 0
 }
 
 inline fn Finder.can_afford(self, x: Int, y: Int) -> Bool {

@@ -48,7 +48,7 @@ pub simd fn write(
     }
 
     var lacks_room = false
-    opening = chooser.open(cell)
+    opening = chooser.open(cell, offer)
     chooser.write(dictionary, picture, cell, opening, offer, needs_copies => {
       if needs_copies and not has_copies(cell, found, edit copies) { return false }
       lacks_room = not dictionary.masks.has_room(cell.box.area())

@@ -70,17 +70,17 @@ pub simd fn Outliner.outline(edit self, x: Place, highest: Int) -> Rect? {
     if right - left > max_width { return none }
 
     height = @bottom - @top
-    while @bottom - @top <= max_height and @crosses(left, right, @bottom - 1, @bottom) {
-      @include(@bottom)
-      @bottom += 1
-      @load(@bottom)
-    }
-
     while @bottom - @top <= max_height and @crosses(left, right, @top, @top - 1) {
       if @top <= highest { return none }
       @top -= 1
       @include(@top)
       @load(@top - 1)
+    }
+
+    while @bottom - @top <= max_height and @crosses(left, right, @bottom - 1, @bottom) {
+      @include(@bottom)
+      @bottom += 1
+      @load(@bottom)
     }
 
     if @bottom - @top > max_height { return none }

@@ -94,7 +94,7 @@ pub simd fn pack(picture: Picture, number: Size, dictionary: Dictionary) -> Pack
   _ = code_count(edit chooser.writer, offers.size - packed.unfamiliar.size)
   for i, cell in finder.cells {
     offer = offers[i] else continue
-    opening = chooser.open(cell)
+    opening = chooser.open(cell, offer)
     packed.write_cell(edit chooser, picture, strip, dictionary, cell, opening, offer)
   }
 
