@@ -18,7 +18,8 @@ pub inline fn blend_level(background: u8, ink: u8, coverage: Coverage) -> u8 {
   claim if coverage == 0 { result == background }
   claim if coverage == 255 { result == ink }
 
-  u8((scaled_blend(background, ink, coverage) + 127) / 255)
+  // This is (scaled_blend + 127) / 255, in 16 bits so that many fit in a vector. It can't wrap.
+  u8.wrap((u16(background) * u16(255 - coverage) +% u16(ink) * u16(coverage) +% 127) / 255)
 }
 
 pub inline fn Colors.blend(self, coverage: Coverage) -> Color {

@@ -6,6 +6,7 @@ import ./dictionary { Dictionary }
 import ./geometry { Rect }
 import ./heading { Heading, Opening, Trail, code_heading, code_opening, unread }
 import ./mask_table { Mask }
+import ./nudges { code_nudged }
 import ./numbers { code_number, number_slots }
 import ./plain
 import ./range_coder { Coder, Reader }
@@ -14,7 +15,8 @@ import ./renditions { Key }
 // Where each part of the model starts, after the headings' part. Only lessons need the last.
 const count_slots = heading.slot_count
 const as_before_odds = count_slots + number_slots
-const group_odds = as_before_odds + 1
+const nudged_odds = as_before_odds + 1
+const group_odds = nudged_odds + 1
 const gone_odds = group_odds + 2
 const replaced_odds = gone_odds + 2
 const correction_slots = replaced_odds + 2
@@ -30,6 +32,7 @@ pub data Draft {
   heading: Heading = unread,
   rendition: Int? = none,
   pixels: List<Color> = [],
+  is_nudged: Bool = false,  // Whether a known mask's corrections are nudges.
   coverage: List<Coverage> = [],
 }
 
@@ -98,7 +101,11 @@ simd fn code_pixels<C: Coder>(
   match kind {
     :known(number) => {
       mask = dictionary.masks.get(number)
-      code_corrected(edit coder, correction_slots, colors, mask.coverage, edit draft.pixels)
+      if coder.code_bit(nudged_odds, draft.is_nudged) {
+        code_nudged(edit coder, colors, mask.coverage, edit draft.pixels)
+      } else {
+        code_corrected(edit coder, correction_slots, colors, mask.coverage, edit draft.pixels)
+      }
     }
     :new => {
       if not may_teach or not dictionary.masks.has_room(box.area()) { return false }

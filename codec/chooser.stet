@@ -7,6 +7,7 @@ import ./finder { Cell }
 import ./geometry { Rect }
 import ./heading { Heading, Opening, Trail, code_opening, size_bytes }
 import ./matcher
+import ./nudges
 import ./picture { Picture }
 import ./range_coder { Length, Writer }
 import ./renditions { Key }
@@ -27,7 +28,7 @@ pub fn Counts.plus(self, more: Counts) -> Counts {
 pub data Chooser { writer: Writer, trail: Trail = Trail {}, draft: Draft = Draft {} }
 
 // A known mask, in colors that it may already have a rendition in.
-pub data Offer { key: Key, rendition: Int? }
+pub data Offer { key: Key, rendition: Int?, is_nudged: Bool = false }
 
 pub inline fn Offer.of(dictionary: Dictionary, rendition: Int) -> Offer {
   Offer { key: dictionary.renditions.key(rendition), rendition }
@@ -102,7 +103,11 @@ fn Chooser.reuse(
   // This is never more than the plain pixels' length, and usually more than the offer's.
   var floor = @writer.length().plus_bytes(size_bytes)
   if offer.rendition is none {
-    floor = @plain_length(dictionary, picture, cell, opening, floor.plus_bytes(cell.box.area() / 3))
+    coverage = dictionary.masks.get(offer.key.mask).coverage
+    guess = floor.plus_bytes(
+      if offer.is_nudged { nudges.size_for(coverage) + 2 } else { coverage.size / 4 }
+    )
+    floor = @plain_length(dictionary, picture, cell, opening, guess)
   }
 
   loop {
@@ -112,7 +117,7 @@ fn Chooser.reuse(
       colors: offer.key.colors,
     }
 
-    @draft.rendition = offer.rendition
+    (@draft.rendition, @draft.is_nudged) = (offer.rendition, offer.is_nudged)
     length = @writer.keep_if_below(floor, (edit trial) => {
       write_draft(edit trial, @trail, opening, dictionary, picture, edit @draft)
     })

@@ -52,15 +52,20 @@ pub fn code_corrected<C: Coder>(
 }
 
 // The most that any channel of any pixel differs from the blend.
-pub fn worst_error(colors: Colors, mask: [Coverage], pixels: [Color]) -> Int {
+pub simd fn worst_error(colors: Colors, mask: [Coverage], pixels: [Color]) -> Int {
   require pixels.size == mask.size
 
-  var worst = 0
-  for i, pixel in pixels {
-    for channel in 0..3 {
-      error = Int(level(pixel, channel)) - colors.blend_channel(channel, mask[i])
-      worst = max(worst, error.abs())
-    }
+  var worst = u8(0)
+  for i, pixel in pixels { worst = max(worst, error_of(colors, mask[i], pixel)) }
+  worst
+}
+
+// The most that any channel of a pixel differs from its blend.
+pub inline fn error_of(colors: Colors, coverage: Coverage, pixel: Color) -> u8 {
+  var worst = u8(0)
+  for channel in 0..3 {
+    (actual, blended) = (level(pixel, channel), colors.blend_channel(channel, coverage))
+    worst = max(worst, max(actual, blended) - min(actual, blended))
   }
 
   worst

@@ -19,6 +19,7 @@ import ./finder { Cell, Finder }
 import ./geometry { Rect, Side }
 import ./heading { Opening, Trail, code_replacing }
 import ./layout { Placement }
+import ./nudges { can_nudge }
 import ./picture { Picture }
 import ./range_coder { Reader, Writer }
 import ./renditions { Key }
@@ -131,6 +132,7 @@ fn offers_for(
     offer = try lookalike(dictionary, cell, pixels, last_ink)
     last_ink = offer.key.colors.ink
     coverage = dictionary.masks.get(offer.key.mask).coverage
+    if can_nudge(offer.key.colors, coverage, pixels) { return Offer { ..offer, is_nudged: true } }
     if worst_error(offer.key.colors, coverage, pixels) <= rounding_error { offer } else { none }
   })
 }
