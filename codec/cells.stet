@@ -1,5 +1,6 @@
 // Codes whole cells, and which of the last screen's cells are still in place.
 import ./blend { Coverage }
+import ./coder { Coder }
 import ./color { Color, level, rgb }
 import ./corrections { code_corrected }
 import ./dictionary { Dictionary }
@@ -9,7 +10,7 @@ import ./mask_table { Mask }
 import ./nudges { code_nudged }
 import ./numbers { code_number, number_slots }
 import ./plain
-import ./range_coder { Coder, Reader }
+import ./range_coder { Reader }
 import ./renditions { Key }
 
 // Where each part of the model starts, after the headings' part. Only lessons need the last.

@@ -70,7 +70,7 @@ test "a rendition that was never seen is refused" {
 }
 
 test "any bytes can be read without a panic" (bytes: List<u8>) {
-  expect (read_drafts(concat([[0], bytes]), 3)?.size else 0) <= 3 * screen.area()
+  expect (read_drafts(bytes, 3)?.size else 0) <= 3 * screen.area()
 }
 
 test "which cells are gone is read back" (flags: List<Bool>) {

@@ -10,7 +10,7 @@ fn Chooser.bits_as(self, dictionary: Dictionary, picture: Picture, take draft: D
   picture.patch(tried.heading.box).read_colors(edit tried.pixels)
   opening = code_opening(edit spare, @trail, tried.heading.box, tried.heading.colors.background)
   write_draft(edit spare, @trail, opening, dictionary, picture, edit tried)
-  8.0 * F64(spare.length().bytes) - F64(spare.length().range).log2()
+  24.0 * F64(spare.length().digits) - F64(spare.length().range).log2()
 }
 
 // Returns how many masks that were offered were reused, and how many were turned down.

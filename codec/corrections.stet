@@ -1,8 +1,8 @@
 // Codes a cell's pixels as corrections to its mask, blended in its colors.
 import ./blend { Colors, Coverage, scaled_blend }
+import ./coder { Coder }
 import ./color { Channel, Color, level, rgb }
 import ./numbers { code_residual, corrected, residual, residual_slots }
-import ./range_coder { Coder }
 
 // Errors from rounding differ so much from larger ones that they have their own odds.
 pub const rounding_error = 2

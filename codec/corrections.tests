@@ -31,7 +31,7 @@ test "every error is restored, toward a lighter or a darker ink" {
 test "an exact blend needs no corrections, and one that's rounded down needs few" {
   colors = Colors { background: 0x10_20_30, ink: 0xf0_a0_00 }
   mask = List.filled_by(1024, i => u8.wrap(i))
-  expect expect_round_trip(colors, mask, mask.map(coverage => colors.blend(coverage))) == 5
+  expect expect_round_trip(colors, mask, mask.map(coverage => colors.blend(coverage))) == 3
 
   rounded_down = mask.map(
     coverage => rgb(

@@ -3,12 +3,12 @@
 // A heading begins with an *opening*, which is the same whatever kind of cell follows. So a writer
 // can weigh the kinds against each other without writing that part twice.
 import ./blend { Colors }
+import ./coder { Coder }
 import ./color { Color, mix }
 import ./geometry { Rect }
 import ./mask_table { MaskTable }
 import ./numbers { code_number, code_signed, code_wide, number_slots }
 import ./picture { max_height }
-import ./range_coder { Coder }
 import ./renditions { Key }
 
 pub type Kind =

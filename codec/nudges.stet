@@ -4,9 +4,9 @@
 // odds have been learned. A *nudge* says whether each channel is a level below its blend, on it or
 // above.
 import ./blend { Colors, Coverage }
+import ./coder { Coder }
 import ./color { Color, level }
 import ./corrections { error_of }
-import ./range_coder { Coder }
 
 const nudge_bits = 5
 const no_nudge = 9 + 3 + 1

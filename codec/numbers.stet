@@ -1,6 +1,6 @@
 // Numbers as series of binary decisions. Each function uses a block of slots that begins at
 // `slots`.
-import ./range_coder { Coder }
+import ./coder { Coder }
 
 // The slots that code_tree needs are 1 << width.
 pub inline fn code_tree<C: Coder>(edit coder: C, slots: Int, width: Int, value: Int) -> Int {
@@ -18,7 +18,7 @@ pub const number_slots = max_width + (2 << learned_width)
 
 // Codes the width of value + 1 in unary, and then its lower bits. Each number below 4,095 has odds
 // of its own, so one that's common becomes cheap.
-pub fn code_number<C: Coder>(edit coder: C, slots: Int, value: Int) -> Int {
+pub simd fn code_number<C: Coder>(edit coder: C, slots: Int, value: Int) -> Int {
   require 0 <= value < 1 << max_width
 
   given = value + 1

@@ -2,9 +2,9 @@
 //
 // Screens repeat exact colors, so a pixel is first compared with a few guesses. Only if they all
 // miss is it coded as a difference from a prediction, as a photograph's would be.
+import ./coder { Coder }
 import ./color { Color, level, mix, rgb }
 import ./numbers { code_residual, code_tree, corrected, residual, residual_slots }
-import ./range_coder { Coder }
 
 // How a pixel was coded. The next one is likely to go the same way.
 type Outcome = continued | recalled | above | recent | predicted
@@ -41,7 +41,7 @@ pub fn code_rows<C: Coder>(
 
 // Codes a row, given the one above it, which is empty for the first. Whatever lies beyond the edges
 // is taken to have the color `outside`.
-pub fn code_row<C: Coder>(
+pub simd fn code_row<C: Coder>(
   edit coder: C,
   slots: Int,
   above: [Color],

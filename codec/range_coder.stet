@@ -1,75 +1,74 @@
-// An adaptive binary range coder.
-//
-// A coder has a *model*: a row of numbered slots that start at zero. A slot holds either the odds
-// of one kind of decision, or a value that the format wants to remember, such as a recent color.
-//
-// The format is written once, against the Coder trait, so its two directions can't drift apart.
-// Each `code_` function takes the value to write and returns the value that was coded. A Writer
-// returns what it was given. A Reader ignores that, and returns what it read.
+// An adaptive binary range coder. It moves three bytes at a time, so that it seldom has to.
+import hint
+import ./coder { Coder, RawWidth }
 
-pub type RawWidth = Int where 0 <= it <= 16
+// A *digit* is shifted out whenever the range falls to `min_range`.
+const digit_bits = 24
+const digit_bytes = 3
+const min_range = 1 << 32
+const full_range = min_range << digit_bits
 
-pub trait Coder {
-  // Codes a decision by the odds in a slot, and then moves the odds toward it.
-  code_bit(edit self, slot: Int, bit: Bool) -> Bool
-
-  // Codes the low `width` bits of a value at one bit each.
-  code_raw(edit self, width: RawWidth, value: Int) -> Int
-
-  recall(self, slot: Int) -> u32
-  remember(edit self, slot: Int, value: u32)
-
-  // Whether the rest can be skipped, because the input is damaged or a trial is over its budget.
-  has_given_up(self) -> Bool
-}
-
-const full_range: u64 = 1 << 32
-
-// A byte is shifted out whenever the range falls to this.
-const min_range: u64 = 1 << 24
+type Range = Int where min_range < it <= full_range
 
 // A slot's top 24 bits hold the chance of `true` minus a half, so that zero means even odds. Its
 // low byte counts decisions, and the odds move more slowly as that grows.
-const even_odds: u32 = 1 << 31
-const step_sizes: List<u16> = List.filled_by(256, seen => u16(65_536 / (seen + 2)))
+data Pace { step: u16, next_count: u8 }
 
-// Returns the part of the range that stands for `true`. Neither part is ever empty.
-inline fn true_share(range: u64, odds: u32) -> u64 {
-  require min_range < range <= full_range
-  claim 0 < result < range
+const paces: [Pace; 256] = make_paces()
 
-  (range * u64(((odds ^ even_odds) >> 16) | 1)) >> 16
+fn make_paces() -> [Pace; 256] {
+  var all = [Pace { step: 0, next_count: 0 }; 256]
+  for seen, edit pace in all {
+    pace = Pace { step: u16(65_536 / (seen + 2)), next_count: u8(min(seen + 1, 255)) }
+  }
+
+  all
+}
+
+// Returns the part of the range that stands for `true`. Neither part is less than 1 in 65,536.
+inline fn true_share(range: Range, odds: u32) -> Int {
+  claim range >> 16 <= result <= range - (range >> 16)
+
+  (range >> 16) * (Int(u16.wrap((odds >> 16) ^ 0x8000) | 1))
 }
 
 inline fn updated(odds: u32, bit: Bool) -> u32 {
-  seen = Int(odds & 0xff)
-  chance = Int((odds ^ even_odds) >> 8)
-  target = Int(bit) * 0xff_ffff
-  moved = chance + (((target - chance) * Int(step_sizes[seen])) >> 16)
-  u32((moved << 8) | min(seen + 1, 255)) ^ even_odds
+  pace = paces[u8.wrap(odds)]
+  chance = Int(i32.wrap(odds))
+  target = (Int(bit) << 32) - (1 << 31) - Int(bit)
+  (u32.wrap(chance + (((target - chance) * pace.step) >> 16)) & 0xffff_ff00) | pace.next_count
 }
 
-// The last byte and any 0xff bytes after it are held back, since a carry may still change them.
-data Interval { low: u64 = 0, range: u64 = full_range, held: u8 = 0, held_count: Int = 1 }
-
-// Exactly how much has been written, to a fraction of a bit: 8 * bytes - log2(range), plus a
+// Exactly how much has been written, to a fraction of a bit: 24 * digits - log2(range), plus a
 // constant.
-pub data Length { bytes: Int, range: u64 } where min_range < range <= full_range
+pub data Length { digits: Size, range: Range }
 
-// The ranges differ by less than a byte's worth, so they matter only if the bytes are equal.
-pub fn Length.is_less_than(self, other: Length) -> Bool {
-  @bytes < other.bytes or (@bytes == other.bytes and @range > other.range)
+// The ranges differ by less than a digit's worth, so they matter only if the digits are equal.
+pub inline fn Length.is_less_than(self, other: Length) -> Bool {
+  (@digits < other.digits) | ((@digits == other.digits) & (@range > other.range))
 }
 
-pub fn Length.plus_bytes(self, count: Int) -> Length { Length { ..self, bytes: @bytes + count } }
+// It's rounded down, so that writing this many bytes never leads to a shorter length.
+pub inline fn Length.plus_bytes(self, count: Size) -> Length {
+  shift = 8 * (count % digit_bytes)
+  range = ((@range - 1) >> shift) + 1
+  digits = @digits + count / digit_bytes
+  if range > min_range {
+    Length { digits, range }
+  } else {
+    Length { digits: digits + 1, range: range << digit_bits }
+  }
+}
 
+// A digit may be too large by a carry, which `finish` passes on to those before it.
 pub type Writer {
   model: List<u32>,
-  interval: Interval = Interval {},
-  output: List<u8> = [],
+  low: Int = 0,
+  range: Range = full_range,
+  digits: List<u32> = [],
   is_on_trial: Bool = false,
   budget: Length? = none,
-  overwritten: List<(Int, u32)> = [],  // The slots that a trial has changed, with their old values.
+  overwritten: List<(u32, u32)> = [],  // The slots that a trial has changed, with their old values.
 }
 
 pub fn Writer.new(slot_count: Size) -> Writer { Writer { model: List.filled(slot_count, u32(0)) } }
@@ -78,38 +77,47 @@ pub Writer is Coder {
   inline fn code_bit(edit self, slot: Int, bit: Bool) -> Bool {
     odds = @model[slot]
     @remember(slot, updated(odds, bit))
-    share = true_share(@interval.range, odds)
-    @interval.low += if bit { 0 } else { share }
-    @interval.range = if bit { share } else { @interval.range - share }
-    @normalize()
+    share = true_share(@range, odds)
+    rest = @range - share
+    @low += share & (Int(bit) - 1)
+    @narrow(rest ^ ((share ^ rest) & -Int(bit)))
     bit
   }
 
   inline fn code_raw(edit self, width: RawWidth, value: Int) -> Int {
     bits = value & ((1 << width) - 1)
-    @interval.range >>= width
-    @interval.low += u64(bits) * @interval.range
-    @normalize()
+    @low += bits * (@range >> width)
+    @narrow(@range >> width)
     bits
   }
 
   inline fn recall(self, slot: Int) -> u32 { @model[slot] }
 
   inline fn remember(edit self, slot: Int, value: u32) {
-    if @is_on_trial { @overwritten.push((slot, @model[slot])) }
+    if @is_on_trial { @overwritten.push((u32(slot), @model[slot])) }
     @model[slot] = value
   }
 
   fn has_given_up(self) -> Bool { @budget is some(budget) and budget.is_less_than(@length()) }
 }
 
-pub fn Writer.length(self) -> Length {
-  Length { bytes: @output.size + @interval.held_count, range: @interval.range }
+inline fn Writer.narrow(edit self, range: Int) {
+  if range > min_range {
+    @range = range
+    return
+  }
+
+  hint.cold_path()
+  @digits.push(u32(@low >> 32))
+  @low = (@low & (min_range - 1)) << digit_bits
+  @range = range << digit_bits
 }
+
+pub inline fn Writer.length(self) -> Length { Length { digits: @digits.size, range: @range } }
 
 // Really writes something, to learn the length that it leads to, and then takes it back. Once the
 // length is over the budget, `write` may stop early.
-pub fn Writer.length_after(edit self, budget: Length?, write: fn(edit Writer)) -> Length {
+pub inline fn Writer.length_after(edit self, budget: Length?, write: fn(edit Writer)) -> Length {
   @try_out(budget, write, _ => false)
 }
 
@@ -127,7 +135,7 @@ inline fn Writer.try_out(
 ) -> Length {
   require not @is_on_trial
 
-  (interval, output_size) = (@interval, @output.size)
+  (low, start) = (@low, @length())
   (@is_on_trial, @budget) = (true, budget)
   write(edit self)
   (@is_on_trial, @budget) = (false, none)
@@ -135,42 +143,25 @@ inline fn Writer.try_out(
   length = @length()
   if not is_kept(length) {
     for (slot, value) in reverse @overwritten { @model[slot] = value }
-    @output.truncate(output_size)
-    @interval = interval
+    @digits.truncate(start.digits)
+    (@low, @range) = (low, start.range)
   }
 
   @overwritten.clear()
   length
 }
 
-inline fn Writer.normalize(edit self) {
-  while @interval.range <= min_range {
-    @interval.range <<= 8
-    @shift_byte()
-  }
-}
+// The last digit picks a value in the range whose low bytes are zero, and those are left out.
+const left_out = 4
 
-fn Writer.shift_byte(edit self) {
-  top = @interval.low >> 24
-  if top != 0xff {
-    carry = u8(top >> 8)
-    @output.push(@interval.held + carry)
-    for _ in 1..@interval.held_count { @output.push(0xff +% carry) }
-    @interval.held = u8.wrap(top)
-    @interval.held_count = 0
+pub fn Writer.finish(self) -> List<u8> {
+  var bytes = List.filled(digit_bytes * (@digits.size + 1), u8(0)), sum = @low.ceil_div(min_range)
+  for i in reverse 0..=@digits.size {
+    bytes.chunk(i, digit_bytes).copy_from(u32.wrap(sum).be_bytes()[1..])
+    sum = (sum >> digit_bits) + if i > 0 { @digits[i - 1] } else { 0 }
   }
 
-  @interval.held_count += 1
-  @interval.low = (@interval.low & 0xff_ffff) << 8
-}
-
-// The first byte is always zero, and the last four are what was left of the interval.
-const overhead = 5
-
-pub fn Writer.finish(take self) -> List<u8> {
-  var writer = take self
-  for _ in 0..overhead { writer.shift_byte() }
-  writer.output
+  bytes
 }
 
 // Bytes that no Writer could have made still give decisions, and leave the Reader damaged. That
@@ -178,39 +169,52 @@ pub fn Writer.finish(take self) -> List<u8> {
 pub type Reader {
   model: List<u32>,
   input: [u8],
-  position: Int = 0,
-  offset: u64 = 0,  // How far the coded value is above the interval's low end.
-  range: u64 = full_range,
-  pub readonly is_damaged: Bool = false,
+  position: Size,
+  offset: Int,  // How far the coded value is above the interval's low end.
+  range: Range = full_range,
+  pub readonly is_damaged: Bool,
 }
 
 pub fn Reader.new(slot_count: Size, input: [u8]) -> Reader {
-  var reader = Reader { model: List.filled(slot_count, u32(0)), input }
-  if reader.next_byte() != 0 { reader.is_damaged = true }
-  for _ in 1..overhead {
-    reader.offset = (reader.offset << 8) | u64(reader.next_byte())
+  position = digit_bytes + left_out
+  Reader {
+    model: List.filled(slot_count, u32(0)),
+    input,
+    position,
+    offset: padded_number(input, 0, position),
+    is_damaged: input.size < digit_bytes,
+  }
+}
+
+// Reads zeros past the end of the input.
+fn padded_number(input: [u8], start: Size, size: Int) -> Int {
+  hint.no_inline()
+
+  var number = 0
+  for at in start..start + size {
+    number = 256 * number + if at < input.size { input[at] } else { 0 }
   }
 
-  reader
+  number
 }
 
 pub Reader is Coder {
   inline fn code_bit(edit self, slot: Int, _bit: Bool) -> Bool {
     odds = @model[slot]
     share = true_share(@range, odds)
+    rest = @range - share
     bit = @offset < share
     @model[slot] = updated(odds, bit)
-    @offset -= if bit { 0 } else { share }
-    @range = if bit { share } else { @range - share }
-    @normalize()
+    @offset -= share & (Int(bit) - 1)
+    @narrow(rest ^ ((share ^ rest) & -Int(bit)))
     bit
   }
 
   inline fn code_raw(edit self, width: RawWidth, _value: Int) -> Int {
-    @range >>= width
-    bits = Int(@offset / @range)
-    @offset %= @range
-    @normalize()
+    range = @range >> width
+    bits = @offset / range
+    @offset %= range
+    @narrow(range)
     if bits < 1 << width { return bits }
     @is_damaged = true
     0
@@ -221,22 +225,24 @@ pub Reader is Coder {
   fn has_given_up(self) -> Bool { @is_damaged }
 }
 
-inline fn Reader.normalize(edit self) {
-  while @range <= min_range {
-    @range <<= 8
-    @offset = (@offset << 8) | u64(@next_byte())
-  }
-}
-
-inline fn Reader.next_byte(edit self) -> u8 {
-  byte = @input.get(@position) else {
-    @is_damaged = true
-    return 0
+inline fn Reader.narrow(edit self, range: Int) {
+  if range > min_range {
+    @range = range
+    return
   }
 
-  @position += 1
-  byte
+  hint.cold_path()
+  digit = if @input.be32(@position) is some(four) {
+    Int(four >> 8)
+  } else {
+    padded_number(@input, @position, digit_bytes)
+  }
+
+  @position += digit_bytes
+  @is_damaged = @is_damaged | (@position > @input.size + left_out)
+  @offset = (@offset << digit_bits) | digit
+  @range = range << digit_bits
 }
 
 // Whether the input held exactly the decisions that were read.
-pub fn Reader.is_finished(self) -> Bool { not @is_damaged and @position == @input.size }
+pub fn Reader.is_finished(self) -> Bool { not @is_damaged and @position == @input.size + left_out }

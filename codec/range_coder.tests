@@ -30,7 +30,7 @@ fn expect_round_trip(steps: [Step]) -> Size {
 
 test "what's written is read back" (steps: List<Step>) { _ = expect_round_trip(steps) }
 
-test "a carry passes through a long run of held bytes" {
+test "a carry passes through a long run of digits" {
   var steps: List<Step> = [:bit(0, true), :bit(0, false)]
   steps.grow_by(40, :raw(8, 0xff))
   steps.push(each(Step.bit(1, false), :bit(1, true), :raw(16, 0xffff)))
@@ -108,4 +108,16 @@ test "lengths are ordered by their bits" {
   for i, a in lengths {
     for j, b in lengths { expect a.is_less_than(b) == (i < j) }
   }
+}
+
+test "a length plus some bytes is never more than writing them leads to" (
+  steps: List<Step>,
+  count: u8,
+) {
+  var writer = Writer.new(3)
+  _ = code_steps(edit writer, steps)
+  (floor, under) = (writer.length().plus_bytes(count), writer.length().plus_bytes(Int(count) + 1))
+  _ = writer.code_bit(0, true)
+  for _ in 0..count { _ = writer.code_raw(8, 0) }
+  expect not writer.length().is_less_than(floor) and floor.is_less_than(under)
 }

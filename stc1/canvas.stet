@@ -1,10 +1,11 @@
 // A whole screen's pixels, and their coding as plain pixels. Strips of rows are coded separately,
 // so that they can be spread over the cores.
 import parallel
+import ../codec/coder { Coder }
 import ../codec/color { Color, level, rgb }
 import ../codec/geometry { Rect, Side }
 import ../codec/plain
-import ../codec/range_coder { Coder, Reader, Writer }
+import ./range_coder { Reader, Writer }
 
 pub data Canvas { width: Side, height: Side, pixels: List<Color> }
 

@@ -3,14 +3,15 @@
 // A writer puts each cell back on its canvas just as a reader does, so both always see the same
 // one.
 import ../codec/blend { Coverage }
+import ../codec/coder { Coder }
 import ../codec/color { Color, level, rgb }
 import ../codec/corrections { code_corrected }
 import ../codec/numbers { code_number, number_slots }
 import ../codec/plain
-import ../codec/range_coder { Coder, Reader }
 import ./canvas { Canvas }
 import ./dictionary { Dictionary, Mask }
 import ./heading { Heading, Trail, code_heading, unread }
+import ./range_coder { Reader }
 import ./renditions { Key }
 
 // Where each part of the model starts, after the headings' part.

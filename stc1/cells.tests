@@ -1,7 +1,7 @@
 import ../codec/blend { Colors }
 import ../codec/geometry { Rect }
-import ../codec/range_coder { Writer }
 import ./heading { Kind }
+import ./range_coder { Writer }
 import ./sketch { sketch }
 
 fn draft_at(left: Int, kind: Kind, ink: Color, pixels: [Color]) -> Draft {

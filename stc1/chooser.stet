@@ -1,13 +1,13 @@
 // Decides how to write each cell.
 import ../codec/blend { Colors }
 import ../codec/color { Color }
-import ../codec/range_coder { Length, Writer }
 import ./canvas { Canvas }
 import ./cells { Draft, code_cell, code_count, finish_cell }
 import ./dictionary { Dictionary }
 import ./finder { Cell, Cells }
 import ./heading { Heading, Trail }
 import ./matcher
+import ./range_coder { Length, Writer }
 import ./renditions { Key }
 
 // How many cells were written in each way.

@@ -1,9 +1,9 @@
 // Codes what a cell is, where it goes and what its colors are.
 import ../codec/blend { Colors }
+import ../codec/coder { Coder }
 import ../codec/color { Color, mix }
 import ../codec/geometry { Rect }
 import ../codec/numbers { code_number, code_signed, code_tree, code_wide, number_slots }
-import ../codec/range_coder { Coder }
 import ./canvas { Canvas }
 import ./dictionary { Dictionary }
 import ./outline { max_height, max_width }

@@ -1,5 +1,5 @@
-import ../codec/range_coder { Reader, Writer }
 import ./dictionary { Mask }
+import ./range_coder { Reader, Writer }
 
 fn black_canvas(width: Int) -> Canvas {
   Canvas { width, height: 40, pixels: List.filled(width * 40, u32(0)) }
