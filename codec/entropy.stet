@@ -1,20 +1,25 @@
 // Codes a block of bytes by how often each one occurs, with tabled asymmetric numeral systems
-// (tANS). That takes about a nanosecond a byte, and a common byte can cost well under a bit.
+// (tANS). That takes under two nanoseconds a byte, and a common byte can cost well under a bit.
 //
-// A block is a Mode, and then the bytes themselves, the one byte that they all are, or else a
-// table of weights and a string of bits. The writer works from the last byte to the first, so the
-// bits are read from their end.
+// A block is a Mode, and then the bytes themselves, the one byte that they all are, or else a table
+// of weights and a string of bits. The writer works from the last byte to the first, so the bits
+// are read from their end. A large block that loses little by it has a prefix code's lengths and
+// bits.
 import cursor { Cursor }
 import cursor/low_bits
+import ./prefix
 
 pub data Damaged {}
 
-type Mode = stored | constant | weighted
+type Mode = stored | constant | weighted | prefixed
 
 pub const max_size = (1 << 24) - 1
 
 // A table of weights wouldn't pay for itself in a shorter block.
 const min_weighted = 24
+
+// A prefix code takes longer to set up.
+const min_prefixed = 12_000
 
 // A table has 1 << width states.
 const min_width = 5
@@ -37,9 +42,7 @@ pub fn write(edit out: List<u8>, bytes: [u8]) {
 
   start = out.size
   if bytes.size >= min_weighted {
-    out.push(u8(Int(Mode.weighted)))
-    write_weighted(edit out, bytes)
-    if out.size - start <= bytes.size { return }
+    if write_by_counts(edit out, bytes) and out.size - start <= bytes.size { return }
     out.truncate(start)
   }
 
@@ -58,14 +61,59 @@ pub fn read(edit input: Cursor, size: Size) -> List<u8> fails Damaged | cursor.E
       if not decode(table, input.length_prefixed(), edit bytes) { fail Damaged {} }
       bytes
     }
+    :prefixed => {
+      lengths = read_grades(edit input).map(grade => Int(grade))
+      var bytes = List.filled(size, u8(0))
+      if not prefix.is_complete(lengths) or not prefix.read(edit input, lengths, edit bytes) {
+        fail Damaged {}
+      }
+
+      bytes
+    }
   }
 }
 
-fn write_weighted(edit out: List<u8>, bytes: [u8]) {
-  counts = histogram(bytes)
-  grades = counts[..(counts.find_last_where(count => count > 0) else 0) + 1].map(grade_of)
+// Returns false, and writes nothing, if the bytes would hardly shrink.
+fn write_by_counts(edit out: List<u8>, bytes: [u8]) -> Bool {
+  all_counts = histogram(bytes)
+  counts = all_counts[..(all_counts.find_last_where(count => count > 0) else 0) + 1]
+  least_bits = entropy_of(all_counts, bytes.size)
+  table_bits = 64 + counts.size + 2 * counts.count(count => count > 0)
+  if 100 * (least_bits + table_bits) > 98 * 8 * bytes.size { return false }
+
+  if bytes.size >= min_prefixed {
+    lengths = prefix.lengths_for(counts)
+    var bits = 0
+    for byte, length in lengths { bits += length * counts[byte] }
+    if 100 * bits <= 105 * least_bits {
+      out.push(u8(Int(Mode.prefixed)))
+      write_grades(edit out, lengths.map(length => Grade(length)))
+      prefix.write(edit out, lengths, bytes)
+      return true
+    }
+  }
+
+  grades = counts.map(grade_of)
+  out.push(u8(Int(Mode.weighted)))
   write_grades(edit out, grades)
   encode(Table.of(grades, bytes.size), bytes, edit out)
+  true
+}
+
+// About the fewest bits that any code could use.
+simd fn entropy_of(counts: [u32; 256], total: Size) -> Int {
+  require total <= max_size
+
+  var sum = 0
+  for count in counts { sum += Int(count) * rough_log(count) }
+  (total * rough_log(u32(total)) - sum) >> 16
+}
+
+// 65,536 times log2, to within a hundredth. It's the float's exponent, and a parabola for the rest.
+inline fn rough_log(count: u32) -> i32 {
+  bits = F32(i32.wrap(count)).bits() >> 7
+  fraction = bits & 0xffff
+  i32.wrap(bits) - (127 << 16) + i32.wrap(((fraction * (0xffff - fraction)) >> 16) * 89 / 256)
 }
 
 // Counts in four tables, so that a run of one byte doesn't wait on a single counter.

@@ -40,6 +40,14 @@ test "a block costs little more than its entropy" {
   expect F64(expect_round_trip(bytes)) < 1.02 * bits / 8.0 + 30.0
 }
 
+test "a large block takes a prefix code, if that costs under a twentieth more" {
+  var rng = random.new(1)
+  bytes = skewed(edit rng, 70_000, 0.8)
+  expect written(bytes)[0] == Int(Mode.prefixed)
+  expect 8 * expect_round_trip(bytes) < entropy_of(histogram(bytes), bytes.size) * 21 / 20
+  expect written(skewed(edit rng, 70_000, 0.02))[0] == Int(Mode.weighted)
+}
+
 test "one byte many times costs two, and every other byte may be a surprise" {
   expect expect_round_trip(List.filled(5000, u8(7))) == 2
   expect expect_round_trip(List.filled(5000, u8(7)) + List.filled_by(256, i => u8(i))) < 1000
