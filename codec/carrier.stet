@@ -1,25 +1,25 @@
 // Carries the last screen's cells over to a strip of this one. Most have the same pixels as before,
 // and most of the rest have those of another rendition, as when a background fades.
+import hint
 import ./cover { Cover }
 import ./geometry { Rect }
-import ./layout { Placement, order_by_top }
+import ./layout { Placement }
 import ./picture { Picture }
 import ./renditions { Renditions }
+import ./spots { Spot }
 
 pub const gone = u32.max_value()
 
-data Changed { index: u32, hash: u32, box: Rect }
+data Changed { spot: Spot, hash: u32 }
 
 // It works down the strip a few rows at a time, while they're in the cache.
 pub type Carrier {
   picture: Picture,
   renditions: read Renditions,
-  strip: Rect,
-  earlier: [Placement],
-  order: List<u32>,
+  spots: List<Spot>,
   done: Size = 0,
-  pub readonly tallest: Int,
   changed: List<Changed> = [],
+  pub readonly tallest: Int,
   pub readonly successors: List<u32>,  // For each earlier placement, the rendition there now.
 }
 
@@ -29,70 +29,89 @@ pub fn Carrier.new(
   strip: Rect,
   earlier: [Placement],
 ) -> Carrier {
-  var tallest = 0
-  for placement in earlier {
-    tallest = max(tallest, renditions.patch(placement.rendition).height)
-  }
+  var in_order = spots.by_top(earlier, renditions, strip), tallest = 0
+  var successors = earlier.map(placement => placement.rendition)
 
-  order = order_by_top(earlier, strip)
-  Carrier {
-    picture,
-    renditions,
-    strip,
-    earlier,
-    order,
-    tallest,
-    successors: List.filled(earlier.size, gone),
-  }
+  // The last screen may have had another size.
+  in_order.retain(spot => {
+    tallest = max(tallest, spot.extent.height())
+    if spot.box().touches(strip, picture.height) { return true }
+    successors[spot.index] = gone
+    false
+  })
+
+  Carrier { picture, renditions, spots: in_order, tallest, successors }
 }
 
-// How many placements ahead the pixels are fetched.
-const lookahead = 6
-
 // Checks the cells whose tops are above a row, and covers those that are still there.
-pub simd fn Carrier.advance(edit self, row: Int, edit cover: Cover, edit area_left: Int) {
-  while @done < @order.size and @earlier[@order[@done]].top < row {
-    if @order.get(@done + lookahead) is some(soon) {
-      @renditions.prefetch_pixels(@earlier[soon].rendition)
-    }
+pub fn Carrier.advance(edit self, row: Int, edit cover: Cover, edit area_left: Int) {
+  end = @done + @spots[@done..].partition_point(spot => spot.top < row)
+  area_left -= cover_same(
+    @spots[@done..],
+    end - @done,
+    @picture,
+    @renditions,
+    area_left,
+    edit cover,
+    edit @changed,
+  )
+  @done = end
+  @find_successors(edit cover, edit area_left)
+}
 
-    index = @order[@done]
-    @done += 1
+// Covers those of the first `count` spots that still have their pixels, and lists the others.
+// Returns the area that it covered.
+simd fn cover_same(
+  all: [Spot],
+  count: Size,
+  picture: Picture,
+  renditions: Renditions,
+  max_area: Int,
+  edit cover: Cover,
+  edit changed: List<Changed>,
+) -> Int {
+  hint.no_inline()
 
-    placement = @earlier[index]
-    patch = @renditions.patch(placement.rendition)
-    box = placement.box(patch)
-    if box.area() > area_left or not box.touches(@strip, @picture.height) { continue }
-    if patch.has_same_pixels(@picture.patch(box)) {
-      @successors[index] = placement.rendition
-      area_left -= box.area()
+  var area = 0
+  for i, spot in all[..count] {
+    box = spot.box()
+    if spots.patch_at(all, i, renditions).has_same_pixels(picture.patch(box))
+        and box.area() <= max_area - area {
+      area += box.area()
       cover.add(box)
     } else {
-      hash = @picture.patch(box).hash()
-      @renditions.prefetch_chain(hash)
-      @changed.push(Changed { index, hash, box })
+      changed.push(Changed { spot, hash: 0 })
     }
   }
 
-  @find_successors(edit cover, edit area_left)
+  area
 }
 
 // Each step of a search waits for memory, so all the searches take their steps together.
 simd fn Carrier.find_successors(edit self, edit cover: Cover, edit area_left: Int) {
+  for edit cell in @changed {
+    cell.hash = @picture.patch(cell.spot.box()).hash()
+    @renditions.prefetch_chain(cell.hash)
+  }
+
   for cell in @changed {
     if @renditions.likeliest(cell.hash) is some(number) { @renditions.prefetch_entry(number) }
   }
 
   for cell in @changed {
-    if @renditions.likeliest(cell.hash) is some(number) { @renditions.prefetch_pixels(number) }
+    if @renditions.likeliest(cell.hash) is some(number) {
+      @renditions.prefetch_pixels(@renditions.extent(number))
+    }
   }
 
   for cell in @changed {
-    if cell.box.area() <= area_left
-        and @renditions.find_pixels(@picture.patch(cell.box), cell.hash) is some(number) {
-      @successors[cell.index] = u32(number)
-      area_left -= cell.box.area()
-      cover.add(cell.box)
+    box = cell.spot.box()
+    @successors[cell.spot.index] = gone
+    if box.area() <= area_left
+        and @renditions.find_pixels(@picture.patch(box), cell.hash) is some(number) {
+      @successors[cell.spot.index] = u32(number)
+      area_left -= box.area()
+      cover.add(box)
     }
   }
 

@@ -1,6 +1,5 @@
 // Which pixels of a strip are hidden by cells, so that the backdrop needn't get them right.
 import ./geometry { Rect, Side }
-import ./picture { bits_between }
 
 // A word has a bit for each pixel of a *block*: 64 pixels of one row. A block's words are in order
 // of their rows, so that one vector operation reaches 16 rows of a character.
@@ -32,36 +31,43 @@ pub inline fn Cover.each_in_row(self, y: Side, blocks: Size, visit: fn(Size, u64
 
 // Both of these ignore any rows outside the strip.
 pub inline fn Cover.add(edit self, box: Rect) {
-  each_group(@top, @rows, box, (at, count, bits) => {
+  each_group(@top, @rows, box, (at, wanted, bits) => {
     edit words = @words[at..at + group]
     var marked = [u64(0); group]
-    for k in 0..group {
-      marked[k] = words[k] | if k < count { bits } else { 0 }
-    }
-
+    for k in 0..group { marked[k] = words[k] | (wanted[k] & bits) }
     for k in 0..group { words[k] = marked[k] }
   })
 }
 
 pub inline fn Cover.hides(self, box: Rect) -> Bool {
   var showing = u64(0)
-  each_group(@top, @rows, box, (at, count, bits) => {
+  each_group(@top, @rows, box, (at, wanted, bits) => {
     words = @words[at..at + group]
-    for k in 0..group {
-      showing |= if k < count { bits & ~words[k] } else { 0 }
-    }
+    for k in 0..group { showing |= wanted[k] & bits & ~words[k] }
   })
 
   showing == 0
 }
 
-// Passes `visit` the place of a group's first word, how many of the box's rows are left, and its
-// columns.
-inline fn each_group(top: Side, rows: Side, box: Rect, visit: fn(Int, Int, u64)) {
-  (left, right) = (u32(box.left), u32(box.right))
-  (first, end) = (max(i32(box.top) - top, 0), min(i32(box.bottom) - top, rows))
-  for block in Int(left / 64)..(Int(right) + 63) / 64 {
-    bits = bits_between(left - 64 * block, right - 64 * block)
-    for row in first..end by group { visit(block * rows + row, end - row, bits) }
+// The group of words that starts at `group` - n has all ones in its first n.
+const ramp: List<u64> = List.filled_by(2 * group, i => if i < group { ~u64(0) } else { 0 })
+
+// Passes `visit` the place of a group's first word, and masks of the box's rows and of its columns.
+inline fn each_group(top: Side, rows: Side, box: Rect, visit: fn(Int, [u64], u64)) {
+  (left, last) = (u16(box.left), u16(box.right - 1))
+  (first, end) = (max(u16(box.top) - top, 0), min(u32(box.bottom) - top, rows))
+  var block = Int(left / 64), bits = ~u64(0) <<% (left % 64), row = first
+  while row < end {
+    is_last = block == last / 64
+    skipped = max(group - (end - row), 0)
+    visit(
+      block * rows + row,
+      ramp[skipped..skipped + group],
+      if is_last { bits & (~u64(0) >> (63 - last % 64)) } else { bits },
+    )
+    if is_last & (row + group >= end) { break }
+
+    row += group
+    if row >= end { (block, bits, row) = (block + 1, ~u64(0), first) }
   }
 }

@@ -13,27 +13,6 @@ pub inline fn Placement.box(self, patch: Patch) -> Rect {
   Rect { left: @left, top: @top, right: Int(@left) + patch.width, bottom: Int(@top) + patch.height }
 }
 
-// Returns the placements' indexes in order of their top rows. Any that start outside the strip
-// count as being in its nearest row.
-pub fn order_by_top(placements: [Placement], strip: Rect) -> List<u32> {
-  require 0 <= strip.top < strip.bottom <= 65_535
-
-  var starts = List.filled(strip.height() + 1, u32(0)), order = List.filled(placements.size, u32(0))
-  for placement in placements { starts[placement.row_in(strip) + 1] += 1 }
-  for row in 1..starts.size { starts[row] += starts[row - 1] }
-  for i, placement in placements {
-    edit start = starts[placement.row_in(strip)]
-    order[start] = u32(i)
-    start += 1
-  }
-
-  order
-}
-
-inline fn Placement.row_in(self, strip: Rect) -> Int {
-  Int(@top).clamp(strip.top, strip.bottom - 1) - strip.top
-}
-
 const placement_bytes = 8
 
 // There's room for a strip for each this many placements.

@@ -125,7 +125,7 @@ pub simd fn read(bytes: [u8], strips: Strips, edit dictionary: Dictionary) -> Li
 
     learn_from(edit draft, edit dictionary, none)
     trail = trail.then(draft.heading)
-    strips.each_touched(box, strip => { _ = lessons[strip].add(draft) })
+    strips.each_touched(box, strip => lessons[strip].add(draft))
   }
 
   if reader.is_finished() { lessons } else { none }

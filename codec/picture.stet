@@ -102,25 +102,47 @@ inline fn Patch.column<T: Plain>(self, start: Size, look: fn([u8]) -> T) -> T {
   padded(@bytes[start..], (@height - 1) * @stride + 32, look)
 }
 
+// Whether it has just one such column, with all of its bytes there to be loaded.
+inline fn Patch.is_narrow(self) -> Bool {
+  (3 * @width <= 32) & ((@height - 1) * @stride + 32 <= @bytes.size)
+}
+
 pub inline fn Patch.has_same_pixels(self, other: Patch) -> Bool {
   require @width == other.width, @height == other.height
 
+  if not (@is_narrow() & other.is_narrow()) { return @has_same_columns(other) }
+  same_bytes(@bytes, @stride, other.bytes, other.stride, @height) >= 3 * @width
+}
+
+simd fn Patch.has_same_columns(self, other: Patch) -> Bool {
+  require @width == other.width, @height == other.height
+
+  hint.no_inline()
   for start in 0..3 * @width by 32 {
-    differing = @column(start, ours => other.column(start, theirs => {
-      var differences = [u8(0); 32]
-      for y in 0..@height {
-        a = ours[y * @stride..y * @stride + 32]
-        b = theirs[y * other.stride..y * other.stride + 32]
-        for i in 0..32 { differences[i] |= a[i] ^ b[i] }
-      }
-
-      masks.bitmask_x32(i => differences[i] != 0)
-    }))
-
-    if differing.trailing_zeros() < min(3 * @width - start, 32) { return false }
+    same = @column(
+      start,
+      ours => other.column(
+        start,
+        theirs => same_bytes(ours, @stride, theirs, other.stride, @height),
+      ),
+    )
+    if same < min(3 * @width - start, 32) { return false }
   }
 
   true
+}
+
+// Returns how many bytes, up to 32, are the same at the start of every row.
+inline fn same_bytes(a: [u8], a_stride: u32, b: [u8], b_stride: u32, height: CellHeight) -> Int {
+  require (height - 1) * a_stride + 32 <= a.size, (height - 1) * b_stride + 32 <= b.size
+
+  var differences = [u8(0); 32]
+  for y in 0..height {
+    (ours, theirs) = (a[y * a_stride..y * a_stride + 32], b[y * b_stride..y * b_stride + 32])
+    for i in 0..32 { differences[i] |= ours[i] ^ theirs[i] }
+  }
+
+  masks.bitmask_x32(i => differences[i] != 0).trailing_zeros()
 }
 
 // The 32 bytes that start at 32 - n have 0xff in their first n.
@@ -168,32 +190,35 @@ const lane_factors: [u32; 8] = [
 
 // Copies the patch to the start of `out`, whose rows are `stride` bytes apart.
 pub inline fn Patch.draw(self, edit out: [u8], stride: u32) {
-  size = 3 * @width
-  reach = size.round_up(32)
-  if (@height - 1) * stride + reach > out.size or (@height - 1) * @stride + reach > @bytes.size {
-    hint.cold_path()
-    @draw_exactly(edit out, stride)
-    return
-  }
-
-  for start in 0..size by 32 {
-    wanted = first_bytes(size - start)
-    source = @bytes[start..start + (@height - 1) * @stride + 32]
-    edit target = out[start..start + (@height - 1) * stride + 32]
-    for y in 0..@height {
-      from = source[y * @stride..y * @stride + 32]
-      edit to = target[y * stride..y * stride + 32]
-      var row = [u8(0); 32]
-      for i in 0..32 { row[i] = (from[i] & wanted[i]) | (to[i] & ~wanted[i]) }
-      for i in 0..32 { to[i] = row[i] }
-    }
+  if @is_narrow() & ((@height - 1) * stride + 32 <= out.size) {
+    @draw_column(0, edit out, stride)
+  } else {
+    @draw_wide(edit out, stride)
   }
 }
 
-fn Patch.draw_exactly(self, edit out: [u8], stride: u32) {
+simd fn Patch.draw_wide(self, edit out: [u8], stride: u32) {
   hint.no_inline()
 
-  for y in 0..@height { out[y * stride..y * stride + 3 * @width].copy_from(@row(y)) }
+  reach = (3 * @width).round_up(32)
+  if (@height - 1) * stride + reach <= out.size and (@height - 1) * @stride + reach <= @bytes.size {
+    for start in 0..reach by 32 { @draw_column(start, edit out, stride) }
+  } else {
+    for y in 0..@height { out[y * stride..y * stride + 3 * @width].copy_from(@row(y)) }
+  }
+}
+
+inline fn Patch.draw_column(self, start: Size, edit out: [u8], stride: u32) {
+  wanted = first_bytes(3 * @width - start)
+  source = @bytes[start..start + (@height - 1) * @stride + 32]
+  edit target = out[start..start + (@height - 1) * stride + 32]
+  for y in 0..@height {
+    from = source[y * @stride..y * @stride + 32]
+    edit to = target[y * stride..y * stride + 32]
+    var row = [u8(0); 32]
+    for i in 0..32 { row[i] = (from[i] & wanted[i]) | (to[i] & ~wanted[i]) }
+    for i in 0..32 { to[i] = row[i] }
+  }
 }
 
 pub inline fn Patch.row(self, y: Int) -> [u8] { @bytes[y * @stride..y * @stride + 3 * @width] }

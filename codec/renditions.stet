@@ -6,19 +6,25 @@
 import ./blend { Colors }
 import ./chains { Chains }
 import ./color { Color, mix }
-import ./picture { CellHeight, CellWidth, Patch, patch_slack, set_colors }
+import ./picture { CellHeight, CellWidth, Patch, max_height, patch_slack, set_colors }
 
 pub data Key { mask: u32, colors: Colors }
 
-// `start` is where its pixels begin, and `check` is the low half of their hash.
-data Entry { key: Key, start: u32, last_column: u8, last_row: u8, check: u16 }
+// Where a rendition's pixels begin, and their size. `check` is the low half of their hash.
+pub type Extent { start: u32 = 0, last_column: u8 = 0, last_row: LastRow = 0, check: u16 = 0 }
+
+type LastRow = u8 where it < max_height
+
+pub fn Extent.unset() -> Extent { Extent {} }
+
+pub inline fn Extent.width(self) -> CellWidth { Int(@last_column) + 1 }
+pub inline fn Extent.height(self) -> CellHeight { Int(@last_row) + 1 }
+
+data Entry { key: Key, extent: Extent }
 
 const vacant = Entry {
   key: Key { mask: 0, colors: Colors { background: 0, ink: 0 } },
-  start: 0,
-  last_column: 0,
-  last_row: 0,
-  check: 0,
+  extent: Extent {},
 }
 
 const entry_bytes = 20
@@ -82,14 +88,14 @@ pub fn Renditions.add(
   @size += 1
   @bytes_used += 3 * pixels.size
   set_colors(edit @bytes[start..@bytes_used], pixels)
-  @entries[number] = Entry {
-    key,
+  extent = Extent {
     start: u32(start),
     last_column: u8(width - 1),
     last_row: u8(height - 1),
     check: u16.wrap(hash else 0),
   }
 
+  @entries[number] = Entry { key, extent }
   @by_key.add(key.hash(), number)
   if hash is some(of_pixels) { @by_pixels.add(of_pixels, number) }
   number
@@ -113,7 +119,7 @@ pub inline fn Renditions.find(self, key: Key) -> Int? {
 pub inline fn Renditions.find_pixels(self, patch: Patch, hash: u32) -> Int? {
   @by_pixels.find(hash, number => {
     kept = @patch(number)
-    @entries[number].check == u16.wrap(hash)
+    @extent(number).check == u16.wrap(hash)
       and (kept.width, kept.height) == (patch.width, patch.height)
       and kept.has_same_pixels(patch)
   })
@@ -121,17 +127,19 @@ pub inline fn Renditions.find_pixels(self, patch: Patch, hash: u32) -> Int? {
 
 pub inline fn Renditions.key(self, number: Int) -> Key { @entries[number].key }
 
-pub inline fn Renditions.patch(self, number: Int) -> Patch {
-  Entry { start, last_column, last_row, .. } = @entries[number]
-  Patch.packed(@bytes[start..], Int(last_column) + 1, Int(last_row) + 1)
+pub inline fn Renditions.extent(self, number: Int) -> Extent { @entries[number].extent }
+pub inline fn Renditions.patch(self, number: Int) -> Patch { @pixels(@extent(number)) }
+
+pub inline fn Renditions.pixels(self, extent: Extent) -> Patch {
+  Patch.packed(@bytes[extent.start..], extent.width(), extent.height())
 }
 
 // Each of these starts to load what a later call will need, since few renditions stay in a core's
 // cache.
 pub inline fn Renditions.prefetch_entry(self, number: Int) { @entries.prefetch(number) }
 
-pub inline fn Renditions.prefetch_pixels(self, number: Int) {
-  for line in 0..4 { @bytes.prefetch(Int(@entries[number].start) + 64 * line) }
+pub inline fn Renditions.prefetch_pixels(self, extent: Extent) {
+  for line in 0..4 { @bytes.prefetch(Int(extent.start) + 64 * line) }
 }
 
 pub inline fn Renditions.prefetch_chain(self, hash: u32) { @by_pixels.prefetch(hash) }

@@ -1,23 +1,30 @@
 // The cells that an unpacker has read for a strip, and the drawing of them over its backdrop.
 import crc
 import cursor
+import hint
 import ./backdrop
 import ./cells { Draft }
 import ./dictionary { Dictionary }
 import ./entropy { Damaged }
 import ./geometry { Rect }
-import ./layout { Placement, order_by_top }
+import ./layout { Placement }
 import ./picture { Patch, append_colors }
 import ./renditions { Key, Renditions }
+import ./spots { Spot }
 
 // A cell that has no rendition. `start` is where its pixels begin, and `key` is there if it's
 // of a known mask.
 data Loose { box: Rect, start: Size, key: Key? }
 
-pub data Stamps { placements: List<Placement> = [], loose: List<Loose> = [], pixels: List<u8> = [] }
+// `area` is that of the cells that `add` was given.
+pub data Stamps {
+  placements: List<Placement> = [],
+  loose: List<Loose> = [],
+  pixels: List<u8> = [],
+  area: Int = 0,
+}
 
-// Returns the cell's area.
-pub inline fn Stamps.add(edit self, draft: Draft) -> Int {
+pub inline fn Stamps.add(edit self, draft: Draft) {
   box = draft.heading.box
   if draft.rendition is some(number) {
     @placements.push(Placement.of(box, number))
@@ -32,7 +39,7 @@ pub inline fn Stamps.add(edit self, draft: Draft) -> Int {
     append_colors(edit @pixels, draft.pixels)
   }
 
-  box.area()
+  @area += box.area()
 }
 
 // Adds cells from the lessons, which the dictionary has already had its chance to learn.
@@ -63,59 +70,66 @@ pub fn Stamps.adopt(edit self, edit dictionary: Dictionary) {
 // A strip is too large to stay in the cache, so it's finished this many rows at a time.
 const band_rows = 8
 
-// How many placements ahead the pixels are fetched.
-const lookahead = 6
-
-// Fills in the strip's RGB bytes, and returns their CRC-32C.
+// Fills in the strip's RGB bytes, and returns their CRC-32C. The placements may have `max_area`.
 pub simd fn Stamps.paint(
   self,
   edit behind: backdrop.Reader,
   renditions: Renditions,
   strip: Rect,
   screen_height: Int,
+  max_area: Int,
   edit rgb: [u8],
 ) -> u32 fails Damaged | cursor.Error {
-  order = order_by_top(@placements, strip).map(index => @placements[index])
+  in_order = spots.by_top(@placements, renditions, strip)
   loose = @loose.sorted_by(cell => cell.box.top)
+
+  // A cell can cost much less than a bit, so this is what keeps a small input from taking hours.
+  var tallest = 0, area = 0, do_all_touch = true
+  for spot in in_order {
+    (tallest, area) = (max(tallest, spot.extent.height()), area + spot.box().area())
+    do_all_touch = do_all_touch & spot.box().touches(strip, screen_height)
+  }
+
+  if area > max_area or not do_all_touch { fail Damaged {} }
+  if not loose.all(cell => cell.box.touches(strip, screen_height)) { fail Damaged {} }
+  for cell in loose { tallest = max(tallest, cell.box.height()) }
+
   var placed: Size = 0, drawn: Size = 0, checksum = u32(0)
   for top in strip.top..strip.bottom by band_rows {
     bottom = min(top + band_rows, strip.bottom)
-    while placed < order.size and order[placed].top < bottom {
-      if order.get(placed + lookahead) is some(soon) { renditions.prefetch_pixels(soon.rendition) }
-      patch = renditions.patch(order[placed].rendition)
-      draw(patch, order[placed].box(patch), edit behind, strip, screen_height, edit rgb)
-      placed += 1
-    }
+    behind.read_to(min(bottom + tallest, strip.bottom) - strip.top, edit rgb)
 
+    count = in_order[placed..].partition_point(spot => spot.top < bottom)
+    draw_spots(in_order[placed..], count, renditions, strip, edit rgb)
+    placed += count
     while loose.get(drawn) is some(cell) and cell.box.top < bottom {
-      draw(@patch(cell), cell.box, edit behind, strip, screen_height, edit rgb)
+      draw(@patch(cell), cell.box, strip, edit rgb)
       drawn += 1
     }
 
-    behind.read_to(bottom - strip.top, edit rgb)
     checksum = crc.crc32c(
       checksum,
       rgb[3 * strip.right * (top - strip.top)..3 * strip.right * (bottom - strip.top)],
     )
   }
 
-  if placed < order.size or drawn < loose.size or not behind.is_finished() { fail Damaged {} }
+  if not behind.is_finished() { fail Damaged {} }
   checksum
 }
 
-// Draws as much of a cell as is in the strip, once the backdrop has reached its bottom. Cells hold
-// the screen's own pixels, so those that overlap can be drawn in any order.
-inline fn draw(
-  patch: Patch,
-  box: Rect,
-  edit behind: backdrop.Reader,
-  strip: Rect,
-  screen_height: Int,
-  edit rgb: [u8],
-) fails Damaged | cursor.Error {
-  if not box.touches(strip, screen_height) { fail Damaged {} }
+simd fn draw_spots(all: [Spot], count: Size, renditions: Renditions, strip: Rect, edit rgb: [u8]) {
+  require 0 <= strip.top < strip.bottom <= 65_535, 0 <= strip.right <= 65_535
+
+  hint.no_inline()
+  for i, spot in all[..count] {
+    draw(spots.patch_at(all, i, renditions), spot.box(), strip, edit rgb)
+  }
+}
+
+// Draws as much of a cell as is in the strip. Cells hold the screen's own pixels, so those that
+// overlap can be drawn in any order.
+inline fn draw(patch: Patch, box: Rect, strip: Rect, edit rgb: [u8]) {
   (top, bottom) = (max(box.top, strip.top), min(box.bottom, strip.bottom))
-  if behind.rows_read < bottom - strip.top { behind.read_to(bottom - strip.top, edit rgb) }
   start = 3 * ((top - strip.top) * strip.right + box.left)
   patch.rows(top - box.top, bottom - box.top).draw(edit rgb[start..], u32(3 * strip.right))
 }

@@ -228,11 +228,13 @@ pub fn unpack(
   }
 
   stamps.extend(taught)
+  max_area = strip.area() + taught.area
   checksum = stamps.paint(
     edit behind,
     dictionary.renditions,
     strip,
     strips.height,
+    max_area,
     edit rgb,
   ) catch _ {
     return none
@@ -249,28 +251,26 @@ simd fn read_cells(bytes: [u8], strips: Strips, number: Size, dictionary: Dictio
   var stamps = Stamps {}
   var trail = Trail {}
   var draft = Draft {}
-  var area_left = strip.area()
   var was_replaced = false
   stamps.placements.reserve(earlier.size + earlier.size / 4)
   for i, placement in earlier {
-    box = placement.box(dictionary.renditions.patch(placement.rendition))
     if not is_gone[i] {
-      area_left -= box.area()
       stamps.placements.push(placement)
       continue
     }
 
     was_replaced = code_is_replaced(edit reader, was_replaced, false)
     if not was_replaced { continue }
+    box = placement.box(dictionary.renditions.patch(placement.rendition))
     opening =
       code_replacing(edit reader, trail, box, dictionary.renditions.key(placement.rendition), 0)
     if not read_cell(edit reader, trail, opening, dictionary, strips.screen(), false, edit draft) {
       return none
     }
 
-    area_left -= stamps.add(draft)
+    stamps.add(draft)
     trail = trail.then(draft.heading)
-    if area_left < 0 { return none }
+    if stamps.area > strip.area() { return none }
   }
 
   for _ in 0..code_count(edit reader, 0) {
@@ -279,10 +279,10 @@ simd fn read_cells(bytes: [u8], strips: Strips, number: Size, dictionary: Dictio
       return none
     }
 
-    area_left -= stamps.add(draft)
+    stamps.add(draft)
     trail = trail.then(draft.heading)
-    if area_left < 0 { return none }
+    if stamps.area > strip.area() { return none }
   }
 
-  if area_left >= 0 and reader.is_finished() { stamps } else { none }
+  if reader.is_finished() { stamps } else { none }
 }
