@@ -12,7 +12,7 @@ import ./color { Color, mix }
 import ./cover { Cover }
 import ./entropy { Damaged }
 import ./geometry { Side }
-import ./photo { Errors }
+import ./photo { Errors, best_lean, leans }
 import ./picture { bits_between, block_bytes, color_at, set_color, unlike_color }
 import ./stream
 import ./texture { Sampler }
@@ -28,8 +28,8 @@ const max_gap = short_gaps + 256 * (end_of_row - short_gaps) - 1
 // A paint's code is one of these, or a place in the palette. Later places come in pages of 16.
 const predicted_paint = 0
 const new_paint = 1
-const photo_paint = 2
-const first_place = 3
+const first_photo = 2  // There's one for each lean.
+const first_place = 5
 const short_places = 128
 const palette_size = 2048
 
@@ -220,10 +220,11 @@ inline fn Writer.write_paint(edit self, color: Color, above: Color) {
 
 fn Writer.write_photo(edit self, span: [u8], x: Int, gap: Int) {
   @write_gap(gap, true)
-  @paints.add(photo_paint)
   write_length(edit @lengths, span.size / 3)
   edit above = @above[3 + 3 * x..3 + 3 * x + span.size]
-  @errors.add_span(span, above)
+  choice = best_lean(span, above)
+  @paints.add(u8(first_photo + choice))
+  @errors.add_span(leans[choice], span, above)
   above.copy_from(span)
 }
 
@@ -365,10 +366,10 @@ simd fn Reader.read_row(edit self) fails Damaged | cursor.Error {
 
     kind = paints[at.paint]
     at.paint += 1
-    if kind == photo_paint {
+    if first_photo <= kind < first_place {
       hint.cold_path()
       if length > @errors.green.size - at.error { fail Damaged {} }
-      @errors.restore_span(at.error, edit row[3 * x..3 * (x + length)])
+      @errors.restore_span(leans[kind - first_photo], at.error, edit row[3 * x..3 * (x + length)])
       (x, at.error) = (x + length, at.error + length)
       continue
     }

@@ -19,8 +19,8 @@ pub data Cell { box: Rect, colors: Colors, hash: u32, rendition: Int? }
 // A texture can look like the start of a character at every step. So each band of columns earns a
 // little effort for each of its rows, and is skipped while failed outlines have left it in debt.
 const band_width = 64
-const effort_per_row = 16
-const max_saved_rows = 256
+const effort_per_row = 64
+const max_saved_rows = 128
 
 // Even the smallest text that can be read has more pixels than this for each character. Finding
 // more cells than that would mean spending too long on specks, so the rest are left on the

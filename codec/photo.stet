@@ -1,8 +1,8 @@
 // Predicts a span of a photograph from the pixels above and to the left, and keeps the errors.
 //
-// A level is predicted as (5 * (left + above) - 2 * above_left) / 8, which does about as well as a
-// median predictor. Being linear, most of it can be worked out ahead, a vector at a time. The first
-// pixel is predicted by the one above it. All the sums wrap, so that any level can be reached.
+// A level is predicted as (lean * (left + above) - (2 * lean - 8) * above_left) / 8. Being linear,
+// most of that can be worked out ahead, a vector at a time. The first pixel is predicted by the one
+// above it. All the sums wrap, so that any level can be reached.
 import ./color { Color, level, rgb }
 import ./numbers { corrected, residual }
 
@@ -18,8 +18,38 @@ inline fn folded(error: i8) -> u8 {
 
 inline fn unfolded(code: u8) -> i8 { i8.wrap((code >> 1) ^ (0 -% (code & 1))) }
 
-inline fn predicted(left: u8, above: u8, above_left: u8) -> u8 {
-  u8.wrap((5 * (i16(left) + i16(above)) - 2 * i16(above_left) + 4) >> 3)
+// How far a prediction follows the slope. At 4 it's the mean of two neighbors, which suits grain,
+// and at 8 it's the plane through all three, which suits a smooth picture.
+pub type Lean = i16 where 4 <= it <= 8
+
+pub const leans: [Lean; 3] = [4, 6, 8]
+
+inline fn predicted(lean: Lean, left: u8, above: u8, above_left: u8) -> u8 {
+  u8.wrap((lean * i16(left) + from_above(lean, above, above_left)) >> 3)
+}
+
+inline fn from_above(lean: Lean, above: u8, above_left: u8) -> i16 {
+  lean * i16(above) - (2 * lean - 8) * i16(above_left) + 4
+}
+
+// Returns the place in `leans` of the one that best predicts a sample from the middle of a span.
+pub simd fn best_lean(row: [u8], above: [u8]) -> Int {
+  require row.size == above.size, row.size >= 3
+
+  size = min(row.size - 3, 384)
+  start = (row.size - 3 - size) / 2
+  (here, over) = (row[start..start + size + 3], above[start..start + size + 3])
+  errors = leans.map(lean => {
+    var sum = u32(0)
+    for i in 0..size {
+      sum = sum
+        +% u32(folded(residual(here[i + 3], predicted(lean, here[i], over[i + 3], over[i]))))
+    }
+
+    sum
+  })
+
+  errors.find_min_by(sum => sum) else panic("there are leans")
 }
 
 pub fn Errors.add_pixel(edit self, color: Color, guess: Color) {
@@ -39,7 +69,7 @@ pub fn Errors.pixel(self, at: Int, guess: Color) -> Color {
   )
 }
 
-pub fn Errors.add_span(edit self, row: [u8], above: [u8]) {
+pub fn Errors.add_span(edit self, lean: Lean, row: [u8], above: [u8]) {
   require row.size == above.size, row.size % 3 == 0, row.size > 0
 
   @add_pixel(rgb(row[0], row[1], row[2]), rgb(above[0], above[1], above[2]))
@@ -47,13 +77,20 @@ pub fn Errors.add_span(edit self, row: [u8], above: [u8]) {
   @green.grow_by(count, 0)
   @red.grow_by(count, 0)
   @blue.grow_by(count, 0)
-  subtract(row, above, edit @green[start..], edit @red[start..], edit @blue[start..])
+  subtract(lean, row, above, edit @green[start..], edit @red[start..], edit @blue[start..])
 }
 
 // Spans are worked on in pieces of this many pixels.
 const piece = 512
 
-simd fn subtract(row: [u8], above: [u8], edit green: [u8], edit red: [u8], edit blue: [u8]) {
+simd fn subtract(
+  lean: Lean,
+  row: [u8],
+  above: [u8],
+  edit green: [u8],
+  edit red: [u8],
+  edit blue: [u8],
+) {
   require row.size == 3 * green.size + 3, above.size == row.size
   require red.size == green.size, blue.size == green.size
 
@@ -63,7 +100,7 @@ simd fn subtract(row: [u8], above: [u8], edit green: [u8], edit red: [u8], edit 
     (here, over) =
       (row[3 * start..3 * (start + count + 1)], above[3 * start..3 * (start + count + 1)])
     for i in 0..3 * count {
-      errors[i] = residual(here[i + 3], predicted(here[i], over[i + 3], over[i]))
+      errors[i] = residual(here[i + 3], predicted(lean, here[i], over[i + 3], over[i]))
     }
 
     for x in 0..count {
@@ -75,7 +112,7 @@ simd fn subtract(row: [u8], above: [u8], edit green: [u8], edit red: [u8], edit 
 }
 
 // Undoes `add_span`, for the errors from an index on. `row` starts as the row above.
-pub simd fn Errors.restore_span(self, at: Size, edit row: [u8]) {
+pub simd fn Errors.restore_span(self, lean: Lean, at: Size, edit row: [u8]) {
   require row.size % 3 == 0, row.size > 0, at + row.size / 3 <= @green.size
 
   first = @pixel(at, rgb(row[0], row[1], row[2]))
@@ -94,14 +131,14 @@ pub simd fn Errors.restore_span(self, at: Size, edit row: [u8]) {
     // Each pixel is stored a step late, so that the next piece still finds the one above it.
     edit pixels = row[3 * start..3 * (start + count + 1)]
     for i in 0..3 * count {
-      ahead[i] = 5 * i16(pixels[i + 3]) - 2 * i16(pixels[i]) + 4 + 8 * i16(errors[i])
+      ahead[i] = from_above(lean, pixels[i + 3], pixels[i]) + 8 * i16(errors[i])
     }
 
     for x in 0..count {
       (pixels[3 * x], pixels[3 * x + 1], pixels[3 * x + 2]) = (red, green, blue)
-      red = u8.wrap((5 * Int(red) + ahead[3 * x]) >> 3)
-      green = u8.wrap((5 * Int(green) + ahead[3 * x + 1]) >> 3)
-      blue = u8.wrap((5 * Int(blue) + ahead[3 * x + 2]) >> 3)
+      red = u8.wrap((lean * Int(red) + ahead[3 * x]) >> 3)
+      green = u8.wrap((lean * Int(green) + ahead[3 * x + 1]) >> 3)
+      blue = u8.wrap((lean * Int(blue) + ahead[3 * x + 2]) >> 3)
     }
   }
 
