@@ -169,6 +169,45 @@ test "a series that an earlier version packed can still be unpacked" {
   for seed, (_, packed) in old_series { expect unpacker.unpack(packed) == small_board(seed) }
 }
 
+// This format packed `sample_screens()`, with a dictionary of 200,000 bytes.
+const saved_series = embed "samples/series2/"
+
+// Between them, these have known masks, fades, two strips, and a photograph with long streams.
+fn sample_screens() -> List<Screen> {
+  font = Font.new(16, :twice)
+  photo =
+    List.filled_by(3 * 128 * 100, i => u8(i % 384 / 4 + i / 384 + (i / 3) * (i / 3) % 10_007 % 8))
+  [
+    cairo_screen(),
+    small_board(0),
+    small_board(1),
+    fading(font, 0x10_90_10),
+    fading(font, 0x10_70_10),
+    Screen { width: 128, height: 100, rgb: photo },
+  ]
+}
+
+// If this fails, the format has changed, and screens that people have kept can't be read.
+test "a series that was saved in the second format can still be unpacked" {
+  set_time_limit(120s)
+  var unpacker = Unpacker.new()
+  screens = sample_screens()
+  expect saved_series.size == screens.size
+  for i, (_, packed) in saved_series { expect unpacker.unpack(packed) == screens[i] }
+}
+
+test "one unpacker takes series of either format, but neither goes on after the other" {
+  var packer = Packer.new(), unpacker = Unpacker.new()
+  series = List.filled_by(2, seed => packer.pack(small_board(seed)))
+  expect unpacker.unpack(old_series[0].1) == small_board(0)
+  expect unpacker.unpack(series[1]) fails :out_of_order
+  expect unpacker.unpack(old_series[1].1) == small_board(1)
+
+  expect unpacker.unpack(series[0]) == small_board(0)
+  expect unpacker.unpack(old_series[2].1) fails :out_of_order
+  expect unpacker.unpack(series[1]) == small_board(1)
+}
+
 // Changes a byte, and then mends the packet's checksum, as an attacker could.
 fn forged(packed: [u8], at: Int, change: u8) -> List<u8> {
   var bytes = copy packed[..packed.size - 4]
@@ -179,7 +218,8 @@ fn forged(packed: [u8], at: Int, change: u8) -> List<u8> {
 
 test "damage behind a good checksum gives the right screen or none" (seed: u32) {
   var rng = random.new(seed)
-  packed = forged(cairo_packed, rng.below(cairo_packed.size - 4), u8(rng.between(1, 255)))
+  saved = if each(false, true) { cairo_packed } else { saved_series[0].1 }
+  packed = forged(saved, rng.below(saved.size - 4), u8(rng.between(1, 255)))
   screen: Screen? = (some(unpack(packed, max_pixels: 20_000))) catch _ { none }
   expect screen is none or screen == cairo_screen()
 }

@@ -14,7 +14,7 @@ fn Chooser.bits_as(self, dictionary: Dictionary, picture: Picture, take draft: D
 }
 
 // Returns how many masks that were offered were reused, and how many were turned down.
-fn expect_cheaper_choices(drawn: Sketch) -> (Int, Int) {
+fn expect_cheaper_choices(drawn: Sketch, may_nudge: Bool = false) -> (Int, Int) {
   picture = drawn.picture()
   var dictionary = Dictionary.new(100_000)
   var chooser = Chooser { writer: Writer.new(cells.lesson_slot_count) }, reused = 0, turned_down = 0
@@ -24,7 +24,8 @@ fn expect_cheaper_choices(drawn: Sketch) -> (Int, Int) {
       Offer.of(dictionary, number)
     } else {
       picture.patch(cell.box).read_colors(edit chooser.draft.pixels)
-      lookalike(dictionary, cell, chooser.draft.pixels, chooser.trail.last.colors.ink)
+      like = lookalike(dictionary, cell, chooser.draft.pixels, chooser.trail.last.colors.ink)
+      if may_nudge { nudged_if_it_can_be(like, dictionary, chooser.draft.pixels) } else { like }
     }
 
     var expected: Heading? = none
@@ -36,7 +37,8 @@ fn expect_cheaper_choices(drawn: Sketch) -> (Int, Int) {
       }
 
       as_plain = Heading { ..as_known, kind: :plain }
-      if chooser.bits_as(dictionary, picture, Draft { heading: as_known, rendition })
+      known = Draft { heading: as_known, rendition, is_nudged: offered.is_nudged }
+      if chooser.bits_as(dictionary, picture, known)
           < chooser.bits_as(dictionary, picture, Draft { heading: as_plain }) {
         expected = as_known
         reused += 1
@@ -60,6 +62,12 @@ fn expect_cheaper_choices(drawn: Sketch) -> (Int, Int) {
   (reused, turned_down)
 }
 
+fn nudged_if_it_can_be(like: Offer?, dictionary: Dictionary, pixels: [Color]) -> Offer? {
+  offer = try like
+  coverage = dictionary.masks.get(offer.key.mask).coverage
+  Offer { ..offer, is_nudged: nudges.can_nudge(offer.key.colors, coverage, pixels) }
+}
+
 fn cells_of(picture: Picture) -> List<Cell> {
   strip = Rect { left: 0, top: 0, right: picture.width, bottom: picture.height }
   empty = Dictionary.new(0)
@@ -76,7 +84,7 @@ test "a known mask is reused exactly when it costs less than the plain pixels" (
   var screen = blank(60, 22, 0x20_20_20)
   font.draw(edit screen, 2, 1, "1.-7 1.-7", a)
   font.draw(edit screen, 2, 11, "7-.1 7-.1", b)
-  _ = expect_cheaper_choices(Sketch { width: 60, height: 22, rgb: screen.rgb })
+  _ = expect_cheaper_choices(Sketch { width: 60, height: 22, rgb: screen.rgb }, each(false, true))
 }
 
 // The second bar is close enough to the first to be offered its mask. But it's one flat blue, and
