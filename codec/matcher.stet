@@ -44,12 +44,14 @@ simd fn mismatch(strengths: [u16], cell_mass: u32, mask: [Coverage]) -> Int? {
   mask_mass = u32(sum)
   if cell_mass == 0 or mask_mass == 0 { return none }
 
-  var misplaced = 0
+  // This is at most twice the product of the masses, so it can't wrap.
+  var misplaced = u64(0)
   for i, strength in strengths {
-    misplaced += (Int(strength) * mask_mass - Int(mask[i]) * cell_mass).abs()
+    (in_cell, in_mask) = (u64(strength) * u64(mask_mass), u64(mask[i]) * u64(cell_mass))
+    misplaced = misplaced +% (max(in_cell, in_mask) - min(in_cell, in_mask))
   }
 
-  1000 * misplaced / (Int(cell_mass) * mask_mass)
+  1000 * Int(misplaced) / (Int(cell_mass) * mask_mass)
 }
 
 // Returns the ink in which a mask gives these pixels. `likely` are inks that would be cheap to
