@@ -5,7 +5,6 @@
 // in a stream of its own. A paint is a color that the neighbors predict, one from the palette, a
 // new one, or a span of a photograph.
 import cursor { Cursor }
-import hint
 import masks
 import ./changes { Block, padded_size }
 import ./color { Color, mix }
@@ -188,7 +187,6 @@ inline fn end_of_run(
 inline fn Writer.write_gap(edit self, whole_gap: Int, is_long: Bool) {
   var gap = whole_gap
   while gap > max_gap {
-    hint.cold_path()
     @gaps.add(long_gap)
     gap -= max_gap + 1
   }
@@ -205,7 +203,6 @@ inline fn Writer.write_paint(edit self, color: Color, above: Color) {
   slot = mix(0, color) >> (32 - place_bits)
   place = Int(@places[slot] % palette_size)
   if (@palette.colors[place] != color) & (not is_predicted) {
-    hint.cold_path()
     @paints.add(new_paint)
     @errors.add_pixel(color, @palette.last)
     @places[slot] = u16(@palette.add(color))
@@ -367,7 +364,6 @@ simd fn Reader.read_row(edit self) fails Damaged | cursor.Error {
     kind = paints[at.paint]
     at.paint += 1
     if first_photo <= kind < first_place {
-      hint.cold_path()
       if length > @errors.green.size - at.error { fail Damaged {} }
       @errors.restore_span(leans[kind - first_photo], at.error, edit row[3 * x..3 * (x + length)])
       (x, at.error) = (x + length, at.error + length)
@@ -383,7 +379,6 @@ simd fn Reader.read_row(edit self) fails Damaged | cursor.Error {
     (follower, listed) = (copy @palette.follower(above), @palette.colors[place])
     var color = if kind == predicted_paint { follower } else { listed }
     if kind == new_paint {
-      hint.cold_path()
       if at.error >= @errors.green.size { fail Damaged {} }
       color = @errors.pixel(at.error, @palette.last)
       at.error += 1

@@ -1,6 +1,5 @@
 // Carries the last screen's cells over to a strip of this one. Most have the same pixels as before,
 // and most of the rest have those of another rendition, as when a background fades.
-import hint
 import ./cover { Cover }
 import ./geometry { Rect }
 import ./layout { Placement }
@@ -70,8 +69,6 @@ simd fn cover_same(
   edit cover: Cover,
   edit changed: List<Changed>,
 ) -> Int {
-  hint.no_inline()
-
   var area = 0
   for i, spot in all[..count] {
     box = spot.box()

@@ -1,6 +1,5 @@
 // Finds where a row differs from the backdrop's row above it, apart from what cells hide. Those
 // pixels are all that the finder and the backdrop have to look at.
-import hint
 import masks
 import ./color { Color }
 import ./cover { Cover }
@@ -41,8 +40,6 @@ pub simd fn find_changes(
 ) -> Size {
   require blocks.size <= 1024, differing.size == blocks.size
   require row.size >= 192 * blocks.size + 64, above.size >= 192 * blocks.size + 64
-
-  hint.no_inline()  // A caller's loops may have no version for AVX-512.
 
   // The backdrop's row above is the screen's, except where it's hidden. Which blocks have changes
   // is hard to predict, so they're listed without a branch.

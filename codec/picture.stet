@@ -1,5 +1,4 @@
 // Looks at a screen's RGB bytes where they are, many pixels at a time.
-import hint
 import masks
 import ./color { Color, mix, rgb }
 import ./geometry { Rect, Side }
@@ -44,13 +43,10 @@ pub inline fn Patch.packed(bytes: [u8], width: CellWidth, height: CellHeight) ->
 // Calls `look` with the first `size` bytes, and makes up zeros for any that are missing.
 pub inline fn padded<T: Plain>(bytes: [u8], size: Size, look: fn([u8]) -> T) -> T {
   if bytes.size >= size { return look(bytes[..size]) }
-  hint.cold_path()
   look(with_zeros(bytes, size)[..size])
 }
 
 pub fn with_zeros(bytes: [u8], size: Size) -> List<u8> {
-  hint.no_inline()
-
   var longer = copy bytes
   longer.grow_to(size, 0)
   longer
@@ -117,7 +113,6 @@ pub inline fn Patch.has_same_pixels(self, other: Patch) -> Bool {
 simd fn Patch.has_same_columns(self, other: Patch) -> Bool {
   require @width == other.width, @height == other.height
 
-  hint.no_inline()
   for start in 0..3 * @width by 32 {
     same = @column(
       start,
@@ -198,8 +193,6 @@ pub inline fn Patch.draw(self, edit out: [u8], stride: u32) {
 }
 
 simd fn Patch.draw_wide(self, edit out: [u8], stride: u32) {
-  hint.no_inline()
-
   reach = (3 * @width).round_up(32)
   if (@height - 1) * stride + reach <= out.size and (@height - 1) * @stride + reach <= @bytes.size {
     for start in 0..reach by 32 { @draw_column(start, edit out, stride) }

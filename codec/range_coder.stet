@@ -1,5 +1,4 @@
 // An adaptive binary range coder. It moves three bytes at a time, so that it seldom has to.
-import hint
 import ./coder { Coder, RawWidth }
 
 // A *digit* is shifted out whenever the range falls to `min_range`.
@@ -107,7 +106,6 @@ inline fn Writer.narrow(edit self, range: Int) {
     return
   }
 
-  hint.cold_path()
   @digits.push(u32(@low >> 32))
   @low = (@low & (min_range - 1)) << digit_bits
   @range = range << digit_bits
@@ -188,8 +186,6 @@ pub fn Reader.new(slot_count: Size, input: [u8]) -> Reader {
 
 // Reads zeros past the end of the input.
 fn padded_number(input: [u8], start: Size, size: Int) -> Int {
-  hint.no_inline()
-
   var number = 0
   for at in start..start + size {
     number = 256 * number + if at < input.size { input[at] } else { 0 }
@@ -231,7 +227,6 @@ inline fn Reader.narrow(edit self, range: Int) {
     return
   }
 
-  hint.cold_path()
   digit = if @input.be32(@position) is some(four) {
     Int(four >> 8)
   } else {

@@ -1,7 +1,6 @@
 // The cells that an unpacker has read for a strip, and the drawing of them over its backdrop.
 import crc
 import cursor
-import hint
 import ./backdrop
 import ./cells { Draft }
 import ./dictionary { Dictionary }
@@ -120,7 +119,6 @@ pub simd fn Stamps.paint(
 simd fn draw_spots(all: [Spot], count: Size, renditions: Renditions, strip: Rect, edit rgb: [u8]) {
   require 0 <= strip.top < strip.bottom <= 65_535, 0 <= strip.right <= 65_535
 
-  hint.no_inline()
   for i, spot in all[..count] {
     draw(spots.patch_at(all, i, renditions), spot.box(), strip, edit rgb)
   }
