@@ -3,7 +3,8 @@
 ## Open questions
 - **How large is "a full screen"?** SPEC.md doesn't say. We take it to be 3840 × 2160. A larger one takes longer in proportion.
 - **What is the dictionary's memory limit?** SPEC.md gives no number, so the caller chooses it.
-- **What do "the plain pixels" cost?** We take it to be what the same cell would cost if it were predicted from its neighbors, at the same point in the same screen. The choice is made cell by cell, so it doesn't promise the smallest whole screen. On random specks, cells cost about a fifth more than predicting the whole screen would.
+- **What do "the plain pixels" cost?** We take it to be what the same cell would cost if it were predicted from its neighbors, at the same point in the same screen. The choice is made cell by cell, so it doesn't promise the smallest whole screen. On random specks, cells can cost more than predicting the whole screen would.
+- **May speed cost bytes?** TICKET.md asks for time and then memory, and says nothing of size. We took it that it may, so there's a second format. It's smaller on boards of prices, and larger on photographs and clutter, as README.md shows.
 - **Do screenshots have an alpha channel?** We assume not. A pixel is three bytes.
 
 ## Rules that must always hold
@@ -17,10 +18,11 @@
 ## Other rules
 - A screen may be from 0 to 65,535 pixels wide and high, and a memory limit from 0 bytes to just under 4 GiB.
 - The same screens and limit always give the same bytes, on any number of cores.
-- Screens that were packed earlier must still unpack. Any change to the models in codec/, or to what the dictionary keeps, is a change of format.
+- Screens that were packed earlier must still unpack, in either format. Any change to the models in codec/, or to what the dictionary keeps, is a change of format. A series is in one format throughout.
 - A character may be learned again if it's so faint that an edge rounds away, if it overlaps its neighbor, or if it's drawn at another fraction of a pixel.
 - Text with subpixel smoothing is restored exactly, but is mostly recognized only in colors that it has already appeared in.
 - Text on a gradient or a picture, and any mark over 96 pixels high or 256 wide, is coded as plain pixels.
-- When the dictionary is full, it forgets all its masks and starts again, but at most once in a screen, and not in a screen that began with none. Cells that then don't fit are coded as plain pixels.
-- To keep within the second, a 4K screen gets about 200,000 cells, and unfamiliar ones may cover about half of it. The rest is coded as plain pixels.
+- The memory limit also covers where the last screen's characters were. That takes an eighth of it, which by default is room for about 128,000. Any others are found afresh on each screen.
+- The dictionary forgets only between screens. If a screen fills a table that was already over half full, it's packed again after forgetting the renditions, or the masks too if they're what ran out. Otherwise, new characters that don't fit are coded as plain pixels.
+- To keep within the second, a 4K screen gets about 200,000 cells, and unfamiliar ones may cover about half of it. Each strip has an equal share of that. The rest is coded as plain pixels.
 - A refused screen doesn't lose an Unpacker's place in its series, unless the damage was hidden behind a matching checksum. Then only the first screen of a series is accepted.

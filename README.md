@@ -1,5 +1,5 @@
 # smoothtext
-A lossless coder for screenshots that are full of smoothed (antialiased) text, such as a trading floor's displays. It learns each character's coverage once, and then recognizes it in other pairs of colors. A 4K screen with 57,000 characters packs to 85 KB in a tenth of a second, where a PNG takes 2.5 MB.
+A lossless coder for screenshots that are full of smoothed (antialiased) text, such as a trading floor's displays. It learns each character's coverage once, and then recognizes it in other pairs of colors. A 4K screen with 42,000 characters and a chart packs to 151 KB in a fiftieth of a second, where a PNG takes 2.5 MB. Later screens of a series take a few milliseconds.
 
 ## Using it
 Add the package to your project with `stet add PATH/TO/THIS/FOLDER trading/smoothtext`.
@@ -30,6 +30,7 @@ fn main() {
 - `packer.restart()` begins a new series. Call it now and then in an archive, so that a lost screen takes only a few others with it.
 - `packer.counts` says how many of the last screen's characters were reused, learned or coded as plain pixels.
 - Unpacking fails with `unknown_format`, `damaged`, `out_of_order`, `too_many_pixels` or `needs_memory`.
+- Screens are packed in the second format, STC2. Those in the first format still unpack, but earlier versions of this package can't read STC2, so update the programs that unpack first.
 
 The demo packs three made-up boards of prices, or any binary PPM files that you name:
 
@@ -38,38 +39,56 @@ The demo packs three made-up boards of prices, or any binary PPM files that you 
     tmp/demo samples/cairo.ppm
 
 ## How it works
+A screen is cut into strips, which are packed and unpacked on all the cores.
+
 | Step | Modules in codec/ |
 |-|-|
-| Characters on a flat background are lifted off the screen as *cells*, each with a background and an ink. No grid or font is needed. | finder, outline, split, sift |
-| A new cell's pixels are unblended into a *mask* of coverage. Masks are hashed by size and center of mass, which hardly depend on color. | blend, shape, dictionary |
-| A later cell is a mask's number, a position and colors, with corrections where the blend misses. Corrections are remembered for each pair of colors. | matcher, heading, corrections, renditions, cells |
-| Before a mask is reused, the cell is written both that way and as plain pixels, and the exact lengths are compared. | chooser, range_coder |
-| What's left of the screen is predicted from neighboring pixels, in strips, on all cores. | canvas, plain |
+| Characters that are where they were on the last screen are checked and kept. | layout, carrier, spots |
+| Other characters on a flat background are lifted off the screen as *cells*, each with a background and an ink. No grid or font is needed. | scan, finder, outline, split, sift |
+| A new cell's pixels are unblended into a *mask* of coverage. Masks are hashed by size and center of mass, which hardly depend on color. This step runs on one core. | lessons, blend, shape, mask_table |
+| A later cell is a mask's number, a position and colors, with corrections where the blend misses. The corrected pixels are remembered for each pair of colors, as a *rendition*. | matcher, heading, corrections, nudges, renditions, cells |
+| Before a mask is reused, the cell is written that way, and as plain pixels until they're sure to be longer. | chooser, plain, range_coder |
+| What's left is the *backdrop*. Each row is predicted from the one above, and a photograph's pixels from their neighbors. | changes, backdrop, texture, photo, stream, entropy, prefix |
 
-codec/packet.stet describes the layout of a packed screen.
+codec/packet.stet describes the layout of a packed screen. stc1/ has the first format.
 
 ## Sizes and times
-These 3840 × 2160 screens were drawn by Cairo and FreeType, and each was packed alone on four cores. The PNGs are Cairo's.
+Each time is the best of several runs on four cores of a shared machine. When that was busy, they were up to three times as long.
 
-| Screen | Characters | PNG | smoothtext | Time to pack |
+bench/series.stet packs and then unpacks 60 screens of 3840 × 2160. Each has 45,000 characters of changing prices and a chart, and every tenth has a photograph.
+
+| | First format | Now |
+|-|-:|-:|
+| Packing all 60 | 10.1 s | 0.23 s |
+| Unpacking all 60 | 3.2 s | 0.13 s |
+| A screen without a photograph | 105 KB | 73 KB |
+| All 60 | 24.3 MB | 22.7 MB |
+| The packer's memory, with its dictionary | 66 MB | 29 MB |
+
+These 3840 × 2160 screens were drawn by Cairo and FreeType, and each was packed alone. The PNGs are Cairo's.
+
+| Screen | Characters | PNG | First format | Now |
 |-|-:|-:|-:|-:|
-| Flashing prices, 12 px monospaced | 57,208 | 2,564 KB | 85 KB | 0.1 s |
-| Flashing prices, 13 px proportional | 46,633 | 2,275 KB | 57 KB | 0.1 s |
-| The same, with subpixel (LCD) smoothing | 46,633 | 2,382 KB | 403 KB | 0.1 s |
-| Prices that touch the edges of their fields | 86,447 | 3,655 KB | 542 KB | 0.2 s |
-| Every price in random colors of its own | 40,890 | 4,870 KB | 656 KB | 0.4 s |
+| Prices and a chart, 12 px monospaced | 42,000 | 2,495 KB | 168 KB in 122 ms | 151 KB in 17 ms |
+| Prices and a chart, 13 px proportional | 42,000 | 2,973 KB | 169 KB in 151 ms | 152 KB in 16 ms |
+| Prices with subpixel (LCD) smoothing | 51,000 | 3,370 KB | 200 KB in 180 ms | 196 KB in 52 ms |
+| Prices that run over the edges of their fields | 67,000 | 3,734 KB | 508 KB in 198 ms | 702 KB in 40 ms |
+| Every price in random colors of its own | 51,000 | 5,192 KB | 581 KB in 457 ms | 649 KB in 224 ms |
 
-The slowest 4K screens that we could make up, in bench/full_screen.stet, take about half a second. On one core, pure noise takes 0.9 s, and grows by 0.5%. Packing a 4K screen of text also takes about 70 MB of working memory, which is freed afterward, and isn't part of the dictionary.
+What isn't clean text often takes more bytes than it did in the first format: about a tenth more for a photograph, and a quarter to two fifths more for specks, grain and text that overlaps.
+
+The slowest 4K screen that we could make up, in bench/full_screen.stet, takes about half a second, mostly on one core. Pure noise takes 0.05 s, and grows by under 0.01%.
 
 ## What's proved
-- The tables of a Packer's or an Unpacker's dictionary never add up to more than its `memory_limit`, and learning a mask allocates nothing. That the real layout and the allocator's rounding fit too is only tested, by measuring them.
+- The tables of a Packer's or an Unpacker's dictionary, with the last screen's layout, never add up to more than its `memory_limit`, and storing a mask in them allocates nothing. That their entries' real sizes and the allocator's rounding fit too is only tested, by measuring them.
 - If some coverage blends to exactly a given pixel, then the coverage that's worked out from that pixel does too.
 - A blend is the exact mix of its two colors, rounded to the nearest level.
 - A correction restores a channel's level exactly, however far off the prediction was. Writing it and reading it back are only tested.
 
 ## What's only tested
-- Every pixel of a whole screen or series is restored. This is tested on generated collages, noise, a real renderer's text and 4K screens. Unpacking also checks each screen against a checksum of the original pixels.
+- Every pixel of a whole screen or series is restored. This is tested on generated collages, noise, a real renderer's text and 4K screens. The first format's packer is kept as a plain version, and packs the same collages. Unpacking also checks each screen against a checksum of the original pixels.
 - A known mask is reused only when it and its corrections cost less than the cell's plain pixels. This is tested against writing both in full.
 - Characters that were learned in white on black are recognized in random colors, if some channel differs by 64 or more.
 - A 4K screen packs within a second.
+- Screens that were saved in either format still unpack. samples/ has some of each.
 - Damaged or out-of-order bytes give no wrong screen and no panic, even if the packet's own checksum was mended. The checksums are CRCs, so they don't show who packed a screen. Indexes and sums that aren't proved safe are checked at run time.
