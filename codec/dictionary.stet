@@ -79,11 +79,7 @@ pub fn Dictionary.set_layout(edit self, strips: [[Placement]]) {
   claim @limit == old @limit
 
   @layout.clear()
-  for placements in strips {
-    invariant @limit == old @limit
-
-    @layout.add_strip(placements)
-  }
+  for placements in strips { @layout.add_strip(placements) }
 }
 
 // Forgets all but the first `mask_count` masks, and every rendition.

@@ -69,11 +69,7 @@ pub fn MaskTable.truncate(edit self, count: Size) {
   if count >= @size { return }
   (@size, @coverage_used) = (count, @entries[count].start)
   @by_shape.clear()
-  for number in 0..count {
-    invariant @memory() == (old self).memory()
-
-    @by_shape.add(@get(number).key(), number)
-  }
+  for number in 0..count { @by_shape.add(@get(number).key(), number) }
 }
 
 pub inline fn MaskTable.get(self, number: Int) -> Mask {

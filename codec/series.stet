@@ -17,8 +17,6 @@ pub fn pack(picture: Picture, follows: u32?, edit dictionary: Dictionary) -> (Li
   mask_count = dictionary.masks.size
   var forgetting = Forgetting.nothing
   loop {
-    invariant dictionary.limit == (old dictionary).limit
-
     return try_to_pack(picture, follows, forgetting, edit dictionary) catch Full(full) {
       forgetting = full.forgetting
       forget(edit dictionary, forgetting, mask_count)
