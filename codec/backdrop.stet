@@ -88,6 +88,8 @@ pub fn Writer.new(width: Side, base: Color) -> Writer {
 
 // `row` is padded, and `blocks` are its changes. The cover may have grown since they were found.
 pub simd fn Writer.write_row(edit self, row: [u8], cover: Cover, y: Side, edit blocks: [Block]) {
+  require row.size >= @above.size
+
   room = 64 * blocks.size + 8
   @gaps.make_room(room)
   @gap_rests.make_room(room)

@@ -83,6 +83,9 @@ pub inline fn each_corner(
   is_first: Bool,
   visit: fn(Side, Color),
 ) {
+  require blocks.is_empty()
+    or min(row.size, above.size) >= 192 * Int(blocks[blocks.size - 1].number) + 195
+
   var before = Block {}
   for block in blocks {
     if before.number + 1 != block.number { before = Block {} }

@@ -9,6 +9,8 @@ import ./sketch { Sketch, sketch }
 
 // Returns the cells of the rows from `top` down, and the backdrop that a reader would get.
 fn scanned(width: Int, rgb: [u8], top: Int = 0) -> (List<Cell>, List<u8>) {
+  require top < rgb.size / (3 * width)
+
   picture = Picture { width, height: rgb.size / (3 * width), rgb }
   strip = Rect { left: 0, top, right: width, bottom: picture.height }
   renditions = Renditions.new(0)
