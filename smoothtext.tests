@@ -1,5 +1,6 @@
 import crc
 import random
+import ./codec/lessons { Forgetting }
 import ./demo/board { draw_board }
 import ./demo/drawing { Font, Rounding, blank, fill }
 import ./demo/ppm
@@ -194,6 +195,35 @@ test "a series that was saved in the second format can still be unpacked" {
   screens = sample_screens()
   expect saved_series.size == screens.size
   for i, (_, packed) in saved_series { expect unpacker.unpack(packed) == screens[i] }
+}
+
+// Each format packed `boards_that_overflow()`, the first with a dictionary of 12,000 bytes and the
+// second with one of 24,000.
+const forgetting_in_stc1 = embed "samples/forgetting1/"
+const forgetting_in_stc2 = embed "samples/forgetting2/"
+
+// Each font brings new masks. A board that's repeated is coded by what the last one left behind.
+fn boards_that_overflow() -> List<Screen> {
+  sizes = [14, 14, 14, 12, 16, 16, 18, 18, 18, 14]
+  seeds = [0, 1, 1, 2, 3, 3, 4, 4, 5, 0]
+  heights = [60, 16, 16, 60, 60, 60, 20, 20, 60, 60]
+  List.filled_by(10, i => draw_board(300, heights[i], Font.new(sizes[i], :twice), seeds[i]).0)
+}
+
+// If this fails, a full dictionary forgets in another way, and old archives can't be read.
+test "a saved series whose dictionary filled up and forgot can still be unpacked" {
+  set_time_limit(120s)
+  screens = boards_that_overflow()
+  for saved in [forgetting_in_stc1[..], forgetting_in_stc2[..]] {
+    var unpacker = Unpacker.new()
+    expect saved.size == screens.size
+    for i, (_, packed) in saved { expect unpacker.unpack(packed) == screens[i] }
+  }
+}
+
+test "that series forgets in every way that the second format has" {
+  ways = forgetting_in_stc2.filter_map(((_, packed)) => packet.read(packed)?.header.forgetting)
+  expect ways.has(each(Forgetting.all))
 }
 
 test "one unpacker takes series of either format, but neither goes on after the other" {

@@ -91,3 +91,39 @@ test "a layout keeps the first placements that fit, until it's forgotten" {
   dictionary.forget(0)
   expect dictionary.layout.strip(0).is_empty()
 }
+
+// Returns how many masks, renditions and placements of one pixel each fit.
+fn capacities(limit: MemoryLimit) -> (Int, Int, Int) {
+  var dictionary = Dictionary.new(limit), renditions = 0
+  while dictionary.masks.has_room(1) {
+    _ = dictionary.learn(Mask { width: 1, height: 1, coverage: [255] })
+  }
+
+  while dictionary.add_rendition(key_in(u32(renditions)), [0], none) is not none { renditions += 1 }
+  dictionary.set_layout([List.filled(limit / 8, Placement {})])
+  (dictionary.masks.size, renditions, dictionary.layout.strip(0).size)
+}
+
+fn key_in(ink: Color) -> Key { Key { mask: 0, colors: Colors { background: 0, ink } } }
+
+// A reader has to run out of room just where the writer did, and no saved series is this large.
+test "what fits in a dictionary is part of the format" {
+  set_time_limit(120s)
+  expect capacities(100_000) == (194, 204, 1120)
+  expect capacities(8 << 20) == (21_674, 22_814, 128_032)
+
+  full = Dictionary.new(8 << 20)
+  expect full.masks.has_room(1_733_920) and not full.masks.has_room(1_733_921)
+  expect full.renditions.has_room(1_460_085) and not full.renditions.has_room(1_460_086)
+}
+
+// These inks' keys share a chain in a dictionary of this size.
+test "a chain's thirteenth rendition is left out, which is part of the format too" {
+  var dictionary = Dictionary.new(10_000), kept = List<Bool>()
+  _ = dictionary.learn(Mask { width: 1, height: 1, coverage: [255] })
+  for ink in [0, 13, 34, 47, 68, 89, 102, 123, 136, 157, 178, 191, 212] {
+    kept.push(dictionary.add_rendition(key_in(u32(ink)), [0], none) is not none)
+  }
+
+  expect kept == List.filled(12, true) + [false] and dictionary.renditions.has_room(1)
+}
