@@ -4,7 +4,7 @@
 - **How large is "a full screen"?** SPEC.md doesn't say. We take it to be 3840 × 2160. A larger one takes longer in proportion.
 - **What is the dictionary's memory limit?** SPEC.md gives no number, so the caller chooses it.
 - **What do "the plain pixels" cost?** We take it to be what the same cell would cost if it were predicted from its neighbors, at the same point in the same screen. The choice is made cell by cell, so it doesn't promise the smallest whole screen. On random specks, cells can cost more than predicting the whole screen would.
-- **May speed cost bytes?** TICKET.md asks for time and then memory, and says nothing of size. We took it that it may, so there's a second format. It's smaller on boards of prices, and larger on photographs and clutter, as README.md shows.
+- **May speed cost bytes?** The owner asked for time and then memory, and said nothing of size. We took it that it may, so there's a second format. It's smaller on boards of prices, larger on photographs and clutter, and over twice as large on some pages of subpixel text, as README.md shows.
 - **Do screenshots have an alpha channel?** We assume not. A pixel is three bytes.
 
 ## Rules that must always hold

@@ -75,7 +75,16 @@ These 3840 × 2160 screens were drawn by Cairo and FreeType, and each was packed
 | Prices that run over the edges of their fields | 67,000 | 3,734 KB | 508 KB in 198 ms | 702 KB in 40 ms |
 | Every price in random colors of its own | 51,000 | 5,192 KB | 581 KB in 457 ms | 649 KB in 224 ms |
 
-What isn't clean text often takes more bytes than it did in the first format: about a tenth more for a photograph, and a quarter to two fifths more for specks, grain and text that overlaps.
+**The second format can be much larger than the first, and even larger than a PNG.** The worst case that we know of is a page of small proportional text with subpixel smoothing, where neighboring letters run together. These are 4K pages of black 11 px DejaVu Serif on white:
+
+| Page | PNG | First format | Now |
+|-|-:|-:|-:|
+| A real page that was reported to us | 1.56 MB | 1.11 MB | 2.45 MB |
+| English words by Cairo, with unhinted widths | 2.32 MB | 0.81 MB | 1.21 MB |
+| The same, with widths hinted to whole pixels | 2.10 MB | 0.42 MB | 0.50 MB |
+| Random letters with uneven gaps, from demo/page.stet | | 1.85 MB | 5.17 MB |
+
+test/full_screen.sh fails if the last of those grows. Other content that isn't clean text costs more too: about a tenth more for a photograph, and a quarter to two fifths more for specks, grain and text that overlaps.
 
 The slowest 4K screen that we could make up, in bench/full_screen.stet, takes about half a second, mostly on one core. Pure noise takes 0.05 s, and grows by under 0.01%.
 

@@ -4,6 +4,7 @@ import error
 import random
 import ../demo/board { draw_board }
 import ../demo/drawing { Font }
+import ../demo/page { draw_page }
 import ../smoothtext { Screen }
 
 const width = 3840
@@ -50,6 +51,10 @@ fn main() {
     (screen, characters) = draw_board(width, height, Font.new(size, :twice), 1)
     check("{characters} characters", screen, 2 * characters + 50_000)
   }
+
+  // The first format takes 1.85 MB for this page. The second is known to be far worse on such text,
+  // as README.md says, and mustn't get any worse unnoticed.
+  check("a page of subpixel text", draw_page(width, height, 0xff_ff_ff, 1, () => 0), 5_300_000)
 
   var rng = random.new(1)
   raw_size = 3 * width * height
