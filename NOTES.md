@@ -23,6 +23,6 @@
 - Text with subpixel smoothing is restored exactly, but is mostly recognized only in colors that it has already appeared in.
 - Text on a gradient or a picture, and any mark over 96 pixels high or 256 wide, is coded as plain pixels.
 - The memory limit also covers where the last screen's characters were. That takes an eighth of it, which by default is room for about 128,000. Any others are found afresh on each screen.
-- The dictionary forgets only between screens. If a screen fills a table that was already over half full, it's packed again after forgetting the renditions, or the masks too if they're what ran out. Otherwise, new characters that don't fit are coded as plain pixels.
+- The dictionary forgets only between screens. If a screen fills a table that was already over half full, it's packed again after forgetting the renditions, or the masks too if they're what ran out. If that happens after about 250,000 pixels of a 4K screen's unfamiliar characters, there's no time to start again, so the next screen forgets instead. New characters that don't fit are coded as plain pixels.
 - To keep within the second, a 4K screen gets about 200,000 cells, and unfamiliar ones may cover about half of it. Each strip has an equal share of that. The rest is coded as plain pixels.
 - A refused screen doesn't lose an Unpacker's place in its series, unless the damage was hidden behind a matching checksum. Then only the first screen of a series is accepted.

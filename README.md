@@ -86,7 +86,7 @@ These 3840 × 2160 screens were drawn by Cairo and FreeType, and each was packed
 
 test/full_screen.sh fails if the last of those grows. Other content that isn't clean text costs more too: about a tenth more for a photograph, and a quarter to two fifths more for specks, grain and text that overlaps.
 
-The slowest 4K screen that we could make up, in bench/full_screen.stet, takes about half a second, mostly on one core. Pure noise takes 0.05 s, and grows by under 0.01%.
+The slowest 4K screen that we could make up, in bench/full_screen.stet, takes about half a second, mostly on one core. A later screen of a series takes little longer, since it's only packed again if the dictionary fills up early in it. Pure noise takes 0.05 s, and grows by under 0.01%.
 
 ## What's proved
 - The tables of a Packer's or an Unpacker's dictionary, with the last screen's layout, never add up to more than its `memory_limit`, and storing a mask in them allocates nothing. That their entries' real sizes and the allocator's rounding fit too is only tested, by measuring them.

@@ -6,6 +6,7 @@ import system
 import ./codec/chooser
 import ./codec/dictionary { Dictionary }
 import ./codec/geometry
+import ./codec/lessons { Forgetting }
 import ./codec/packet { Header }
 import ./codec/picture { Picture }
 import ./codec/series
@@ -69,6 +70,7 @@ pub type Packer {
   pub readonly counts: Counts = Counts {},  // For the last screen.
   dictionary: Dictionary,
   last_id: u32? = none,
+  overdue: Forgetting = :nothing,
 }
   claim @dictionary.limit == @memory_limit and @dictionary.memory() <= @memory_limit
 
@@ -82,9 +84,9 @@ pub fn Packer.pack(edit self, screen: Screen) -> List<u8> {
   claim @memory_limit == old @memory_limit
 
   picture = Picture { width: screen.width, height: screen.height, rgb: screen.rgb }
-  (packed, counts) = series.pack(picture, @last_id, edit @dictionary)
-  (@last_id, @counts) = (packet.id(packed), counts)
-  packed
+  packed = series.pack(picture, @last_id, @overdue, edit @dictionary)
+  (@last_id, @counts, @overdue) = (packet.id(packed.bytes), packed.counts, packed.overdue)
+  take packed.bytes
 }
 
 // Starts a new series, so that the next screen can be unpacked without the earlier ones.
@@ -92,7 +94,7 @@ pub fn Packer.restart(edit self) {
   claim @memory_limit == old @memory_limit
 
   @dictionary.forget(0)
-  @last_id = none
+  (@last_id, @overdue) = (none, :nothing)
 }
 
 // It holds a dictionary for one format at a time, and the other's limit is zero.

@@ -1,6 +1,5 @@
 import crc
 import random
-import ./codec/lessons { Forgetting }
 import ./demo/board { draw_board }
 import ./demo/drawing { Font, Rounding, blank, fill }
 import ./demo/ppm
@@ -222,7 +221,7 @@ test "a saved series whose dictionary filled up and forgot can still be unpacked
 }
 
 test "that series forgets in every way that the second format has" {
-  ways = forgetting_in_stc2.filter_map(((_, packed)) => packet.read(packed)?.header.forgetting)
+  ways = forgetting_in_stc2.filter_map(((_, packed)) => forgetting_before(packed))
   expect ways.has(each(Forgetting.all))
 }
 
@@ -329,4 +328,34 @@ test "a dictionary that's too small for a screen keeps what fits, and makes room
 
   _ = packer.pack(draw_board(1000, 200, Font.new(16), 1).0)
   expect 0 < packer.counts.learned <= 7 and packer.counts.reused > 100
+}
+
+// Gray marks that never repeat, so that each one is learned.
+fn marks(seed: Int) -> Screen {
+  var rng = random.new(seed), screen = blank(1000, 321, 0)
+  for i in 0..screen.width * screen.height {
+    if i % 10 != 0 and i / screen.width % 16 != 0 {
+      screen.rgb.chunk(i, 3).fill(u8(rng.below(256)))
+    }
+  }
+
+  screen
+}
+
+fn forgetting_before(packed: [u8]) -> Forgetting? { packet.read(packed)?.header.forgetting }
+
+// Packing it again would take twice as long, which for a 4K screen was over a second.
+test "a screen that fills the dictionary late isn't packed again, and the next one forgets" {
+  set_time_limit(120s)
+  var packer = Packer.new(2_500_000), unpacker = Unpacker.new()
+  expect unpacker.unpack(packer.pack(marks(1))) == marks(1) and packer.counts.plain == 0
+
+  // Renditions run out early enough to start again, and then masks run out late.
+  late = packer.pack(marks(2))
+  expect forgetting_before(late) == :renditions and packer.counts.plain > 0
+  expect unpacker.unpack(late) == marks(2)
+
+  next = packer.pack(blank(8, 8, 0))
+  expect forgetting_before(next) == :everything and unpacker.unpack(next) == blank(8, 8, 0)
+  expect forgetting_before(packer.pack(small_board(1))) == :nothing
 }

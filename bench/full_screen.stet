@@ -1,29 +1,53 @@
-// Packs 4K screens, both of text and of the kinds that are slowest, and fails if one isn't restored
-// or takes a second.
+// Packs 4K screens, both of text and of the kinds that are slowest, alone and in series. It fails
+// if one isn't restored, takes a second or has grown.
 import error
 import random
+import ../codec/packet
 import ../demo/board { draw_board }
 import ../demo/drawing { Font }
 import ../demo/page { draw_page }
-import ../smoothtext { Screen }
+import ../smoothtext { Packer, Screen, Unpacker }
 
 const width = 3840
 const height = 2160
 
-fn check(name: Str, screen: Screen, max_size: Int) {
+// Returns what `pack` does, unless it takes a second.
+fn timed(name: Str, pack: fn() -> List<u8>) -> List<u8> {
   // A slow run gets more tries, since other work on the machine can only slow it down.
-  var packed = List<u8>(), best = 1h
   for _ in 0..5 {
     start = Clock.monotonic()
-    packed = smoothtext.pack(screen)
-    best = min(best, Clock.monotonic() - start)
-    if best < 1s { break }
+    packed = pack()
+    time = Clock.monotonic() - start
+    Console.print("{name}: {packed.size.with_commas()} bytes in {time.ms()} ms")
+    if time < 1s { return packed }
   }
 
-  Console.print("{name}: {packed.size.with_commas()} bytes in {best.ms()} ms")
+  fail error.other("{name}: it took too long")
+}
+
+fn check(name: Str, screen: Screen, max_size: Int) {
+  packed = timed(name, () => smoothtext.pack(screen))
   if smoothtext.unpack(packed) != screen { fail error.other("{name}: it wasn't restored") }
   if packed.size > max_size { fail error.other("{name}: it's over {max_size} bytes") }
-  if best >= 1s { fail error.other("{name}: it took too long") }
+}
+
+// A later screen is slowest when the dictionary fills up, so the series has to make it forget.
+fn check_series(name: Str, memory_limit: Int, count: Int, next_screen: fn() -> Screen) {
+  var packer = Packer.new(memory_limit)
+  var unpacker = Unpacker.new(memory_limit)
+  var has_forgotten = false
+  for number in 0..count {
+    (screen, before) = (next_screen(), copy packer)
+    packed = timed("{name}, screen {number}", () => {
+      packer = copy before
+      packer.pack(screen)
+    })
+
+    if unpacker.unpack(packed) != screen { fail error.other("{name}: it wasn't restored") }
+    has_forgotten = has_forgotten or packet.read(packed)?.header.forgetting != :nothing
+  }
+
+  if not has_forgotten { fail error.other("{name}: the dictionary never forgot") }
 }
 
 fn grays(level_at: fn(Int, Int) -> Int) -> Screen {
@@ -33,6 +57,10 @@ fn grays(level_at: fn(Int, Int) -> Int) -> Screen {
   }
 
   Screen { width, height, rgb }
+}
+
+fn marks(edit rng: random.Rng) -> Screen {
+  grays((x, y) => if x % 10 == 0 or y % 16 == 0 { 0 } else { rng.below(256) })
 }
 
 // Blots of random colors. The bottom half repeats the top, but from too far back to be remembered.
@@ -61,11 +89,16 @@ fn main() {
   check("noise", Screen { width, height, rgb: rng.bytes(raw_size) }, raw_size + raw_size / 100)
   check("dots", grays((x, y) => x % 2 * (y % 2) * 255), 10_000)
   check("specks", grays((_, _) => if rng.below(4) == 0 { 255 } else { 0 }), raw_size / 16)
-  check(
-    "marks that never repeat",
-    grays((x, y) => if x % 10 == 0 or y % 16 == 0 { 0 } else { rng.below(256) }),
-    raw_size / 3,
-  )
-
+  check("marks that never repeat", marks(edit rng), raw_size / 3)
   check("blots that repeat once", blots_twice(edit rng), raw_size)
+
+  check_series("subpixel text in random colors", 1 << 20, 4, () => {
+    draw_page(width, height, 0x10_10_10, rng.below(1000), () => u32(rng.below(1 << 24)))
+  })
+
+  check_series("blots", smoothtext.default_memory_limit, 3, () => blots_twice(edit rng))
+
+  // With these limits, room runs out early in a screen and then just before the end of one.
+  check_series("marks", smoothtext.default_memory_limit, 2, () => marks(edit rng))
+  check_series("marks in 32 MiB", 32 << 20, 3, () => marks(edit rng))
 }

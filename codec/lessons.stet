@@ -8,6 +8,7 @@ import ./heading { Trail }
 import ./layout { Placement }
 import ./picture { Picture }
 import ./range_coder { Reader, Writer }
+import ./sift { effort_per_cell }
 import ./stamps { Stamps }
 import ./strips { PackedStrip, Strips }
 
@@ -18,24 +19,32 @@ pub type Forgetting = nothing | renditions | everything
 // this.
 pub data Full { forgetting: Forgetting }
 
-// Returns no bytes if there are no such cells. Adds to the strips' placements.
+// `bytes` is empty if there are no such cells. `overdue` is what the next screen should forget,
+// because room ran out too late for this one to be packed again.
+pub data Lessons {
+  bytes: List<u8> = [],
+  counts: Counts = Counts {},
+  overdue: Forgetting = :nothing,
+}
+
+// Adds to the strips' placements.
 pub simd fn write(
   picture: Picture,
   edit packed: [PackedStrip],
   edit dictionary: Dictionary,
-) -> (List<u8>, Counts) fails Full {
+) -> Lessons fails Full {
   claim dictionary.limit == (old dictionary).limit
 
   strips = Strips { width: picture.width, height: picture.height }
   found = unfamiliar_cells(strips, packed)
-  if found.is_empty() { return ([], Counts {}) }
+  if found.is_empty() { return Lessons {} }
 
   // What earlier screens left may be forgotten to make room, but not this screen's own. If those
   // don't all fit, learning them over and over would cost more than their plain pixels.
   (has_old_masks, has_old_renditions) =
     (dictionary.masks.is_half_full(), dictionary.renditions.is_half_full())
   var chooser = Chooser { writer: Writer.new(lesson_slot_count) }
-  var counts = Counts {}
+  var counts = Counts {}, overdue = Forgetting.nothing, patience = strips.patience()
   var copies = Map<u32, Int>()
   _ = code_count(edit chooser.writer, found.size)
   for cell in found {
@@ -43,6 +52,7 @@ pub simd fn write(
     offer = if rendition is some(number) {
       Offer.of(dictionary, number)
     } else {
+      patience -= effort_per_cell + cell.box.area()
       picture.patch(cell.box).read_colors(edit chooser.draft.pixels)
       lookalike(dictionary, cell, chooser.draft.pixels, chooser.trail.last.colors.ink)
     }
@@ -55,7 +65,7 @@ pub simd fn write(
       not lacks_room
     })
 
-    if lacks_room and has_old_masks { fail Full { forgetting: :everything } }
+    if lacks_room and has_old_masks { overdue = :everything }
     match chooser.draft.heading.kind {
       :known(_) => counts.reused += 1
       :new => counts.learned += 1
@@ -69,12 +79,16 @@ pub simd fn write(
         cell.box,
         strip => packed[strip].placements.push(Placement.of(cell.box, number)),
       )
-    } else if has_old_renditions and chooser.draft.heading.kind is :known(_) {
-      fail Full { forgetting: :renditions }
+    } else if has_old_renditions
+        and overdue is :nothing
+        and chooser.draft.heading.kind is :known(_) {
+      overdue = :renditions
     }
+
+    if overdue is not :nothing and patience >= 0 { fail Full { forgetting: overdue } }
   }
 
-  (chooser.writer.finish(), counts)
+  Lessons { bytes: chooser.writer.finish(), counts, overdue }
 }
 
 // A cell that crosses from one strip to another is usually found in both, and is listed once.

@@ -10,16 +10,24 @@ import ./packet { Header, Packet }
 import ./picture { Picture }
 import ./strips { Strips }
 
-pub fn pack(picture: Picture, follows: u32?, edit dictionary: Dictionary) -> (List<u8>, Counts) {
+// `overdue` is what the dictionary should forget before the next screen.
+pub data Packed { bytes: List<u8>, counts: Counts, overdue: Forgetting }
+
+pub fn pack(
+  picture: Picture,
+  follows: u32?,
+  overdue: Forgetting,
+  edit dictionary: Dictionary,
+) -> Packed {
   claim dictionary.limit == (old dictionary).limit
 
   // Each new try begins with less in the dictionary, so there are at most three.
   mask_count = dictionary.masks.size
-  var forgetting = Forgetting.nothing
+  var forgetting = overdue
   loop {
+    forget(edit dictionary, forgetting, mask_count)
     return try_to_pack(picture, follows, forgetting, edit dictionary) catch Full(full) {
       forgetting = full.forgetting
-      forget(edit dictionary, forgetting, mask_count)
       continue
     }
   }
@@ -41,7 +49,7 @@ fn try_to_pack(
   follows: u32?,
   forgetting: Forgetting,
   edit dictionary: Dictionary,
-) -> (List<u8>, Counts) fails Full {
+) -> Packed fails Full {
   claim dictionary.limit == (old dictionary).limit
 
   Picture { width, height, .. } = picture
@@ -49,7 +57,7 @@ fn try_to_pack(
     (Strips { width, height }).count(),
     number => strips.pack(picture, number, dictionary),
   )
-  (lesson_bytes, lesson_counts) = lessons.write(picture, edit packed, edit dictionary)
+  taught = lessons.write(picture, edit packed, edit dictionary)
   for edit strip in packed {
     for cell in strip.recolored {
       number = dictionary.adopt(cell.key, picture.patch(cell.box), cell.hash) else continue
@@ -59,7 +67,7 @@ fn try_to_pack(
 
   dictionary.set_layout(packed.map(strip => strip.placements[..]))
 
-  var counts = lesson_counts
+  var counts = taught.counts
   for strip in packed { counts = counts.plus(strip.counts) }
   pixel_checksum = checksum_of(packed.map(strip => strip.checksum))
   header = Header {
@@ -71,14 +79,8 @@ fn try_to_pack(
     pixel_checksum,
   }
 
-  (
-    packet.write(Packet {
-      header,
-      strips: packed.map(strip => strip.bytes[..]),
-      lessons: lesson_bytes,
-    }),
-    counts,
-  )
+  parts = Packet { header, strips: packed.map(strip => strip.bytes[..]), lessons: taught.bytes }
+  Packed { bytes: packet.write(parts), counts, overdue: taught.overdue }
 }
 
 fn checksum_of(strip_checksums: [u32]) -> u32 {

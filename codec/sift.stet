@@ -17,7 +17,7 @@ pub type Sift {
   pixels: List<Color> = [],
 }
 
-const effort_per_cell = 24
+pub const effort_per_cell = 24
 
 // `area` is the strip's share of the pixels that may take a second.
 pub fn Sift.new(area: Int) -> Sift { Sift { allowance: area / 2, benefit_of_doubt: area / 8 } }

@@ -51,9 +51,13 @@ pub inline fn Strips.each_touched(self, box: Rect, visit: fn(Int)) {
   for number in u32(box.top) / rows..=u32(box.bottom - 1) / rows { visit(number) }
 }
 
-// The packer's effort on a strip is limited in proportion to this. A small screen may take as long
-// as a 4K one.
-fn Strips.budgeted_area(self) -> Int { max(@width * @height, 3840 * 2160) / @count() }
+// The packer's effort is limited in proportion to this. A small screen may take as long as a 4K
+// one.
+fn Strips.budgeted_area(self) -> Int { max(@width * @height, 3840 * 2160) }
+
+// How many pixels of lessons may be thrown away, to pack a screen again. The slowest lessons take
+// half of the second, so there isn't time for more than a small part of them.
+pub fn Strips.patience(self) -> Int { @budgeted_area() / 32 }
 
 // A cell of a known mask in new colors, which is to become a rendition once the strips are done.
 pub data Recolored { box: Rect, key: Key, hash: u32 }
@@ -75,8 +79,8 @@ pub simd fn pack(picture: Picture, number: Size, dictionary: Dictionary) -> Pack
 
   // A cell can cost much less than a bit, so a reader refuses more of them than would fill the
   // strip.
-  var finder =
-    Finder.new(picture, dictionary.renditions, strip, strip.area(), strips.budgeted_area())
+  share = strips.budgeted_area() / strips.count()
+  var finder = Finder.new(picture, dictionary.renditions, strip, strip.area(), share)
   var carrier = Carrier.new(picture, dictionary.renditions, strip, earlier)
   (behind, checksum) = scan(picture, strip, edit carrier, edit finder)
 

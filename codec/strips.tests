@@ -17,7 +17,7 @@ fn expect_round_trip(
   (picture, strips) =
     (Picture { width: 65_535, height: 24, rgb }, Strips { width: 65_535, height: 24 })
   var packed = List.filled_by(strips.count(), number => pack(picture, number, packing))
-  (bytes, counts) = lessons.write(picture, edit packed, edit packing)
+  lessons.Lessons { bytes, counts, .. } = lessons.write(picture, edit packed, edit packing)
   taught = lessons.read(bytes, strips, edit unpacking) else panic("the lessons were refused")
   for number, strip in packed {
     var restored = List.filled(3 * strips.strip(number).area(), u8(0))
