@@ -1,0 +1,29 @@
+// Packs and unpacks series of 4K screens, and prints a digest of each packet. test/cores.sh
+// compares what it prints on different numbers of cores.
+import codec
+import error
+import sha256
+import ../demo/collage { Collage }
+import ../demo/floor { Floor }
+import ../smoothtext { Packer, Screen, Unpacker }
+
+// The smaller dictionary keeps filling up, and then it matters which strip's cells come first.
+const limits = [200_000, smoothtext.default_memory_limit]
+
+fn print_digests(count: Int, next_screen: fn() -> Screen) {
+  var ends = limits.map(limit => (Packer.new(limit), Unpacker.new(limit)))
+  for _ in 0..count {
+    screen = next_screen()
+    for edit (packer, unpacker) in ends {
+      packed = packer.pack(screen)
+      if unpacker.unpack(packed) != screen { fail error.other("a screen wasn't restored") }
+      Console.print(codec.hex(sha256.sha256(packed)))
+    }
+  }
+}
+
+fn main() {
+  var floor = Floor.new(1), collage = Collage.new(1, 3840, 2160)
+  print_digests(11, () => floor.next_screen())
+  print_digests(5, () => collage.next_screen(2000))
+}
