@@ -1,0 +1,187 @@
+// Forges packets as someone who knew both formats would, so that damage gets past the checksum and
+// the first checks, and reaches all of a reader.
+import cursor
+import random { Rng }
+import ../codec/blend { Colors }
+import ../codec/cells { Draft, code_cell, code_count, code_gone, code_is_replaced }
+import ../codec/coder { Coder, RawWidth }
+import ../codec/dictionary { Dictionary }
+import ../codec/geometry { Rect }
+import ../codec/heading { Heading, Kind, Trail, code_opening, code_replacing }
+import ../codec/lessons { Forgetting }
+import ../codec/packet { Packet }
+import ../codec/range_coder { Writer }
+import ../codec/renditions { Key }
+import ../codec/stream
+import ../codec/strips { Strips }
+import ../stc1/packet as stc1_packet
+
+// Makes up to three changes, each to a byte or a run of them.
+fn mangle(edit bytes: List<u8>, edit rng: Rng) {
+  for _ in 0..rng.between(1, 3) {
+    // Sizes and tables come first, so the start gets more than its share.
+    start = rng.below(min(bytes.size, 1 << rng.below(20)) + 1)
+    end = min(start + rng.between(1, 1 << rng.below(8)), bytes.size)
+    extreme = [u8(0), 1, 0x7f, 0x80, 0xfe, 0xff][rng.below(6)]
+    match rng.below(7) {
+      0 => bytes[start..end].fill(extreme)
+      1 => bytes[start..end].copy_from(rng.bytes(end - start))
+      2 => bytes.remove_range(start, end)
+      3 => bytes = concat([bytes[..end], bytes[start..]])
+      4 => bytes.insert(start, extreme)
+      5 => bytes.truncate(start)
+      else => if start < end { bytes[start] ^= u8(1 << rng.below(8)) }
+    }
+  }
+}
+
+// `packed` is a real packet in the second format, and `dictionary` is what its reader has.
+pub fn forge(packed: [u8], dictionary: Dictionary, edit rng: Rng) -> List<u8> {
+  parts = packet.read(packed) else panic("the packet is real")
+  var header = copy parts.header, lessons = copy parts.lessons
+  var sections = parts.strips.map(strip => copy strip)
+  cut = Strips { width: header.width, height: header.height }
+  number = rng.below(sections.size)
+  for _ in 0..rng.between(1, 2) {
+    match rng.below(9) {
+      0 => mangle(edit lessons, edit rng)
+      1 => mangle(edit sections[number], edit rng)
+      2 | 3 => sections[number] = with_mangled_stream(parts.strips[number], edit rng)
+      4 | 5 => {
+        cells = false_cells(cut, number, dictionary, edit rng)
+        sections[number] = concat([split_strip(parts.strips[number]).0, cells])
+      }
+      6 => lessons = false_lessons(cut, dictionary, edit rng)
+      7 => sections.swap(number, rng.below(sections.size))
+      else => match rng.below(3) {
+        0 => header.forgetting = Forgetting.all[rng.below(Forgetting.all.size)]
+        1 => header.width = (header.width + rng.between(-9, 9)).clamp(0, 65_535)
+        else => header.height = (header.height + rng.between(-9, 9)).clamp(0, 65_535)
+      }
+    }
+  }
+
+  packet.write(Packet { header, strips: sections.map(strip => strip[..]), lessons })
+}
+
+// `packed` is a real packet in the first format.
+pub fn forge_stc1(packed: [u8], edit rng: Rng) -> List<u8> {
+  parts = stc1_packet.read(packed) else panic("the packet is real")
+  var header = copy parts.header, cells = copy parts.cells
+  var sections = parts.strips.map(strip => copy strip)
+  match rng.below(6) {
+    0 => mangle(edit sections[rng.below(sections.size)], edit rng)
+    1 => header.width = (header.width + rng.between(-9, 9)).clamp(0, 65_535)
+    else => mangle(edit cells, edit rng)
+  }
+
+  stc1_packet.write(header, sections, cells)
+}
+
+// Returns a real strip's backdrop, and the streams that it holds.
+fn split_strip(strip: [u8]) -> ([u8], List<List<u8>>) {
+  var input = cursor.new(strip[3..])
+  streams = List.filled_by(8, _ => stream.read(edit input, 1 << 22)) catch _ {
+    panic("the strip is real")
+  }
+
+  (strip[..strip.size - input.remaining()], streams)
+}
+
+// The stream is changed before it's entropy coded, so it still decodes.
+fn with_mangled_stream(strip: [u8], edit rng: Rng) -> List<u8> {
+  (backdrop, real) = split_strip(strip)
+  var streams = copy real, bytes = copy strip[..3]
+  mangle(edit streams[rng.below(streams.size)], edit rng)
+  for one in streams { stream.write(edit bytes, one) }
+  concat([bytes, strip[backdrop.size..]])
+}
+
+// Now and then it codes something other than what it's given. The `code_` functions go by what was
+// coded, so what follows is still read as it was written.
+type Liar { writer: Writer, rng: Rng, rate: F64 }
+
+Liar is Coder {
+  fn code_bit(edit self, slot: Int, bit: Bool) -> Bool {
+    @writer.code_bit(slot, bit != @rng.chance(@rate))
+  }
+
+  fn code_raw(edit self, width: RawWidth, value: Int) -> Int {
+    @writer.code_raw(width, if @rng.chance(@rate) { @rng.below(1 << 16) } else { value })
+  }
+
+  fn recall(self, slot: Int) -> u32 { @writer.recall(slot) }
+  fn remember(edit self, slot: Int, value: u32) { @writer.remember(slot, value) }
+  fn has_given_up(self) -> Bool { false }
+}
+
+fn Liar.new(edit rng: Rng) -> Liar {
+  Liar {
+    writer: Writer.new(cells.lesson_slot_count),
+    rng: random.new(rng.below(1 << 32)),
+    rate: [0.0, 0.0005, 0.01, 0.3][rng.below(4)],
+  }
+}
+
+// A cell of any kind, anywhere on the screen. It may be off its strip, or on top of others.
+fn Liar.any_draft(edit self, screen: Rect, dictionary: Dictionary, may_teach: Bool) -> Draft {
+  var kind: Kind = if may_teach and @rng.chance(0.5) { :new } else { :plain }
+  var width = @rng.between(1, 1 << @rng.below(9)), height = @rng.between(1, 20)
+  var colors = Colors { background: u32(@rng.below(2)), ink: u32(@rng.below(3) * 0x7f_ff_80) }
+  var rendition: Int? = none
+  if dictionary.masks.size > 0 and @rng.chance(0.7) {
+    number = @rng.below(dictionary.masks.size)
+    (kind, width, height) =
+      (:known(number), dictionary.masks.get(number).width, dictionary.masks.get(number).height)
+    rendition = dictionary.renditions.find(Key { mask: u32(number), colors })
+  }
+
+  // Half of them touch the right edge or the bottom one.
+  left = max(min(@rng.below(2 * screen.right), screen.right - width), 0)
+  top = max(min(@rng.below(2 * screen.bottom), screen.bottom - height), 0)
+  box = Rect { left, top, right: left + width, bottom: top + height }
+  Draft { heading: Heading { kind, box, colors }, rendition, is_nudged: @rng.chance(0.5) }
+}
+
+fn false_lessons(cut: Strips, real: Dictionary, edit rng: Rng) -> List<u8> {
+  var liar = Liar.new(edit rng), trail = Trail {}, dictionary = copy real
+  for _ in 0..min(code_count(edit liar, rng.below(40)), 100) {
+    var draft = liar.any_draft(cut.screen(), dictionary, true)
+    opening = code_opening(edit liar, trail, draft.heading.box, draft.heading.colors.background)
+    if not code_cell(edit liar, trail, opening, dictionary, cut.screen(), true, edit draft) {
+      break
+    }
+
+    cells.learn_from(edit draft, edit dictionary, none)
+    trail = trail.then(draft.heading)
+  }
+
+  liar.writer.finish()
+}
+
+fn false_cells(cut: Strips, number: Int, dictionary: Dictionary, edit rng: Rng) -> List<u8> {
+  var liar = Liar.new(edit rng), trail = Trail {}
+  earlier = dictionary.layout.strip(number)
+  var is_gone = List.filled_by(earlier.size, _ => rng.chance(0.1)), was_replaced = false
+  code_gone(edit liar, edit is_gone)
+  for i, placement in earlier {
+    if not is_gone[i] { continue }
+    was_replaced = code_is_replaced(edit liar, was_replaced, rng.chance(0.5))
+    if not was_replaced { continue }
+    box = placement.box(dictionary.renditions.patch(placement.rendition))
+    opening =
+      code_replacing(edit liar, trail, box, dictionary.renditions.key(placement.rendition), 0)
+    var draft = liar.any_draft(cut.screen(), dictionary, false)
+    _ = code_cell(edit liar, trail, opening, dictionary, cut.screen(), true, edit draft)
+    trail = trail.then(draft.heading)
+  }
+
+  for _ in 0..min(code_count(edit liar, rng.below(1 << rng.below(6))), 100) {
+    var draft = liar.any_draft(cut.screen(), dictionary, rng.chance(0.05))
+    opening = code_opening(edit liar, trail, draft.heading.box, draft.heading.colors.background)
+    _ = code_cell(edit liar, trail, opening, dictionary, cut.screen(), true, edit draft)
+    trail = trail.then(draft.heading)
+  }
+
+  liar.writer.finish()
+}

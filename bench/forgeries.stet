@@ -1,0 +1,65 @@
+// Unpacks forged packets of both formats. It fails if one gives other pixels, and any panic ends
+// it.
+import error
+import random
+import ../codec/dictionary { Dictionary }
+import ../codec/packet
+import ../codec/series
+import ../demo/collage { Collage }
+import ../smoothtext { Packer, Screen, Unpacker }
+import ../stc1/dictionary as stc1_dictionary
+import ../stc1/packet as stc1_packet
+import ../stc1/series as stc1_series
+import ./forger { forge, forge_stc1 }
+
+const sizes = [(70, 40), (70, 40), (333, 77), (333, 77), (1, 300), (9, 9), (33_000, 20)]
+const limits = [0, 3000, 20_000, 100_000]
+
+// Tries this many forgeries of each screen of a series, in each format.
+pub fn try_series(seed: Int, width: Int, height: Int, forgeries: Int) {
+  var rng = random.new(seed), collage = Collage.new(seed, width, height)
+  limit = limits[rng.below(limits.size)]
+  var packer = Packer.new(limit), unpacker = Unpacker.new(limit), taught = Dictionary.new(limit)
+  var old_packer = stc1_dictionary.Dictionary.new(limit), old_unpacker = Unpacker.new(limit)
+  var follows: u32? = none
+  for _ in 0..4 {
+    screen = collage.next_screen(min(width, 60))
+    packed = packer.pack(screen)
+    old_packed =
+      stc1_series.pack(screen.width, screen.height, screen.rgb, follows, edit old_packer).0
+    for _ in 0..forgeries {
+      if is_fooled(unpacker, forge(packed, taught, edit rng), screen)
+          or is_fooled(old_unpacker, forge_stc1(old_packed, edit rng), screen) {
+        fail error.other("series {seed}: a forgery gave other pixels")
+      }
+    }
+
+    // A forger can mend the pixels' checksum too, and then the series goes on from what it taught.
+    var misled = copy taught
+    for _ in 0..forgeries { read_anyway(forge(packed, misled, edit rng), edit misled) }
+
+    read_anyway(packed, edit taught)
+    _ = unpacker.unpack(packed)
+    _ = old_unpacker.unpack(old_packed)
+    follows = stc1_packet.id(old_packed)
+  }
+}
+
+fn read_anyway(packed: [u8], edit dictionary: Dictionary) {
+  if packet.read(packed) is some(parts) { _ = series.unpack(parts, edit dictionary) }
+}
+
+fn is_fooled(unpacker: Unpacker, packed: [u8], screen: Screen) -> Bool {
+  var spare = copy unpacker
+  (spare.unpack(packed).rgb != screen.rgb) catch _ { false }
+}
+
+// Takes the first seed and the number of series.
+fn main() {
+  [first, count] =
+    Env.args().filter_map(arg => arg.to_int()) else fail error.other("give two numbers")
+  for seed in first..first + count {
+    (width, height) = sizes[seed % sizes.size]
+    try_series(seed, width, height, if width * height > 100_000 { 5 } else { 50 })
+  }
+}

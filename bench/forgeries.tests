@@ -1,0 +1,5 @@
+// test/forgeries.sh tries many more, on larger screens.
+test "forged packets give no other pixels and no panic" (seed: u32) {
+  set_time_limit(120s)
+  expect try_series(seed, 70, 40, 2) succeeds
+}
