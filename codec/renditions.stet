@@ -33,7 +33,7 @@ const entry_bytes = 20
 const typical_bytes = 3 * 64
 
 pub type Renditions {
-  size: Size = 0,
+  pub readonly size: Size = 0,
   entries: List<Entry>,
   by_key: Chains,
   by_pixels: Chains,

@@ -1,0 +1,79 @@
+import random
+import ../demo/collage { Collage }
+import ../demo/drawing { Font, blank, fill }
+import ./color { Color }
+
+// A difference might not spoil a screen until much later, or only in a rare case.
+fn expect_same_contents(ours: Dictionary, theirs: Dictionary, strip_count: Size) {
+  expect ours.masks.size == theirs.masks.size and ours.renditions.size == theirs.renditions.size
+  for number in 0..ours.masks.size { expect ours.masks.get(number) == theirs.masks.get(number) }
+
+  var our_pixels = List<Color>(), their_pixels = List<Color>()
+  for number in 0..ours.renditions.size {
+    key = ours.renditions.key(number)
+    expect ours.renditions.find(key) == number and theirs.renditions.find(key) == number
+    ours.renditions.patch(number).read_colors(edit our_pixels)
+    theirs.renditions.patch(number).read_colors(edit their_pixels)
+    expect our_pixels == their_pixels
+  }
+
+  for number in 0..=strip_count {
+    expect ours.layout.strip(number) == theirs.layout.strip(number)
+  }
+}
+
+// Returns what was forgotten before the screen.
+fn expect_in_step(
+  picture: Picture,
+  overdue: Forgetting,
+  edit packing: Dictionary,
+  edit unpacking: Dictionary,
+) -> Forgetting {
+  bytes = pack(picture, 0, overdue, edit packing).bytes
+  parts = packet.read(bytes) else panic("the packet was refused")
+  expect unpack(parts, edit unpacking) == picture.rgb
+  expect_same_contents(packing, unpacking, parts.strips.size)
+  parts.header.forgetting
+}
+
+test "both ends have the same dictionary and layout after every screen" (seed: u32) {
+  set_time_limit(120s)
+  var rng = random.new(seed), collage = Collage.new(seed, 120, 50)
+  limit = [1500, 3000, 6000, 20_000, 100_000][rng.below(5)]
+  var packing = Dictionary.new(limit), unpacking = Dictionary.new(limit)
+  for _ in 0..6 {
+    screen = collage.next_screen(12)
+    picture = Picture { width: screen.width, height: screen.height, rgb: screen.rgb }
+    overdue: Forgetting = if rng.chance(0.8) { :nothing } else { Forgetting.all[rng.below(3)] }
+    _ = expect_in_step(picture, overdue, edit packing, edit unpacking)
+  }
+}
+
+// At this width, a strip has 16 rows. Each strip has a price that flashes, and most text stays.
+fn flashing(font: Font, shade: Color) -> List<u8> {
+  var screen = blank(32_768, 32, 0x10_10_10)
+  for top in [1, 17] {
+    font.draw(edit screen, 4, top, "0123456789 98765 43210", 0xff_ff_ff)
+    fill(edit screen, 200, top, 60, font.height, shade)
+    font.draw(edit screen, 204, top, if top == 1 { "40.96" } else { "41.27" }, 0xff_ff_ff)
+  }
+
+  screen.rgb
+}
+
+test "they still do when strips bring new renditions, until there's no room and they're forgotten" {
+  set_time_limit(120s)
+  var packing = Dictionary.new(16_000), unpacking = Dictionary.new(16_000)
+  font = Font.new(14, :twice)
+  ways = [u32(0x10_90_10), 0x10_70_10, 0x10_50_10, 0x10_30_10].map(shade => {
+    rgb = flashing(font, shade)
+    expect_in_step(
+      Picture { width: 32_768, height: 32, rgb },
+      :nothing,
+      edit packing,
+      edit unpacking,
+    )
+  })
+
+  expect ways == [:nothing, :nothing, :nothing, :renditions]
+}
