@@ -126,7 +126,7 @@ fn Liar.new(edit rng: Rng) -> Liar {
 // A cell of any kind, anywhere on the screen. It may be off its strip, or on top of others.
 fn Liar.any_draft(edit self, screen: Rect, dictionary: Dictionary, may_teach: Bool) -> Draft {
   var kind: Kind = if may_teach and @rng.chance(0.5) { :new } else { :plain }
-  var width = @rng.between(1, 1 << @rng.below(9)), height = @rng.between(1, 20)
+  var width = @rng.between(1, 1 << @rng.below(9)), height = @rng.between(1, 1 << @rng.below(8))
   var colors = Colors { background: u32(@rng.below(2)), ink: u32(@rng.below(3) * 0x7f_ff_80) }
   var rendition: Int? = none
   if dictionary.masks.size > 0 and @rng.chance(0.7) {

@@ -12,7 +12,7 @@ import ../stc1/packet as stc1_packet
 import ../stc1/series as stc1_series
 import ./forger { forge, forge_stc1 }
 
-const sizes = [(70, 40), (70, 40), (333, 77), (333, 77), (1, 300), (9, 9), (33_000, 20)]
+const sizes = [(70, 40), (50, 150), (333, 77), (333, 77), (1, 300), (9, 9), (33_000, 20)]
 const limits = [0, 3000, 20_000, 100_000]
 
 // Tries this many forgeries of each screen of a series, in each format.
