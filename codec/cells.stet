@@ -155,7 +155,7 @@ pub inline fn read_opening(edit reader: Reader, trail: Trail) -> Opening {
 // Learns a coded cell's mask, if it's new, and how the mask came out, if there's room. The draft is
 // then as a later copy's would be. `hash` is of its pixels, and only a writer needs it.
 pub fn learn_from(edit draft: Draft, edit dictionary: Dictionary, hash: u32?) {
-  claim dictionary.limit == (old dictionary).limit
+  claim dictionary.limit == (old dictionary).limit and dictionary.has_grown_from(old dictionary)
 
   Heading { kind, box, colors } = draft.heading
   number = match kind {

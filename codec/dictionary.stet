@@ -18,6 +18,7 @@ pub type Dictionary {
   pub readonly layout: Layout,
 }
   claim @memory() <= @limit
+  claim every method except [forget] { @has_grown_from(old self) }
 
 pub fn Dictionary.new(limit: MemoryLimit) -> Dictionary {
   claim result.limit == limit
@@ -38,6 +39,20 @@ fn usable(limit: MemoryLimit) -> Size { max(limit - min(limit / 4, 65_536) - 256
 // The bytes that its lists take.
 pub spec fn Dictionary.memory(self) -> Int {
   @masks.memory() + @renditions.memory() + @layout.memory()
+}
+
+// Whether a packer's dictionary and an unpacker's have the same contents and the same room.
+pub spec fn Dictionary.agrees_with(self, other: Dictionary) -> Bool {
+  @masks.agrees_with(other.masks)
+    and @renditions.agrees_with(other.renditions)
+    and @layout.agrees_with(other.layout)
+}
+
+// Whether it has all of an earlier dictionary's masks, and tables of the same sizes.
+pub spec fn Dictionary.has_grown_from(self, earlier: Dictionary) -> Bool {
+  @masks.starts_as(earlier.masks, earlier.masks.size)
+    and @renditions.has_size_of(earlier.renditions)
+    and @layout.has_size_of(earlier.layout)
 }
 
 // Returns the new mask's number.
@@ -68,18 +83,21 @@ pub fn Dictionary.adopt(edit self, key: Key, patch: Patch, hash: u32?) -> Int? {
     return if @renditions.patch(number).has_same_pixels(patch) { number } else { none }
   }
 
-  var pixels = List<Color>()
-  patch.read_colors(edit pixels)
-  @add_rendition(key, pixels, hash)
+  @add_rendition(key, patch.colors(), hash)
 }
 
 // Takes the placements in each strip of a screen.
 pub fn Dictionary.set_layout(edit self, strips: [[Placement]]) {
   claim never allocates
   claim @limit == old @limit
+  claim @layout.holds(strips) and @layout.has_size_of(old @layout)
 
   @layout.clear()
-  for placements in strips { @layout.add_strip(placements) }
+  for number, placements in strips {
+    invariant @layout.holds(strips[..number]) and @layout.has_size_of(old @layout)
+
+    @layout.add_strip(placements)
+  }
 }
 
 // Forgets all but the first `mask_count` masks, and every rendition.

@@ -33,7 +33,7 @@ pub simd fn write(
   edit packed: [PackedStrip],
   edit dictionary: Dictionary,
 ) -> Lessons fails Full {
-  claim dictionary.limit == (old dictionary).limit
+  claim dictionary.limit == (old dictionary).limit and dictionary.has_grown_from(old dictionary)
 
   strips = Strips { width: picture.width, height: picture.height }
   found = unfamiliar_cells(strips, packed)
@@ -48,6 +48,8 @@ pub simd fn write(
   var copies = Map<u32, Int>()
   _ = code_count(edit chooser.writer, found.size)
   for cell in found {
+    invariant dictionary.has_grown_from(old dictionary)
+
     rendition = dictionary.renditions.find_pixels(picture.patch(cell.box), cell.hash)
     offer = if rendition is some(number) {
       Offer.of(dictionary, number)

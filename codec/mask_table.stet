@@ -20,8 +20,36 @@ pub type MaskTable {
   coverage: List<Coverage>,
   coverage_used: Size = 0,
 }
+  claim @size <= @entries.size and @entries.size == @by_shape.capacity()
+  claim @coverage_used <= @coverage.size < 1 << 32
+  claim every number in 0..@size { @entries[number].end() <= @coverage_used }
+  claim every later in 0..@size {
+    every number in 0..later { @entries[number].end() <= @entries[later].start }
+  }
+
+spec fn Entry.end(self) -> Int { @start + Int(@width) * @height }
+
+// Whether it has the first `count` masks of another table of the same size, in the same places.
+pub spec fn MaskTable.starts_as(self, other: MaskTable, count: Int) -> Bool {
+  @entries.size == other.entries.size
+    and @coverage.size == other.coverage.size
+    and 0 <= count <= min(@size, other.size)
+    and @used_by(count) == other.used_by(count)
+    and @entries[..count] == other.entries[..count]
+    and @coverage[..@used_by(count)] == other.coverage[..@used_by(count)]
+}
+
+spec fn MaskTable.used_by(self, count: Int) -> Int {
+  if 0 <= count < @size { @entries[count].start } else { @coverage_used }
+}
+
+// Whether they have the same masks and room. What's left of forgotten ones doesn't count.
+pub spec fn MaskTable.agrees_with(self, other: MaskTable) -> Bool {
+  @size == other.size and @starts_as(other, @size)
+}
 
 pub fn MaskTable.new(memory: Size) -> MaskTable {
+  require memory < 1 << 32
   claim result.memory() <= memory
 
   capacity = memory / (entry_bytes + chains.bytes_per_entry + typical_area)
@@ -50,6 +78,10 @@ pub fn MaskTable.learn(edit self, mask: Mask) -> Size {
   require @has_room(mask.coverage.size), mask.coverage.size == mask.width * mask.height
   claim never allocates
   claim @memory() == (old self).memory()
+  claim result == old @size and @size == result + 1 and @starts_as(old self, result)
+  claim @coverage_used == old @coverage_used + mask.coverage.size
+  claim @coverage[old @coverage_used..@coverage_used] == mask.coverage
+  claim @get(result) == mask
 
   (number, start) = (@size, @coverage_used)
   @size += 1
@@ -65,6 +97,7 @@ fn Mask.key(self) -> u32 { Shape.of(@width, @height, i => @coverage[i]).key() }
 // Forgets all but the first `count` masks.
 pub fn MaskTable.truncate(edit self, count: Size) {
   claim @memory() == (old self).memory()
+  claim @size == min(count, old @size) and @starts_as(old self, @size)
 
   if count >= @size { return }
   (@size, @coverage_used) = (count, @entries[count].start)

@@ -1,6 +1,6 @@
 // Looks at a screen's RGB bytes where they are, many pixels at a time.
 import masks
-import ./color { Color, mix, rgb }
+import ./color { Color, level, mix, rgb }
 import ./geometry { Rect, Side }
 
 // Three bytes for each pixel, row by row from the top.
@@ -103,8 +103,20 @@ inline fn Patch.is_narrow(self) -> Bool {
   (3 * @width <= 32) & ((@height - 1) * @stride + 32 <= @bytes.size)
 }
 
+// Whether each row has the same bytes as the other's, from `start` up to `end`.
+pub spec fn Patch.matches(self, other: Patch, start: Int, end: Int) -> Bool {
+  every y in 0..@height {
+    every i in start..end { @byte(y, i) == other.byte(y, i) }
+  }
+}
+
+spec fn Patch.byte(self, y: Int, i: Int) -> u8 {
+  if 0 <= y * @stride + i < @bytes.size { @bytes[y * @stride + i] } else { 0 }
+}
+
 pub inline fn Patch.has_same_pixels(self, other: Patch) -> Bool {
   require @width == other.width, @height == other.height
+  claim result == @matches(other, 0, 3 * @width)
 
   if not (@is_narrow() & other.is_narrow()) { return @has_same_columns(other) }
   same_bytes(@bytes, @stride, other.bytes, other.stride, @height) >= 3 * @width
@@ -112,8 +124,11 @@ pub inline fn Patch.has_same_pixels(self, other: Patch) -> Bool {
 
 simd fn Patch.has_same_columns(self, other: Patch) -> Bool {
   require @width == other.width, @height == other.height
+  claim result == @matches(other, 0, 3 * @width)
 
   for start in 0..3 * @width by 32 {
+    invariant @matches(other, 0, min(start, 3 * @width))
+
     same = @column(
       start,
       ours => other.column(
@@ -130,9 +145,19 @@ simd fn Patch.has_same_columns(self, other: Patch) -> Bool {
 // Returns how many bytes, up to 32, are the same at the start of every row.
 inline fn same_bytes(a: [u8], a_stride: u32, b: [u8], b_stride: u32, height: CellHeight) -> Int {
   require (height - 1) * a_stride + 32 <= a.size, (height - 1) * b_stride + 32 <= b.size
+  claim 0 <= result <= 32
+  claim every y in 0..height {
+    every i in 0..result { a[y * a_stride + i] == b[y * b_stride + i] }
+  }
+
+  claim result == 32 or any y in 0..height { a[y * a_stride + result] != b[y * b_stride + result] }
 
   var differences = [u8(0); 32]
   for y in 0..height {
+    invariant every i in 0..32 {
+      (differences[i] == 0) == every row in 0..y { a[row * a_stride + i] == b[row * b_stride + i] }
+    }
+
     (ours, theirs) = (a[y * a_stride..y * a_stride + 32], b[y * b_stride..y * b_stride + 32])
     for i in 0..32 { differences[i] |= ours[i] ^ theirs[i] }
   }
@@ -221,6 +246,12 @@ pub inline fn Patch.rows(self, top: Int, bottom: Int) -> Patch {
   Patch { ..self, bytes: @bytes[top * @stride..], height: bottom - top }
 }
 
+pub fn Patch.colors(self) -> List<Color> {
+  var colors = List<Color>()
+  @read_colors(edit colors)
+  colors
+}
+
 // Replaces the list's contents with the patch's colors.
 pub simd fn Patch.read_colors(self, edit colors: List<Color>) {
   colors.grow_to(@width * @height + 8, 0)
@@ -246,8 +277,14 @@ pub fn append_colors(edit bytes: List<u8>, colors: [Color]) {
   set_colors(edit bytes[start..], colors)
 }
 
+pub spec fn are_bytes_of(bytes: [u8], colors: [Color]) -> Bool {
+  bytes.size == 3 * colors.size
+    and every i in 0..bytes.size { bytes[i] == level(colors[i / 3], 2 - i % 3) }
+}
+
 pub simd fn set_colors(edit bytes: [u8], colors: [Color]) {
   require bytes.size == 3 * colors.size
+  claim are_bytes_of(bytes, colors)
 
   for x, color in colors {
     bytes[3 * x] = u8.wrap(color >> 16)

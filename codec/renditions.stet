@@ -6,7 +6,7 @@
 import ./blend { Colors }
 import ./chains { Chains }
 import ./color { Color, mix }
-import ./picture { CellHeight, CellWidth, Patch, max_height, patch_slack, set_colors }
+import ./picture { CellHeight, CellWidth, Patch, are_bytes_of, max_height, patch_slack, set_colors }
 
 pub data Key { mask: u32, colors: Colors }
 
@@ -40,8 +40,99 @@ pub type Renditions {
   bytes: List<u8>,
   bytes_used: Size = 0,
 }
+  claim @size > 0 or @bytes_used == 0
+  claim @size <= @entries.size and @bytes_used <= @bytes.size < 1 << 32
+  claim @by_key.capacity() == @entries.size and @by_pixels.capacity() == @entries.size
+  claim @by_key.is_within(@size)
+  claim every number in 0..@size { @entries[number].extent.end() <= @bytes_used }
+
+spec fn Extent.end(self) -> Int { @start + 3 * @width() * @height() }
+
+// Whether they have the same renditions and room. What's left of forgotten ones doesn't count, and
+// nor does the index of pixels, which only a packer keeps.
+pub spec fn Renditions.agrees_with(self, other: Renditions) -> Bool {
+  opaque
+
+  @has_size_of(other)
+    and (@size, @bytes_used) == (other.size, other.bytes_used)
+    and @by_key.agrees_with(other.by_key, @size)
+    and @bytes[..@bytes_used] == other.bytes[..@bytes_used]
+    and every number in 0..@size {
+      @key(number) == other.key(number)
+        and @extent(number).start == other.extent(number).start
+        and @extent(number).last_column == other.extent(number).last_column
+        and @extent(number).last_row == other.extent(number).last_row
+    }
+}
+
+pub spec fn Renditions.has_size_of(self, other: Renditions) -> Bool {
+  @entries.size == other.entries.size and @bytes.size == other.bytes.size
+}
+
+// A rendition's RGB bytes.
+pub spec fn Renditions.rgb(self, number: Int) -> [u8] {
+  require 0 <= number < @size
+
+  @bytes[@extent(number).start..@extent(number).end()]
+}
+
+// Whether it's an earlier table with one more rendition.
+spec fn Renditions.extends(
+  self,
+  earlier: Renditions,
+  key: Key,
+  width: Int,
+  pixels: [Color],
+) -> Bool {
+  opaque
+
+  (number, start) = (earlier.size, earlier.bytes_used)
+  @has_size_of(earlier)
+    and (@size, @bytes_used) == (number + 1, start + 3 * pixels.size)
+    and @by_key.extends(earlier.by_key, key.hash(), number)
+    and @entries[..number] == earlier.entries[..number]
+    and @key(number) == key
+    and (@extent(number).start, @extent(number).width()) == (start, width)
+    and width * @extent(number).height() == pixels.size
+    and @bytes[..start] == earlier.bytes[..start]
+    and are_bytes_of(@bytes[start..@bytes_used], pixels)
+}
+
+proof fn additions_agree(
+  ours: Renditions,
+  theirs: Renditions,
+  ours_after: Renditions,
+  theirs_after: Renditions,
+  key: Key,
+  width: Int,
+  pixels: [Color],
+) {
+  require ours.agrees_with(theirs)
+  require ours_after.extends(ours, key, width, pixels),
+    theirs_after.extends(theirs, key, width, pixels)
+
+  about ours_after.extends(ours, key, width, pixels),
+    theirs_after.extends(theirs, key, width, pixels)
+  claim ours_after.agrees_with(theirs_after)
+
+  unfold ours_after.extends(ours, key, width, pixels)
+  unfold theirs_after.extends(theirs, key, width, pixels)
+  (start, end) = (ours.bytes_used, ours_after.bytes_used)
+  prove ours_after.bytes[start..end] == theirs_after.bytes[start..end]
+}
+
+pub proof fn finds_the_same(ours: Renditions, theirs: Renditions, key: Key) {
+  require ours.agrees_with(theirs)
+
+  about ours.agrees_with(theirs), ours.by_key.candidates(key.hash())
+  claim ours.find(key) == theirs.find(key)
+  claim ours.is_free(key) == theirs.is_free(key)
+
+  chains.candidates_agree(ours.by_key, theirs.by_key, ours.size, key.hash())
+}
 
 pub fn Renditions.new(memory: Size) -> Renditions {
+  require memory < 1 << 32
   claim result.memory() <= memory
 
   capacity = memory / (entry_bytes + 2 * chains.bytes_per_entry + typical_bytes)
@@ -83,6 +174,11 @@ pub fn Renditions.add(
   require pixels.size == width * height, @has_room(pixels.size)
   claim @memory() == (old self).memory()
   claim never allocates
+  claim result == old @size and @size == result + 1 and @key(result) == key
+  claim are_bytes_of(@rgb(result), pixels) and @extends(old self, key, width, pixels)
+  claim every number in 0..result {
+    @key(number) == (old self).key(number) and @rgb(number) == (old self).rgb(number)
+  }
 
   (number, start) = (@size, @bytes_used)
   @size += 1
@@ -112,6 +208,10 @@ pub fn Renditions.forget_all(edit self) {
 
 // Returns the number of the rendition that was last added with this key.
 pub inline fn Renditions.find(self, key: Key) -> Int? {
+  claim if result is some(number) { 0 <= number < @size and @key(number) == key }
+  claim result == @by_key.candidates(key.hash())
+    .first_where(number => 0 <= number < @size and @entries[number].key == key)
+
   @by_key.find(key.hash(), number => @entries[number].key == key)
 }
 
