@@ -6,19 +6,51 @@
 // The format is written once, against the Coder trait, so its two directions can't drift apart.
 // Each `code_` function takes the value to write and returns the value that was coded. A Writer
 // returns what it was given. A Reader ignores that, and returns what it read.
+import ./interval { Interval, Source }
 
 pub type RawWidth = Int where 0 <= it <= 16
 
 pub trait Coder {
+  // The second format's Writer and Reader answer these, for proofs.
+  spec source(self) -> Source { :unknown }
+  spec interval(self) -> Interval { Interval.start(0) }
+
   // Codes a decision by the odds in a slot, and then moves the odds toward it.
   code_bit(edit self, slot: Int, bit: Bool) -> Bool
+    claim every value: Bool {
+      spec end = (old self).interval().then_bit(slot, value)
+      if (old self).is_bound_for(end, value == bit) {
+        result == value and @has_reached(end, old self)
+      }
+    }
 
   // Codes the low `width` bits of a value at one bit each.
   code_raw(edit self, width: RawWidth, value: Int) -> Int
+    claim every bits: Int {
+      spec end = (old self).interval().then_raw(width, bits)
+      if 0 <= bits < 1 << width
+          and (old self).is_bound_for(end, bits == value & ((1 << width) - 1)) {
+        result == bits and @has_reached(end, old self)
+      }
+    }
 
   recall(self, slot: Int) -> u32
   remember(edit self, slot: Int, value: u32)
 
   // Whether the rest can be skipped, because the input is damaged or a trial is over its budget.
   has_given_up(self) -> Bool
+}
+
+// Whether it has to code the value that leads to `end`. A writer does if it's given that value, and
+// a reader does if its bytes lie there.
+pub spec fn Coder.is_bound_for(self, end: Interval, is_given: Bool) -> Bool {
+  match @source() {
+    :given => is_given
+    :bytes(bytes) => end.holds(bytes)
+    :unknown => false
+  }
+}
+
+pub spec fn Coder.has_reached(self, end: Interval, earlier: Self) -> Bool {
+  @interval() == end and @source() == earlier.source()
 }

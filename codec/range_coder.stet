@@ -1,11 +1,12 @@
 // An adaptive binary range coder. It moves three bytes at a time, so that it seldom has to.
 import ./coder { Coder, RawWidth }
+import ./interval { Interval, Source, byte_at, digit_at, digits_spell, shortened, value_of, window }
 
 // A *digit* is shifted out whenever the range falls to `min_range`.
 const digit_bits = 24
 const digit_bytes = 3
-const min_range = 1 << 32
-const full_range = min_range << digit_bits
+pub const min_range = 1 << 32
+pub const full_range = min_range << digit_bits
 
 type Range = Int where min_range < it <= full_range
 
@@ -25,13 +26,20 @@ fn make_paces() -> [Pace; 256] {
 }
 
 // Returns the part of the range that stands for `true`. Neither part is less than 1 in 65,536.
-inline fn true_share(range: Range, odds: u32) -> Int {
+pub inline fn true_share(range: Range, odds: u32) -> Int {
   claim range >> 16 <= result <= range - (range >> 16)
 
   (range >> 16) * (Int(u16.wrap((odds >> 16) ^ 0x8000) | 1))
 }
 
-inline fn updated(odds: u32, bit: Bool) -> u32 {
+// Returns where a decision's part of the range starts, and its size, without a branch.
+inline fn part_for(bit: Bool, share: Int, rest: Int) -> (Int, Int) {
+  claim result == if bit { (0, share) } else { (share, rest) } by { cases bit }
+
+  (share & (Int(bit) - 1), rest ^ ((share ^ rest) & -Int(bit)))
+}
+
+pub inline fn updated(odds: u32, bit: Bool) -> u32 {
   pace = paces[u8.wrap(odds)]
   chance = Int(i32.wrap(odds))
   target = (Int(bit) << 32) - (1 << 31) - Int(bit)
@@ -70,20 +78,36 @@ pub type Writer {
   overwritten: List<(u32, u32)> = [],  // The slots that a trial has changed, with their old values.
 }
 
-pub fn Writer.new(slot_count: Size) -> Writer { Writer { model: List.filled(slot_count, u32(0)) } }
+pub fn Writer.new(slot_count: Size) -> Writer {
+  claim result.interval() == Interval.start(slot_count)
+
+  Writer { model: List.filled(slot_count, u32(0)) }
+}
 
 pub Writer is Coder {
+  spec fn source(self) -> Source { :given }
+
+  spec fn interval(self) -> Interval {
+    low = full_range * value_of(@digits) + @low
+    Interval { model: @model, low, range: @range, digits: @digits.size }
+  }
+
   inline fn code_bit(edit self, slot: Int, bit: Bool) -> Bool {
+    claim result == bit and @interval() == (old self).interval().then_bit(slot, bit)
+
     odds = @model[slot]
     @remember(slot, updated(odds, bit))
     share = true_share(@range, odds)
-    rest = @range - share
-    @low += share & (Int(bit) - 1)
-    @narrow(rest ^ ((share ^ rest) & -Int(bit)))
+    (start, range) = part_for(bit, share, @range - share)
+    @low += start
+    @narrow(range)
     bit
   }
 
   inline fn code_raw(edit self, width: RawWidth, value: Int) -> Int {
+    claim result == value & ((1 << width) - 1)
+    claim @interval() == (old self).interval().then_raw(width, result)
+
     bits = value & ((1 << width) - 1)
     @low += bits * (@range >> width)
     @narrow(@range >> width)
@@ -153,12 +177,25 @@ inline fn Writer.try_out(
 const left_out = 4
 
 pub fn Writer.finish(self) -> List<u8> {
+  claim result.size == digit_bytes * (@digits.size + 1)
+  claim if @interval().is_proper() { @interval().holds(result) }
+
   var bytes = List.filled(digit_bytes * (@digits.size + 1), u8(0)), sum = @low.ceil_div(min_range)
-  for i in reverse 0..=@digits.size {
+  spec size = @digits.size + 1
+  spec number = (value_of(@digits) << digit_bits) + sum
+  for i in reverse 0..@digits.size + 1 {
+    invariant bytes.size == digit_bytes * size
+    invariant i == 0
+      or shortened(number, size - i) == (value_of(@digits[..i - 1]) << digit_bits) + sum
+    invariant every k in i..size {
+      digit_at(bytes, 3 * k) == shortened(number, size - 1 - k) & 0xff_ffff
+    }
+
     bytes.chunk(i, digit_bytes).copy_from(u32.wrap(sum).be_bytes()[1..])
     sum = (sum >> digit_bits) + if i > 0 { @digits[i - 1] } else { 0 }
   }
 
+  proof if @interval().is_proper() { digits_spell(bytes, number, size, size) }
   bytes
 }
 
@@ -172,8 +209,13 @@ pub type Reader {
   range: Range = full_range,
   pub readonly is_damaged: Bool,
 }
+  claim 0 <= @offset < @range
+  claim @position >= digit_bytes + left_out and (@position - left_out) % digit_bytes == 0
 
 pub fn Reader.new(slot_count: Size, input: [u8]) -> Reader {
+  claim result.interval() == Interval.start(slot_count)
+  claim if input.size >= digit_bytes { result.source() == :bytes(input) }
+
   position = digit_bytes + left_out
   Reader {
     model: List.filled(slot_count, u32(0)),
@@ -186,6 +228,14 @@ pub fn Reader.new(slot_count: Size, input: [u8]) -> Reader {
 
 // Reads zeros past the end of the input.
 fn padded_number(input: [u8], start: Size, size: Int) -> Int {
+  require size == digit_bytes or size == digit_bytes + left_out
+  claim result
+    == if size == digit_bytes {
+      digit_at(input, start)
+    } else {
+      (digit_at(input, start) << 32) + (digit_at(input, start + 3) << 8) + byte_at(input, start + 6)
+    }
+
   var number = 0
   for at in start..start + size {
     number = 256 * number + if at < input.size { input[at] } else { 0 }
@@ -195,14 +245,24 @@ fn padded_number(input: [u8], start: Size, size: Int) -> Int {
 }
 
 pub Reader is Coder {
+  // Reading past the end is the only damage that doesn't lose its place.
+  spec fn source(self) -> Source {
+    if @is_damaged and @position <= @input.size + left_out { :unknown } else { :bytes(@input) }
+  }
+
+  spec fn interval(self) -> Interval {
+    digits = (@position - left_out) / digit_bytes - 1
+    Interval { model: @model, low: window(@input, digits) - @offset, range: @range, digits }
+  }
+
   inline fn code_bit(edit self, slot: Int, _bit: Bool) -> Bool {
     odds = @model[slot]
     share = true_share(@range, odds)
-    rest = @range - share
     bit = @offset < share
     @model[slot] = updated(odds, bit)
-    @offset -= share & (Int(bit) - 1)
-    @narrow(rest ^ ((share ^ rest) & -Int(bit)))
+    (start, range) = part_for(bit, share, @range - share)
+    @offset -= start
+    @narrow(range)
     bit
   }
 
@@ -222,6 +282,8 @@ pub Reader is Coder {
 }
 
 inline fn Reader.narrow(edit self, range: Int) {
+  proved require @offset < range
+
   if range > min_range {
     @range = range
     return
@@ -240,4 +302,10 @@ inline fn Reader.narrow(edit self, range: Int) {
 }
 
 // Whether the input held exactly the decisions that were read.
-pub fn Reader.is_finished(self) -> Bool { not @is_damaged and @position == @input.size + left_out }
+pub fn Reader.is_finished(self) -> Bool {
+  claim if @source() is :bytes(input) and input.size == digit_bytes * (@interval().digits + 1) {
+    result
+  }
+
+  not @is_damaged and @position == @input.size + left_out
+}

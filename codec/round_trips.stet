@@ -1,0 +1,66 @@
+// Laws that say that what's written is read back. Each runs the real writer and the real reader.
+import ./coder { Coder, RawWidth }
+import ./interval { Interval }
+import ./range_coder { Reader, Writer }
+
+pub type Decision = bit(Size, Bool) | raw(RawWidth, u16)
+
+spec fn after(start: Interval, decisions: [Decision], count: Int) -> Interval {
+  require count <= decisions.size
+  claim result.is_within(start)
+
+  if count <= 0 { return start }
+  then(after(start, decisions, count - 1), decisions[count - 1])
+}
+
+spec fn then(before: Interval, decision: Decision) -> Interval {
+  claim result.is_within(before)
+
+  match decision {
+    :bit(slot, bit) => before.then_bit(slot, bit)
+    :raw(width, value) => before.then_raw(width, Int(value) & ((1 << width) - 1))
+  }
+}
+
+proof fn only_narrows(start: Interval, decisions: [Decision], count: Int, later: Int) {
+  require 0 <= count <= later <= decisions.size
+  decreases later
+  claim after(start, decisions, later).is_within(after(start, decisions, count))
+
+  if count < later { only_narrows(start, decisions, count, later - 1) }
+}
+
+// Returns whether the decision that was coded is the one that was meant. A reader isn't told it.
+fn code_decision<C: Coder>(edit coder: C, meant: Decision, is_told: Bool) -> Bool {
+  spec end = then((old coder).interval(), meant)
+  claim if (old coder).is_bound_for(end, is_told) { result and coder.has_reached(end, old coder) }
+
+  match meant {
+    :bit(slot, bit) => coder.code_bit(slot, is_told and bit) == bit
+    :raw(width, value) =>
+      coder.code_raw(width, if is_told { value } else { 0 }) == Int(value) & ((1 << width) - 1)
+  }
+}
+
+pub fn decisions_are_read_back(slot_count: Size, decisions: [Decision]) -> Bool {
+  claim result
+
+  spec start = Interval.start(slot_count)
+  var writer = Writer.new(slot_count)
+  for i, decision in decisions {
+    invariant writer.interval() == after(start, decisions, i)
+
+    if not code_decision(edit writer, decision, true) { return false }
+  }
+
+  bytes = writer.finish()
+  var reader = Reader.new(slot_count, bytes)
+  for i, decision in decisions {
+    invariant reader.interval() == after(start, decisions, i) and reader.source() == :bytes(bytes)
+
+    proof only_narrows(start, decisions, i + 1, decisions.size)
+    if not code_decision(edit reader, decision, false) { return false }
+  }
+
+  reader.is_finished()
+}
