@@ -19,6 +19,8 @@ pub spec fn Interval.start(slot_count: Size) -> Interval {
 }
 
 pub spec fn Interval.then_bit(self, slot: Int, bit: Bool) -> Interval {
+  opaque
+
   claim result.is_within(self)
 
   if not 0 <= slot < @model.size { return self }
@@ -28,6 +30,8 @@ pub spec fn Interval.then_bit(self, slot: Int, bit: Bool) -> Interval {
 }
 
 pub spec fn Interval.then_raw(self, width: Int, bits: Int) -> Interval {
+  opaque
+
   claim result.is_within(self)
 
   if not (0 <= width <= 16 and 0 <= bits < 1 << width) { return self }
@@ -43,11 +47,15 @@ pub spec fn Interval.part(self, start: Int, range: Int) -> Interval {
 }
 
 pub spec fn Interval.holds(self, bytes: [u8]) -> Bool {
+  opaque
+
   @low <= window(bytes, @digits) < @low + @range
 }
 
 // Whether it lies inside the first interval, so that no carry can pass the first byte.
 pub spec fn Interval.is_proper(self) -> Bool {
+  opaque
+
   0 <= @low and @low + @range <= full_range * scale(@digits)
 }
 
@@ -57,7 +65,7 @@ pub spec fn Interval.is_within(self, outer: Interval) -> Bool {
 }
 
 // Where a coder's decisions come from. Nothing is claimed of one whose source is unknown.
-pub spec type Source = given | bytes(List<u8>) | unknown
+pub type Source = given | bytes(List<u8>) | unknown
 
 // The value of the first 7 + 3 * digits bytes.
 pub spec fn window(bytes: [u8], digits: Int) -> Int {

@@ -1,5 +1,8 @@
 // Laws that say that what's written is read back. Each runs the real writer and the real reader.
+import ./blend { Colors, Coverage }
 import ./coder { Coder, RawWidth }
+import ./color { Color, are_colors }
+import ./corrections { code_corrected }
 import ./interval { Interval }
 import ./range_coder { Reader, Writer }
 
@@ -63,4 +66,22 @@ pub fn decisions_are_read_back(slot_count: Size, decisions: [Decision]) -> Bool 
   }
 
   reader.is_finished()
+}
+
+// However badly the mask fits. `unread` is whatever the reader's buffer held.
+pub fn corrections_are_read_back(
+  colors: Colors,
+  mask: [Coverage],
+  pixels: List<Color>,
+  unread: List<Color>,
+) -> Bool {
+  require pixels.size == mask.size, unread.size == mask.size
+  claim if are_colors(pixels, mask.size) { result }
+
+  var writer = Writer.new(corrections.slot_count), written = copy pixels
+  code_corrected(edit writer, 0, colors, mask, edit written)
+  bytes = writer.finish()
+  var reader = Reader.new(corrections.slot_count, bytes), read = copy unread
+  code_corrected(edit reader, 0, colors, mask, edit read)
+  written == pixels and read == pixels and reader.is_finished()
 }

@@ -2,3 +2,8 @@
 test "decisions are read back" (bits: List<Bool>, width: RawWidth, value: u16) {
   expect decisions_are_read_back(1, bits.map(bit => Decision.bit(0, bit)) + [:raw(width, value)])
 }
+
+test "corrections are read back" {
+  colors = Colors { background: 0x10_10_10, ink: 0xf0_f0_f0 }
+  expect corrections_are_read_back(colors, [0, 99, 255], [0x10_10_10, 0x12_34_56, 0], [7, 7, 7])
+}
