@@ -4,6 +4,7 @@ import ./coder { Coder, RawWidth }
 import ./color { Color, are_colors }
 import ./corrections { code_corrected }
 import ./interval { Interval }
+import ./nudges { can_nudge, code_nudged }
 import ./range_coder { Reader, Writer }
 
 pub type Decision = bit(Size, Bool) | raw(RawWidth, u16)
@@ -83,5 +84,22 @@ pub fn corrections_are_read_back(
   bytes = writer.finish()
   var reader = Reader.new(corrections.slot_count, bytes), read = copy unread
   code_corrected(edit reader, 0, colors, mask, edit read)
+  written == pixels and read == pixels and reader.is_finished()
+}
+
+pub fn nudges_are_read_back(
+  colors: Colors,
+  mask: [Coverage],
+  pixels: List<Color>,
+  unread: List<Color>,
+) -> Bool {
+  require pixels.size == mask.size, unread.size == mask.size
+  claim if are_colors(pixels, mask.size) and can_nudge(colors, mask, pixels) { result }
+
+  var writer = Writer.new(0), written = copy pixels
+  code_nudged(edit writer, colors, mask, edit written)
+  bytes = writer.finish()
+  var reader = Reader.new(0, bytes), read = copy unread
+  code_nudged(edit reader, colors, mask, edit read)
   written == pixels and read == pixels and reader.is_finished()
 }

@@ -7,3 +7,8 @@ test "corrections are read back" {
   colors = Colors { background: 0x10_10_10, ink: 0xf0_f0_f0 }
   expect corrections_are_read_back(colors, [0, 99, 255], [0x10_10_10, 0x12_34_56, 0], [7, 7, 7])
 }
+
+test "nudges are read back" {
+  colors = Colors { background: 0x10_10_10, ink: 0xf0_f0_f0 }
+  expect nudges_are_read_back(colors, [0, 255], [0x10_10_10, 0xf1_ef_f0], [7, 7])
+}
