@@ -97,6 +97,8 @@ simd fn code_pixels<C: Coder>(
   may_teach: Bool,
   edit draft: Draft,
 ) -> Bool {
+  claim coder.is_past(old coder)
+
   Heading { kind, box, colors } = draft.heading
   resize(edit draft.pixels, box.area(), 0)
   match kind {

@@ -100,8 +100,7 @@ fn Chooser.reuse(
   opening: Opening,
   offer: Offer,
 ) -> Bool {
-  // This is never more than the plain pixels' length, and usually more than the offer's.
-  var floor = @writer.length().plus_bytes(size_bytes)
+  var floor = @first_floor()
   if offer.rendition is none {
     coverage = dictionary.masks.get(offer.key.mask).coverage
     guess = floor.plus_bytes(
@@ -128,6 +127,10 @@ fn Chooser.reuse(
   }
 }
 
+// This is less than the plain pixels' length, by `shortcut_is_safe`, and usually more than an
+// offer's.
+inline fn Chooser.first_floor(self) -> Length { @writer.length().plus_bytes(size_bytes) }
+
 // Returns the length that the plain pixels lead to, or a shorter one that's over the budget.
 fn Chooser.plain_length(
   edit self,
@@ -153,8 +156,48 @@ simd fn write_draft(
   picture: Picture,
   edit draft: Draft,
 ) {
+  // Plain pixels spend more than any one decision can on their kind and size alone.
+  claim if (old draft).heading.kind is :plain {
+    (old writer).length().plus_decision().is_less_than(writer.length())
+  }
+
   screen = Rect { left: 0, top: 0, right: picture.width, bottom: picture.height }
   if not code_cell(edit writer, trail, opening, dictionary, screen, true, edit draft) {
     panic("the chooser drafted a cell that the format doesn't allow")
   }
+}
+
+// The rest are laws. Each writes a cell's plain pixels in full, on a copy of the writer.
+
+// An offer that's under `reuse`'s first floor costs less than the plain pixels.
+pub fn shortcut_is_safe(
+  chooser: Chooser,
+  dictionary: Dictionary,
+  picture: Picture,
+  opening: Opening,
+) -> Bool {
+  require chooser.draft.heading.kind is :plain
+  claim result
+
+  var plain = copy chooser
+  write_draft(edit plain.writer, plain.trail, opening, dictionary, picture, edit plain.draft)
+  chooser.first_floor().is_less_than(plain.writer.length())
+}
+
+// A cell that's kept from the last screen costs one decision at most, and so less than they do.
+pub fn keeping_is_cheaper(
+  chooser: Chooser,
+  dictionary: Dictionary,
+  picture: Picture,
+  opening: Opening,
+  slot: Size,
+  flag: Bool,
+) -> Bool {
+  require chooser.draft.heading.kind is :plain
+  claim result
+
+  var plain = copy chooser, kept = copy chooser.writer
+  write_draft(edit plain.writer, plain.trail, opening, dictionary, picture, edit plain.draft)
+  _ = kept.code_bit(slot, flag)
+  kept.length().is_less_than(plain.writer.length())
 }

@@ -96,3 +96,12 @@ const mottled_then_flat = [
 test "a mask whose corrections cost more than the plain pixels is turned down" {
   expect expect_cheaper_choices(sketch(mottled_then_flat)) == (0, 1)
 }
+
+test "the laws about plain pixels hold for the cheapest cell there is" {
+  drawn = sketch(["."])
+  var chooser = Chooser { writer: Writer.new(cells.lesson_slot_count) }
+  chooser.draft.pixels = [0]
+  opening = code_opening(edit chooser.writer, chooser.trail, chooser.draft.heading.box, 0)
+  expect shortcut_is_safe(chooser, Dictionary.new(0), drawn.picture(), opening)
+  expect keeping_is_cheaper(chooser, Dictionary.new(0), drawn.picture(), opening, 0, false)
+}

@@ -17,6 +17,7 @@ pub trait Coder {
 
   // Codes a decision by the odds in a slot, and then moves the odds toward it.
   code_bit(edit self, slot: Int, bit: Bool) -> Bool
+    claim @is_past(old self)
     claim every value: Bool {
       spec end = (old self).interval().then_bit(slot, value)
       if (old self).is_bound_for(end, value == bit) {
@@ -26,6 +27,7 @@ pub trait Coder {
 
   // Codes the low `width` bits of a value at one bit each.
   code_raw(edit self, width: RawWidth, value: Int) -> Int
+    claim @is_past(old self)
     claim every bits: Int {
       spec end = (old self).interval().then_raw(width, bits)
       if 0 <= bits < 1 << width
@@ -35,7 +37,9 @@ pub trait Coder {
     }
 
   recall(self, slot: Int) -> u32
+
   remember(edit self, slot: Int, value: u32)
+    claim @is_past(old self)
 
   // Whether the rest can be skipped, because the input is damaged or a trial is over its budget.
   has_given_up(self) -> Bool
@@ -53,4 +57,10 @@ pub spec fn Coder.is_bound_for(self, end: Interval, is_given: Bool) -> Bool {
 
 pub spec fn Coder.has_reached(self, end: Interval, earlier: Self) -> Bool {
   @interval() == end and @source() == earlier.source()
+}
+
+// Whether it has coded at least as many bits as it had then.
+pub spec fn Coder.is_past(self, earlier: Self) -> Bool {
+  (now, then) = (@interval(), earlier.interval())
+  now.digits > then.digits or (now.digits == then.digits and now.range <= then.range)
 }

@@ -26,6 +26,7 @@ pub fn code_corrected<C: Coder>(
   edit pixels: [Color],
 ) {
   require pixels.size == mask.size
+  claim coder.is_past(old coder)
   spec start = (old coder).interval()
   claim every meant: List<Color> {
     if are_colors(meant, mask.size) {
@@ -91,6 +92,7 @@ inline fn code_pixel<C: Coder>(
   coverage: Coverage,
   given: Color,
 ) -> Color {
+  claim coder.is_past(old coder)
   claim every meant: Color {
     spec end = after_pixel((old coder).interval(), slots, scale, colors, coverage, meant)
     if meant < 1 << 24 and (old coder).is_bound_for(end, meant == given) {
@@ -150,6 +152,7 @@ inline fn code_errors<C: Coder>(
   coverage: Coverage,
   given: Color,
 ) -> Color {
+  claim coder.is_past(old coder)
   spec start = (old coder).interval()
   claim every meant: Color {
     spec end = after_errors(start, slots, colors, coverage, meant, 3)

@@ -194,6 +194,8 @@ fn code_step<C: Coder>(edit coder: C, half: Int, given: Step) -> Step {
 
 // A font puts the same space between a pair of characters each time, so that's remembered.
 inline fn code_spacing<C: Coder>(edit coder: C, before: u32, after: u32, given: Step) -> Step {
+  claim coder.is_past(old coder)
+
   slot = spacings + Int(mix(mix(0, before), after) >> (32 - spacing_bits))
   saved = coder.recall(slot)
   usual = Step { across: Int(saved >> 8) - 1, down: i8.wrap(saved) }
@@ -206,6 +208,8 @@ inline fn code_spacing<C: Coder>(edit coder: C, before: u32, after: u32, given: 
 
 // Tries the likely ink first, or else the one that was last used on this background.
 inline fn code_ink<C: Coder>(edit coder: C, opening: Opening, given: Color) -> Color {
+  claim coder.is_past(old coder)
+
   background = opening.background
   last = opening.likely?.ink else coder.recall(last_inks + place(background))
   if coder.code_bit(color_odds + 2 + Int(opening.is_jump), given == last) { return last }

@@ -44,6 +44,7 @@ pub simd fn code_nudged<C: Coder>(
   edit pixels: [Color],
 ) {
   require pixels.size == mask.size
+  claim coder.is_past(old coder)
   claim every meant: List<Color> {
     if are_nudged(colors, mask, meant) {
       spec end = after_nudges((old coder).interval(), colors, mask, meant)

@@ -24,6 +24,7 @@ proof fn passes_through(start: Interval, slots: Int, node: Int, places: Int) {
 // The slots that code_tree needs are 1 << width.
 pub inline fn code_tree<C: Coder>(edit coder: C, slots: Int, width: Int, value: Int) -> Int {
   require 0 <= width <= 12
+  claim coder.is_past(old coder)
   spec start = (old coder).interval()
   claim 0 <= result < 1 << width
   claim every meant in 0..1 << width {
@@ -75,6 +76,7 @@ pub const number_slots = max_width + (2 << learned_width)
 // of its own, so one that's common becomes cheap.
 pub simd fn code_number<C: Coder>(edit coder: C, slots: Int, value: Int) -> Int {
   require 0 <= value < 1 << max_width
+  claim coder.is_past(old coder)
 
   given = value + 1
   var width = 0
@@ -141,6 +143,7 @@ spec fn after_magnitude(start: Interval, slots: Int, magnitude: Int) -> Interval
 
 // Codes whether it's zero, its sign, its magnitude's width, and then the rest of its magnitude.
 pub inline fn code_residual<C: Coder>(edit coder: C, slots: Int, value: i8) -> i8 {
+  claim coder.is_past(old coder)
   claim every meant: i8 {
     spec end = after_residual((old coder).interval(), slots, meant)
     if (old coder).is_bound_for(end, meant == value) {

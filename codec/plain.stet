@@ -32,6 +32,8 @@ pub fn code_rows<C: Coder>(
   edit pixels: [Color],
   outside: Color,
 ) {
+  claim coder.is_past(old coder)
+
   for start in 0..pixels.size by width {
     if coder.has_given_up() { return }
     above = max(start - width, 0)
@@ -48,6 +50,8 @@ pub simd fn code_row<C: Coder>(
   edit row: [Color],
   outside: Color,
 ) {
+  claim coder.is_past(old coder)
+
   var left = outside, above_left = outside, outcome = Outcome.continued
   for x, edit pixel in row {
     near = Neighbors {
@@ -70,6 +74,8 @@ inline fn code_pixel<C: Coder>(
   last: Outcome,
   given: Color,
 ) -> (Color, Outcome) {
+  claim coder.is_past(old coder)
+
   odds = slots + guess_odds + 4 * (16 * Int(last) + near.pattern())
 
   // This carries on both flat areas and straight edges.
@@ -132,6 +138,8 @@ inline fn code_level<C: Coder>(
   predicted: u8,
   given: u8,
 ) -> u8 {
+  claim coder.is_past(old coder)
+
   odds = slots + hint.abs().bit_width() * residual_slots
   corrected(predicted, code_residual(edit coder, odds, residual(given, predicted)))
 }

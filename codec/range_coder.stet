@@ -67,6 +67,19 @@ pub inline fn Length.plus_bytes(self, count: Size) -> Length {
   }
 }
 
+// No decision leads to more than this, whatever its odds.
+pub spec fn Length.plus_decision(self) -> Length {
+  require @digits < 1 << 50
+  claim not result.is_less_than(@plus_bytes(2))
+
+  range = @range >> 16
+  if range > min_range {
+    Length { digits: @digits, range }
+  } else {
+    Length { digits: @digits + 1, range: range << digit_bits }
+  }
+}
+
 // A digit may be too large by a carry, which `finish` passes on to those before it.
 pub type Writer {
   model: List<u32>,
@@ -94,6 +107,7 @@ pub Writer is Coder {
 
   inline fn code_bit(edit self, slot: Int, bit: Bool) -> Bool {
     claim result == bit and @interval() == (old self).interval().then_bit(slot, bit)
+    claim not (old self).length().plus_decision().is_less_than(@length())
 
     odds = @model[slot]
     @remember(slot, updated(odds, bit))

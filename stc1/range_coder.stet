@@ -178,6 +178,8 @@ pub Reader is Coder {
 }
 
 inline fn Reader.normalize(edit self) {
+  claim @input == old @input and @model == old @model
+
   while @range <= min_range {
     @range <<= 8
     @offset = (@offset << 8) | u64(@next_byte())
