@@ -51,6 +51,11 @@ pub fn write(edit out: List<u8>, bytes: [u8]) {
 }
 
 pub fn read(edit input: Cursor, size: Size) -> List<u8> fails Damaged | cursor.Error {
+  require size <= max_size
+  claim never panics
+  claim terminates
+  claim if succeeds { result.size == size }
+
   if size == 0 { return [] }
   match Mode.all.get(input.u8()) else fail Damaged {} {
     :stored => copy input.bytes(size)
@@ -143,6 +148,8 @@ type Grade = Int where 0 <= it <= 48
 fn grade_of(count: u32) -> Grade { (u64(count) * count).bit_width() }
 
 fn weight_of(grade: Grade) -> Int {
+  claim 0 <= result <= 1 << 26
+
   if grade == 0 { 0 } else { (5 + 2 * (1 - grade % 2)) << ((grade - 1) / 2) }
 }
 
@@ -162,10 +169,16 @@ fn write_grades(edit out: List<u8>, grades: [Grade]) {
 }
 
 fn read_grades(edit input: Cursor) -> List<Grade> fails Damaged | cursor.Error {
+  claim never panics
+  claim if succeeds { 0 < result.size <= 256 and result[result.size - 1] > 0 }
+
   count = Int(input.u8()) + 1
   var grades = List<Grade>(), at = 0, last = 0
   grades.reserve(count)
-  for _ in 0..count {
+  for i in 0..count {
+    invariant grades.size == i and 0 <= at <= 15 * i
+    invariant last == if i == 0 { 0 } else { grades[i - 1] }
+
     if at > 8 * input.rest.size { fail Damaged {} }
     word = low_bits.peek_at(input.rest, at)
     zeros = word.trailing_zeros()
@@ -182,31 +195,112 @@ fn read_grades(edit input: Cursor) -> List<Grade> fails Damaged | cursor.Error {
 }
 
 // `shares` says how many states stand for each byte, and `bytes` which byte each state stands for.
-data Table { width: Width, shares: List<Int>, bytes: List<u8> }
+type Table { width: Width, shares: List<Int>, bytes: List<u8> }
+  claim @shares.size <= 256 and @bytes.size == 1 << @width
+  claim every share in @shares { 0 <= share <= @bytes.size }
+  claim every byte in @bytes { byte < @shares.size and @shares[byte] > 0 }
 
 // Each byte that occurs gets one state, and the rest are shared out by weight.
 fn Table.of(grades: [Grade], size: Size) -> Table {
+  require 0 < grades.size <= 256, grades[grades.size - 1] > 0
+  claim never panics
+
   used = grades.count(grade => grade > 0)
   width = max(size.bit_width() - 4, used.bit_width() + 1).clamp(min_width, max_width)
   states = 1 << width
+  prove every n in 0..=grades.size { 0 <= grades[..n].sum(weight_of) <= n << 26 }
   total = grades.sum(weight_of)
   var shares = grades.map(grade => max(weight_of(grade) * states - total, 0))
+  prove every share in shares { 0 <= share <= 1 << 38 }
+  prove every n in 0..=shares.size { 0 <= shares[..n].sum() <= n << 38 }
   all_excess = shares.sum() + 1
+  spec excesses = shares
+  prove 0 < used < states
 
   var excess = 1, given = 0, bytes = List.filled(states, u8(0)), state = 0
-  step = states / 2 + states / 8 + 3
+  spec var filled = 0
   for byte, edit share in shares {
+    invariant shares.size == grades.size and shares[byte..] == excesses[byte..]
+    invariant excess == 1 + excesses[..byte].sum()
+    invariant given
+      == if grades[..byte].count(grade => grade > 0) == 0 {
+        0
+      } else {
+        excess * (states - used) / all_excess
+      }
+
+    invariant 0 <= given <= states - used
+    invariant filled == given + grades[..byte].count(grade => grade > 0)
+    invariant every k in 0..byte {
+      0 <= shares[k] <= states and (grades[k] == 0 or shares[k] > 0)
+    }
+
+    invariant bytes.size == states and state == state_at(width, filled)
+    invariant every k in 0..filled {
+      bytes[state_at(width, k)] < grades.size and grades[bytes[state_at(width, k)]] > 0
+    }
+
     if grades[byte] == 0 { continue }
     excess += share
+    prove 1 <= excess <= all_excess <= 1 << 47
+    prove 0 <= excess * (states - used) <= 1 << 59
     due = excess * (states - used) / all_excess
     (share, given) = (1 + due - given, due)
-    for _ in 0..share {
+    spec first = filled
+    for turn in 0..share {
+      invariant filled == first + turn and bytes.size == states and state == state_at(width, filled)
+      invariant every k in 0..filled {
+        bytes[state_at(width, k)] < grades.size and grades[bytes[state_at(width, k)]] > 0
+      }
+
       bytes[state] = u8(byte)
-      state = (state + step) & (states - 1)
+      state = next_state(width, state)
+      spec filled += 1
     }
   }
 
+  prove filled == states
+  prove every k in 0..states { bytes[k] < grades.size and grades[bytes[k]] > 0 } by {
+    every_state_has_a_turn(width, k)
+  }
+
   Table { width, shares, bytes }
+}
+
+// The step is odd, so it comes to every state before it repeats.
+inline fn next_state(width: Width, state: Int) -> Int {
+  states = 1 << width
+  (state + states / 2 + states / 8 + 3) & (states - 1)
+}
+
+spec fn state_at(width: Width, turn: Int) -> Int {
+  claim 0 <= result < 1 << width
+
+  if turn <= 0 { 0 } else { next_state(width, state_at(width, turn - 1)) }
+}
+
+spec fn turn_of(width: Width, state: Int) -> Int {
+  inverses = [7, 3, 91, 11, 363, 43, 1451, 171]
+  (state * inverses[width - min_width]) % (1 << width)
+}
+
+proof fn every_state_has_a_turn(width: Width, state: Int) {
+  require 0 <= state < 1 << width
+  claim 0 <= turn_of(width, state) < 1 << width
+      and state_at(width, turn_of(width, state)) == state by {
+    cases width
+  }
+
+  steps_add_up(width, turn_of(width, state))
+}
+
+proof fn steps_add_up(width: Width, turn: Int) {
+  require turn >= 0
+  claim state_at(width, turn) == (turn * (5 * (1 << width) / 8 + 3)) % (1 << width) by {
+    cases width
+  }
+
+  if turn > 0 { steps_add_up(width, turn - 1) }
 }
 
 // (state + bits) >> 16 is how many bits leave a state, and `start` finds the next in a table.
@@ -282,9 +376,19 @@ data Step { byte: u8 = 0, bits: u8 = 0, base: u16 = 0 }
 
 // Returns false unless the bits run out exactly, with every lane back where the writer began.
 simd fn decode(table: Table, packed: [u8], edit bytes: [u8]) -> Bool {
+  claim never panics
+
   var steps = [Step {}; max_states], ranks = [u16(0); 256]
   for byte, share in table.shares { ranks[byte] = u16(share) }
   for state, byte in table.bytes {
+    invariant every k in 0..table.shares.size {
+      table.shares[k] <= ranks[k] <= table.shares[k] + state
+    }
+
+    invariant every step in steps {
+      step.bits <= table.width and step.base + (1 << step.bits) <= 1 << table.width
+    }
+
     rank = Int(ranks[byte])
     ranks[byte] += 1
     bits = table.width + 1 - rank.bit_width()
@@ -302,6 +406,8 @@ simd fn decode(table: Table, packed: [u8], edit bytes: [u8]) -> Bool {
   var c = window.take_bits(width), d = window.take_bits(width)
 
   for group in 0..bytes.size / lanes {
+    invariant 8 * padding - 48 <= window.position() < 8 * padded.size and a < max_states
+
     if window.position() < 8 * padding { return false }
     window = Window.below(padded, window.position())
     edit four = bytes.chunk(group, lanes)

@@ -5,6 +5,8 @@
 // them.
 import cursor { Cursor }
 
+part prefix_proofs
+
 const max_length = 11
 const table_size = 1 << max_length
 const parts = 3
@@ -57,11 +59,44 @@ pub fn is_complete(lengths: [Int]) -> Bool {
 
 // A code's first bit is its lowest.
 fn codes_for(lengths: [Int]) -> [u64; 256] {
+  proved require is_complete(lengths)
+  claim never panics
+  claim every code in result { code < table_size }
+  claim every byte, length in lengths {
+    length == 0 or result[byte] == flipped(start_of(lengths, byte))
+  }
+
   var codes = [u64(0); 256], starts = [0; max_length + 2]
-  for length in lengths { starts[length + 1] += share_of(length) }
-  for length in 1..starts.size { starts[length] += starts[length - 1] }
   for byte, length in lengths {
+    invariant every k in 0..starts.size { starts[k] == shares_of(lengths[..byte], k - 1) }
+
+    starts[length + 1] += share_of(length)
+  }
+
+  prove every k in 0..=max_length + 1 {
+    shares_below(lengths, k) == shares_below(lengths, k - 1) + shares_of(lengths, k - 1)
+      and shares_below(lengths, k) <= table_size
+  } by {
+    shares_add_up(lengths, k - 1)
+  }
+
+  for length in 1..starts.size {
+    invariant every k in 0..starts.size {
+      starts[k] == if k < length { shares_below(lengths, k) } else { shares_of(lengths, k - 1) }
+    }
+
+    starts[length] += starts[length - 1]
+  }
+
+  for byte, length in lengths {
+    invariant every k in 1..=max_length {
+      starts[k] == shares_below(lengths, k) + shares_of(lengths[..byte], k)
+    }
+
+    invariant every k in 0..byte { lengths[k] == 0 or codes[k] == flipped(start_of(lengths, k)) }
+
     if length == 0 { continue }
+    proof share_is_inside(lengths, byte, lengths.size)
     codes[byte] = u16(starts[length]).reverse_bits() >> (16 - max_length)
     starts[length] += share_of(length)
   }
@@ -116,31 +151,109 @@ inline fn Bits.flush(edit self, edit packed: [u8]) {
 
 // An entry of a reader's table has up to three bytes, above two bits that count them, above six
 // that give their codes' whole length.
-inline fn entry_of(byte: u32, length: u32) -> u32 { (byte << 8) | (1 << 6) | length }
+inline fn entry_of(byte: u32, length: u32) -> u32 {
+  claim if byte < 256 and length < 64 { result == 256 * byte + 64 + length }
+
+  (byte << 8) | (1 << 6) | length
+}
 
 // Returns a table whose entries have one byte each, and one whose entries have as many as fit.
 fn tables_for(lengths: [Int]) -> (List<u32>, List<u32>) {
-  codes = codes_for(lengths)
-  var singles = List.filled(table_size, u32(0))
-  for byte, length in lengths {
-    if length == 0 { continue }
-    for at in Int(codes[byte])..table_size by 1 << length {
-      singles[at] = entry_of(u32(byte), u32(length))
+  proved require is_complete(lengths)
+  claim never panics
+  claim result.0.size == table_size and result.1.size == table_size
+  claim every entry in result.1 { 1 <= entry & 63 <= max_length }
+
+  singles = singles_for(lengths)
+  several = List.filled_by(table_size, at => several_at(singles, at))
+  (singles, several)
+}
+
+fn singles_for(lengths: [Int]) -> List<u32> {
+  proved require is_complete(lengths)
+  claim result.size == table_size and every entry in result { is_single(entry) }
+
+  // Whatever follows a byte's code, the table gives that byte and the code's length.
+  claim every bits in 0..table_size {
+    every byte in 0..lengths.size {
+      if begins_with(bits, lengths, byte) {
+        result[bits] == entry_of(u32(byte), u32(lengths[byte]))
+      }
     }
   }
 
-  several = List.filled_by(table_size, at => {
-    var entry = singles[at]
-    for place in 1..3 {
-      next = singles[at >> (entry & 15)]
-      fits = ((entry & 15) + (next & 15) <= max_length) & ((entry >> 6) & 3 == place)
-      entry += u32(Int(fits)) * (((next >> 8) << (8 + 8 * place)) + (next & 0xff))
+  prove every bits in 0..table_size { begins_with(bits, lengths, first_byte(lengths, bits)) } by {
+    codes_are_unambiguous(lengths, bits, 0)
+  }
+
+  codes = codes_for(lengths)
+  var singles = List.filled(table_size, u32(0))
+  for byte, length in lengths {
+    invariant singles.size == table_size
+    invariant every bits in 0..table_size {
+      first_byte(lengths, bits) >= byte or singles[bits] == single_for(lengths, bits)
     }
 
-    entry
-  })
+    if length == 0 { continue }
+    proof code_is_a_share(lengths, byte, 0)
+    prove every bits in 0..table_size {
+      (bits % (1 << length) == codes[byte]) == (first_byte(lengths, bits) == byte)
+    } by {
+      codes_are_unambiguous(lengths, bits, byte)
+    }
 
-  (singles, several)
+    for rest in 0..table_size >> length {
+      invariant singles.size == table_size
+      invariant every bits in 0..table_size {
+        if first_byte(lengths, bits) < byte
+            or (first_byte(lengths, bits) == byte and bits >> length < rest) {
+          singles[bits] == single_for(lengths, bits)
+        }
+      } by {
+        cases length
+      }
+
+      singles[(rest << length) + Int(codes[byte])] = entry_of(u32(byte), u32(length))
+    }
+  }
+
+  prove every bits in 0..table_size {
+    every byte in 0..lengths.size {
+      not begins_with(bits, lengths, byte) or byte == first_byte(lengths, bits)
+    }
+  } by {
+    codes_are_unambiguous(lengths, bits, byte)
+  }
+
+  singles
+}
+
+spec fn single_for(lengths: [Int], bits: Int) -> Int {
+  byte = first_byte(lengths, bits)
+  if 0 <= byte < lengths.size { 256 * byte + 64 + lengths[byte] } else { 0 }
+}
+
+spec fn is_single(entry: u32) -> Bool {
+  entry < 1 << 16 and 1 <= entry & 63 <= max_length and (entry >> 6) & 3 <= 1
+}
+
+inline fn several_at(singles: [u32], at: Int) -> u32 {
+  proved require 0 <= at < table_size and singles.size == table_size
+  proved require every entry in singles { is_single(entry) }
+  claim 1 <= result & 63 <= max_length
+
+  var entry = singles[at]
+  for place in 1..3 {
+    invariant entry < 1 << (8 + 8 * place)
+      and 1 <= entry & 63 <= max_length
+      and (entry >> 6) & 3 <= place
+
+    next = singles[at >> (entry & 15)]
+    fits = ((entry & 15) + (next & 15) <= max_length) & ((entry >> 6) & 3 == place)
+    entry += u32(Int(fits)) * (((next >> 8) << (8 + 8 * place)) + (next & 0xff))
+  }
+
+  entry
 }
 
 // How far a part has been read, in bits of the input and in bytes of the block.
@@ -149,11 +262,18 @@ data Place { bit: Size, byte: Size }
 // Returns false unless each part's bits run out exactly.
 pub simd fn read(edit input: Cursor, lengths: [Int], edit bytes: [u8]) -> Bool fails cursor.Error {
   require is_complete(lengths)
+  claim never panics
+  claim terminates
 
   // The parts are read where they are, and a load may look past the end of one.
   packed = input.rest
   var places = List<Place>(), ends = List<Place>()
   for part in 0..parts {
+    invariant places.size == part and ends.size == part and input.remaining() <= packed.size
+    invariant every k in 0..part {
+      places[k].byte <= ends[k].byte <= bytes.size and ends[k].bit <= 8 * packed.size
+    }
+
     size = input.length_prefixed().size
     end = packed.size - input.remaining()
     places.push(Place { bit: 8 * (end - size), byte: part_start(bytes.size, part) })
@@ -164,11 +284,20 @@ pub simd fn read(edit input: Cursor, lengths: [Int], edit bytes: [u8]) -> Bool f
   several = all_several[..table_size]
   var a = copy places[0], b = copy places[1], c = copy places[2]
   loop {
+    invariant a.byte <= ends[0].byte and b.byte <= ends[1].byte and c.byte <= ends[2].byte
+    decreases max(8 * packed.size - a.bit, 0)
+
     // A round takes at most 7 bytes of input and gives at most 15, and stores one more.
     spare_bytes = min(min(ends[0].byte - a.byte, ends[1].byte - b.byte), ends[2].byte - c.byte)
     rounds = min((spare_bytes - 1) / 15, (packed.size - 8 - max(max(a.bit, b.bit), c.bit) / 8) / 7)
     if rounds <= 0 { break }
-    for _ in 0..rounds {
+    prove max(max(a.bit, b.bit), c.bit) + 56 * rounds < 8 * (packed.size - 7)
+    spec first = (a, b, c)
+    for round in 0..rounds {
+      invariant a.is_rounds_after(first.0, round)
+        and b.is_rounds_after(first.1, round)
+        and c.is_rounds_after(first.2, round)
+
       a.read_round(packed, several, edit bytes)
       b.read_round(packed, several, edit bytes)
       c.read_round(packed, several, edit bytes)
@@ -191,12 +320,25 @@ pub simd fn read(edit input: Cursor, lengths: [Int], edit bytes: [u8]) -> Bool f
   true
 }
 
+spec fn Place.is_rounds_after(self, first: Place, rounds: Int) -> Bool {
+  first.bit + rounds <= @bit <= first.bit + 55 * rounds
+    and first.byte <= @byte <= first.byte + 15 * rounds
+}
+
 inline fn Place.read_round(edit self, packed: [u8], several: [u32], edit bytes: [u8]) {
   require several.size == table_size
+  proved require every entry in several { 1 <= entry & 63 <= max_length }
+  proved require @bit / 8 + 8 <= packed.size and @byte + 16 <= bytes.size
+  claim never panics
+  claim @is_rounds_after(old self, 1)
 
   var word = packed.load_le64(@bit >> 3) >> (@bit & 7), count = 0, sum = 0
   edit window = bytes[@byte..@byte + 16]
-  for _ in 0..codes_per_word {
+  for step in 0..codes_per_word {
+    invariant 0 <= count <= 3 * step
+      and 0 <= sum <= step << 32
+      and step <= sum % 64 <= max_length * step
+
     entry = several[word % table_size]
     window.store_le32(count, entry >> 8)
     word >>= entry & 63

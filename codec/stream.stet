@@ -26,6 +26,11 @@ pub fn write(edit out: List<u8>, bytes: [u8]) {
 
 // Refuses a stream of over `max_size` bytes, before setting memory aside for it.
 pub fn read(edit input: Cursor, max_size: Size) -> List<u8> fails Damaged | cursor.Error {
+  require max_size <= entropy.max_size
+  claim never panics
+  claim terminates
+  claim if succeeds { result.size <= max_size }
+
   header = read_size(edit input, 2 * max_size + 1)
   size = header / 2
   if header % 2 == 0 { return entropy.read(edit input, size) }
@@ -38,6 +43,8 @@ pub fn read(edit input: Cursor, max_size: Size) -> List<u8> fails Damaged | curs
   var bytes = List.filled(size, u8(0)), at = 0
   var numbers = cursor.new(repeats), rest = cursor.new(others)
   while not numbers.is_at_end() {
+    decreases numbers.remaining()
+
     before = read_size(edit numbers, size - at)
     bytes[at..at + before].copy_from(rest.bytes(before))
     at += before

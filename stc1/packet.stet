@@ -46,6 +46,9 @@ pub fn has_magic(bytes: [u8]) -> Bool { bytes.starts_with(magic) }
 
 // Returns none if the bytes are damaged.
 pub fn read(bytes: [u8]) -> Packet? {
+  claim never panics
+  claim terminates
+
   checked = try bytes.slice(0, bytes.size - 4)
   if bytes.le32(checked.size) != crc.crc32c(0, checked) { return none }
   read_fields(try checked.strip_prefix(magic)) catch _ { none }
