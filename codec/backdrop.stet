@@ -34,16 +34,18 @@ const palette_size = 2048
 
 const follower_bits = 12
 
+type Place = Int where 0 <= it < palette_size
+
 // The colors in order of their first use, and the color that came after each pair of neighbors.
 type Palette {
   colors: [Color; palette_size] = [0; palette_size],
-  next_place: Int = 1,
+  next_place: Place = 1,
   followers: [Color; 1 << follower_bits] = [0; 1 << follower_bits],
   last: Color = 0,
 }
 
 // Returns the color's place. When the palette is full, the later places are used again.
-fn Palette.add(edit self, color: Color) -> Int {
+fn Palette.add(edit self, color: Color) -> Place {
   place = @next_place
   @colors[place] = color
   @next_place = if place + 1 == palette_size { short_places } else { place + 1 }
@@ -275,7 +277,7 @@ data Progress {
 
 // The two streams of rests have a spare byte at the end, so that they can be read without a branch.
 pub type Reader {
-  width: Side,
+  pub readonly width: Side,
   gaps: List<u8>,
   gap_rests: List<u8>,
   paints: List<u8>,
@@ -287,33 +289,42 @@ pub type Reader {
   progress: Progress = Progress {},
   pub readonly rows_read: Size = 0,
 }
+  claim @row.size == 3 * @width + 1 and @progress.length <= @lengths.size
+  claim @errors.red.size == @errors.green.size and @errors.blue.size == @errors.green.size
+  claim @gaps.size <= entropy.max_size
 
 pub fn Reader.new(edit input: Cursor, width: Side, rows: Side) -> Reader
     fails Damaged | cursor.Error {
+  require 2 * width * rows <= entropy.max_size
+  claim never panics
+  claim terminates
+  claim if succeeds { result.width == width and result.rows_read == 0 }
+
   base = input.be24()
   var row = List.filled(3 * width + 1, u8(0))
   fill(edit row[..3 * width], base)
 
   // Each pixel may have a stroke, and each row an end and some long gaps.
   most = 2 * width * rows
-  reader = Reader {
+  gaps = stream.read(edit input, most)
+  gap_rests = stream.read(edit input, most) + [0]
+  paints = stream.read(edit input, most)
+  paint_rests = stream.read(edit input, most) + [0]
+  lengths = stream.read(edit input, most)
+  green = stream.read(edit input, most)
+  red = stream.read(edit input, most)
+  blue = stream.read(edit input, most)
+  if red.size != green.size or blue.size != green.size { fail Damaged {} }
+  Reader {
     width,
-    gaps: stream.read(edit input, most),
-    gap_rests: stream.read(edit input, most) + [0],
-    paints: stream.read(edit input, most),
-    paint_rests: stream.read(edit input, most) + [0],
-    lengths: stream.read(edit input, most),
-    errors: Errors {
-      green: stream.read(edit input, most),
-      red: stream.read(edit input, most),
-      blue: stream.read(edit input, most),
-    },
+    gaps,
+    gap_rests,
+    paints,
+    paint_rests,
+    lengths,
+    errors: Errors { green, red, blue },
     row,
   }
-
-  size = reader.errors.green.size
-  if reader.errors.red.size != size or reader.errors.blue.size != size { fail Damaged {} }
-  reader
 }
 
 // Whether the streams held exactly what has been read.
@@ -330,6 +341,11 @@ pub fn Reader.is_finished(self) -> Bool {
 
 // Fills in the strip's RGB bytes until this many rows are done.
 pub fn Reader.read_to(edit self, rows: Int, edit rgb: [u8]) fails Damaged | cursor.Error {
+  require rows <= 65_535, 3 * @width * rows <= rgb.size
+  claim never panics
+  claim terminates
+  claim @width == old @width
+
   while @rows_read < rows {
     @read_row()
     rgb.chunk(@rows_read, 3 * @width).copy_from(@row[..3 * @width])
@@ -338,11 +354,17 @@ pub fn Reader.read_to(edit self, rows: Int, edit rgb: [u8]) fails Damaged | curs
 }
 
 simd fn Reader.read_row(edit self) fails Damaged | cursor.Error {
+  claim never panics
+  claim terminates
+  claim @width == old @width and @rows_read == old @rows_read
+
   var at = copy @progress, x: Size = 0, lengths = cursor.new(@lengths[@progress.length..])
   (width, gaps, gap_rests, paints, paint_rests) =
     (@width, @gaps[..], @gap_rests[..], @paints[..], @paint_rests[..])
   edit row = @row[..3 * width + 1]
   while at.gap < gaps.size {
+    invariant x <= 65_535 + (max_gap + 1) * at.gap and lengths.remaining() <= @lengths.size
+
     code = gaps[at.gap]
     at.gap += 1
     if code & end_of_row == end_of_row {

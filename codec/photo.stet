@@ -114,6 +114,8 @@ simd fn subtract(
 // Undoes `add_span`, for the errors from an index on. `row` starts as the row above.
 pub simd fn Errors.restore_span(self, lean: Lean, at: Size, edit row: [u8]) {
   require row.size % 3 == 0, row.size > 0, at + row.size / 3 <= @green.size
+  proved require @red.size == @green.size and @blue.size == @green.size
+  claim never panics
 
   first = @pixel(at, rgb(row[0], row[1], row[2]))
   var red = level(first, 2), green = level(first, 1), blue = level(first, 0)
