@@ -56,6 +56,9 @@ pub fn unpack(
   memory_limit: MemoryLimit = default_memory_limit,
   max_pixels: Size = system.default_decode_limit,
 ) -> Screen fails UnpackError {
+  claim never panics
+  claim terminates
+
   var unpacker = Unpacker.new(memory_limit, max_pixels)
   unpacker.unpack(packed)
 }
@@ -107,6 +110,7 @@ pub type Unpacker {
 }
   claim @dictionary.limit + @stc1_dictionary.limit <= @memory_limit
   claim @dictionary.memory() + @stc1_dictionary.memory() <= @memory_limit
+  claim @dictionary.is_sound()
 
 type Format = stc1 | stc2
 
@@ -123,6 +127,8 @@ pub fn Unpacker.new(
 // Takes the next screen of the series, or the first of any series. A screen that's refused doesn't
 // lose the place in the series, unless its damage was disguised with a matching checksum.
 pub fn Unpacker.unpack(edit self, packed: [u8]) -> Screen fails UnpackError {
+  claim never panics
+  claim terminates
   claim @memory_limit == old @memory_limit
 
   if stc1_packet.has_magic(packed) { return @unpack_stc1(packed) }

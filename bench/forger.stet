@@ -152,7 +152,7 @@ fn false_lessons(cut: Strips, real: Dictionary, edit rng: Rng) -> List<u8> {
       break
     }
 
-    cells.learn_from(edit draft, edit dictionary, none)
+    cells.learn_from(edit draft, edit dictionary, 0)
     trail = trail.then(draft.heading)
   }
 

@@ -46,6 +46,9 @@ pub fn try_series(seed: Int, width: Int, height: Int, forgeries: Int) {
 }
 
 fn read_anyway(packed: [u8], edit dictionary: Dictionary) {
+  proved require dictionary.is_sound()
+  claim dictionary.is_sound()
+
   if packet.read(packed) is some(parts) { _ = series.unpack(parts, edit dictionary) }
 }
 

@@ -291,7 +291,7 @@ pub type Reader {
 }
   claim @row.size == 3 * @width + 1 and @progress.length <= @lengths.size
   claim @errors.red.size == @errors.green.size and @errors.blue.size == @errors.green.size
-  claim @gaps.size <= entropy.max_size
+  claim @gaps.size <= entropy.max_size and @gap_rests.size > 0 and @paint_rests.size > 0
 
 pub fn Reader.new(edit input: Cursor, width: Side, rows: Side) -> Reader
     fails Damaged | cursor.Error {

@@ -4,11 +4,12 @@ import ./coder { Coder }
 import ./color { Color, level, rgb }
 import ./corrections { code_corrected }
 import ./dictionary { Dictionary }
-import ./geometry { Rect }
+import ./geometry { Rect, largest_screen }
 import ./heading { Heading, Opening, Trail, code_heading, code_opening, unread }
 import ./mask_table { Mask }
 import ./nudges { code_nudged }
 import ./numbers { code_number, number_slots }
+import ./picture { is_cell }
 import ./plain
 import ./range_coder { Reader }
 import ./renditions { Key }
@@ -37,7 +38,31 @@ pub data Draft {
   coverage: List<Coverage> = [],
 }
 
+// Whether it has all that's needed to draw it and to learn from it.
+pub spec fn Draft.is_complete(self, dictionary: Dictionary, screen: Rect) -> Bool {
+  @heading.is_allowed(dictionary.masks, screen)
+    and @is_drawable(dictionary.renditions.size)
+    and (@heading.kind is not :new
+      or (@rendition is none
+        and @coverage.size == @pixels.size
+        and dictionary.masks.has_room(@pixels.size)))
+}
+
+pub spec fn Draft.is_drawable(self, rendition_count: Int) -> Bool {
+  is_cell(@heading.box)
+    and (if @heading.kind is :known(mask) { 0 <= mask < 1 << 31 } else { true })
+    and if @rendition is some(number) {
+      0 <= number < rendition_count
+    } else {
+      @pixels.size == @heading.box.area()
+    }
+}
+
 pub fn code_count<C: Coder>(edit coder: C, count: Int) -> Int {
+  proved require not C.is_reader or count == 0
+  proved require coder.has_slots(0, strip_slot_count)
+  claim coder.is_past(old coder)
+
   code_number(edit coder, count_slots, count)
 }
 
@@ -46,6 +71,9 @@ const group_size = 8
 // Codes whether each of the last screen's cells is gone. A cell that stays costs at most 16 bits
 // more than if it had gone, which is less than plain pixels would spend on its size alone.
 pub fn code_gone<C: Coder>(edit coder: C, edit is_gone: [Bool]) {
+  proved require coder.has_slots(0, gone_odds + 2)
+  claim coder.is_past(old coder)
+
   var has_any = false, was_gone = false
   for start in 0..is_gone.size by group_size {
     edit group = is_gone[start..min(start + group_size, is_gone.size)]
@@ -76,6 +104,13 @@ pub inline fn code_cell<C: Coder>(
   may_teach: Bool,
   edit draft: Draft,
 ) -> Bool {
+  proved require coder.has_slots(0, if may_teach { lesson_slot_count } else { strip_slot_count })
+  proved require not C.is_reader
+    or (draft.heading == unread
+      and trail.last.box.is_small()
+      and opening.is_in_range()
+      and screen.is_on_a_screen())
+
   draft.heading = code_heading(edit coder, trail, opening, dictionary.masks, screen, draft.heading)
     else return false
   if draft.heading.kind is :known(number)
@@ -97,9 +132,19 @@ simd fn code_pixels<C: Coder>(
   may_teach: Bool,
   edit draft: Draft,
 ) -> Bool {
+  proved require coder.has_slots(0, if may_teach { lesson_slot_count } else { strip_slot_count })
+  proved require not C.is_reader or draft.heading.is_allowed(dictionary.masks, largest_screen)
   claim coder.is_past(old coder)
+  claim draft.heading == (old draft).heading and draft.rendition == (old draft).rendition
+  claim draft.pixels.size == draft.heading.box.area()
+  claim if result and draft.heading.kind is :new {
+    may_teach
+      and draft.coverage.size == draft.pixels.size
+      and dictionary.masks.has_room(draft.pixels.size)
+  }
 
   Heading { kind, box, colors } = draft.heading
+  prove not C.is_reader or 0 < box.area() <= 1 << 15
   resize(edit draft.pixels, box.area(), 0)
   match kind {
     :known(number) => {
@@ -125,12 +170,16 @@ simd fn code_pixels<C: Coder>(
 
 // A mask is predicted as if it were a picture in grays.
 fn code_mask<C: Coder>(edit coder: C, width: Int, edit coverage: [Coverage]) {
+  proved require coder.has_slots(0, lesson_slot_count)
+  proved require not C.is_reader or (width > 0 and coverage.size % width == 0)
+  claim coder.is_past(old coder)
+
   var grays = coverage.map(gray => rgb(gray, gray, gray))
   plain.code_rows(edit coder, mask_slots, width, edit grays, 0)
   for i, gray in grays { coverage[i] = level(gray, 1) }
 }
 
-fn resize<T: Plain>(edit items: List<T>, size: Int, filler: T) {
+fn resize<T: Plain>(edit items: List<T>, size: Size, filler: T) {
   items.truncate(size)
   items.grow_to(size, filler)
 }
@@ -145,19 +194,38 @@ pub simd fn read_cell(
   may_teach: Bool,
   edit draft: Draft,
 ) -> Bool {
+  proved require reader.has_slots(0, if may_teach { lesson_slot_count } else { strip_slot_count })
+  proved require trail.last.box.is_small() and screen.is_on_a_screen() and opening.is_in_range()
+  claim never panics
+  claim terminates
+  claim reader.is_past(old reader)
+  claim if result {
+    draft.is_complete(dictionary, screen) and (may_teach or draft.heading.kind is not :new)
+  }
+
   (draft.heading, draft.rendition) = (unread, none)
   code_cell(edit reader, trail, opening, dictionary, screen, may_teach, edit draft)
     and not reader.is_damaged
 }
 
 pub inline fn read_opening(edit reader: Reader, trail: Trail) -> Opening {
+  proved require reader.has_slots(0, strip_slot_count) and trail.last.box.is_small()
+  claim reader.is_past(old reader) and result.is_in_range()
+
   code_opening(edit reader, trail, unread.box, 0)
 }
 
 // Learns a coded cell's mask, if it's new, and how the mask came out, if there's room. The draft is
 // then as a later copy's would be. `hash` is of its pixels, and only a writer needs it.
 pub fn learn_from(edit draft: Draft, edit dictionary: Dictionary, hash: u32?) {
+  proved require hash is not none or draft.is_complete(dictionary, largest_screen)
   claim dictionary.limit == (old dictionary).limit and dictionary.has_grown_from(old dictionary)
+  claim identical(dictionary.layout, (old dictionary).layout)
+  claim dictionary.renditions.size >= (old dictionary).renditions.size
+  claim draft.heading.box == (old draft).heading.box and draft.pixels == (old draft).pixels
+  claim if (old draft).is_drawable((old dictionary).renditions.size) {
+    draft.is_drawable(dictionary.renditions.size)
+  }
 
   Heading { kind, box, colors } = draft.heading
   number = match kind {

@@ -5,10 +5,14 @@ const max_steps = 12
 
 // A link is an entry's number plus one, or zero at the end of a chain.
 pub type Chains { heads: List<u32>, links: List<u32> } where heads.size == links.size
+  claim @links.size < 1 << 31
+  claim (every head in @heads { head <= @links.size })
+    and every link in @links { link <= @links.size }
 
 pub const bytes_per_entry = 8
 
 pub fn Chains.new(capacity: Size) -> Chains {
+  require capacity < 1 << 31
   claim result.capacity() == capacity and result.is_within(0)
 
   Chains { heads: List.filled(capacity, u32(0)), links: List.filled(capacity, u32(0)) }

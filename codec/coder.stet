@@ -11,6 +11,9 @@ import ./interval { Interval, Source }
 pub type RawWidth = Int where 0 <= it <= 16
 
 pub trait Coder {
+  // A reader is proved not to panic, so more is required of the code that calls one.
+  const is_reader: Bool = false
+
   // The second format's Writer and Reader answer these, for proofs.
   spec source(self) -> Source { :unknown }
   spec interval(self) -> Interval { Interval.start(0) }
@@ -27,7 +30,7 @@ pub trait Coder {
 
   // Codes the low `width` bits of a value at one bit each.
   code_raw(edit self, width: RawWidth, value: Int) -> Int
-    claim @is_past(old self)
+    claim @is_past(old self) and 0 <= result < 1 << width
     claim every bits: Int {
       spec end = (old self).interval().then_raw(width, bits)
       if 0 <= bits < 1 << width
@@ -59,8 +62,16 @@ pub spec fn Coder.has_reached(self, end: Interval, earlier: Self) -> Bool {
   @interval() == end and @source() == earlier.source()
 }
 
-// Whether it has coded at least as many bits as it had then.
+// Whether it has as many slots as it had then, and, if it writes, at least as many bits.
 pub spec fn Coder.is_past(self, earlier: Self) -> Bool {
   (now, then) = (@interval(), earlier.interval())
-  now.digits > then.digits or (now.digits == then.digits and now.range <= then.range)
+  now.model.size == then.model.size
+    and (Self.is_reader
+      or now.digits > then.digits
+      or (now.digits == then.digits and now.range <= then.range))
+}
+
+// A writer's slots are checked as it runs.
+pub spec fn Coder.has_slots(self, start: Int, count: Int) -> Bool {
+  not Self.is_reader or 0 <= start <= @interval().model.size - count
 }

@@ -26,6 +26,7 @@ pub fn code_corrected<C: Coder>(
   edit pixels: [Color],
 ) {
   require pixels.size == mask.size
+  proved require coder.has_slots(slots, slot_count)
   claim coder.is_past(old coder)
   spec start = (old coder).interval()
   claim every meant: List<Color> {
@@ -57,6 +58,7 @@ pub fn code_corrected<C: Coder>(
   }
 
   for i, edit pixel in pixels {
+    invariant coder.is_past(old coder)
     invariant pixels[i..] == (old pixels)[i..]
     invariant every meant: List<Color> {
       if are_colors(meant, mask.size) {
@@ -92,6 +94,7 @@ inline fn code_pixel<C: Coder>(
   coverage: Coverage,
   given: Color,
 ) -> Color {
+  proved require coder.has_slots(slots, slot_count) and 0 <= scale <= 1
   claim coder.is_past(old coder)
   claim every meant: Color {
     spec end = after_pixel((old coder).interval(), slots, scale, colors, coverage, meant)
@@ -152,6 +155,7 @@ inline fn code_errors<C: Coder>(
   coverage: Coverage,
   given: Color,
 ) -> Color {
+  proved require coder.has_slots(slots, residuals_per_scale)
   claim coder.is_past(old coder)
   spec start = (old coder).interval()
   claim every meant: Color {
@@ -163,6 +167,7 @@ inline fn code_errors<C: Coder>(
 
   var levels = [u8(0); 3], trend = trends - 1
   for channel in 0..3 {
+    invariant 0 <= trend < trends and coder.is_past(old coder)
     invariant every meant: Color {
       if (old coder).is_bound_for(
         after_errors(start, slots, colors, coverage, meant, 3),
@@ -194,6 +199,8 @@ inline fn code_errors<C: Coder>(
 
 // A blend that was nearly rounded the other way is the likeliest to need correcting.
 inline fn situation(colors: Colors, channel: Channel, coverage: Coverage, sign: Int) -> Int {
+  claim if sign.abs() == 1 { 0 <= result < fractions * contrasts }
+
   (background, ink) = (level(colors.background, channel), level(colors.ink, channel))
   rounded_off =
     scaled_blend(background, ink, coverage) - 255 * Int(colors.blend_channel(channel, coverage))

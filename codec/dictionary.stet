@@ -3,7 +3,7 @@
 // All of its memory is set aside when it's made. It forgets only between screens, so that the
 // strips of a screen can share it.
 import ./color { Color }
-import ./layout { Layout, Placement }
+import ./layout { Layout, Placement, are_within }
 import ./mask_table { Mask, MaskTable }
 import ./picture { Patch }
 import ./renditions { Key, Renditions }
@@ -18,10 +18,14 @@ pub type Dictionary {
   pub readonly layout: Layout,
 }
   claim @memory() <= @limit
+  claim every number in 0..@renditions.size {
+    spec extent = @renditions.extent(number)
+    @masks.has_size(@renditions.key(number).mask, extent.width(), extent.height())
+  }
   claim every method except [forget] { @has_grown_from(old self) }
 
 pub fn Dictionary.new(limit: MemoryLimit) -> Dictionary {
-  claim result.limit == limit
+  claim result.limit == limit and result.is_sound()
 
   // A mask is a third the size of a rendition, but forgetting one costs more.
   eighth = usable(limit) / 8
@@ -55,19 +59,34 @@ pub spec fn Dictionary.has_grown_from(self, earlier: Dictionary) -> Bool {
     and @layout.has_size_of(earlier.layout)
 }
 
+pub spec fn Dictionary.only_has_more_renditions(self, earlier: Dictionary) -> Bool {
+  @limit == earlier.limit
+    and identical(@masks, earlier.masks)
+    and identical(@layout, earlier.layout)
+    and @renditions.size >= earlier.renditions.size
+}
+
+// Whether the layout only places renditions that it has.
+pub spec fn Dictionary.is_sound(self) -> Bool { @layout.is_within(@renditions.size) }
+
 // Returns the new mask's number.
 pub fn Dictionary.learn(edit self, mask: Mask) -> Size {
   require @masks.has_room(mask.coverage.size), mask.coverage.size == mask.width * mask.height
+  claim never panics
   claim never allocates
   claim @limit == old @limit
+  claim result + 1 == @masks.size and @masks.get(result) == mask
 
   @masks.learn(mask)
 }
 
 // Returns the rendition's number, or none if there's no room for it or the key already has one.
 pub fn Dictionary.add_rendition(edit self, key: Key, pixels: [Color], hash: u32?) -> Int? {
+  require key.mask < @masks.size, pixels.size == @masks.get(key.mask).coverage.size
+  claim never panics
   claim never allocates
-  claim @limit == old @limit
+  claim @only_has_more_renditions(old self)
+  claim if result is some(number) { 0 <= number < @renditions.size }
 
   if not @renditions.has_room(pixels.size) or not @renditions.is_free(key) { return none }
   Mask { width, height, .. } = @masks.get(key.mask)
@@ -77,7 +96,11 @@ pub fn Dictionary.add_rendition(edit self, key: Key, pixels: [Color], hash: u32?
 // Returns the rendition that has this key and these pixels, and adds one if it can. Several strips
 // of a screen may have come across the same one.
 pub fn Dictionary.adopt(edit self, key: Key, patch: Patch, hash: u32?) -> Int? {
-  claim @limit == old @limit
+  require key.mask < @masks.size, patch.is_whole()
+  require patch.width == @masks.get(key.mask).width, patch.height == @masks.get(key.mask).height
+  claim never panics
+  claim @only_has_more_renditions(old self)
+  claim if result is some(number) { 0 <= number < @renditions.size }
 
   if @renditions.find(key) is some(number) {
     return if @renditions.patch(number).has_same_pixels(patch) { number } else { none }
@@ -91,6 +114,8 @@ pub fn Dictionary.set_layout(edit self, strips: [[Placement]]) {
   claim never allocates
   claim @limit == old @limit
   claim @layout.holds(strips) and @layout.has_size_of(old @layout)
+  claim never panics
+  claim if every strip in strips { are_within(strip, @renditions.size) } { @is_sound() }
 
   @layout.clear()
   for number, placements in strips {
@@ -102,7 +127,8 @@ pub fn Dictionary.set_layout(edit self, strips: [[Placement]]) {
 
 // Forgets all but the first `mask_count` masks, and every rendition.
 pub fn Dictionary.forget(edit self, mask_count: Size) {
-  claim @limit == old @limit
+  claim never panics
+  claim @limit == old @limit and @is_sound()
 
   @masks.truncate(mask_count)
   @renditions.forget_all()

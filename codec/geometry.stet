@@ -23,3 +23,12 @@ pub inline fn Rect.touches(self, strip: Rect, screen_height: Int) -> Bool {
     & (@top < strip.bottom)
     & (strip.top < @bottom)
 }
+
+// Whether its numbers are small enough that sums of them can't overflow. A box on a screen is.
+pub spec fn Rect.is_small(self) -> Bool {
+  0 <= @left <= @right <= 1 << 17 and 0 <= @top <= @bottom <= 1 << 17
+}
+
+pub const largest_screen = Rect { left: 0, top: 0, right: 65_535, bottom: 65_535 }
+
+pub spec fn Rect.is_on_a_screen(self) -> Bool { @is_small() and max(@right, @bottom) <= 65_535 }

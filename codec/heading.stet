@@ -8,7 +8,7 @@ import ./color { Color, mix }
 import ./geometry { Rect }
 import ./mask_table { MaskTable }
 import ./numbers { code_number, code_signed, code_wide, number_slots }
-import ./picture { max_height }
+import ./picture { max_height, max_width }
 import ./renditions { Key }
 
 pub type Kind =
@@ -17,6 +17,18 @@ pub type Kind =
   | plain       // Its pixels follow, and nothing is learned.
 
 pub data Heading { kind: Kind, box: Rect, colors: Colors }
+
+// Whether it's on the screen, no larger than a cell may be, and of its mask's size.
+pub spec fn Heading.is_allowed(self, masks: MaskTable, screen: Rect) -> Bool {
+  screen.contains(@box)
+    and @box.right - @box.left <= max_width
+    and @box.bottom - @box.top <= max_height
+    and if @kind is :known(number) {
+      masks.has_size(number, @box.right - @box.left, @box.bottom - @box.top)
+    } else {
+      true
+    }
+}
 
 // What a Reader is given in place of the value to write.
 pub const unread = Heading {
@@ -34,6 +46,14 @@ pub inline fn Trail.then(self, heading: Heading) -> Trail {
 
 // From the bottom right corner of one cell to the bottom left corner of the next.
 data Step { across: Int, down: Int }
+
+// A step between real boxes is small, and any that can be read is in range.
+spec fn Step.is_small(self) -> Bool { max(@across.abs(), @down.abs()) <= 1 << 17 }
+spec fn Step.is_in_range(self) -> Bool { max(@across.abs(), @down.abs()) <= 1 << 32 }
+
+pub spec fn Opening.is_in_range(self) -> Bool {
+  if @step is some(step) { step.is_in_range() } else { true }
+}
 
 // A cell that isn't the next character of a word is a jump. `step` is none if it's still to be
 // coded.
@@ -77,6 +97,10 @@ pub inline fn code_opening<C: Coder>(
   box: Rect,
   given_background: Color,
 ) -> Opening {
+  proved require coder.has_slots(0, slot_count)
+  proved require not C.is_reader or (trail.last.box.is_small() and box.is_small())
+  claim coder.is_past(old coder) and result.is_in_range()
+
   // Prices tend to end two digits after a period, so the cell before last says most about a jump.
   is_jump =
     coder.code_bit(jump_odds + place(trail.key_before_last), not is_neighbor(trail.last.box, box))
@@ -102,6 +126,10 @@ pub inline fn code_replacing<C: Coder>(
   key: Key,
   given_background: Color,
 ) -> Opening {
+  proved require coder.has_slots(0, slot_count)
+  claim coder.is_past(old coder)
+    and (result.is_in_range() or not (trail.last.box.is_small() and box.is_small()))
+
   is_jump = not is_neighbor(trail.last.box, box)
   Opening {
     is_jump,
@@ -120,6 +148,9 @@ inline fn code_background<C: Coder>(
   is_jump: Bool,
   given: Color,
 ) -> Color {
+  proved require coder.has_slots(0, slot_count)
+  claim coder.is_past(old coder)
+
   last = trail.last.colors.background
   if coder.code_bit(color_odds + Int(is_jump), given == last) {
     last
@@ -138,6 +169,12 @@ pub inline fn code_heading<C: Coder>(
   screen: Rect,
   given: Heading,
 ) -> Heading? {
+  proved require coder.has_slots(0, slot_count)
+  proved require not C.is_reader
+    or (given == unread and trail.last.box.is_small() and opening.is_in_range())
+  claim coder.is_past(old coder)
+  claim if result is some(heading) { heading.is_allowed(masks, screen) }
+
   kind = code_kind(edit coder, opening, given.kind)
   (width, height) = if kind is :known(number) {
     if number >= masks.size { return none }
@@ -172,6 +209,10 @@ inline fn is_neighbor(last: Rect, box: Rect) -> Bool {
 }
 
 inline fn code_kind<C: Coder>(edit coder: C, opening: Opening, given: Kind) -> Kind {
+  proved require coder.has_slots(0, slot_count)
+  proved require not C.is_reader or given is :plain
+  claim coder.is_past(old coder) and if result is :known(number) { number >= 0 } else { true }
+
   is_jump = opening.is_jump
   if opening.likely is some(likely)
       and coder.code_bit(likely_odds + Int(is_jump), given == :known(likely.mask)) {
@@ -188,13 +229,19 @@ inline fn code_kind<C: Coder>(edit coder: C, opening: Opening, given: Kind) -> K
 }
 
 fn code_step<C: Coder>(edit coder: C, half: Int, given: Step) -> Step {
+  proved require coder.has_slots(0, slot_count) and (half == 0 or half == number_slots)
+  proved require not C.is_reader or given.is_small()
+  claim coder.is_past(old coder) and result.is_in_range()
+
   down = code_signed(edit coder, down_odds + half, given.down)
   Step { across: code_signed(edit coder, across_odds + half, given.across), down }
 }
 
 // A font puts the same space between a pair of characters each time, so that's remembered.
 inline fn code_spacing<C: Coder>(edit coder: C, before: u32, after: u32, given: Step) -> Step {
-  claim coder.is_past(old coder)
+  proved require coder.has_slots(0, slot_count)
+  proved require not C.is_reader or given.is_small()
+  claim coder.is_past(old coder) and result.is_in_range()
 
   slot = spacings + Int(mix(mix(0, before), after) >> (32 - spacing_bits))
   saved = coder.recall(slot)
@@ -208,6 +255,7 @@ inline fn code_spacing<C: Coder>(edit coder: C, before: u32, after: u32, given: 
 
 // Tries the likely ink first, or else the one that was last used on this background.
 inline fn code_ink<C: Coder>(edit coder: C, opening: Opening, given: Color) -> Color {
+  proved require coder.has_slots(0, slot_count)
   claim coder.is_past(old coder)
 
   background = opening.background
@@ -221,7 +269,11 @@ inline fn code_ink<C: Coder>(edit coder: C, opening: Opening, given: Color) -> C
 
 // Codes a color's place in a palette, or else zero and the color, which then gets the next place.
 fn code_color<C: Coder>(edit coder: C, palette: Int, given: Color) -> Color {
-  likely = Int(coder.recall(palette + color_places + Int(mix(0, given) >> (31 - hash_bits))))
+  proved require coder.has_slots(palette, palette_slots)
+  claim coder.is_past(old coder)
+
+  likely =
+    Int(coder.recall(palette + color_places + Int(mix(0, given) >> (31 - hash_bits)))) % hashed
   is_listed = coder.recall(palette + listed_colors + likely) == given
   listed = code_number(edit coder, palette + place_odds, if is_listed { likely } else { 0 })
   if listed != 0 {

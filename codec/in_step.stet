@@ -5,10 +5,11 @@
 import ./cells { Draft, learn_from }
 import ./color { Color }
 import ./dictionary { Dictionary, MemoryLimit }
+import ./geometry { largest_screen }
 import ./layout { Placement }
 import ./mask_table { Mask }
 import ./picture { Patch }
-import ./renditions { Key }
+import ./renditions { Key, compares_the_same, finds_the_same }
 
 // These are all the questions that a reader asks of its dictionary.
 pub proof fn answers_are_the_same(ours: Dictionary, theirs: Dictionary, key: Key, number: Size) {
@@ -57,6 +58,7 @@ pub fn learn_a_lesson(
   hash: u32,
 ) -> Bool {
   proved require ours.agrees_with(theirs)
+  proved require draft.is_complete(theirs, largest_screen)
   claim result and ours.agrees_with(theirs)
 
   var written = copy draft, read = copy draft
@@ -74,6 +76,11 @@ pub fn adopt(
 ) -> Bool {
   proved require ours.agrees_with(theirs)
   claim result and ours.agrees_with(theirs)
+
+  proof finds_the_same(ours.renditions, theirs.renditions, key)
+  proof if ours.renditions.find(key) is some(number) {
+    compares_the_same(ours.renditions, theirs.renditions, number, patch)
+  }
 
   ours.adopt(key, patch, hash) == theirs.adopt(key, patch, none)
 }

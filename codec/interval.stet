@@ -49,7 +49,7 @@ pub spec fn Interval.part(self, start: Int, range: Int) -> Interval {
 pub spec fn Interval.holds(self, bytes: [u8]) -> Bool {
   opaque
 
-  @low <= window(bytes, @digits) < @low + @range
+  3 * (@digits + 1) <= bytes.size and @low <= window(bytes, @digits) < @low + @range
 }
 
 // Whether it lies inside the first interval, so that no carry can pass the first byte.

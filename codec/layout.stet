@@ -13,6 +13,11 @@ pub inline fn Placement.box(self, patch: Patch) -> Rect {
   Rect { left: @left, top: @top, right: Int(@left) + patch.width, bottom: Int(@top) + patch.height }
 }
 
+// Whether each is of one of the first `count` renditions.
+pub spec fn are_within(placements: [Placement], count: Int) -> Bool {
+  every placement in placements { placement.rendition < count }
+}
+
 const placement_bytes = 8
 
 // There's room for a strip for each this many placements.
@@ -43,6 +48,10 @@ pub spec fn Layout.holds(self, strips: [[Placement]]) -> Bool {
     @ends[number] == min(strips[..=number].sum(strip => strip.size), @placements.size)
       and @strip(number) == strips[number].first_items(@placements.size - @start_of(number))
   }
+}
+
+pub spec fn Layout.is_within(self, rendition_count: Int) -> Bool {
+  every number in 0..@strip_count { are_within(@strip(number), rendition_count) }
 }
 
 pub fn Layout.new(memory: Size) -> Layout {

@@ -2,6 +2,7 @@
 // each in turn. It's the one part of a screen that isn't spread over the cores.
 import ./cells { Draft, code_count, learn_from, lesson_slot_count, read_cell, read_opening }
 import ./chooser { Chooser, Counts, Offer, lookalike }
+import ./coder { Coder }
 import ./dictionary { Dictionary }
 import ./finder { Cell }
 import ./heading { Trail }
@@ -121,7 +122,16 @@ fn has_copies(cell: Cell, found: [Cell], edit copies: Map<u32, Int>) -> Bool {
 
 // Returns the cells that touch each strip, or none if the bytes are damaged.
 pub simd fn read(bytes: [u8], strips: Strips, edit dictionary: Dictionary) -> List<Stamps>? {
+  claim never panics
+  claim terminates
   claim dictionary.limit == (old dictionary).limit
+  claim identical(dictionary.layout, (old dictionary).layout)
+  claim dictionary.renditions.size >= (old dictionary).renditions.size
+  claim if result is some(taught) {
+    taught.size == strips.count() and every stamps in taught {
+      stamps.is_drawable(dictionary.renditions.size) and stamps.area < 1 << 32
+    }
+  }
 
   var lessons = List.filled(strips.count(), Stamps {})
   if bytes.is_empty() { return lessons }
@@ -130,6 +140,14 @@ pub simd fn read(bytes: [u8], strips: Strips, edit dictionary: Dictionary) -> Li
   // A cell can cost much less than a bit, so this is what keeps a small input from taking hours.
   var area_left = strips.screen().area()
   for _ in 0..code_count(edit reader, 0) {
+    invariant reader.has_slots(0, lesson_slot_count) and trail.last.box.is_small()
+    invariant identical(dictionary.layout, (old dictionary).layout)
+    invariant dictionary.renditions.size >= (old dictionary).renditions.size
+    invariant lessons.size == strips.count() and 0 <= area_left < 1 << 32
+    invariant every stamps in lessons {
+      stamps.is_drawable(dictionary.renditions.size) and stamps.area + area_left < 1 << 32
+    }
+
     opening = read_opening(edit reader, trail)
     if not read_cell(edit reader, trail, opening, dictionary, strips.screen(), true, edit draft) {
       return none
@@ -141,7 +159,16 @@ pub simd fn read(bytes: [u8], strips: Strips, edit dictionary: Dictionary) -> Li
 
     learn_from(edit draft, edit dictionary, none)
     trail = trail.then(draft.heading)
-    strips.each_touched(box, strip => lessons[strip].add(draft))
+    spec before = lessons
+    strips.each_touched(box, strip => {
+      invariant lessons.size == before.size
+      invariant every k in 0..lessons.size {
+        lessons[k].is_drawable(dictionary.renditions.size)
+          and lessons[k].area <= before[k].area + if k < strip { box.area() } else { 0 }
+      }
+
+      lessons[strip].add(draft)
+    })
   }
 
   if reader.is_finished() { lessons } else { none }

@@ -1,6 +1,7 @@
 // The masks that have been learned, numbered from 0 and hashed by their shapes.
 import ./blend { Coverage }
 import ./chains { Chains }
+import ./picture { CellHeight, CellWidth, max_height, max_width }
 import ./shape { Shape }
 
 // `start` is where its coverage begins.
@@ -11,7 +12,7 @@ const entry_bytes = 8
 // There's an entry for each this many bytes of coverage.
 const typical_area = 80
 
-pub data Mask { width: Int, height: Int, coverage: [Coverage] }
+pub data Mask { width: CellWidth, height: CellHeight, coverage: [Coverage] }
 
 pub type MaskTable {
   pub readonly size: Size = 0,
@@ -23,6 +24,9 @@ pub type MaskTable {
   claim @size <= @entries.size and @entries.size == @by_shape.capacity()
   claim @coverage_used <= @coverage.size < 1 << 32
   claim every number in 0..@size { @entries[number].end() <= @coverage_used }
+  claim every number in 0..@size {
+    0 < @entries[number].width <= max_width and 0 < @entries[number].height <= max_height
+  }
   claim every later in 0..@size {
     every number in 0..later { @entries[number].end() <= @entries[later].start }
   }
@@ -63,6 +67,10 @@ pub fn MaskTable.new(memory: Size) -> MaskTable {
 // The bytes that its lists take.
 pub spec fn MaskTable.memory(self) -> Int {
   entry_bytes * @entries.size + @by_shape.memory() + @coverage.size
+}
+
+pub spec fn MaskTable.has_size(self, number: Int, width: Int, height: Int) -> Bool {
+  0 <= number < @size and @entries[number].width == width and @entries[number].height == height
 }
 
 pub fn MaskTable.has_room(self, area: Int) -> Bool {

@@ -24,6 +24,7 @@ proof fn passes_through(start: Interval, slots: Int, node: Int, places: Int) {
 // The slots that code_tree needs are 1 << width.
 pub inline fn code_tree<C: Coder>(edit coder: C, slots: Int, width: Int, value: Int) -> Int {
   require 0 <= width <= 12
+  proved require coder.has_slots(slots, 1 << width)
   claim coder.is_past(old coder)
   spec start = (old coder).interval()
   claim 0 <= result < 1 << width
@@ -76,7 +77,8 @@ pub const number_slots = max_width + (2 << learned_width)
 // of its own, so one that's common becomes cheap.
 pub simd fn code_number<C: Coder>(edit coder: C, slots: Int, value: Int) -> Int {
   require 0 <= value < 1 << max_width
-  claim coder.is_past(old coder)
+  proved require coder.has_slots(slots, number_slots)
+  claim coder.is_past(old coder) and 0 <= result < 2 << max_width
 
   given = value + 1
   var width = 0
@@ -92,12 +94,19 @@ pub simd fn code_number<C: Coder>(edit coder: C, slots: Int, value: Int) -> Int 
 }
 
 pub fn code_signed<C: Coder>(edit coder: C, slots: Int, value: Int) -> Int {
+  proved require coder.has_slots(slots, number_slots)
+  proved require not C.is_reader or value.abs() < 1 << 31
+  claim coder.is_past(old coder) and result.abs() <= 1 << max_width
+
   code = code_number(edit coder, slots, if value < 0 { -2 * value - 1 } else { 2 * value })
   if code % 2 == 1 { -(code + 1) / 2 } else { code / 2 }
 }
 
 // Codes from 8 to 32 bits, at one bit each.
 pub fn code_wide<C: Coder>(edit coder: C, width: Int, value: Int) -> Int {
+  require 8 <= width <= 32
+  claim coder.is_past(old coder) and 0 <= result < 1 << width by { cases width }
+
   half = width / 2
   high = coder.code_raw(width - half, value >> half)
   (high << half) | coder.code_raw(half, value)
@@ -143,6 +152,7 @@ spec fn after_magnitude(start: Interval, slots: Int, magnitude: Int) -> Interval
 
 // Codes whether it's zero, its sign, its magnitude's width, and then the rest of its magnitude.
 pub inline fn code_residual<C: Coder>(edit coder: C, slots: Int, value: i8) -> i8 {
+  proved require coder.has_slots(slots, residual_slots)
   claim coder.is_past(old coder)
   claim every meant: i8 {
     spec end = after_residual((old coder).interval(), slots, meant)
@@ -160,6 +170,8 @@ pub inline fn code_residual<C: Coder>(edit coder: C, slots: Int, value: i8) -> i
 
 inline fn code_magnitude<C: Coder>(edit coder: C, slots: Int, given: Int) -> Int {
   require 1 <= given <= 128
+  proved require coder.has_slots(slots, residual_slots)
+  claim coder.is_past(old coder) and 0 < result < 256
   claim every meant in 1..=128 {
     spec end = after_magnitude((old coder).interval(), slots, meant)
     if (old coder).is_bound_for(end, meant == given) {

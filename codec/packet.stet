@@ -27,6 +27,10 @@ pub data Header {
 
 pub data Packet { header: Header, strips: List<[u8]>, lessons: [u8] }
 
+pub spec fn Packet.has_every_strip(self) -> Bool {
+  @strips.size == (Strips { width: @header.width, height: @header.height }).count()
+}
+
 pub fn write(packet: Packet) -> List<u8> {
   Header { width, height, memory_limit, follows, forgetting, pixel_checksum } = packet.header
   var bytes = List<u8>()
@@ -51,6 +55,7 @@ pub fn has_magic(bytes: [u8]) -> Bool { bytes.starts_with(magic) }
 
 // Returns none if the bytes are damaged.
 pub fn read(bytes: [u8]) -> Packet? {
+  claim if result is some(packet) { packet.has_every_strip() }
   claim never panics
   claim terminates
 

@@ -12,9 +12,17 @@ pub const max_width = 256
 pub type CellWidth = Int where 1 <= it <= max_width
 pub type CellHeight = Int where 1 <= it <= max_height
 
+pub spec fn is_cell(box: Rect) -> Bool {
+  box.is_on_a_screen()
+    and 0 < box.right - box.left <= max_width
+    and 0 < box.bottom - box.top <= max_height
+}
+
 // A cell's pixels as RGB bytes, whose rows are `stride` bytes apart. Rows are handled 32 bytes at a
 // time, which is only quick if `bytes` goes on for that long after the last one.
 pub data Patch { bytes: [u8], stride: u32, width: CellWidth, height: CellHeight }
+
+pub inline fn Patch.is_whole(self) -> Bool { (@height - 1) * @stride + 3 * @width <= @bytes.size }
 
 pub const patch_slack = 32
 
@@ -110,7 +118,7 @@ pub spec fn Patch.matches(self, other: Patch, start: Int, end: Int) -> Bool {
   }
 }
 
-spec fn Patch.byte(self, y: Int, i: Int) -> u8 {
+pub spec fn Patch.byte(self, y: Int, i: Int) -> u8 {
   if 0 <= y * @stride + i < @bytes.size { @bytes[y * @stride + i] } else { 0 }
 }
 
@@ -210,6 +218,9 @@ const lane_factors: [u32; 8] = [
 
 // Copies the patch to the start of `out`, whose rows are `stride` bytes apart.
 pub inline fn Patch.draw(self, edit out: [u8], stride: u32) {
+  proved require @is_whole() and (@height - 1) * stride + 3 * @width <= out.size
+  claim never panics
+
   if @is_narrow() & ((@height - 1) * stride + 32 <= out.size) {
     @draw_column(0, edit out, stride)
   } else {
@@ -218,6 +229,9 @@ pub inline fn Patch.draw(self, edit out: [u8], stride: u32) {
 }
 
 simd fn Patch.draw_wide(self, edit out: [u8], stride: u32) {
+  proved require @is_whole() and (@height - 1) * stride + 3 * @width <= out.size
+  claim never panics
+
   reach = (3 * @width).round_up(32)
   if (@height - 1) * stride + reach <= out.size and (@height - 1) * @stride + reach <= @bytes.size {
     for start in 0..reach by 32 { @draw_column(start, edit out, stride) }
@@ -247,6 +261,8 @@ pub inline fn Patch.rows(self, top: Int, bottom: Int) -> Patch {
 }
 
 pub fn Patch.colors(self) -> List<Color> {
+  claim result.size == @width * @height
+
   var colors = List<Color>()
   @read_colors(edit colors)
   colors
@@ -254,6 +270,8 @@ pub fn Patch.colors(self) -> List<Color> {
 
 // Replaces the list's contents with the patch's colors.
 pub simd fn Patch.read_colors(self, edit colors: List<Color>) {
+  claim colors.size == @width * @height
+
   colors.grow_to(@width * @height + 8, 0)
   for y in 0..@height {
     for start in 0..@width by 8 {
@@ -272,6 +290,8 @@ pub simd fn Patch.read_colors(self, edit colors: List<Color>) {
 }
 
 pub fn append_colors(edit bytes: List<u8>, colors: [Color]) {
+  claim bytes.size == old bytes.size + 3 * colors.size
+
   start = bytes.size
   bytes.grow_by(3 * colors.size, 0)
   set_colors(edit bytes[start..], colors)

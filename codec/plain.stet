@@ -32,10 +32,15 @@ pub fn code_rows<C: Coder>(
   edit pixels: [Color],
   outside: Color,
 ) {
+  proved require coder.has_slots(slots, slot_count)
+  proved require not C.is_reader or (width > 0 and pixels.size % width == 0)
   claim coder.is_past(old coder)
 
   for start in 0..pixels.size by width {
+    invariant start % width == 0 and coder.is_past(old coder)
+
     if coder.has_given_up() { return }
+    prove not C.is_reader or start + width <= pixels.size
     above = max(start - width, 0)
     code_row(edit coder, slots, pixels[above..start], edit pixels[start..start + width], outside)
   }
@@ -50,6 +55,7 @@ pub simd fn code_row<C: Coder>(
   edit row: [Color],
   outside: Color,
 ) {
+  proved require coder.has_slots(slots, slot_count)
   claim coder.is_past(old coder)
 
   var left = outside, above_left = outside, outcome = Outcome.continued
@@ -74,6 +80,7 @@ inline fn code_pixel<C: Coder>(
   last: Outcome,
   given: Color,
 ) -> (Color, Outcome) {
+  proved require coder.has_slots(slots, slot_count)
   claim coder.is_past(old coder)
 
   odds = slots + guess_odds + 4 * (16 * Int(last) + near.pattern())
@@ -116,6 +123,9 @@ inline fn code_difference<C: Coder>(
   near: Neighbors,
   given: Color,
 ) -> Color {
+  proved require coder.has_slots(slots, 3 * magnitudes * residual_slots)
+  claim coder.is_past(old coder)
+
   predicted = near.prediction(1)
   green = code_level(edit coder, slots, near.roughness(), predicted, level(given, 1))
   green_error = residual(green, predicted)
@@ -138,6 +148,7 @@ inline fn code_level<C: Coder>(
   predicted: u8,
   given: u8,
 ) -> u8 {
+  proved require coder.has_slots(slots, magnitudes * residual_slots) and hint.abs() < 256
   claim coder.is_past(old coder)
 
   odds = slots + hint.abs().bit_width() * residual_slots

@@ -259,9 +259,10 @@ fn padded_number(input: [u8], start: Size, size: Int) -> Int {
 }
 
 pub Reader is Coder {
-  // Reading past the end is the only damage that doesn't lose its place.
+  is_reader = true
+
   spec fn source(self) -> Source {
-    if @is_damaged and @position <= @input.size + left_out { :unknown } else { :bytes(@input) }
+    if @is_damaged { :unknown } else { :bytes(@input) }
   }
 
   spec fn interval(self) -> Interval {
@@ -296,7 +297,7 @@ pub Reader is Coder {
 }
 
 inline fn Reader.narrow(edit self, range: Int) {
-  proved require @offset < range
+  proved require @offset < range and 1 << 16 <= range <= full_range
 
   if range > min_range {
     @range = range
@@ -309,8 +310,12 @@ inline fn Reader.narrow(edit self, range: Int) {
     padded_number(@input, @position, digit_bytes)
   }
 
-  @position += digit_bytes
-  @is_damaged = @is_damaged | (@position > @input.size + left_out)
+  if @position + digit_bytes <= @input.size + left_out {
+    @position += digit_bytes
+  } else {
+    @is_damaged = true
+  }
+
   @offset = (@offset << digit_bits) | digit
   @range = range << digit_bits
 }

@@ -69,6 +69,9 @@ pub spec fn Renditions.has_size_of(self, other: Renditions) -> Bool {
   @entries.size == other.entries.size and @bytes.size == other.bytes.size
 }
 
+// Whether an extent's pixels are all inside the table.
+pub spec fn Renditions.covers(self, extent: Extent) -> Bool { extent.end() <= @bytes.size }
+
 // A rendition's RGB bytes.
 pub spec fn Renditions.rgb(self, number: Int) -> [u8] {
   require 0 <= number < @size
@@ -131,6 +134,21 @@ pub proof fn finds_the_same(ours: Renditions, theirs: Renditions, key: Key) {
   chains.candidates_agree(ours.by_key, theirs.by_key, ours.size, key.hash())
 }
 
+pub proof fn compares_the_same(ours: Renditions, theirs: Renditions, number: Int, patch: Patch) {
+  require ours.agrees_with(theirs), 0 <= number < ours.size
+
+  spec end = 3 * ours.extent(number).width()
+  claim ours.patch(number).matches(patch, 0, end) == theirs.patch(number).matches(patch, 0, end)
+
+  unfold ours.agrees_with(theirs)
+  (our_patch, their_patch) = (ours.patch(number), theirs.patch(number))
+  prove every y in 0..our_patch.height {
+    every i in 0..end { our_patch.byte(y, i) == their_patch.byte(y, i) }
+  } by {
+    prove y * end + i < our_patch.height * end
+  }
+}
+
 pub fn Renditions.new(memory: Size) -> Renditions {
   require memory < 1 << 32
   claim result.memory() <= memory
@@ -175,6 +193,8 @@ pub fn Renditions.add(
   claim @memory() == (old self).memory()
   claim never allocates
   claim result == old @size and @size == result + 1 and @key(result) == key
+  claim @extent(result).width() == width and @extent(result).height() == height
+  claim every number in 0..result { @extent(number) == (old self).extent(number) }
   claim are_bytes_of(@rgb(result), pixels) and @extends(old self, key, width, pixels)
   claim every number in 0..result {
     @key(number) == (old self).key(number) and @rgb(number) == (old self).rgb(number)

@@ -4,7 +4,7 @@ import crc
 import parallel
 import ./chooser { Counts }
 import ./dictionary { Dictionary }
-import ./layout { Placement }
+import ./layout { Placement, are_within }
 import ./lessons { Forgetting, Full }
 import ./packet { Header, Packet }
 import ./picture { Picture }
@@ -35,6 +35,7 @@ pub fn pack(
 
 // `mask_count` is how many masks the last screen left.
 fn forget(edit dictionary: Dictionary, forgetting: Forgetting, mask_count: Size) {
+  claim if (old dictionary).is_sound() { dictionary.is_sound() }
   claim dictionary.limit == (old dictionary).limit
 
   match forgetting {
@@ -91,6 +92,11 @@ fn checksum_of(strip_checksums: [u32]) -> u32 {
 
 // Returns the screen's RGB bytes, or none if the packet is damaged.
 pub fn unpack(parts: Packet, edit dictionary: Dictionary) -> List<u8>? {
+  proved require parts.has_every_strip() and dictionary.is_sound()
+  claim never panics
+  claim terminates
+  claim dictionary.is_sound()
+  claim if result is some(rgb) { rgb.size == 3 * parts.header.width * parts.header.height }
   claim dictionary.limit == (old dictionary).limit
 
   Header { width, height, forgetting, pixel_checksum, .. } = parts.header
@@ -105,7 +111,17 @@ pub fn unpack(parts: Packet, edit dictionary: Dictionary) -> List<u8>? {
   })
 
   var checksums = List<u32>(), layout = List<List<Placement>>()
+  spec before = dictionary
+  prove every strip in unpacked {
+    if strip is some((_, stamps)) {
+      stamps.is_drawable(before.renditions.size) and stamps.fits(before.masks)
+    }
+  }
+
   for strip in take unpacked {
+    invariant dictionary.only_has_more_renditions(before)
+    invariant every placements in layout { are_within(placements, dictionary.renditions.size) }
+
     some((checksum, taken)) = take strip else return none
     var stamps = take taken
     stamps.adopt(edit dictionary)

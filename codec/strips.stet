@@ -12,6 +12,7 @@ import ./cells {
   Draft, code_count, code_gone, code_is_replaced, read_cell, read_opening, strip_slot_count,
 }
 import ./chooser { Chooser, Counts, Offer, lookalike }
+import ./coder { Coder }
 import ./color { Color }
 import ./corrections { rounding_error, worst_error }
 import ./dictionary { Dictionary }
@@ -42,13 +43,17 @@ pub fn Strips.count(self) -> Size {
 pub fn Strips.screen(self) -> Rect { Rect { left: 0, top: 0, right: @width, bottom: @height } }
 
 pub fn Strips.strip(self, number: Int) -> Rect {
+  claim if 0 <= number < @count() {
+    result.is_on_a_screen() and result.top < result.bottom and result.area() <= 1 << 20
+  }
+
   Rect { ..@screen(), top: number * @rows(), bottom: min((number + 1) * @rows(), @height) }
 }
 
 // Visits the number of each strip that a box on the screen has rows in.
 pub inline fn Strips.each_touched(self, box: Rect, visit: fn(Int)) {
   rows = u32(@rows())
-  for number in u32(box.top) / rows..=u32(box.bottom - 1) / rows { visit(number) }
+  for number in u32(box.top) / rows..u32(box.bottom - 1) / rows + 1 { visit(number) }
 }
 
 // The packer's effort is limited in proportion to this. A small screen may take as long as a 4K
@@ -222,6 +227,16 @@ pub fn unpack(
   taught: Stamps,
   edit rgb: [u8],
 ) -> (u32, Stamps)? {
+  proved require number < strips.count() and rgb.size == 3 * strips.strip(number).area()
+  proved require dictionary.is_sound()
+    and taught.is_drawable(dictionary.renditions.size)
+    and taught.area < 1 << 32
+  claim never panics
+  claim terminates
+  claim if result is some((_, stamps)) {
+    stamps.is_drawable(dictionary.renditions.size) and stamps.fits(dictionary.masks)
+  }
+
   strip = strips.strip(number)
   var input = cursor.new(bytes)
   var behind = backdrop.Reader.new(edit input, strips.width, strip.height()) catch _ { return none }
@@ -248,6 +263,13 @@ pub fn unpack(
 }
 
 simd fn read_cells(bytes: [u8], strips: Strips, number: Size, dictionary: Dictionary) -> Stamps? {
+  proved require number < strips.count() and dictionary.is_sound()
+  claim never panics
+  claim terminates
+  claim if result is some(stamps) {
+    stamps.is_drawable(dictionary.renditions.size) and stamps.fits(dictionary.masks)
+  }
+
   (strip, earlier) = (strips.strip(number), dictionary.layout.strip(number))
   var reader = Reader.new(strip_slot_count, bytes), is_gone = List.filled(earlier.size, false)
   code_gone(edit reader, edit is_gone)
@@ -258,6 +280,11 @@ simd fn read_cells(bytes: [u8], strips: Strips, number: Size, dictionary: Dictio
   var was_replaced = false
   stamps.placements.reserve(earlier.size + earlier.size / 4)
   for i, placement in earlier {
+    invariant reader.has_slots(0, strip_slot_count)
+      and trail.last.box.is_small()
+      and stamps.area < 1 << 32
+    invariant stamps.is_drawable(dictionary.renditions.size) and stamps.fits(dictionary.masks)
+
     if not is_gone[i] {
       stamps.placements.push(placement)
       continue
@@ -278,6 +305,11 @@ simd fn read_cells(bytes: [u8], strips: Strips, number: Size, dictionary: Dictio
   }
 
   for _ in 0..code_count(edit reader, 0) {
+    invariant reader.has_slots(0, strip_slot_count)
+      and trail.last.box.is_small()
+      and stamps.area < 1 << 32
+    invariant stamps.is_drawable(dictionary.renditions.size) and stamps.fits(dictionary.masks)
+
     opening = read_opening(edit reader, trail)
     if not read_cell(edit reader, trail, opening, dictionary, strips.screen(), false, edit draft) {
       return none

@@ -9,6 +9,8 @@ import ./range_coder { Reader, Writer }
 
 pub data Canvas { width: Side, height: Side, pixels: List<Color> }
 
+pub spec fn Canvas.is_whole(self) -> Bool { @pixels.size == @width * @height }
+
 pub inline fn Canvas.at(self, x: Int, y: Int) -> Color { @pixels[y * @width + x] }
 
 // The packer's effort is limited in proportion to this. A small screen may take as long as a 4K
@@ -49,6 +51,9 @@ pub fn Canvas.lift(edit self, box: Rect, background: Color, edit lifted: List<Co
 // Undoes `lift`. It works by exclusive or, so boxes that overlap can be put back in any order.
 pub fn Canvas.put_back(edit self, box: Rect, background: Color, lifted: [Color]) {
   require lifted.size == box.area()
+  require @contains(box), @pixels.size == @width * @height
+  claim never panics
+  claim (@width, @height, @pixels.size) == old (@width, @height, @pixels.size)
 
   for y in 0..box.height() {
     start = (box.top + y) * @width + box.left
@@ -70,6 +75,8 @@ pub fn Canvas.of_rgb(width: Side, height: Side, bytes: [u8]) -> Canvas {
 }
 
 pub fn Canvas.to_rgb(self) -> List<u8> {
+  claim result.size == 3 * @pixels.size
+
   var bytes = List.filled(3 * @pixels.size, u8(0))
   for i, pixel in @pixels {
     bytes[3 * i] = level(pixel, 2)
@@ -82,6 +89,10 @@ pub fn Canvas.to_rgb(self) -> List<u8> {
 
 // Returns the index of each strip's first pixel, and then the number of pixels.
 fn strip_bounds(width: Side, height: Side) -> List<Int> {
+  claim result.size == 1 + if width == 0 { 0 } else { height.ceil_div(strip_pixels / width) }
+  claim width == 0
+    or every k in 0..result.size { result[k] == min(k * (strip_pixels / width), height) * width }
+
   var bounds: List<Int> = [0]
   if width == 0 { return bounds }
   rows = strip_pixels / width
@@ -104,9 +115,16 @@ pub fn Canvas.write_strips(edit self) -> List<List<u8>> {
 // Returns none if a strip is damaged.
 pub fn read_strips(width: Side, height: Side, strips: [[u8]]) -> Canvas? {
   require strips.size == strip_count(width, height)
+  claim never panics
+  claim terminates
+  claim if result is some(canvas) {
+    canvas.is_whole() and (canvas.width, canvas.height) == (width, height)
+  }
 
   var pixels = List.filled(width * height, u32(0))
   finished = parallel.map_parts(edit pixels, strip_bounds(width, height), (number, edit strip) => {
+    spec rows = min((number + 1) * (strip_pixels / width), height) - number * (strip_pixels / width)
+    prove width > 0 and rows > 0 and strip.size == rows * width
     var reader = Reader.new(strip_slots, strips[number])
     code_strip(edit reader, width, edit strip)
     reader.is_finished()
@@ -119,10 +137,16 @@ const repeat_odds = plain.slot_count
 const strip_slots = repeat_odds + 2
 
 fn code_strip<C: Coder>(edit coder: C, width: Side, edit pixels: [Color]) {
+  proved require coder.has_slots(0, strip_slots)
+  proved require not C.is_reader or (0 < width <= pixels.size and pixels.size % width == 0)
+
   plain.code_row(edit coder, 0, [], edit pixels[..width], 0)
 
   var is_repeat = false
   for start in width..pixels.size by width {
+    invariant start % width == 0 and coder.has_slots(0, strip_slots)
+
+    prove not C.is_reader or start + width <= pixels.size
     is_same = pixels[start - width..start] == pixels[start..start + width]
     is_repeat = coder.code_bit(repeat_odds + Int(is_repeat), is_same)
     if is_repeat {

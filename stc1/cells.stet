@@ -30,7 +30,19 @@ pub data Draft {
   coverage: List<Coverage> = [],
 }
 
+// Whether it has all that's needed to draw it and to learn from it.
+pub spec fn Draft.is_complete(self, dictionary: Dictionary, canvas: Canvas) -> Bool {
+  @heading.is_allowed(dictionary, canvas)
+    and @pixels.size == @heading.box.area()
+    and (@heading.kind is not :new
+      or (@coverage.size == @pixels.size and dictionary.can_hold(@pixels.size)))
+}
+
 pub fn code_count<C: Coder>(edit coder: C, count: Int) -> Int {
+  proved require coder.has_slots(0, slot_count)
+  proved require not C.is_reader or count == 0
+  claim coder.is_past(old coder)
+
   code_number(edit coder, count_slots, count)
 }
 
@@ -42,9 +54,16 @@ pub fn code_cell<C: Coder>(
   canvas: Canvas,
   edit draft: Draft,
 ) -> Bool {
+  proved require coder.has_slots(0, slot_count)
+  proved require not C.is_reader
+    or (draft.heading == unread and trail.is_small() and canvas.is_whole())
+  claim coder.is_past(old coder)
+  claim if result { draft.is_complete(dictionary, canvas) }
+
   draft.heading =
     code_heading(edit coder, trail, dictionary, canvas, draft.heading) else return false
   Heading { kind, box, colors } = draft.heading
+  prove 0 < box.area() <= 1 << 15
   resize(edit draft.pixels, box.area(), 0)
   match kind {
     :known(number) => {
@@ -71,23 +90,32 @@ pub fn code_cell<C: Coder>(
 
 // A mask is predicted as if it were a picture in grays.
 fn code_mask<C: Coder>(edit coder: C, width: Int, edit coverage: [Coverage]) {
+  proved require coder.has_slots(0, slot_count)
+  proved require not C.is_reader or (width > 0 and coverage.size % width == 0)
+  claim coder.is_past(old coder)
+
   var grays = coverage.map(gray => rgb(gray, gray, gray))
   plain.code_rows(edit coder, mask_slots, width, edit grays, 0)
   for i, gray in grays { coverage[i] = level(gray, 1) }
 }
 
-fn resize<T: Plain>(edit items: List<T>, size: Int, filler: T) {
+fn resize<T: Plain>(edit items: List<T>, size: Size, filler: T) {
   items.truncate(size)
   items.grow_to(size, filler)
 }
 
 // Puts a coded cell on the canvas, and learns from it.
-pub fn finish_cell(
+pub inline fn finish_cell(
   draft: Draft,
   edit trail: Trail,
   edit dictionary: Dictionary,
   edit canvas: Canvas,
 ) {
+  claim (canvas.width, canvas.height) == old (canvas.width, canvas.height) and canvas.is_whole()
+  claim if (old trail).is_small() and draft.is_complete(old dictionary, old canvas) {
+    trail.is_small()
+  }
+
   claim dictionary.limit == (old dictionary).limit
 
   Heading { kind, box, colors } = draft.heading
@@ -107,6 +135,10 @@ pub fn finish_cell(
 
 // Returns false if the bytes are damaged.
 pub fn read_cells(bytes: [u8], edit dictionary: Dictionary, edit canvas: Canvas) -> Bool {
+  proved require canvas.is_whole()
+  claim never panics
+  claim terminates
+  claim (canvas.width, canvas.height) == old (canvas.width, canvas.height) and canvas.is_whole()
   claim dictionary.limit == (old dictionary).limit
 
   var reader = Reader.new(slot_count, bytes), trail = Trail {}, draft = Draft {}
@@ -114,6 +146,10 @@ pub fn read_cells(bytes: [u8], edit dictionary: Dictionary, edit canvas: Canvas)
   // A cell can cost much less than a bit, so this is what keeps a small input from taking hours.
   var area_left = canvas.pixels.size
   for _ in 0..code_count(edit reader, 0) {
+    invariant reader.has_slots(0, slot_count) and trail.is_small() and area_left >= 0
+    invariant (canvas.width, canvas.height) == old (canvas.width, canvas.height)
+      and canvas.is_whole()
+
     draft.heading = unread
     if not code_cell(edit reader, trail, dictionary, canvas, edit draft) { return false }
     area_left -= draft.pixels.size

@@ -6,6 +6,7 @@
 import ../codec/blend { Coverage }
 import ../codec/chains { Chains }
 import ../codec/color { Color }
+import ../codec/geometry { Side }
 import ../codec/shape { Shape }
 import ./renditions { Key, Renditions }
 
@@ -20,7 +21,7 @@ const entry_bytes = 8
 // There's an entry for each this many bytes of coverage.
 const typical_area = 80
 
-pub data Mask { width: Int, height: Int, coverage: [Coverage] }
+pub data Mask { width: Side, height: Side, coverage: [Coverage] }
 
 pub type Dictionary {
   pub readonly limit: MemoryLimit,
@@ -32,6 +33,19 @@ pub type Dictionary {
   pub readonly renditions: Renditions,
 }
   claim @memory() <= @limit
+  claim @size <= @entries.size and @entries.size == @by_shape.capacity()
+  claim @coverage_used <= @coverage.size and @coverage.size == typical_area * @entries.size
+  claim every entry in @entries[..@size] {
+    entry.start + Int(entry.width) * entry.height <= @coverage.size
+  }
+  claim every number in 0..@renditions.size {
+    @has_mask(@renditions.key_at(number).mask, @renditions.area_at(number))
+  }
+
+pub spec fn Dictionary.has_mask(self, number: Int, area: Int) -> Bool {
+  0 <= number < min(@size, @entries.size)
+    and Int(@entries[number].width) * @entries[number].height == area
+}
 
 pub fn Dictionary.new(limit: MemoryLimit) -> Dictionary {
   claim result.limit == limit
@@ -67,6 +81,8 @@ pub fn Dictionary.has_room(self, area: Int) -> Bool {
 // Returns the new mask's number.
 pub fn Dictionary.learn(edit self, mask: Mask) -> Size {
   require @can_hold(mask.coverage.size), mask.coverage.size == mask.width * mask.height
+  claim never panics
+  claim @has_mask(result, mask.coverage.size)
   claim never allocates
   claim @limit == old @limit
 
@@ -90,6 +106,7 @@ pub fn Dictionary.add_rendition(edit self, key: Key, pixels: [Color]) {
 }
 
 pub fn Dictionary.forget_all(edit self) {
+  claim @size == 0 and @coverage_used == 0
   claim @limit == old @limit
 
   @by_shape.clear()

@@ -55,6 +55,11 @@ pub fn code_heading<C: Coder>(
   canvas: Canvas,
   given: Heading,
 ) -> Heading? {
+  proved require coder.has_slots(0, slot_count)
+  proved require not C.is_reader or (given == unread and trail.is_small() and canvas.is_whole())
+  claim coder.is_past(old coder)
+  claim if result is some(heading) { heading.is_allowed(dictionary, canvas) }
+
   // Prices tend to end two digits after a period, so the cell before last says most about a jump.
   jump_slot = jump_odds + place(trail.kind_before_last.key())
   is_jump = coder.code_bit(jump_slot, not is_neighbor(trail.last.box, given.box))
@@ -108,6 +113,10 @@ fn is_neighbor(last: Rect, box: Rect) -> Bool {
 }
 
 fn code_kind<C: Coder>(edit coder: C, is_jump: Bool, given: Kind) -> Kind {
+  proved require coder.has_slots(0, slot_count)
+  proved require not C.is_reader or given is :plain
+  claim coder.is_past(old coder) and if result is :known(number) { number >= 0 } else { true }
+
   odds = kind_odds + 2 * Int(is_jump)
   if coder.code_bit(odds, given is :known(_)) {
     number = if given is :known(known) { known } else { 0 }
@@ -121,12 +130,21 @@ fn code_kind<C: Coder>(edit coder: C, is_jump: Bool, given: Kind) -> Kind {
 data Step { across: Int, down: Int }
 
 fn code_step<C: Coder>(edit coder: C, half: Int, given: Step) -> Step {
+  proved require coder.has_slots(0, slot_count) and (half == 0 or half == number_slots)
+  proved require not C.is_reader or given.is_below(1 << 18)
+  claim coder.is_past(old coder) and result.is_below(1 << 33)
+
   down = code_signed(edit coder, down_odds + half, given.down)
   Step { across: code_signed(edit coder, across_odds + half, given.across), down }
 }
 
 // A font puts the same space between a pair of characters each time, so that's remembered.
 fn code_spacing<C: Coder>(edit coder: C, before: Kind, after: Kind, given: Step) -> Step {
+  proved require coder.has_slots(0, slot_count)
+  proved require not C.is_reader
+    or (given.is_below(1 << 18) and before.is_small() and after.is_small())
+  claim coder.is_past(old coder) and result.is_below(1 << 33)
+
   slot = spacings + Int(mix(mix(0, before.key()), after.key()) >> (28 - hash_bits))
   saved = coder.recall(slot)
   usual = Step { across: Int(saved >> 8) - 1, down: i8.wrap(saved) }
@@ -139,6 +157,9 @@ fn code_spacing<C: Coder>(edit coder: C, before: Kind, after: Kind, given: Step)
 
 // Tries the ink that was last used on this background, and then any recent ink.
 fn code_ink<C: Coder>(edit coder: C, is_jump: Bool, background: Color, given: Color) -> Color {
+  proved require coder.has_slots(0, slot_count)
+  claim coder.is_past(old coder)
+
   odds = color_odds + 1 + 2 * Int(is_jump)
   last = coder.recall(last_inks + place(background))
   if coder.code_bit(odds, given == last) { return last }
@@ -160,3 +181,24 @@ fn Kind.key(self) -> u32 {
 }
 
 fn place(value: u32) -> Int { Int(mix(0, value) >> (32 - hash_bits)) }
+
+// The rest is only for proofs.
+
+// Whether it's on the canvas, no larger than a cell may be, and of its mask's size.
+pub spec fn Heading.is_allowed(self, dictionary: Dictionary, canvas: Canvas) -> Bool {
+  (width, height) = (@box.right - @box.left, @box.bottom - @box.top)
+  canvas.contains(@box)
+    and width <= max_width
+    and height <= max_height
+    and if @kind is :known(number) { dictionary.has_mask(number, width * height) } else { true }
+}
+
+pub spec fn Trail.is_small(self) -> Bool {
+  @last.box.is_small() and @last.kind.is_small() and @kind_before_last.is_small()
+}
+
+spec fn Kind.is_small(self) -> Bool {
+  if self is :known(number) { 0 <= number < 1 << 31 } else { true }
+}
+
+spec fn Step.is_below(self, limit: Int) -> Bool { max(@across.abs(), @down.abs()) < limit }

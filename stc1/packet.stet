@@ -25,6 +25,10 @@ pub data Header {
 
 pub data Packet { header: Header, strips: List<[u8]>, cells: [u8] }
 
+pub spec fn Packet.has_every_strip(self) -> Bool {
+  @strips.size == strip_count(@header.width, @header.height)
+}
+
 pub fn write(header: Header, strips: [List<u8>], cells: [u8]) -> List<u8> {
   var bytes = copy magic.bytes
   bytes.put_le16(u16(header.width))
@@ -46,6 +50,7 @@ pub fn has_magic(bytes: [u8]) -> Bool { bytes.starts_with(magic) }
 
 // Returns none if the bytes are damaged.
 pub fn read(bytes: [u8]) -> Packet? {
+  claim if result is some(packet) { packet.has_every_strip() }
   claim never panics
   claim terminates
 

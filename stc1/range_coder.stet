@@ -1,5 +1,6 @@
 // The first format's adaptive binary range coder.
 import ../codec/coder { Coder, RawWidth }
+import ../codec/interval as proved
 
 const full_range: u64 = 1 << 32
 
@@ -139,11 +140,20 @@ pub type Reader {
   range: u64 = full_range,
   pub readonly is_damaged: Bool = false,
 }
+  claim @offset < @range and min_range < @range <= full_range and 0 <= @position <= @input.size
 
 pub fn Reader.new(slot_count: Size, input: [u8]) -> Reader {
+  claim never panics
+  claim result.interval().model.size == slot_count
+
   var reader = Reader { model: List.filled(slot_count, u32(0)), input }
   if reader.next_byte() != 0 { reader.is_damaged = true }
-  for _ in 1..overhead {
+  for count in 1..overhead {
+    invariant reader.offset < 1 << (8 * count - 8)
+      and reader.range == full_range
+      and reader.model.size == slot_count
+    invariant 0 <= reader.position <= reader.input.size
+
     reader.offset = (reader.offset << 8) | u64(reader.next_byte())
   }
 
@@ -151,22 +161,26 @@ pub fn Reader.new(slot_count: Size, input: [u8]) -> Reader {
 }
 
 pub Reader is Coder {
+  is_reader = true
+
+  // Proofs only use its model.
+  spec fn interval(self) -> proved.Interval {
+    proved.Interval { ..proved.Interval.start(0), model: @model }
+  }
+
   inline fn code_bit(edit self, slot: Int, _bit: Bool) -> Bool {
     odds = @model[slot]
     share = true_share(@range, odds)
     bit = @offset < share
     @model[slot] = updated(odds, bit)
-    @offset -= if bit { 0 } else { share }
-    @range = if bit { share } else { @range - share }
-    @normalize()
+    @narrow(@offset - if bit { 0 } else { share }, if bit { share } else { @range - share })
     bit
   }
 
   inline fn code_raw(edit self, width: RawWidth, _value: Int) -> Int {
-    @range >>= width
-    bits = Int(@offset / @range)
-    @offset %= @range
-    @normalize()
+    range = @range >> width
+    bits = Int(@offset / range)
+    @narrow(@offset % range, range)
     if bits < 1 << width { return bits }
     @is_damaged = true
     0
@@ -177,13 +191,20 @@ pub Reader is Coder {
   fn has_given_up(self) -> Bool { @is_damaged }
 }
 
-inline fn Reader.normalize(edit self) {
+inline fn Reader.narrow(edit self, new_offset: u64, new_range: u64) {
+  proved require new_offset < new_range <= full_range
   claim @input == old @input and @model == old @model
 
-  while @range <= min_range {
-    @range <<= 8
-    @offset = (@offset << 8) | u64(@next_byte())
+  var offset = new_offset, range = new_range
+  while range <= min_range {
+    invariant offset < range <= full_range
+    decreases full_range - range
+
+    range <<= 8
+    offset = (offset << 8) | u64(@next_byte())
   }
+
+  (@offset, @range) = (offset, range)
 }
 
 inline fn Reader.next_byte(edit self) -> u8 {

@@ -22,15 +22,30 @@ const entry_bytes = 20
 const typical_area = 80
 
 pub type Renditions {
-  size: Size = 0,
+  pub readonly size: Size = 0,
   entries: List<Entry>,
   by_key: Chains,
   by_pixels: Chains,
   pixels: List<Color>,
   pixels_used: Size = 0,
 }
+  claim @size <= @entries.size and @pixels_used <= @pixels.size < 1 << 32
+  claim @pixels.size == typical_area * @entries.size
+  claim @by_key.capacity() == @entries.size and @by_pixels.capacity() == @entries.size
+  claim @by_key.is_within(@size)
+  claim every entry in @entries { entry.start + entry.area <= @pixels.size }
+
+pub spec fn Renditions.key_at(self, number: Int) -> Key {
+  if 0 <= number < @size { @entries[number].key } else { vacant.key }
+}
+
+pub spec fn Renditions.area_at(self, number: Int) -> Int {
+  if 0 <= number < @size { @entries[number].area } else { 0 }
+}
 
 pub fn Renditions.new(memory: Size) -> Renditions {
+  require memory < 1 << 32
+  claim result.size == 0
   claim result.memory() <= memory
 
   capacity = memory / (entry_bytes + 2 * chains.bytes_per_entry + 4 * typical_area)
@@ -49,6 +64,14 @@ pub spec fn Renditions.memory(self) -> Int {
 
 // Does nothing if there could never be room for the pixels.
 pub fn Renditions.add(edit self, key: Key, pixels: [Color]) {
+  claim never panics
+  claim every number in 0..@size {
+    (@key_at(number), @area_at(number)) == (key, pixels.size)
+      or (number < old @size
+        and (@key_at(number), @area_at(number))
+          == ((old self).key_at(number), (old self).area_at(number)))
+  }
+
   claim @memory() == (old self).memory()
   claim never allocates
 
@@ -64,6 +87,7 @@ pub fn Renditions.add(edit self, key: Key, pixels: [Color]) {
 }
 
 pub fn Renditions.forget_all(edit self) {
+  claim @size == 0
   claim @memory() == (old self).memory()
 
   @by_key.clear()
@@ -73,6 +97,11 @@ pub fn Renditions.forget_all(edit self) {
 
 // Returns the pixels that were last added with this key.
 pub fn Renditions.get(self, key: Key) -> [Color]? {
+  claim never panics
+  claim if result is some(pixels) {
+    any number in 0..@size { @key_at(number) == key and @area_at(number) == pixels.size }
+  }
+
   @pixels_of(try @by_key.find(key.hash(), number => @entries[number].key == key))
 }
 

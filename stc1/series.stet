@@ -32,6 +32,10 @@ pub fn pack(
 
 // Returns the screen's RGB bytes, or none if the packet is damaged.
 pub fn unpack(parts: Packet, edit dictionary: Dictionary) -> List<u8>? {
+  proved require parts.has_every_strip()
+  claim never panics
+  claim terminates
+  claim if result is some(rgb) { rgb.size == 3 * parts.header.width * parts.header.height }
   claim dictionary.limit == (old dictionary).limit
 
   var picture = try canvas.read_strips(parts.header.width, parts.header.height, parts.strips)
