@@ -73,3 +73,34 @@ test "any table of weights fills every state" (some_grades: List<Grade>, size: u
   expect table.shares.sum() == 1 << table.width
   for byte, grade in grades { expect (table.shares[byte] > 0) == (grade > 0) }
 }
+
+// Counts that strain a table: a few common bytes and many rare ones, or each a fixed multiple of
+// the last, so that Huffman's code would be too long.
+fn awkward(edit rng: random.Rng, size: Int) -> List<u8> {
+  var alphabet = List.filled_by(256, byte => u8(byte)), bytes = List<u8>()
+  rng.shuffle(edit alphabet)
+  (used, ratio) =
+    ([2, 3, 13, 129, 255, 256][rng.below(6)], [1.0, 0.9, 0.62, 0.5, 0.01][rng.below(5)])
+  var count = F64(size) * max(1.0 - ratio, 1.0 / F64(used))
+  for byte in alphabet[..used] {
+    bytes.grow_by(max(count.to_int_clamped(0, size), 1), byte)
+    count *= ratio
+  }
+
+  // In order, the rare bytes come together, and take the most bits that a word has to hold.
+  if rng.chance(0.5) { rng.shuffle(edit bytes) }
+  if rng.chance(0.5) { bytes.reverse() }
+  bytes
+}
+
+test "awkward counts are read back, at every width of table and in both codes" (seed: u32) {
+  var rng = random.new(seed)
+  _ = expect_round_trip(awkward(edit rng, rng.between(1, 2) << rng.between(5, 15)))
+}
+
+test "a strip's longest stream is read back, though its rare bytes come in a row" {
+  set_time_limit(120s)
+  rare = List.filled_by(256, byte => u8(byte))
+  common = each([u8(0)].repeat(1 << 20), [u8(0), 1, 0, 2].repeat(1 << 18))
+  _ = expect_round_trip(concat([rare, common, rare]))
+}
