@@ -20,6 +20,14 @@ pub type Forgetting = nothing | renditions | everything
 // this.
 pub data Full { forgetting: Forgetting }
 
+pub spec fn would_make_room(forgetting: Forgetting, dictionary: Dictionary) -> Bool {
+  match forgetting {
+    :nothing => false
+    :renditions => dictionary.renditions.is_half_full()
+    :everything => dictionary.masks.is_half_full()
+  }
+}
+
 // `bytes` is empty if there are no such cells. `overdue` is what the next screen should forget,
 // because room ran out too late for this one to be packed again.
 pub data Lessons {
@@ -35,6 +43,7 @@ pub simd fn write(
   edit dictionary: Dictionary,
 ) -> Lessons fails Full {
   claim dictionary.limit == (old dictionary).limit and dictionary.has_grown_from(old dictionary)
+  claim if fails Full { forgetting } { would_make_room(forgetting, old dictionary) }
 
   strips = Strips { width: picture.width, height: picture.height }
   found = unfamiliar_cells(strips, packed)
@@ -50,6 +59,7 @@ pub simd fn write(
   _ = code_count(edit chooser.writer, found.size)
   for cell in found {
     invariant dictionary.has_grown_from(old dictionary)
+    invariant overdue is :nothing or would_make_room(overdue, old dictionary)
 
     rendition = dictionary.renditions.find_pixels(picture.patch(cell.box), cell.hash)
     offer = if rendition is some(number) {

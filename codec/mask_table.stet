@@ -23,6 +23,7 @@ pub type MaskTable {
 }
   claim @size <= @entries.size and @entries.size == @by_shape.capacity()
   claim @coverage_used <= @coverage.size < 1 << 32
+  claim if @size == 0 { @coverage_used == 0 } else { @entries[0].start == 0 }
   claim every number in 0..@size { @entries[number].end() <= @coverage_used }
   claim every number in 0..@size {
     0 < @entries[number].width <= max_width and 0 < @entries[number].height <= max_height

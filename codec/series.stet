@@ -25,6 +25,8 @@ pub fn pack(
   mask_count = dictionary.masks.size
   var forgetting = overdue
   loop {
+    decreases 2 - Int(forgetting)
+
     forget(edit dictionary, forgetting, mask_count)
     return try_to_pack(picture, follows, forgetting, edit dictionary) catch Full(full) {
       forgetting = full.forgetting
@@ -35,6 +37,8 @@ pub fn pack(
 
 // `mask_count` is how many masks the last screen left.
 fn forget(edit dictionary: Dictionary, forgetting: Forgetting, mask_count: Size) {
+  claim forgetting is :nothing or not dictionary.renditions.is_half_full()
+  claim forgetting is not :everything or not dictionary.masks.is_half_full()
   claim if (old dictionary).is_sound() { dictionary.is_sound() }
   claim dictionary.limit == (old dictionary).limit
 
@@ -52,6 +56,7 @@ fn try_to_pack(
   edit dictionary: Dictionary,
 ) -> Packed fails Full {
   claim dictionary.limit == (old dictionary).limit
+  claim if fails Full { forgetting: needed } { lessons.would_make_room(needed, old dictionary) }
 
   Picture { width, height, .. } = picture
   var packed = parallel.filled_by(
