@@ -1,10 +1,12 @@
 // Laws that say that what's written is read back. Each runs the real writer and the real reader.
+import cursor
 import ./blend { Colors, Coverage }
 import ./coder { Coder, RawWidth }
 import ./color { Color, are_colors }
 import ./corrections { code_corrected }
 import ./interval { Interval }
 import ./nudges { can_nudge, code_nudged }
+import ./prefix
 import ./range_coder { Reader, Writer }
 
 pub type Decision = bit(Size, Bool) | raw(RawWidth, u16)
@@ -102,4 +104,17 @@ pub fn nudges_are_read_back(
   var reader = Reader.new(0, bytes), read = copy unread
   code_nudged(edit reader, colors, mask, edit read)
   written == pixels and read == pixels and reader.is_finished()
+}
+
+// With any complete code that has all the bytes, and whatever follows them.
+pub fn prefix_codes_are_read_back(lengths: [Int], bytes: List<u8>, later: [u8]) -> Bool {
+  require prefix.is_complete(lengths)
+  claim if every byte in bytes { prefix.has_code(lengths, byte) } { result }
+
+  var packed = List<u8>(), read = List.filled(bytes.size, u8(0))
+  prefix.write(edit packed, lengths, bytes)
+  packed.extend(later)
+  var input = cursor.new(packed)
+  is_read = prefix.read(edit input, lengths, edit read) catch _ { false }
+  is_read and read == bytes and input.rest == later
 }

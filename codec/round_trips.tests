@@ -12,3 +12,7 @@ test "nudges are read back" {
   colors = Colors { background: 0x10_10_10, ink: 0xf0_f0_f0 }
   expect nudges_are_read_back(colors, [0, 255], [0x10_10_10, 0xf1_ef_f0], [7, 7])
 }
+
+test "prefix codes are read back" (later: List<u8>) {
+  expect prefix_codes_are_read_back([1, 0, 2, 2], [u8(0), 2, 0, 3].repeat(30), later)
+}
