@@ -6,8 +6,11 @@
 // are read from their end. A large block that loses little by it has a prefix code's lengths and
 // bits.
 import cursor { Cursor }
+import leb128
 import cursor/low_bits
 import ./prefix
+
+part entropy_proofs
 
 pub data Damaged {}
 
@@ -199,11 +202,14 @@ type Table { width: Width, shares: List<Int>, bytes: List<u8> }
   claim @shares.size <= 256 and @bytes.size == 1 << @width
   claim every share in @shares { 0 <= share <= @bytes.size }
   claim every byte in @bytes { byte < @shares.size and @shares[byte] > 0 }
+  claim every byte in 0..@shares.size { @bytes.count_of(u8(byte)) == @shares[byte] }
 
 // Each byte that occurs gets one state, and the rest are shared out by weight.
 fn Table.of(grades: [Grade], size: Size) -> Table {
   require 0 < grades.size <= 256, grades[grades.size - 1] > 0
   claim never panics
+  claim result.shares.size == grades.size
+    and every byte, grade in grades { grade == 0 or result.shares[byte] > 0 }
 
   used = grades.count(grade => grade > 0)
   width = max(size.bit_width() - 4, used.bit_width() + 1).clamp(min_width, max_width)
@@ -240,6 +246,11 @@ fn Table.of(grades: [Grade], size: Size) -> Table {
       bytes[state_at(width, k)] < grades.size and grades[bytes[state_at(width, k)]] > 0
     }
 
+    invariant is_spread(bytes, width, filled) and every k in 0..grades.size {
+      bytes.count_of(u8(k))
+        == (if k < byte { shares[k] } else { 0 }) + if k == 0 { states - filled } else { 0 }
+    }
+
     if grades[byte] == 0 { continue }
     excess += share
     prove 1 <= excess <= all_excess <= 1 << 47
@@ -247,12 +258,21 @@ fn Table.of(grades: [Grade], size: Size) -> Table {
     due = excess * (states - used) / all_excess
     (share, given) = (1 + due - given, due)
     spec first = filled
+    spec done = shares
+    prove first + share <= states
     for turn in 0..share {
       invariant filled == first + turn and bytes.size == states and state == state_at(width, filled)
       invariant every k in 0..filled {
         bytes[state_at(width, k)] < grades.size and grades[bytes[state_at(width, k)]] > 0
       }
 
+      invariant is_spread(bytes, width, filled) and every k in 0..grades.size {
+        bytes.count_of(u8(k))
+          == (if k < byte { done[k] } else if k == byte { turn } else { 0 })
+            + if k == 0 { states - filled } else { 0 }
+      }
+
+      proof turns_are_distinct(width, filled)
       bytes[state] = u8(byte)
       state = next_state(width, state)
       spec filled += 1
@@ -273,44 +293,156 @@ inline fn next_state(width: Width, state: Int) -> Int {
   (state + states / 2 + states / 8 + 3) & (states - 1)
 }
 
-spec fn state_at(width: Width, turn: Int) -> Int {
-  claim 0 <= result < 1 << width
-
-  if turn <= 0 { 0 } else { next_state(width, state_at(width, turn - 1)) }
-}
-
-spec fn turn_of(width: Width, state: Int) -> Int {
-  inverses = [7, 3, 91, 11, 363, 43, 1451, 171]
-  (state * inverses[width - min_width]) % (1 << width)
-}
-
-proof fn every_state_has_a_turn(width: Width, state: Int) {
-  require 0 <= state < 1 << width
-  claim 0 <= turn_of(width, state) < 1 << width
-      and state_at(width, turn_of(width, state)) == state by {
-    cases width
-  }
-
-  steps_add_up(width, turn_of(width, state))
-}
-
-proof fn steps_add_up(width: Width, turn: Int) {
-  require turn >= 0
-  claim state_at(width, turn) == (turn * (5 * (1 << width) / 8 + 3)) % (1 << width) by {
-    cases width
-  }
-
-  if turn > 0 { steps_add_up(width, turn - 1) }
-}
-
 // (state + bits) >> 16 is how many bits leave a state, and `start` finds the next in a table.
 data Transition { bits: u32 = 0, start: u32 = 0 }
 
 // Here a state runs from 1 << width up to twice that.
 simd fn encode(table: Table, bytes: [u8], edit out: List<u8>) {
+  spec is_possible = table.has_all(bytes)
+  claim if is_possible {
+    any piece: List<u8> {
+      is_encoding(piece, table, bytes) and out == old out + leb128.encoding(piece.size) + piece
+    }
+  }
+
+  var transitions = [Transition {}; 256], next = [u16(0); max_states]
+  fill_transitions(table, edit transitions, edit next)
+
+  var packed = List.filled((bytes.size + lanes + 1) * table.width / 8 + 16, u8(0))
+  var bits = Bits {}, a = u32(1 << table.width), b = a, c = a, d = a
+  for at in reverse bytes.size / lanes * lanes..bytes.size {
+    invariant bits.count < 8
+      and (not is_possible or bits.has_written(packed, table, (a, b, c, d), bytes, at))
+
+    spec before = (bits, a)
+    a = bits.step(a, transitions[bytes[at]], next)
+    proof if is_possible {
+      step_is_undone(
+        before.0,
+        bits,
+        packed,
+        table,
+        transitions,
+        next,
+        (before.1, b, c, d),
+        (a, b, c, d),
+        bytes,
+        at,
+      )
+    }
+
+    spec full = (bits, packed)
+    bits.flush(edit packed)
+    proof if is_possible { flushing_keeps_bits(full.0, full.1, bits, packed) }
+  }
+
+  for group in reverse 0..bytes.size / lanes {
+    invariant bits.count < 8
+      and (not is_possible or bits.has_written(packed, table, (a, b, c, d), bytes, lanes * group))
+
+    four = bytes.chunk(group, lanes)
+    spec var before = (bits, (a, b, c, d))
+    d = bits.step(d, transitions[four[3]], next)
+    proof if is_possible {
+      step_is_undone(
+        before.0,
+        bits,
+        packed,
+        table,
+        transitions,
+        next,
+        before.1,
+        (d, a, b, c),
+        bytes,
+        lanes * group + 3,
+      )
+    }
+
+    spec before = (bits, (d, a, b, c))
+    c = bits.step(c, transitions[four[2]], next)
+    proof if is_possible {
+      step_is_undone(
+        before.0,
+        bits,
+        packed,
+        table,
+        transitions,
+        next,
+        before.1,
+        (c, d, a, b),
+        bytes,
+        lanes * group + 2,
+      )
+    }
+
+    spec before = (bits, (c, d, a, b))
+    b = bits.step(b, transitions[four[1]], next)
+    proof if is_possible {
+      step_is_undone(
+        before.0,
+        bits,
+        packed,
+        table,
+        transitions,
+        next,
+        before.1,
+        (b, c, d, a),
+        bytes,
+        lanes * group + 1,
+      )
+    }
+
+    spec before = (bits, (b, c, d, a))
+    a = bits.step(a, transitions[four[0]], next)
+    proof if is_possible {
+      step_is_undone(
+        before.0,
+        bits,
+        packed,
+        table,
+        transitions,
+        next,
+        before.1,
+        (a, b, c, d),
+        bytes,
+        lanes * group,
+      )
+    }
+
+    spec full = (bits, packed)
+    bits.flush(edit packed)
+    proof if is_possible { flushing_keeps_bits(full.0, full.1, bits, packed) }
+  }
+
+  spec body = bits
+  for state in [d, c, b, a] { bits.add(state, u32(table.width)) }
+  bits.add(1, 1)  // This marks the end.
+  spec last = (bits, packed)
+  bits.flush(edit packed)
+  size = bits.at + Int(bits.count > 0)
+  proof if is_possible {
+    ending_completes_it(body, last.0, last.1, packed, size, table, (a, b, c, d), bytes)
+  }
+
+  cursor.put_length_prefixed(edit out, packed[..size])
+}
+
+inline fn fill_transitions(
+  table: Table,
+  edit transitions: [Transition; 256],
+  edit next: [u16; max_states],
+) {
+  claim table.is_encoded_by(transitions, next)
+
   states = 1 << table.width
-  var transitions = [Transition {}; 256], starts = [u16(0); 256], start = 0
+  var starts = [u16(0); 256], start = 0
   for byte, share in table.shares {
+    invariant start == table.start_of(byte)
+    invariant every k in 0..byte {
+      table.shares[k] == 0
+        or (starts[k] == table.start_of(k) and transitions[k] == table.transition(k))
+    }
+
     if share == 0 { continue }
     most = table.width - max((share - 1).bit_width() - 1, 0)
     transitions[byte] = Transition {
@@ -322,32 +454,21 @@ simd fn encode(table: Table, bytes: [u8], edit out: List<u8>) {
     start += share
   }
 
-  var next = [u16(0); max_states]
   for state, byte in table.bytes {
+    invariant every k in 0..table.shares.size {
+      table.shares[k] == 0
+        or (starts[k] == table.start_of(k) + table.bytes[..state].count_of(u8(k))
+          and every at in table.start_of(k)..starts[k] { table.is_listed(next, k, at) })
+    }
+
+    prove table.bytes[..state].count_of(byte) < table.shares[byte]
+    prove every k in 0..table.shares.size {
+      table.bytes[..state].count_of(u8(k)) <= table.shares[k]
+    }
+
     next[starts[byte]] = u16(states + state)
     starts[byte] += 1
   }
-
-  var packed = List.filled((bytes.size + lanes + 1) * table.width / 8 + 16, u8(0))
-  var bits = Bits {}, a = u32(states), b = a, c = a, d = a
-  for byte in reverse bytes[bytes.size / lanes * lanes..] {
-    a = bits.step(a, transitions[byte], next)
-    bits.flush(edit packed)
-  }
-
-  for group in reverse 0..bytes.size / lanes {
-    four = bytes.chunk(group, lanes)
-    d = bits.step(d, transitions[four[3]], next)
-    c = bits.step(c, transitions[four[2]], next)
-    b = bits.step(b, transitions[four[1]], next)
-    a = bits.step(a, transitions[four[0]], next)
-    bits.flush(edit packed)
-  }
-
-  for state in [d, c, b, a] { bits.add(state, u32(table.width)) }
-  bits.add(1, 1)  // This marks the end.
-  bits.flush(edit packed)
-  cursor.put_length_prefixed(edit out, packed[..bits.at + Int(bits.count > 0)])
 }
 
 // Bits that are waiting to be stored at `at`. They're flushed before there can be 64.
@@ -359,6 +480,8 @@ inline fn Bits.add(edit self, value: u32, count: u32) {
 }
 
 inline fn Bits.flush(edit self, edit packed: [u8]) {
+  claim (old self).is_stored_in(packed, old packed)
+
   packed.store_le64(@at, @word)
   @at += @count >> 3
   @word >>= @count & 56
@@ -374,63 +497,174 @@ inline fn Bits.step(edit self, state: u32, transition: Transition, next: [u16; m
 // A state gives a byte, and the next state is `base` plus `bits` bits of the input.
 data Step { byte: u8 = 0, bits: u8 = 0, base: u16 = 0 }
 
+// This lets eight bytes be loaded below any bit that a group of bytes can reach.
+const padding = 24
+
 // Returns false unless the bits run out exactly, with every lane back where the writer began.
 simd fn decode(table: Table, packed: [u8], edit bytes: [u8]) -> Bool {
   claim never panics
-
-  var steps = [Step {}; max_states], ranks = [u16(0); 256]
-  for byte, share in table.shares { ranks[byte] = u16(share) }
-  for state, byte in table.bytes {
-    invariant every k in 0..table.shares.size {
-      table.shares[k] <= ranks[k] <= table.shares[k] + state
-    }
-
-    invariant every step in steps {
-      step.bits <= table.width and step.base + (1 << step.bits) <= 1 << table.width
-    }
-
-    rank = Int(ranks[byte])
-    ranks[byte] += 1
-    bits = table.width + 1 - rank.bit_width()
-    steps[state] = Step { byte, bits: u8(bits), base: u16((rank << bits) - (1 << table.width)) }
+  claim every meant: List<u8> {
+    if meant.size == bytes.size and is_encoding(packed, table, meant) { result and bytes == meant }
   }
 
-  // The padding lets eight bytes be loaded below any bit that a group of bytes can reach.
+  var steps = [Step {}; max_states]
+  fill_steps(table, edit steps)
+
   last = packed.last() else return false
   if last == 0 { return false }
-  padding = 24
   padded = concat([[u8(0); padding], packed])
   var window = Window.below(padded, 8 * (padded.size - 1) + last.bit_width() - 1)
+  proof window_has_numbers(window, padded, packed)
   width = u8(table.width)
   var a = window.take_bits(width), b = window.take_bits(width)
   var c = window.take_bits(width), d = window.take_bits(width)
 
   for group in 0..bytes.size / lanes {
     invariant 8 * padding - 48 <= window.position() < 8 * padded.size and a < max_states
+    invariant is_on_track(
+      packed,
+      table,
+      (a, b, c, d),
+      window.position() - 8 * padding,
+      bytes,
+      lanes * group,
+    )
 
     if window.position() < 8 * padding { return false }
     window = Window.below(padded, window.position())
-    edit four = bytes.chunk(group, lanes)
-    (four[0], a) = window.step(steps[a % max_states])
-    (four[1], b) = window.step(steps[b % max_states])
-    (four[2], c) = window.step(steps[c % max_states])
-    (four[3], d) = window.step(steps[d % max_states])
+    proof window_has_numbers(window, padded, packed)
+    at = lanes * group
+    spec var before = ((a, b, c, d), window, bytes)
+    (bytes[at], a) = window.step(steps[a % max_states])
+    proof step_stays_on_track(
+      packed,
+      table,
+      steps,
+      before.0,
+      before.1,
+      before.2,
+      (b, c, d, a),
+      window,
+      bytes,
+      at,
+    )
+    spec before = ((b, c, d, a), window, bytes)
+    (bytes[at + 1], b) = window.step(steps[b % max_states])
+    proof step_stays_on_track(
+      packed,
+      table,
+      steps,
+      before.0,
+      before.1,
+      before.2,
+      (c, d, a, b),
+      window,
+      bytes,
+      at + 1,
+    )
+    spec before = ((c, d, a, b), window, bytes)
+    (bytes[at + 2], c) = window.step(steps[c % max_states])
+    proof step_stays_on_track(
+      packed,
+      table,
+      steps,
+      before.0,
+      before.1,
+      before.2,
+      (d, a, b, c),
+      window,
+      bytes,
+      at + 2,
+    )
+    spec before = ((d, a, b, c), window, bytes)
+    (bytes[at + 3], d) = window.step(steps[d % max_states])
+    proof step_stays_on_track(
+      packed,
+      table,
+      steps,
+      before.0,
+      before.1,
+      before.2,
+      (a, b, c, d),
+      window,
+      bytes,
+      at + 3,
+    )
   }
 
   window = Window.below(padded, window.position())
-  for edit byte in bytes[bytes.size / lanes * lanes..] { (byte, a) = window.step(steps[a]) }
+  proof window_has_numbers(window, padded, packed)
+  for at in bytes.size / lanes * lanes..bytes.size {
+    invariant a < max_states
+      and window.has_numbers(packed)
+      and 56 - 12 * (at - bytes.size / lanes * lanes) <= window.count < 64
+    invariant is_on_track(packed, table, (a, b, c, d), window.position() - 8 * padding, bytes, at)
+
+    spec before = ((a, b, c, d), window, bytes)
+    (bytes[at], a) = window.step(steps[a])
+    proof step_stays_on_track(
+      packed,
+      table,
+      steps,
+      before.0,
+      before.1,
+      before.2,
+      (a, b, c, d),
+      window,
+      bytes,
+      at,
+    )
+  }
+
   window.position() == 8 * padding and a | b | c | d == 0
+}
+
+inline fn fill_steps(table: Table, edit steps: [Step; max_states]) {
+  proved require every step in steps { step == Step {} }
+  claim never panics
+  claim every step in steps {
+    step.bits <= table.width and step.base + (1 << step.bits) <= 1 << table.width
+  }
+
+  claim table.is_decoded_by(steps)
+
+  var ranks = [u16(0); 256]
+  for byte, share in table.shares { ranks[byte] = u16(share) }
+  for state, byte in table.bytes {
+    invariant every k in 0..table.shares.size {
+      ranks[k] == table.shares[k] + table.bytes[..state].count_of(u8(k))
+    }
+
+    invariant every step in steps {
+      step.bits <= table.width and step.base + (1 << step.bits) <= 1 << table.width
+    }
+
+    invariant every k in 0..state { table.has_step(k, steps[k]) }
+
+    rank = Int(ranks[byte])
+    ranks[byte] += 1
+    bits = table.width + 1 - rank.bit_width()
+    steps[state] = Step { byte, bits: u8(bits), base: u16((rank << bits) - (1 << table.width)) }
+  }
 }
 
 // At least 56 bits of the input, of which the lowest `count` are unread.
 data Window { word: u64, start: Int, count: u32 }
 
 inline fn Window.below(padded: [u8], at: Int) -> Window {
+  claim result.start % 8 == 0 and result.position() == at and 56 <= result.count < 64
+  claim 0 <= result.start / 8 <= padded.size - 8
+    and result.word == padded.load_le64(result.start / 8)
+
   byte = (at >> 3) - 7
   Window { word: padded.load_le64(byte), start: 8 * byte, count: 56 + u32(at & 7) }
 }
 
 inline fn Window.take_bits(edit self, bits: u8) -> u32 {
+  claim if bits <= min(old @count, max_width) and old @count < 64 {
+    self == (old self).moved(bits) and result == field(@word, @count, bits)
+  }
+
   @count = @count -% u32(bits)
   u32.wrap((@word >> (@count & 63)) & ((u64(1) << (bits & 63)) - 1))
 }

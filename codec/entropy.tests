@@ -104,3 +104,7 @@ test "a strip's longest stream is read back, though its rare bytes come in a row
   common = each([u8(0)].repeat(1 << 20), [u8(0), 1, 0, 2].repeat(1 << 18))
   _ = expect_round_trip(concat([rare, common, rare]))
 }
+
+test "the law that tANS is read back returns" {
+  expect is_read_back([9, 0, 1, 4], 100, [u8(0), 0, 3, 0, 2, 0, 3].repeat(9))
+}
