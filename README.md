@@ -92,10 +92,10 @@ The slowest 4K screen that we could make up, in bench/full_screen.stet, takes ab
 **Damaged bytes**
 - Unpacking never panics and always ends, whatever bytes it's given, in either format and at any point in a series. That doesn't cover running out of memory, or say how long it takes, so pass `max_pixels` for a stranger's bytes. `stet add` still counts the unpacker's guards as unproved, since they stay in the code.
 
-**Restoring pixels.** These are the parts that are proved. The whole is only tested.
+**Restoring pixels.** These are the parts that are proved, whenever the code that writes them doesn't panic. The whole is only tested.
 - The second format's range coder reads back any series of decisions, and ends exactly where its bytes do. This leaves out trials, which the packer takes back.
 - A cell's corrections are read back exactly, however badly its mask fits. So are its nudges, whenever `can_nudge` allows them. codec/round_trips.stet has these laws.
-- Any bits begin with exactly one byte's prefix code, and the reader's table of single bytes gives that byte.
+- Bytes in a prefix code or in tANS are read back exactly, with any complete code or any table that has them all. Choosing the code or the table, and passing it on in the block's header, is only tested.
 - If a packer's dictionary and an unpacker's agree, they give the same answers, and still agree after both learn a mask, add a rendition, set the layout or forget. That holds even if the packer has thrown away a try at the screen. codec/in_step.stet has these laws, for the second format. That both ends make the same changes, in the same order, is only tested.
 - The comparison that decides whether a character has the same pixels as a rendition is exact.
 - If some coverage blends to exactly a given pixel, then the coverage that's worked out from that pixel does too.
@@ -105,6 +105,9 @@ The slowest 4K screen that we could make up, in bench/full_screen.stet, takes ab
 - Plain pixels always cost more than the two bytes under which the packer reuses a mask without writing them.
 - They also cost more than any one decision, at any odds. One decision is what a character pays to be kept from the last screen, though that count is only tested.
 
+**Time**
+- A screen is tried three times at most, however often the dictionary fills up. How long a try takes is only tested.
+
 **Memory**
 - The tables of a Packer's or an Unpacker's dictionary, with the last screen's layout, never add up to more than its `memory_limit`, and storing a mask in them allocates nothing. That their entries' real sizes and the allocator's rounding fit too is only tested, by measuring them.
 
@@ -113,7 +116,7 @@ The slowest 4K screen that we could make up, in bench/full_screen.stet, takes ab
 - The packer isn't proved free of panics or hangs. Its indexes and sums are checked as it runs.
 
 ## What's only tested
-- Every pixel of a whole screen or series is restored. This is tested on generated collages, noise, a real renderer's text and 4K screens. The first format's packer is kept as a plain version, and packs the same collages. Headings, plain pixels, the backdrop, repeats, and the bits of tANS and the prefix code each have their own round trips.
+- Every pixel of a whole screen or series is restored. This is tested on generated collages, noise, a real renderer's text and 4K screens. The first format's packer is kept as a plain version, and packs the same collages. Headings, plain pixels, the backdrop, repeats and whole entropy-coded blocks each have their own round trips.
 - Both ends have the same dictionary and layout after every screen of a generated series.
 - Any other cell reuses a mask only when it and its corrections cost less than the cell's plain pixels. This is tested against writing both in full, for cells that are fresh, kept, in new colors or in another's place.
 - Characters that were learned in white on black are recognized in random colors, if some channel differs by 64 or more.

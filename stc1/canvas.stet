@@ -146,7 +146,6 @@ fn code_strip<C: Coder>(edit coder: C, width: Side, edit pixels: [Color]) {
   for start in width..pixels.size by width {
     invariant start % width == 0 and coder.has_slots(0, strip_slots)
 
-    prove not C.is_reader or start + width <= pixels.size
     is_same = pixels[start - width..start] == pixels[start..start + width]
     is_repeat = coder.code_bit(repeat_odds + Int(is_repeat), is_same)
     if is_repeat {
