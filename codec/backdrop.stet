@@ -363,8 +363,6 @@ simd fn Reader.read_row(edit self) fails Damaged | cursor.Error {
     (@width, @gaps[..], @gap_rests[..], @paints[..], @paint_rests[..])
   edit row = @row[..3 * width + 1]
   while at.gap < gaps.size {
-    invariant x <= 65_535 + (max_gap + 1) * at.gap and lengths.remaining() <= @lengths.size
-
     code = gaps[at.gap]
     at.gap += 1
     if code & end_of_row == end_of_row {

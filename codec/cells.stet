@@ -144,7 +144,6 @@ simd fn code_pixels<C: Coder>(
   }
 
   Heading { kind, box, colors } = draft.heading
-  prove not C.is_reader or 0 < box.area() <= 1 << 15
   resize(edit draft.pixels, box.area(), 0)
   match kind {
     :known(number) => {

@@ -58,8 +58,6 @@ pub fn code_corrected<C: Coder>(
   }
 
   for i, edit pixel in pixels {
-    invariant coder.is_past(old coder)
-    invariant pixels[i..] == (old pixels)[i..]
     invariant every meant: List<Color> {
       if are_colors(meant, mask.size) {
         spec end = after_pixels(opened, slots, scale, colors, mask, meant, mask.size)
@@ -121,11 +119,7 @@ pub simd fn worst_error(colors: Colors, mask: [Coverage], pixels: [Color]) -> In
   claim result == largest_error(colors, mask, pixels, mask.size)
 
   var worst = u8(0)
-  for i, pixel in pixels {
-    invariant worst == largest_error(colors, mask, pixels, i)
-
-    worst = max(worst, error_of(colors, mask[i], pixel))
-  }
+  for i, pixel in pixels { worst = max(worst, error_of(colors, mask[i], pixel)) }
 
   worst
 }

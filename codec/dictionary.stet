@@ -118,11 +118,7 @@ pub fn Dictionary.set_layout(edit self, strips: [[Placement]]) {
   claim if every strip in strips { are_within(strip, @renditions.size) } { @is_sound() }
 
   @layout.clear()
-  for number, placements in strips {
-    invariant @layout.holds(strips[..number]) and @layout.has_size_of(old @layout)
-
-    @layout.add_strip(placements)
-  }
+  for placements in strips { @layout.add_strip(placements) }
 }
 
 // Forgets all but the first `mask_count` masks, and every rendition.

@@ -180,7 +180,6 @@ fn read_grades(edit input: Cursor) -> List<Grade> fails Damaged | cursor.Error {
   grades.reserve(count)
   for i in 0..count {
     invariant grades.size == i and 0 <= at <= 15 * i
-    invariant last == if i == 0 { 0 } else { grades[i - 1] }
 
     if at > 8 * input.rest.size { fail Damaged {} }
     word = low_bits.peek_at(input.rest, at)
@@ -462,9 +461,6 @@ inline fn fill_transitions(
     }
 
     prove table.bytes[..state].count_of(byte) < table.shares[byte]
-    prove every k in 0..table.shares.size {
-      table.bytes[..state].count_of(u8(k)) <= table.shares[k]
-    }
 
     next[starts[byte]] = u16(states + state)
     starts[byte] += 1
@@ -521,6 +517,8 @@ simd fn decode(table: Table, packed: [u8], edit bytes: [u8]) -> Bool {
 
   for group in 0..bytes.size / lanes {
     invariant 8 * padding - 48 <= window.position() < 8 * padded.size and a < max_states
+
+    // The bytes so far are those that were written, and the lanes are where the writer had them.
     invariant is_on_track(
       packed,
       table,
@@ -638,8 +636,6 @@ inline fn fill_steps(table: Table, edit steps: [Step; max_states]) {
     invariant every step in steps {
       step.bits <= table.width and step.base + (1 << step.bits) <= 1 << table.width
     }
-
-    invariant every k in 0..state { table.has_step(k, steps[k]) }
 
     rank = Int(ranks[byte])
     ranks[byte] += 1

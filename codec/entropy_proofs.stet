@@ -26,16 +26,14 @@ proof fn every_state_has_a_turn(width: Width, state: Int) {
 
 proof fn steps_add_up(width: Width, turn: Int) {
   require turn >= 0
-  claim state_at(width, turn) == (turn * (5 * (1 << width) / 8 + 3)) % (1 << width) by {
-    cases width
-  }
+  claim state_at(width, turn) == (turn * (5 * (1 << width) / 8 + 3)) % (1 << width)
 
   if turn > 0 { steps_add_up(width, turn - 1) }
 }
 
 proof fn turns_are_distinct(width: Width, turn: Int) {
   require 0 <= turn < 1 << width
-  claim turn_of(width, state_at(width, turn)) == turn by { cases width }
+  claim turn_of(width, state_at(width, turn)) == turn
 
   steps_add_up(width, turn)
 }
@@ -238,8 +236,6 @@ proof fn adding_appends(before: Bits, packed: [u8], value: u32, count: u32) {
         and low_bits.number_at(finished, before.position(), count) == value % (1 << count)
     }
   } by {
-    unfold after.is_start_of(packed, finished)
-    unfold before.is_start_of(packed, finished)
     if after.is_start_of(packed, finished) {
       low_bits.written_number_reads_back(
         finished,
@@ -257,10 +253,6 @@ proof fn adding_appends(before: Bits, packed: [u8], value: u32, count: u32) {
   }
 
   low_bits.append_keeps_bits(packed, before.at, before.word, before.count, value, count)
-  prove low_bits.written_number(packed, after.at, after.word, before.position(), count)
-      == value % (1 << count) by {
-    cases count
-  }
 }
 
 proof fn flushing_keeps_bits(before: Bits, unflushed: [u8], after: Bits, packed: [u8]) {
@@ -271,9 +263,6 @@ proof fn flushing_keeps_bits(before: Bits, unflushed: [u8], after: Bits, packed:
   claim after.is_clean()
   claim every finished: List<u8> {
     after.is_start_of(packed, finished) == before.is_start_of(unflushed, finished)
-  } by {
-    unfold after.is_start_of(packed, finished)
-    unfold before.is_start_of(unflushed, finished)
   }
 
   low_bits.flush_keeps_bits(
@@ -336,8 +325,10 @@ proof fn step_is_undone(
   rank = Int(state >> count)
   prove table.is_listed(next, byte, table.start_of(byte) + rank - table.shares[byte])
   prove later.0 == next[table.start_of(byte) + rank - table.shares[byte]]
+
+  // The reader finds this rank and count in the new state, and puts back the bits that left.
   prove table.rank(later.0 - lowest) == rank and table.bits_at(later.0 - lowest) == count
-  prove (rank << count) + state % (1 << count) == state by { cases count }
+  prove (rank << count) + state % (1 << count) == state
   adding_appends(before, packed, state, count)
   prove every finished: List<u8> {
     not after.is_start_of(packed, finished)
@@ -352,18 +343,6 @@ proof fn step_is_undone(
         bytes,
         at,
       )
-  } by {
-    unfold decodes(
-      finished,
-      table,
-      later.0 - lowest,
-      later.1 - lowest,
-      later.2 - lowest,
-      later.3 - lowest,
-      after.position(),
-      bytes,
-      at,
-    )
   }
 }
 
@@ -372,26 +351,15 @@ proof fn storing_finishes(last: Bits, unflushed: [u8], packed: [u8], size: Int) 
     last.is_stored_in(packed, unflushed),
     size == last.at + (last.count + 7) / 8
   claim last.is_start_of(unflushed, packed[..size])
-  claim every i in last.position()..8 * size { low_bits.bit_at(packed[..size], i) == 0 } by {
-    low_bits.unwritten_bit_is_zero(unflushed, last.at, last.word, last.count, i)
-  }
+  claim every i in last.position()..8 * size { low_bits.bit_at(packed[..size], i) == 0 }
 
-  unfold last.is_start_of(unflushed, packed[..size])
   low_bits.load_matches(packed, last.at)
-  prove every i in 0..8 * size {
-    low_bits.bit_at(packed[..size], i) == low_bits.written_bit(unflushed, last.at, last.word, i)
-  } by {
-    prove low_bits.bit_at(packed[..size], i) == low_bits.bit_at(packed, i)
-    if i >= 8 * last.at {
-      prove Int(has_bit(last.word, i - 8 * last.at)) == low_bits.bit_at(packed, i)
-    }
-  }
 }
 
 proof fn mark_is_found(packed: [u8], end: Int) {
   require end >= 0, packed.size == end / 8 + 1, low_bits.bit_at(packed, end) == 1
   require every i in end + 1..8 * packed.size { low_bits.bit_at(packed, i) == 0 }
-  claim packed[end / 8].bit_width() == end % 8 + 1 by { cases end % 8 }
+  claim packed[end / 8].bit_width() == end % 8 + 1
 
   prove every k in 0..8 { k <= end % 8 or (packed[end / 8] >> k) % 2 == 0 } by {
     prove k <= end % 8 or low_bits.bit_at(packed, end / 8 * 8 + k) == 0
@@ -427,12 +395,9 @@ proof fn ending_completes_it(
   adding_appends(three, unflushed, states.0, width)
   adding_appends(four, unflushed, 1, 1)
   storing_finishes(last, unflushed, packed, size)
-  prove low_bits.number_at(packed[..size], four.position(), 1) == 1
   mark_is_found(packed[..size], four.position())
   prove every state in [states.0, states.1, states.2, states.3] {
     state % (1 << width) == state - table.bytes.size
-  } by {
-    cases width
   }
 }
 
@@ -467,7 +432,6 @@ proof fn window_has_numbers(window: Window, padded: [u8], packed: [u8]) {
     window.word == padded.load_le64(window.start / 8)
   claim window.has_numbers(packed)
 
-  low_bits.load_matches(padded, window.start / 8)
   prove every at in 0..64 {
     every bits in 0..=max_width {
       if at + bits < 64 and window.start + at >= 8 * padding {
@@ -476,7 +440,6 @@ proof fn window_has_numbers(window: Window, padded: [u8], packed: [u8]) {
       }
     }
   } by {
-    unfold field(window.word, at, bits)
     if at + bits < 64 and window.start + at >= 8 * padding {
       low_bits.field_is_number(window.word, padded, window.start, at, bits)
       low_bits.slice_has_same_number(

@@ -150,9 +150,6 @@ pub simd fn read(bytes: [u8], strips: Strips, edit dictionary: Dictionary) -> Li
   // A cell can cost much less than a bit, so this is what keeps a small input from taking hours.
   var area_left = strips.screen().area()
   for _ in 0..code_count(edit reader, 0) {
-    invariant reader.has_slots(0, lesson_slot_count) and trail.last.box.is_small()
-    invariant identical(dictionary.layout, (old dictionary).layout)
-    invariant dictionary.renditions.size >= (old dictionary).renditions.size
     invariant lessons.size == strips.count() and 0 <= area_left < 1 << 32
     invariant every stamps in lessons {
       stamps.is_drawable(dictionary.renditions.size) and stamps.area + area_left < 1 << 32
@@ -171,7 +168,6 @@ pub simd fn read(bytes: [u8], strips: Strips, edit dictionary: Dictionary) -> Li
     trail = trail.then(draft.heading)
     spec before = lessons
     strips.each_touched(box, strip => {
-      invariant lessons.size == before.size
       invariant every k in 0..lessons.size {
         lessons[k].is_drawable(dictionary.renditions.size)
           and lessons[k].area <= before[k].area + if k < strip { box.area() } else { 0 }

@@ -246,9 +246,6 @@ proof fn nudge_restores(pixel: Color, blended: Color) {
   prove -1 <= red <= 1 and -1 <= green <= 1 and -1 <= blue <= 1
   prove nudge_for(pixel, blended) == 9 * red + 3 * green + blue + 13
   prove Int(pixel) == blended + 65_536 * red + 256 * green + blue
-  prove shifts[9 * red + 3 * green + blue + 13] == u32.wrap(65_536 * red + 256 * green + blue) by {
-    cases red, green, blue
-  }
 }
 
 spec fn padded(nudges: [u8], at: Int) -> u8 {

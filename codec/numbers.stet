@@ -105,7 +105,7 @@ pub fn code_signed<C: Coder>(edit coder: C, slots: Int, value: Int) -> Int {
 // Codes from 8 to 32 bits, at one bit each.
 pub fn code_wide<C: Coder>(edit coder: C, width: Int, value: Int) -> Int {
   require 8 <= width <= 32
-  claim coder.is_past(old coder) and 0 <= result < 1 << width by { cases width }
+  claim coder.is_past(old coder) and 0 <= result < 1 << width
 
   half = width / 2
   high = coder.code_raw(width - half, value >> half)
@@ -202,7 +202,6 @@ inline fn code_magnitude<C: Coder>(edit coder: C, slots: Int, given: Int) -> Int
     }
   } by {
     unfold after_magnitude((old coder).interval(), slots, meant)
-    cases width
   }
 
   (top << (width - 1)) + coder.code_raw(width - 1, given)

@@ -40,7 +40,6 @@ pub fn code_rows<C: Coder>(
     invariant start % width == 0 and coder.is_past(old coder)
 
     if coder.has_given_up() { return }
-    prove not C.is_reader or start + width <= pixels.size
     above = max(start - width, 0)
     code_row(edit coder, slots, pixels[above..start], edit pixels[start..start + width], outside)
   }

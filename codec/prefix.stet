@@ -70,6 +70,7 @@ fn codes_for(lengths: [Int]) -> [u64; 256] {
 
   var codes = [u64(0); 256], starts = [0; max_length + 2]
   for byte, length in lengths {
+    // Each length's total is kept one place up, so that a running sum gives where it starts.
     invariant every k in 0..starts.size { starts[k] == shares_of(lengths[..byte], k - 1) }
 
     starts[length + 1] += share_of(length)
@@ -137,8 +138,6 @@ pub simd fn write(edit out: List<u8>, lengths: [Int], bytes: [u8]) {
     cursor.put_length_prefixed(edit out, packed[..size])
     spec written = written + [packed[..size]]
   }
-
-  prove if is_possible { is_block(written, lengths, bytes) }
 }
 
 // Returns how much of `packed` it has filled.
@@ -161,6 +160,7 @@ inline fn write_part(
 
   var bits = Bits {}
   for group in 0..bytes.size / codes_per_word {
+    // Under a byte is waiting, so the word has room for another group's codes.
     invariant bits.count < 8
       and (not is_possible or bits.has_written(packed, lengths, bytes, codes_per_word * group))
 
@@ -275,7 +275,6 @@ fn singles_for(lengths: [Int]) -> List<u32> {
   codes = codes_for(lengths)
   var singles = List.filled(table_size, u32(0))
   for byte, length in lengths {
-    invariant singles.size == table_size
     invariant every bits in 0..table_size {
       first_byte(lengths, bits) >= byte or singles[bits] == single_for(lengths, bits)
     }
@@ -289,14 +288,11 @@ fn singles_for(lengths: [Int]) -> List<u32> {
     }
 
     for rest in 0..table_size >> length {
-      invariant singles.size == table_size
       invariant every bits in 0..table_size {
         if first_byte(lengths, bits) < byte
             or (first_byte(lengths, bits) == byte and bits >> length < rest) {
           singles[bits] == single_for(lengths, bits)
         }
-      } by {
-        cases length
       }
 
       singles[(rest << length) + Int(codes[byte])] = entry_of(u32(byte), u32(length))
@@ -435,14 +431,12 @@ inline fn read_parts(
     invariant a.has_read(bytes, packed, lengths, places[0])
       and b.has_read(bytes, packed, lengths, places[1])
       and c.has_read(bytes, packed, lengths, places[2])
-    invariant max(max(a.bit, b.bit), c.bit) <= 8 * packed.size
     decreases max(8 * packed.size - a.bit, 0)
 
     // A round takes at most 7 bytes of input and gives at most 15, and stores one more.
     spare_bytes = min(min(ends[0].byte - a.byte, ends[1].byte - b.byte), ends[2].byte - c.byte)
     rounds = min((spare_bytes - 1) / 15, (packed.size - 8 - max(max(a.bit, b.bit), c.bit) / 8) / 7)
     if rounds <= 0 { break }
-    prove max(max(a.bit, b.bit), c.bit) + 56 * rounds < 8 * (packed.size - 7)
     spec first = (a, b, c)
     for round in 0..rounds {
       invariant a.is_rounds_after(first.0, round)
@@ -492,7 +486,6 @@ inline fn Place.read_to(
   for at in @byte..end.byte {
     invariant 0 <= bit <= 8 * packed.size + max_length
       and (Place { bit, byte: at }).has_read(bytes, packed, lengths, first)
-    invariant every k in 0..bytes.size { @byte <= k < at or bytes[k] == (old bytes)[k] }
 
     proof bits_only_advance(packed, lengths, first.bit, at - first.byte, end.byte - first.byte)
     if bit >= end.bit { return false }
@@ -505,9 +498,7 @@ inline fn Place.read_to(
     }
 
     entry = singles[(word >> (bit % 8)) % table_size]
-    prove (word >> (bit % 8)) % table_size == peek(packed, bit)
     prove entry == single_for(lengths, peek(packed, bit))
-    prove entry & 15 == length_of(lengths, first_byte(lengths, peek(packed, bit)))
     bytes[at] = u8.wrap(entry >> 8)
     bit += entry & 15
   }
@@ -554,7 +545,6 @@ inline fn Place.read_round(
     proof {
       low_bits.field_is_number(word, packed, @bit + sum % 64, 0, max_length)
       entry_is_right(entry, packed, lengths, first.bit, done + count)
-      low_bits.right_shift_matches(word, packed, @bit + sum % 64, 57 - sum % 64, entry & 63)
     }
 
     window.store_le32(count, entry >> 8)

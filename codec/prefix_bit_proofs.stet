@@ -141,8 +141,6 @@ proof fn flushing_keeps_the_codes(
     after.word == before.word >> (8 * (before.count / 8))
   claim after.has_written(packed, lengths, bytes, count)
 
-  unfold before.has_written(unflushed, lengths, bytes, count)
-  unfold after.has_written(packed, lengths, bytes, count)
   low_bits.flush_keeps_bits(
     packed,
     unflushed,
@@ -184,16 +182,7 @@ proof fn storing_ends_a_part(
   require size == last.at + (last.count + 7) / 8
   claim is_part(packed[..size], lengths, bytes)
 
-  unfold last.has_written(unflushed, lengths, bytes, bytes.size)
   low_bits.load_matches(packed, last.at)
-  prove every i in 0..8 * size {
-    low_bits.bit_at(packed[..size], i) == low_bits.written_bit(unflushed, last.at, last.word, i)
-  } by {
-    prove low_bits.bit_at(packed[..size], i) == low_bits.bit_at(packed, i)
-    if i >= 8 * last.at {
-      prove Int(has_bit(last.word, i - 8 * last.at)) == low_bits.bit_at(packed, i)
-    }
-  }
 
   prove every k in 0..bytes.size {
     low_bits.number_at(packed[..size], bits_for(lengths, bytes, k), length_of(lengths, bytes[k]))
@@ -277,9 +266,7 @@ spec fn explains(entry: u32, lengths: [Int], bits: Int) -> Bool {
 proof fn peek_has_number(packed: [u8], bit: Int, skipped: Int, length: Int) {
   require 0 <= skipped, 0 < length, skipped + length <= max_length
   claim (peek(packed, bit) >> skipped) % (1 << length)
-      == low_bits.number_at(packed, bit + skipped, length) by {
-    cases skipped, length
-  }
+    == low_bits.number_at(packed, bit + skipped, length)
 
   low_bits.number_is_in_word(packed, bit, 0, max_length)
   low_bits.number_is_in_word(packed, bit, skipped, length)
@@ -339,7 +326,6 @@ proof fn part_is_read(packed: [u8], start: Int, end: Int, lengths: [Int], bytes:
   if count > 0 {
     part_is_read(packed, start, end, lengths, bytes, count - 1)
     (byte, bit) = (bytes[count - 1], bits_for(lengths, bytes, count - 1))
-    prove bit + lengths[byte] <= bits_for(lengths, bytes, bytes.size)
     low_bits.slice_has_same_number(packed, start, end, bit, lengths[byte])
     peek_has_number(packed, 8 * start + bit, 0, lengths[byte])
     codes_are_unambiguous(lengths, peek(packed, 8 * start + bit), byte)

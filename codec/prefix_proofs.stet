@@ -93,7 +93,6 @@ proof fn length_is_found(lengths: [Int], most: Int, place: Int) {
   spec length = length_at(lengths, most, place)
   claim length > 0 and shares_below(lengths, length) <= place < shares_below(lengths, length + 1)
 
-  prove shares_below(lengths, 1) == 0
   if most > 0 and shares_below(lengths, most) > place { length_is_found(lengths, most - 1, place) }
 }
 
@@ -112,11 +111,6 @@ proof fn share_is_inside(lengths: [Int], byte: Int, count: Int) {
 
   spec length = lengths[byte]
   claim shares_of(lengths[..byte], length) + share_of(length) <= shares_of(lengths[..count], length)
-
-  prove shares_of(lengths[..count], length)
-    == shares_of(lengths[..byte], length)
-      + share_of(length)
-      + shares_of(lengths[byte + 1..count], length)
 }
 
 proof fn shares_are_in_order(lengths: [Int], first: Int, second: Int) {
@@ -136,14 +130,12 @@ proof fn shares_are_in_order(lengths: [Int], first: Int, second: Int) {
 proof fn shares_are_aligned(lengths: [Int], length: Int) {
   require 0 < length <= max_length
   decreases lengths.size
-  claim shares_below(lengths, length) % share_of(length) == 0 by { cases length }
-  claim shares_of(lengths, length) % share_of(length) == 0 by { cases length }
+  claim shares_below(lengths, length) % share_of(length) == 0
+  claim shares_of(lengths, length) % share_of(length) == 0
 
   if lengths.last() is some(last) {
     shares_are_aligned(lengths[..lengths.size - 1], length)
-    prove if 0 <= last <= length { share_of(last) % share_of(length) == 0 } by {
-      cases length, last
-    }
+    prove if 0 <= last <= length { share_of(last) % share_of(length) == 0 }
   }
 }
 
@@ -152,17 +144,10 @@ proof fn flipping_turns_a_share_into_a_code(bits: Int, start: Int, length: Int) 
     0 <= start < table_size,
     0 < length <= max_length,
     start % share_of(length) == 0
-  claim flipped(start) < 1 << length by {
-    unfold flipped(start)
-    cases length
-  }
+  claim flipped(start) < 1 << length by { cases length }
 
   claim (bits % (1 << length) == flipped(start))
-      == (start <= flipped(bits) < start + share_of(length)) by {
-    unfold flipped(start)
-    unfold flipped(bits)
-    cases length
-  }
+    == (start <= flipped(bits) < start + share_of(length))
 }
 
 proof fn code_is_a_share(lengths: [Int], byte: Int, bits: Int) {
@@ -172,11 +157,9 @@ proof fn code_is_a_share(lengths: [Int], byte: Int, bits: Int) {
   claim begins_with(bits, lengths, byte) == owns(lengths, byte, flipped(bits))
 
   length = lengths[byte]
-  share_is_inside(lengths, byte, lengths.size)
   shares_add_up(lengths, length)
   shares_are_aligned(lengths, length)
   shares_are_aligned(lengths[..byte], length)
-  prove start_of(lengths, byte) % share_of(length) == 0 by { cases length }
   flipping_turns_a_share_into_a_code(bits, start_of(lengths, byte), length)
 }
 
@@ -186,10 +169,8 @@ proof fn codes_are_unambiguous(lengths: [Int], bits: Int, byte: Int) {
   claim begins_with(bits, lengths, first_byte(lengths, bits))
   claim if begins_with(bits, lengths, byte) { byte == first_byte(lengths, bits) }
 
-  unfold first_byte(lengths, bits)
   place = flipped(bits)
   length = length_at(lengths, max_length, place)
-  prove shares_below(lengths, max_length + 1) == table_size
   length_is_found(lengths, max_length, place)
   shares_add_up(lengths, length)
   owner_is_found(lengths, length, lengths.size, place)

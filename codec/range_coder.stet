@@ -34,7 +34,7 @@ pub inline fn true_share(range: Range, odds: u32) -> Int {
 
 // Returns where a decision's part of the range starts, and its size, without a branch.
 inline fn part_for(bit: Bool, share: Int, rest: Int) -> (Int, Int) {
-  claim result == if bit { (0, share) } else { (share, rest) } by { cases bit }
+  claim result == if bit { (0, share) } else { (share, rest) }
 
   (share & (Int(bit) - 1), rest ^ ((share ^ rest) & -Int(bit)))
 }
@@ -198,7 +198,6 @@ pub fn Writer.finish(self) -> List<u8> {
   spec size = @digits.size + 1
   spec number = (value_of(@digits) << digit_bits) + sum
   for i in reverse 0..@digits.size + 1 {
-    invariant bytes.size == digit_bytes * size
     invariant i == 0
       or shortened(number, size - i) == (value_of(@digits[..i - 1]) << digit_bits) + sum
     invariant every k in i..size {

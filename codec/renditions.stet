@@ -117,11 +117,6 @@ proof fn additions_agree(
   about ours_after.extends(ours, key, width, pixels),
     theirs_after.extends(theirs, key, width, pixels)
   claim ours_after.agrees_with(theirs_after)
-
-  unfold ours_after.extends(ours, key, width, pixels)
-  unfold theirs_after.extends(theirs, key, width, pixels)
-  (start, end) = (ours.bytes_used, ours_after.bytes_used)
-  prove ours_after.bytes[start..end] == theirs_after.bytes[start..end]
 }
 
 pub proof fn finds_the_same(ours: Renditions, theirs: Renditions, key: Key) {
@@ -139,14 +134,6 @@ pub proof fn compares_the_same(ours: Renditions, theirs: Renditions, number: Int
 
   spec end = 3 * ours.extent(number).width()
   claim ours.patch(number).matches(patch, 0, end) == theirs.patch(number).matches(patch, 0, end)
-
-  unfold ours.agrees_with(theirs)
-  (our_patch, their_patch) = (ours.patch(number), theirs.patch(number))
-  prove every y in 0..our_patch.height {
-    every i in 0..end { our_patch.byte(y, i) == their_patch.byte(y, i) }
-  } by {
-    prove y * end + i < our_patch.height * end
-  }
 }
 
 pub fn Renditions.new(memory: Size) -> Renditions {

@@ -23,7 +23,7 @@ pub fn by_top(placements: [Placement], renditions: Renditions, strip: Rect) -> L
   // These count the placements, so they can't wrap.
   var starts = List.filled(strip.height() + 1, u32(0))
   for i, placement in placements {
-    invariant starts.size == strip.height() + 1
+    // Each row's count is kept one place up, so that a running sum gives where it starts.
     invariant every row in 0..starts.size { starts[row] == in_row(placements[..i], strip, row - 1) }
 
     renditions.prefetch_entry(placement.rendition)
@@ -37,7 +37,6 @@ pub fn by_top(placements: [Placement], renditions: Renditions, strip: Rect) -> L
   }
 
   for row in 1..starts.size {
-    invariant starts.size == strip.height() + 1
     invariant every k in 0..starts.size {
       starts[k]
         == if k < row { above(placements, strip, k) } else { in_row(placements, strip, k - 1) }
@@ -48,7 +47,6 @@ pub fn by_top(placements: [Placement], renditions: Renditions, strip: Rect) -> L
 
   var spots = List.filled(placements.size, Spot {})
   for i, placement in placements {
-    invariant starts.size == strip.height() + 1 and spots.size == placements.size
     invariant every row in 0..starts.size {
       starts[row] == above(placements, strip, row) + in_row(placements[..i], strip, row)
     }
@@ -58,8 +56,6 @@ pub fn by_top(placements: [Placement], renditions: Renditions, strip: Rect) -> L
     }
 
     Placement { left, top, rendition } = placement
-    prove in_row(placements[..i], strip, row_in(strip, top))
-      < in_row(placements, strip, row_in(strip, top))
     edit start = starts[row_in(strip, top)]
     spots[start] = Spot { left, top, index: u32(i), extent: renditions.extent(rendition) }
     start = start +% 1

@@ -102,9 +102,6 @@ pub fn Stamps.adopt(edit self, edit dictionary: Dictionary) {
   claim dictionary.limit == (old dictionary).limit
 
   for cell in @loose {
-    invariant @is_drawable(dictionary.renditions.size)
-      and dictionary.only_has_more_renditions(old dictionary)
-
     if cell.key is some(key) and dictionary.adopt(key, @patch(cell), none) is some(number) {
       @placements.push(Placement.of(cell.box, number))
     }
@@ -139,7 +136,6 @@ pub simd fn Stamps.paint(
   // A cell can cost much less than a bit, so this is what keeps a small input from taking hours.
   var tallest = 0, area = 0, do_all_touch = true
   for i, spot in in_order {
-    invariant 0 <= tallest <= max_height and 0 <= area <= i << 15
     invariant not do_all_touch
       or every k in 0..i { in_order[k].box().touches(strip, screen_height) }
 
@@ -157,8 +153,6 @@ pub simd fn Stamps.paint(
 
   var placed: Size = 0, drawn: Size = 0, checksum = u32(0)
   for top in strip.top..strip.bottom by band_rows {
-    invariant placed <= in_order.size and behind.width == strip.right
-
     bottom = min(top + band_rows, strip.bottom)
     behind.read_to(min(bottom + tallest, strip.bottom) - strip.top, edit rgb)
 

@@ -63,7 +63,6 @@ pub fn code_cell<C: Coder>(
   draft.heading =
     code_heading(edit coder, trail, dictionary, canvas, draft.heading) else return false
   Heading { kind, box, colors } = draft.heading
-  prove 0 < box.area() <= 1 << 15
   resize(edit draft.pixels, box.area(), 0)
   match kind {
     :known(number) => {
@@ -147,8 +146,6 @@ pub fn read_cells(bytes: [u8], edit dictionary: Dictionary, edit canvas: Canvas)
   var area_left = canvas.pixels.size
   for _ in 0..code_count(edit reader, 0) {
     invariant reader.has_slots(0, slot_count) and trail.is_small() and area_left >= 0
-    invariant (canvas.width, canvas.height) == old (canvas.width, canvas.height)
-      and canvas.is_whole()
 
     draft.heading = unread
     if not code_cell(edit reader, trail, dictionary, canvas, edit draft) { return false }

@@ -152,7 +152,6 @@ pub fn Reader.new(slot_count: Size, input: [u8]) -> Reader {
     invariant reader.offset < 1 << (8 * count - 8)
       and reader.range == full_range
       and reader.model.size == slot_count
-    invariant 0 <= reader.position <= reader.input.size
 
     reader.offset = (reader.offset << 8) | u64(reader.next_byte())
   }
