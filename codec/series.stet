@@ -24,12 +24,14 @@ pub fn pack(
   // Each new try begins with less in the dictionary, so there are at most three.
   mask_count = dictionary.masks.size
   var forgetting = overdue
+  spec var retries = 0
   loop {
-    decreases 2 - Int(forgetting)
+    invariant retries <= Int(forgetting) and retries < 3
 
     forget(edit dictionary, forgetting, mask_count)
     return try_to_pack(picture, follows, forgetting, edit dictionary) catch Full(full) {
       forgetting = full.forgetting
+      spec retries += 1
       continue
     }
   }
