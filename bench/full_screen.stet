@@ -4,7 +4,7 @@ import error
 import random
 import ../codec/packet
 import ../demo/board { draw_board }
-import ../demo/drawing { Font }
+import ../demo/drawing { Font, blank, fill }
 import ../demo/page { draw_page }
 import ../smoothtext { Packer, Screen, Unpacker }
 
@@ -74,6 +74,17 @@ fn blots_twice(edit rng: random.Rng) -> Screen {
   Screen { width, height, rgb: concat([rgb, rgb[..3 * width * (height - rows)]]) }
 }
 
+// Only the last dot of each line is tall, so the line is found there and followed to the left.
+fn widest_dotted_lines() -> Screen {
+  var screen = blank(65_535, 16, 0)
+  for y in 2..16 by 4 {
+    for x in 0..65_528 by 2 { fill(edit screen, x, y, 1, 1, 0xff_ff_ff) }
+    fill(edit screen, 65_528, y - 1, 1, 2, 0xff_ff_ff)
+  }
+
+  screen
+}
+
 fn main() {
   for size in [12, 16, 40] {
     (screen, characters) = draw_board(width, height, Font.new(size, :twice), 1)
@@ -88,6 +99,7 @@ fn main() {
   raw_size = 3 * width * height
   check("noise", Screen { width, height, rgb: rng.bytes(raw_size) }, raw_size + raw_size / 100)
   check("dots", grays((x, y) => x % 2 * (y % 2) * 255), 10_000)
+  check("the widest dotted lines", widest_dotted_lines(), 1000)
   check("specks", grays((_, _) => if rng.below(4) == 0 { 255 } else { 0 }), raw_size / 16)
   check("marks that never repeat", marks(edit rng), raw_size / 3)
   check("blots that repeat once", blots_twice(edit rng), raw_size)
