@@ -1,11 +1,12 @@
-// Packs 4K screens, both of text and of the kinds that are slowest, alone and in series. It fails
+// Packs full screens, both of text and of the kinds that are slowest, alone and in series. It fails
 // if one isn't restored, takes a second or has grown.
 import error
 import random
 import ../codec/packet
 import ../demo/board { draw_board }
-import ../demo/drawing { Font, blank, fill }
+import ../demo/drawing { Font }
 import ../demo/page { draw_page }
+import ../demo/tiling { Tiling, any_tiling }
 import ../smoothtext { Packer, Screen, Unpacker }
 
 const width = 3840
@@ -74,15 +75,10 @@ fn blots_twice(edit rng: random.Rng) -> Screen {
   Screen { width, height, rgb: concat([rgb, rgb[..3 * width * (height - rows)]]) }
 }
 
-// Only the last dot of each line is tall, so the line is found there and followed to the left.
-fn widest_dotted_lines() -> Screen {
-  var screen = blank(65_535, 16, 0)
-  for y in 2..16 by 4 {
-    for x in 0..65_528 by 2 { fill(edit screen, x, y, 1, 1, 0xff_ff_ff) }
-    fill(edit screen, 65_528, y - 1, 1, 2, 0xff_ff_ff)
-  }
-
-  screen
+fn check_tiling(tiling: Tiling) {
+  screen = tiling.draw()
+  packed = timed("{tiling}", () => smoothtext.pack(screen))
+  if smoothtext.unpack(packed) != screen { fail error.other("{tiling}: it wasn't restored") }
 }
 
 fn main() {
@@ -99,7 +95,6 @@ fn main() {
   raw_size = 3 * width * height
   check("noise", Screen { width, height, rgb: rng.bytes(raw_size) }, raw_size + raw_size / 100)
   check("dots", grays((x, y) => x % 2 * (y % 2) * 255), 10_000)
-  check("the widest dotted lines", widest_dotted_lines(), 1000)
   check("specks", grays((_, _) => if rng.below(4) == 0 { 255 } else { 0 }), raw_size / 16)
   check("marks that never repeat", marks(edit rng), raw_size / 3)
   check("blots that repeat once", blots_twice(edit rng), raw_size)
@@ -113,4 +108,9 @@ fn main() {
   // With these limits, room runs out early in a screen and then just before the end of one.
   check_series("marks", smoothtext.default_memory_limit, 2, () => marks(edit rng))
   check_series("marks in 32 MiB", 32 << 20, 3, () => marks(edit rng))
+
+  for _ in 0..40 { check_tiling(any_tiling(edit rng)) }
+
+  // These lines are followed to the left, for as far as a line can go.
+  check_tiling(Tiling { width: 65_535, height: 16, mark_width: 1, mark_height: 1, lead: 100 })
 }

@@ -1,0 +1,41 @@
+// Makes screens that are slow to pack, for tests: lines of gray marks that look alike, on black.
+import random
+import ../smoothtext { Screen }
+import ./drawing { blank }
+
+// One mark of each line is a pixel taller than the rest, so the line is found there. `lead` says
+// how far along that is, in hundredths.
+pub data Tiling { width: Int, height: Int, mark_width: Int, mark_height: Int, lead: Int = 0 }
+
+// None has more pixels than a 4K screen.
+const screens = [(3840, 2160), (3840, 2160), (65_535, 16), (65_535, 126), (126, 65_535)]
+const marks = [(1, 1), (3, 4), (6, 6), (9, 14), (29, 29), (120, 90)]
+
+pub fn any_tiling(edit rng: random.Rng) -> Tiling {
+  (width, height) = screens[rng.below(screens.size)]
+  (mark_width, mark_height) = marks[rng.below(marks.size)]
+  Tiling {
+    width,
+    height,
+    mark_width,
+    mark_height: min(mark_height, height - 2),
+    lead: 50 * rng.below(3),
+  }
+}
+
+pub fn Tiling.draw(self) -> Screen {
+  var screen = blank(@width, @height, 0), rng = random.new(1)
+  grays = List.filled_by(@mark_width * @mark_height, _ => 60 + rng.below(100))
+  columns = (@width - 1) / (@mark_width + 1)
+  for top in 2..=@height - @mark_height by @mark_height + 2 {
+    for column in 0..columns {
+      corner = top * @width + 1 + column * (@mark_width + 1)
+      if column == (columns - 1) * @lead / 100 { screen.rgb.chunk(corner - @width, 3).fill(99) }
+      for i, gray in grays {
+        screen.rgb.chunk(corner + i / @mark_width * @width + i % @mark_width, 3).fill(u8(gray))
+      }
+    }
+  }
+
+  screen
+}
