@@ -78,14 +78,17 @@ pub simd fn Finder.lift_line(edit self, x: Int, y: Int, background: Color, edit 
   @outliner.start(background, Rect { left: x, top: y, right: x + 1, bottom: y + 1 })
   var line = @lift_word(x, y, seed_limit, background, edit cover) else return
 
-  // A line keeps the rows of all its words, so that it isn't lost at a period or a dash.
+  // A line keeps the rows of all its words, so that it isn't lost at a period or a dash. Going
+  // left, the cells are listed backward, and then turned around once.
+  @cells[first..].reverse()
   while @outliner.next_ink(line.left - 1, -1) is some(column) {
     count = @cells.size
     word = @lift_word(column, y, limit, background, edit cover) else break
-    @cells[first..].rotate_right(@cells.size - count)
+    @cells[count..].reverse()
     line = Rect { ..word, right: max(line.right, word.right) }
   }
 
+  @cells[first..].reverse()
   if (@outliner.top, @outliner.bottom) != (line.top, line.bottom) {
     @outliner.start(background, Rect { ..line, left: line.right })
   }
