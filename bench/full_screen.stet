@@ -75,9 +75,9 @@ fn blots_twice(edit rng: random.Rng) -> Screen {
   Screen { width, height, rgb: concat([rgb, rgb[..3 * width * (height - rows)]]) }
 }
 
-fn check_tiling(tiling: Tiling) {
+fn check_tiling(tiling: Tiling, memory_limit: Int = smoothtext.default_memory_limit) {
   screen = tiling.draw()
-  packed = timed("{tiling}", () => smoothtext.pack(screen))
+  packed = timed("{tiling} in {memory_limit}", () => smoothtext.pack(screen, memory_limit))
   if smoothtext.unpack(packed) != screen { fail error.other("{tiling}: it wasn't restored") }
 }
 
@@ -113,4 +113,10 @@ fn main() {
 
   // These lines are followed to the left, for as far as a line can go.
   check_tiling(Tiling { width: 65_535, height: 16, mark_width: 1, mark_height: 1, lead: 100 })
+
+  // These marks have many copies, and the dictionary has no room to remember them.
+  check_tiling(Tiling { mark_width: 9, mark_height: 14, kinds: 300, tint: 60 }, 20_000)
+
+  // These never repeat, and each is just close enough to an earlier one to be tried as its mask.
+  check_tiling(Tiling { mark_width: 29, mark_height: 29, kinds: 1 << 30, grain: 20, tint: 5 })
 }

@@ -4,8 +4,18 @@ import ../smoothtext { Screen }
 import ./drawing { blank }
 
 // One mark of each line is a pixel taller than the rest, so the line is found there. `lead` says
-// how far along that is, in hundredths.
-pub data Tiling { width: Int, height: Int, mark_width: Int, mark_height: Int, lead: Int = 0 }
+// how far along that is, in hundredths. Each of the `kinds` of mark has its own noise: up to
+// `grain` levels of gray, and `tint` more in each channel.
+pub data Tiling {
+  width: Int = 3840,
+  height: Int = 2160,
+  mark_width: Int,
+  mark_height: Int,
+  lead: Int = 0,
+  kinds: Int = 1,
+  grain: Int = 0,
+  tint: Int = 0,
+}
 
 // None has more pixels than a 4K screen.
 const screens = [(3840, 2160), (3840, 2160), (65_535, 16), (65_535, 126), (126, 65_535)]
@@ -31,8 +41,11 @@ pub fn Tiling.draw(self) -> Screen {
     for column in 0..columns {
       corner = top * @width + 1 + column * (@mark_width + 1)
       if column == (columns - 1) * @lead / 100 { screen.rgb.chunk(corner - @width, 3).fill(99) }
+      var noise = random.new(rng.below(@kinds))
       for i, gray in grays {
-        screen.rgb.chunk(corner + i / @mark_width * @width + i % @mark_width, 3).fill(u8(gray))
+        shade = gray + noise.below(@grain + 1)
+        edit pixel = screen.rgb.chunk(corner + i / @mark_width * @width + i % @mark_width, 3)
+        for edit level in pixel { level = u8(shade + noise.below(@tint + 1)) }
       }
     }
   }
