@@ -11,6 +11,7 @@ import ../smoothtext { Packer, Screen, Unpacker }
 
 const width = 3840
 const height = 2160
+const limits = [0, 20_000, 300_000, smoothtext.default_memory_limit]
 
 // Returns what `pack` does, unless it takes a second.
 fn timed(name: Str, pack: fn() -> List<u8>) -> List<u8> {
@@ -109,7 +110,9 @@ fn main() {
   check_series("marks", smoothtext.default_memory_limit, 2, () => marks(edit rng))
   check_series("marks in 32 MiB", 32 << 20, 3, () => marks(edit rng))
 
-  for _ in 0..40 { check_tiling(any_tiling(edit rng)) }
+  for _ in 0..40 {
+    check_tiling(any_tiling(edit rng), limits[rng.below(limits.size)])
+  }
 
   // These lines are followed to the left, for as far as a line can go.
   check_tiling(Tiling { width: 65_535, height: 16, mark_width: 1, mark_height: 1, lead: 100 })

@@ -20,6 +20,7 @@ pub data Tiling {
 // None has more pixels than a 4K screen.
 const screens = [(3840, 2160), (3840, 2160), (65_535, 16), (65_535, 126), (126, 65_535)]
 const marks = [(1, 1), (3, 4), (6, 6), (9, 14), (29, 29), (120, 90)]
+const kind_counts = [1, 30, 300, 3000, 1 << 30]
 
 pub fn any_tiling(edit rng: random.Rng) -> Tiling {
   (width, height) = screens[rng.below(screens.size)]
@@ -30,6 +31,9 @@ pub fn any_tiling(edit rng: random.Rng) -> Tiling {
     mark_width,
     mark_height: min(mark_height, height - 2),
     lead: 50 * rng.below(3),
+    kinds: kind_counts[rng.below(kind_counts.size)],
+    grain: rng.below(30),
+    tint: rng.below(1 << rng.between(2, 6)),
   }
 }
 
