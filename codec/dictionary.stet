@@ -69,6 +69,12 @@ pub spec fn Dictionary.only_has_more_renditions(self, earlier: Dictionary) -> Bo
 // Whether the layout only places renditions that it has.
 pub spec fn Dictionary.is_sound(self) -> Bool { @layout.is_within(@renditions.size) }
 
+// Cells can each be given a mask and a rendition, as long as their `room_for` adds up to no more.
+pub fn Dictionary.room(self) -> Int { min(@masks.room(), @renditions.room()) }
+
+// However small it is, a cell takes an entry in each table.
+pub fn room_for(area: Int) -> Int { max(area, mask_table.typical_area) }
+
 // Returns the new mask's number.
 pub fn Dictionary.learn(edit self, mask: Mask) -> Size {
   require @masks.has_room(mask.coverage.size), mask.coverage.size == mask.width * mask.height

@@ -64,6 +64,25 @@ test "it gives back what it had room for, and never outgrows its limit" (
   expect heap_bytes(dictionary) <= limit
 }
 
+test "cells fit in both tables for as long as there's said to be room" (
+  limit: SmallLimit,
+  rows: List<Row>,
+) {
+  var dictionary = Dictionary.new(limit), room = dictionary.room()
+  for row in rows {
+    room -= room_for(row.size)
+    if room < 0 { break }
+    expect dictionary.masks.has_room(row.size) and dictionary.renditions.has_room(row.size)
+    mask = dictionary.learn(Mask { width: row.size, height: 1, coverage: row })
+    _ = dictionary.add_rendition(
+      Key { ..key_in(1), mask: u32(mask) },
+      List.filled(row.size, u32(0)),
+      none,
+    )
+    expect dictionary.room() >= room
+  }
+}
+
 // Measures the real layout and the allocator's rounding, which the claim about memory can't see.
 fn heap_bytes(dictionary: Dictionary) -> Int {
   (whole, empty) = (bytes.memory_size(dictionary), bytes.memory_size(Dictionary.new(0)))

@@ -51,6 +51,7 @@ pub fn Finder.new(
   strip: Rect,
   area_left: Int,
   budgeted_area: Int,
+  are_copies_free: Bool = true,
 ) -> Finder {
   Finder {
     picture,
@@ -58,7 +59,7 @@ pub fn Finder.new(
     strip,
     max_cells: budgeted_area / min_pixels_per_cell,
     area_left,
-    sift: Sift.new(budgeted_area),
+    sift: Sift.new(budgeted_area, are_copies_free),
     outliner: Outliner.new(picture),
     in_debt_until: List.filled(
       picture.width.ceil_div(band_width),

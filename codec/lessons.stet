@@ -3,13 +3,13 @@
 import ./cells { Draft, code_count, learn_from, lesson_slot_count, read_cell, read_opening }
 import ./chooser { Chooser, Counts, Offer, lookalike }
 import ./coder { Coder }
-import ./dictionary { Dictionary }
+import ./dictionary { Dictionary, room_for }
 import ./finder { Cell }
 import ./heading { Trail }
 import ./layout { Placement }
 import ./picture { Picture }
 import ./range_coder { Reader, Writer }
-import ./sift { effort_per_cell }
+import ./sift { allowance_for, effort_per_cell }
 import ./stamps { Stamps }
 import ./strips { PackedStrip, Strips }
 
@@ -34,6 +34,26 @@ pub data Lessons {
   bytes: List<u8> = [],
   counts: Counts = Counts {},
   overdue: Forgetting = :nothing,
+}
+
+// Whether there's time for the copies among the strips' unfamiliar cells. Those that the dictionary
+// has no room for take as long as the first did.
+pub fn can_afford_copies(strips: Strips, packed: [PackedStrip], dictionary: Dictionary) -> Bool {
+  allowance = allowance_for(strips.budgeted_area())
+  if packed.sum(strip => strip.unfamiliar.sum(cell => cell.box.area())) <= allowance { return true }
+
+  var room = dictionary.room(), is_remembered = Map<u32, Bool>(), firsts = 0, slow_copies = 0
+  for cell in unfamiliar_cells(strips, packed) {
+    if is_remembered.get(cell.hash) is some(is_quick) {
+      if not is_quick { slow_copies += cell.box.area() }
+    } else {
+      room -= room_for(cell.box.area())
+      is_remembered[cell.hash] = room >= 0
+      firsts += cell.box.area()
+    }
+  }
+
+  slow_copies == 0 or firsts + slow_copies <= allowance
 }
 
 // Adds to the strips' placements.

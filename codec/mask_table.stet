@@ -10,7 +10,7 @@ data Entry { start: u32 = 0, width: u16 = 0, height: u16 = 0 }
 const entry_bytes = 8
 
 // There's an entry for each this many bytes of coverage.
-const typical_area = 80
+pub const typical_area = 80
 
 pub data Mask { width: CellWidth, height: CellHeight, coverage: [Coverage] }
 
@@ -76,6 +76,11 @@ pub spec fn MaskTable.has_size(self, number: Int, width: Int, height: Int) -> Bo
 
 pub fn MaskTable.has_room(self, area: Int) -> Bool {
   @size < @entries.size and 0 < area <= @coverage.size - @coverage_used
+}
+
+// In pixels, with each entry that's left counted as a typical one.
+pub fn MaskTable.room(self) -> Int {
+  min(typical_area * (@entries.size - @size), @coverage.size - @coverage_used)
 }
 
 pub fn MaskTable.is_half_full(self) -> Bool {

@@ -158,6 +158,11 @@ pub fn Renditions.has_room(self, area: Int) -> Bool {
   @size < @entries.size and 3 * area + patch_slack <= @bytes.size - @bytes_used
 }
 
+// In pixels, with each entry that's left counted as a typical one.
+pub fn Renditions.room(self) -> Int {
+  min(typical_bytes * (@entries.size - @size), @bytes.size - @bytes_used - patch_slack) / 3
+}
+
 // Whether a key has no rendition yet, and one could be added with every key still to be found.
 pub fn Renditions.is_free(self, key: Key) -> Bool {
   @find(key) is none and @by_key.has_room(key.hash())

@@ -8,7 +8,7 @@ import ./layout { Placement, are_within }
 import ./lessons { Forgetting, Full }
 import ./packet { Header, Packet }
 import ./picture { Picture }
-import ./strips { Strips }
+import ./strips { PackedStrip, Strips }
 
 // `overdue` is what the dictionary should forget before the next screen.
 pub data Packed { bytes: List<u8>, counts: Counts, overdue: Forgetting }
@@ -61,10 +61,7 @@ fn try_to_pack(
   claim if fails Full { forgetting: needed } { lessons.would_make_room(needed, old dictionary) }
 
   Picture { width, height, .. } = picture
-  var packed = parallel.filled_by(
-    (Strips { width, height }).count(),
-    number => strips.pack(picture, number, dictionary),
-  )
+  var packed = pack_strips(picture, dictionary)
   taught = lessons.write(picture, edit packed, edit dictionary)
   for edit strip in packed {
     for cell in strip.recolored {
@@ -89,6 +86,17 @@ fn try_to_pack(
 
   parts = Packet { header, strips: packed.map(strip => strip.bytes[..]), lessons: taught.bytes }
   Packed { bytes: packet.write(parts), counts, overdue: taught.overdue }
+}
+
+// Whether the dictionary will remember the strips' cells is known only once they've all been found.
+fn pack_strips(picture: Picture, dictionary: Dictionary) -> List<PackedStrip> {
+  cut = Strips { width: picture.width, height: picture.height }
+  packed = parallel.filled_by(cut.count(), number => strips.pack(picture, number, dictionary))
+  if lessons.can_afford_copies(cut, packed, dictionary) { return packed }
+  parallel.filled_by(
+    cut.count(),
+    number => strips.pack(picture, number, dictionary, are_copies_free: false),
+  )
 }
 
 fn checksum_of(strip_checksums: [u32]) -> u32 {

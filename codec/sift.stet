@@ -3,14 +3,15 @@ import ./blend { Colors }
 import ./color { Color, level }
 import ./picture { Patch }
 
-data Verdict { ink: Color, is_kept: Bool }
+data Verdict { ink: Color, is_kept: Bool, effort: Int }
 
-// A cell that repeats another is quick to pack, but an unfamiliar one takes many times as long. So
-// a strip has an allowance for those, in pixels, which keeps even random marks to under a second.
-// It's enough for a screen on which every number has colors of its own.
+// A cell that the dictionary remembers is quick to pack, but an unfamiliar one takes many times as
+// long. So a strip has an allowance for those, in pixels, which keeps even random marks to under a
+// second. It's enough for a screen on which every number has colors of its own.
 pub type Sift {
   allowance: Int,
   benefit_of_doubt: Int,
+  are_copies_free: Bool,  // They are if the dictionary will remember the first.
 
   // Cells whose pixels have the same hash are taken to be copies. A mistake only costs bytes.
   verdicts: Map<u32, Verdict> = Map(),
@@ -20,26 +21,38 @@ pub type Sift {
 pub const effort_per_cell = 24
 
 // `area` is the strip's share of the pixels that may take a second.
-pub fn Sift.new(area: Int) -> Sift { Sift { allowance: area / 2, benefit_of_doubt: area / 8 } }
+pub fn Sift.new(area: Int, are_copies_free: Bool) -> Sift {
+  Sift { allowance: allowance_for(area), benefit_of_doubt: area / 8, are_copies_free }
+}
+
+pub fn allowance_for(area: Int) -> Int { area / 2 }
 
 // Returns the cell's strongest color if it's to be lifted. While the allowance lasts, that's so if
 // it looks like text, or has appeared before, as an icon or text with colored fringes would. The
 // first few others are lifted too, in case they do appear again.
 pub fn Sift.admit(edit self, patch: Patch, hash: u32, background: Color) -> Color? {
   earlier = copy @verdicts.get(hash)
-  if earlier is some(verdict) and verdict.is_kept { return verdict.ink }
+  if earlier is some(verdict) and verdict.is_kept {
+    if @are_copies_free { return verdict.ink }
+    if @allowance <= 0 { return none }
+    @allowance -= verdict.effort
+    return verdict.ink
+  }
+
   if @allowance <= 0 { return none }
 
   patch.read_colors(edit @pixels)
   ink = strongest(@pixels, background)
   is_text = is_blend(Colors { background, ink }, @pixels)
   is_kept = is_text or earlier is not none or (@benefit_of_doubt > 0 and is_upright(patch))
-  @verdicts[hash] = Verdict { ink, is_kept }
-  if not is_kept { return none }
 
   // Large corrections take about twice as long as the mask does.
+  effort = effort_per_cell + @pixels.size * if is_text { 1 } else { 3 }
+  @verdicts[hash] = Verdict { ink, is_kept, effort }
+  if not is_kept { return none }
+
   if not is_text { @benefit_of_doubt -= @pixels.size }
-  @allowance -= effort_per_cell + @pixels.size * if is_text { 1 } else { 3 }
+  @allowance -= effort
   ink
 }
 

@@ -58,7 +58,7 @@ pub inline fn Strips.each_touched(self, box: Rect, visit: fn(Int)) {
 
 // The packer's effort is limited in proportion to this. A small screen may take as long as a 4K
 // one.
-fn Strips.budgeted_area(self) -> Int { max(@width * @height, 3840 * 2160) }
+pub fn Strips.budgeted_area(self) -> Int { max(@width * @height, 3840 * 2160) }
 
 // How many pixels of lessons may be thrown away, to pack a screen again. The slowest lessons take
 // half of the second, so there isn't time for more than a small part of them.
@@ -77,7 +77,13 @@ pub data PackedStrip {
   counts: Counts = Counts {},
 }
 
-pub simd fn pack(picture: Picture, number: Size, dictionary: Dictionary) -> PackedStrip {
+// Unless `are_copies_free`, copies of an unfamiliar cell count against the strip's allowance.
+pub simd fn pack(
+  picture: Picture,
+  number: Size,
+  dictionary: Dictionary,
+  are_copies_free: Bool = true,
+) -> PackedStrip {
   strips = Strips { width: picture.width, height: picture.height }
   strip = strips.strip(number)
   earlier = dictionary.layout.strip(number)
@@ -85,7 +91,8 @@ pub simd fn pack(picture: Picture, number: Size, dictionary: Dictionary) -> Pack
   // A cell can cost much less than a bit, so a reader refuses more of them than would fill the
   // strip.
   share = strips.budgeted_area() / strips.count()
-  var finder = Finder.new(picture, dictionary.renditions, strip, strip.area(), share)
+  var finder =
+    Finder.new(picture, dictionary.renditions, strip, strip.area(), share, are_copies_free)
   var carrier = Carrier.new(picture, dictionary.renditions, strip, earlier)
   (behind, checksum) = scan(picture, strip, edit carrier, edit finder)
 
