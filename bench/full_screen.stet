@@ -4,7 +4,7 @@ import error
 import random
 import ../codec/packet
 import ../demo/board { draw_board }
-import ../demo/drawing { Font }
+import ../demo/drawing { Font, blank, fill }
 import ../demo/page { draw_page }
 import ../demo/tiling { Tiling, any_tiling }
 import ../smoothtext { Packer, Screen, Unpacker }
@@ -76,6 +76,24 @@ fn blots_twice(edit rng: random.Rng) -> Screen {
   Screen { width, height, rgb: concat([rgb, rgb[..3 * width * (height - rows)]]) }
 }
 
+// This is the most matching that real text needs, so the limit on the packer's effort mustn't cut
+// it short.
+fn check_prices_in_own_colors() {
+  font = Font.new(12, :twice)
+  var screen = blank(width, height, 0), packer = Packer.new(), rng = random.new(3)
+  for top in 0..height - font.height by font.height + 1 {
+    for left in 0..width - 8 * font.advance by 8 * font.advance + 1 {
+      fill(edit screen, left, top, 8 * font.advance, font.height, u32(rng.below(1 << 24)))
+      price = "{rng.between(1000, 9999)}.{rng.between(10, 99)}"
+      font.draw(edit screen, left + font.advance, top, price, u32(rng.below(1 << 24)))
+    }
+  }
+
+  check("prices in colors of their own", screen, 2_200_000)
+  _ = packer.pack(screen)
+  if packer.counts.learned + packer.counts.plain > 100 { fail error.other("{packer.counts}") }
+}
+
 fn check_tiling(tiling: Tiling, memory_limit: Int = smoothtext.default_memory_limit) {
   screen = tiling.draw()
   packed = timed("{tiling} in {memory_limit}", () => smoothtext.pack(screen, memory_limit))
@@ -113,6 +131,8 @@ fn main() {
   for _ in 0..40 {
     check_tiling(any_tiling(edit rng), limits[rng.below(limits.size)])
   }
+
+  check_prices_in_own_colors()
 
   // These lines are followed to the left, for as far as a line can go.
   check_tiling(Tiling { width: 65_535, height: 16, mark_width: 1, mark_height: 1, lead: 100 })

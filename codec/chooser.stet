@@ -24,8 +24,14 @@ pub fn Counts.plus(self, more: Counts) -> Counts {
   }
 }
 
-// After each cell, `draft` says how it was written, and the caller moves the trail on.
-pub data Chooser { writer: Writer, trail: Trail = Trail {}, draft: Draft = Draft {} }
+// After each cell, `draft` says how it was written, and the caller moves the trail on. `effort` is
+// about how many decisions its trials have coded and then taken back.
+pub data Chooser {
+  writer: Writer,
+  trail: Trail = Trail {},
+  draft: Draft = Draft {},
+  effort: Int = 0,
+}
 
 // A known mask, in colors that it may already have a rendition in.
 pub data Offer { key: Key, rendition: Int?, is_nudged: Bool = false }
@@ -119,6 +125,7 @@ fn Chooser.reuse(
     (@draft.rendition, @draft.is_nudged) = (offer.rendition, offer.is_nudged)
     length = @writer.keep_if_below(floor, (edit trial) => {
       write_draft(edit trial, @trail, opening, dictionary, picture, edit @draft)
+      if not trial.length().is_less_than(floor) { @effort += trial.trial_effort() }
     })
 
     if length.is_less_than(floor) { return true }
@@ -145,6 +152,7 @@ fn Chooser.plain_length(
   @draft.rendition = none
   @writer.length_after(budget, (edit trial) => {
     write_draft(edit trial, @trail, opening, dictionary, picture, edit @draft)
+    @effort += trial.trial_effort()
   })
 }
 

@@ -56,6 +56,11 @@ pub fn can_afford_copies(strips: Strips, packed: [PackedStrip], dictionary: Dict
   slow_copies == 0 or firsts + slow_copies <= allowance
 }
 
+// Weighing a mask that fits badly can take four times as long as writing the cell does. So once
+// this many decisions have been taken back for each pixel of the screen, no more masks are looked
+// for. A screen on which every number has colors of its own takes from one to a little over three.
+const effort_per_pixel = 5
+
 // Adds to the strips' placements.
 pub simd fn write(
   picture: Picture,
@@ -76,6 +81,7 @@ pub simd fn write(
   var chooser = Chooser { writer: Writer.new(lesson_slot_count) }
   var counts = Counts {}, overdue = Forgetting.nothing, patience = strips.patience()
   var copies = Map<u32, Int>()
+  max_effort = effort_per_pixel * strips.budgeted_area()
   _ = code_count(edit chooser.writer, found.size)
   for cell in found {
     invariant dictionary.has_grown_from(old dictionary)
@@ -86,8 +92,12 @@ pub simd fn write(
       Offer.of(dictionary, number)
     } else {
       patience -= effort_per_cell + cell.box.area()
-      picture.patch(cell.box).read_colors(edit chooser.draft.pixels)
-      lookalike(dictionary, cell, chooser.draft.pixels, chooser.trail.last.colors.ink)
+      if chooser.effort < max_effort {
+        picture.patch(cell.box).read_colors(edit chooser.draft.pixels)
+        lookalike(dictionary, cell, chooser.draft.pixels, chooser.trail.last.colors.ink)
+      } else {
+        none
+      }
     }
 
     var lacks_room = false

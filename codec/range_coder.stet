@@ -151,6 +151,9 @@ inline fn Writer.narrow(edit self, range: Int) {
 
 pub inline fn Writer.length(self) -> Length { Length { digits: @digits.size, range: @range } }
 
+// About how many decisions have been coded in the trial that's under way.
+pub inline fn Writer.trial_effort(self) -> Size { @overwritten.size }
+
 // Really writes something, to learn the length that it leads to, and then takes it back. Once the
 // length is over the budget, `write` may stop early.
 pub inline fn Writer.length_after(edit self, budget: Length?, write: fn(edit Writer)) -> Length {
