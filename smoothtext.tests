@@ -1,7 +1,8 @@
 import crc
 import random
 import ./demo/board { draw_board }
-import ./demo/drawing { Font, Rounding, blank, fill, paint }
+import ./demo/drawing { Font, Rounding, blank, fill }
+import ./demo/ideographs { draw_ideographs }
 import ./demo/ppm
 
 fn noise(width: Side, height: Side, seed: Int) -> Screen {
@@ -136,50 +137,12 @@ test "characters that were learned in white on black are recognized in other col
   }
 }
 
-// Made-up characters of eight strokes. Like Chinese ones, they all fill the same square, and are
-// heaviest near its middle.
-fn ideographs(count: Int, side: Int, seed: Int, background: Color, ink: Color) -> Screen {
-  var screen = blank(50 * (side + 3) + 8, count.ceil_div(50) * (side + 6), background)
-  var rng = random.new(seed)
-  for number in 0..count {
-    (left, top) = (4 + number % 50 * (side + 3), 3 + number / 50 * (side + 6))
-    for i, coverage in any_ideograph(edit rng, side) {
-      paint(edit screen, left + i % side, top + i / side, ink, coverage, :twice)
-    }
-  }
-
-  screen
-}
-
-// Strokes go across and down by turns, and the first two go all the way.
-fn any_ideograph(edit rng: random.Rng, side: Int) -> List<Int> {
-  var mask = List.filled(side * side, 0)
-  for stroke in 0..8 {
-    (along, across) = if stroke % 2 == 0 { (1, side) } else { (side, 1) }
-    (line, share) = (rng.below(side - 1), rng.between(32, 223))
-    (from, to) = if stroke < 2 {
-      (0, side)
-    } else {
-      (rng.below(side / 2), side - rng.below(side / 2))
-    }
-
-    for i in from..to {
-      for k, coverage in [share, 255 - share] {
-        edit pixel = mask[i * along + (line + k) * across]
-        pixel = min(pixel + coverage, 255)
-      }
-    }
-  }
-
-  mask
-}
-
 test "a thousand characters of one size are all recognized in other colors" {
   set_time_limit(120s)
   var packer = Packer.new()
-  _ = packer.pack(ideographs(1000, 12, 1, 0, 0xff_ff_ff))
+  _ = packer.pack(draw_ideographs(1000, 12, 0, 0xff_ff_ff))
   expect packer.counts == Counts { learned: 1000 }
-  _ = packer.pack(ideographs(1000, 12, 1, 0x10_20_60, 0xff_e0_40))
+  _ = packer.pack(draw_ideographs(1000, 12, 0x10_20_60, 0xff_e0_40))
   expect packer.counts == Counts { reused: 1000 }
 }
 

@@ -1,3 +1,5 @@
+import random
+import ../demo/ideographs { any_ideograph }
 import ../stc1/dictionary as plain_dictionary
 import ../stc1/matcher as plain
 import ./mask_table { Mask }
@@ -34,4 +36,26 @@ test "a cell is matched as the plain matcher would match it" (a: u32, b: u32, no
     == plain.closest_mask(dictionary, 3, colors.background, pixels)
   expect ink_for(ring, colors.background, pixels, [a, colors.ink])
     == plain.ink_for(ring, colors.background, pixels, [a, colors.ink])
+}
+
+test "a mask is recognized however many others have its size, and whichever were forgotten" (
+  seed: u32,
+) {
+  set_time_limit(120s)
+  var rng = random.new(seed), table = MaskTable.new(1 << 20)
+  side = rng.between(10, 14)
+  for _ in 0..2 {
+    table.truncate(rng.below(table.size + 1))
+    for _ in 0..rng.between(1, 1500) {
+      _ = table.learn(Mask { width: side, height: side, coverage: any_ideograph(edit rng, side) })
+    }
+  }
+
+  for _ in 0..50 {
+    colors = Colors { background: u32(rng.below(1 << 24)), ink: u32(rng.below(1 << 24)) }
+    if distance(colors.background, colors.ink) < 64 { continue }
+    number = rng.below(table.size)
+    pixels = table.get(number).coverage.map(coverage => colors.blend(coverage))
+    expect closest_mask(table, side, colors.background, pixels) == number
+  }
 }
