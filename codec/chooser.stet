@@ -25,7 +25,7 @@ pub fn Counts.plus(self, more: Counts) -> Counts {
 }
 
 // After each cell, `draft` says how it was written, and the caller moves the trail on. `effort` is
-// about how many decisions its trials have coded and then taken back.
+// about how many decisions its trials have taken back, with its searches counted in the same units.
 pub data Chooser {
   writer: Writer,
   trail: Trail = Trail {},
@@ -50,10 +50,18 @@ pub inline fn Chooser.open(edit self, cell: Cell, offer: Offer?) -> Opening {
   )
 }
 
-// Returns the offer of a mask that looks like the cell, whose colors are `pixels`.
-pub fn lookalike(dictionary: Dictionary, cell: Cell, pixels: [Color], last_ink: Color) -> Offer? {
+// Returns the offer of a mask that looks like the cell, whose colors are `pixels`. The search adds
+// to `effort`.
+pub fn lookalike(
+  dictionary: Dictionary,
+  cell: Cell,
+  pixels: [Color],
+  last_ink: Color,
+  edit effort: Int,
+) -> Offer? {
   background = cell.colors.background
-  number = try matcher.closest_mask(dictionary.masks, cell.box.width(), background, pixels)
+  number =
+    try matcher.closest_mask(dictionary.masks, cell.box.width(), background, pixels, edit effort)
   coverage = dictionary.masks.get(number).coverage
   ink = matcher.ink_for(coverage, background, pixels, [last_ink, cell.colors.ink])
   key = Key { mask: u32(number), colors: Colors { background, ink } }

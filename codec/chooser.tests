@@ -24,7 +24,13 @@ fn expect_cheaper_choices(drawn: Sketch, may_nudge: Bool = false) -> (Int, Int) 
       Offer.of(dictionary, number)
     } else {
       picture.patch(cell.box).read_colors(edit chooser.draft.pixels)
-      like = lookalike(dictionary, cell, chooser.draft.pixels, chooser.trail.last.colors.ink)
+      like = lookalike(
+        dictionary,
+        cell,
+        chooser.draft.pixels,
+        chooser.trail.last.colors.ink,
+        edit chooser.effort,
+      )
       if may_nudge { nudged_if_it_can_be(like, dictionary, chooser.draft.pixels) } else { like }
     }
 

@@ -56,9 +56,10 @@ pub fn can_afford_copies(strips: Strips, packed: [PackedStrip], dictionary: Dict
   slow_copies == 0 or firsts + slow_copies <= allowance
 }
 
-// Weighing a mask that fits badly can take four times as long as writing the cell does. So once
-// this many decisions have been taken back for each pixel of the screen, no more masks are looked
-// for. A screen on which every number has colors of its own takes from one to a little over three.
+// Finding and weighing a mask that fits badly can take four times as long as writing the cell does.
+// So once this many decisions have been wasted for each pixel of the screen, no more masks are
+// looked for. A screen on which every number has colors of its own takes from one to a little over
+// three.
 const effort_per_pixel = 5
 
 // Adds to the strips' placements.
@@ -94,7 +95,13 @@ pub simd fn write(
       patience -= effort_per_cell + cell.box.area()
       if chooser.effort < max_effort {
         picture.patch(cell.box).read_colors(edit chooser.draft.pixels)
-        lookalike(dictionary, cell, chooser.draft.pixels, chooser.trail.last.colors.ink)
+        lookalike(
+          dictionary,
+          cell,
+          chooser.draft.pixels,
+          chooser.trail.last.colors.ink,
+          edit chooser.effort,
+        )
       } else {
         none
       }

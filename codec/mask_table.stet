@@ -2,7 +2,7 @@
 import ./blend { Coverage }
 import ./chains { Chains }
 import ./picture { CellHeight, CellWidth, max_height, max_width }
-import ./shape { Shape }
+import ./shape { Shape, deepest }
 
 // `start` is where its coverage begins.
 data Entry { start: u32 = 0, width: u16 = 0, height: u16 = 0 }
@@ -102,11 +102,20 @@ pub fn MaskTable.learn(edit self, mask: Mask) -> Size {
   @coverage_used += mask.coverage.size
   @coverage[start..@coverage_used].copy_from(mask.coverage)
   @entries[number] = Entry { start: u32(start), width: u16(mask.width), height: u16(mask.height) }
-  @by_shape.add(mask.key(), number)
+  @by_shape.add(free_key(@by_shape, mask), number)
   number
 }
 
-fn Mask.key(self) -> u32 { Shape.of(@width, @height, i => @coverage[i]).key() }
+// A search only goes so far along a chain, so a mask goes in the first of its chains that isn't
+// full.
+fn free_key(by_shape: Chains, mask: Mask) -> u32 {
+  shape = Shape.of(mask.width, mask.height, i => mask.coverage[i])
+  for depth in 0..deepest {
+    if by_shape.has_room(shape.key(depth)) { return shape.key(depth) }
+  }
+
+  shape.key(deepest)
+}
 
 // Forgets all but the first `count` masks.
 pub fn MaskTable.truncate(edit self, count: Size) {
@@ -116,7 +125,7 @@ pub fn MaskTable.truncate(edit self, count: Size) {
   if count >= @size { return }
   (@size, @coverage_used) = (count, @entries[count].start)
   @by_shape.clear()
-  for number in 0..count { @by_shape.add(@get(number).key(), number) }
+  for number in 0..count { @by_shape.add(free_key(@by_shape, @get(number)), number) }
 }
 
 pub inline fn MaskTable.get(self, number: Int) -> Mask {
@@ -128,11 +137,16 @@ pub inline fn MaskTable.get(self, number: Int) -> Mask {
 
 // Visits the numbers of masks that have this size and may have nearly this center.
 pub inline fn MaskTable.each_near(self, shape: Shape, visit: fn(Int)) {
-  for key in shape.nearby_keys() {
-    _ = @by_shape.find(key, number => {
-      entry = @entries[number]
-      if entry.width == shape.width and entry.height == shape.height { visit(number) }
-      false
-    })
+  for depth in 0..=deepest {
+    keys = shape.nearby_keys(depth)
+    for key in keys {
+      _ = @by_shape.find(key, number => {
+        entry = @entries[number]
+        if entry.width == shape.width and entry.height == shape.height { visit(number) }
+        false
+      })
+    }
+
+    if keys.all(key => @by_shape.has_room(key)) { break }
   }
 }

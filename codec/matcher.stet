@@ -12,8 +12,15 @@ const max_mismatch = 100
 
 const max_area = max_width * max_height
 
-// Returns the number of the mask that looks most like these pixels, if any is close.
-pub simd fn closest_mask(masks: MaskTable, width: Int, background: Color, pixels: [Color]) -> Int? {
+// Returns the number of the mask that looks most like these pixels, if any is close. Adds to
+// `effort` about how many decisions could have been coded in the time.
+pub simd fn closest_mask(
+  masks: MaskTable,
+  width: Int,
+  background: Color,
+  pixels: [Color],
+  edit effort: Int,
+) -> Int? {
   require pixels.size <= max_area
 
   var strengths = List.filled(pixels.size, u16(0)), mass = 0
@@ -24,6 +31,7 @@ pub simd fn closest_mask(masks: MaskTable, width: Int, background: Color, pixels
 
   var closest: Int? = none, least = max_mismatch
   masks.each_near(Shape.of(width, pixels.size / width, i => strengths[i]), number => {
+    effort += 4 + pixels.size / 16
     if closest != number
         and mismatch(strengths, u32(mass), masks.get(number).coverage) is some(share)
         and share < least {

@@ -14,12 +14,17 @@ fn holding(masks: [List<u8>]) -> MaskTable {
   table
 }
 
+fn closest(masks: MaskTable, width: Int, background: Color, pixels: [Color]) -> Int? {
+  var effort = 0
+  closest_mask(masks, width, background, pixels, edit effort)
+}
+
 test "a mask and its ink are recognized in any colors that can be told apart" (a: u32, b: u32) {
   colors = Colors { background: a & 0xff_ffff, ink: b & 0xff_ffff }
   if distance(colors.background, colors.ink) < 30 { return }
   for number, mask in [ring, cross] {
     pixels = mask.map(coverage => colors.blend(coverage))
-    expect closest_mask(holding([ring, cross]), 3, colors.background, pixels) == number
+    expect closest(holding([ring, cross]), 3, colors.background, pixels) == number
     expect distance(ink_for(mask, colors.background, pixels, []), colors.ink) <= 3
   }
 }
@@ -32,7 +37,7 @@ test "a cell is matched as the plain matcher would match it" (a: u32, b: u32, no
     _ = dictionary.learn(plain_dictionary.Mask { width: 3, height: 3, coverage })
   }
 
-  expect closest_mask(holding([ring, cross]), 3, colors.background, pixels)
+  expect closest(holding([ring, cross]), 3, colors.background, pixels)
     == plain.closest_mask(dictionary, 3, colors.background, pixels)
   expect ink_for(ring, colors.background, pixels, [a, colors.ink])
     == plain.ink_for(ring, colors.background, pixels, [a, colors.ink])
@@ -56,6 +61,6 @@ test "a mask is recognized however many others have its size, and whichever were
     if distance(colors.background, colors.ink) < 64 { continue }
     number = rng.below(table.size)
     pixels = table.get(number).coverage.map(coverage => colors.blend(coverage))
-    expect closest_mask(table, side, colors.background, pixels) == number
+    expect closest(table, side, colors.background, pixels) == number
   }
 }

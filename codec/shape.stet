@@ -4,7 +4,7 @@
 // mass hardly moves, and can be measured without knowing the ink.
 import ./color { mix }
 
-// The center is in eighths of a pixel, from the top left corner.
+// The center is in 32nds of a pixel, from the top left corner.
 pub data Shape { width: Int, height: Int, center_x: Int, center_y: Int }
 
 // `weight_at` gives the coverage of a pixel by its index, on any scale.
@@ -14,8 +14,8 @@ pub inline fn Shape.of(width: Int, height: Int, weight_at: fn(Int) -> Int) -> Sh
     for x in 0..width {
       weight = weight_at(y * width + x)
       mass += weight
-      moment_x += weight * (8 * x + 4)
-      moment_y += weight * (8 * y + 4)
+      moment_x += weight * (32 * x + 16)
+      moment_y += weight * (32 * y + 16)
     }
   }
 
@@ -23,24 +23,45 @@ pub inline fn Shape.of(width: Int, height: Int, weight_at: fn(Int) -> Int) -> Sh
   Shape { width, height, center_x: moment_x / mass, center_y: moment_y / mass }
 }
 
-// Shapes are filed by the quarter pixel that holds their center.
-pub fn Shape.key(self) -> u32 {
-  size = mix(mix(0, u32(@width)), u32(@height))
-  mix(mix(size, u32.wrap(@center_x >> 1)), u32.wrap(@center_y >> 1))
+// A shape has a key at each depth, for when those before it are crowded.
+pub const deepest = 4
+pub type Depth = Int where 0 <= it <= deepest
+
+// How far a center may move and still be found. Deeper keys are finer, to tell more shapes apart.
+inline fn reach(depth: Depth) -> Int {
+  if depth == 0 { 4 } else { 1 }
 }
 
-// The keys of the four nearest quarters, since rounding may have moved a center over a boundary.
-pub fn Shape.nearby_keys(self) -> [u32; 4] {
+// Shapes are filed by the square that holds their center, which is twice as wide as the reach.
+pub fn Shape.key(self, depth: Depth = 0) -> u32 {
+  size = mix(mix(u32(depth), u32(@width)), u32(@height))
+  (x, y) = if depth == 0 {
+    (@center_x >> 3, @center_y >> 3)
+  } else {
+    (@center_x >> 1, @center_y >> 1)
+  }
+
+  mix(mix(size, u32.wrap(x)), u32.wrap(y))
+}
+
+// The keys of the four nearest squares, since rounding may have moved a center over a boundary.
+pub fn Shape.nearby_keys(self, depth: Depth = 0) -> [u32; 4] {
   claim every other: Shape {
     if other.width == @width
         and other.height == @height
-        and (other.center_x - @center_x).abs() <= 1
-        and (other.center_y - @center_y).abs() <= 1 {
-      result.has(other.key())
+        and (other.center_x - @center_x).abs() <= reach(depth)
+        and (other.center_y - @center_y).abs() <= reach(depth) {
+      result.has(other.key(depth))
     }
   }
 
-  [@moved(-1, -1).key(), @moved(1, -1).key(), @moved(-1, 1).key(), @moved(1, 1).key()]
+  step = reach(depth)
+  [
+    @moved(-step, -step).key(depth),
+    @moved(step, -step).key(depth),
+    @moved(-step, step).key(depth),
+    @moved(step, step).key(depth),
+  ]
 }
 
 fn Shape.moved(self, right: Int, down: Int) -> Shape {

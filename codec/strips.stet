@@ -60,6 +60,9 @@ pub inline fn Strips.each_touched(self, box: Rect, visit: fn(Int)) {
 // one.
 pub fn Strips.budgeted_area(self) -> Int { max(@width * @height, 3840 * 2160) }
 
+// Each strip's part of that.
+fn Strips.share(self) -> Int { @budgeted_area() / @count() }
+
 // How many pixels of lessons may be thrown away, to pack a screen again. The slowest lessons take
 // half of the second, so there isn't time for more than a small part of them.
 pub fn Strips.patience(self) -> Int { @budgeted_area() / 32 }
@@ -90,9 +93,8 @@ pub simd fn pack(
 
   // A cell can cost much less than a bit, so a reader refuses more of them than would fill the
   // strip.
-  share = strips.budgeted_area() / strips.count()
   var finder =
-    Finder.new(picture, dictionary.renditions, strip, strip.area(), share, are_copies_free)
+    Finder.new(picture, dictionary.renditions, strip, strip.area(), strips.share(), are_copies_free)
   var carrier = Carrier.new(picture, dictionary.renditions, strip, earlier)
   (behind, checksum) = scan(picture, strip, edit carrier, edit finder)
 
@@ -129,23 +131,28 @@ fn offers_for(
 ) -> List<Offer?> {
   // The lessons would pay a rendition's corrections just once, but they run on one core. So a strip
   // pays them itself for a few cells that have few copies, as when a flash fades through new
-  // shades.
+  // shades. Once its searches have taken long, it leaves the rest to the lessons.
   unfamiliar = found.count(cell => cell.rendition is none)
   may_recolor = strips.count() > 1
     and 0 < 2 * unfamiliar <= carried + found.size
     and 2 * Set.of(found.filter(cell => cell.rendition is none).map(cell => cell.hash)).size
       > unfamiliar
 
-  var pixels = List<Color>(), last_ink = u32(0)
+  var pixels = List<Color>(), last_ink = u32(0), effort = 0
   found.map(cell => {
     if cell.rendition is some(number) {
       last_ink = cell.colors.ink
       return some(Offer.of(dictionary, number))
     }
 
-    if not may_recolor or not dictionary.renditions.has_room(cell.box.area()) { return none }
+    if not may_recolor
+        or effort > strips.share()
+        or not dictionary.renditions.has_room(cell.box.area()) {
+      return none
+    }
+
     picture.patch(cell.box).read_colors(edit pixels)
-    offer = try lookalike(dictionary, cell, pixels, last_ink)
+    offer = try lookalike(dictionary, cell, pixels, last_ink, edit effort)
     last_ink = offer.key.colors.ink
     coverage = dictionary.masks.get(offer.key.mask).coverage
     if can_nudge(offer.key.colors, coverage, pixels) { return Offer { ..offer, is_nudged: true } }
