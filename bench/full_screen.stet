@@ -2,6 +2,8 @@
 // if one isn't restored, takes a second or has grown.
 import error
 import random
+import ../codec/dictionary { Dictionary }
+import ../codec/mask_table { Mask }
 import ../codec/packet
 import ../demo/board { draw_board }
 import ../demo/drawing { Font, blank, fill }
@@ -13,22 +15,22 @@ const width = 3840
 const height = 2160
 const limits = [0, 20_000, 300_000, smoothtext.default_memory_limit]
 
-// Returns what `pack` does, unless it takes a second.
-fn timed(name: Str, pack: fn() -> List<u8>) -> List<u8> {
+// Returns what `pack` does, unless it takes this long.
+fn timed(name: Str, limit: Duration, pack: fn() -> List<u8>) -> List<u8> {
   // A slow run gets more tries, since other work on the machine can only slow it down.
   for _ in 0..5 {
     start = Clock.monotonic()
     packed = pack()
     time = Clock.monotonic() - start
     Console.print("{name}: {packed.size.with_commas()} bytes in {time.ms()} ms")
-    if time < 1s { return packed }
+    if time < limit { return packed }
   }
 
   fail error.other("{name}: it took too long")
 }
 
 fn check(name: Str, screen: Screen, max_size: Int) {
-  packed = timed(name, () => smoothtext.pack(screen))
+  packed = timed(name, 1s, () => smoothtext.pack(screen))
   if smoothtext.unpack(packed) != screen { fail error.other("{name}: it wasn't restored") }
   if packed.size > max_size { fail error.other("{name}: it's over {max_size} bytes") }
 }
@@ -40,7 +42,7 @@ fn check_series(name: Str, memory_limit: Int, count: Int, next_screen: fn() -> S
   var has_forgotten = false
   for number in 0..count {
     (screen, before) = (next_screen(), copy packer)
-    packed = timed("{name}, screen {number}", () => {
+    packed = timed("{name}, screen {number}", 1s, () => {
       packer = copy before
       packer.pack(screen)
     })
@@ -96,8 +98,22 @@ fn check_prices_in_own_colors() {
 
 fn check_tiling(tiling: Tiling, memory_limit: Int = smoothtext.default_memory_limit) {
   screen = tiling.draw()
-  packed = timed("{tiling} in {memory_limit}", () => smoothtext.pack(screen, memory_limit))
+  packed = timed("{tiling} in {memory_limit}", 1s, () => smoothtext.pack(screen, memory_limit))
   if smoothtext.unpack(packed) != screen { fail error.other("{tiling}: it wasn't restored") }
+}
+
+// A screen that's packed again first has to forget what it learned. The largest dictionary is four
+// times this one's size, so here that may take only a small part of the second.
+fn check_forgetting(edit rng: random.Rng) {
+  var dictionary = Dictionary.new(1 << 30)
+  while dictionary.masks.has_room(150) {
+    _ = dictionary.learn(Mask { width: 10, height: 15, coverage: rng.bytes(150) })
+  }
+
+  _ = timed("forgetting a mask", 50ms, () => {
+    dictionary.forget(dictionary.masks.size - 1)
+    []
+  })
 }
 
 fn main() {
@@ -133,6 +149,7 @@ fn main() {
   }
 
   check_prices_in_own_colors()
+  check_forgetting(edit rng)
 
   // These lines are followed to the left, for as far as a line can go.
   check_tiling(Tiling { width: 65_535, height: 16, mark_width: 1, mark_height: 1, lead: 100 })
