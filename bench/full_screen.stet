@@ -15,22 +15,22 @@ const width = 3840
 const height = 2160
 const limits = [0, 20_000, 300_000, smoothtext.default_memory_limit]
 
-// Returns what `pack` does, unless it takes this long.
-fn timed(name: Str, limit: Duration, pack: fn() -> List<u8>) -> List<u8> {
+// Returns what `pack` does, unless it takes a second.
+fn timed(name: Str, pack: fn() -> List<u8>) -> List<u8> {
   // A slow run gets more tries, since other work on the machine can only slow it down.
   for _ in 0..5 {
     start = Clock.monotonic()
     packed = pack()
     time = Clock.monotonic() - start
     Console.print("{name}: {packed.size.with_commas()} bytes in {time.ms()} ms")
-    if time < limit { return packed }
+    if time < 1s { return packed }
   }
 
   fail error.other("{name}: it took too long")
 }
 
 fn check(name: Str, screen: Screen, max_size: Int) {
-  packed = timed(name, 1s, () => smoothtext.pack(screen))
+  packed = timed(name, () => smoothtext.pack(screen))
   if smoothtext.unpack(packed) != screen { fail error.other("{name}: it wasn't restored") }
   if packed.size > max_size { fail error.other("{name}: it's over {max_size} bytes") }
 }
@@ -42,7 +42,7 @@ fn check_series(name: Str, memory_limit: Int, count: Int, next_screen: fn() -> S
   var has_forgotten = false
   for number in 0..count {
     (screen, before) = (next_screen(), copy packer)
-    packed = timed("{name}, screen {number}", 1s, () => {
+    packed = timed("{name}, screen {number}", () => {
       packer = copy before
       packer.pack(screen)
     })
@@ -98,22 +98,32 @@ fn check_prices_in_own_colors() {
 
 fn check_tiling(tiling: Tiling, memory_limit: Int = smoothtext.default_memory_limit) {
   screen = tiling.draw()
-  packed = timed("{tiling} in {memory_limit}", 1s, () => smoothtext.pack(screen, memory_limit))
+  packed = timed("{tiling} in {memory_limit}", () => smoothtext.pack(screen, memory_limit))
   if smoothtext.unpack(packed) != screen { fail error.other("{tiling}: it wasn't restored") }
 }
 
-// A screen that's packed again first has to forget what it learned. The largest dictionary is four
-// times this one's size, so here that may take only a small part of the second.
+// A screen may begin by forgetting what its last try learned, the renditions, or everything. The
+// largest dictionary is four times this one's size, so here each may take only a small part of the
+// second.
 fn check_forgetting(edit rng: random.Rng) {
   var dictionary = Dictionary.new(1 << 30)
   while dictionary.masks.has_room(150) {
     _ = dictionary.learn(Mask { width: 10, height: 15, coverage: rng.bytes(150) })
   }
 
-  _ = timed("forgetting a mask", 50ms, () => {
-    dictionary.forget(dictionary.masks.size - 1)
-    []
-  })
+  full = dictionary.masks.size
+  for kept in [full, full - 1, full - rng.between(2, 10_000), 0] {
+    var fastest = 1h
+    for _ in 0..3 {
+      var spare = copy dictionary
+      start = Clock.monotonic()
+      spare.forget(kept)
+      fastest = min(fastest, Clock.monotonic() - start)
+    }
+
+    Console.print("forgetting {full - kept} masks: {fastest.ms()} ms")
+    if fastest > 50ms { fail error.other("forgetting took too long") }
+  }
 }
 
 fn main() {
