@@ -87,6 +87,15 @@ pub fn Chains.add(edit self, hash: u32, number: Size) {
   @heads[head] = u32(number + 1)
 }
 
+// Undoes the last `add`, which was of this number, if it was with this hash.
+pub fn Chains.take_back(edit self, hash: u32, number: Size) {
+  require number < @capacity()
+  claim @capacity() == (old self).capacity()
+
+  head = @head_of(hash)
+  if @heads[head] == number + 1 { @heads[head] = @links[number] }
+}
+
 pub fn Chains.clear(edit self) {
   claim @capacity() == (old self).capacity()
 

@@ -102,14 +102,15 @@ pub fn MaskTable.learn(edit self, mask: Mask) -> Size {
   @coverage_used += mask.coverage.size
   @coverage[start..@coverage_used].copy_from(mask.coverage)
   @entries[number] = Entry { start: u32(start), width: u16(mask.width), height: u16(mask.height) }
-  @by_shape.add(free_key(@by_shape, mask), number)
+  @by_shape.add(free_key(@by_shape, mask.shape()), number)
   number
 }
 
+fn Mask.shape(self) -> Shape { Shape.of(@width, @height, i => @coverage[i]) }
+
 // A search only goes so far along a chain, so a mask goes in the first of its chains that isn't
 // full.
-fn free_key(by_shape: Chains, mask: Mask) -> u32 {
-  shape = Shape.of(mask.width, mask.height, i => mask.coverage[i])
+fn free_key(by_shape: Chains, shape: Shape) -> u32 {
   for depth in 0..deepest {
     if by_shape.has_room(shape.key(depth)) { return shape.key(depth) }
   }
@@ -123,9 +124,16 @@ pub fn MaskTable.truncate(edit self, count: Size) {
   claim @size == min(count, old @size) and @starts_as(old self, @size)
 
   if count >= @size { return }
+  if count == 0 {
+    @by_shape.clear()
+  } else {
+    for number in reverse count..@size {
+      shape = @get(number).shape()
+      for depth in 0..=deepest { @by_shape.take_back(shape.key(depth), number) }
+    }
+  }
+
   (@size, @coverage_used) = (count, @entries[count].start)
-  @by_shape.clear()
-  for number in 0..count { @by_shape.add(free_key(@by_shape, @get(number)), number) }
 }
 
 pub inline fn MaskTable.get(self, number: Int) -> Mask {
