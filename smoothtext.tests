@@ -305,6 +305,37 @@ test "a solid mark is restored on two backgrounds, though its pixels don't show 
   for _ in 0..2 { expect unpacker.unpack(packer.pack(screen)) == screen }
 }
 
+fn with_dot(background: Color, left: Int) -> Screen {
+  var screen = blank(60, 20, background)
+  fill(edit screen, left, 12, 2, 2, 0xff_ff_ff)
+  screen
+}
+
+test "a dot isn't reused if the background that it was learned on makes it dearer than its pixels" {
+  var packer = Packer.new(), unpacker = Unpacker.new()
+  _ = unpacker.unpack(packer.pack(with_dot(0x10_90_30, 50)))
+  expect unpacker.unpack(packer.pack(with_dot(0, 8))) == with_dot(0, 8)
+  expect packer.counts == Counts { plain: 1 }
+}
+
+// Returns the counts for a line that begins with a solid dot, after it's moved to another
+// background.
+fn counts_beside_dot(font: Font, first: Color, second: Color) -> Counts {
+  var packer = Packer.new(100_000)
+  for (background, left) in [(first, 32), (second, 8)] {
+    var screen = blank(140, 24, background)
+    fill(edit screen, left, 4 + font.height / 2, 2, 2, 0xff_ff_ff)
+    font.draw(edit screen, left + 3, 4, "+ 4 7 1 0", 0xff_ff_ff)
+    _ = packer.pack(screen)
+  }
+
+  packer.counts
+}
+
+test "the characters beside such a dot are still recognized" {
+  expect counts_beside_dot(Font.new(12), 0x11_13_2b, 0x16_10_28).learned == 0
+}
+
 // At this width, a strip has 128 rows.
 fn fading(font: Font, shade: Color) -> Screen {
   var screen = blank(4096, 130, 0x10_10_10)
