@@ -336,6 +336,13 @@ test "the characters beside such a dot are still recognized" {
   expect counts_beside_dot(Font.new(12), 0x11_13_2b, 0x16_10_28).learned == 0
 }
 
+test "they are in any font, and between any two dark backgrounds, however alike" (seed: u32) {
+  var rng = random.new(seed)
+  first = u32(rng.below(1 << 24)) & 0x7f_7f_7f
+  second = first ^ (u32(rng.below(1 << 24)) & (0x01_01_01 * u32((1 << rng.between(1, 7)) - 1)))
+  expect counts_beside_dot(Font.new(rng.between(8, 16)), first, second).learned == 0
+}
+
 // At this width, a strip has 128 rows.
 fn fading(font: Font, shade: Color) -> Screen {
   var screen = blank(4096, 130, 0x10_10_10)

@@ -1,7 +1,8 @@
-import ../demo/drawing { Font, blank }
+import ../demo/drawing { Font, blank, fill }
 import ./carrier { Carrier }
 import ./finder { Finder }
 import ./scan
+import ./series
 import ./sketch { Sketch, sketch }
 
 // Writes a cell in full on a copy of the writer, with no trial and no budget.
@@ -14,9 +15,17 @@ fn Chooser.bits_as(self, dictionary: Dictionary, picture: Picture, take draft: D
 }
 
 // Returns how many masks that were offered were reused, and how many were turned down.
-fn expect_cheaper_choices(drawn: Sketch, may_nudge: Bool = false) -> (Int, Int) {
+fn expect_cheaper_choices(
+  drawn: Sketch,
+  may_nudge: Bool = false,
+  earlier: Sketch? = none,
+) -> (Int, Int) {
   picture = drawn.picture()
   var dictionary = Dictionary.new(100_000)
+  if earlier is some(taught) {
+    _ = series.pack(taught.picture(), none, :nothing, edit dictionary)
+  }
+
   var chooser = Chooser { writer: Writer.new(cells.lesson_slot_count) }, reused = 0, turned_down = 0
   for cell in cells_of(picture) {
     rendition = dictionary.renditions.find_pixels(picture.patch(cell.box), cell.hash)
@@ -42,10 +51,17 @@ fn expect_cheaper_choices(drawn: Sketch, may_nudge: Bool = false) -> (Int, Int) 
         colors: offered.key.colors,
       }
 
+      // The plain pixels are weighed on the mask's background, and on the one that's around them.
       as_plain = Heading { ..as_known, kind: :plain }
+      least_plain = min(
+        chooser.bits_as(dictionary, picture, Draft { heading: as_plain }),
+        chooser.bits_as(dictionary, picture, Draft {
+          heading: Heading { ..as_plain, colors: cell.colors },
+        }),
+      )
+
       known = Draft { heading: as_known, rendition, is_nudged: offered.is_nudged }
-      if chooser.bits_as(dictionary, picture, known)
-          < chooser.bits_as(dictionary, picture, Draft { heading: as_plain }) {
+      if chooser.bits_as(dictionary, picture, known) < least_plain {
         expected = as_known
         reused += 1
       } else {
@@ -91,6 +107,25 @@ test "a known mask is reused exactly when it costs less than the plain pixels" (
   font.draw(edit screen, 2, 1, "1.-7 1.-7", a)
   font.draw(edit screen, 2, 11, "7-.1 7-.1", b)
   _ = expect_cheaper_choices(Sketch { width: 60, height: 22, rgb: screen.rgb }, each(false, true))
+}
+
+// Each stripe has a white dot, of one of two sizes.
+fn dotted(backgrounds: [Ink; 3], places: [u8; 6]) -> Sketch {
+  var screen = blank(60, 48, 0)
+  for i, place in places {
+    fill(edit screen, 0, 8 * i, 60, 8, backgrounds[place % 3])
+    fill(edit screen, 8 + place % 32, 8 * i + 3, 1 + place / 128, 2, 0xff_ff_ff)
+  }
+
+  Sketch { width: 60, height: 48, rgb: screen.rgb }
+}
+
+test "that holds for solid marks too, which may have been learned on another background" (
+  before: [Ink; 3],
+  now: [Ink; 3],
+  places: [u8; 6],
+) {
+  _ = expect_cheaper_choices(dotted(now, places), earlier: dotted(before, places))
 }
 
 // The second bar is close enough to the first to be offered its mask. But it's one flat blue, and
