@@ -3,7 +3,7 @@
 ## Open questions
 - **How large is "a full screen"?** SPEC.md doesn't say. We take it to be 3840 × 2160. A larger one takes longer in proportion.
 - **What is the dictionary's memory limit?** SPEC.md gives no number, so the caller chooses it.
-- **What do "the plain pixels" cost?** We take it to be what the same cell would cost if it were predicted from its neighbors, at the same point in the same screen. The choice is made cell by cell, so it doesn't promise the smallest whole screen. On random specks, cells can cost more than predicting the whole screen would.
+- **What do "the plain pixels" cost?** We take it to be what the same cell would cost if it were predicted from its neighbors, at the same point in the same screen, on the background that's around it. The choice is made cell by cell, so it doesn't promise the smallest whole screen. On random specks, cells can cost more than predicting the whole screen would.
 - **May speed cost bytes?** The owner asked for time and then memory, and said nothing of size. We took it that it may, so there's a second format. It's smaller on boards of prices, larger on photographs and clutter, and over twice as large on some pages of subpixel text, as README.md shows.
 - **Does "damaged" include forged?** We take it that no bytes at all may crash an unpacker. But the checksums are CRCs, so someone who mends them can pass off another screen, just as they could by packing one.
 - **Do screenshots have an alpha channel?** We assume not. A pixel is three bytes.

@@ -318,6 +318,16 @@ test "a dot isn't reused if the background that it was learned on makes it deare
   expect packer.counts == Counts { plain: 1 }
 }
 
+test "it's reused on the new background instead, if its ink is in use there" {
+  var packer = Packer.new(), unpacker = Unpacker.new()
+  for (background, left) in [(u32(0x10_90_30), 50), (0x20_00_40, 20), (0x20_00_40, 30)] {
+    var screen = with_dot(background, left)
+    Font.new(12).draw(edit screen, 4, 1, "4", 0xff_ff_ff)
+    expect unpacker.unpack(packer.pack(screen)) == screen
+    expect left == 50 or packer.counts == Counts { reused: 2 }
+  }
+}
+
 // Returns the counts for a line that begins with a solid dot, after it's moved to another
 // background.
 fn counts_beside_dot(font: Font, first: Color, second: Color) -> Counts {
@@ -332,7 +342,7 @@ fn counts_beside_dot(font: Font, first: Color, second: Color) -> Counts {
   packer.counts
 }
 
-test "the characters beside such a dot are still recognized" {
+test "the characters beside a dot from another background are still recognized" {
   expect counts_beside_dot(Font.new(12), 0x11_13_2b, 0x16_10_28).learned == 0
 }
 

@@ -40,7 +40,68 @@ pub inline fn Offer.of(dictionary: Dictionary, rendition: Int) -> Offer {
   Offer { key: dictionary.renditions.key(rendition), rendition }
 }
 
-// A rendition with the cell's very pixels may have another background, and then that one is coded.
+// A rendition with the cell's very pixels may have another background, as a solid dot's can. That
+// has to be coded before the mask, so it's weighed here. If it costs too much, then the mask is
+// offered on the cell's own background.
+pub inline fn Chooser.vet(
+  edit self,
+  dictionary: Dictionary,
+  picture: Picture,
+  cell: Cell,
+  offer: Offer,
+) -> Offer {
+  background = cell.colors.background
+  if offer.key.colors.background == background or @beats_plain(dictionary, picture, cell, offer) {
+    return offer
+  }
+
+  key = Key { ..offer.key, colors: Colors { ..offer.key.colors, background } }
+  if dictionary.renditions.find(key) is some(number)
+      and dictionary.renditions.patch(number).has_same_pixels(picture.patch(cell.box)) {
+    Offer { key, rendition: number }
+  } else {
+    Offer { key, rendition: none }
+  }
+}
+
+// Whether a rendition is shorter than the plain pixels, when each has its own opening.
+fn Chooser.beats_plain(
+  edit self,
+  dictionary: Dictionary,
+  picture: Picture,
+  cell: Cell,
+  offer: Offer,
+) -> Bool {
+  @draft.heading = Heading { kind: :known(offer.key.mask), box: cell.box, colors: offer.key.colors }
+  @draft.rendition = offer.rendition
+  length = @whole_length(dictionary, picture, none)
+
+  @draft_plain(picture, cell)
+  length.is_less_than(@whole_length(dictionary, picture, length))
+}
+
+// Returns the length that the draft and its opening lead to, or a shorter one that's over the
+// budget.
+fn Chooser.whole_length(
+  edit self,
+  dictionary: Dictionary,
+  picture: Picture,
+  budget: Length?,
+) -> Length {
+  @writer.length_after(budget, (edit trial) => {
+    opening = code_opening(edit trial, @trail, @draft.heading.box, @draft.heading.colors.background)
+    write_draft(edit trial, @trail, opening, dictionary, picture, edit @draft)
+    @effort += trial.trial_effort()
+  })
+}
+
+inline fn Chooser.draft_plain(edit self, picture: Picture, cell: Cell) {
+  picture.patch(cell.box).read_colors(edit @draft.pixels)
+  @draft.heading = Heading { kind: :plain, box: cell.box, colors: cell.colors }
+  @draft.rendition = none
+}
+
+// An offer of a rendition has to have been vetted.
 pub inline fn Chooser.open(edit self, cell: Cell, offer: Offer?) -> Opening {
   code_opening(
     edit @writer,
@@ -155,9 +216,7 @@ fn Chooser.plain_length(
   opening: Opening,
   budget: Length,
 ) -> Length {
-  picture.patch(cell.box).read_colors(edit @draft.pixels)
-  @draft.heading = Heading { kind: :plain, box: cell.box, colors: cell.colors }
-  @draft.rendition = none
+  @draft_plain(picture, cell)
   @writer.length_after(budget, (edit trial) => {
     write_draft(edit trial, @trail, opening, dictionary, picture, edit @draft)
     @effort += trial.trial_effort()

@@ -30,7 +30,7 @@ fn expect_cheaper_choices(
   for cell in cells_of(picture) {
     rendition = dictionary.renditions.find_pixels(picture.patch(cell.box), cell.hash)
     offer = if rendition is some(number) {
-      Offer.of(dictionary, number)
+      chooser.vet(dictionary, picture, cell, Offer.of(dictionary, number))
     } else {
       picture.patch(cell.box).read_colors(edit chooser.draft.pixels)
       like = lookalike(
@@ -60,7 +60,12 @@ fn expect_cheaper_choices(
         }),
       )
 
-      known = Draft { heading: as_known, rendition, is_nudged: offered.is_nudged }
+      known = Draft {
+        heading: as_known,
+        rendition: offered.rendition,
+        is_nudged: offered.is_nudged,
+      }
+
       if chooser.bits_as(dictionary, picture, known) < least_plain {
         expected = as_known
         reused += 1

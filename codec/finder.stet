@@ -13,7 +13,8 @@ import ./renditions { Renditions }
 import ./sift { Sift }
 import ./split { Splitter }
 
-// `hash` is of its pixels, and `rendition` is one that has just those, if there is any.
+// `hash` is of its pixels, and `rendition` is one that has just those, if there is any. That
+// one may have been on another background.
 pub data Cell { box: Rect, colors: Colors, hash: u32, rendition: Int? }
 
 // A texture can look like the start of a character at every step. So each band of columns earns a
@@ -181,16 +182,16 @@ simd fn Finder.lift(
   patch = @picture.patch(box)
   hash = patch.hash()
   rendition = @renditions.find_pixels(patch, hash)
-  colors = if rendition is some(number) {
-    @renditions.key(number).colors
+  ink = if rendition is some(number) {
+    @renditions.key(number).colors.ink
   } else {
     if only_if_known { return false }
-    Colors { background, ink: @sift.admit(patch, hash, background) else return false }
+    @sift.admit(patch, hash, background) else return false
   }
 
   @area_left -= box.area()
   cover.add(box)
-  @cells.push(Cell { box, colors, hash, rendition })
+  @cells.push(Cell { box, colors: Colors { background, ink }, hash, rendition })
   true
 }
 

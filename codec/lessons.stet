@@ -90,7 +90,7 @@ pub simd fn write(
 
     rendition = dictionary.renditions.find_pixels(picture.patch(cell.box), cell.hash)
     offer = if rendition is some(number) {
-      Offer.of(dictionary, number)
+      chooser.vet(dictionary, picture, cell, Offer.of(dictionary, number))
     } else {
       patience -= effort_per_cell + cell.box.area()
       if chooser.effort < max_effort {

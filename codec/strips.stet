@@ -112,7 +112,7 @@ pub simd fn pack(
   packed.write_carried(edit chooser, picture, strip, dictionary, earlier, carrier.successors)
   _ = code_count(edit chooser.writer, offers.size - packed.unfamiliar.size)
   for i, cell in finder.cells {
-    offer = offers[i] else continue
+    offer = chooser.vet(dictionary, picture, cell, offers[i] else continue)
     opening = chooser.open(cell, offer)
     packed.write_cell(edit chooser, picture, strip, dictionary, cell, opening, offer)
   }
