@@ -6,7 +6,7 @@ import ../codec/dictionary { Dictionary }
 import ../codec/mask_table { Mask }
 import ../codec/packet
 import ../demo/board { draw_board }
-import ../demo/drawing { Font, blank, fill }
+import ../demo/drawing { Font, blank, fill, paint }
 import ../demo/page { draw_page }
 import ../demo/tiling { Tiling, any_tiling }
 import ../smoothtext { Packer, Screen, Unpacker }
@@ -96,6 +96,45 @@ fn check_prices_in_own_colors() {
   if packer.counts.learned + packer.counts.plain > 100 { fail error.other("{packer.counts}") }
 }
 
+// Copies of one large mark, between rows of dots that are mostly known and otherwise all different.
+fn large_copies(ink: u32, wobble: Int) -> Screen {
+  var rng = random.new(1), screen = blank(width, height, 0)
+  mask = List.filled_by(60 * 60, _ => 60 + rng.below(130))
+  for top in 2..height - 68 by 68 {
+    for left in 2..width - 62 by 62 {
+      var noise = random.new(2)
+      for i, coverage in mask {
+        shade = ink + u32(noise.below(wobble + 1) * 0x01_00_00 + noise.below(wobble + 1))
+        paint(edit screen, left + i % 60, top + i / 60, shade, coverage, :twice)
+      }
+    }
+
+    for left in 2..width - 6 by 6 {
+      is_odd = wobble > 0 and left % 30 == 2
+      fill(
+        edit screen,
+        left,
+        top + 63,
+        2,
+        2,
+        if is_odd { u32(rng.between(1, 0xff_ff_ff)) } else { 0xff_ff_ff },
+      )
+    }
+  }
+
+  screen
+}
+
+// A strip may pay the corrections of a few cells in new colors itself. Paying them for each of
+// these would take about a second on one core, and the size shows that on any number.
+fn check_large_copies() {
+  var packer = Packer.new()
+  _ = packer.pack(large_copies(0xff_ff_ff, 0))
+  size = packer.pack(large_copies(0xf0_e0_d0, 2)).size
+  Console.print("large copies in new colors: {size.with_commas()} bytes")
+  if size > 1_000_000 { fail error.other("each copy paid its own corrections") }
+}
+
 fn check_tiling(tiling: Tiling, memory_limit: Int = smoothtext.default_memory_limit) {
   screen = tiling.draw()
   packed = timed("{tiling} in {memory_limit}", () => smoothtext.pack(screen, memory_limit))
@@ -159,6 +198,7 @@ fn main() {
   }
 
   check_prices_in_own_colors()
+  check_large_copies()
   check_forgetting(edit rng)
 
   // These lines are followed to the left, for as far as a line can go.
