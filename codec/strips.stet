@@ -121,6 +121,9 @@ pub simd fn pack(
   packed
 }
 
+// With this for each pixel, a strip recolors at most a quarter of its share of the screen.
+const recoloring_effort = 4
+
 // Returns what's offered for each cell, or none if it's left for the lessons.
 fn offers_for(
   found: [Cell],
@@ -131,7 +134,7 @@ fn offers_for(
 ) -> List<Offer?> {
   // The lessons would pay a rendition's corrections just once, but they run on one core. So a strip
   // pays them itself for a few cells that have few copies, as when a flash fades through new
-  // shades. Once its searches have taken long, it leaves the rest to the lessons.
+  // shades. Once that has taken its share of effort, it leaves the rest to the lessons.
   unfamiliar = found.count(cell => cell.rendition is none)
   may_recolor = strips.count() > 1
     and 0 < 2 * unfamiliar <= carried + found.size
@@ -151,6 +154,7 @@ fn offers_for(
       return none
     }
 
+    effort += recoloring_effort * cell.box.area()
     picture.patch(cell.box).read_colors(edit pixels)
     offer = try lookalike(dictionary, cell, pixels, last_ink, edit effort)
     last_ink = offer.key.colors.ink
