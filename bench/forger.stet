@@ -14,6 +14,8 @@ import ../codec/range_coder { Writer }
 import ../codec/renditions { Key }
 import ../codec/stream
 import ../codec/strips { Strips }
+import ../demo/drawing { blank }
+import ../smoothtext
 import ../stc1/packet as stc1_packet
 
 // Makes up to three changes, each to a byte or a run of them.
@@ -184,4 +186,36 @@ fn false_cells(cut: Strips, number: Int, dictionary: Dictionary, edit rng: Rng) 
   }
 
   liar.writer.finish()
+}
+
+// A black 4K screen that's otherwise sound, with this many cells of one black pixel in its lessons,
+// and in each strip. They cost almost no bytes.
+pub fn flooded(lesson_count: Int, strip_count: Int) -> List<u8> {
+  cut = Strips { width: 3840, height: 2160 }
+  black = smoothtext.pack(blank(cut.width, cut.height, 0))
+  parts = packet.read(black) else panic("the packet is real")
+  var dictionary = Dictionary.new(smoothtext.default_memory_limit)
+  lessons = flood(cut, 0, lesson_count, edit dictionary)
+  sections = List.filled_by(cut.count(), number => {
+    concat([parts.strips[number], flood(cut, cut.strip(number).top, strip_count, edit dictionary)])
+  })
+
+  packet.write(Packet { header: parts.header, strips: sections.map(strip => strip[..]), lessons })
+}
+
+// The first cell of all teaches the mask.
+fn flood(cut: Strips, top: Int, count: Int, edit dictionary: Dictionary) -> List<u8> {
+  var writer = Writer.new(cells.lesson_slot_count), trail = Trail {}
+  (box, colors) =
+    (Rect { left: 0, top, right: 1, bottom: top + 1 }, Colors { background: 0, ink: 0 })
+  for _ in 0..code_count(edit writer, count) {
+    kind: Kind = if dictionary.masks.size == 0 { :new } else { :known(0) }
+    var draft = Draft { heading: Heading { kind, box, colors }, pixels: [0], coverage: [255] }
+    opening = code_opening(edit writer, trail, box, 0)
+    _ = code_cell(edit writer, trail, opening, dictionary, cut.screen(), true, edit draft)
+    cells.learn_from(edit draft, edit dictionary, 0)
+    trail = trail.then(draft.heading)
+  }
+
+  writer.finish()
 }

@@ -10,7 +10,7 @@ import ../smoothtext { Packer, Screen, Unpacker }
 import ../stc1/dictionary as stc1_dictionary
 import ../stc1/packet as stc1_packet
 import ../stc1/series as stc1_series
-import ./forger { forge, forge_stc1 }
+import ./forger { flooded, forge, forge_stc1 }
 
 const sizes = [(70, 40), (50, 150), (333, 77), (333, 77), (1, 300), (9, 9), (33_000, 20)]
 const limits = [0, 3000, 20_000, 100_000]
@@ -57,10 +57,26 @@ fn is_fooled(unpacker: Unpacker, packed: [u8], screen: Screen) -> Bool {
   (spare.unpack(packed).rgb != screen.rgb) catch _ { false }
 }
 
+// A reader sets memory aside for each cell, so it has to refuse far more than a packer would lift.
+fn check_floods() {
+  if not is_accepted(flooded(200_000, 13_000)) {
+    fail error.other("a packer's worth of cells was refused")
+  }
+
+  if is_accepted(flooded(1_000_000, 0)) or is_accepted(flooded(1, 60_000)) {
+    fail error.other("a flood of cells was accepted")
+  }
+}
+
+fn is_accepted(packed: [u8]) -> Bool {
+  (smoothtext.unpack(packed).width > 0) catch _ { false }
+}
+
 // Takes the first seed and the number of series.
 fn main() {
   [first, count] =
     Env.args().filter_map(arg => arg.to_int()) else fail error.other("give two numbers")
+  check_floods()
   for seed in first..first + count {
     (width, height) = sizes[seed % sizes.size]
     try_series(seed, width, height, if width * height > 100_000 { 5 } else { 50 })
