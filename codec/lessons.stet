@@ -171,6 +171,9 @@ fn has_copies(cell: Cell, found: [Cell], edit copies: Map<u32, Int>) -> Bool {
 pub simd fn read(bytes: [u8], strips: Strips, edit dictionary: Dictionary) -> List<Stamps>? {
   claim never panics
   claim terminates
+
+  // Each cell takes memory, so there can't be more than one for every 20 pixels of a large screen.
+  claim 20 * read_cell.calls.size <= max(strips.width * strips.height, 3840 * 2160)
   claim dictionary.limit == (old dictionary).limit
   claim identical(dictionary.layout, (old dictionary).layout)
   claim dictionary.renditions.size >= (old dictionary).renditions.size

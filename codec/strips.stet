@@ -284,6 +284,11 @@ simd fn read_cells(bytes: [u8], strips: Strips, number: Size, dictionary: Dictio
   proved require number < strips.count() and dictionary.is_sound()
   claim never panics
   claim terminates
+
+  // Each cell takes memory, so those that replace none can't be more than the strip's part of the
+  // lessons' limit.
+  claim 20 * (read_cell.calls.size - dictionary.layout.strip(number).size)
+    <= max(strips.width * strips.height, 3840 * 2160) / strips.count()
   claim if result is some(stamps) {
     stamps.is_drawable(dictionary.renditions.size) and stamps.fits(dictionary.masks)
   }
