@@ -25,7 +25,7 @@ const max_saved_rows = 128
 
 // Even the smallest text that can be read has more pixels than this for each character. Finding
 // more cells than that would mean spending too long on specks, so the rest are left on the
-// backdrop.
+// backdrop. This has to stay well above the `pixels_per_cell` that a reader allows.
 const min_pixels_per_cell = 40
 
 // A column of one color that goes down this far from the top of a field is a grid line.

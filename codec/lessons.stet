@@ -11,7 +11,7 @@ import ./picture { Picture }
 import ./range_coder { Reader, Writer }
 import ./sift { allowance_for, effort_per_cell }
 import ./stamps { Stamps }
-import ./strips { PackedStrip, Strips }
+import ./strips { PackedStrip, Strips, pixels_per_cell }
 
 // What the dictionary forgets before a screen.
 pub type Forgetting = nothing | renditions | everything
@@ -189,7 +189,10 @@ pub simd fn read(bytes: [u8], strips: Strips, edit dictionary: Dictionary) -> Li
 
   // A cell can cost much less than a bit, so this is what keeps a small input from taking hours.
   var area_left = strips.screen().area()
-  for _ in 0..code_count(edit reader, 0) {
+  count = code_count(edit reader, 0)
+  if count > strips.budgeted_area() / pixels_per_cell { return none }
+  for done in 0..count {
+    invariant read_cell.calls.size == done
     invariant lessons.size == strips.count() and 0 <= area_left < 1 << 32
     invariant every stamps in lessons {
       stamps.is_drawable(dictionary.renditions.size) and stamps.area + area_left < 1 << 32

@@ -60,8 +60,12 @@ pub inline fn Strips.each_touched(self, box: Rect, visit: fn(Int)) {
 // one.
 pub fn Strips.budgeted_area(self) -> Int { max(@width * @height, 3840 * 2160) }
 
-// Each strip's part of that.
+// Each strip's part of that area.
 fn Strips.share(self) -> Int { @budgeted_area() / @count() }
+
+// A reader refuses more than one cell for this many pixels of that area, in the lessons or in a
+// strip. It's part of the format, and about twice as many as the finder lifts.
+pub const pixels_per_cell = 20
 
 // How many pixels of lessons may be thrown away, to pack a screen again. The slowest lessons take
 // half of the second, so there isn't time for more than a small part of them.
@@ -303,6 +307,7 @@ simd fn read_cells(bytes: [u8], strips: Strips, number: Size, dictionary: Dictio
   var was_replaced = false
   stamps.placements.reserve(earlier.size + earlier.size / 4)
   for i, placement in earlier {
+    invariant read_cell.calls.size <= i
     invariant reader.has_slots(0, strip_slot_count)
       and trail.last.box.is_small()
       and stamps.area < 1 << 32
@@ -327,7 +332,10 @@ simd fn read_cells(bytes: [u8], strips: Strips, number: Size, dictionary: Dictio
     if stamps.area > strip.area() { return none }
   }
 
-  for _ in 0..code_count(edit reader, 0) {
+  count = code_count(edit reader, 0)
+  if count > strips.share() / pixels_per_cell { return none }
+  for done in 0..count {
+    invariant read_cell.calls.size <= earlier.size + done
     invariant reader.has_slots(0, strip_slot_count)
       and trail.last.box.is_small()
       and stamps.area < 1 << 32
