@@ -26,7 +26,7 @@ fn main() {
 ```
 
 - `memory_limit` is the most bytes that the dictionary may take, and is 8 MiB by default. Unpacking refuses a screen that was packed with a larger limit than its own.
-- `max_pixels` has no limit by default. Pass it if the bytes come from a stranger, since a few of them can stand for a huge screen.
+- `max_pixels` has no limit by default. Pass it if the bytes come from a stranger, since a few of them can stand for a huge screen. With it set to 4K, the worst forgery that we could make takes 150 MB to unpack.
 - `packer.restart()` begins a new series. Call it now and then in an archive, so that a lost screen takes only a few others with it.
 - `packer.counts` says how many of the last screen's characters were reused, learned or coded as plain pixels.
 - Unpacking fails with `unknown_format`, `damaged`, `out_of_order`, `too_many_pixels` or `needs_memory`.
@@ -45,7 +45,7 @@ A screen is cut into strips, which are packed and unpacked on all the cores.
 |-|-|
 | Characters that are where they were on the last screen are checked and kept. | layout, carrier, spots |
 | Other characters on a flat background are lifted off the screen as *cells*, each with a background and an ink. No grid or font is needed. | scan, finder, outline, split, sift |
-| A new cell's pixels are unblended into a *mask* of coverage. Masks are hashed by size and center of mass, which hardly depend on color. This step runs on one core. | lessons, blend, shape, mask_table |
+| A new cell's pixels are unblended into a *mask* of coverage. Masks are hashed by size and center of mass, which hardly depend on color, and more finely where those are crowded. This step runs on one core. | lessons, blend, shape, mask_table |
 | A later cell is a mask's number, a position and colors, with corrections where the blend misses. The corrected pixels are remembered for each pair of colors, as a *rendition*. | matcher, heading, corrections, nudges, renditions, cells |
 | Before a mask is reused, the cell is written that way, and as plain pixels until they're sure to be longer. | chooser, plain, range_coder |
 | What's left is the *backdrop*. Each row is predicted from the one above, and a photograph's pixels from their neighbors. | changes, backdrop, texture, photo, stream, entropy, prefix |
@@ -86,11 +86,12 @@ These 3840 × 2160 screens were drawn by Cairo and FreeType, and each was packed
 
 test/full_screen.sh fails if the last of those grows. Other content that isn't clean text costs more too: about a tenth more for a photograph, and a quarter to two fifths more for specks, grain and text that overlaps.
 
-The slowest 4K screen that we could make up, in bench/full_screen.stet, takes about half a second, mostly on one core. A later screen of a series takes little longer, since it's only packed again if the dictionary fills up early in it. Pure noise takes 0.05 s, and grows by under 0.01%.
+The slowest 4K screens that we could make up, in bench/full_screen.stet, take about 0.6 s, mostly on one core. A later screen of a series takes little longer, since it's only packed again if the dictionary fills up early in it. Pure noise takes 0.05 s, and grows by under 0.01%.
 
 ## What's proved
 **Damaged bytes**
 - Unpacking never panics and always ends, whatever bytes it's given, in either format and at any point in a series. That doesn't cover running out of memory, or say how long it takes, so pass `max_pixels` for a stranger's bytes. `stet add` still counts the unpacker's guards as unproved, since they stay in the code.
+- In the second format, neither the lessons nor the strips read more than one cell for every 20 pixels of the screen, apart from those that replace the last screen's. A smaller screen counts as a 4K one. How much memory a cell takes isn't proved.
 
 **Restoring pixels.** These are the parts that are proved, whenever the code that writes them doesn't panic. The whole is only tested.
 - The second format's range coder reads back any series of decisions, and ends exactly where its bytes do. This leaves out trials, which the packer takes back.
@@ -106,7 +107,7 @@ The slowest 4K screen that we could make up, in bench/full_screen.stet, takes ab
 - They also cost more than any one decision, at any odds. One decision is what a character pays to be kept from the last screen, though that count is only tested.
 
 **Time**
-- A screen is tried three times at most, however often the dictionary fills up. How long a try takes is only tested.
+- A screen is tried three times at most, however often the dictionary fills up. A try may go over the strips twice, and how long it takes is only tested.
 
 **Memory**
 - The tables of a Packer's or an Unpacker's dictionary, with the last screen's layout, never add up to more than its `memory_limit`, and storing a mask in them allocates nothing. That their entries' real sizes and the allocator's rounding fit too is only tested, by measuring them.
@@ -118,9 +119,10 @@ The slowest 4K screen that we could make up, in bench/full_screen.stet, takes ab
 ## What's only tested
 - Every pixel of a whole screen or series is restored. This is tested on generated collages, noise, a real renderer's text and 4K screens. The first format's packer is kept as a plain version, and packs the same collages. Headings, plain pixels, the backdrop, repeats and whole entropy-coded blocks each have their own round trips.
 - Both ends have the same dictionary and layout after every screen of a generated series.
-- Any other cell reuses a mask only when it and its corrections cost less than the cell's plain pixels. This is tested against writing both in full, for cells that are fresh, kept, in new colors or in another's place.
-- Characters that were learned in white on black are recognized in random colors, if some channel differs by 64 or more.
-- A 4K screen packs within a second, alone or in a series whose dictionary keeps filling up.
+- Any other cell reuses a mask only when it and its corrections cost less than the cell's plain pixels. This is tested against writing both in full, for cells that are fresh, kept, in new colors, on another background or in another's place.
+- The characters of a 16 px font that were learned in white on black are recognized in random colors, if some channel differs by 64 or more. In other fonts, some are learned again at that contrast.
+- A mask is recognized among up to 3,000 others of its size.
+- A 4K screen packs within a second, alone or in a series whose dictionary keeps filling up. So do generated screens of marks that look alike, in several shapes and with small dictionaries too.
 - The bytes are the same on 1, 2, 3 and 8 cores, or as many as the machine has.
 - Screens that were saved in either format still unpack, including series that forget masks and renditions. samples/ has some of each.
 - Damaged or out-of-order bytes give no other pixels, even if the packet's own checksum was mended. bench/forger.stet forges headers, streams and cells.
