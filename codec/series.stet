@@ -20,18 +20,17 @@ pub fn pack(
   edit dictionary: Dictionary,
 ) -> Packed {
   claim dictionary.limit == (old dictionary).limit
+  claim try_to_pack.calls.size <= 3
 
   // Each new try begins with less in the dictionary, so there are at most three.
   mask_count = dictionary.masks.size
   var forgetting = overdue
-  spec var retries = 0
   loop {
-    invariant retries <= Int(forgetting) and retries < 3
+    invariant try_to_pack.calls.size <= Int(forgetting)
 
     forget(edit dictionary, forgetting, mask_count)
     return try_to_pack(picture, follows, forgetting, edit dictionary) catch Full(full) {
       forgetting = full.forgetting
-      spec retries += 1
       continue
     }
   }
