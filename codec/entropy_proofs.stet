@@ -330,20 +330,6 @@ proof fn step_is_undone(
   prove table.rank(later.0 - lowest) == rank and table.bits_at(later.0 - lowest) == count
   prove (rank << count) + state % (1 << count) == state
   adding_appends(before, packed, state, count)
-  prove every finished: List<u8> {
-    not after.is_start_of(packed, finished)
-      or decodes(
-        finished,
-        table,
-        later.0 - lowest,
-        later.1 - lowest,
-        later.2 - lowest,
-        later.3 - lowest,
-        after.position(),
-        bytes,
-        at,
-      )
-  }
 }
 
 proof fn storing_finishes(last: Bits, unflushed: [u8], packed: [u8], size: Int) {

@@ -492,7 +492,6 @@ inline fn Place.read_to(
     word = packed[bit / 8..].first_items(8).load_le64_padded()
     proof {
       low_bits.padded_load_matches(word, packed, bit / 8)
-      low_bits.right_shift_matches(word, packed, 8 * (bit / 8), 64, bit % 8)
       low_bits.field_is_number(word >> (bit % 8), packed, bit, 0, max_length)
       codes_are_unambiguous(lengths, peek(packed, bit), 0)
     }

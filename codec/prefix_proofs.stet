@@ -172,7 +172,6 @@ proof fn codes_are_unambiguous(lengths: [Int], bits: Int, byte: Int) {
   place = flipped(bits)
   length = length_at(lengths, max_length, place)
   length_is_found(lengths, max_length, place)
-  shares_add_up(lengths, length)
   owner_is_found(lengths, length, lengths.size, place)
   owner = first_byte(lengths, bits)
   code_is_a_share(lengths, owner, bits)
