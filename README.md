@@ -120,7 +120,7 @@ The slowest 4K screens that we could make up, in bench/full_screen.stet, take ab
 - Every pixel of a whole screen or series is restored. This is tested on generated collages, noise, a real renderer's text and 4K screens. The first format's packer is kept as a plain version, and packs the same collages. Headings, plain pixels, the backdrop, repeats and whole entropy-coded blocks each have their own round trips.
 - Both ends have the same dictionary and layout after every screen of a generated series.
 - Any other cell reuses a mask only when it and its corrections cost less than the cell's plain pixels. This is tested against writing both in full, for cells that are fresh, kept, in new colors, on another background or in another's place.
-- The characters of a 16 px font that were learned in white on black are recognized in random colors, if some channel differs by 64 or more. In other fonts, some are learned again at that contrast.
+- The characters of a 16 px font that were learned in white on black are recognized in random colors, if some channel differs by 64 or more. At a few other sizes, some are learned again below 128.
 - A mask is recognized among up to 3,000 others of its size.
 - A 4K screen packs within a second, alone or in a series whose dictionary keeps filling up. So do generated screens of marks that look alike, in several shapes and with small dictionaries too.
 - The bytes are the same on 1, 2, 3 and 8 cores, or as many as the machine has.
