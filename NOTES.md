@@ -3,10 +3,10 @@
 ## Open questions
 - **How large is "a full screen"?** SPEC.md doesn't say. We take it to be 3840 × 2160. A larger one takes longer in proportion.
 - **What is the dictionary's memory limit?** SPEC.md gives no number, so the caller chooses it.
-- **What do "the plain pixels" cost?** We take it to be what the same cell would cost if it were predicted from its neighbors, at the same point in the same screen, on the background that's around it. The choice is made cell by cell, so it doesn't promise the smallest whole screen. On random specks, cells can cost more than predicting the whole screen would. It can also miss a saving that only shows over many cells: a screen of nothing but known dots can take ten or a hundred times the bytes, because no one dot repays the cost of naming its ink. Should the rule be for a whole screen instead?
+- **What do "the plain pixels" cost?** We take it to be what the same cell would cost if it were predicted from its neighbors, at the same point in the same screen, on the background that's around it. (For a cell that takes another's place, that's taken to be its rendition's.) The choice is made cell by cell, so it doesn't promise the smallest whole screen. On random specks, cells can cost more than predicting the whole screen would. It can also miss a saving that only shows over many cells: a screen of nothing but known dots can take ten or a hundred times the bytes, because no one dot repays the cost of naming its ink. Should the rule be for a whole screen instead?
 - **May speed cost bytes?** The owner asked for time and then memory, and said nothing of size. We took it that it may, so there's a second format. It's smaller on boards of prices, larger on photographs and clutter, and over twice as large on some pages of subpixel text, as README.md shows.
 - **Does "damaged" include forged?** We take it that no bytes at all may crash an unpacker. But the checksums are CRCs, so someone who mends them can pass off another screen, just as they could by packing one. That includes giving the same pixels another width and height. Only a keyed signature would stop it.
-- **Does "any pair of colors" cover faint text, and renderers that blend in linear light?** Both are restored exactly, but often aren't recognized. Below a contrast of 128 levels an edge can round away, which leaves another shape: over 130 made-up fonts, that missed under 1% of the characters at a contrast of 64, 5% at 32 and 21% at 8. Blending with a gamma of 2.2 changes the shape with the colors, and left as few as none of 19 characters recognized. Such a character is paid for again, at worst once for each pair of colors. Recognizing the second kind would take a new format.
+- **Does "any pair of colors" cover faint text, and renderers that blend in linear light?** Both are restored exactly, but often aren't recognized. Below a contrast of 128 levels an edge can round away, which leaves another shape: over 130 made-up fonts, that missed under 1% of the characters at a contrast of 64, 5% at 32 and 21% at 8. Blending with a gamma of 2.2 changes the shape with the colors, and of 19 characters learned in white on black, none was recognized in black on white. Such a character is paid for again, at worst once for each pair of colors. Recognizing the second kind would take a new format.
 - **Do screenshots have an alpha channel?** We assume not. A pixel is three bytes.
 
 ## Rules that must always hold
