@@ -1,14 +1,5 @@
 # Notes
 
-## Open questions
-- **How large is "a full screen"?** SPEC.md doesn't say. We take it to be 3840 × 2160. A larger one takes longer in proportion.
-- **What is the dictionary's memory limit?** SPEC.md gives no number, so the caller chooses it.
-- **What do "the plain pixels" cost?** We take it to be what the same cell would cost if it were predicted from its neighbors, at the same point in the same screen, on the background that's around it. (For a cell that takes another's place, that's taken to be its rendition's.) The choice is made cell by cell, so it doesn't promise the smallest whole screen. On random specks, cells can cost more than predicting the whole screen would. It can also miss a saving that only shows over many cells: a screen of nothing but known dots can take ten or a hundred times the bytes, because no one dot repays the cost of naming its ink. Should the rule be for a whole screen instead?
-- **May speed cost bytes?** The owner asked for time and then memory, and said nothing of size. We took it that it may, so there's a second format. It's smaller on boards of prices, larger on photographs and clutter, and over twice as large on some pages of subpixel text, as README.md shows.
-- **Does "damaged" include forged?** We take it that no bytes at all may crash an unpacker. But the checksums are CRCs, so someone who mends them can pass off another screen, just as they could by packing one. That includes giving the same pixels another width and height. Only a keyed signature would stop it.
-- **Does "any pair of colors" cover faint text, and renderers that blend in linear light?** Both are restored exactly, but often aren't recognized. Below a contrast of 128 levels an edge can round away, which leaves another shape: over 130 made-up fonts, that missed under 1% of the characters at a contrast of 64, 5% at 32 and 21% at 8. Blending with a gamma of 2.2 changes the shape with the colors, and of 19 characters learned in white on black, none was recognized in black on white. Such a character is paid for again, at worst once for each pair of colors. Recognizing the second kind would take a new format.
-- **Do screenshots have an alpha channel?** We assume not. A pixel is three bytes.
-
 ## Rules that must always hold
 1. I get back every pixel that I packed, whatever was on the screen.
 2. A character that has been learned once is recognized in other colors, and then costs me only a number, a position, its colors and any corrections.
@@ -16,12 +7,18 @@
 4. The dictionary never takes more memory than I allowed it.
 5. A full screen packs within a second.
 6. Damaged bytes are refused. They never give me a wrong picture or crash my program.
+7. A page of subpixel text never costs me much more than it did in the first format. With the default memory limit, and at any size up to 4K, that's at most a tenth more plus 10,000 bytes, alone or as any page of a series.
 
 ## Other rules
+- A full screen is 3840 × 2160, and a larger one takes longer in proportion. A pixel is three bytes, with no alpha channel. The caller picks the memory limit.
+- Speed may cost a few bytes, but no more than rule 7 allows.
+- Rule 3 is judged cell by cell, and not for a whole screen. The plain pixels cost what the same cell would if it were predicted from its neighbors, at the same point in the same screen, on the background that's around it. For a cell that takes another's place, that's taken to be its rendition's.
+- Someone who mends the checksums may pass off another screen, or the same pixels in another shape, but may never crash an unpacker.
+- Rule 2 isn't promised for faint text, or for renderers that blend in linear light. Both are restored exactly.
 - A screen may be from 0 to 65,535 pixels wide and high, and a memory limit from 0 bytes to just under 4 GiB.
 - The same screens and limit always give the same bytes, on any number of cores.
 - Screens that were packed earlier must still unpack, in either format. Any change to the models in codec/, or to what the dictionary keeps, is a change of format. A series is in one format throughout.
-- A character may be learned again if it's so faint that an edge rounds away, if it overlaps its neighbor, or if it's drawn at another fraction of a pixel.
+- A character may be learned again if it overlaps its neighbor, or if it's drawn at another fraction of a pixel.
 - Text with subpixel smoothing is restored exactly, but is mostly recognized only in colors that it has already appeared in.
 - Text on a gradient or a picture, and any mark over 96 pixels high or 256 wide, is coded as plain pixels.
 - The memory limit also covers where the last screen's characters were. That takes an eighth of it, which by default is room for about 128,000. Any others are found afresh on each screen.

@@ -32,6 +32,10 @@ fn main() {
 - Unpacking fails with `unknown_format`, `damaged`, `out_of_order`, `too_many_pixels` or `needs_memory`.
 - Screens are packed in the second format, STC2. Those in the first format still unpack, but earlier versions of this package can't read STC2, so update the programs that unpack first.
 
+Two kinds of text are restored exactly, but may not be recognized in other colors, and are then paid for again in each pair of colors:
+- **Faint text.** Below a contrast of 128 levels an edge can round away, which leaves another shape. Over 130 made-up fonts, that missed under 1% of the characters at a contrast of 64, 5% at 32 and 21% at 8.
+- **Text from a renderer that blends in linear light,** whose shapes change with the colors. With a gamma of 2.2, none of 19 characters learned in white on black was recognized in black on white.
+
 The demo packs three made-up boards of prices, or any binary PPM files that you name:
 
     stet build demo/main.stet -o tmp/demo
