@@ -3,6 +3,7 @@ import random
 import ./demo/board { draw_board }
 import ./demo/drawing { Font, Rounding, blank, fill }
 import ./demo/ideographs { draw_ideographs }
+import ./demo/page { draw_page }
 import ./demo/ppm
 
 fn noise(width: Side, height: Side, seed: Int) -> Screen {
@@ -204,6 +205,17 @@ test "a series that was saved in the second format can still be unpacked" {
   screens = sample_screens()
   expect saved_series.size == screens.size
   for i, (_, packed) in saved_series { expect unpacker.unpack(packed) == screens[i] }
+}
+
+// The last version that packed every screen in the second format saved these.
+const board_and_page = embed "samples/board_and_page/"
+
+test "a page of subpixel text that was saved in the second format can still be unpacked" {
+  set_time_limit(120s)
+  var unpacker = Unpacker.new()
+  screens = [small_board(1), draw_page(640, 480, 0xff_ff_ff, 1, () => 0), small_board(1)]
+  expect board_and_page.size == screens.size
+  for i, (_, packed) in board_and_page { expect unpacker.unpack(packed) == screens[i] }
 }
 
 // Each format packed `boards_that_overflow()`, the first with a dictionary of 12,000 bytes and the
