@@ -10,24 +10,11 @@ import ../demo/drawing { Font, blank, fill, paint }
 import ../demo/page { draw_page }
 import ../demo/tiling { Tiling, any_tiling }
 import ../smoothtext { Packer, Screen, Unpacker }
+import ./timing { timed }
 
 const width = 3840
 const height = 2160
 const limits = [0, 20_000, 300_000, smoothtext.default_memory_limit]
-
-// Returns what `pack` does, unless it takes a second.
-fn timed(name: Str, pack: fn() -> List<u8>) -> List<u8> {
-  // A slow run gets more tries, since other work on the machine can only slow it down.
-  for _ in 0..5 {
-    start = Clock.monotonic()
-    packed = pack()
-    time = Clock.monotonic() - start
-    Console.print("{name}: {packed.size.with_commas()} bytes in {time.ms()} ms")
-    if time < 1s { return packed }
-  }
-
-  fail error.other("{name}: it took too long")
-}
 
 fn check(name: Str, screen: Screen, max_size: Int) {
   packed = timed(name, () => smoothtext.pack(screen))
@@ -170,10 +157,6 @@ fn main() {
     (screen, characters) = draw_board(width, height, Font.new(size, :twice), 1)
     check("{characters} characters", screen, 2 * characters + 50_000)
   }
-
-  // The first format takes 1.85 MB for this page. The second is known to be far worse on such text,
-  // as README.md says, and mustn't get any worse unnoticed.
-  check("a page of subpixel text", draw_page(width, height, 0xff_ff_ff, 1, () => 0), 5_300_000)
 
   var rng = random.new(1)
   raw_size = 3 * width * height

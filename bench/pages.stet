@@ -1,0 +1,56 @@
+// Packs pages of subpixel text. It fails if one isn't restored, takes a second, or takes more than
+// a tenth and 10,000 bytes over what the first format does.
+import error
+import random
+import ../demo/page { draw_page }
+import ../smoothtext { Packer, Screen, Unpacker }
+import ./timing { timed }
+
+// Both ends of a series.
+type Series { packer: Packer, unpacker: Unpacker = Unpacker.new() }
+
+fn Series.new(memory_limit: Int = smoothtext.default_memory_limit) -> Series {
+  Series { packer: Packer.new(memory_limit) }
+}
+
+// Packs and unpacks the next screen.
+fn Series.check(edit self, name: Str, screen: Screen, max_size: Int = Int.max_value()) {
+  before = copy @packer
+  packed = timed(name, () => {
+    @packer = copy before
+    @packer.pack(screen)
+  })
+
+  if @unpacker.unpack(packed) != screen { fail error.other("{name}: it wasn't restored") }
+  if packed.size > max_size { fail error.other("{name}: it's over {max_size} bytes") }
+}
+
+fn check_alone(name: Str, screen: Screen, max_size: Int) {
+  var series = Series.new()
+  series.check(name, screen, max_size)
+}
+
+fn black_on_white(seed: Int, width: Int = 3840, height: Int = 2160) -> Screen {
+  draw_page(width, height, 0xff_ff_ff, seed, () => 0)
+}
+
+// The owner gave these sizes.
+fn check_known_pages() {
+  var series = Series.new(), rng = random.new(1)
+  for i, max_size in [2_049_925, 1_654_285, 1_554_607] {
+    series.check("black on white, page {i + 1}", black_on_white(i + 1), max_size)
+  }
+
+  check_alone("amber", draw_page(3840, 2160, 0x10_12_18, 2, () => 0xff_b0_00), 1_657_296)
+  colorful = draw_page(3840, 2160, 0x10_10_10, 3, () => u32(rng.below(1 << 24)))
+  check_alone("random inks", colorful, 7_907_489)
+  check_alone("1920 by 1080", black_on_white(1, 1920, 1080), 567_614)
+  check_alone("640 by 480", black_on_white(1, 640, 480), 105_482)
+
+  for limit in [0, 200_000] {
+    var cramped = Series.new(limit)
+    cramped.check("a limit of {limit}", black_on_white(1))
+  }
+}
+
+fn main() { check_known_pages() }
