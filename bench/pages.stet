@@ -2,8 +2,12 @@
 // a tenth and 10,000 bytes over what the first format does.
 import error
 import random
-import ../demo/page { draw_page }
+import ../demo/board { draw_board }
+import ../demo/drawing { Font }
+import ../demo/page { any_prose, draw_page }
 import ../smoothtext { Packer, Screen, Unpacker }
+import ../stc1/dictionary { Dictionary }
+import ../stc1/series as stc1_series
 import ./timing { timed }
 
 // Both ends of a series.
@@ -53,4 +57,46 @@ fn check_known_pages() {
   }
 }
 
-fn main() { check_known_pages() }
+// A series that's packed in the first format too.
+type Comparison {
+  series: Series = Series.new(),
+  dictionary: Dictionary = Dictionary.new(smoothtext.default_memory_limit),
+}
+
+fn Comparison.first_format_size(edit self, screen: Screen) -> Size {
+  stc1_series.pack(screen.width, screen.height, screen.rgb, none, edit @dictionary).0.size
+}
+
+fn Comparison.check_page(edit self, name: Str, page: Screen) {
+  size = @first_format_size(page)
+  @series.check("{name} (first format {size.with_commas()})", page, size + size / 10 + 10_000)
+}
+
+// After the first page, each is a new one, has some lines rewritten, or comes after a board.
+fn check_prose(seed: Int) {
+  var rng = random.new(seed), comparison = Comparison {}
+  prose = any_prose(edit rng)
+  Console.print("series {seed}: {prose}")
+  var lines = List.filled_by(prose.height, _ => rng.below(1 << 30))
+  for number in 0..4 {
+    comparison.check_page("  page {number}", prose.draw(line => lines[line]))
+    share = [1.0, 1.0, 0.6, 0.4, 0.05][rng.below(5)]
+    for edit line in lines {
+      if rng.chance(share) { line = rng.below(1 << 30) }
+    }
+
+    if rng.chance(0.2) {
+      board = draw_board(prose.width, prose.height, Font.new(14), number).0
+      _ = comparison.first_format_size(board)
+      comparison.series.check("  a board", board)
+    }
+  }
+}
+
+// Takes the first seed and the number of series to draw.
+fn main() {
+  [first, count] =
+    Env.args().filter_map(arg => arg.to_int()) else fail error.other("give two numbers")
+  for seed in first..first + count { check_prose(seed) }
+  check_known_pages()
+}
