@@ -20,9 +20,10 @@ const followers = guess_odds + 4 * situations
 const recent_colors = followers + (1 << follower_bits)
 const recent_odds = recent_colors + (1 << recent_bits)
 const residual_odds = recent_odds + (1 << recent_bits)
-pub const slot_count = residual_odds + 3 * magnitudes * residual_slots
+pub const difference_slots = 3 * magnitudes * residual_slots
+pub const slot_count = residual_odds + difference_slots
 
-data Neighbors { left: Color, above: Color, above_left: Color, above_right: Color }
+pub data Neighbors { left: Color, above: Color, above_left: Color, above_right: Color }
 
 // Codes a small picture, row by row.
 pub fn code_rows<C: Coder>(
@@ -116,13 +117,13 @@ inline fn code_pixel<C: Coder>(
 inline fn recent_place(color: Color) -> Int { Int(mix(0, color) >> (32 - recent_bits)) }
 
 // Codes green first. Its error then improves the predictions of red and blue.
-inline fn code_difference<C: Coder>(
+pub inline fn code_difference<C: Coder>(
   edit coder: C,
   slots: Int,
   near: Neighbors,
   given: Color,
 ) -> Color {
-  proved require coder.has_slots(slots, 3 * magnitudes * residual_slots)
+  proved require coder.has_slots(slots, difference_slots)
   claim coder.is_past(old coder)
 
   predicted = near.prediction(1)
@@ -154,7 +155,7 @@ inline fn code_level<C: Coder>(
   corrected(predicted, code_residual(edit coder, odds, residual(given, predicted)))
 }
 
-inline fn Neighbors.pattern(self) -> Int {
+pub inline fn Neighbors.pattern(self) -> Int {
   Int(@left == @above)
     + 2 * Int(@left == @above_left)
     + 4 * Int(@above == @above_left)
