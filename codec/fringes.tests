@@ -1,0 +1,43 @@
+import random
+import ../demo/board { draw_board }
+import ../demo/drawing { Font, Rounding, blank }
+import ../demo/page { draw_page }
+import ../smoothtext { Screen }
+
+fn looks_like_a_page(screen: Screen) -> Bool {
+  is_page(Picture { width: screen.width, height: screen.height, rgb: screen.rgb })
+}
+
+// Any two colors in which some channel differs by 128.
+fn any_colors(seed: u32) -> (Color, Color) {
+  var rng = random.new(seed)
+  (paper, ink, shift) = (u32(rng.below(1 << 24)), u32(rng.below(1 << 24)), 8 * rng.below(3))
+  (paper, (ink & ~(u32(0xff) << shift)) | ((paper ^ 0x80_80_80) & (u32(0xff) << shift)))
+}
+
+test "subpixel text in any colors makes a page" (seed: u32) {
+  (paper, ink) = any_colors(seed)
+  expect looks_like_a_page(draw_page(150, 40, paper, seed, () => ink))
+}
+
+test "so it does on a display that's upside down, or on its side" {
+  page = draw_page(100, 100, 0xff_ff_ff, 1, () => 0)
+  is_upside_down = each(false, true)
+  rgb = List.filled_by(page.rgb.size, i => {
+    from = if is_upside_down { 9999 - i / 3 } else { i / 3 % 100 * 100 + i / 300 }
+    page.rgb[3 * from + i % 3]
+  })
+
+  expect looks_like_a_page(Screen { ..page, rgb })
+}
+
+test "a board of prices with gray smoothing isn't a page" {
+  font = Font.new(each(9, 12, 16), each(Rounding.all))
+  expect not looks_like_a_page(draw_board(400, 120, font, each(1, 2)).0)
+}
+
+test "nor is noise, or a blank screen of any size" {
+  var rng = random.new(1)
+  expect not looks_like_a_page(Screen { width: 99, height: 99, rgb: rng.bytes(3 * 99 * 99) })
+  expect not looks_like_a_page(blank(each(0, 1, 70), each(0, 1, 70), 0))
+}
