@@ -21,6 +21,18 @@ test "a board of prices is restored" {
   expect unpack(pack(screen, memory_limit: each(0, 1000, 8000, 400_000))) == screen
 }
 
+fn small_page(seed: Int) -> Screen { draw_page(200, 52, 0xff_ff_ff, seed, () => 0) }
+
+test "pages of subpixel text and boards are restored from one series" {
+  set_time_limit(120s)
+  var packer = Packer.new(each(0, 8000, 400_000)), unpacker = Unpacker.new()
+  for screen in [small_page(1), small_board(1), small_page(2), small_page(2), small_board(1)] {
+    packed = packer.pack(screen)
+    expect packed.starts_with(if screen == small_board(1) { "STC2" } else { "STCP" })
+    expect unpacker.unpack(packed) == screen
+  }
+}
+
 test "a screen of several strips is restored" {
   // At the largest width, a strip has 16 rows.
   var screen = Screen { width: 65_535, height: 17, rgb: List.filled(3 * 65_535 * 17, u8(9)) }

@@ -3,7 +3,7 @@
 import cursor
 import random { Rng }
 import ../codec/blend { Colors }
-import ../codec/cells { Draft, code_cell, code_count, code_gone, code_is_replaced }
+import ../codec/cells { Draft, Section, code_cell, code_count, code_gone, code_is_replaced }
 import ../codec/coder { Coder, RawWidth }
 import ../codec/dictionary { Dictionary }
 import ../codec/geometry { Rect }
@@ -53,11 +53,12 @@ pub fn forge(packed: [u8], dictionary: Dictionary, edit rng: Rng) -> List<u8> {
         cells = false_cells(cut, number, dictionary, edit rng)
         sections[number] = concat([split_strip(parts.strips[number]).0, cells])
       }
-      6 => lessons = false_lessons(cut, dictionary, edit rng)
+      6 => lessons = false_lessons(cut, header.is_page, dictionary, edit rng)
       7 => sections.swap(number, rng.below(sections.size))
-      else => match rng.below(3) {
+      else => match rng.below(4) {
         0 => header.forgetting = Forgetting.all[rng.below(Forgetting.all.size)]
         1 => header.width = (header.width + rng.between(-9, 9)).clamp(0, 65_535)
+        2 => header.is_page = not header.is_page
         else => header.height = (header.height + rng.between(-9, 9)).clamp(0, 65_535)
       }
     }
@@ -117,9 +118,9 @@ Liar is Coder {
   fn has_given_up(self) -> Bool { false }
 }
 
-fn Liar.new(edit rng: Rng) -> Liar {
+fn Liar.new(section: Section, edit rng: Rng) -> Liar {
   Liar {
-    writer: Writer.new(cells.lesson_slot_count),
+    writer: Writer.new(section.slot_count),
     rng: random.new(rng.below(1 << 32)),
     rate: [0.0, 0.0005, 0.01, 0.3][rng.below(4)],
   }
@@ -145,12 +146,13 @@ fn Liar.any_draft(edit self, screen: Rect, dictionary: Dictionary, may_teach: Bo
   Draft { heading: Heading { kind, box, colors }, rendition, is_nudged: @rng.chance(0.5) }
 }
 
-fn false_lessons(cut: Strips, real: Dictionary, edit rng: Rng) -> List<u8> {
-  var liar = Liar.new(edit rng), trail = Trail {}, dictionary = copy real
+fn false_lessons(cut: Strips, is_page: Bool, real: Dictionary, edit rng: Rng) -> List<u8> {
+  section: Section = if is_page { :page_lessons } else { :lessons }
+  var liar = Liar.new(section, edit rng), trail = Trail {}, dictionary = copy real
   for _ in 0..min(code_count(edit liar, rng.below(40)), 100) {
     var draft = liar.any_draft(cut.screen(), dictionary, true)
     opening = code_opening(edit liar, trail, draft.heading.box, draft.heading.colors.background)
-    if not code_cell(edit liar, trail, opening, dictionary, cut.screen(), true, edit draft) {
+    if not code_cell(edit liar, trail, opening, dictionary, cut.screen(), section, edit draft) {
       break
     }
 
@@ -162,7 +164,7 @@ fn false_lessons(cut: Strips, real: Dictionary, edit rng: Rng) -> List<u8> {
 }
 
 fn false_cells(cut: Strips, number: Int, dictionary: Dictionary, edit rng: Rng) -> List<u8> {
-  var liar = Liar.new(edit rng), trail = Trail {}
+  var liar = Liar.new(:lessons, edit rng), trail = Trail {}
   earlier = dictionary.layout.strip(number)
   var is_gone = List.filled_by(earlier.size, _ => rng.chance(0.1)), was_replaced = false
   code_gone(edit liar, edit is_gone)
@@ -174,14 +176,14 @@ fn false_cells(cut: Strips, number: Int, dictionary: Dictionary, edit rng: Rng) 
     opening =
       code_replacing(edit liar, trail, box, dictionary.renditions.key(placement.rendition), 0)
     var draft = liar.any_draft(cut.screen(), dictionary, false)
-    _ = code_cell(edit liar, trail, opening, dictionary, cut.screen(), true, edit draft)
+    _ = code_cell(edit liar, trail, opening, dictionary, cut.screen(), :lessons, edit draft)
     trail = trail.then(draft.heading)
   }
 
   for _ in 0..min(code_count(edit liar, rng.below(1 << rng.below(6))), 100) {
     var draft = liar.any_draft(cut.screen(), dictionary, rng.chance(0.05))
     opening = code_opening(edit liar, trail, draft.heading.box, draft.heading.colors.background)
-    _ = code_cell(edit liar, trail, opening, dictionary, cut.screen(), true, edit draft)
+    _ = code_cell(edit liar, trail, opening, dictionary, cut.screen(), :lessons, edit draft)
     trail = trail.then(draft.heading)
   }
 
@@ -205,14 +207,14 @@ pub fn flooded(lesson_count: Int, strip_count: Int) -> List<u8> {
 
 // The first cell of all teaches the mask.
 fn flood(cut: Strips, top: Int, count: Int, edit dictionary: Dictionary) -> List<u8> {
-  var writer = Writer.new(cells.lesson_slot_count), trail = Trail {}
+  var writer = Writer.new(Section.lessons.slot_count), trail = Trail {}
   (box, colors) =
     (Rect { left: 0, top, right: 1, bottom: top + 1 }, Colors { background: 0, ink: 0 })
   for _ in 0..code_count(edit writer, count) {
     kind: Kind = if dictionary.masks.size == 0 { :new } else { :known(0) }
     var draft = Draft { heading: Heading { kind, box, colors }, pixels: [0], coverage: [255] }
     opening = code_opening(edit writer, trail, box, 0)
-    _ = code_cell(edit writer, trail, opening, dictionary, cut.screen(), true, edit draft)
+    _ = code_cell(edit writer, trail, opening, dictionary, cut.screen(), :lessons, edit draft)
     cells.learn_from(edit draft, edit dictionary, 0)
     trail = trail.then(draft.heading)
   }

@@ -9,12 +9,13 @@ import ./heading { Heading, Opening, Trail, code_heading, code_opening, unread }
 import ./mask_table { Mask }
 import ./nudges { code_nudged }
 import ./numbers { code_number, number_slots }
+import ./patterns
 import ./picture { is_cell }
 import ./plain
 import ./range_coder { Reader }
 import ./renditions { Key }
 
-// Where each part of the model starts, after the headings' part. Only lessons need the last.
+// Where each part of the model starts, after the headings' part. Only lessons need the last two.
 const count_slots = heading.slot_count
 const as_before_odds = count_slots + number_slots
 const nudged_odds = as_before_odds + 1
@@ -24,8 +25,15 @@ const replaced_odds = gone_odds + 2
 const correction_slots = replaced_odds + 2
 const plain_slots = correction_slots + corrections.slot_count
 const mask_slots = plain_slots + plain.slot_count
+const pattern_slots = mask_slots + plain.slot_count
 pub const strip_slot_count = mask_slots
-pub const lesson_slot_count = mask_slots + plain.slot_count
+
+// The part of a packet that a cell is in. A page's lessons have a larger model.
+pub table Section | slot_count: Size                    | may_teach: Bool {
+  strip           | strip_slot_count                    | false
+  lessons         | pattern_slots                       | true
+  page_lessons    | pattern_slots + patterns.slot_count | true
+}
 
 // The cell that's being coded. A writer fills this in beforehand, and a reader has it filled in. A
 // known mask that comes out just as it did before has that `rendition`, and any other cell has
@@ -101,10 +109,10 @@ pub inline fn code_cell<C: Coder>(
   opening: Opening,
   dictionary: Dictionary,
   screen: Rect,
-  may_teach: Bool,
+  section: Section,
   edit draft: Draft,
 ) -> Bool {
-  proved require coder.has_slots(0, if may_teach { lesson_slot_count } else { strip_slot_count })
+  proved require coder.has_slots(0, section.slot_count)
   proved require not C.is_reader
     or (draft.heading == unread
       and trail.last.box.is_small()
@@ -123,22 +131,22 @@ pub inline fn code_cell<C: Coder>(
     return draft.rendition is not none
   }
 
-  code_pixels(edit coder, dictionary, may_teach, edit draft)
+  code_pixels(edit coder, dictionary, section, edit draft)
 }
 
 simd fn code_pixels<C: Coder>(
   edit coder: C,
   dictionary: Dictionary,
-  may_teach: Bool,
+  section: Section,
   edit draft: Draft,
 ) -> Bool {
-  proved require coder.has_slots(0, if may_teach { lesson_slot_count } else { strip_slot_count })
+  proved require coder.has_slots(0, section.slot_count)
   proved require not C.is_reader or draft.heading.is_allowed(dictionary.masks, largest_screen)
   claim coder.is_past(old coder)
   claim draft.heading == (old draft).heading and draft.rendition == (old draft).rendition
   claim draft.pixels.size == draft.heading.box.area()
   claim if result and draft.heading.kind is :new {
-    may_teach
+    section.may_teach
       and draft.coverage.size == draft.pixels.size
       and dictionary.masks.has_room(draft.pixels.size)
   }
@@ -155,11 +163,31 @@ simd fn code_pixels<C: Coder>(
       }
     }
     :new => {
-      if not may_teach or not dictionary.masks.has_room(box.area()) { return false }
+      if not section.may_teach or not dictionary.masks.has_room(box.area()) { return false }
       resize(edit draft.coverage, box.area(), 0)
-      code_mask(edit coder, box.width(), edit draft.coverage)
-      code_corrected(edit coder, correction_slots, colors, draft.coverage, edit draft.pixels)
+      if section is :page_lessons {
+        // Corrections for fringes cost far more than the pixels do, so the mask is left to follow
+        // from those.
+        patterns.code_rows(
+          edit coder,
+          pattern_slots,
+          box.width(),
+          edit draft.pixels,
+          colors.background,
+        )
+        for i, pixel in draft.pixels { draft.coverage[i] = colors.unblend(pixel) }
+      } else {
+        code_mask(edit coder, box.width(), edit draft.coverage)
+        code_corrected(edit coder, correction_slots, colors, draft.coverage, edit draft.pixels)
+      }
     }
+    :plain if section is :page_lessons => patterns.code_rows(
+      edit coder,
+      pattern_slots,
+      box.width(),
+      edit draft.pixels,
+      colors.background,
+    )
     :plain =>
       plain.code_rows(edit coder, plain_slots, box.width(), edit draft.pixels, colors.background)
   }
@@ -169,7 +197,7 @@ simd fn code_pixels<C: Coder>(
 
 // A mask is predicted as if it were a picture in grays.
 fn code_mask<C: Coder>(edit coder: C, width: Int, edit coverage: [Coverage]) {
-  proved require coder.has_slots(0, lesson_slot_count)
+  proved require coder.has_slots(0, pattern_slots)
   proved require not C.is_reader or (width > 0 and coverage.size % width == 0)
   claim coder.is_past(old coder)
 
@@ -190,20 +218,20 @@ pub simd fn read_cell(
   opening: Opening,
   dictionary: Dictionary,
   screen: Rect,
-  may_teach: Bool,
+  section: Section,
   edit draft: Draft,
 ) -> Bool {
-  proved require reader.has_slots(0, if may_teach { lesson_slot_count } else { strip_slot_count })
+  proved require reader.has_slots(0, section.slot_count)
   proved require trail.last.box.is_small() and screen.is_on_a_screen() and opening.is_in_range()
   claim never panics
   claim terminates
   claim reader.is_past(old reader)
   claim if result {
-    draft.is_complete(dictionary, screen) and (may_teach or draft.heading.kind is not :new)
+    draft.is_complete(dictionary, screen) and (section.may_teach or draft.heading.kind is not :new)
   }
 
   (draft.heading, draft.rendition) = (unread, none)
-  code_cell(edit reader, trail, opening, dictionary, screen, may_teach, edit draft)
+  code_cell(edit reader, trail, opening, dictionary, screen, section, edit draft)
     and not reader.is_damaged
 }
 

@@ -1,6 +1,6 @@
 // Decides how to write each cell, and writes it.
 import ./blend { Colors }
-import ./cells { Draft, code_cell }
+import ./cells { Draft, Section, code_cell }
 import ./color { Color }
 import ./dictionary { Dictionary }
 import ./finder { Cell }
@@ -27,10 +27,15 @@ pub fn Counts.plus(self, more: Counts) -> Counts {
 // After each cell, `draft` says how it was written, and the caller moves the trail on. `effort` is
 // about how many decisions its trials have taken back, with its searches counted in the same units.
 pub data Chooser {
+  section: Section,
   writer: Writer,
   trail: Trail = Trail {},
   draft: Draft = Draft {},
   effort: Int = 0,
+}
+
+pub fn Chooser.new(section: Section) -> Chooser {
+  Chooser { section, writer: Writer.new(section.slot_count) }
 }
 
 // A known mask, in colors that it may already have a rendition in.
@@ -90,7 +95,7 @@ fn Chooser.whole_length(
 ) -> Length {
   @writer.length_after(budget, (edit trial) => {
     opening = code_opening(edit trial, @trail, @draft.heading.box, @draft.heading.colors.background)
-    write_draft(edit trial, @trail, opening, dictionary, picture, edit @draft)
+    write_draft(edit trial, @section, @trail, opening, dictionary, picture, edit @draft)
     @effort += trial.trial_effort()
   })
 }
@@ -162,7 +167,7 @@ pub inline fn Chooser.write(
   }
 
   @draft.rendition = none
-  write_draft(edit @writer, @trail, opening, dictionary, picture, edit @draft)
+  write_draft(edit @writer, @section, @trail, opening, dictionary, picture, edit @draft)
 }
 
 // Writes the offer and returns true, if that's shorter than the plain pixels would be. Both are
@@ -193,7 +198,7 @@ fn Chooser.reuse(
 
     (@draft.rendition, @draft.is_nudged) = (offer.rendition, offer.is_nudged)
     length = @writer.keep_if_below(floor, (edit trial) => {
-      write_draft(edit trial, @trail, opening, dictionary, picture, edit @draft)
+      write_draft(edit trial, @section, @trail, opening, dictionary, picture, edit @draft)
       if not trial.length().is_less_than(floor) { @effort += trial.trial_effort() }
     })
 
@@ -218,13 +223,14 @@ fn Chooser.plain_length(
 ) -> Length {
   @draft_plain(picture, cell)
   @writer.length_after(budget, (edit trial) => {
-    write_draft(edit trial, @trail, opening, dictionary, picture, edit @draft)
+    write_draft(edit trial, @section, @trail, opening, dictionary, picture, edit @draft)
     @effort += trial.trial_effort()
   })
 }
 
 simd fn write_draft(
   edit writer: Writer,
+  section: Section,
   trail: Trail,
   opening: Opening,
   dictionary: Dictionary,
@@ -237,7 +243,7 @@ simd fn write_draft(
   }
 
   screen = Rect { left: 0, top: 0, right: picture.width, bottom: picture.height }
-  if not code_cell(edit writer, trail, opening, dictionary, screen, true, edit draft) {
+  if not code_cell(edit writer, trail, opening, dictionary, screen, section, edit draft) {
     panic("the chooser drafted a cell that the format doesn't allow")
   }
 }
@@ -255,7 +261,15 @@ pub fn shortcut_is_safe(
   claim result
 
   var plain = copy chooser
-  write_draft(edit plain.writer, plain.trail, opening, dictionary, picture, edit plain.draft)
+  write_draft(
+    edit plain.writer,
+    plain.section,
+    plain.trail,
+    opening,
+    dictionary,
+    picture,
+    edit plain.draft,
+  )
   chooser.first_floor().is_less_than(plain.writer.length())
 }
 
@@ -272,7 +286,15 @@ pub fn keeping_is_cheaper(
   claim result
 
   var plain = copy chooser, kept = copy chooser.writer
-  write_draft(edit plain.writer, plain.trail, opening, dictionary, picture, edit plain.draft)
+  write_draft(
+    edit plain.writer,
+    plain.section,
+    plain.trail,
+    opening,
+    dictionary,
+    picture,
+    edit plain.draft,
+  )
   _ = kept.code_bit(slot, flag)
   kept.length().is_less_than(plain.writer.length())
 }

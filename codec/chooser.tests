@@ -1,4 +1,5 @@
 import ../demo/drawing { Font, blank, fill }
+import ../demo/page { draw_page }
 import ./carrier { Carrier }
 import ./finder { Finder }
 import ./scan
@@ -10,7 +11,7 @@ fn Chooser.bits_as(self, dictionary: Dictionary, picture: Picture, take draft: D
   var spare = copy @writer, tried = take draft
   picture.patch(tried.heading.box).read_colors(edit tried.pixels)
   opening = code_opening(edit spare, @trail, tried.heading.box, tried.heading.colors.background)
-  write_draft(edit spare, @trail, opening, dictionary, picture, edit tried)
+  write_draft(edit spare, @section, @trail, opening, dictionary, picture, edit tried)
   24.0 * F64(spare.length().digits) - F64(spare.length().range).log2()
 }
 
@@ -19,6 +20,7 @@ fn expect_cheaper_choices(
   drawn: Sketch,
   may_nudge: Bool = false,
   earlier: Sketch? = none,
+  section: Section = :lessons,
 ) -> (Int, Int) {
   picture = drawn.picture()
   var dictionary = Dictionary.new(100_000)
@@ -26,7 +28,7 @@ fn expect_cheaper_choices(
     _ = series.pack(taught.picture(), none, :nothing, edit dictionary)
   }
 
-  var chooser = Chooser { writer: Writer.new(cells.lesson_slot_count) }, reused = 0, turned_down = 0
+  var chooser = Chooser.new(section), reused = 0, turned_down = 0
   for cell in cells_of(picture) {
     rendition = dictionary.renditions.find_pixels(picture.patch(cell.box), cell.hash)
     offer = if rendition is some(number) {
@@ -114,6 +116,15 @@ test "a known mask is reused exactly when it costs less than the plain pixels" (
   _ = expect_cheaper_choices(Sketch { width: 60, height: 22, rgb: screen.rgb }, each(false, true))
 }
 
+test "that holds on a page too, whose plain pixels cost less" (a: Ink, b: Ink, seed: u8) {
+  set_time_limit(120s)
+  rgb = [a, b].map(ink => draw_page(70, 26, 0x20_20_20, seed, () => ink).rgb)
+  _ = expect_cheaper_choices(
+    Sketch { width: 70, height: 52, rgb: rgb[0] + rgb[1] },
+    section: :page_lessons,
+  )
+}
+
 // Each stripe has a white dot, of one of two sizes.
 fn dotted(backgrounds: [Ink; 3], places: [u8; 6]) -> Sketch {
   var screen = blank(60, 48, 0)
@@ -145,7 +156,7 @@ test "a mask whose corrections cost more than the plain pixels is turned down" {
 
 test "the laws about plain pixels hold for the cheapest cell there is" {
   drawn = sketch(["."])
-  var chooser = Chooser { writer: Writer.new(cells.lesson_slot_count) }
+  var chooser = Chooser.new(each(Section.all))
   chooser.draft.pixels = [0]
   opening = code_opening(edit chooser.writer, chooser.trail, chooser.draft.heading.box, 0)
   expect shortcut_is_safe(chooser, Dictionary.new(0), drawn.picture(), opening)

@@ -1,6 +1,6 @@
 // Codes the cells that the dictionary had no renditions of when the screen began, and learns from
 // each in turn. It's the one part of a screen that isn't spread over the cores.
-import ./cells { Draft, code_count, learn_from, lesson_slot_count, read_cell, read_opening }
+import ./cells { Draft, Section, code_count, learn_from, read_cell, read_opening }
 import ./chooser { Chooser, Counts, Offer, lookalike }
 import ./coder { Coder }
 import ./dictionary { Dictionary, room_for }
@@ -8,7 +8,7 @@ import ./finder { Cell }
 import ./heading { Trail }
 import ./layout { Placement }
 import ./picture { Picture }
-import ./range_coder { Reader, Writer }
+import ./range_coder { Reader }
 import ./sift { allowance_for, effort_per_cell }
 import ./stamps { Stamps }
 import ./strips { PackedStrip, Strips, pixels_per_cell }
@@ -62,9 +62,14 @@ pub fn can_afford_copies(strips: Strips, packed: [PackedStrip], dictionary: Dict
 // three.
 const effort_per_pixel = 5
 
+fn section_for(is_page: Bool) -> Section {
+  if is_page { :page_lessons } else { :lessons }
+}
+
 // Adds to the strips' placements.
 pub simd fn write(
   picture: Picture,
+  is_page: Bool,
   edit packed: [PackedStrip],
   edit dictionary: Dictionary,
 ) -> Lessons fails Full {
@@ -79,7 +84,7 @@ pub simd fn write(
   // don't all fit, learning them over and over would cost more than their plain pixels.
   (has_old_masks, has_old_renditions) =
     (dictionary.masks.is_half_full(), dictionary.renditions.is_half_full())
-  var chooser = Chooser { writer: Writer.new(lesson_slot_count) }
+  var chooser = Chooser.new(section_for(is_page))
   var counts = Counts {}, overdue = Forgetting.nothing, patience = strips.patience()
   var copies = Map<u32, Int>()
   max_effort = effort_per_pixel * strips.budgeted_area()
@@ -168,7 +173,12 @@ fn has_copies(cell: Cell, found: [Cell], edit copies: Map<u32, Int>) -> Bool {
 }
 
 // Returns the cells that touch each strip, or none if the bytes are damaged.
-pub simd fn read(bytes: [u8], strips: Strips, edit dictionary: Dictionary) -> List<Stamps>? {
+pub simd fn read(
+  bytes: [u8],
+  strips: Strips,
+  is_page: Bool,
+  edit dictionary: Dictionary,
+) -> List<Stamps>? {
   claim never panics
   claim terminates
 
@@ -185,7 +195,8 @@ pub simd fn read(bytes: [u8], strips: Strips, edit dictionary: Dictionary) -> Li
 
   var lessons = List.filled(strips.count(), Stamps {})
   if bytes.is_empty() { return lessons }
-  var reader = Reader.new(lesson_slot_count, bytes), trail = Trail {}, draft = Draft {}
+  section = section_for(is_page)
+  var reader = Reader.new(section.slot_count, bytes), trail = Trail {}, draft = Draft {}
 
   // A cell can cost much less than a bit, so this is what keeps a small input from taking hours.
   var area_left = strips.screen().area()
@@ -199,7 +210,15 @@ pub simd fn read(bytes: [u8], strips: Strips, edit dictionary: Dictionary) -> Li
     }
 
     opening = read_opening(edit reader, trail)
-    if not read_cell(edit reader, trail, opening, dictionary, strips.screen(), true, edit draft) {
+    if not read_cell(
+      edit reader,
+      trail,
+      opening,
+      dictionary,
+      strips.screen(),
+      section,
+      edit draft,
+    ) {
       return none
     }
 

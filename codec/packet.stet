@@ -1,6 +1,6 @@
 // The layout of a packed screen. Numbers are little-endian.
 //
-//   4 bytes    "STC2"
+//   4 bytes    "STC2", or "STCP" for a page of subpixel text. A series may have both.
 //   2 + 2      the width and the height
 //   4          the dictionary's memory limit
 //   1 or 5     0 if a series starts here, or else 1 + a Forgetting and the last 4 bytes of the screen before
@@ -15,8 +15,10 @@ import ./lessons { Forgetting }
 import ./strips { Strips }
 
 const magic = "STC2"
+const page_magic = "STCP"
 
 pub data Header {
+  is_page: Bool,
   width: Side,
   height: Side,
   memory_limit: MemoryLimit,
@@ -32,10 +34,11 @@ pub spec fn Packet.has_every_strip(self) -> Bool {
 }
 
 pub fn write(packet: Packet) -> List<u8> {
-  Header { width, height, memory_limit, follows, forgetting, pixel_checksum } = packet.header
+  Header { is_page, width, height, memory_limit, follows, forgetting, pixel_checksum } =
+    packet.header
   var bytes = List<u8>()
   bytes.reserve_exact(32 + packet.strips.sum(strip => 4 + strip.size) + packet.lessons.size)
-  bytes.extend(magic)
+  bytes.extend(if is_page { page_magic } else { magic })
   bytes.put_le16(u16(width))
   bytes.put_le16(u16(height))
   bytes.put_le32(u32(memory_limit))
@@ -51,7 +54,7 @@ pub fn write(packet: Packet) -> List<u8> {
 // A packet is known by its checksum, which depends on all those before it in its series.
 pub fn id(bytes: [u8]) -> u32 { bytes.load_le32(bytes.size - 4) }
 
-pub fn has_magic(bytes: [u8]) -> Bool { bytes.starts_with(magic) }
+pub fn has_magic(bytes: [u8]) -> Bool { bytes.starts_with(magic) or bytes.starts_with(page_magic) }
 
 // Returns none if the bytes are damaged.
 pub fn read(bytes: [u8]) -> Packet? {
@@ -61,13 +64,16 @@ pub fn read(bytes: [u8]) -> Packet? {
 
   checked = try bytes.slice(0, bytes.size - 4)
   if bytes.le32(checked.size) != crc.crc32c(0, checked) { return none }
-  read_fields(try checked.strip_prefix(magic)) catch _ { none }
+  if not has_magic(checked) { return none }
+  read_fields(checked) catch _ { none }
 }
 
 fn read_fields(bytes: [u8]) -> Packet? {
   var input = cursor.new(bytes), strips = List<[u8]>()
+  is_page = input.bytes(magic.size) == page_magic.bytes
   (width, height, memory_limit, link) = (input.le16(), input.le16(), input.le32(), input.u8())
   header = Header {
+    is_page,
     width,
     height,
     memory_limit,

@@ -4,6 +4,7 @@ import crc
 import parallel
 import ./chooser { Counts }
 import ./dictionary { Dictionary }
+import ./fringes
 import ./layout { Placement, are_within }
 import ./lessons { Forgetting, Full }
 import ./packet { Header, Packet }
@@ -60,8 +61,9 @@ fn try_to_pack(
   claim if fails Full { forgetting: needed } { lessons.would_make_room(needed, old dictionary) }
 
   Picture { width, height, .. } = picture
+  is_page = fringes.is_page(picture)
   var packed = pack_strips(picture, dictionary)
-  taught = lessons.write(picture, edit packed, edit dictionary)
+  taught = lessons.write(picture, is_page, edit packed, edit dictionary)
   for edit strip in packed {
     for cell in strip.recolored {
       number = dictionary.adopt(cell.key, picture.patch(cell.box), cell.hash) else continue
@@ -75,6 +77,7 @@ fn try_to_pack(
   for strip in packed { counts = counts.plus(strip.counts) }
   pixel_checksum = checksum_of(packed.map(strip => strip.checksum))
   header = Header {
+    is_page,
     width,
     height,
     memory_limit: dictionary.limit,
@@ -113,10 +116,10 @@ pub fn unpack(parts: Packet, edit dictionary: Dictionary) -> List<u8>? {
   claim if result is some(rgb) { rgb.size == 3 * parts.header.width * parts.header.height }
   claim dictionary.limit == (old dictionary).limit
 
-  Header { width, height, forgetting, pixel_checksum, .. } = parts.header
+  Header { is_page, width, height, forgetting, pixel_checksum, .. } = parts.header
   cut = Strips { width, height }
   forget(edit dictionary, forgetting, dictionary.masks.size)
-  taught = try lessons.read(parts.lessons, cut, edit dictionary)
+  taught = try lessons.read(parts.lessons, cut, is_page, edit dictionary)
 
   var rgb = List.filled(3 * width * height, u8(0))
   bounds = List.filled_by(cut.count() + 1, number => 3 * width * min(number * cut.rows(), height))

@@ -22,7 +22,7 @@ import ./heading { Opening, Trail, code_replacing }
 import ./layout { Placement }
 import ./nudges { can_nudge }
 import ./picture { Picture }
-import ./range_coder { Reader, Writer }
+import ./range_coder { Reader }
 import ./renditions { Key }
 import ./scan { scan }
 import ./stamps { Stamps }
@@ -111,7 +111,7 @@ pub simd fn pack(
   }
 
   if carried == 0 and packed.unfamiliar.size == offers.size { return packed }
-  var chooser = Chooser { writer: Writer.new(strip_slot_count) }
+  var chooser = Chooser.new(:strip)
   packed.placements.reserve(earlier.size + offers.size)
   packed.write_carried(edit chooser, picture, strip, dictionary, earlier, carrier.successors)
   _ = code_count(edit chooser.writer, offers.size - packed.unfamiliar.size)
@@ -323,7 +323,7 @@ simd fn read_cells(bytes: [u8], strips: Strips, number: Size, dictionary: Dictio
     box = placement.box(dictionary.renditions.patch(placement.rendition))
     opening =
       code_replacing(edit reader, trail, box, dictionary.renditions.key(placement.rendition), 0)
-    if not read_cell(edit reader, trail, opening, dictionary, strips.screen(), false, edit draft) {
+    if not read_cell(edit reader, trail, opening, dictionary, strips.screen(), :strip, edit draft) {
       return none
     }
 
@@ -342,7 +342,7 @@ simd fn read_cells(bytes: [u8], strips: Strips, number: Size, dictionary: Dictio
     invariant stamps.is_drawable(dictionary.renditions.size) and stamps.fits(dictionary.masks)
 
     opening = read_opening(edit reader, trail)
-    if not read_cell(edit reader, trail, opening, dictionary, strips.screen(), false, edit draft) {
+    if not read_cell(edit reader, trail, opening, dictionary, strips.screen(), :strip, edit draft) {
       return none
     }
 

@@ -2,7 +2,7 @@ import ../demo/drawing { Font, blank, fill }
 import ./cells { code_cell }
 import ./heading { Heading, code_opening }
 import ./lessons
-import ./range_coder { Length }
+import ./range_coder { Length, Writer }
 import ./series
 
 // At the largest width, a strip has 16 rows. The text crosses into the second.
@@ -21,8 +21,8 @@ fn expect_round_trip(
   (picture, strips) =
     (Picture { width: 65_535, height: 24, rgb }, Strips { width: 65_535, height: 24 })
   var packed = List.filled_by(strips.count(), number => pack(picture, number, packing))
-  lessons.Lessons { bytes, counts, .. } = lessons.write(picture, edit packed, edit packing)
-  taught = lessons.read(bytes, strips, edit unpacking) else panic("the lessons were refused")
+  lessons.Lessons { bytes, counts, .. } = lessons.write(picture, false, edit packed, edit packing)
+  taught = lessons.read(bytes, strips, false, edit unpacking) else panic("the lessons were refused")
   for number, strip in packed {
     var restored = List.filled(3 * strips.strip(number).area(), u8(0))
     (checksum, stamps) = unpack(
@@ -82,7 +82,7 @@ fn Audit.plain_length(self, writer: Writer, opening: Opening, heading: Heading) 
     pixels: @picture.patch(heading.box).colors(),
   }
 
-  expect code_cell(edit spare, @trail, opening, @dictionary, @screen(), false, edit draft)
+  expect code_cell(edit spare, @trail, opening, @dictionary, @screen(), :strip, edit draft)
   spare.length()
 }
 
@@ -103,7 +103,7 @@ fn Audit.expect_cheaper_kept(self, is_gone: [Bool], at: Int, placement: Placemen
 // A cell that doesn't replace another has its opening written here. Returns the cell.
 fn Audit.expect_cheaper_cell(edit self, opening: Opening, is_replacing: Bool) -> Draft {
   var draft = Draft {}
-  expect read_cell(edit @reader, @trail, opening, @dictionary, @screen(), false, edit draft)
+  expect read_cell(edit @reader, @trail, opening, @dictionary, @screen(), :strip, edit draft)
   Heading { kind, box, colors } = draft.heading
   if not is_replacing {
     _ = code_opening(edit @writer, @trail, box, colors.background)
@@ -114,7 +114,7 @@ fn Audit.expect_cheaper_cell(edit self, opening: Opening, is_replacing: Bool) ->
   }
 
   plain = @plain_length(@writer, opening, draft.heading)
-  expect code_cell(edit @writer, @trail, opening, @dictionary, @screen(), false, edit draft)
+  expect code_cell(edit @writer, @trail, opening, @dictionary, @screen(), :strip, edit draft)
   expect kind is :plain or @writer.length().is_less_than(plain)
   @trail = @trail.then(draft.heading)
   draft
