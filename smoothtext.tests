@@ -3,7 +3,7 @@ import random
 import ./demo/board { draw_board }
 import ./demo/drawing { Font, Rounding, blank, fill }
 import ./demo/ideographs { draw_ideographs }
-import ./demo/page { draw_page }
+import ./demo/page { Prose, draw_page }
 import ./demo/ppm
 
 fn noise(width: Side, height: Side, seed: Int) -> Screen {
@@ -31,6 +31,15 @@ test "pages of subpixel text and boards are restored from one series" {
     expect packed.starts_with(if screen == small_board(1) { "STC2" } else { "STCP" })
     expect unpacker.unpack(packed) == screen
   }
+}
+
+// The first format takes 17,551 bytes for this. With strokes for its backdrop, it took nearly
+// 50,000.
+test "lines that touch can't be lifted, and are still packed small" {
+  set_time_limit(120s)
+  page = Prose { width: 600, height: 100, line_height: 9 }.draw(line => line)
+  packed = pack(page)
+  expect packed.size < 17_000 and unpack(packed) == page
 }
 
 test "a screen of several strips is restored" {

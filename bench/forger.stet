@@ -10,6 +10,7 @@ import ../codec/geometry { Rect }
 import ../codec/heading { Heading, Kind, Trail, code_opening, code_replacing }
 import ../codec/lessons { Forgetting }
 import ../codec/packet { Packet }
+import ../codec/patterns
 import ../codec/range_coder { Writer }
 import ../codec/renditions { Key }
 import ../codec/stream
@@ -48,10 +49,12 @@ pub fn forge(packed: [u8], dictionary: Dictionary, edit rng: Rng) -> List<u8> {
     match rng.below(9) {
       0 => mangle(edit lessons, edit rng)
       1 => mangle(edit sections[number], edit rng)
-      2 | 3 => sections[number] = with_mangled_stream(parts.strips[number], edit rng)
+      2 | 3 => sections[number] =
+        with_mangled_stream(parts.strips[number], parts.header.is_page, cut.strip(number), edit rng)
       4 | 5 => {
         cells = false_cells(cut, number, dictionary, edit rng)
-        sections[number] = concat([split_strip(parts.strips[number]).0, cells])
+        sections[number] =
+          concat([split_strip(parts.strips[number], parts.header.is_page).0, cells])
       }
       6 => lessons = false_lessons(cut, header.is_page, dictionary, edit rng)
       7 => sections.swap(number, rng.below(sections.size))
@@ -81,22 +84,36 @@ pub fn forge_stc1(packed: [u8], edit rng: Rng) -> List<u8> {
   stc1_packet.write(header, sections, cells)
 }
 
-// Returns a real strip's backdrop, and the streams that it holds.
-fn split_strip(strip: [u8]) -> ([u8], List<List<u8>>) {
-  var input = cursor.new(strip[3..])
-  streams = List.filled_by(8, _ => stream.read(edit input, 1 << 22)) catch _ {
+// Returns a real strip's backdrop, and the streams that it holds. Leftovers have none.
+fn split_strip(strip: [u8], is_page: Bool) -> ([u8], List<List<u8>>) {
+  var input = cursor.new(strip), streams = List<List<u8>>()
+  {
+    if not is_page or input.length_prefixed().is_empty() {
+      _ = input.be24()
+      streams = List.filled_by(8, _ => stream.read(edit input, 1 << 22))
+    }
+  } catch _ {
     panic("the strip is real")
   }
 
   (strip[..strip.size - input.remaining()], streams)
 }
 
-// The stream is changed before it's entropy coded, so it still decodes.
-fn with_mangled_stream(strip: [u8], edit rng: Rng) -> List<u8> {
-  (backdrop, real) = split_strip(strip)
-  var streams = copy real, bytes = copy strip[..3]
-  mangle(edit streams[rng.below(streams.size)], edit rng)
-  for one in streams { stream.write(edit bytes, one) }
+// The stream is changed before it's entropy coded, so it still decodes. Leftovers are written again
+// with lies, for the same reason.
+fn with_mangled_stream(strip: [u8], is_page: Bool, area: Rect, edit rng: Rng) -> List<u8> {
+  (backdrop, real) = split_strip(strip, is_page)
+  var streams = copy real, bytes = List<u8>()
+  if streams.is_empty() {
+    var liar = Liar.new(:page_lessons, edit rng), pixels = List.filled(area.area(), u32(0))
+    patterns.code_rows(edit liar, 0, area.width(), edit pixels, 0)
+    cursor.put_length_prefixed(edit bytes, liar.writer.finish())
+  } else {
+    bytes.extend(strip[..Int(is_page) + 3])
+    mangle(edit streams[rng.below(streams.size)], edit rng)
+    for one in streams { stream.write(edit bytes, one) }
+  }
+
   concat([bytes, strip[backdrop.size..]])
 }
 

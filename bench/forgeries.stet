@@ -6,6 +6,7 @@ import ../codec/dictionary { Dictionary }
 import ../codec/packet
 import ../codec/series
 import ../demo/collage { Collage }
+import ../demo/page { Prose }
 import ../smoothtext { Packer, Screen, Unpacker }
 import ../stc1/dictionary as stc1_dictionary
 import ../stc1/packet as stc1_packet
@@ -16,14 +17,19 @@ const sizes = [(70, 40), (50, 150), (333, 77), (333, 77), (1, 300), (9, 9), (33_
 const limits = [0, 3000, 20_000, 100_000]
 
 // Tries this many forgeries of each screen of a series, in each format.
-pub fn try_series(seed: Int, width: Int, height: Int, forgeries: Int) {
+pub fn try_series(seed: Int, width: Int, height: Int, forgeries: Int, has_pages: Bool) {
   var rng = random.new(seed), collage = Collage.new(seed, width, height)
   limit = limits[rng.below(limits.size)]
   var packer = Packer.new(limit), unpacker = Unpacker.new(limit), taught = Dictionary.new(limit)
   var old_packer = stc1_dictionary.Dictionary.new(limit), old_unpacker = Unpacker.new(limit)
   var follows: u32? = none
   for _ in 0..4 {
-    screen = collage.next_screen(min(width, 60))
+    screen = if has_pages and rng.chance(0.75) {
+      Prose { width, height, line_height: 9 + seed % 6, vocabulary: 30 }.draw(_ => rng.below(4))
+    } else {
+      collage.next_screen(min(width, 60))
+    }
+
     packed = packer.pack(screen)
     old_packed =
       stc1_series.pack(screen.width, screen.height, screen.rgb, follows, edit old_packer).0
@@ -79,6 +85,8 @@ fn main() {
   check_floods()
   for seed in first..first + count {
     (width, height) = sizes[seed % sizes.size]
-    try_series(seed, width, height, if width * height > 100_000 { 5 } else { 50 })
+    forgeries = if width * height > 100_000 { 5 } else { 50 }
+    try_series(seed, width, height, forgeries, has_pages: false)
+    if seed % 3 == 0 { try_series(seed, width, height, forgeries, has_pages: true) }
   }
 }

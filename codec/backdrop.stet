@@ -327,6 +327,23 @@ pub fn Reader.new(edit input: Cursor, width: Side, rows: Side) -> Reader
   }
 }
 
+// A reader for a strip whose rows have all been filled in some other way.
+pub fn Reader.finished(width: Side, rows: Side) -> Reader {
+  claim result.width == width
+
+  Reader {
+    width,
+    gaps: [],
+    gap_rests: [0],
+    paints: [],
+    paint_rests: [0],
+    lengths: [],
+    errors: Errors {},
+    row: List.filled(3 * width + 1, u8(0)),
+    rows_read: rows,
+  }
+}
+
 // Whether the streams held exactly what has been read.
 pub fn Reader.is_finished(self) -> Bool {
   @progress == Progress {

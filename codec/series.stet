@@ -72,6 +72,9 @@ fn try_to_pack(
   }
 
   dictionary.set_layout(packed.map(strip => strip.placements[..]))
+  if is_page {
+    finish_page(picture, edit packed, dictionary, taught.bytes.size)
+  }
 
   var counts = taught.counts
   for strip in packed { counts = counts.plus(strip.counts) }
@@ -101,6 +104,21 @@ fn pack_strips(picture: Picture, dictionary: Dictionary) -> List<PackedStrip> {
   )
 }
 
+// A page may take a tenth and 10,000 bytes more than in the first format. Most of that is left as
+// slack for the backdrops, so that a board of prices needn't spend time on a few stray letters.
+fn finish_page(
+  picture: Picture,
+  edit packed: [PackedStrip],
+  dictionary: Dictionary,
+  lessons_size: Size,
+) {
+  cut = Strips { width: picture.width, height: picture.height }
+  slack = (lessons_size / 20 + 6000) / cut.count()
+  parallel.each_index(packed.size, number => {
+    packed[number].finish_page(picture, cut.strip(number), dictionary.renditions, slack)
+  })
+}
+
 fn checksum_of(strip_checksums: [u32]) -> u32 {
   var checksum = u32(0)
   for one in strip_checksums { checksum = crc.crc32c(checksum, one.le_bytes()) }
@@ -124,7 +142,15 @@ pub fn unpack(parts: Packet, edit dictionary: Dictionary) -> List<u8>? {
   var rgb = List.filled(3 * width * height, u8(0))
   bounds = List.filled_by(cut.count() + 1, number => 3 * width * min(number * cut.rows(), height))
   unpacked = parallel.map_parts(edit rgb, bounds, (number, edit strip) => {
-    strips.unpack(parts.strips[number], cut, number, dictionary, taught[number], edit strip)
+    strips.unpack(
+      parts.strips[number],
+      is_page,
+      cut,
+      number,
+      dictionary,
+      taught[number],
+      edit strip,
+    )
   })
 
   var checksums = List<u32>(), layout = List<List<Placement>>()

@@ -5,7 +5,10 @@
 // that replace them, and the others that the dictionary has renditions of. If all are gone and
 // there are no others, that part is left out. Cells that the dictionary has to learn from are left
 // for the lessons.
-import cursor
+//
+// On a page, a strip begins with the size and bytes of its leftovers. If there are any, they take
+// the backdrop's place.
+import cursor { Cursor }
 import ./backdrop
 import ./carrier { Carrier, gone }
 import ./cells {
@@ -16,14 +19,16 @@ import ./coder { Coder }
 import ./color { Color }
 import ./corrections { rounding_error, worst_error }
 import ./dictionary { Dictionary }
+import ./entropy { Damaged }
 import ./finder { Cell, Finder }
 import ./geometry { Rect, Side }
 import ./heading { Opening, Trail, code_replacing }
 import ./layout { Placement }
+import ./leftovers { Hole }
 import ./nudges { can_nudge }
 import ./picture { Picture }
 import ./range_coder { Reader }
-import ./renditions { Key }
+import ./renditions { Key, Renditions }
 import ./scan { scan }
 import ./stamps { Stamps }
 
@@ -77,7 +82,9 @@ pub data Recolored { box: Rect, key: Key, hash: u32 }
 // `checksum` is the CRC-32C of its pixels, and `placements` are its part of the next layout.
 pub data PackedStrip {
   bytes: List<u8> = [],
+  backdrop_size: Size = 0,
   checksum: u32,
+  carried: Size = 0,
   placements: List<Placement> = [],
   unfamiliar: List<Cell> = [],
   recolored: List<Recolored> = [],
@@ -104,7 +111,9 @@ pub simd fn pack(
 
   var packed = PackedStrip { checksum }
   behind.finish(edit packed.bytes)
+  packed.backdrop_size = packed.bytes.size
   carried = carrier.successors.count(successor => successor != gone)
+  packed.carried = carried
   offers = offers_for(finder.cells, carried, picture, strips, dictionary)
   for i, cell in finder.cells {
     if offers[i] is none { packed.unfamiliar.push(cell) }
@@ -239,10 +248,45 @@ inline fn PackedStrip.write_cell(
   }
 }
 
+// Noise takes more bytes than this for each pixel, and would be slow as leftovers. Text doesn't.
+const noise_bytes = 2
+
+// Puts the bytes into the form that a page has. That's done after the lessons, since those may have
+// the strips packed again, and leftovers are too slow to write twice. They're only tried if the
+// backdrop takes more than `slack` bytes, and a byte for each cell that carrying has saved.
+pub fn PackedStrip.finish_page(
+  edit self,
+  picture: Picture,
+  strip: Rect,
+  renditions: Renditions,
+  slack: Int,
+) {
+  var start: List<u8> = [0]
+  if slack + @carried < @backdrop_size < noise_bytes * strip.area()
+      and leftovers.write(picture, strip, @holes(renditions)) is some(left)
+      and left.size < @backdrop_size {
+    start.clear()
+    cursor.put_length_prefixed(edit start, left)
+    @bytes.remove_range(0, @backdrop_size)
+  }
+
+  @bytes = concat([start, @bytes])
+}
+
+fn PackedStrip.holes(self, renditions: Renditions) -> List<Hole> {
+  placed = @placements.map(placement => Hole {
+    box: placement.box(renditions.patch(placement.rendition)),
+    background: renditions.key(placement.rendition).colors.background,
+  })
+
+  placed + @unfamiliar.map(cell => Hole { box: cell.box, background: cell.colors.background })
+}
+
 // Fills in a strip's RGB bytes. Returns their checksum and the strip's cells, or
 // none if the bytes are damaged. `taught` has the cells from the lessons.
 pub fn unpack(
   bytes: [u8],
+  is_page: Bool,
   strips: Strips,
   number: Size,
   dictionary: Dictionary,
@@ -261,7 +305,10 @@ pub fn unpack(
 
   strip = strips.strip(number)
   var input = cursor.new(bytes)
-  var behind = backdrop.Reader.new(edit input, strips.width, strip.height()) catch _ { return none }
+  var behind = read_backdrop(edit input, is_page, strips.width, strip.height(), edit rgb) catch _ {
+    return none
+  }
+
   var stamps = if input.is_at_end() {
     Stamps {}
   } else {
@@ -282,6 +329,25 @@ pub fn unpack(
   }
 
   (checksum, stamps)
+}
+
+// Leftovers go straight into `rgb`, and then the reader has nothing more to do.
+fn read_backdrop(
+  edit input: Cursor,
+  is_page: Bool,
+  width: Side,
+  rows: Side,
+  edit rgb: [u8],
+) -> backdrop.Reader fails Damaged | cursor.Error {
+  proved require 0 < width * rows <= 1 << 20 and rgb.size == 3 * width * rows
+  claim never panics
+  claim terminates
+  claim if succeeds { result.width == width }
+
+  left: [u8] = if is_page { input.length_prefixed() } else { [] }
+  if left.is_empty() { return backdrop.Reader.new(edit input, width, rows) }
+  if not leftovers.read(left, width, rows, edit rgb) { fail Damaged {} }
+  backdrop.Reader.finished(width, rows)
 }
 
 simd fn read_cells(bytes: [u8], strips: Strips, number: Size, dictionary: Dictionary) -> Stamps? {

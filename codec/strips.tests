@@ -27,6 +27,7 @@ fn expect_round_trip(
     var restored = List.filled(3 * strips.strip(number).area(), u8(0))
     (checksum, stamps) = unpack(
       strip.bytes,
+      false,
       strips,
       number,
       unpacking,
