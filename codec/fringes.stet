@@ -3,62 +3,82 @@
 //
 // With gray smoothing, every pixel of an edge is a blend of the same two colors. With subpixel
 // smoothing, the ink reaches blue before red on the way into each letter, or else red before blue.
-import ./color { Color, level, mix }
+import random
+import ./color { Color, distance, level }
 import ./picture { Picture, color_at }
 
 // It looks at runs of pixels in scattered places, until it has seen enough edges.
 const run_length = 64
-const max_runs = 512
+const max_runs = 384
 const enough_edges = 48
 
-// A slighter edge says too little, since it's mostly rounding.
-const min_strength = 16
+// A fainter pixel says too little, since it's mostly rounding.
+const min_strength = 12
 
-// How many soft edges were seen, and how many had fringes.
-pub data Tally { edges: Int = 0, fringes: Int = 0 }
+// The soft edges that were seen. If only one channel changes, as in green on black, then fringes
+// can't be ruled out, and the edge is `unsure`.
+data Tally { bluer: Int = 0, redder: Int = 0, gray: Int = 0, unsure: Int = 0 }
 
-// Whether much of a screen's text has subpixel smoothing.
+fn Tally.edges(self) -> Int { @bluer + @redder + @gray + @unsure }
+
+// Whether much of a screen's text has subpixel smoothing. Noise leans both ways, and cancels out.
 pub fn is_page(picture: Picture) -> Bool {
-  Tally { edges, fringes } = tally(picture)
-  fringes >= 8 and 4 * fringes >= edges
+  tallies(picture).any(tally => {
+    fringes = (tally.bluer - tally.redder).abs() + tally.unsure
+    fringes >= 8 and 4 * fringes >= tally.edges()
+  })
+}
+
+// Whether most edges have fringes. They may lean either way, as they do where a word has been cut.
+pub fn is_mostly_fringed(picture: Picture) -> Bool {
+  tallies(picture).any(tally => 2 * tally.gray < tally.edges())
 }
 
 // On a display that's turned on its side, the fringes are above and below the letters.
-pub fn tally(picture: Picture) -> Tally {
-  (across, down) = (tally_by(picture.rgb, 1), tally_by(picture.rgb, picture.width))
-  if across.fringes >= down.fringes { across } else { down }
+fn tallies(picture: Picture) -> [Tally; 2] {
+  [tally_by(picture.rgb, 1), tally_by(picture.rgb, picture.width)]
 }
 
 // Neighbors are `step` pixels apart. A run counts once, so that a long rule can't outvote the text.
 fn tally_by(rgb: [u8], step: Int) -> Tally {
-  starts = rgb.size / 3 - 3 * step - run_length
-  var edges = 0, in_one_channel = 0, leaning = 0
-  for run in 0..min(max_runs, starts / run_length) {
-    start = (Int(mix(mix(1, u32(run)), 0) >> 8) * starts) >> 24
-    (outer, inner) = first_edge(rgb[3 * start..], step) else continue
-
-    // If only one channel changes, as in green on black, then fringes can't be ruled out.
-    if 8 * max(inner.red, max(inner.green, inner.blue)) >= 7 * inner.sum() {
-      in_one_channel += 1
-    } else {
-      leaning += outer.leaning(inner)
-    }
-
-    edges += 1
-    if edges == enough_edges { break }
+  starts = rgb.size / 3 - 4 * step - run_length
+  var tally = Tally {}, places = random.new(0)
+  for _ in 0..min(max_runs, starts / run_length) {
+    start = places.below(starts)
+    if first_edge(rgb[3 * start..], step) is some((outer, inner)) { tally.add(outer, inner) }
+    if tally.edges() == enough_edges { break }
   }
 
-  // Noise leans both ways, and cancels out.
-  Tally { edges, fringes: in_one_channel + leaning.abs() }
+  tally
 }
 
-// Finds two pixels of one color in a run, and then two that go further and further from it.
+fn Tally.add(edit self, outer: Ink, inner: Ink) {
+  // This is zero if they're in proportion, and rounding moves it by up to about the sums.
+  leaning = outer.blue * (inner.red + inner.green)
+    + outer.green * inner.red
+    - inner.blue * (outer.red + outer.green)
+    - inner.green * outer.red
+  if 8 * max(inner.red, max(inner.green, inner.blue)) >= 7 * inner.sum() {
+    @unsure += 1
+  } else if leaning.abs() <= outer.sum() + inner.sum() {
+    @gray += 1
+  } else if leaning > 0 {
+    @bluer += 1
+  } else {
+    @redder += 1
+  }
+}
+
+// Finds two pixels of one color in a run, and then two that go further and further from it. A faint
+// one may come between.
 fn first_edge(rgb: [u8], step: Int) -> (Ink, Ink)? {
   for at in 0..run_length {
     (background, first) = (color_at(rgb, at + step), color_at(rgb, at + 2 * step))
     if (first == background) | (color_at(rgb, at) != background) { continue }
-    (outer, inner) = (Ink.of(first, background), Ink.of(color_at(rgb, at + 3 * step), background))
-    if inner.sum() >= max(outer.sum() + 1, min_strength) { return (outer, inner) }
+    start = at + step * if distance(first, background) < min_strength { 3 } else { 2 }
+    outer = Ink.of(color_at(rgb, start), background)
+    inner = Ink.of(color_at(rgb, start + step), background)
+    if min_strength <= outer.sum() < inner.sum() { return (outer, inner) }
   }
 
   none
@@ -76,11 +96,3 @@ inline fn Ink.of(pixel: Color, background: Color) -> Ink {
 }
 
 inline fn Ink.sum(self) -> Int { @red + @green + @blue }
-
-// Returns 1 if it's nearer the blue end than the other is, -1 if it's nearer the red end, or 0 if
-// rounding could explain the difference.
-inline fn Ink.leaning(self, other: Ink) -> Int {
-  bluer = @blue * (other.red + other.green) + @green * other.red
-  redder = other.blue * (@red + @green) + other.green * @red
-  if (bluer - redder).abs() > @sum() + other.sum() { (bluer - redder).sign() } else { 0 }
-}

@@ -1,6 +1,6 @@
 import random
 import ../demo/board { draw_board }
-import ../demo/drawing { Font, Rounding, blank }
+import ../demo/drawing { Font, Rounding, blank, fill }
 import ../demo/page { draw_page }
 import ../smoothtext { Screen }
 
@@ -18,6 +18,11 @@ fn any_colors(seed: u32) -> (Color, Color) {
 test "subpixel text in any colors makes a page" (seed: u32) {
   (paper, ink) = any_colors(seed)
   expect looks_like_a_page(draw_page(150, 40, paper, seed, () => ink))
+}
+
+test "it does in colors that make most edges begin with a faint pixel" {
+  expect looks_like_a_page(draw_page(150, 40, 0xd9_4c_d5, 3_747_147_821, () => 0xa4_2d_55))
+  expect looks_like_a_page(draw_page(150, 40, 0xf9_77_97, 1_054_328_903, () => 0xba_f7_ba))
 }
 
 test "so it does on a display that's upside down, or on its side" {
@@ -40,4 +45,12 @@ test "nor is noise, or a blank screen of any size" {
   var rng = random.new(1)
   expect not looks_like_a_page(Screen { width: 99, height: 99, rgb: rng.bytes(3 * 99 * 99) })
   expect not looks_like_a_page(blank(each(0, 1, 70), each(0, 1, 70), 0))
+}
+
+// What's left of a page begins in the middle of a letter wherever a cell was lifted.
+test "text is still mostly fringed when it's cut into pieces" (seed: u32) {
+  (paper, ink) = any_colors(seed)
+  var page = draw_page(150, 40, paper, seed, () => ink)
+  for left in 0..150 by 9 { fill(edit page, left, 0, 3, 40, paper) }
+  expect is_mostly_fringed(Picture { width: 150, height: 40, rgb: page.rgb })
 }

@@ -21,8 +21,9 @@ pub fn write(picture: Picture, strip: Rect, holes: [Hole]) -> List<u8>? {
     }
   }
 
-  tally = fringes.tally(Picture { width: picture.width, height: strip.height(), rgb })
-  if 2 * tally.fringes <= tally.edges { return none }
+  if not fringes.is_mostly_fringed(Picture { width: picture.width, height: strip.height(), rgb }) {
+    return none
+  }
 
   var writer = Writer.new(patterns.slot_count)
   var pixels = List.filled_by(strip.area(), i => color_at(rgb, i))
