@@ -22,11 +22,14 @@ pub type Carrier {
   pub readonly successors: List<u32>,  // For each earlier placement, the rendition there now.
 }
 
+// Few cells stay in place by chance, and those cost more than they save, since each breaks up a
+// word. So a page's cells are only carried over if most of them have stayed.
 pub fn Carrier.new(
   picture: Picture,
   renditions: read Renditions,
   strip: Rect,
   earlier: [Placement],
+  is_page: Bool = false,
 ) -> Carrier {
   var in_order = spots.by_top(earlier, renditions, strip), tallest = 0
   var successors = earlier.map(placement => placement.rendition)
@@ -39,7 +42,24 @@ pub fn Carrier.new(
     false
   })
 
+  if is_page and not have_mostly_stayed(in_order, picture, renditions) {
+    in_order.clear()
+    successors.fill(gone)
+  }
+
   Carrier { picture, renditions, spots: in_order, tallest, successors }
+}
+
+const sample_size = 64
+
+fn have_mostly_stayed(all: [Spot], picture: Picture, renditions: Renditions) -> Bool {
+  var lead = 0
+  for i in 0..all.size by all.size / sample_size + 1 {
+    is_same = renditions.pixels(all[i].extent).has_same_pixels(picture.patch(all[i].box()))
+    lead += if is_same { 1 } else { -1 }
+  }
+
+  lead >= 0
 }
 
 // Checks the cells whose tops are above a row, and covers those that are still there.

@@ -5,7 +5,9 @@ import ./color { Color, level, rgb }
 import ./corrections { code_corrected }
 import ./dictionary { Dictionary }
 import ./geometry { Rect, largest_screen }
-import ./heading { Heading, Opening, Trail, code_heading, code_opening, unread }
+import ./heading {
+  Heading, Opening, Spacings, Trail, code_heading, code_opening, unread, usual_spacings,
+}
 import ./mask_table { Mask }
 import ./nudges { code_nudged }
 import ./numbers { code_number, number_slots }
@@ -15,7 +17,7 @@ import ./plain
 import ./range_coder { Reader }
 import ./renditions { Key }
 
-// Where each part of the model starts, after the headings' part. Only lessons need the last two.
+// Where each part of the model starts, after the headings' part. Each section needs more of them.
 const count_slots = heading.slot_count
 const as_before_odds = count_slots + number_slots
 const nudged_odds = as_before_odds + 1
@@ -26,13 +28,15 @@ const correction_slots = replaced_odds + 2
 const plain_slots = correction_slots + corrections.slot_count
 const mask_slots = plain_slots + plain.slot_count
 const pattern_slots = mask_slots + plain.slot_count
+const page_spacings = Spacings { start: pattern_slots + patterns.slot_count, bits: 17 }
+const page_slot_count = page_spacings.start + (1 << page_spacings.bits)
 pub const strip_slot_count = mask_slots
 
-// The part of a packet that a cell is in. A page's lessons have a larger model.
-pub table Section | slot_count: Size                    | may_teach: Bool {
-  strip           | strip_slot_count                    | false
-  lessons         | pattern_slots                       | true
-  page_lessons    | pattern_slots + patterns.slot_count | true
+// The part of a packet that a cell is in. A page has far more masks, and so more pairs of them.
+pub table Section | slot_count: Size | may_teach: Bool | spacings: Spacings {
+  strip           | strip_slot_count | false           | usual_spacings
+  lessons         | pattern_slots    | true            | usual_spacings
+  page_lessons    | page_slot_count  | true            | page_spacings
 }
 
 // The cell that's being coded. A writer fills this in beforehand, and a reader has it filled in. A
@@ -119,8 +123,15 @@ pub inline fn code_cell<C: Coder>(
       and opening.is_in_range()
       and screen.is_on_a_screen())
 
-  draft.heading = code_heading(edit coder, trail, opening, dictionary.masks, screen, draft.heading)
-    else return false
+  draft.heading = code_heading(
+    edit coder,
+    trail,
+    opening,
+    dictionary.masks,
+    screen,
+    draft.heading,
+    section.spacings,
+  ) else return false
   if draft.heading.kind is :known(number)
       and coder.code_bit(as_before_odds, draft.rendition is not none) {
     if draft.rendition is none {

@@ -67,7 +67,11 @@ pub const size_bytes = 2
 
 const hash_bits = 10
 const hashed = 1 << hash_bits
-const spacing_bits = 13
+
+// Where the spacings of pairs of masks are remembered: in `1 << bits` slots from `start`.
+pub data Spacings { start: Size, bits: SpacingBits }
+
+type SpacingBits = Int where 1 <= it <= 24
 
 // Where each part of a palette starts.
 const listed_colors = 0
@@ -83,8 +87,8 @@ const likely_odds = kind_odds + 4
 const spacing_odds = likely_odds + 2
 const color_odds = spacing_odds + 1
 const mask_odds = color_odds + 4
-const spacings = mask_odds + 2 * number_slots
-const across_odds = spacings + (1 << spacing_bits)
+pub const usual_spacings = Spacings { start: mask_odds + 2 * number_slots, bits: 13 }
+const across_odds = usual_spacings.start + (1 << usual_spacings.bits)
 const down_odds = across_odds + 2 * number_slots
 const last_inks = down_odds + 2 * number_slots
 const backgrounds = last_inks + hashed
@@ -168,8 +172,10 @@ pub inline fn code_heading<C: Coder>(
   masks: MaskTable,
   screen: Rect,
   given: Heading,
+  spacings: Spacings = usual_spacings,
 ) -> Heading? {
   proved require coder.has_slots(0, slot_count)
+    and coder.has_slots(spacings.start, 1 << spacings.bits)
   proved require not C.is_reader
     or (given == unread and trail.last.box.is_small() and opening.is_in_range())
   claim coder.is_past(old coder)
@@ -186,8 +192,13 @@ pub inline fn code_heading<C: Coder>(
   }
 
   last = trail.last.box
-  step = opening.step
-    else code_spacing(edit coder, trail.last_key, kind.key(), step_between(last, given.box))
+  step = opening.step else code_spacing(
+    edit coder,
+    spacings,
+    trail.last_key,
+    kind.key(),
+    step_between(last, given.box),
+  )
   (left, bottom) = (last.right + step.across, last.bottom + step.down)
   box = Rect { left, top: bottom - height, right: left + width, bottom }
   if height > max_height or not screen.contains(box) { return none }
@@ -238,12 +249,19 @@ fn code_step<C: Coder>(edit coder: C, half: Int, given: Step) -> Step {
 }
 
 // A font puts the same space between a pair of characters each time, so that's remembered.
-inline fn code_spacing<C: Coder>(edit coder: C, before: u32, after: u32, given: Step) -> Step {
+inline fn code_spacing<C: Coder>(
+  edit coder: C,
+  spacings: Spacings,
+  before: u32,
+  after: u32,
+  given: Step,
+) -> Step {
   proved require coder.has_slots(0, slot_count)
+    and coder.has_slots(spacings.start, 1 << spacings.bits)
   proved require not C.is_reader or given.is_small()
   claim coder.is_past(old coder) and result.is_in_range()
 
-  slot = spacings + Int(mix(mix(0, before), after) >> (32 - spacing_bits))
+  slot = spacings.start + Int(mix(mix(0, before), after) >> (32 - spacings.bits))
   saved = coder.recall(slot)
   usual = Step { across: Int(saved >> 8) - 1, down: i8.wrap(saved) }
   if saved != 0 and coder.code_bit(spacing_odds, given == usual) { return usual }

@@ -1,5 +1,6 @@
 // Codes the cells that the dictionary had no renditions of when the screen began, and learns from
-// each in turn. It's the one part of a screen that isn't spread over the cores.
+// each in turn. It's the one part of a screen that isn't spread over the cores. A new page's
+// familiar cells are here too.
 import ./cells { Draft, Section, code_count, learn_from, read_cell, read_opening }
 import ./chooser { Chooser, Counts, Offer, lookalike }
 import ./coder { Coder }
@@ -40,10 +41,11 @@ pub data Lessons {
 // has no room for take as long as the first did.
 pub fn can_afford_copies(strips: Strips, packed: [PackedStrip], dictionary: Dictionary) -> Bool {
   allowance = allowance_for(strips.budgeted_area())
-  if packed.sum(strip => strip.unfamiliar.sum(cell => cell.box.area())) <= allowance { return true }
+  if packed.sum(strip => strip.for_lessons.sum(unfamiliar_area)) <= allowance { return true }
 
   var room = dictionary.room(), is_remembered = Map<u32, Bool>(), firsts = 0, slow_copies = 0
-  for cell in unfamiliar_cells(strips, packed) {
+  for cell in lesson_cells(strips, packed) {
+    if cell.rendition is not none { continue }
     if is_remembered.get(cell.hash) is some(is_quick) {
       if not is_quick { slow_copies += cell.box.area() }
     } else {
@@ -54,6 +56,10 @@ pub fn can_afford_copies(strips: Strips, packed: [PackedStrip], dictionary: Dict
   }
 
   slow_copies == 0 or firsts + slow_copies <= allowance
+}
+
+fn unfamiliar_area(cell: Cell) -> Int {
+  if cell.rendition is none { cell.box.area() } else { 0 }
 }
 
 // Finding and weighing a mask that fits badly can take four times as long as writing the cell does.
@@ -77,7 +83,7 @@ pub simd fn write(
   claim if fails Full { forgetting } { would_make_room(forgetting, old dictionary) }
 
   strips = Strips { width: picture.width, height: picture.height }
-  found = unfamiliar_cells(strips, packed)
+  found = lesson_cells(strips, packed)
   if found.is_empty() { return Lessons {} }
 
   // What earlier screens left may be forgotten to make room, but not this screen's own. If those
@@ -147,12 +153,12 @@ pub simd fn write(
 }
 
 // A cell that crosses from one strip to another is usually found in both, and is listed once.
-fn unfamiliar_cells(strips: Strips, packed: [PackedStrip]) -> List<Cell> {
+fn lesson_cells(strips: Strips, packed: [PackedStrip]) -> List<Cell> {
   var found = List<Cell>(), crossing = Set<(Int, Int, Int, Int)>()
-  found.reserve_exact(packed.sum(strip => strip.unfamiliar.size))
+  found.reserve_exact(packed.sum(strip => strip.for_lessons.size))
   for number, one in packed {
     strip = strips.strip(number)
-    for cell in one.unfamiliar {
+    for cell in one.for_lessons {
       box = cell.box
       if strip.contains(box) or crossing.add((box.left, box.top, box.right, box.bottom)) {
         found.push(cell)

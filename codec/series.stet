@@ -62,7 +62,7 @@ fn try_to_pack(
 
   Picture { width, height, .. } = picture
   is_page = fringes.is_page(picture)
-  var packed = pack_strips(picture, dictionary)
+  var packed = pack_strips(picture, is_page, dictionary)
   taught = lessons.write(picture, is_page, edit packed, edit dictionary)
   for edit strip in packed {
     for cell in strip.recolored {
@@ -94,13 +94,14 @@ fn try_to_pack(
 }
 
 // Whether the dictionary will remember the strips' cells is known only once they've all been found.
-fn pack_strips(picture: Picture, dictionary: Dictionary) -> List<PackedStrip> {
+fn pack_strips(picture: Picture, is_page: Bool, dictionary: Dictionary) -> List<PackedStrip> {
   cut = Strips { width: picture.width, height: picture.height }
-  packed = parallel.filled_by(cut.count(), number => strips.pack(picture, number, dictionary))
+  packed =
+    parallel.filled_by(cut.count(), number => strips.pack(picture, number, dictionary, is_page))
   if lessons.can_afford_copies(cut, packed, dictionary) { return packed }
   parallel.filled_by(
     cut.count(),
-    number => strips.pack(picture, number, dictionary, are_copies_free: false),
+    number => strips.pack(picture, number, dictionary, is_page, are_copies_free: false),
   )
 }
 

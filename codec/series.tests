@@ -1,6 +1,7 @@
 import random
 import ../demo/collage { Collage }
 import ../demo/drawing { Font, blank, fill }
+import ../demo/page { Prose }
 import ./color { Color }
 
 // A difference might not spoil a screen until much later, or only in a rare case.
@@ -39,7 +40,7 @@ fn expect_in_step(
 test "both ends have the same dictionary and layout after every screen" (seed: u32) {
   set_time_limit(120s)
   var rng = random.new(seed), collage = Collage.new(seed, 120, 50)
-  limit = [1500, 3000, 6000, 20_000, 100_000][rng.below(5)]
+  limit = [1500, 3000, 48_000, 20_000, 100_000][rng.below(5)]
   var packing = Dictionary.new(limit), unpacking = Dictionary.new(limit)
   for _ in 0..6 {
     screen = collage.next_screen(12)
@@ -76,4 +77,30 @@ test "they still do when strips bring new renditions, until there's no room and 
   })
 
   expect ways == [:nothing, :nothing, :nothing, :renditions]
+}
+
+// At this width, a strip has 16 rows, so the second line is in two. Returns the size of its
+// lessons.
+fn expect_page_in_step(seeds: [Int], edit packing: Dictionary, edit unpacking: Dictionary) -> Size {
+  prose = Prose { width: 16_000, height: 40, inks: [0, 0x80_00_00, 0x00_40_80], vocabulary: 60 }
+  text = prose.draw(line => seeds[line])
+  var rgb = blank(32_768, 40, prose.paper).rgb
+  for y in 0..40 {
+    rgb.chunk(y, 3 * 32_768)[..48_000].copy_from(text.rgb.chunk(y, 48_000))
+  }
+
+  bytes = pack(Picture { width: 32_768, height: 40, rgb }, 0, :nothing, edit packing).bytes
+  parts = packet.read(bytes) else panic("the packet was refused")
+  expect parts.header.is_page and unpack(parts, edit unpacking) == rgb
+  expect_same_contents(packing, unpacking, parts.strips.size)
+  parts.lessons.size
+}
+
+test "a page's familiar cells are lessons too, unless they've stayed where they were" {
+  set_time_limit(120s)
+  var packing = Dictionary.new(2 << 20), unpacking = Dictionary.new(2 << 20)
+  sizes = [[1, 2, 3], [1, 2, 3], [3, 1, 2], [3, 1, 2]].map(
+    seeds => expect_page_in_step(seeds, edit packing, edit unpacking)
+  )
+  expect 20 * sizes[1] < sizes[2] and 20 * sizes[3] < sizes[2] < sizes[0]
 }

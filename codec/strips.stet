@@ -86,16 +86,21 @@ pub data PackedStrip {
   checksum: u32,
   carried: Size = 0,
   placements: List<Placement> = [],
-  unfamiliar: List<Cell> = [],
+  for_lessons: List<Cell> = [],
   recolored: List<Recolored> = [],
   counts: Counts = Counts {},
 }
+
+// Each strip learns anew how often each mask comes up, and how far it is from the last. With more
+// masks than this, that costs a new page too much, so all its cells are left for the lessons.
+const few_masks = 256
 
 // Unless `are_copies_free`, copies of an unfamiliar cell count against the strip's allowance.
 pub simd fn pack(
   picture: Picture,
   number: Size,
   dictionary: Dictionary,
+  is_page: Bool = false,
   are_copies_free: Bool = true,
 ) -> PackedStrip {
   strips = Strips { width: picture.width, height: picture.height }
@@ -106,7 +111,7 @@ pub simd fn pack(
   // strip.
   var finder =
     Finder.new(picture, dictionary.renditions, strip, strip.area(), strips.share(), are_copies_free)
-  var carrier = Carrier.new(picture, dictionary.renditions, strip, earlier)
+  var carrier = Carrier.new(picture, dictionary.renditions, strip, earlier, is_page)
   (behind, checksum) = scan(picture, strip, edit carrier, edit finder)
 
   var packed = PackedStrip { checksum }
@@ -114,16 +119,21 @@ pub simd fn pack(
   packed.backdrop_size = packed.bytes.size
   carried = carrier.successors.count(successor => successor != gone)
   packed.carried = carried
-  offers = offers_for(finder.cells, carried, picture, strips, dictionary)
-  for i, cell in finder.cells {
-    if offers[i] is none { packed.unfamiliar.push(cell) }
+  offers = if is_page and finder.cells.size > carried and dictionary.masks.size > few_masks {
+    List<Offer?>.filled(finder.cells.size, none)
+  } else {
+    offers_for(finder.cells, carried, picture, strips, dictionary)
   }
 
-  if carried == 0 and packed.unfamiliar.size == offers.size { return packed }
+  for i, cell in finder.cells {
+    if offers[i] is none { packed.for_lessons.push(cell) }
+  }
+
+  if carried == 0 and packed.for_lessons.size == offers.size { return packed }
   var chooser = Chooser.new(:strip)
   packed.placements.reserve(earlier.size + offers.size)
   packed.write_carried(edit chooser, picture, strip, dictionary, earlier, carrier.successors)
-  _ = code_count(edit chooser.writer, offers.size - packed.unfamiliar.size)
+  _ = code_count(edit chooser.writer, offers.size - packed.for_lessons.size)
   for i, cell in finder.cells {
     offer = chooser.vet(dictionary, picture, cell, offers[i] else continue)
     opening = chooser.open(cell, offer)
@@ -279,7 +289,7 @@ fn PackedStrip.holes(self, renditions: Renditions) -> List<Hole> {
     background: renditions.key(placement.rendition).colors.background,
   })
 
-  placed + @unfamiliar.map(cell => Hole { box: cell.box, background: cell.colors.background })
+  placed + @for_lessons.map(cell => Hole { box: cell.box, background: cell.colors.background })
 }
 
 // Fills in a strip's RGB bytes. Returns their checksum and the strip's cells, or
