@@ -43,8 +43,15 @@ pub fn can_afford_copies(strips: Strips, packed: [PackedStrip], dictionary: Dict
   allowance = allowance_for(strips.budgeted_area())
   if packed.sum(strip => strip.for_lessons.sum(unfamiliar_area)) <= allowance { return true }
 
+  (firsts, slow_copies) = unfamiliar_areas(lesson_cells(strips, packed), dictionary)
+  slow_copies == 0 or firsts + slow_copies <= allowance
+}
+
+// Returns the area of the different unfamiliar cells, and that of the copies of those that the
+// dictionary has no room for.
+fn unfamiliar_areas(found: [Cell], dictionary: Dictionary) -> (Int, Int) {
   var room = dictionary.room(), is_remembered = Map<u32, Bool>(), firsts = 0, slow_copies = 0
-  for cell in lesson_cells(strips, packed) {
+  for cell in found {
     if cell.rendition is not none { continue }
     if is_remembered.get(cell.hash) is some(is_quick) {
       if not is_quick { slow_copies += cell.box.area() }
@@ -55,7 +62,15 @@ pub fn can_afford_copies(strips: Strips, packed: [PackedStrip], dictionary: Dict
     }
   }
 
-  slow_copies == 0 or firsts + slow_copies <= allowance
+  (firsts, slow_copies)
+}
+
+// Pages keep bringing rare runs of letters, so they fill any dictionary, but by then it has the
+// common ones. Forgetting those is only worth it if room is lacking for a sixteenth of the lessons,
+// and for a pixel more for each cell that the strips have placed.
+fn needs_room(found: [Cell], packed: [PackedStrip], dictionary: Dictionary) -> Bool {
+  placed = packed.sum(strip => strip.placements.size)
+  unfamiliar_areas(found, dictionary).1 > found.sum(cell => cell.box.area()) / 16 + placed
 }
 
 fn unfamiliar_area(cell: Cell) -> Int {
@@ -86,10 +101,16 @@ pub simd fn write(
   found = lesson_cells(strips, packed)
   if found.is_empty() { return Lessons {} }
 
+  if is_page and needs_room(found, packed, dictionary) {
+    if dictionary.masks.is_half_full() { fail Full { forgetting: :everything } }
+    if dictionary.renditions.is_half_full() { fail Full { forgetting: :renditions } }
+  }
+
   // What earlier screens left may be forgotten to make room, but not this screen's own. If those
-  // don't all fit, learning them over and over would cost more than their plain pixels.
-  (has_old_masks, has_old_renditions) =
-    (dictionary.masks.is_half_full(), dictionary.renditions.is_half_full())
+  // don't all fit, learning them over and over would cost more than their plain pixels. A page
+  // has just had its chance.
+  has_old_masks = not is_page and dictionary.masks.is_half_full()
+  has_old_renditions = not is_page and dictionary.renditions.is_half_full()
   var chooser = Chooser.new(section_for(is_page))
   var counts = Counts {}, overdue = Forgetting.nothing, patience = strips.patience()
   var copies = Map<u32, Int>()
