@@ -5,9 +5,7 @@ import ./color { Color, level, rgb }
 import ./corrections { code_corrected }
 import ./dictionary { Dictionary }
 import ./geometry { Rect, largest_screen }
-import ./heading {
-  Heading, Opening, Spacings, Trail, code_heading, code_opening, unread, usual_spacings,
-}
+import ./heading { Heading, Opening, Trail, code_heading, code_opening, unread }
 import ./mask_table { Mask }
 import ./nudges { code_nudged }
 import ./numbers { code_number, number_slots }
@@ -28,15 +26,14 @@ const correction_slots = replaced_odds + 2
 const plain_slots = correction_slots + corrections.slot_count
 const mask_slots = plain_slots + plain.slot_count
 const pattern_slots = mask_slots + plain.slot_count
-const page_spacings = Spacings { start: pattern_slots + patterns.slot_count, bits: 17 }
-const page_slot_count = page_spacings.start + (1 << page_spacings.bits)
+const page_heading_slots = pattern_slots + patterns.slot_count
 pub const strip_slot_count = mask_slots
 
-// The part of a packet that a cell is in. A page has far more masks, and so more pairs of them.
-pub table Section | slot_count: Size | may_teach: Bool | spacings: Spacings {
-  strip           | strip_slot_count | false           | usual_spacings
-  lessons         | pattern_slots    | true            | usual_spacings
-  page_lessons    | page_slot_count  | true            | page_spacings
+// The part of a packet that a cell is in.
+pub table Section | slot_count: Size                             | may_teach: Bool {
+  strip           | strip_slot_count                             | false
+  lessons         | pattern_slots                                | true
+  page_lessons    | page_heading_slots + heading.page_slot_count | true
 }
 
 // The cell that's being coded. A writer fills this in beforehand, and a reader has it filled in. A
@@ -123,6 +120,7 @@ pub inline fn code_cell<C: Coder>(
       and opening.is_in_range()
       and screen.is_on_a_screen())
 
+  page_slots: Size? = if section is :page_lessons { page_heading_slots } else { none }
   draft.heading = code_heading(
     edit coder,
     trail,
@@ -130,7 +128,7 @@ pub inline fn code_cell<C: Coder>(
     dictionary.masks,
     screen,
     draft.heading,
-    section.spacings,
+    page_slots,
   ) else return false
   if draft.heading.kind is :known(number)
       and coder.code_bit(as_before_odds, draft.rendition is not none) {

@@ -10,6 +10,7 @@ import ./mask_table { MaskTable }
 import ./numbers { code_number, code_signed, code_wide, number_slots }
 import ./picture { max_height, max_width }
 import ./renditions { Key }
+import ./sequence { code_mask_number }
 
 pub type Kind =
   | known(Int)  // It uses the mask with this number.
@@ -67,11 +68,7 @@ pub const size_bytes = 2
 
 const hash_bits = 10
 const hashed = 1 << hash_bits
-
-// Where the spacings of pairs of masks are remembered: in `1 << bits` slots from `start`.
-pub data Spacings { start: Size, bits: SpacingBits }
-
-type SpacingBits = Int where 1 <= it <= 24
+const spacing_bits = 13
 
 // Where each part of a palette starts.
 const listed_colors = 0
@@ -87,13 +84,22 @@ const likely_odds = kind_odds + 4
 const spacing_odds = likely_odds + 2
 const color_odds = spacing_odds + 1
 const mask_odds = color_odds + 4
-pub const usual_spacings = Spacings { start: mask_odds + 2 * number_slots, bits: 13 }
-const across_odds = usual_spacings.start + (1 << usual_spacings.bits)
+const spacings = mask_odds + 2 * number_slots
+const across_odds = spacings + (1 << spacing_bits)
 const down_odds = across_odds + 2 * number_slots
 const last_inks = down_odds + 2 * number_slots
 const backgrounds = last_inks + hashed
 const inks = backgrounds + palette_slots
 pub const slot_count = inks + palette_slots
+
+// A page has far more masks, and so more pairs of them. Its headings have a second block of slots.
+const page_spacing_bits = 17
+const page_spacings = sequence.slot_count
+pub const page_slot_count = page_spacings + (1 << page_spacing_bits)
+
+pub spec fn has_page_slots<C: Coder>(coder: C, page_slots: Size?) -> Bool {
+  if page_slots is some(start) { coder.has_slots(start, page_slot_count) } else { true }
+}
 
 pub inline fn code_opening<C: Coder>(
   edit coder: C,
@@ -172,16 +178,15 @@ pub inline fn code_heading<C: Coder>(
   masks: MaskTable,
   screen: Rect,
   given: Heading,
-  spacings: Spacings = usual_spacings,
+  page_slots: Size? = none,
 ) -> Heading? {
-  proved require coder.has_slots(0, slot_count)
-    and coder.has_slots(spacings.start, 1 << spacings.bits)
+  proved require coder.has_slots(0, slot_count) and has_page_slots(coder, page_slots)
   proved require not C.is_reader
     or (given == unread and trail.last.box.is_small() and opening.is_in_range())
   claim coder.is_past(old coder)
   claim if result is some(heading) { heading.is_allowed(masks, screen) }
 
-  kind = code_kind(edit coder, opening, given.kind)
+  kind = code_kind(edit coder, page_slots, trail, opening, given.kind)
   (width, height) = if kind is :known(number) {
     if number >= masks.size { return none }
     mask = masks.get(number)
@@ -194,7 +199,7 @@ pub inline fn code_heading<C: Coder>(
   last = trail.last.box
   step = opening.step else code_spacing(
     edit coder,
-    spacings,
+    page_slots,
     trail.last_key,
     kind.key(),
     step_between(last, given.box),
@@ -219,8 +224,14 @@ inline fn is_neighbor(last: Rect, box: Rect) -> Bool {
   0 <= box.left - last.right <= 4 + (height >> 3) and (box.bottom - last.bottom).abs() <= height + 4
 }
 
-inline fn code_kind<C: Coder>(edit coder: C, opening: Opening, given: Kind) -> Kind {
-  proved require coder.has_slots(0, slot_count)
+inline fn code_kind<C: Coder>(
+  edit coder: C,
+  page_slots: Size?,
+  trail: Trail,
+  opening: Opening,
+  given: Kind,
+) -> Kind {
+  proved require coder.has_slots(0, slot_count) and has_page_slots(coder, page_slots)
   proved require not C.is_reader or given is :plain
   claim coder.is_past(old coder) and if result is :known(number) { number >= 0 } else { true }
 
@@ -233,6 +244,11 @@ inline fn code_kind<C: Coder>(edit coder: C, opening: Opening, given: Kind) -> K
   odds = kind_odds + 2 * Int(is_jump)
   if coder.code_bit(odds, given is :known(_)) {
     number = if given is :known(known) { known } else { 0 }
+    if page_slots is some(slots) {
+      keys = (trail.last_key, trail.key_before_last)
+      return :known(code_mask_number(edit coder, slots, keys, is_jump, number))
+    }
+
     return :known(code_number(edit coder, mask_odds + Int(is_jump) * number_slots, number))
   }
 
@@ -251,17 +267,22 @@ fn code_step<C: Coder>(edit coder: C, half: Int, given: Step) -> Step {
 // A font puts the same space between a pair of characters each time, so that's remembered.
 inline fn code_spacing<C: Coder>(
   edit coder: C,
-  spacings: Spacings,
+  page_slots: Size?,
   before: u32,
   after: u32,
   given: Step,
 ) -> Step {
-  proved require coder.has_slots(0, slot_count)
-    and coder.has_slots(spacings.start, 1 << spacings.bits)
+  proved require coder.has_slots(0, slot_count) and has_page_slots(coder, page_slots)
   proved require not C.is_reader or given.is_small()
   claim coder.is_past(old coder) and result.is_in_range()
 
-  slot = spacings.start + Int(mix(mix(0, before), after) >> (32 - spacings.bits))
+  pair = mix(mix(0, before), after)
+  slot = if page_slots is some(slots) {
+    slots + page_spacings + Int(pair >> (32 - page_spacing_bits))
+  } else {
+    spacings + Int(pair >> (32 - spacing_bits))
+  }
+
   saved = coder.recall(slot)
   usual = Step { across: Int(saved >> 8) - 1, down: i8.wrap(saved) }
   if saved != 0 and coder.code_bit(spacing_odds, given == usual) { return usual }
