@@ -21,6 +21,9 @@ data Tally { bluer: Int = 0, redder: Int = 0, gray: Int = 0, unsure: Int = 0 }
 
 fn Tally.edges(self) -> Int { @bluer + @redder + @gray + @unsure }
 
+// Most screens are, and stopping early keeps them quick.
+fn Tally.is_plainly_gray(self) -> Bool { @gray >= 16 + 3 * (@edges() - @gray) }
+
 // Whether much of a screen's text has subpixel smoothing. Noise leans both ways, and cancels out.
 pub fn is_page(picture: Picture) -> Bool {
   tallies(picture).any(tally => {
@@ -46,7 +49,7 @@ fn tally_by(rgb: [u8], step: Int) -> Tally {
   for _ in 0..min(max_runs, starts / run_length) {
     start = places.below(starts)
     if first_edge(rgb[3 * start..], step) is some((outer, inner)) { tally.add(outer, inner) }
-    if tally.edges() == enough_edges { break }
+    if tally.edges() == enough_edges or tally.is_plainly_gray() { break }
   }
 
   tally

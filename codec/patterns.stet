@@ -68,32 +68,24 @@ pub fn code_rows<C: Coder>(
   proved require not C.is_reader or (width > 0 and pixels.size % width == 0)
   claim coder.is_past(old coder)
 
-  var is_repeat = false
   for start in 0..pixels.size by width {
     invariant start % width == 0 and coder.is_past(old coder)
 
     if coder.has_given_up() { return }
     (above, higher) = (max(start - width, 0), max(start - 2 * width, 0))
-    is_repeat = start > 0
-      and coder.code_bit(
-        slots + repeat_odds + Int(is_repeat),
-        pixels[above..start] == pixels[start..start + width],
-      )
-
-    if is_repeat {
-      pixels.copy_items(above, start, width)
-    } else {
-      code_row(
-        edit coder,
-        slots,
-        pixels[higher..above],
-        pixels[above..start],
-        edit pixels[start..start + width],
-        outside,
-      )
-    }
+    code_row(
+      edit coder,
+      slots,
+      pixels[higher..above],
+      pixels[above..start],
+      edit pixels[start..start + width],
+      outside,
+    )
   }
 }
+
+// Where the last two rows are the same for this many pixels, one decision says if this one is too.
+const span = 32
 
 // `higher` is the row over `above`. Either is empty if there's no such row.
 simd fn code_row<C: Coder>(
@@ -107,23 +99,36 @@ simd fn code_row<C: Coder>(
   proved require coder.has_slots(slots, slot_count)
   claim coder.is_past(old coder)
 
-  var left = outside, far_left = outside, outcome = Outcome.first_guess
-  for x, edit pixel in row {
-    near = Neighbors {
-      left,
-      above: above.get(x) else outside,
-      above_left: above.get(x - 1) else outside,
-      above_right: above.get(x + 1) else outside,
+  var is_repeat = false, outcome = Outcome.first_guess
+  for start in 0..row.size by span {
+    end = min(start + span, row.size)
+    is_repeat = end <= min(higher.size, above.size)
+      and higher[start..end] == above[start..end]
+      and coder.code_bit(slots + repeat_odds + Int(is_repeat), row[start..end] == above[start..end])
+    if is_repeat {
+      row[start..end].copy_from(above[start..end])
+      continue
     }
 
-    narrow = mix(mix(1, near.left), near.above)
-    middle = mix(mix(narrow, near.above_left), near.above_right)
-    var far = mix(mix(0, above.get(x - 2) else outside), above.get(x + 2) else outside)
-    for column in x - 1..=x + 1 { far = mix(far, higher.get(column) else outside) }
-    wide = mix(mix(far, far_left), middle)
+    var left = row.get(start - 1) else outside, far_left = row.get(start - 2) else outside
+    for x in start..end {
+      near = Neighbors {
+        left,
+        above: above.get(x) else outside,
+        above_left: above.get(x - 1) else outside,
+        above_right: above.get(x + 1) else outside,
+      }
 
-    (pixel, outcome) = code_pixel(edit coder, slots, [wide, middle, narrow], near, outcome, pixel)
-    (left, far_left) = (pixel, left)
+      narrow = mix(mix(1, near.left), near.above)
+      middle = mix(mix(narrow, near.above_left), near.above_right)
+      var far = mix(mix(0, above.get(x - 2) else outside), above.get(x + 2) else outside)
+      for step in 0..3 { far = mix(far, higher.get(x + step - 1) else outside) }
+      wide = mix(mix(far, far_left), middle)
+
+      (row[x], outcome) =
+        code_pixel(edit coder, slots, [wide, middle, narrow], near, outcome, row[x])
+      (left, far_left) = (row[x], left)
+    }
   }
 }
 
