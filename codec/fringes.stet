@@ -5,6 +5,8 @@
 // smoothing, the ink reaches blue before red on the way into each letter, or else red before blue.
 import random
 import ./color { Color, distance, level }
+import ./cover { Cover }
+import ./geometry { Rect }
 import ./picture { Picture, color_at }
 
 // It looks at runs of pixels in scattered places, until it has seen enough edges.
@@ -26,29 +28,43 @@ fn Tally.is_plainly_gray(self) -> Bool { @gray >= 16 + 3 * (@edges() - @gray) }
 
 // Whether much of a screen's text has subpixel smoothing. Noise leans both ways, and cancels out.
 pub fn is_page(picture: Picture) -> Bool {
-  tallies(picture).any(tally => {
+  tallies(picture, _ => true).any(tally => {
     fringes = (tally.bluer - tally.redder).abs() + tally.unsure
     fringes >= 8 and 4 * fringes >= tally.edges()
   })
 }
 
-// Whether most edges have fringes. They may lean either way, as they do where a word has been cut.
-pub fn is_mostly_fringed(picture: Picture) -> Bool {
-  tallies(picture).any(tally => 2 * tally.gray < tally.edges())
+// Whether most of the edges that show in a strip have fringes, and so aren't a chart's or a
+// photograph's.
+pub fn is_text_left(picture: Picture, strip: Rect, cover: Cover) -> Bool {
+  rows = Picture {
+    ..picture,
+    height: strip.height(),
+    rgb: picture.from(0, strip.top)[..3 * strip.area()],
+  }
+
+  seen = tallies(rows, at => {
+    (x, y) = (at % picture.width, strip.top + at / picture.width)
+    (cover.word(x / 64, y) >> (x % 64)) & 1 == 0
+  })
+
+  seen.any(tally => 2 * tally.gray < tally.edges())
 }
 
 // On a display that's turned on its side, the fringes are above and below the letters.
-fn tallies(picture: Picture) -> [Tally; 2] {
-  [tally_by(picture.rgb, 1), tally_by(picture.rgb, picture.width)]
+fn tallies(picture: Picture, shows: fn(Int) -> Bool) -> [Tally; 2] {
+  [tally_by(picture.rgb, 1, shows), tally_by(picture.rgb, picture.width, shows)]
 }
 
 // Neighbors are `step` pixels apart. A run counts once, so that a long rule can't outvote the text.
-fn tally_by(rgb: [u8], step: Int) -> Tally {
+fn tally_by(rgb: [u8], step: Int, shows: fn(Int) -> Bool) -> Tally {
   starts = rgb.size / 3 - 4 * step - run_length
   var tally = Tally {}, places = random.new(0)
   for _ in 0..min(max_runs, starts / run_length) {
-    start = places.below(starts)
-    if first_edge(rgb[3 * start..], step) is some((outer, inner)) { tally.add(outer, inner) }
+    if first_edge(rgb, places.below(starts), step, shows) is some((outer, inner)) {
+      tally.add(outer, inner)
+    }
+
     if tally.edges() == enough_edges or tally.is_plainly_gray() { break }
   }
 
@@ -74,10 +90,11 @@ fn Tally.add(edit self, outer: Ink, inner: Ink) {
 
 // Finds two pixels of one color in a run, and then two that go further and further from it. A faint
 // one may come between.
-fn first_edge(rgb: [u8], step: Int) -> (Ink, Ink)? {
-  for at in 0..run_length {
+fn first_edge(rgb: [u8], run: Int, step: Int, shows: fn(Int) -> Bool) -> (Ink, Ink)? {
+  for at in run..run + run_length {
     (background, first) = (color_at(rgb, at + step), color_at(rgb, at + 2 * step))
     if (first == background) | (color_at(rgb, at) != background) { continue }
+    if not shows(at + 2 * step) { continue }
     start = at + step * if distance(first, background) < min_strength { 3 } else { 2 }
     outer = Ink.of(color_at(rgb, start), background)
     inner = Ink.of(color_at(rgb, start + step), background)

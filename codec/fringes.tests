@@ -1,6 +1,6 @@
 import random
 import ../demo/board { draw_board }
-import ../demo/drawing { Font, Rounding, blank, fill }
+import ../demo/drawing { Font, Rounding, blank }
 import ../demo/page { draw_page }
 import ../smoothtext { Screen }
 
@@ -47,10 +47,14 @@ test "nor is noise, or a blank screen of any size" {
   expect not looks_like_a_page(blank(each(0, 1, 70), each(0, 1, 70), 0))
 }
 
-// What's left of a page begins in the middle of a letter wherever a cell was lifted.
-test "text is still mostly fringed when it's cut into pieces" (seed: u32) {
+test "text is left on a strip until all of it is hidden" (seed: u32) {
   (paper, ink) = any_colors(seed)
-  var page = draw_page(150, 40, paper, seed, () => ink)
-  for left in 0..150 by 9 { fill(edit page, left, 0, 3, 40, paper) }
-  expect is_mostly_fringed(Picture { width: 150, height: 40, rgb: page.rgb })
+  page = draw_page(300, 80, paper, seed, () => ink)
+  picture = Picture { width: 300, height: 80, rgb: page.rgb }
+  strip = Rect { left: 0, top: 20, right: 300, bottom: 80 }
+  var cover = Cover.new(strip)
+  for left in 0..300 by 10 { cover.add(Rect { ..strip, left, right: left + 4 }) }
+  expect is_text_left(picture, strip, cover)
+  cover.add(strip)
+  expect not is_text_left(picture, strip, cover)
 }

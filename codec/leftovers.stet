@@ -1,7 +1,6 @@
 // Codes the backdrop of a page's strip by patterns, if there's text on it that wasn't lifted. As
 // strokes, such text takes up to ten times the bytes.
 import ./color { Color }
-import ./fringes
 import ./geometry { Rect, Side }
 import ./patterns
 import ./picture { Picture, color_at, set_color, set_colors }
@@ -10,19 +9,14 @@ import ./range_coder { Reader, Writer }
 // A cell's box, and the color that's behind it.
 pub data Hole { box: Rect, background: Color }
 
-// Returns none if what's left is mostly something else, such as a chart or a photograph. What the
-// holes hide doesn't come back.
-pub fn write(picture: Picture, strip: Rect, holes: [Hole]) -> List<u8>? {
+// What the holes hide doesn't come back.
+pub fn write(picture: Picture, strip: Rect, holes: [Hole]) -> List<u8> {
   var rgb = copy picture.from(0, strip.top)[..3 * strip.area()]
   for hole in holes {
     for y in max(hole.box.top, strip.top)..min(hole.box.bottom, strip.bottom) {
       edit row = rgb.chunk(y - strip.top, 3 * picture.width)
       for x in hole.box.left..hole.box.right { set_color(edit row, x, hole.background) }
     }
-  }
-
-  if not fringes.is_mostly_fringed(Picture { width: picture.width, height: strip.height(), rgb }) {
-    return none
   }
 
   var writer = Writer.new(patterns.slot_count)

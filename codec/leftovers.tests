@@ -11,16 +11,9 @@ test "a strip's leftovers are read back, with a background in each hole" {
   ]
 
   bytes = write(Picture { width: 120, height: 40, rgb: page.rgb }, strip, holes)
-    else panic("there's text")
   fill(edit page, 5, 4, 20, 10, 0x10_20_30)
   fill(edit page, 100, 25, 20, 15, 0xff_ff_ff)
   var rgb = List.filled(3 * strip.area(), u8(0))
   expect read(bytes, 120, 20, edit rgb) and rgb == page.rgb[3 * 120 * 10..3 * 120 * 30]
   expect not read(bytes[..bytes.size - 3], 120, 20, edit rgb)
-}
-
-test "there are none if all the text is hidden" {
-  page = draw_page(120, 40, 0xff_ff_ff, 1, () => 0)
-  picture = Picture { width: 120, height: 40, rgb: page.rgb }
-  expect write(picture, strip, [Hole { box: strip, background: 0 }]) is none
 }

@@ -51,13 +51,13 @@ inline fn with_row(picture: Picture, y: Int, use: fn([u8])) {
   use(if is_inside { picture.rgb[start..] } else { spare[..] })
 }
 
-// Returns the backdrop and the CRC-32C of the strip's pixels.
+// Returns the backdrop, what the cells hide, and the CRC-32C of the strip's pixels.
 pub simd fn scan(
   picture: Picture,
   strip: Rect,
   edit carrier: Carrier,
   edit finder: Finder,
-) -> (backdrop.Writer, u32) {
+) -> (backdrop.Writer, Cover, u32) {
   var writer = backdrop.Writer.new(picture.width, picture.at(0, strip.top))
   var survey = Survey.new(strip)
   var cover = Cover.new(strip)
@@ -85,5 +85,5 @@ pub simd fn scan(
     })
   }
 
-  (writer, survey.checksum)
+  (writer, cover, survey.checksum)
 }

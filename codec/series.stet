@@ -61,8 +61,9 @@ fn try_to_pack(
   claim if fails Full { forgetting: needed } { lessons.would_make_room(needed, old dictionary) }
 
   Picture { width, height, .. } = picture
-  is_page = fringes.is_page(picture)
-  var packed = pack_strips(picture, is_page, dictionary)
+  has_fringes = fringes.is_page(picture)
+  var packed = pack_strips(picture, has_fringes, dictionary)
+  is_page = has_fringes and not is_steady(packed)
   taught = lessons.write(picture, is_page, edit packed, edit dictionary)
   for edit strip in packed {
     for cell in strip.recolored {
@@ -105,8 +106,17 @@ fn pack_strips(picture: Picture, is_page: Bool, dictionary: Dictionary) -> List<
   )
 }
 
-// A page may take a tenth and 10,000 bytes more than in the first format. Most of that is left as
-// slack for the backdrops, so that a board of prices needn't spend time on a few stray letters.
+// A page may take a tenth and 10,000 bytes more than in the first format. About half of that may be
+// wasted on the backdrops, so that a board of prices needn't spend time on a few stray letters.
+const spare_bytes = 6000
+
+// Whether most cells have stayed since the last screen, and little text is left behind them. Such a
+// screen is smaller than in the first format even if it isn't packed as a page, which is slower.
+fn is_steady(packed: [PackedStrip]) -> Bool {
+  packed.sum(strip => strip.carried - strip.for_lessons.size) > 0
+    and packed.sum(strip => strip.waste) <= spare_bytes
+}
+
 fn finish_page(
   picture: Picture,
   edit packed: [PackedStrip],
@@ -114,7 +124,7 @@ fn finish_page(
   lessons_size: Size,
 ) {
   cut = Strips { width: picture.width, height: picture.height }
-  slack = (lessons_size / 20 + 6000) / cut.count()
+  slack = (lessons_size / 20 + spare_bytes) / cut.count()
   parallel.each_index(packed.size, number => {
     packed[number].finish_page(picture, cut.strip(number), dictionary.renditions, slack)
   })

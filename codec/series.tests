@@ -79,9 +79,13 @@ test "they still do when strips bring new renditions, until there's no room and 
   expect ways == [:nothing, :nothing, :nothing, :renditions]
 }
 
-// At this width, a strip has 16 rows, so the second line is in two. Returns the size of its
-// lessons.
-fn expect_page_in_step(seeds: [Int], edit packing: Dictionary, edit unpacking: Dictionary) -> Size {
+// At this width, a strip has 16 rows, so the second line is in two. Returns whether it was packed
+// as a page, and the size of its lessons.
+fn expect_page_in_step(
+  seeds: [Int],
+  edit packing: Dictionary,
+  edit unpacking: Dictionary,
+) -> (Bool, Size) {
   prose = Prose { width: 16_000, height: 40, inks: [0, 0x80_00_00, 0x00_40_80], vocabulary: 60 }
   text = prose.draw(line => seeds[line])
   var rgb = blank(32_768, 40, prose.paper).rgb
@@ -91,16 +95,18 @@ fn expect_page_in_step(seeds: [Int], edit packing: Dictionary, edit unpacking: D
 
   bytes = pack(Picture { width: 32_768, height: 40, rgb }, 0, :nothing, edit packing).bytes
   parts = packet.read(bytes) else panic("the packet was refused")
-  expect parts.header.is_page and unpack(parts, edit unpacking) == rgb
+  expect unpack(parts, edit unpacking) == rgb
   expect_same_contents(packing, unpacking, parts.strips.size)
-  parts.lessons.size
+  (parts.header.is_page, parts.lessons.size)
 }
 
 test "a page's familiar cells are lessons too, unless they've stayed where they were" {
   set_time_limit(120s)
   var packing = Dictionary.new(2 << 20), unpacking = Dictionary.new(2 << 20)
-  sizes = [[1, 2, 3], [1, 2, 3], [3, 1, 2], [3, 1, 2]].map(
+  packed = [[1, 2, 3], [1, 2, 3], [3, 1, 2], [3, 1, 2]].map(
     seeds => expect_page_in_step(seeds, edit packing, edit unpacking)
   )
+  expect packed.map(one => one.0) == [true, false, true, false]
+  sizes = packed.map(one => one.1)
   expect 20 * sizes[1] < sizes[2] and 20 * sizes[3] < sizes[2] < sizes[0]
 }

@@ -21,6 +21,7 @@ import ./corrections { rounding_error, worst_error }
 import ./dictionary { Dictionary }
 import ./entropy { Damaged }
 import ./finder { Cell, Finder }
+import ./fringes
 import ./geometry { Rect, Side }
 import ./heading { Opening, Trail, code_replacing }
 import ./layout { Placement }
@@ -79,12 +80,14 @@ pub fn Strips.patience(self) -> Int { @budgeted_area() / 32 }
 // A cell of a known mask in new colors, which is to become a rendition once the strips are done.
 pub data Recolored { box: Rect, key: Key, hash: u32 }
 
-// `checksum` is the CRC-32C of its pixels, and `placements` are its part of the next layout.
+// `checksum` is the CRC-32C of its pixels, and `placements` are its part of the next layout. On a
+// page, `waste` is how many bytes its backdrop spends on text, less what carrying cells has saved.
 pub data PackedStrip {
   bytes: List<u8> = [],
   backdrop_size: Size = 0,
   checksum: u32,
   carried: Size = 0,
+  waste: Int = 0,
   placements: List<Placement> = [],
   for_lessons: List<Cell> = [],
   recolored: List<Recolored> = [],
@@ -94,6 +97,9 @@ pub data PackedStrip {
 // Each strip learns anew how often each mask comes up, and how far it is from the last. With more
 // masks than this, that costs a new page too much, so all its cells are left for the lessons.
 const few_masks = 256
+
+// Noise takes more bytes than this for each pixel, and would be slow as leftovers. Text doesn't.
+const noise_bytes = 2
 
 // Unless `are_copies_free`, copies of an unfamiliar cell count against the strip's allowance.
 pub simd fn pack(
@@ -112,13 +118,21 @@ pub simd fn pack(
   var finder =
     Finder.new(picture, dictionary.renditions, strip, strip.area(), strips.share(), are_copies_free)
   var carrier = Carrier.new(picture, dictionary.renditions, strip, earlier, is_page)
-  (behind, checksum) = scan(picture, strip, edit carrier, edit finder)
+  (behind, cover, checksum) = scan(picture, strip, edit carrier, edit finder)
 
   var packed = PackedStrip { checksum }
   behind.finish(edit packed.bytes)
   packed.backdrop_size = packed.bytes.size
   carried = carrier.successors.count(successor => successor != gone)
   packed.carried = carried
+
+  // Each cell that's carried over saves about a byte.
+  if is_page
+      and carried < packed.backdrop_size < noise_bytes * strip.area()
+      and fringes.is_text_left(picture, strip, cover) {
+    packed.waste = packed.backdrop_size - carried
+  }
+
   offers = if is_page and finder.cells.size > carried and dictionary.masks.size > few_masks {
     List<Offer?>.filled(finder.cells.size, none)
   } else {
@@ -258,12 +272,9 @@ inline fn PackedStrip.write_cell(
   }
 }
 
-// Noise takes more bytes than this for each pixel, and would be slow as leftovers. Text doesn't.
-const noise_bytes = 2
-
-// Puts the bytes into the form that a page has. That's done after the lessons, since those may have
-// the strips packed again, and leftovers are too slow to write twice. They're only tried if the
-// backdrop takes more than `slack` bytes, and a byte for each cell that carrying has saved.
+// Puts the bytes into the form that a page has, with leftovers if it wastes more than `slack`.
+// That's done after the lessons, since those may have the strips packed again, and leftovers are
+// too slow to write twice.
 pub fn PackedStrip.finish_page(
   edit self,
   picture: Picture,
@@ -271,16 +282,18 @@ pub fn PackedStrip.finish_page(
   renditions: Renditions,
   slack: Int,
 ) {
-  var start: List<u8> = [0]
-  if slack + @carried < @backdrop_size < noise_bytes * strip.area()
-      and leftovers.write(picture, strip, @holes(renditions)) is some(left)
-      and left.size < @backdrop_size {
-    start.clear()
-    cursor.put_length_prefixed(edit start, left)
-    @bytes.remove_range(0, @backdrop_size)
+  var left: List<u8> = if @waste > slack {
+    leftovers.write(picture, strip, @holes(renditions))
+  } else {
+    []
   }
 
-  @bytes = concat([start, @bytes])
+  if left.size >= @backdrop_size { left.clear() }
+
+  var bytes = List<u8>()
+  cursor.put_length_prefixed(edit bytes, left)
+  bytes.extend(if left.is_empty() { @bytes[..] } else { @bytes[@backdrop_size..] })
+  @bytes = bytes
 }
 
 fn PackedStrip.holes(self, renditions: Renditions) -> List<Hole> {
