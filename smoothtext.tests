@@ -26,11 +26,19 @@ fn small_page(seed: Int) -> Screen { draw_page(200, 52, 0xff_ff_ff, seed, () => 
 test "pages of subpixel text and boards are restored from one series" {
   set_time_limit(120s)
   var packer = Packer.new(each(0, 8000, 400_000)), unpacker = Unpacker.new()
-  for screen in [small_page(1), small_board(1), small_page(2), small_page(2), small_board(1)] {
+  for screen in [small_page(1), small_board(1), small_page(2), small_page(3), small_board(1)] {
     packed = packer.pack(screen)
     expect packed.starts_with(if screen == small_board(1) { "STC2" } else { "STCP" })
     expect unpacker.unpack(packed) == screen
   }
+}
+
+test "a page with few different cells has them all learned, so that they're there for the next" {
+  var packer = Packer.new()
+  _ = packer.pack(small_page(1))
+  first = packer.counts
+  _ = packer.pack(small_page(1))
+  expect first.learned > 30 and first.plain == 0 and packer.counts.learned == 0
 }
 
 // The first format takes 17,551 bytes for this. With strokes for its backdrop, it took nearly

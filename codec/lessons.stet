@@ -10,7 +10,7 @@ import ./heading { Trail }
 import ./layout { Placement }
 import ./picture { Picture }
 import ./range_coder { Reader }
-import ./sift { allowance_for, effort_per_cell }
+import ./sift { allowance_for, effort_per_cell, is_blend }
 import ./stamps { Stamps }
 import ./strips { PackedStrip, Strips, pixels_per_cell }
 
@@ -77,6 +77,21 @@ fn unfamiliar_area(cell: Cell) -> Int {
   if cell.rendition is none { cell.box.area() } else { 0 }
 }
 
+// Outside a page, only the first 4,095 masks are cheap to name, and some are left for later boards.
+const spare_masks = 3000
+
+// On a page, a new mask costs no more than its pixels, and is much quicker than correcting a known
+// one for fringes. So if there's room, as for a board of prices, every cell with fringes gets one.
+fn has_room_for_all(found: [Cell], dictionary: Dictionary) -> Bool {
+  var hashes = Set<u32>()
+  for cell in found {
+    if cell.rendition is none { _ = hashes.add(cell.hash) }
+  }
+
+  dictionary.masks.size + hashes.size <= spare_masks
+    and unfamiliar_areas(found, dictionary).0 <= dictionary.room() / 2
+}
+
 // Finding and weighing a mask that fits badly can take four times as long as writing the cell does.
 // So once this many decisions have been wasted for each pixel of the screen, no more masks are
 // looked for. A screen on which every number has colors of its own takes from one to a little over
@@ -114,6 +129,7 @@ pub simd fn write(
   var chooser = Chooser.new(section_for(is_page))
   var counts = Counts {}, overdue = Forgetting.nothing, patience = strips.patience()
   var copies = Map<u32, Int>()
+  learns_all = is_page and has_room_for_all(found, dictionary)
   max_effort = effort_per_pixel * strips.budgeted_area()
   _ = code_count(edit chooser.writer, found.size)
   for cell in found {
@@ -125,8 +141,9 @@ pub simd fn write(
       chooser.vet(dictionary, picture, cell, Offer.of(dictionary, number))
     } else {
       patience -= effort_per_cell + cell.box.area()
-      if chooser.effort < max_effort {
-        picture.patch(cell.box).read_colors(edit chooser.draft.pixels)
+      picture.patch(cell.box).read_colors(edit chooser.draft.pixels)
+      is_learned_anyway = learns_all and not is_blend(cell.colors, chooser.draft.pixels)
+      if chooser.effort < max_effort and not is_learned_anyway {
         lookalike(
           dictionary,
           cell,
@@ -142,7 +159,10 @@ pub simd fn write(
     var lacks_room = false
     opening = chooser.open(cell, offer)
     chooser.write(dictionary, picture, cell, opening, offer, needs_copies => {
-      if needs_copies and not has_copies(cell, found, edit copies) { return false }
+      if needs_copies and not learns_all and not has_copies(cell, found, edit copies) {
+        return false
+      }
+
       lacks_room = not dictionary.masks.has_room(cell.box.area())
       not lacks_room
     })
