@@ -5,6 +5,7 @@ import random
 import ../demo/board { draw_board }
 import ../demo/drawing { Font }
 import ../demo/page { any_prose, draw_page }
+import ../demo/tiling { Tiling, any_tiling }
 import ../smoothtext { Packer, Screen, Unpacker }
 import ../stc1/dictionary { Dictionary }
 import ../stc1/series as stc1_series
@@ -93,10 +94,22 @@ fn check_prose(seed: Int) {
   }
 }
 
+// Marks that only look like a page have no size to keep to, but they do have the second.
+fn check_tiling(tiling: Tiling, memory_limit: Int) {
+  fringed = Tiling { ..tiling, has_fringes: true }
+  var series = Series.new(memory_limit)
+  series.check("{fringed} in {memory_limit}", fringed.draw())
+}
+
 // Takes the first seed and the number of series to draw.
 fn main() {
   [first, count] =
     Env.args().filter_map(arg => arg.to_int()) else fail error.other("give two numbers")
-  for seed in first..first + count { check_prose(seed) }
+  for seed in first..first + count {
+    check_prose(seed)
+    var rng = random.new(seed)
+    check_tiling(any_tiling(edit rng), [0, 300_000, smoothtext.default_memory_limit][seed % 3])
+  }
+
   check_known_pages()
 }

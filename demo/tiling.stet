@@ -5,7 +5,8 @@ import ./drawing { blank }
 
 // One mark of each line is a pixel taller than the rest, so the line is found there. `lead` says
 // how far along that is, in hundredths. Each of the `kinds` of mark has its own noise: up to
-// `grain` levels of gray, and `tint` more in each channel.
+// `grain` levels of gray, and `tint` more in each channel. With `has_fringes`, each mark's top row
+// is blue, which makes the screen a page.
 pub data Tiling {
   width: Int = 3840,
   height: Int = 2160,
@@ -15,6 +16,7 @@ pub data Tiling {
   kinds: Int = 1,
   grain: Int = 0,
   tint: Int = 0,
+  has_fringes: Bool = false,
 }
 
 // None has more pixels than a 4K screen.
@@ -50,6 +52,7 @@ pub fn Tiling.draw(self) -> Screen {
         shade = gray + noise.below(@grain + 1)
         edit pixel = screen.rgb.chunk(corner + i / @mark_width * @width + i % @mark_width, 3)
         for edit level in pixel { level = u8(shade + noise.below(@tint + 1)) }
+        if @has_fringes and i < @mark_width { pixel[..2].fill(0) }
       }
     }
   }
