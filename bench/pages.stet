@@ -111,5 +111,8 @@ fn main() {
     check_tiling(any_tiling(edit rng), [0, 300_000, smoothtext.default_memory_limit][seed % 3])
   }
 
+  // In the first of these, each strip has too few cells to learn their spacings. In the second,
+  // most words have copies on the page but not in their own strip.
+  for seed in [21, 45] { check_prose(seed) }
   check_known_pages()
 }

@@ -10,7 +10,7 @@ import ./geometry { Rect }
 import ./outline { Outliner, is_on_rule, is_one_color }
 import ./picture { Picture }
 import ./renditions { Renditions }
-import ./sift { Sift }
+import ./sift { Sift, Sifting }
 import ./split { Splitter }
 
 // `hash` is of its pixels, and `rendition` is one that has just those, if there is any. That
@@ -52,7 +52,7 @@ pub fn Finder.new(
   strip: Rect,
   area_left: Int,
   budgeted_area: Int,
-  are_copies_free: Bool = true,
+  sifting: Sifting = :usual,
 ) -> Finder {
   Finder {
     picture,
@@ -60,7 +60,7 @@ pub fn Finder.new(
     strip,
     max_cells: budgeted_area / min_pixels_per_cell,
     area_left,
-    sift: Sift.new(budgeted_area, are_copies_free),
+    sift: Sift.new(budgeted_area, sifting),
     outliner: Outliner.new(picture),
     in_debt_until: List.filled(
       picture.width.ceil_div(band_width),

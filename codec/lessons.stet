@@ -37,6 +37,28 @@ pub data Lessons {
   overdue: Forgetting = :nothing,
 }
 
+// Sifts the cells of the strips that lifted them all. An unfamiliar one stays only if it has copies
+// somewhere on the page, and there's time to learn it.
+pub fn put_back_rare_cells(strips: Strips, edit packed: [PackedStrip]) {
+  found = lesson_cells(strips, packed)
+  var copies = Map<u32, Int>(), wanted = Set<u32>()
+  var allowance = allowance_for(strips.budgeted_area()) / 3
+  for cell in found {
+    if allowance > 0
+        and cell.rendition is none
+        and has_copies(cell, found, edit copies)
+        and wanted.add(cell.hash) {
+      allowance -= cell.box.area()
+    }
+  }
+
+  for edit strip in packed {
+    if strip.needs_leftovers {
+      strip.for_lessons.retain(cell => cell.rendition is not none or wanted.has(cell.hash))
+    }
+  }
+}
+
 // Whether there's time for the copies among the strips' unfamiliar cells. Those that the dictionary
 // has no room for take as long as the first did.
 pub fn can_afford_copies(strips: Strips, packed: [PackedStrip], dictionary: Dictionary) -> Bool {

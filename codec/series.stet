@@ -94,15 +94,24 @@ fn try_to_pack(
   Packed { bytes: packet.write(parts), counts, overdue: taught.overdue }
 }
 
-// Whether the dictionary will remember the strips' cells is known only once they've all been found.
+// Whether a cell has copies, and whether the dictionary will remember it, is known only once all
+// the strips' cells have been found.
 fn pack_strips(picture: Picture, is_page: Bool, dictionary: Dictionary) -> List<PackedStrip> {
   cut = Strips { width: picture.width, height: picture.height }
-  packed =
-    parallel.filled_by(cut.count(), number => strips.pack(picture, number, dictionary, is_page))
+  var packed = parallel.filled_by(cut.count(), number => {
+    usual = strips.pack(picture, number, dictionary, is_page)
+    if usual.waste <= spare_bytes {
+      usual
+    } else {
+      strips.pack(picture, number, dictionary, is_page, :later)
+    }
+  })
+
+  if packed.any(strip => strip.needs_leftovers) { lessons.put_back_rare_cells(cut, edit packed) }
   if lessons.can_afford_copies(cut, packed, dictionary) { return packed }
   parallel.filled_by(
     cut.count(),
-    number => strips.pack(picture, number, dictionary, is_page, are_copies_free: false),
+    number => strips.pack(picture, number, dictionary, is_page, :strict),
   )
 }
 
@@ -115,6 +124,7 @@ const spare_bytes = 6000
 fn is_steady(packed: [PackedStrip]) -> Bool {
   packed.sum(strip => strip.carried - strip.for_lessons.size) > 0
     and packed.sum(strip => strip.waste) <= spare_bytes
+    and not packed.any(strip => strip.needs_leftovers)
 }
 
 fn finish_page(

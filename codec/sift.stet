@@ -3,6 +3,12 @@ import ./blend { Colors }
 import ./color { Color, level }
 import ./picture { Patch }
 
+pub type Sifting =
+  | usual
+  // Copies count against the allowance too, since the dictionary won't remember the first.
+  | strict
+  | later  // Every cell is lifted, and they're sifted once the whole page's are known.
+
 data Verdict { ink: Color, is_kept: Bool, effort: Int }
 
 // A cell that the dictionary remembers is quick to pack, but an unfamiliar one takes many times as
@@ -11,7 +17,7 @@ data Verdict { ink: Color, is_kept: Bool, effort: Int }
 pub type Sift {
   allowance: Int,
   benefit_of_doubt: Int,
-  are_copies_free: Bool,  // They are if the dictionary will remember the first.
+  sifting: Sifting,
 
   // Cells whose pixels have the same hash are taken to be copies. A mistake only costs bytes.
   verdicts: Map<u32, Verdict> = Map(),
@@ -21,8 +27,8 @@ pub type Sift {
 pub const effort_per_cell = 24
 
 // `area` is the strip's share of the pixels that may take a second.
-pub fn Sift.new(area: Int, are_copies_free: Bool) -> Sift {
-  Sift { allowance: allowance_for(area), benefit_of_doubt: area / 8, are_copies_free }
+pub fn Sift.new(area: Int, sifting: Sifting) -> Sift {
+  Sift { allowance: allowance_for(area), benefit_of_doubt: area / 8, sifting }
 }
 
 pub fn allowance_for(area: Int) -> Int { area / 2 }
@@ -33,7 +39,7 @@ pub fn allowance_for(area: Int) -> Int { area / 2 }
 pub fn Sift.admit(edit self, patch: Patch, hash: u32, background: Color) -> Color? {
   earlier = copy @verdicts.get(hash)
   if earlier is some(verdict) and verdict.is_kept {
-    if @are_copies_free { return verdict.ink }
+    if @sifting is not :strict { return verdict.ink }
     if @allowance <= 0 { return none }
     @allowance -= verdict.effort
     return verdict.ink
@@ -43,6 +49,11 @@ pub fn Sift.admit(edit self, patch: Patch, hash: u32, background: Color) -> Colo
 
   patch.read_colors(edit @pixels)
   ink = strongest(@pixels, background)
+  if @sifting is :later {
+    @verdicts[hash] = Verdict { ink, is_kept: true, effort: 0 }
+    return ink
+  }
+
   is_text = is_blend(Colors { background, ink }, @pixels)
   is_kept = is_text or earlier is not none or (@benefit_of_doubt > 0 and is_upright(patch))
 

@@ -31,6 +31,7 @@ import ./picture { Picture }
 import ./range_coder { Reader }
 import ./renditions { Key, Renditions }
 import ./scan { scan }
+import ./sift { Sifting }
 import ./stamps { Stamps }
 
 // How a screen is cut into strips.
@@ -88,6 +89,7 @@ pub data PackedStrip {
   checksum: u32,
   carried: Size = 0,
   waste: Int = 0,
+  needs_leftovers: Bool = false,  // Cells may be put back, and its backdrop doesn't have them.
   placements: List<Placement> = [],
   for_lessons: List<Cell> = [],
   recolored: List<Recolored> = [],
@@ -101,13 +103,12 @@ const few_masks = 32
 // Noise takes more bytes than this for each pixel, and would be slow as leftovers. Text doesn't.
 const noise_bytes = 2
 
-// Unless `are_copies_free`, copies of an unfamiliar cell count against the strip's allowance.
 pub simd fn pack(
   picture: Picture,
   number: Size,
   dictionary: Dictionary,
   is_page: Bool = false,
-  are_copies_free: Bool = true,
+  sifting: Sifting = :usual,
 ) -> PackedStrip {
   strips = Strips { width: picture.width, height: picture.height }
   strip = strips.strip(number)
@@ -116,11 +117,11 @@ pub simd fn pack(
   // A cell can cost much less than a bit, so a reader refuses more of them than would fill the
   // strip.
   var finder =
-    Finder.new(picture, dictionary.renditions, strip, strip.area(), strips.share(), are_copies_free)
+    Finder.new(picture, dictionary.renditions, strip, strip.area(), strips.share(), sifting)
   var carrier = Carrier.new(picture, dictionary.renditions, strip, earlier, is_page)
   (behind, cover, checksum) = scan(picture, strip, edit carrier, edit finder)
 
-  var packed = PackedStrip { checksum }
+  var packed = PackedStrip { checksum, needs_leftovers: sifting is :later }
   behind.finish(edit packed.bytes)
   packed.backdrop_size = packed.bytes.size
   carried = carrier.successors.count(successor => successor != gone)
@@ -282,13 +283,13 @@ pub fn PackedStrip.finish_page(
   renditions: Renditions,
   slack: Int,
 ) {
-  var left: List<u8> = if @waste > slack {
+  var left: List<u8> = if @needs_leftovers or @waste > slack {
     leftovers.write(picture, strip, @holes(renditions))
   } else {
     []
   }
 
-  if left.size >= @backdrop_size { left.clear() }
+  if not @needs_leftovers and left.size >= @backdrop_size { left.clear() }
 
   var bytes = List<u8>()
   cursor.put_length_prefixed(edit bytes, left)
