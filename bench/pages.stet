@@ -89,7 +89,10 @@ fn check_prose(seed: Int) {
     if rng.chance(0.2) {
       board = draw_board(prose.width, prose.height, Font.new(14), number).0
       _ = comparison.first_format_size(board)
-      comparison.series.check("  a board", board)
+
+      // However many masks the pages have left, it takes about what it does alone.
+      alone = smoothtext.pack(board).size
+      comparison.series.check("  a board", board, alone + alone / 8)
     }
   }
 }

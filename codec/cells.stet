@@ -129,6 +129,7 @@ pub inline fn code_cell<C: Coder>(
     screen,
     draft.heading,
     page_slots,
+    dictionary.has_pages,
   ) else return false
   if draft.heading.kind is :known(number)
       and coder.code_bit(as_before_odds, draft.rendition is not none) {

@@ -16,13 +16,14 @@ pub type Dictionary {
   pub readonly masks: MaskTable,
   pub readonly renditions: Renditions,
   pub readonly layout: Layout,
+  pub readonly has_pages: Bool = false,  // Whether any of its masks may be a page's.
 }
   claim @memory() <= @limit
   claim every number in 0..@renditions.size {
     spec extent = @renditions.extent(number)
     @masks.has_size(@renditions.key(number).mask, extent.width(), extent.height())
   }
-  claim every method except [forget] { @has_grown_from(old self) }
+  claim every method except [forget, end_page] { @has_grown_from(old self) }
 
 pub fn Dictionary.new(limit: MemoryLimit) -> Dictionary {
   claim result.limit == limit and result.is_sound()
@@ -50,6 +51,7 @@ pub spec fn Dictionary.agrees_with(self, other: Dictionary) -> Bool {
   @masks.agrees_with(other.masks)
     and @renditions.agrees_with(other.renditions)
     and @layout.agrees_with(other.layout)
+    and @has_pages == other.has_pages
 }
 
 // Whether it has all of an earlier dictionary's masks, and tables of the same sizes.
@@ -57,6 +59,7 @@ pub spec fn Dictionary.has_grown_from(self, earlier: Dictionary) -> Bool {
   @masks.starts_as(earlier.masks, earlier.masks.size)
     and @renditions.has_size_of(earlier.renditions)
     and @layout.has_size_of(earlier.layout)
+    and @has_pages == earlier.has_pages
 }
 
 pub spec fn Dictionary.only_has_more_renditions(self, earlier: Dictionary) -> Bool {
@@ -127,11 +130,15 @@ pub fn Dictionary.set_layout(edit self, strips: [[Placement]]) {
   for placements in strips { @layout.add_strip(placements) }
 }
 
+// A page may leave thousands of masks, so later screens give odds to the higher numbers too.
+pub fn Dictionary.end_page(edit self) { @has_pages = true }
+
 // Forgets all but the first `mask_count` masks, and every rendition.
 pub fn Dictionary.forget(edit self, mask_count: Size) {
   claim never panics
   claim @limit == old @limit and @is_sound()
 
+  if mask_count == 0 { @has_pages = false }
   @masks.truncate(mask_count)
   @renditions.forget_all()
   @layout.clear()

@@ -7,7 +7,7 @@ import ./coder { Coder }
 import ./color { Color, mix }
 import ./geometry { Rect }
 import ./mask_table { MaskTable }
-import ./numbers { code_number, code_signed, code_wide, number_slots }
+import ./numbers { code_large, code_number, code_signed, code_wide, large_slots, number_slots }
 import ./picture { max_height, max_width }
 import ./renditions { Key }
 import ./sequence { code_mask_number }
@@ -84,7 +84,8 @@ const likely_odds = kind_odds + 4
 const spacing_odds = likely_odds + 2
 const color_odds = spacing_odds + 1
 const mask_odds = color_odds + 4
-const spacings = mask_odds + 2 * number_slots
+const large_odds = mask_odds + 2 * number_slots
+const spacings = large_odds + large_slots
 const across_odds = spacings + (1 << spacing_bits)
 const down_odds = across_odds + 2 * number_slots
 const last_inks = down_odds + 2 * number_slots
@@ -179,6 +180,7 @@ pub inline fn code_heading<C: Coder>(
   screen: Rect,
   given: Heading,
   page_slots: Size? = none,
+  has_pages: Bool = false,
 ) -> Heading? {
   proved require coder.has_slots(0, slot_count) and has_page_slots(coder, page_slots)
   proved require not C.is_reader
@@ -186,7 +188,7 @@ pub inline fn code_heading<C: Coder>(
   claim coder.is_past(old coder)
   claim if result is some(heading) { heading.is_allowed(masks, screen) }
 
-  kind = code_kind(edit coder, page_slots, trail, opening, given.kind)
+  kind = code_kind(edit coder, page_slots, has_pages, trail, opening, given.kind)
   (width, height) = if kind is :known(number) {
     if number >= masks.size { return none }
     mask = masks.get(number)
@@ -227,6 +229,7 @@ inline fn is_neighbor(last: Rect, box: Rect) -> Bool {
 inline fn code_kind<C: Coder>(
   edit coder: C,
   page_slots: Size?,
+  has_pages: Bool,
   trail: Trail,
   opening: Opening,
   given: Kind,
@@ -249,7 +252,12 @@ inline fn code_kind<C: Coder>(
       return :known(code_mask_number(edit coder, slots, keys, is_jump, number))
     }
 
-    return :known(code_number(edit coder, mask_odds + Int(is_jump) * number_slots, number))
+    slots = mask_odds + Int(is_jump) * number_slots
+    if has_pages {
+      return :known(code_large(edit coder, slots, large_odds, number))
+    }
+
+    return :known(code_number(edit coder, slots, number))
   }
 
   if coder.code_bit(odds + 1, given is :new) { :new } else { :plain }

@@ -14,7 +14,7 @@ import ./renditions { Key, compares_the_same, finds_the_same }
 // These are all the questions that a reader asks of its dictionary.
 pub proof fn answers_are_the_same(ours: Dictionary, theirs: Dictionary, key: Key, number: Size) {
   require ours.agrees_with(theirs)
-  claim ours.masks.size == theirs.masks.size
+  claim ours.masks.size == theirs.masks.size and ours.has_pages == theirs.has_pages
   claim ours.masks.has_room(number) == theirs.masks.has_room(number)
   claim if number < ours.masks.size { ours.masks.get(number) == theirs.masks.get(number) }
   claim ours.renditions.find(key) == theirs.renditions.find(key)
@@ -91,6 +91,14 @@ pub fn set_layout(edit ours: Dictionary, edit theirs: Dictionary, strips: [[Plac
 
   ours.set_layout(strips)
   theirs.set_layout(strips)
+}
+
+pub fn end_page(edit ours: Dictionary, edit theirs: Dictionary) {
+  proved require ours.agrees_with(theirs)
+  claim ours.agrees_with(theirs)
+
+  ours.end_page()
+  theirs.end_page()
 }
 
 // A try that was thrown away leaves no trace. `lessons.write` claims that it only makes `ours`

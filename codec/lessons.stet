@@ -99,7 +99,8 @@ fn unfamiliar_area(cell: Cell) -> Int {
   if cell.rendition is none { cell.box.area() } else { 0 }
 }
 
-// Outside a page, only the first 4,095 masks are cheap to name, and some are left for later boards.
+// A board of prices has fewer different cells than this. A page's rare ones would fill the
+// dictionary.
 const spare_masks = 3000
 
 // On a page, a new mask costs no more than its pixels, and is much quicker than correcting a known

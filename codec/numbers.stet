@@ -93,6 +93,30 @@ pub simd fn code_number<C: Coder>(edit coder: C, slots: Int, value: Int) -> Int 
   (1 << width) + lower - 1
 }
 
+pub const large_slots = number_slots + (1 << learned_width)
+
+// Codes a number below 4,095 just as `code_number` does. A larger one has odds too, from `more` on:
+// for its high bits, and for its low bits whatever those are.
+pub simd fn code_large<C: Coder>(edit coder: C, slots: Int, more: Int, value: Int) -> Int {
+  require 0 <= value < 1 << max_width
+  proved require coder.has_slots(slots, number_slots) and coder.has_slots(more, large_slots)
+  claim coder.is_past(old coder) and 0 <= result < 1 << 45
+
+  given = value + 1
+  var width = 0
+  while width <= learned_width and coder.code_bit(slots + width, given >> (width + 1) > 0) {
+    width += 1
+  }
+
+  if width <= learned_width {
+    return (1 << width) + code_tree(edit coder, slots + max_width + (1 << width), width, given) - 1
+  }
+
+  // A reader's `value` means nothing, and may be too small to have such high bits.
+  high = 2 + code_number(edit coder, more, max((given >> learned_width) - 2, 0))
+  (high << learned_width) + code_tree(edit coder, more + number_slots, learned_width, given) - 1
+}
+
 pub fn code_signed<C: Coder>(edit coder: C, slots: Int, value: Int) -> Int {
   proved require coder.has_slots(slots, number_slots)
   proved require not C.is_reader or value.abs() < 1 << 31

@@ -1,20 +1,18 @@
 // Codes which mask comes next on a page.
 //
-// Words repeat, so it's first guessed from the two before it. Otherwise it's coded by how common
-// it is. A page has too many masks for one set of odds, so each *bank* of numbers has its own.
+// Words repeat, so it's first guessed from the two before it. Otherwise it's coded by how common it
+// is.
 import ./coder { Coder }
 import ./color { mix }
-import ./numbers { code_number, number_slots }
+import ./numbers { code_large, large_slots, number_slots }
 
 const follower_bits = 17
-const bank_size = 4095
-const bank_count = 6
 
 // Where each part of the model starts. Most have a half for neighbors and a half for jumps.
 const guess_odds = 0
-const bank_odds = guess_odds + 2 * 2
-const number_odds = bank_odds + 2 * number_slots
-const followers = number_odds + 2 * bank_count * number_slots
+const large_odds = guess_odds + 2 * 2
+const number_odds = large_odds + large_slots
+const followers = number_odds + 2 * number_slots
 pub const slot_count = followers + (1 << follower_bits)
 
 // `keys` stand for the last two cells.
@@ -40,9 +38,7 @@ pub fn code_mask_number<C: Coder>(
   number = if is_guessed {
     guess
   } else {
-    bank = code_number(edit coder, slots + bank_odds + half * number_slots, given / bank_size)
-    odds = slots + number_odds + (2 * (bank % bank_count) + half) * number_slots
-    bank * bank_size + code_number(edit coder, odds, given % bank_size)
+    code_large(edit coder, slots + number_odds + half * number_slots, slots + large_odds, given)
   }
 
   coder.remember(slot, u32.wrap(2 * (number + 1) + Int(is_guessed)))

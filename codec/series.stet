@@ -75,6 +75,7 @@ fn try_to_pack(
   dictionary.set_layout(packed.map(strip => strip.placements[..]))
   if is_page {
     finish_page(picture, edit packed, dictionary, taught.bytes.size)
+    dictionary.end_page()
   }
 
   var counts = taught.counts
@@ -194,5 +195,6 @@ pub fn unpack(parts: Packet, edit dictionary: Dictionary) -> List<u8>? {
   }
 
   dictionary.set_layout(layout.map(placements => placements[..]))
+  if is_page { dictionary.end_page() }
   if checksum_of(checksums) == pixel_checksum { rgb } else { none }
 }

@@ -1,12 +1,15 @@
 import random
+import ../demo/board { draw_board }
 import ../demo/collage { Collage }
 import ../demo/drawing { Font, blank, fill }
-import ../demo/page { Prose }
+import ../demo/page { Prose, draw_page }
 import ./color { Color }
+import ./mask_table { Mask }
 
 // A difference might not spoil a screen until much later, or only in a rare case.
 fn expect_same_contents(ours: Dictionary, theirs: Dictionary, strip_count: Size) {
   expect ours.masks.size == theirs.masks.size and ours.renditions.size == theirs.renditions.size
+  expect ours.has_pages == theirs.has_pages
   for number in 0..ours.masks.size { expect ours.masks.get(number) == theirs.masks.get(number) }
 
   var our_pixels = List<Color>(), their_pixels = List<Color>()
@@ -109,4 +112,32 @@ test "a page's familiar cells are lessons too, unless they've stayed where they 
   expect packed.map(one => one.0) == [true, false, true, false]
   sizes = packed.map(one => one.1)
   expect 20 * sizes[1] < sizes[2] and 20 * sizes[3] < sizes[2] < sizes[0]
+}
+
+test "a board costs no more after a page, though its masks have high numbers" {
+  set_time_limit(120s)
+  var packing = Dictionary.new(2 << 20)
+  for _ in 0..5000 {
+    _ = packing.learn(Mask { width: 1, height: 1, coverage: [9] })
+  }
+
+  var unpacking = copy packing
+  (page, board) =
+    (draw_page(200, 40, 0xff_ff_ff, 1, () => 0), draw_board(600, 150, Font.new(14), 1).0)
+  _ = expect_in_step(
+    Picture { width: 200, height: 40, rgb: page.rgb },
+    :nothing,
+    edit packing,
+    edit unpacking,
+  )
+  expect packing.has_pages
+
+  picture = Picture { width: 600, height: 150, rgb: board.rgb }
+  var crowded = copy packing, empty = Dictionary.new(2 << 20)
+  expect pack(picture, 0, :nothing, edit crowded).bytes.size
+    < pack(picture, 0, :nothing, edit empty).bytes.size + 50
+  for overdue in Forgetting.all {
+    _ = expect_in_step(picture, overdue, edit packing, edit unpacking)
+    expect packing.has_pages == (overdue is not :everything)
+  }
 }
