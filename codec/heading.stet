@@ -85,7 +85,7 @@ const spacing_odds = likely_odds + 2
 const color_odds = spacing_odds + 1
 const mask_odds = color_odds + 4
 const large_odds = mask_odds + 2 * number_slots
-const spacings = large_odds + large_slots
+const spacings = large_odds + 2 * large_slots
 const across_odds = spacings + (1 << spacing_bits)
 const down_odds = across_odds + 2 * number_slots
 const last_inks = down_odds + 2 * number_slots
@@ -254,7 +254,7 @@ inline fn code_kind<C: Coder>(
 
     slots = mask_odds + Int(is_jump) * number_slots
     if has_pages {
-      return :known(code_large(edit coder, slots, large_odds, number))
+      return :known(code_large(edit coder, slots, large_odds + Int(is_jump) * large_slots, number))
     }
 
     return :known(code_number(edit coder, slots, number))

@@ -93,10 +93,10 @@ pub simd fn code_number<C: Coder>(edit coder: C, slots: Int, value: Int) -> Int 
   (1 << width) + lower - 1
 }
 
-pub const large_slots = number_slots + (1 << learned_width)
+pub const large_slots = number_slots + (2 << learned_width)
 
 // Codes a number below 4,095 just as `code_number` does. A larger one has odds too, from `more` on:
-// for its high bits, and for its low bits whatever those are.
+// for its high bits, and then for its low bits, which numbers that are 4,096 apart share.
 pub simd fn code_large<C: Coder>(edit coder: C, slots: Int, more: Int, value: Int) -> Int {
   require 0 <= value < 1 << max_width
   proved require coder.has_slots(slots, number_slots) and coder.has_slots(more, large_slots)
@@ -114,7 +114,8 @@ pub simd fn code_large<C: Coder>(edit coder: C, slots: Int, more: Int, value: In
 
   // A reader's `value` means nothing, and may be too small to have such high bits.
   high = 2 + code_number(edit coder, more, max((given >> learned_width) - 2, 0))
-  (high << learned_width) + code_tree(edit coder, more + number_slots, learned_width, given) - 1
+  low_slots = more + number_slots + ((high & 1) << learned_width)
+  (high << learned_width) + code_tree(edit coder, low_slots, learned_width, given) - 1
 }
 
 pub fn code_signed<C: Coder>(edit coder: C, slots: Int, value: Int) -> Int {

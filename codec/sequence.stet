@@ -11,7 +11,7 @@ const follower_bits = 17
 // Where each part of the model starts. Most have a half for neighbors and a half for jumps.
 const guess_odds = 0
 const large_odds = guess_odds + 2 * 2
-const number_odds = large_odds + large_slots
+const number_odds = large_odds + 2 * large_slots
 const followers = number_odds + 2 * number_slots
 pub const slot_count = followers + (1 << follower_bits)
 
@@ -38,7 +38,12 @@ pub fn code_mask_number<C: Coder>(
   number = if is_guessed {
     guess
   } else {
-    code_large(edit coder, slots + number_odds + half * number_slots, slots + large_odds, given)
+    code_large(
+      edit coder,
+      slots + number_odds + half * number_slots,
+      slots + large_odds + half * large_slots,
+      given,
+    )
   }
 
   coder.remember(slot, u32.wrap(2 * (number + 1) + Int(is_guessed)))

@@ -26,7 +26,7 @@ test "any numbers are read back, the first time and when they come again" (numbe
 
 test "a few masks are as cheap late in the dictionary as early in it" {
   var rng = random.new(1)
-  first = u32(each(0, 4090, 20_000))
+  first = u32(each(0, 4090, 6138, 20_000))
   expect expect_round_trip(List.filled_by(2000, _ => first + u32(rng.below(16)))) < 1100
 }
 
