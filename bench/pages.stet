@@ -118,4 +118,7 @@ fn main() {
   // most words have copies on the page but not in their own strip.
   for seed in [21, 45] { check_prose(seed) }
   check_known_pages()
+
+  // These pay for both slow lessons and slow leftovers.
+  check_tiling(Tiling { mark_width: 29, mark_height: 29, kinds: 3000, grain: 16, tint: 6 }, 300_000)
 }

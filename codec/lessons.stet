@@ -121,6 +121,9 @@ fn has_room_for_all(found: [Cell], dictionary: Dictionary) -> Bool {
 // three.
 const effort_per_pixel = 5
 
+// A page has to keep half of its second for the leftovers.
+const page_effort_per_pixel = 1
+
 fn section_for(is_page: Bool) -> Section {
   if is_page { :page_lessons } else { :lessons }
 }
@@ -153,7 +156,8 @@ pub simd fn write(
   var counts = Counts {}, overdue = Forgetting.nothing, patience = strips.patience()
   var copies = Map<u32, Int>()
   learns_all = is_page and has_room_for_all(found, dictionary)
-  max_effort = effort_per_pixel * strips.budgeted_area()
+  max_effort = strips.budgeted_area()
+    * if is_page { page_effort_per_pixel } else { effort_per_pixel }
   _ = code_count(edit chooser.writer, found.size)
   for cell in found {
     invariant dictionary.has_grown_from(old dictionary)
