@@ -3,8 +3,11 @@
 import codec
 import error
 import sha256
+import ../demo/board { draw_board }
 import ../demo/collage { Collage }
+import ../demo/drawing { Font }
 import ../demo/floor { Floor }
+import ../demo/page { draw_page }
 import ../smoothtext { Packer, Screen, Unpacker }
 
 // The smaller dictionary keeps filling up, and then it matters which strip's cells come first.
@@ -26,4 +29,15 @@ fn main() {
   var floor = Floor.new(1), collage = Collage.new(1, 3840, 2160)
   print_digests(11, () => floor.next_screen())
   print_digests(5, () => collage.next_screen(2000))
+
+  // This is a board, a page, and the board again.
+  var is_page = true
+  print_digests(3, () => {
+    is_page = not is_page
+    if is_page {
+      draw_page(3840, 2160, 0xff_ff_ff, 1, () => 0)
+    } else {
+      draw_board(3840, 2160, Font.new(12, :twice), 1).0
+    }
+  })
 }

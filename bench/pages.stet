@@ -4,7 +4,7 @@ import error
 import random
 import ../demo/board { draw_board }
 import ../demo/drawing { Font }
-import ../demo/page { any_prose, draw_page }
+import ../demo/page { Prose, any_prose, draw_page }
 import ../demo/tiling { Tiling, any_tiling }
 import ../smoothtext { Packer, Screen, Unpacker }
 import ../stc1/dictionary { Dictionary }
@@ -97,6 +97,32 @@ fn check_prose(seed: Int) {
   }
 }
 
+// The crowded pages fill the dictionary in both formats, which forget at different times. The
+// simple ones between them are cheap only while their words are remembered.
+fn check_long_series() {
+  var comparison = Comparison {}
+  for number in 0..6 {
+    crowded = Prose { inks: [u32(0x20_00_00 * (number / 2))], jitter: 1, vocabulary: 3000 }
+    comparison.check_page("crowded page {number}", crowded.draw(line => 1000 * number + line))
+    simple = Prose { paper: 0, inks: [0xff_b0_00], vocabulary: 300 }
+    comparison.check_page("simple page {number}", simple.draw(line => 1000 * number + line))
+  }
+}
+
+// A damaged page doesn't lose the place in its series.
+fn check_damage() {
+  board = draw_board(3840, 2160, Font.new(12, :twice), 1).0
+  var packer = Packer.new(), unpacker = Unpacker.new()
+  for screen in [board, black_on_white(1), board] {
+    packed = packer.pack(screen)
+    var damaged = copy packed
+    damaged[packed.size / 2] ^= 4
+    is_refused = (unpacker.unpack(damaged).width < 0) catch e { e is :damaged }
+    if not is_refused { fail error.other("a damaged screen wasn't refused") }
+    if unpacker.unpack(packed) != screen { fail error.other("the series didn't go on") }
+  }
+}
+
 // Marks that only look like a page have no size to keep to, but they do have the second.
 fn check_tiling(tiling: Tiling, memory_limit: Int) {
   fringed = Tiling { ..tiling, has_fringes: true }
@@ -118,6 +144,8 @@ fn main() {
   // most words have copies on the page but not in their own strip.
   for seed in [21, 45] { check_prose(seed) }
   check_known_pages()
+  check_long_series()
+  check_damage()
 
   // These pay for both slow lessons and slow leftovers.
   check_tiling(Tiling { mark_width: 29, mark_height: 29, kinds: 3000, grain: 16, tint: 6 }, 300_000)
