@@ -41,6 +41,19 @@ test "a page with few different cells has them all learned, so that they're ther
   expect first.learned > 30 and first.plain == 0 and packer.counts.learned == 0
 }
 
+// In green on black, letters that run together are still a blend, and the first format learns them.
+test "a crowded page in one channel is learned, though few of its cells have copies" {
+  set_time_limit(120s)
+  page = Prose { width: 800, height: 120, paper: 0, inks: [0x00_ff_00], line_height: 9 }.draw(
+    line => line
+  )
+  spaced =
+    Prose { width: 800, height: 120, paper: 0, inks: [0x00_ff_00], jitter: 1 }.draw(line => line)
+  var packer = Packer.new()
+  _ = packer.pack(Screen { width: 800, height: 240, rgb: page.rgb + spaced.rgb })
+  expect packer.counts.learned > 300
+}
+
 // The first format takes 17,551 bytes for this. With strokes for its backdrop, it took nearly
 // 50,000.
 test "lines that touch can't be lifted, and are still packed small" {

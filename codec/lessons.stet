@@ -4,6 +4,7 @@
 import ./cells { Draft, Section, code_count, learn_from, read_cell, read_opening }
 import ./chooser { Chooser, Counts, Offer, lookalike }
 import ./coder { Coder }
+import ./color { Color }
 import ./dictionary { Dictionary, room_for }
 import ./finder { Cell }
 import ./heading { Trail }
@@ -37,17 +38,19 @@ pub data Lessons {
   overdue: Forgetting = :nothing,
 }
 
-// Sifts the cells of the strips that lifted them all. An unfamiliar one stays only if it has copies
-// somewhere on the page, and there's time to learn it.
-pub fn put_back_rare_cells(strips: Strips, edit packed: [PackedStrip]) {
+// Sifts the cells of the strips that lifted them all. An unfamiliar one stays only if there's time
+// to learn it, and it has copies somewhere on the page or is a blend of its two colors.
+pub fn put_back_rare_cells(picture: Picture, edit packed: [PackedStrip]) {
+  strips = Strips { width: picture.width, height: picture.height }
   found = lesson_cells(strips, packed)
-  var copies = Map<u32, Int>(), wanted = Set<u32>()
+  var copies = Map<u32, Int>(), wanted = Set<u32>(), pixels = List<Color>()
   var allowance = allowance_for(strips.budgeted_area()) / 3
   for cell in found {
-    if allowance > 0
-        and cell.rendition is none
-        and has_copies(cell, found, edit copies)
-        and wanted.add(cell.hash) {
+    if allowance <= 0 { break }
+    if cell.rendition is not none or wanted.has(cell.hash) { continue }
+    picture.patch(cell.box).read_colors(edit pixels)
+    if has_copies(cell, found, edit copies) or is_blend(cell.colors, pixels) {
+      _ = wanted.add(cell.hash)
       allowance -= cell.box.area()
     }
   }

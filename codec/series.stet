@@ -108,7 +108,10 @@ fn pack_strips(picture: Picture, is_page: Bool, dictionary: Dictionary) -> List<
     }
   })
 
-  if packed.any(strip => strip.needs_leftovers) { lessons.put_back_rare_cells(cut, edit packed) }
+  if packed.any(strip => strip.needs_leftovers) {
+    lessons.put_back_rare_cells(picture, edit packed)
+  }
+
   if lessons.can_afford_copies(cut, packed, dictionary) { return packed }
   parallel.filled_by(
     cut.count(),
