@@ -51,7 +51,7 @@ test "a crowded page in one channel is learned, though few of its cells have cop
     Prose { width: 800, height: 120, paper: 0, inks: [0x00_ff_00], jitter: 1 }.draw(line => line)
   var packer = Packer.new()
   _ = packer.pack(Screen { width: 800, height: 240, rgb: page.rgb + spaced.rgb })
-  expect packer.counts.learned > 300
+  expect packer.counts.learned > 300 and packer.counts.plain == 0
 }
 
 // The first format takes 17,551 bytes for this. With strokes for its backdrop, it took nearly

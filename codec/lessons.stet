@@ -166,14 +166,19 @@ pub simd fn write(
     invariant dictionary.has_grown_from(old dictionary)
     invariant overdue is :nothing or would_make_room(overdue, old dictionary)
 
+    var is_worth_a_mask = false
     rendition = dictionary.renditions.find_pixels(picture.patch(cell.box), cell.hash)
     offer = if rendition is some(number) {
       chooser.vet(dictionary, picture, cell, Offer.of(dictionary, number))
     } else {
       patience -= effort_per_cell + cell.box.area()
       picture.patch(cell.box).read_colors(edit chooser.draft.pixels)
-      is_learned_anyway = learns_all and not is_blend(cell.colors, chooser.draft.pixels)
-      if chooser.effort < max_effort and not is_learned_anyway {
+
+      // On a page, even a blend's plain pixels often beat a mask that nearly fits. Then it gets its
+      // own.
+      has_fringes = is_page and not is_blend(cell.colors, chooser.draft.pixels)
+      is_worth_a_mask = if has_fringes { learns_all } else { is_page }
+      if chooser.effort < max_effort and not (has_fringes and learns_all) {
         lookalike(
           dictionary,
           cell,
@@ -189,7 +194,7 @@ pub simd fn write(
     var lacks_room = false
     opening = chooser.open(cell, offer)
     chooser.write(dictionary, picture, cell, opening, offer, needs_copies => {
-      if needs_copies and not learns_all and not has_copies(cell, found, edit copies) {
+      if needs_copies and not is_worth_a_mask and not has_copies(cell, found, edit copies) {
         return false
       }
 
