@@ -41,6 +41,15 @@ test "a page with few different cells has them all learned, so that they're ther
   expect first.learned > 30 and first.plain == 0 and packer.counts.learned == 0
 }
 
+test "prices in green on black aren't packed as a page, though fringes can't be ruled out" {
+  var screen = blank(300, 60, 0)
+  for top in 0..60 by 15 {
+    Font.new(14).draw(edit screen, 4, top, "0123456789 ".repeat(3), 0x00_ff_00)
+  }
+
+  expect pack(screen).starts_with("STC2")
+}
+
 // In green on black, letters that run together are still a blend, and the first format learns them.
 test "a crowded page in one channel is learned, though few of its cells have copies" {
   set_time_limit(120s)

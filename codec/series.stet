@@ -63,7 +63,7 @@ fn try_to_pack(
   Picture { width, height, .. } = picture
   has_fringes = fringes.is_page(picture)
   var packed = pack_strips(picture, has_fringes, dictionary)
-  is_page = has_fringes and not is_steady(packed)
+  is_page = has_fringes and not is_a_board(packed)
   taught = lessons.write(picture, is_page, edit packed, edit dictionary)
   for edit strip in packed {
     for cell in strip.recolored {
@@ -123,12 +123,21 @@ fn pack_strips(picture: Picture, is_page: Bool, dictionary: Dictionary) -> List<
 // wasted on the backdrops, so that a board of prices needn't spend time on a few stray letters.
 const spare_bytes = 6000
 
-// Whether most cells have stayed since the last screen, and little text is left behind them. Such a
-// screen is smaller than in the first format even if it isn't packed as a page, which is slower.
-fn is_steady(packed: [PackedStrip]) -> Bool {
-  packed.sum(strip => strip.carried - strip.for_lessons.size) > 0
-    and packed.sum(strip => strip.waste) <= spare_bytes
-    and not packed.any(strip => strip.needs_leftovers)
+// Packing a page is slower, and a board of prices can do without it. It leaves little text behind,
+// and either most of its cells have stayed since the last screen, or it has few different ones.
+fn is_a_board(packed: [PackedStrip]) -> Bool {
+  if packed.any(strip => strip.needs_leftovers) or packed.sum(strip => strip.waste) > spare_bytes {
+    return false
+  }
+
+  if packed.sum(strip => strip.carried - strip.for_lessons.size) > 0 { return true }
+
+  var hashes = Set<u32>()
+  packed.all(
+    strip => strip.for_lessons.all(
+      cell => not hashes.add(cell.hash) or hashes.size <= strips.few_masks
+    )
+  )
 }
 
 fn finish_page(

@@ -98,7 +98,7 @@ pub data PackedStrip {
 
 // Each strip learns anew how often each mask comes up, and how far it is from the last. With more
 // masks than this, that costs a new page too much, so all its cells are left for the lessons.
-const few_masks = 32
+pub const few_masks = 32
 
 // Noise takes more bytes than this for each pixel, and would be slow as leftovers. Text doesn't.
 const noise_bytes = 2
