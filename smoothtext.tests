@@ -269,6 +269,29 @@ test "a page of subpixel text that was saved in the second format can still be u
   for i, (_, packed) in board_and_page { expect unpacker.unpack(packed) == screens[i] }
 }
 
+// The first version that had a format for pages packed `sample_pages()`.
+const saved_pages = embed "samples/pages/"
+
+// Between them, these have leftovers, new and known cells, and a board after a page.
+fn sample_pages() -> List<Screen> {
+  words = Prose { width: 400, height: 60, vocabulary: 30 }
+  [
+    Prose { width: 400, height: 100, line_height: 9 }.draw(line => line),
+    words.draw(line => line),
+    small_board(1),
+    words.draw(line => 10 + line),
+  ]
+}
+
+// If this fails, the format has changed, and screens that people have kept can't be read.
+test "a series that was saved with pages in their own format can still be unpacked" {
+  set_time_limit(120s)
+  var unpacker = Unpacker.new()
+  screens = sample_pages()
+  expect saved_pages.map(((_, packed)) => packed.starts_with("STCP")) == [true, true, false, true]
+  for i, (_, packed) in saved_pages { expect unpacker.unpack(packed) == screens[i] }
+}
+
 // Each format packed `boards_that_overflow()`, the first with a dictionary of 12,000 bytes and the
 // second with one of 24,000.
 const forgetting_in_stc1 = embed "samples/forgetting1/"

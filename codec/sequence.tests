@@ -1,3 +1,4 @@
+import codec
 import random
 import ./range_coder { Reader, Writer }
 
@@ -34,4 +35,11 @@ test "a sentence that has come before costs next to nothing" {
   var rng = random.new(1)
   sentence = List.filled_by(100, _ => u32(rng.below(1000)))
   expect expect_round_trip(sentence.repeat(20)) < expect_round_trip(sentence) + 20
+}
+
+// If this fails, the format has changed. No saved sample has so many masks.
+test "high numbers are written as they always were" {
+  var writer = Writer.new(slot_count)
+  _ = code_all(edit writer, [4094, 4095, 6143, 4095, 8191, 70_000, 6143, 4095, 8191])
+  expect codec.hex(writer.finish()) == "0010018030465df43d8840036b2a6376789e"
 }
