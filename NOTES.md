@@ -1,5 +1,9 @@
 # Notes
 
+## Open questions
+- **Does rule 7 cover letters of 90 px or more, text that's barely visible, and text that runs over the edges of its fields?** We take it that these aren't pages of text. They can miss it, as README.md shows, because the second format's finder lifts less of them than the first's, or no fringes can be seen.
+- **Is a board of subpixel prices a page, when most of its prices change at once?** We take it to be one, since otherwise it takes two thirds more than in the first format. Such a screen is now smaller, but takes about 14 ms where it took 5.
+
 ## Rules that must always hold
 1. I get back every pixel that I packed, whatever was on the screen.
 2. A character that has been learned once is recognized in other colors, and then costs me only a number, a position, its colors and any corrections.
@@ -17,13 +21,14 @@
 - Rule 2 isn't promised for faint text, or for renderers that blend in linear light. Both are restored exactly.
 - A screen may be from 0 to 65,535 pixels wide and high, and a memory limit from 0 bytes to just under 4 GiB.
 - The same screens and limit always give the same bytes, on any number of cores.
-- Screens that were packed earlier must still unpack, in either format. Any change to the models in codec/, or to what the dictionary keeps, is a change of format. A series is in one format throughout.
+- Screens that were packed earlier must still unpack, in either format. Any change to the models in codec/, or to what the dictionary keeps, is a change of format. A series may mix STC2 and STCP, but the first format with neither.
 - A character may be learned again if it overlaps its neighbor, or if it's drawn at another fraction of a pixel.
 - Text with subpixel smoothing is restored exactly, but is mostly recognized only in colors that it has already appeared in.
+- A screen is a page if about a quarter or more of its text has subpixel smoothing, in any order or direction of subpixels. Text in which only one channel changes, such as green on black, counts too. But it isn't a page if nearly all its text is lifted, and either most cells have stayed since the last screen or there are few different ones.
 - Text on a gradient or a picture, and any mark over 96 pixels high or 256 wide, is coded as plain pixels.
 - The memory limit also covers where the last screen's characters were. That takes an eighth of it, which by default is room for about 128,000. Any others are found afresh on each screen.
-- The dictionary forgets only between screens. If a screen fills a table that was already over half full, it's packed again after forgetting the renditions, or the masks too if they're what ran out. If that happens after about 250,000 pixels of a 4K screen's unfamiliar characters, there's no time to start again, so the next screen forgets instead. New characters that don't fit are coded as plain pixels.
+- The dictionary forgets only between screens. If a screen fills a table that was already over half full, it's packed again after forgetting the renditions, or the masks too if they're what ran out. If that happens after about 250,000 pixels of a 4K screen's unfamiliar characters, there's no time to start again, so the next screen forgets instead. A page forgets only if about a sixteenth of it or more lacks room, and then always starts again. New characters that don't fit are coded as plain pixels.
 - To keep within the second, a 4K screen gets about 200,000 cells, and unfamiliar ones may cover about half of it. Each strip has an equal share of that. The rest is coded as plain pixels. Copies of an unfamiliar cell count toward that half only if the dictionary has no room to remember them all.
-- If a screen has a great many marks that nearly match known masks, the packer stops looking for masks partway down it. Later characters in new colors are then learned again, or coded as plain pixels.
+- If a screen has a great many marks that nearly match known masks, the packer stops looking for masks partway down it, and sooner on a page. Later characters in new colors are then learned again, or coded as plain pixels.
 - An unpacker refuses a screen with more than one cell for every 20 pixels, counting a smaller screen as a 4K one. That's twice what a packer lifts.
 - A refused screen doesn't lose an Unpacker's place in its series, unless the damage was hidden behind a matching checksum. Then only the first screen of a series is accepted.

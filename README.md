@@ -30,7 +30,7 @@ fn main() {
 - `packer.restart()` begins a new series. Call it now and then in an archive, so that a lost screen takes only a few others with it.
 - `packer.counts` says how many of the last screen's characters were reused, learned or coded as plain pixels.
 - Unpacking fails with `unknown_format`, `damaged`, `out_of_order`, `too_many_pixels` or `needs_memory`.
-- Screens are packed in the second format, STC2. Those in the first format still unpack, but earlier versions of this package can't read STC2, so update the programs that unpack first.
+- Screens are packed in the second format, STC2, and pages of subpixel text in an extension of it, STCP. One series may have both. All that earlier versions packed still unpacks, but they can't read a newer format, so update the programs that unpack first.
 
 Two kinds of text are restored exactly, but may not be recognized in other colors, and are then paid for again in each pair of colors:
 - **Faint text.** Below a contrast of 128 levels an edge can round away, which leaves another shape. Over 130 made-up fonts, that missed under 1% of the characters at a contrast of 64, 5% at 32 and 21% at 8.
@@ -54,6 +54,14 @@ A screen is cut into strips, which are packed and unpacked on all the cores.
 | Before a mask is reused, the cell is written that way, and as plain pixels until they're sure to be longer. | chooser, plain, range_coder |
 | What's left is the *backdrop*. Each row is predicted from the one above, and a photograph's pixels from their neighbors. | changes, backdrop, texture, photo, stream, entropy, prefix |
 
+In small text with subpixel smoothing, neighboring letters run together, so few cells come twice. Such a screen is packed as a *page*:
+
+| Step | Modules in codec/ |
+|-|-|
+| A sample of edges shows whether the text has colored fringes. A board of prices that mostly stays the same is still packed as above. | fringes, series |
+| Cells are kept if they have copies anywhere on the page, and are coded in one run, each guessed from the two before it. | lessons, sequence |
+| A new cell's pixels, and the text that's left on the backdrop, are guessed from what followed the same patterns of pixels before. | patterns, leftovers |
+
 codec/packet.stet describes the layout of a packed screen. stc1/ has the first format.
 
 ## Sizes and times
@@ -75,33 +83,40 @@ These 3840 × 2160 screens were drawn by Cairo and FreeType, and each was packed
 |-|-:|-:|-:|-:|
 | Prices and a chart, 12 px monospaced | 42,000 | 2,495 KB | 168 KB in 122 ms | 151 KB in 17 ms |
 | Prices and a chart, 13 px proportional | 42,000 | 2,973 KB | 169 KB in 151 ms | 152 KB in 16 ms |
-| Prices with subpixel (LCD) smoothing | 51,000 | 3,370 KB | 200 KB in 180 ms | 196 KB in 52 ms |
+| Prices and a chart, with subpixel (LCD) smoothing | 34,000 | 1,892 KB | 417 KB in 94 ms | 252 KB in 31 ms |
 | Prices that run over the edges of their fields | 67,000 | 3,734 KB | 508 KB in 198 ms | 702 KB in 40 ms |
 | Every price in random colors of its own | 51,000 | 5,192 KB | 581 KB in 457 ms | 649 KB in 224 ms |
 
-**The second format can be much larger than the first, and even larger than a PNG.** The worst case that we know of is a page of small proportional text with subpixel smoothing, where neighboring letters run together. These are 4K pages of black 11 px DejaVu Serif on white:
+Content that isn't clean text costs more than in the first format: about a tenth more for a photograph, and a quarter to two fifths more for specks, grain and text that overlaps.
+
+These are 4K pages of 11 px DejaVu Serif with subpixel smoothing, each packed alone. The first three are from demo/page.stet, and the rest were drawn by Cairo in black on white, with unhinted widths.
 
 | Page | PNG | First format | Now |
 |-|-:|-:|-:|
-| A real page that was reported to us | 1.56 MB | 1.11 MB | 2.45 MB |
-| English words by Cairo, with unhinted widths | 2.32 MB | 0.81 MB | 1.21 MB |
-| The same, with widths hinted to whole pixels | 2.10 MB | 0.42 MB | 0.50 MB |
-| Random letters with uneven gaps, from demo/page.stet | | 1.85 MB | 5.17 MB |
+| Random letters with uneven gaps, black on white | 2,472 KB | 1,854 KB | 664 KB in 123 ms |
+| The same in amber on a dark gray | 2,501 KB | 1,498 KB | 547 KB in 105 ms |
+| The same with each word in a random color | 7,982 KB | 7,180 KB | 6,990 KB in 160 ms |
+| Made-up words | 2,000 KB | 1,679 KB | 518 KB in 160 ms |
+| English words | 1,798 KB | 664 KB | 200 KB in 80 ms |
+| An order blotter of letters and digits | 1,898 KB | 901 KB | 314 KB in 67 ms |
 
-test/full_screen.sh fails if the last of those grows. Other content that isn't clean text costs more too: about a tenth more for a photograph, and a quarter to two fifths more for specks, grain and text that overlaps.
+With the default memory limit, a page takes at most a tenth more than in the first format, plus 10,000 bytes, alone or in a series. test/full_screen.sh fails otherwise. Of 750 series that we drew with Cairo in random fonts, sizes and colors, we saw that missed only by these kinds of text:
+- Letters of 90 px or more, by up to 70%.
+- Text that's barely visible, at a contrast of 16. It may not be seen to be a page, and then takes over twice the bytes.
+- Tiny text that runs over the edges of its fields, on a page that repeats an earlier one. It took 43 KB for the first format's 13 KB.
 
 The slowest 4K screens that we could make up, in bench/full_screen.stet, take about 0.6 s, mostly on one core. A later screen of a series takes little longer, since it's only packed again if the dictionary fills up early in it. Pure noise takes 0.05 s, and grows by under 0.01%.
 
 ## What's proved
 **Damaged bytes**
-- Unpacking never panics and always ends, whatever bytes it's given, in either format and at any point in a series. That doesn't cover running out of memory, or say how long it takes, so pass `max_pixels` for a stranger's bytes. `stet add` still counts the unpacker's guards as unproved, since they stay in the code.
+- Unpacking never panics and always ends, whatever bytes it's given, in any format and at any point in a series. That doesn't cover running out of memory, or say how long it takes, so pass `max_pixels` for a stranger's bytes. `stet add` still counts the unpacker's guards as unproved, since they stay in the code.
 - In the second format, neither the lessons nor the strips read more than one cell for every 20 pixels of the screen, apart from those that replace the last screen's. A smaller screen counts as a 4K one. How much memory a cell takes isn't proved.
 
 **Restoring pixels.** These are the parts that are proved, whenever the code that writes them doesn't panic. The whole is only tested.
 - The second format's range coder reads back any series of decisions, and ends exactly where its bytes do. This leaves out trials, which the packer takes back.
 - A cell's corrections are read back exactly, however badly its mask fits. So are its nudges, whenever `can_nudge` allows them. codec/round_trips.stet has these laws.
 - Bytes in a prefix code or in tANS are read back exactly, with any complete code or any table that has them all. Choosing the code or the table, and passing it on in the block's header, is only tested.
-- If a packer's dictionary and an unpacker's agree, they give the same answers, and still agree after both learn a mask, add a rendition, set the layout or forget. That holds even if the packer has thrown away a try at the screen. codec/in_step.stet has these laws, for the second format. That both ends make the same changes, in the same order, is only tested.
+- If a packer's dictionary and an unpacker's agree, they give the same answers, and still agree after both learn a mask, add a rendition, set the layout, end a page or forget. That holds even if the packer has thrown away a try at the screen. codec/in_step.stet has these laws, for the second format. That both ends make the same changes, in the same order, is only tested.
 - The comparison that decides whether a character has the same pixels as a rendition is exact.
 - If some coverage blends to exactly a given pixel, then the coverage that's worked out from that pixel does too.
 - A blend is the exact mix of its two colors, rounded to the nearest level.
@@ -121,12 +136,13 @@ The slowest 4K screens that we could make up, in bench/full_screen.stet, take ab
 - The packer isn't proved free of panics or hangs. Its indexes and sums are checked as it runs.
 
 ## What's only tested
-- Every pixel of a whole screen or series is restored. This is tested on generated collages, noise, a real renderer's text and 4K screens. The first format's packer is kept as a plain version, and packs the same collages. Headings, plain pixels, the backdrop, repeats and whole entropy-coded blocks each have their own round trips.
+- Every pixel of a whole screen or series is restored. This is tested on generated collages, noise, a real renderer's text and 4K screens. The first format's packer is kept as a plain version, and packs the same collages. Headings, plain pixels, a page's patterns, mask numbers and leftovers, the backdrop, repeats and whole entropy-coded blocks each have their own round trips.
 - Both ends have the same dictionary and layout after every screen of a generated series.
-- Any other cell reuses a mask only when it and its corrections cost less than the cell's plain pixels. This is tested against writing both in full, for cells that are fresh, kept, in new colors, on another background or in another's place.
+- Any other cell reuses a mask only when it and its corrections cost less than the cell's plain pixels. This is tested against writing both in full, for cells that are fresh, kept, in new colors, on another background, in another's place or on a page.
 - The characters of a 16 px font that were learned in white on black are recognized in random colors, if some channel differs by 64 or more. At a few other sizes, some are learned again below 128.
 - A mask is recognized among up to 3,000 others of its size.
 - A 4K screen packs within a second, alone or in a series whose dictionary keeps filling up. So do generated screens of marks that look alike, in several shapes and with small dictionaries too.
+- A page keeps within its size and its second. This is tested against the first format's packer, on series of pages that are drawn at random, and on one that keeps filling the dictionary.
 - The bytes are the same on 1, 2, 3 and 8 cores, or as many as the machine has.
-- Screens that were saved in either format still unpack, including series that forget masks and renditions. samples/ has some of each.
+- Screens that were saved in any format still unpack, including series that forget masks and renditions. samples/ has some of each.
 - Damaged or out-of-order bytes give no other pixels, even if the packet's own checksum was mended. bench/forger.stet forges headers, streams and cells.
