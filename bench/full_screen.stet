@@ -166,7 +166,14 @@ fn main() {
   check("marks that never repeat", marks(edit rng), raw_size / 3)
   check("blots that repeat once", blots_twice(edit rng), raw_size)
 
-  check_series("subpixel text in random colors", 1 << 20, 4, () => {
+  // Words in random colors don't repeat, so they're not worth forgetting for. The later ones are.
+  var pages = 0
+  check_series("subpixel text in random colors, then in one", 1 << 20, 6, () => {
+    pages += 1
+    if pages > 4 {
+      return draw_page(width, height, 0x10_10_10, pages, () => u32(pages << 20))
+    }
+
     draw_page(width, height, 0x10_10_10, rng.below(1000), () => u32(rng.below(1 << 24)))
   })
 
