@@ -22,7 +22,7 @@ pub type Carrier {
   pub readonly successors: List<u32>,  // For each earlier placement, the rendition there now.
 }
 
-// Few cells stay in place by chance, and those cost more than they save, since each breaks up a
+// A few cells stay in place by chance, and those cost more than they save, since each breaks up a
 // word. So a page's cells are only carried over if most of them have stayed.
 pub fn Carrier.new(
   picture: Picture,
