@@ -3,7 +3,7 @@
 import error
 import random
 import ../demo/board { draw_board }
-import ../demo/drawing { Font }
+import ../demo/drawing { Font, blank }
 import ../demo/page { Prose, any_prose, draw_page }
 import ../demo/tiling { Tiling, any_tiling }
 import ../smoothtext { Packer, Screen, Unpacker }
@@ -75,7 +75,7 @@ fn Comparison.check_page(edit self, name: Str, page: Screen) {
 
 // After the first page, each is a new one, has some lines rewritten, or comes after a board.
 fn check_prose(seed: Int) {
-  var rng = random.new(seed), comparison = Comparison {}
+  var rng = random.new(seed), comparison = Comparison {}, without_pages = Packer.new()
   prose = any_prose(edit rng)
   Console.print("series {seed}: {prose}")
   var lines = List.filled_by(prose.height, _ => rng.below(1 << 30))
@@ -90,9 +90,10 @@ fn check_prose(seed: Int) {
       board = draw_board(prose.width, prose.height, Font.new(14), number).0
       _ = comparison.first_format_size(board)
 
-      // However many masks the pages have left, it takes about what it does alone.
-      alone = smoothtext.pack(board).size
-      comparison.series.check("  a board", board, alone + alone / 8)
+      // However many masks the pages have left, it takes about what it would had they been blank.
+      _ = without_pages.pack(blank(prose.width, prose.height, 0))
+      size = without_pages.pack(board).size
+      comparison.series.check("  a board", board, size + size / 8)
     }
   }
 }
@@ -141,8 +142,8 @@ fn main() {
   }
 
   // In the first of these, each strip has too few cells to learn their spacings. In the second,
-  // most words have copies on the page but not in their own strip.
-  for seed in [21, 45] { check_prose(seed) }
+  // most words have copies on the page but not in their own strip. The third has two boards.
+  for seed in [21, 45, 17] { check_prose(seed) }
   check_known_pages()
   check_long_series()
   check_damage()
