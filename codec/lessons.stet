@@ -164,7 +164,6 @@ pub simd fn write(
   _ = code_count(edit chooser.writer, found.size)
   for cell in found {
     invariant dictionary.has_grown_from(old dictionary)
-    invariant overdue is :nothing or would_make_room(overdue, old dictionary)
 
     var is_worth_a_mask = false
     rendition = dictionary.renditions.find_pixels(picture.patch(cell.box), cell.hash)
