@@ -1,17 +1,16 @@
 # Notes
 
-## Open questions
-- **Does rule 7 cover letters of 90 px or more, text that's barely visible, and text that runs over the edges of its fields?** We take it that these aren't pages of text. They can miss it, as README.md shows, because the second format's finder lifts less of them than the first's, or no fringes can be seen.
-- **Is a board of subpixel prices a page, when most of its prices change at once?** We take it to be one, since otherwise it takes two thirds more than in the first format. Such a screen is now smaller, but takes about 14 ms where it took 5.
-
 ## Rules that must always hold
-1. I get back every pixel that I packed, whatever was on the screen.
+1. I get back every pixel that I packed, whatever was on the screen, and even where it differs from the last by one level in one pixel.
 2. A character that has been learned once is recognized in other colors, and then costs me only a number, a position, its colors and any corrections.
 3. A known mask is reused only when it and its corrections cost less than the plain pixels.
 4. The dictionary never takes more memory than I allowed it.
-5. A full screen packs within a second.
+5. A full screen packs within a second, with a screen allowance or without.
 6. Damaged bytes are refused. They never give me a wrong picture or crash my program.
-7. A page of subpixel text never costs me much more than it did in the first format. With the default memory limit, and at any size up to 4K, that's at most a tenth more plus 10,000 bytes, alone or as any page of a series.
+7. A page of subpixel text never costs me much more than it did in the first format. With the default memory limit, and at any size up to 4K, that's at most a tenth more plus 10,000 bytes, alone or as any page of a series. It doesn't cover letters of 90 px or more, barely visible text, or text that overruns its fields.
+8. With an allowance that holds it, an unchanged screen of up to 4K costs at most 256 bytes.
+9. Neither end keeps more of the last screen than I allowed.
+10. A whole series is never more than 2%, plus 100 bytes a screen, larger than with no allowance.
 
 ## Other rules
 - A full screen is 3840 × 2160, and a larger one takes longer in proportion. A pixel is three bytes, with no alpha channel. The caller picks the memory limit.
@@ -19,16 +18,20 @@
 - Rule 3 is judged cell by cell, and not for a whole screen. The plain pixels cost what the same cell would if it were predicted from its neighbors, at the same point in the same screen, on the background that's around it. For a cell that takes another's place, that's taken to be its rendition's.
 - Someone who mends the checksums may pass off another screen, or the same pixels in another shape, but may never crash an unpacker.
 - Rule 2 isn't promised for faint text, or for renderers that blend in linear light. Both are restored exactly.
-- A screen may be from 0 to 65,535 pixels wide and high, and a memory limit from 0 bytes to just under 4 GiB.
-- The same screens and limit always give the same bytes, on any number of cores.
+- A screen may be from 0 to 65,535 pixels wide and high, and a memory limit or a screen allowance from 0 bytes to just under 4 GiB.
+- The same screens, limit and allowance always give the same bytes, on any number of cores.
 - Screens that were packed earlier must still unpack, in either format. Any change to the models in codec/, or to what the dictionary keeps, is a change of format. A series may mix STC2 and STCP, but the first format with neither.
 - A character may be learned again if it overlaps its neighbor, or if it's drawn at another fraction of a pixel.
 - Text with subpixel smoothing is restored exactly, but is mostly recognized only in colors that it has already appeared in.
 - A screen is a page if about a quarter or more of its text has subpixel smoothing, in any order or direction of subpixels. Text in which only one channel changes, such as green on black, counts too. But it isn't a page if nearly all its text is lifted, and either most cells have stayed since the last screen or there are few different ones.
+- A subpixel board may count as a page when most prices change at once, even if that makes it a little larger.
 - Text on a gradient or a picture, and any mark over 96 pixels high or 256 wide, is coded as plain pixels.
 - The memory limit also covers where the last screen's characters were. That takes an eighth of it, which by default is room for about 128,000. Any others are found afresh on each screen.
 - The dictionary forgets only between screens. If a screen fills a table that was already over half full, it's packed again after forgetting the renditions, or the masks too if they're what ran out. If that happens after about 250,000 pixels of a 4K screen's unfamiliar characters, there's no time to start again, so the next screen forgets instead. A page forgets only if about a sixteenth of it or more lacks room, and then always starts again. New characters that don't fit are coded as plain pixels.
 - To keep within the second, a 4K screen gets about 200,000 cells, and unfamiliar ones may cover about half of it. Each strip has an equal share of that. The rest is coded as plain pixels. Copies of an unfamiliar cell count toward that half only if the dictionary has no room to remember them all.
 - If a screen has a great many marks that nearly match known masks, the packer stops looking for masks partway down it, and sooner on a page. Later characters in new colors are then learned again, or coded as plain pixels.
 - An unpacker refuses a screen with more than one cell for every 20 pixels, counting a smaller screen as a 4K one. That's twice what a packer lifts.
-- A refused screen doesn't lose an Unpacker's place in its series, unless the damage was hidden behind a matching checksum. Then only the first screen of a series is accepted.
+- Each end keeps the last screen if its pixels fit in the allowance, at three bytes each. The next may take pixels from it only if it has the same width and height, and no restart came between.
+- Areas that stayed cost next to nothing. So do panes of 256 × 128 or more that scrolled up, down, left or right by up to half their size, at least eight on a screen, even under grid lines or with a few prices changed. Characters in changed areas are still recognized in any colors.
+- An unpacker whose allowance is too small refuses only the screens that take pixels, and says how many bytes it needs.
+- A refused screen doesn't lose an Unpacker's place in its series or its kept screen, unless the damage was hidden behind a matching checksum. Then only the first screen of a series is accepted.
