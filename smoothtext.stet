@@ -6,6 +6,7 @@ import system
 import ./codec/chooser
 import ./codec/dictionary { Dictionary }
 import ./codec/geometry
+import ./codec/kept { Kept }
 import ./codec/lessons { Forgetting }
 import ./codec/packet { Header }
 import ./codec/picture { Picture }
@@ -21,6 +22,10 @@ pub type MemoryLimit = dictionary.MemoryLimit
 
 pub const default_memory_limit = 8 << 20
 
+// The most bytes that may be kept of the last screen, apart from the dictionary. A screen is kept
+// if it fits at three bytes a pixel, and then the next one pays only for what has changed.
+pub type ScreenAllowance = kept.ScreenAllowance
+
 // `rgb` has three bytes for each pixel, row by row from the top, with no padding.
 pub data Screen { width: Side, height: Side, rgb: List<u8> } where rgb.size == 3 * width * height
 
@@ -30,6 +35,7 @@ pub type UnpackError =
   | out_of_order           // It follows a screen other than the one that was last unpacked.
   | too_many_pixels(Size)  // How many the screen has.
   | needs_memory(Size)     // The limit that it was packed with.
+  | needs_allowance(Size)  // The bytes of the last screen, which it takes pixels from.
 
 UnpackError is Shown {
   fn text(self) -> Text {
@@ -40,6 +46,7 @@ UnpackError is Shown {
         "the screen is part of a series, and the one before it has to be unpacked first"
       :too_many_pixels(count) => "the screen has {count} pixels, which is more than max_pixels"
       :needs_memory(limit) => "the screen needs a memory_limit of {limit} bytes"
+      :needs_allowance(size) => "the screen needs a screen_allowance of {size} bytes"
     }
   }
 }
@@ -71,32 +78,45 @@ pub type Counts = chooser.Counts
 pub type Packer {
   pub readonly memory_limit: MemoryLimit,
   pub readonly counts: Counts = Counts {},  // For the last screen.
+  pub readonly pixels_taken: Size = 0,      // How many of its pixels came from the one before.
   dictionary: Dictionary,
+  kept: Kept,
   last_id: u32? = none,
   overdue: Forgetting = :nothing,
 }
   claim @dictionary.limit == @memory_limit and @dictionary.memory() <= @memory_limit
 
-pub fn Packer.new(memory_limit: MemoryLimit = default_memory_limit) -> Packer {
-  claim result.memory_limit == memory_limit
+pub fn Packer.new(
+  memory_limit: MemoryLimit = default_memory_limit,
+  screen_allowance: ScreenAllowance = 0,
+) -> Packer {
+  claim result.memory_limit == memory_limit and result.kept.allowance == screen_allowance
 
-  Packer { memory_limit, dictionary: Dictionary.new(memory_limit) }
+  Packer {
+    memory_limit,
+    dictionary: Dictionary.new(memory_limit),
+    kept: Kept.new(screen_allowance),
+  }
 }
 
 pub fn Packer.pack(edit self, screen: Screen) -> List<u8> {
-  claim @memory_limit == old @memory_limit
+  claim @memory_limit == old @memory_limit and @kept.allowance == old @kept.allowance
 
   picture = Picture { width: screen.width, height: screen.height, rgb: screen.rgb }
-  packed = series.pack(picture, @last_id, @overdue, edit @dictionary)
+  last = @kept.source_for(screen.width, screen.height)
+  packed = series.pack(picture, @last_id, @overdue, edit @dictionary, last)
+  @kept.keep(picture)
+  @pixels_taken = packed.pixels_taken
   (@last_id, @counts, @overdue) = (packet.id(packed.bytes), packed.counts, packed.overdue)
   take packed.bytes
 }
 
 // Starts a new series, so that the next screen can be unpacked without the earlier ones.
 pub fn Packer.restart(edit self) {
-  claim @memory_limit == old @memory_limit
+  claim @memory_limit == old @memory_limit and @kept.allowance == old @kept.allowance
 
   @dictionary.forget(0)
+  @kept.forget()
   (@last_id, @overdue) = (none, :nothing)
 }
 
@@ -104,6 +124,7 @@ pub fn Packer.restart(edit self) {
 pub type Unpacker {
   pub readonly memory_limit: MemoryLimit,
   max_pixels: Size,
+  kept: Kept,
   dictionary: Dictionary = Dictionary.new(0),
   stc1_dictionary: stc1_dictionary.Dictionary = stc1_dictionary.Dictionary.new(0),
   last: (Format, u32)? = none,
@@ -114,57 +135,71 @@ pub type Unpacker {
 
 type Format = stc1 | stc2
 
-// It refuses screens that were packed with a larger `memory_limit`.
+// It refuses screens that were packed with a larger `memory_limit`, and those that take pixels from
+// a screen that its `screen_allowance` can't hold.
 pub fn Unpacker.new(
   memory_limit: MemoryLimit = default_memory_limit,
   max_pixels: Size = system.default_decode_limit,
+  screen_allowance: ScreenAllowance = 0,
 ) -> Unpacker {
-  claim result.memory_limit == memory_limit
+  claim result.memory_limit == memory_limit and result.kept.allowance == screen_allowance
 
-  Unpacker { memory_limit, max_pixels }
+  Unpacker { memory_limit, max_pixels, kept: Kept.new(screen_allowance) }
 }
 
 // Takes the next screen of the series, or the first of any series. A screen that's refused doesn't
-// lose the place in the series, unless its damage was disguised with a matching checksum.
+// lose the place in the series or the kept screen, unless its damage was disguised with a matching
+// checksum.
 pub fn Unpacker.unpack(edit self, packed: [u8]) -> Screen fails UnpackError {
   claim never panics
   claim terminates
-  claim @memory_limit == old @memory_limit
+  claim @memory_limit == old @memory_limit and @kept.allowance == old @kept.allowance
 
   if stc1_packet.has_magic(packed) { return @unpack_stc1(packed) }
   if not packet.has_magic(packed) { fail :unknown_format }
   parts = packet.read(packed) else fail :damaged
-  Header { width, height, memory_limit, follows, .. } = parts.header
-  @begin(:stc2, width * height, memory_limit, follows)
-  rgb = series.unpack(parts, edit @dictionary) else fail :damaged
+  Header { kind, width, height, memory_limit, follows, .. } = parts.header
+  @begin(:stc2, width * height, memory_limit, follows, kind.takes_pixels)
+  last: [u8] = @kept.source_for(width, height)?.rgb else []
+  rgb = series.unpack(parts, edit @dictionary, last) else fail :damaged
+  @kept.keep(Picture { width, height, rgb })
   @last = (:stc2, packet.id(packed))
   Screen { width, height, rgb }
 }
 
 // Unpacks what earlier versions packed.
 fn Unpacker.unpack_stc1(edit self, packed: [u8]) -> Screen fails UnpackError {
-  claim @memory_limit == old @memory_limit
+  claim @memory_limit == old @memory_limit and @kept.allowance == old @kept.allowance
 
   parts = stc1_packet.read(packed) else fail :damaged
   stc1_packet.Header { width, height, memory_limit, follows, .. } = parts.header
-  @begin(:stc1, width * height, memory_limit, follows)
+  @begin(:stc1, width * height, memory_limit, follows, takes_pixels: false)
   rgb = stc1_series.unpack(parts, edit @stc1_dictionary) else fail :damaged
   @last = (:stc1, stc1_packet.id(packed))
   Screen { width, height, rgb }
 }
 
 // Checks a screen's header, and starts a new dictionary if the screen starts a series.
-fn Unpacker.begin(edit self, format: Format, pixels: Size, memory_limit: MemoryLimit, follows: u32?)
-    fails UnpackError {
-  claim @memory_limit == old @memory_limit
+fn Unpacker.begin(
+  edit self,
+  format: Format,
+  pixels: Size,
+  memory_limit: MemoryLimit,
+  follows: u32?,
+  takes_pixels: Bool,
+) fails UnpackError {
+  claim @memory_limit == old @memory_limit and @kept.allowance == old @kept.allowance
 
   if pixels > @max_pixels { fail :too_many_pixels(pixels) }
   if memory_limit > @memory_limit { fail :needs_memory(memory_limit) }
+  if takes_pixels and 3 * pixels > @kept.allowance { fail :needs_allowance(3 * pixels) }
   if follows is some(id) and @last != (format, id) { fail :out_of_order }
 
   // From here on, a failure leaves the dictionary half taught, so no screen may follow on from it.
   @last = none
   if follows is none {
+    @kept.forget()
+
     // This frees the old one first, so there are never two.
     @dictionary = Dictionary.new(0)
     @stc1_dictionary = stc1_dictionary.Dictionary.new(0)

@@ -111,6 +111,7 @@ test "a screen that was packed with a larger dictionary than the caller allows i
 
 test "a refusal names the limit to raise" {
   expect "{UnpackError.needs_memory(5000)}" == "the screen needs a memory_limit of 5000 bytes"
+  expect "{UnpackError.needs_allowance(60)}" == "the screen needs a screen_allowance of 60 bytes"
   expect "{UnpackError.too_many_pixels(20)}"
     == "the screen has 20 pixels, which is more than max_pixels"
 }
@@ -286,7 +287,7 @@ fn sample_pages() -> List<Screen> {
 // If this fails, the format has changed, and screens that people have kept can't be read.
 test "a series that was saved with pages in their own format can still be unpacked" {
   set_time_limit(120s)
-  var unpacker = Unpacker.new()
+  var unpacker = Unpacker.new(screen_allowance: each(0, 24_883_200))
   screens = sample_pages()
   expect saved_pages.map(((_, packed)) => packed.starts_with("STCP")) == [true, true, false, true]
   for i, (_, packed) in saved_pages { expect unpacker.unpack(packed) == screens[i] }
@@ -502,4 +503,83 @@ test "a screen that fills the dictionary late isn't packed again, and the next o
   next = packer.pack(blank(8, 8, 0))
   expect forgetting_before(next) == :everything and unpacker.unpack(next) == blank(8, 8, 0)
   expect forgetting_before(packer.pack(small_board(1))) == :nothing
+}
+
+// Both ends of a series with a screen allowance.
+data Ends { packer: Packer, unpacker: Unpacker }
+
+fn Ends.new(screen_allowance: Int = 1 << 24, memory_limit: Int = 400_000) -> Ends {
+  Ends {
+    packer: Packer.new(memory_limit, screen_allowance),
+    unpacker: Unpacker.new(screen_allowance: screen_allowance),
+  }
+}
+
+// Packs and unpacks the next screen, and returns its size.
+fn Ends.send(edit self, screen: Screen) -> Size {
+  packed = @packer.pack(screen)
+  expect @unpacker.unpack(packed) == screen
+  packed.size
+}
+
+test "an unchanged screen is taken whole, at any memory limit" {
+  var ends = Ends.new(memory_limit: each(0, 400_000))
+  screen = each(noise(40, 30, 1), small_board(1), small_page(1))
+  _ = ends.send(screen)
+  expect ends.packer.pixels_taken == 0
+  for _ in 0..2 {
+    expect ends.send(screen) <= 256 and ends.packer.pixels_taken == screen.width * screen.height
+    expect ends.packer.counts == Counts {}
+  }
+
+  _ = ends.send(small_board(2))
+}
+
+test "a screen is kept only if the packer's allowance holds it" {
+  (screen, allowance) = (noise(40, 30, 1), each(0, 3599))
+  var packer = Packer.new(400_000, allowance)
+  var plain = Packer.new(400_000)
+  var unpacker = Unpacker.new()
+  for _ in 0..2 {
+    packed = packer.pack(screen)
+    expect packer.pixels_taken == 0 and packed == plain.pack(screen)
+    expect unpacker.unpack(packed) == screen
+  }
+}
+
+test "a screen of no pixels takes none" {
+  var packer = Packer.new(0, each(0, 100))
+  for _ in 0..2 { expect packer.pack(noise(0, 0, 1)).starts_with("STC2") }
+}
+
+test "an unpacker whose allowance is too small says what it needs, and keeps its place" {
+  var packer = Packer.new(0, 3600), unpacker = Unpacker.new(screen_allowance: 3599)
+  expect unpacker.unpack(packer.pack(noise(40, 30, 1))) == noise(40, 30, 1)
+  var other = copy packer
+  expect unpacker.unpack(packer.pack(noise(40, 30, 1))) fails :needs_allowance(3600)
+  expect unpacker.unpack(other.pack(noise(40, 30, 2))) == noise(40, 30, 2)
+}
+
+test "nothing is taken after a restart, or from a screen of another shape or an earlier one" {
+  var ends = Ends.new(3600)
+  wide = noise(40, 30, 1)
+  tall = Screen { width: 30, height: 40, rgb: wide.rgb }
+  for screen in [wide, tall, noise(41, 30, 1), tall] {
+    _ = ends.send(screen)
+    expect ends.packer.pixels_taken == 0
+  }
+
+  expect ends.send(tall) <= 256
+  ends.packer.restart()
+  expect unpack(ends.packer.pack(tall)) == tall and ends.packer.pixels_taken == 0
+}
+
+test "a screen that's out of order or damaged doesn't lose the kept one" {
+  var packer = Packer.new(0, 3600), unpacker = Unpacker.new(screen_allowance: 3600)
+  screen = noise(40, 30, 1)
+  series = List.filled_by(3, _ => packer.pack(screen))
+  _ = unpacker.unpack(series[0])
+  expect unpacker.unpack(series[2]) fails :out_of_order
+  expect unpacker.unpack(series[1][..20]) fails :damaged
+  expect unpacker.unpack(series[1]) == screen and unpacker.unpack(series[2]) == screen
 }

@@ -49,19 +49,23 @@ pub fn forge(packed: [u8], dictionary: Dictionary, edit rng: Rng) -> List<u8> {
     match rng.below(9) {
       0 => mangle(edit lessons, edit rng)
       1 => mangle(edit sections[number], edit rng)
-      2 | 3 => sections[number] =
-        with_mangled_stream(parts.strips[number], parts.header.is_page, cut.strip(number), edit rng)
+      2 | 3 => sections[number] = with_mangled_stream(
+        parts.strips[number],
+        parts.header.kind.is_page,
+        cut.strip(number),
+        edit rng,
+      )
       4 | 5 => {
         cells = false_cells(cut, number, dictionary, edit rng)
         sections[number] =
-          concat([split_strip(parts.strips[number], parts.header.is_page).0, cells])
+          concat([split_strip(parts.strips[number], parts.header.kind.is_page).0, cells])
       }
-      6 => lessons = false_lessons(cut, header.is_page, dictionary, edit rng)
+      6 => lessons = false_lessons(cut, header.kind.is_page, dictionary, edit rng)
       7 => sections.swap(number, rng.below(sections.size))
       else => match rng.below(4) {
         0 => header.forgetting = Forgetting.all[rng.below(Forgetting.all.size)]
         1 => header.width = (header.width + rng.between(-9, 9)).clamp(0, 65_535)
-        2 => header.is_page = not header.is_page
+        2 => header.kind = packet.Kind.all[rng.below(packet.Kind.all.size)]
         else => header.height = (header.height + rng.between(-9, 9)).clamp(0, 65_535)
       }
     }

@@ -1,11 +1,12 @@
 // The layout of a packed screen. Numbers are little-endian.
 //
-//   4 bytes    "STC2", or "STCP" for a page of subpixel text. A series may have both.
+//   4 bytes    the Kind's magic. A series may have any of them.
 //   2 + 2      the width and the height
 //   4          the dictionary's memory limit
 //   1 or 5     0 if a series starts here, or else 1 + a Forgetting and the last 4 bytes of the screen before
 //   4          the CRC-32C of each strip's CRC-32C of its RGB bytes
-//   sections   each strip, and then the lessons, each as its size in LEB128 and then its bytes
+//   sections   each strip, and then the lessons, each as its size in LEB128 and then its bytes.
+//              A repeat's are all empty.
 //   4          the CRC-32C of everything above
 import crc
 import cursor
@@ -14,11 +15,15 @@ import ./geometry { Side }
 import ./lessons { Forgetting }
 import ./strips { Strips }
 
-const magic = "STC2"
-const page_magic = "STCP"
+// A page is one of subpixel text, and a repeat has just the pixels of the screen before.
+pub table Kind | magic: Str | is_page: Bool | takes_pixels: Bool {
+  board        | "STC2"     | false         | false
+  page         | "STCP"     | true          | false
+  repeat       | "STCR"     | false         | true
+}
 
 pub data Header {
-  is_page: Bool,
+  kind: Kind,
   width: Side,
   height: Side,
   memory_limit: MemoryLimit,
@@ -34,11 +39,10 @@ pub spec fn Packet.has_every_strip(self) -> Bool {
 }
 
 pub fn write(packet: Packet) -> List<u8> {
-  Header { is_page, width, height, memory_limit, follows, forgetting, pixel_checksum } =
-    packet.header
+  Header { kind, width, height, memory_limit, follows, forgetting, pixel_checksum } = packet.header
   var bytes = List<u8>()
   bytes.reserve_exact(32 + packet.strips.sum(strip => 4 + strip.size) + packet.lessons.size)
-  bytes.extend(if is_page { page_magic } else { magic })
+  bytes.extend(kind.magic)
   bytes.put_le16(u16(width))
   bytes.put_le16(u16(height))
   bytes.put_le32(u32(memory_limit))
@@ -54,7 +58,9 @@ pub fn write(packet: Packet) -> List<u8> {
 // A packet is known by its checksum, which depends on all those before it in its series.
 pub fn id(bytes: [u8]) -> u32 { bytes.load_le32(bytes.size - 4) }
 
-pub fn has_magic(bytes: [u8]) -> Bool { bytes.starts_with(magic) or bytes.starts_with(page_magic) }
+pub fn has_magic(bytes: [u8]) -> Bool { kind_of(bytes) is not none }
+
+fn kind_of(bytes: [u8]) -> Kind? { Kind.all.first_where(kind => bytes.starts_with(kind.magic)) }
 
 // Returns none if the bytes are damaged.
 pub fn read(bytes: [u8]) -> Packet? {
@@ -64,16 +70,15 @@ pub fn read(bytes: [u8]) -> Packet? {
 
   checked = try bytes.slice(0, bytes.size - 4)
   if bytes.le32(checked.size) != crc.crc32c(0, checked) { return none }
-  if not has_magic(checked) { return none }
   read_fields(checked) catch _ { none }
 }
 
 fn read_fields(bytes: [u8]) -> Packet? {
   var input = cursor.new(bytes), strips = List<[u8]>()
-  is_page = input.bytes(magic.size) == page_magic.bytes
+  kind = try kind_of(input.bytes(4))
   (width, height, memory_limit, link) = (input.le16(), input.le16(), input.le32(), input.u8())
   header = Header {
-    is_page,
+    kind,
     width,
     height,
     memory_limit,

@@ -3,7 +3,7 @@
 import crc
 import parallel
 import ./chooser { Counts }
-import ./dictionary { Dictionary }
+import ./dictionary { Dictionary, MemoryLimit }
 import ./fringes
 import ./layout { Placement, are_within }
 import ./lessons { Forgetting, Full }
@@ -12,16 +12,27 @@ import ./picture { Picture }
 import ./strips { PackedStrip, Strips }
 
 // `overdue` is what the dictionary should forget before the next screen.
-pub data Packed { bytes: List<u8>, counts: Counts, overdue: Forgetting }
+pub data Packed { bytes: List<u8>, counts: Counts, pixels_taken: Size = 0, overdue: Forgetting }
 
+// `last` is the screen before, if this one may take pixels from it.
 pub fn pack(
   picture: Picture,
   follows: u32?,
   overdue: Forgetting,
   edit dictionary: Dictionary,
+  last: Picture? = none,
 ) -> Packed {
   claim dictionary.limit == (old dictionary).limit
   claim try_to_pack.calls.size <= 3
+
+  if last is some(before) and before.rgb == picture.rgb {
+    return Packed {
+      bytes: pack_repeat(picture, follows, dictionary.limit),
+      counts: Counts {},
+      pixels_taken: picture.width * picture.height,
+      overdue,
+    }
+  }
 
   // Each new try begins with less in the dictionary, so there are at most three.
   mask_count = dictionary.masks.size
@@ -35,6 +46,23 @@ pub fn pack(
       continue
     }
   }
+}
+
+// A repeat leaves the dictionary as it is.
+fn pack_repeat(picture: Picture, follows: u32?, memory_limit: MemoryLimit) -> List<u8> {
+  Picture { width, height, rgb } = picture
+  cut = Strips { width, height }
+  header = Header {
+    kind: :repeat,
+    width,
+    height,
+    memory_limit,
+    follows,
+    forgetting: :nothing,
+    pixel_checksum: checksum_of_pixels(cut, rgb),
+  }
+
+  packet.write(Packet { header, strips: List<[u8]>.filled(cut.count(), []), lessons: [] })
 }
 
 // `mask_count` is how many masks the last screen left.
@@ -82,7 +110,7 @@ fn try_to_pack(
   for strip in packed { counts = counts.plus(strip.counts) }
   pixel_checksum = checksum_of(packed.map(strip => strip.checksum))
   header = Header {
-    is_page,
+    kind: if is_page { :page } else { :board },
     width,
     height,
     memory_limit: dictionary.limit,
@@ -159,8 +187,15 @@ fn checksum_of(strip_checksums: [u32]) -> u32 {
   checksum
 }
 
-// Returns the screen's RGB bytes, or none if the packet is damaged.
-pub fn unpack(parts: Packet, edit dictionary: Dictionary) -> List<u8>? {
+fn checksum_of_pixels(cut: Strips, rgb: [u8]) -> u32 {
+  checksum_of(parallel.filled_by(cut.count(), number => {
+    crc.crc32c(0, rgb.chunk_up_to(number, 3 * cut.width * cut.rows()))
+  }))
+}
+
+// Returns the screen's RGB bytes, or none if the packet is damaged. `last` has those of the screen
+// before, if it was kept and has this one's width and height.
+pub fn unpack(parts: Packet, edit dictionary: Dictionary, last: [u8] = []) -> List<u8>? {
   proved require parts.has_every_strip() and dictionary.is_sound()
   claim never panics
   claim terminates
@@ -168,8 +203,13 @@ pub fn unpack(parts: Packet, edit dictionary: Dictionary) -> List<u8>? {
   claim if result is some(rgb) { rgb.size == 3 * parts.header.width * parts.header.height }
   claim dictionary.limit == (old dictionary).limit
 
-  Header { is_page, width, height, forgetting, pixel_checksum, .. } = parts.header
-  cut = Strips { width, height }
+  Header { kind, width, height, forgetting, pixel_checksum, .. } = parts.header
+  (cut, is_page) = (Strips { width, height }, kind.is_page)
+  if kind.takes_pixels and last.size != 3 * width * height { return none }
+  if kind is :repeat {
+    return if checksum_of_pixels(cut, last) == pixel_checksum { copy last } else { none }
+  }
+
   forget(edit dictionary, forgetting, dictionary.masks.size)
   taught = try lessons.read(parts.lessons, cut, is_page, edit dictionary)
 

@@ -100,7 +100,7 @@ fn expect_page_in_step(
   parts = packet.read(bytes) else panic("the packet was refused")
   expect unpack(parts, edit unpacking) == rgb
   expect_same_contents(packing, unpacking, parts.strips.size)
-  (parts.header.is_page, parts.lessons.size)
+  (parts.header.kind.is_page, parts.lessons.size)
 }
 
 test "a page's familiar cells are lessons too, unless they've stayed where they were" {
