@@ -30,6 +30,10 @@ pub inline fn color_at(bytes: [u8], x: Int) -> Color {
   rgb(bytes[3 * x], bytes[3 * x + 1], bytes[3 * x + 2])
 }
 
+pub inline fn Picture.screen(self) -> Rect {
+  Rect { left: 0, top: 0, right: @width, bottom: @height }
+}
+
 pub inline fn Picture.at(self, x: Side, y: Side) -> Color { color_at(@rgb, y * @width + x) }
 
 // Returns the bytes from a pixel to the end of the picture.
