@@ -1,6 +1,7 @@
 import crc
 import random
 import ./demo/board { draw_board }
+import ./demo/collage { Collage }
 import ./demo/drawing { Font, Rounding, blank, fill }
 import ./demo/ideographs { draw_ideographs }
 import ./demo/page { Prose, draw_page }
@@ -582,4 +583,30 @@ test "a screen that's out of order or damaged doesn't lose the kept one" {
   expect unpacker.unpack(series[2]) fails :out_of_order
   expect unpacker.unpack(series[1][..20]) fails :damaged
   expect unpacker.unpack(series[1]) == screen and unpacker.unpack(series[2]) == screen
+}
+
+test "only what changed is paid for, even if it's one level of one pixel" {
+  var ends = Ends.new(), screen = noise(100, 60, 1)
+  _ = ends.send(screen)
+  at = each(0, 3 * 2950 + 1, 3 * 6000 - 1)
+  screen.rgb[at] ^= 1
+  expect ends.send(screen) < 150 and ends.packer.pixels_taken > 5980
+}
+
+test "characters that are taken aren't counted, and those that changed are still recognized" {
+  var ends = Ends.new(), screen = noise(200, 60, 1)
+  font = Font.new(16)
+  fill(edit screen, 20, 10, 160, 44, 0)
+  font.draw(edit screen, 24, 12, "0123456789", 0xff_ff_ff)
+  _ = ends.send(screen)
+  fill(edit screen, 30, 32, 100, 20, 0x10_60_10)
+  font.draw(edit screen, 34, 34, "4096", 0xff_e0_40)
+  expect ends.send(screen) < 200 and ends.packer.counts == Counts { reused: 4 }
+}
+
+test "any series of collages is restored with an allowance" (seed: u32) {
+  set_time_limit(120s)
+  var ends = Ends.new(memory_limit: [0, 3000, 50_000][seed % 3])
+  var changing = Collage.new(seed, 90, 40)
+  for _ in 0..5 { _ = ends.send(changing.next_screen(6)) }
 }

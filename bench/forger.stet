@@ -71,7 +71,12 @@ pub fn forge(packed: [u8], dictionary: Dictionary, edit rng: Rng) -> List<u8> {
     }
   }
 
-  packet.write(Packet { header, strips: sections.map(strip => strip[..]), lessons })
+  packet.write(Packet {
+    header,
+    strips: sections.map(strip => strip[..]),
+    lessons,
+    moves: parts.moves,
+  })
 }
 
 // `packed` is a real packet in the first format.

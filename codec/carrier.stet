@@ -78,6 +78,20 @@ pub fn Carrier.advance(edit self, row: Int, edit cover: Cover, edit area_left: I
   @find_successors(edit cover, edit area_left)
 }
 
+// Gives up the cells that are wholly hidden by `scrolled`.
+pub fn Carrier.give_up(edit self, scrolled: Cover) {
+  for spot in @spots {
+    if scrolled.hides(spot.box()) { @successors[spot.index] = gone }
+  }
+}
+
+// Visits each cell that's carried over or replaced, with its place among the earlier placements.
+pub fn Carrier.each_carried(self, visit: fn(Int, Rect)) {
+  for spot in @spots {
+    if @successors[spot.index] != gone { visit(spot.index, spot.box()) }
+  }
+}
+
 // Covers those of the first `count` spots that still have their pixels, and lists the others.
 // Returns the area that it covered.
 simd fn cover_same(

@@ -21,6 +21,10 @@ pub fn Cover.new(strip: Rect) -> Cover {
 
 pub inline fn Cover.word(self, block: Side, y: Side) -> u64 { @words[block * @rows + y - @top] }
 
+pub inline fn Cover.set_word(edit self, block: Side, y: Side, bits: u64) {
+  @words[block * @rows + y - @top] = bits
+}
+
 // Visits each block of a row, with its word and the one above. The first row has only itself above.
 pub inline fn Cover.each_in_row(self, y: Side, blocks: Size, visit: fn(Size, u64, u64)) {
   require blocks <= 1024
@@ -29,7 +33,7 @@ pub inline fn Cover.each_in_row(self, y: Side, blocks: Size, visit: fn(Size, u64
   for block in 0..blocks { visit(block, here[block * @rows], above[block * @rows]) }
 }
 
-// Both of these ignore any rows outside the strip.
+// These three ignore any rows outside the strip.
 pub inline fn Cover.add(edit self, box: Rect) {
   each_group(@top, @rows, box, (at, wanted, bits) => {
     edit words = @words[at..at + group]
@@ -47,6 +51,17 @@ pub inline fn Cover.hides(self, box: Rect) -> Bool {
   })
 
   showing == 0
+}
+
+// How many of the box's pixels it hides.
+pub inline fn Cover.count(self, box: Rect) -> Int {
+  var count = 0
+  each_group(@top, @rows, box, (at, wanted, bits) => {
+    words = @words[at..at + group]
+    for k in 0..group { count += (wanted[k] & bits & words[k]).count_ones() }
+  })
+
+  count
 }
 
 // The group of words that starts at `group` - n has all ones in its first n.
@@ -70,4 +85,17 @@ inline fn each_group(top: Side, rows: Side, box: Rect, visit: fn(Int, [u64], u64
     row += group
     if row >= end { (block, bits, row) = (block + 1, ~u64(0), first) }
   }
+}
+
+// Returns the columns around `x` that show in a row, as far as `left` and `right`, or none if that
+// pixel is hidden.
+pub inline fn Cover.gap_around(self, x: Int, y: Side, left: Int, right: Int) -> (Int, Int)? {
+  var block = x / 64, bits = @word(x / 64, y) & (~u64(0) <<% (x % 64))
+  while bits == 0 and 64 * (block + 1) < right { (block, bits) = (block + 1, @word(block + 1, y)) }
+  end = min(64 * block + bits.trailing_zeros(), right)
+  if end == x { return none }
+
+  (block, bits) = (x / 64, @word(x / 64, y) & ~(~u64(0) <<% (x % 64)))
+  while bits == 0 and 64 * block > left { (block, bits) = (block - 1, @word(block - 1, y)) }
+  (max(64 * block + bits.bit_width(), left), end)
 }

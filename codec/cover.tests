@@ -18,6 +18,8 @@ test "it hides just the pixels of its boxes, and those past the edge" (seed: u32
     rows = List.filled_by(box.height(), y => box.top + y).filter(y => 5 <= y < 25)
     expect cover.hides(box)
       == rows.all(y => not model[192 * y + box.left..192 * y + box.right].has(false))
+    expect cover.count(box)
+      == rows.sum(y => model[192 * y + box.left..192 * y + box.right].count(is_set => is_set))
     cover.add(box)
     expect cover.hides(box)
     for y in rows { model[192 * y + box.left..192 * y + box.right].fill(true) }
@@ -26,4 +28,13 @@ test "it hides just the pixels of its boxes, and those past the edge" (seed: u32
   for i in 192 * 5..192 * 25 {
     expect ((cover.word(i % 192 / 64, i / 192) >> (i % 64)) & 1 == 1) == model[i]
   }
+}
+
+test "a gap ends at the nearest hidden pixels, or at its bounds" {
+  var cover = Cover.new(Rect { left: 0, top: 5, right: 300, bottom: 7 })
+  cover.add(Rect { left: 10, top: 5, right: 64, bottom: 6 })
+  cover.add(Rect { left: 200, top: 5, right: 201, bottom: 6 })
+  expect cover.gap_around(each(64, 130, 199), 5, 0, 300) == (64, 200)
+  expect cover.gap_around(130, 5, 70, 195) == (70, 195) and cover.gap_around(63, 5, 0, 300) is none
+  expect cover.gap_around(63, 6, 0, 300) == (0, 300)
 }

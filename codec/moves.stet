@@ -134,7 +134,7 @@ fn read_strip(
   if count > max_count(strip) { return none }
   var moves = List<Move>(), before = Rect { ..strip, right: 0 }, area_left = strip.area()
   for done in 0..count {
-    invariant moves.size == done and are_inside(moves, strip, screen) and before.is_on_a_screen()
+    invariant moves.size == done and are_inside(moves, strip, screen)
     invariant area_left >= 0 and moves.sum(move => move.box.area()) + area_left == strip.area()
 
     top = before.top + code_number(edit reader, top_slots, 0)

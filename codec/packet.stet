@@ -6,7 +6,7 @@
 //   1 or 5     0 if a series starts here, or else 1 + a Forgetting and the last 4 bytes of the screen before
 //   4          the CRC-32C of each strip's CRC-32C of its RGB bytes
 //   sections   each strip, and then the lessons, each as its size in LEB128 and then its bytes.
-//              A repeat's are all empty.
+//              A kind that takes pixels has the moves after those. A repeat's are all empty.
 //   4          the CRC-32C of everything above
 import crc
 import cursor
@@ -16,10 +16,19 @@ import ./lessons { Forgetting }
 import ./strips { Strips }
 
 // A page is one of subpixel text, and a repeat has just the pixels of the screen before.
-pub table Kind | magic: Str | is_page: Bool | takes_pixels: Bool {
-  board        | "STC2"     | false         | false
-  page         | "STCP"     | true          | false
-  repeat       | "STCR"     | false         | true
+pub table Kind     | magic: Str | is_page: Bool | takes_pixels: Bool {
+  board            | "STC2"     | false         | false
+  page             | "STCP"     | true          | false
+  board_with_moves | "STCM"     | false         | true
+  page_with_moves  | "STCQ"     | true          | true
+  repeat           | "STCR"     | false         | true
+}
+
+pub table Kind.of(is_page: Bool, has_moves: Bool) -> Kind {
+  false | false => :board
+  true  | false => :page
+  false | true  => :board_with_moves
+  true  | true  => :page_with_moves
 }
 
 pub data Header {
@@ -32,7 +41,7 @@ pub data Header {
   pixel_checksum: u32,
 }
 
-pub data Packet { header: Header, strips: List<[u8]>, lessons: [u8] }
+pub data Packet { header: Header, strips: List<[u8]>, lessons: [u8], moves: [u8] = [] }
 
 pub spec fn Packet.has_every_strip(self) -> Bool {
   @strips.size == (Strips { width: @header.width, height: @header.height }).count()
@@ -41,7 +50,9 @@ pub spec fn Packet.has_every_strip(self) -> Bool {
 pub fn write(packet: Packet) -> List<u8> {
   Header { kind, width, height, memory_limit, follows, forgetting, pixel_checksum } = packet.header
   var bytes = List<u8>()
-  bytes.reserve_exact(32 + packet.strips.sum(strip => 4 + strip.size) + packet.lessons.size)
+  bytes.reserve_exact(
+    32 + packet.strips.sum(strip => 4 + strip.size) + packet.lessons.size + packet.moves.size
+  )
   bytes.extend(kind.magic)
   bytes.put_le16(u16(width))
   bytes.put_le16(u16(height))
@@ -51,6 +62,7 @@ pub fn write(packet: Packet) -> List<u8> {
   bytes.put_le32(pixel_checksum)
   for strip in packet.strips { cursor.put_length_prefixed(edit bytes, strip) }
   cursor.put_length_prefixed(edit bytes, packet.lessons)
+  if kind.takes_pixels { cursor.put_length_prefixed(edit bytes, packet.moves) }
   bytes.put_le32(crc.crc32c(0, bytes))
   bytes
 }
@@ -89,5 +101,6 @@ fn read_fields(bytes: [u8]) -> Packet? {
 
   for _ in 0..(Strips { width, height }).count() { strips.push(input.length_prefixed()) }
   lessons = input.length_prefixed()
-  if input.is_at_end() { Packet { header, strips, lessons } } else { none }
+  moves: [u8] = if kind.takes_pixels { input.length_prefixed() } else { [] }
+  if input.is_at_end() { Packet { header, strips, lessons, moves } } else { none }
 }

@@ -87,3 +87,18 @@ pub simd fn scan(
 
   (writer, cover, survey.checksum)
 }
+
+// Codes the backdrop again, behind a cover that's already complete.
+pub simd fn backdrop_behind(picture: Picture, strip: Rect, cover: Cover) -> backdrop.Writer {
+  var writer = backdrop.Writer.new(picture.width, picture.at(0, strip.top))
+  var blocks = List.filled(strip.width().ceil_div(64), Block {})
+  differing = List.filled(blocks.size, ~u64(0))
+  for y in strip.top..strip.bottom {
+    with_row(picture, y, row => {
+      count = find_changes(row, writer.above, differing, cover, y, false, edit blocks)
+      writer.write_row(row, cover, y, edit blocks[..count])
+    })
+  }
+
+  writer
+}

@@ -7,9 +7,11 @@ import ./dictionary { Dictionary, MemoryLimit }
 import ./fringes
 import ./layout { Placement, are_within }
 import ./lessons { Forgetting, Full }
-import ./packet { Header, Packet }
+import ./moves { Move }
+import ./packet { Header, Kind, Packet }
 import ./picture { Picture }
 import ./strips { PackedStrip, Strips }
+import ./taker
 
 // `overdue` is what the dictionary should forget before the next screen.
 pub data Packed { bytes: List<u8>, counts: Counts, pixels_taken: Size = 0, overdue: Forgetting }
@@ -41,7 +43,7 @@ pub fn pack(
     invariant try_to_pack.calls.size <= Int(forgetting)
 
     forget(edit dictionary, forgetting, mask_count)
-    return try_to_pack(picture, follows, forgetting, edit dictionary) catch Full(full) {
+    return try_to_pack(picture, last, follows, forgetting, edit dictionary) catch Full(full) {
       forgetting = full.forgetting
       continue
     }
@@ -81,6 +83,7 @@ fn forget(edit dictionary: Dictionary, forgetting: Forgetting, mask_count: Size)
 
 fn try_to_pack(
   picture: Picture,
+  last: Picture?,
   follows: u32?,
   forgetting: Forgetting,
   edit dictionary: Dictionary,
@@ -89,9 +92,9 @@ fn try_to_pack(
   claim if fails Full { forgetting: needed } { lessons.would_make_room(needed, old dictionary) }
 
   Picture { width, height, .. } = picture
-  has_fringes = fringes.is_page(picture)
-  var packed = pack_strips(picture, has_fringes, dictionary)
-  is_page = has_fringes and not is_a_board(packed)
+  cut = Strips { width, height }
+  var packed = List<PackedStrip>()
+  is_page = pack_strips(picture, last, dictionary, edit packed)
   taught = lessons.write(picture, is_page, edit packed, edit dictionary)
   for edit strip in packed {
     for cell in strip.recolored {
@@ -109,8 +112,17 @@ fn try_to_pack(
   var counts = taught.counts
   for strip in packed { counts = counts.plus(strip.counts) }
   pixel_checksum = checksum_of(packed.map(strip => strip.checksum))
+  pixels_taken = packed.sum(strip => strip.moves.sum(move => move.box.area()))
+  taken: List<u8> = if pixels_taken == 0 {
+    []
+  } else {
+    moves.write(
+      List.filled_by(packed.size, number => (cut.strip(number), packed[number].moves[..]))
+    )
+  }
+
   header = Header {
-    kind: if is_page { :page } else { :board },
+    kind: Kind.of(is_page, pixels_taken > 0),
     width,
     height,
     memory_limit: dictionary.limit,
@@ -119,32 +131,63 @@ fn try_to_pack(
     pixel_checksum,
   }
 
-  parts = Packet { header, strips: packed.map(strip => strip.bytes[..]), lessons: taught.bytes }
-  Packed { bytes: packet.write(parts), counts, overdue: taught.overdue }
+  parts = Packet {
+    header,
+    strips: packed.map(strip => strip.bytes[..]),
+    lessons: taught.bytes,
+    moves: taken,
+  }
+
+  Packed { bytes: packet.write(parts), counts, pixels_taken, overdue: taught.overdue }
+}
+
+// Fills in the strips, and returns whether the screen is a page.
+fn pack_strips(
+  picture: Picture,
+  last: Picture?,
+  dictionary: Dictionary,
+  edit packed: List<PackedStrip>,
+) -> Bool {
+  cut = Strips { width: picture.width, height: picture.height }
+  has_fringes = fringes.is_page(picture)
+  packed =
+    parallel.filled_by(cut.count(), number => strips.pack(picture, number, dictionary, has_fringes))
+
+  // What moves leave of a page may look like a board, but it's still cheaper as a page.
+  var was_page = false
+  if last is some(before) {
+    was_page = has_fringes and not is_a_board(packed)
+    taker.take_what_pays(picture, before, dictionary, has_fringes, edit packed)
+  }
+
+  sift_again(picture, has_fringes, dictionary, edit packed)
+  if packed.any(strip => not strip.moves.is_empty()) {
+    was_page or packed.any(strip => strip.needs_leftovers)
+  } else {
+    has_fringes and not is_a_board(packed)
+  }
 }
 
 // Whether a cell has copies, and whether the dictionary will remember it, is known only once all
 // the strips' cells have been found.
-fn pack_strips(picture: Picture, is_page: Bool, dictionary: Dictionary) -> List<PackedStrip> {
-  cut = Strips { width: picture.width, height: picture.height }
-  var packed = parallel.filled_by(cut.count(), number => {
-    usual = strips.pack(picture, number, dictionary, is_page)
-    if usual.waste <= spare_bytes {
-      usual
-    } else {
-      strips.pack(picture, number, dictionary, is_page, :later)
-    }
-  })
+fn sift_again(picture: Picture, is_page: Bool, dictionary: Dictionary, edit packed: [PackedStrip]) {
+  if packed.any(strip => strip.waste > spare_bytes) {
+    parallel.each_index(packed.size, number => {
+      if packed[number].waste > spare_bytes {
+        packed[number] =
+          strips.pack(picture, number, dictionary, is_page, :later, packed[number].moves)
+      }
+    })
 
-  if packed.any(strip => strip.needs_leftovers) {
     lessons.put_back_rare_cells(picture, edit packed)
   }
 
-  if lessons.can_afford_copies(cut, packed, dictionary) { return packed }
-  parallel.filled_by(
-    cut.count(),
-    number => strips.pack(picture, number, dictionary, is_page, :strict),
-  )
+  cut = Strips { width: picture.width, height: picture.height }
+  if lessons.can_afford_copies(cut, packed, dictionary) { return }
+  parallel.each_index(packed.size, number => {
+    packed[number] =
+      strips.pack(picture, number, dictionary, is_page, :strict, packed[number].moves)
+  })
 }
 
 // A page may take a tenth and 10,000 bytes more than in the first format. About half of that may be
@@ -212,6 +255,11 @@ pub fn unpack(parts: Packet, edit dictionary: Dictionary, last: [u8] = []) -> Li
 
   forget(edit dictionary, forgetting, dictionary.masks.size)
   taught = try lessons.read(parts.lessons, cut, is_page, edit dictionary)
+  all_moves = if kind.takes_pixels {
+    try moves.read(parts.moves, cut)
+  } else {
+    List.filled(cut.count(), List<Move>())
+  }
 
   var rgb = List.filled(3 * width * height, u8(0))
   bounds = List.filled_by(cut.count() + 1, number => 3 * width * min(number * cut.rows(), height))
@@ -224,6 +272,8 @@ pub fn unpack(parts: Packet, edit dictionary: Dictionary, last: [u8] = []) -> Li
       dictionary,
       taught[number],
       edit strip,
+      all_moves[number],
+      last,
     )
   })
 

@@ -6,6 +6,8 @@
 // there are no others, that part is left out. Cells that the dictionary has to learn from are left
 // for the lessons.
 //
+// Pixels that moves take from the last screen are hidden from the backdrop, as those of cells are.
+//
 // On a page, a strip begins with the size and bytes of its leftovers. If there are any, they take
 // the backdrop's place.
 import cursor { Cursor }
@@ -18,6 +20,7 @@ import ./chooser { Chooser, Counts, Offer, lookalike }
 import ./coder { Coder }
 import ./color { Color }
 import ./corrections { rounding_error, worst_error }
+import ./cover { Cover }
 import ./dictionary { Dictionary }
 import ./entropy { Damaged }
 import ./finder { Cell, Finder }
@@ -26,11 +29,12 @@ import ./geometry { Rect, Side }
 import ./heading { Opening, Trail, code_replacing }
 import ./layout { Placement }
 import ./leftovers { Hole }
+import ./moves { Move, are_inside, still }
 import ./nudges { can_nudge }
 import ./picture { Picture }
 import ./range_coder { Reader }
 import ./renditions { Key, Renditions }
-import ./scan { scan }
+import ./scan { backdrop_behind, scan }
 import ./sift { Sifting }
 import ./stamps { Stamps }
 
@@ -93,6 +97,7 @@ pub data PackedStrip {
   placements: List<Placement> = [],
   for_lessons: List<Cell> = [],
   recolored: List<Recolored> = [],
+  moves: List<Move> = [],
   counts: Counts = Counts {},
 }
 
@@ -109,6 +114,7 @@ pub simd fn pack(
   dictionary: Dictionary,
   is_page: Bool = false,
   sifting: Sifting = :usual,
+  moves: [Move] = [],
 ) -> PackedStrip {
   strips = Strips { width: picture.width, height: picture.height }
   strip = strips.strip(number)
@@ -121,8 +127,16 @@ pub simd fn pack(
   var carrier = Carrier.new(picture, dictionary.renditions, strip, earlier, is_page)
   (behind, cover, checksum) = scan(picture, strip, edit carrier, edit finder)
 
-  var packed = PackedStrip { checksum, needs_leftovers: sifting is :later }
-  behind.finish(edit packed.bytes)
+  var packed = PackedStrip { checksum, needs_leftovers: sifting is :later, moves }
+  var taken_count = 0
+  if moves.is_empty() {
+    behind.finish(edit packed.bytes)
+  } else {
+    (hidden, count) = leave_out_taken(moves, strip, earlier, edit carrier, edit finder.cells)
+    backdrop_behind(picture, strip, hidden).finish(edit packed.bytes)
+    taken_count = count
+  }
+
   packed.backdrop_size = packed.bytes.size
   carried = carrier.successors.count(successor => successor != gone)
   packed.carried = carried
@@ -148,6 +162,7 @@ pub simd fn pack(
   var chooser = Chooser.new(:strip)
   packed.placements.reserve(earlier.size + offers.size)
   packed.write_carried(edit chooser, picture, strip, dictionary, earlier, carrier.successors)
+  packed.counts.reused -= taken_count
   _ = code_count(edit chooser.writer, offers.size - packed.for_lessons.size)
   for i, cell in finder.cells {
     offer = chooser.vet(dictionary, picture, cell, offers[i] else continue)
@@ -157,6 +172,38 @@ pub simd fn pack(
 
   packed.bytes.append(chooser.writer.finish())
   packed
+}
+
+// Drops the cells that the moves make needless. Those that have stayed in place are still carried
+// over, since that costs next to nothing and keeps them in the layout. Returns what the moves and
+// the other cells hide, and how many characters are carried over although they're taken.
+simd fn leave_out_taken(
+  moves: [Move],
+  strip: Rect,
+  earlier: [Placement],
+  edit carrier: Carrier,
+  edit found: List<Cell>,
+) -> (Cover, Int) {
+  var taken = Cover.new(strip), scrolled = Cover.new(strip), taken_count = 0
+  for move in moves {
+    taken.add(move.box)
+    if move.shift != still { scrolled.add(move.box) }
+  }
+
+  carrier.give_up(scrolled)
+  found.retain(cell => not taken.hides(cell.box))
+
+  var hidden = copy taken
+  for cell in found { hidden.add(cell.box) }
+  carrier.each_carried((i, box) => {
+    if not taken.hides(box) {
+      hidden.add(box)
+    } else if box.top >= strip.top and carrier.successors[i] == earlier[i].rendition {
+      taken_count += 1
+    }
+  })
+
+  (hidden, taken_count)
 }
 
 // With this for each pixel, a strip recolors at most a quarter of its share of the screen.
@@ -307,7 +354,8 @@ fn PackedStrip.holes(self, renditions: Renditions) -> List<Hole> {
 }
 
 // Fills in a strip's RGB bytes. Returns their checksum and the strip's cells, or
-// none if the bytes are damaged. `taught` has the cells from the lessons.
+// none if the bytes are damaged. `taught` has the cells from the lessons, and `last` is the screen
+// that the moves take from.
 pub fn unpack(
   bytes: [u8],
   is_page: Bool,
@@ -316,7 +364,11 @@ pub fn unpack(
   dictionary: Dictionary,
   taught: Stamps,
   edit rgb: [u8],
+  taken: [Move] = [],
+  last: [u8] = [],
 ) -> (u32, Stamps)? {
+  proved require taken.is_empty() or last.size == 3 * strips.width * strips.height
+  proved require are_inside(taken, strips.strip(number), strips.screen())
   proved require number < strips.count() and rgb.size == 3 * strips.strip(number).area()
   proved require dictionary.is_sound()
     and taught.is_drawable(dictionary.renditions.size)
@@ -331,6 +383,16 @@ pub fn unpack(
   var input = cursor.new(bytes)
   var behind = read_backdrop(edit input, is_page, strips.width, strip.height(), edit rgb) catch _ {
     return none
+  }
+
+  if not taken.is_empty() {
+    behind.read_to(strip.height(), edit rgb) catch _ { return none }
+    moves.draw(
+      taken,
+      Picture { width: strips.width, height: strips.height, rgb: last },
+      strip,
+      edit rgb,
+    )
   }
 
   var stamps = if input.is_at_end() {

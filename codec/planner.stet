@@ -1,0 +1,166 @@
+// Picks a strip's moves. From each pixel that would cost something, it grows the largest box that
+// the last screen has too, and keeps it if it's worth its own bytes. This only makes choices, but
+// it's what sees to it that a move's pixels are exactly the same.
+import masks
+import ./cover { Cover }
+import ./geometry { Rect }
+import ./moves { Move, Shift, still }
+import ./picture { Picture, bits_between, block_bytes, padded, unlike_pixels }
+
+// Returns a bit for each pixel of a strip that differs both from the one above it and from the
+// next. Flat colors and straight lines have next to none.
+pub simd fn busy_pixels(picture: Picture, strip: Rect) -> Cover {
+  var busy = Cover.new(strip)
+  for y in strip.top..strip.bottom {
+    for block in 0..picture.width.ceil_div(64) {
+      at = y * picture.width + 64 * block
+      fresh = if y == strip.top {
+        ~u64(0)
+      } else {
+        unlike(picture, at, picture, at - picture.width)
+      }
+
+      edges = if fresh == 0 { 0 } else { unlike(picture, at, picture, at + 1) }
+      busy.set_word(block, y, fresh & edges & bits_between(0, picture.width - 64 * block))
+    }
+  }
+
+  busy
+}
+
+// Compares 64 pixels of two pictures. A pixel's number counts along the rows.
+inline fn unlike(a: Picture, a_start: Int, b: Picture, b_start: Int) -> u64 {
+  padded(a.rgb[3 * a_start..], block_bytes, ours => {
+    padded(b.rgb[3 * b_start..], block_bytes, theirs => unlike_pixels(ours, theirs))
+  })
+}
+
+// Even flat colors cost a little, so a box is worth one more for each this many pixels.
+const pixels_per_worth = 8192
+
+// Comparing a row of a box counts as this many pixels more than its width.
+const effort_per_row = 64
+
+// The planner stops once it has compared this many pixels for each one of its strip.
+const effort_per_pixel = 128
+
+type Planner {
+  picture: Picture,
+  last: Picture,
+  strip: Rect,
+  worth: read Cover,
+  taken: Cover,
+  tried: Cover,
+  effort: Int = 0,
+}
+
+// `worth` has a bit for about each byte that the strip would cost without moves. The moves don't
+// overlap, and are in the order that they're written in.
+pub simd fn plan(
+  picture: Picture,
+  last: Picture,
+  strip: Rect,
+  busy: Cover,
+  worth: Cover,
+  min_worth: Int,
+) -> List<Move> {
+  var planner = Planner {
+    picture,
+    last,
+    strip,
+    worth,
+    taken: Cover.new(strip),
+    tried: Cover.new(strip),
+  }
+
+  var chosen = List<Move>(), shifts: List<Shift> = [still]
+  for y in strip.top..strip.bottom {
+    for block in 0..picture.width.ceil_div(64) {
+      var seeds = busy.word(block, y) & ~planner.tried.word(block, y)
+      if seeds == 0 or planner.effort > effort_per_pixel * strip.area() { continue }
+      seeds &= planner.matches(block, y, shifts)
+      while seeds != 0 and chosen.size < moves.max_count(strip) {
+        if planner.best_move(64 * block + seeds.trailing_zeros(), y, shifts) is some((move, gain)) {
+          planner.tried.add(move.box)
+          if gain >= min_worth {
+            planner.taken.add(move.box)
+            chosen.push(move)
+          }
+        }
+
+        seeds = masks.clear_first_set_bit(seeds) & ~planner.tried.word(block, y)
+      }
+    }
+  }
+
+  chosen.sort_by_int(move => (move.box.top << 16) + move.box.left)
+  chosen
+}
+
+// Has a bit for each pixel of a block that may be on the last screen, at one of the shifts.
+inline fn Planner.matches(self, block: Int, y: Int, shifts: [Shift]) -> u64 {
+  var bits = u64(0)
+  at = y * @picture.width + 64 * block
+  for shift in shifts {
+    from = at + shift.y * @picture.width + shift.x
+    if -64 < from < 0 {
+      bits = ~u64(0)
+    } else if 0 <= 3 * from < @last.rgb.size {
+      bits |= ~unlike(@picture, at, @last, from)
+    }
+  }
+
+  bits
+}
+
+// Returns the move around a pixel that's worth the most, and its worth.
+simd fn Planner.best_move(edit self, x: Int, y: Int, shifts: [Shift]) -> (Move, Int)? {
+  var best: (Move, Int)? = none
+  for shift in shifts {
+    box = @grow(x, y, shift) else continue
+    gain = @worth.count(box) + box.area() / pixels_per_worth
+    if gain > (best?.1 else -1) { best = (Move { box, shift }, gain) }
+  }
+
+  best
+}
+
+// Goes down from a pixel, narrowing the box as it has to, and picks the largest on the way. Then it
+// goes up, as far as that one's whole width matches.
+inline fn Planner.grow(edit self, x: Int, y: Int, shift: Shift) -> Rect? {
+  bounds = Rect {
+    left: max(-shift.x, 0),
+    top: max(-shift.y, @strip.top),
+    right: @picture.width - max(shift.x, 0),
+    bottom: min(@picture.height - shift.y, @strip.bottom),
+  }
+
+  var best = Rect { left: x, top: y, right: x + 1, bottom: y + 1 }
+  if not bounds.contains(best) { return none }
+  var box = try @narrowed(Rect { ..bounds, top: y, bottom: y + 1 }, x, y, shift)
+  best = box
+  while box.bottom < bounds.bottom {
+    box = @narrowed(box, x, box.bottom, shift) else break
+    box.bottom += 1
+    if box.area() > best.area() { best = box }
+    if box.width() * (bounds.bottom - y) <= best.area() { break }
+  }
+
+  while best.top > bounds.top and @narrowed(best, x, best.top - 1, shift) == best { best.top -= 1 }
+  best
+}
+
+// Keeps the columns around `x` whose pixels in a row match and haven't been taken, unless there are
+// none.
+inline fn Planner.narrowed(edit self, box: Rect, x: Int, y: Int, shift: Shift) -> Rect? {
+  @effort += effort_per_row
+  if @picture.at(x, y) != @last.at(x + shift.x, y + shift.y) { return none }
+  (left, right) = try @taken.gap_around(x, y, box.left, box.right)
+  ours = @picture.from(left, y)[..3 * (right - left)]
+  theirs = @last.from(left + shift.x, y + shift.y)[..ours.size]
+  middle = 3 * (x - left)
+  before = ours[..middle].common_suffix(theirs[..middle]).size / 3
+  after = ours[middle..].common_prefix(theirs[middle..]).size / 3
+  @effort += before + after
+  Rect { ..box, left: x - before, right: x + after }
+}

@@ -1,0 +1,27 @@
+import random
+import ./sketch { Sketch }
+
+// With few colors, boxes match by chance in all sorts of shapes.
+test "moves don't overlap, and have exactly the last screen's pixels" (seed: u32) {
+  var rng = random.new(seed)
+  (width, rarity) = (rng.between(1, 140), rng.between(2, 60))
+  colors = List.filled_by(width * 12, _ => u32(rng.below(3)))
+  last = Sketch.of(width, colors)
+  now = Sketch.of(width, colors.map(color => color ^ u32(Int(rng.below(rarity) == 0))))
+  strip = Rect { left: 0, top: rng.below(3), right: width, bottom: 12 - rng.below(3) }
+  busy = busy_pixels(now.picture(), strip)
+  chosen = plan(now.picture(), last.picture(), strip, busy, busy, rng.below(8))
+  expect chosen.size <= moves.max_count(strip)
+    and chosen.is_sorted_by(move => (move.box.top, move.box.left))
+
+  var taken = Set<(Int, Int)>()
+  for move in chosen {
+    expect strip.contains(move.box) and last.picture().screen().contains(move.source())
+    for y in move.box.top..move.box.bottom {
+      for x in move.box.left..move.box.right {
+        expect taken.add((x, y))
+        expect now.picture().at(x, y) == last.picture().at(x + move.shift.x, y + move.shift.y)
+      }
+    }
+  }
+}
