@@ -2,7 +2,7 @@ import crc
 import random
 import ./demo/board { draw_board }
 import ./demo/collage { Collage }
-import ./demo/drawing { Font, Rounding, blank, fill }
+import ./demo/drawing { Font, Pane, Rounding, blank, fill, paste, scroll }
 import ./demo/ideographs { draw_ideographs }
 import ./demo/page { Prose, draw_page }
 import ./demo/ppm
@@ -609,4 +609,17 @@ test "any series of collages is restored with an allowance" (seed: u32) {
   var ends = Ends.new(memory_limit: [0, 3000, 50_000][seed % 3])
   var changing = Collage.new(seed, 90, 40)
   for _ in 0..5 { _ = ends.send(changing.next_screen(6)) }
+}
+
+test "a pane that scrolled pays only for what came in" {
+  set_time_limit(120s)
+  var ends = Ends.new(), screen = noise(150, 110, 1)
+  (first, pane) = (copy screen, Pane { left: 7, top: 5, width: 130, height: 100 })
+  (right, down) = each((3, 0), (-50, 0), (0, 40), (0, -1))
+  _ = ends.send(first)
+  paste(edit screen, pane, noise(150, 110, 2))
+  scroll(edit screen, pane, first, right, down)
+  fresh = right.abs() * pane.height + down.abs() * pane.width
+  expect ends.send(screen) < 4 * fresh + 200
+  expect ends.packer.pixels_taken == 150 * 110 - fresh
 }

@@ -6,6 +6,7 @@ import ./cover { Cover }
 import ./geometry { Rect }
 import ./moves { Move, Shift, still }
 import ./picture { Picture, bits_between, block_bytes, padded, unlike_pixels }
+import ./scrolls { Scrolls, tile }
 
 // Returns a bit for each pixel of a strip that differs both from the one above it and from the
 // next. Flat colors and straight lines have next to none.
@@ -59,6 +60,7 @@ type Planner {
 pub simd fn plan(
   picture: Picture,
   last: Picture,
+  scrolls: Scrolls,
   strip: Rect,
   busy: Cover,
   worth: Cover,
@@ -73,18 +75,21 @@ pub simd fn plan(
     tried: Cover.new(strip),
   }
 
-  var chosen = List<Move>(), shifts: List<Shift> = [still]
+  var chosen = List<Move>(), nearby = List.filled(picture.width.ceil_div(64), List<Shift>())
   for y in strip.top..strip.bottom {
-    for block in 0..picture.width.ceil_div(64) {
+    if y == strip.top or y % tile == 0 { guess_shifts(scrolls, y, edit nearby) }
+    for block in 0..nearby.size {
       var seeds = busy.word(block, y) & ~planner.tried.word(block, y)
       if seeds == 0 or planner.effort > effort_per_pixel * strip.area() { continue }
-      seeds &= planner.matches(block, y, shifts)
+      seeds &= planner.matches(block, y, nearby[block])
       while seeds != 0 and chosen.size < moves.max_count(strip) {
-        if planner.best_move(64 * block + seeds.trailing_zeros(), y, shifts) is some((move, gain)) {
+        if planner.best_move(64 * block + seeds.trailing_zeros(), y, nearby[block])
+            is some((move, gain)) {
           planner.tried.add(move.box)
           if gain >= min_worth {
             planner.taken.add(move.box)
             chosen.push(move)
+            pass_on(move, edit nearby)
           }
         }
 
@@ -95,6 +100,23 @@ pub simd fn plan(
 
   chosen.sort_by_int(move => (move.box.top << 16) + move.box.left)
   chosen
+}
+
+// Lists the shifts to try in each block of a row of tiles. A tile at a pane's edge may have no
+// guess of its own, so it gets its neighbors'.
+fn guess_shifts(scrolls: Scrolls, y: Int, edit nearby: [List<Shift>]) {
+  for block, edit shifts in nearby {
+    (column, row) = (64 * block / tile, y / tile)
+    shifts = [still]
+    scrolls.add_guesses((column - 1, column + 64 / tile + 1), (row - 1, row + 2), edit shifts)
+  }
+}
+
+// A pane may go on beyond a grid line or a change, so a move's shift is tried beside it too.
+fn pass_on(move: Move, edit nearby: [List<Shift>]) {
+  for block in max(move.box.left / 64 - 1, 0)..min(move.box.right / 64 + 2, nearby.size) {
+    nearby[block].push_unique(move.shift)
+  }
 }
 
 // Has a bit for each pixel of a block that may be on the last screen, at one of the shifts.

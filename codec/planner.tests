@@ -7,10 +7,18 @@ test "moves don't overlap, and have exactly the last screen's pixels" (seed: u32
   (width, rarity) = (rng.between(1, 140), rng.between(2, 60))
   colors = List.filled_by(width * 12, _ => u32(rng.below(3)))
   last = Sketch.of(width, colors)
-  now = Sketch.of(width, colors.map(color => color ^ u32(Int(rng.below(rarity) == 0))))
+  from = [0, rng.between(-9, 9), width * rng.between(-3, 3)][rng.below(3)]
+  now = Sketch.of(
+    width,
+    List.filled_by(
+      colors.size,
+      i => (colors.get(i + from) else 0) ^ u32(Int(rng.below(rarity) == 0)),
+    ),
+  )
   strip = Rect { left: 0, top: rng.below(3), right: width, bottom: 12 - rng.below(3) }
   busy = busy_pixels(now.picture(), strip)
-  chosen = plan(now.picture(), last.picture(), strip, busy, busy, rng.below(8))
+  guesses = scrolls.find(now.picture(), last.picture())
+  chosen = plan(now.picture(), last.picture(), guesses, strip, busy, busy, rng.below(8))
   expect chosen.size <= moves.max_count(strip)
     and chosen.is_sorted_by(move => (move.box.top, move.box.left))
 

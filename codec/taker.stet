@@ -9,6 +9,7 @@ import ./geometry { Rect }
 import ./moves
 import ./picture { Picture }
 import ./planner
+import ./scrolls
 import ./strips { PackedStrip, Strips }
 
 // A move takes about five bytes, and what's beside it has to be coded with less to go on.
@@ -26,13 +27,14 @@ pub fn take_what_pays(
   edit packed: [PackedStrip],
 ) {
   cut = Strips { width: picture.width, height: picture.height }
+  guesses = scrolls.find(picture, last)
   parallel.each_index(packed.size, number => {
     edit without = packed[number]
     strip = cut.strip(number)
     discount = if without.waste > 0 { leftover_discount } else { 1 }
     busy = planner.busy_pixels(picture, strip)
     worth = worth_of(without, picture, last, strip, dictionary, busy)
-    chosen = planner.plan(picture, last, strip, busy, worth, min_worth * discount)
+    chosen = planner.plan(picture, last, guesses, strip, busy, worth, min_worth * discount)
     if chosen.is_empty() { return }
 
     var taking = strips.pack(picture, number, dictionary, has_fringes, :usual, chosen)

@@ -105,3 +105,20 @@ pub fn paint(edit screen: Screen, x: Int, y: Int, ink: u32, coverage: Int, round
     })
   }
 }
+
+pub data Pane { left: Int, top: Int, width: Int, height: Int }
+
+// Copies a pane's pixels from the same place on another screen.
+pub fn paste(edit screen: Screen, pane: Pane, from: Screen) {
+  scroll(edit screen, pane, from, 0, 0)
+}
+
+// Copies a pane from another screen, moved this far to the right and down within its own edges.
+// What would come in from outside is left as it is.
+pub fn scroll(edit screen: Screen, pane: Pane, from: Screen, right: Int, down: Int) {
+  (left, size) = (pane.left + max(right, 0), 3 * (pane.width - right.abs()))
+  for y in pane.top + max(down, 0)..pane.top + pane.height + min(down, 0) {
+    row = from.rgb[3 * ((y - down) * from.width + left - right)..][..size]
+    screen.rgb[3 * (y * screen.width + left)..][..size].copy_from(row)
+  }
+}
