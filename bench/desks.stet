@@ -1,0 +1,173 @@
+// Packs series with a screen allowance. It fails if a screen isn't restored, takes a second, or
+// pays for more than what changed.
+import error
+import random
+import ../demo/drawing { Pane, paste, scroll }
+import ../demo/floor { Floor }
+import ../demo/page { draw_page }
+import ../smoothtext { Packer, Screen, UnpackError, Unpacker }
+import ./timing { timed }
+
+const width = 3840
+const height = 2160
+const allowance = 3 * width * height
+
+// Both ends of a series.
+pub data Ends { packer: Packer, unpacker: Unpacker }
+
+pub fn Ends.new(memory_limit: Int = smoothtext.default_memory_limit) -> Ends {
+  Ends {
+    packer: Packer.new(memory_limit, allowance),
+    unpacker: Unpacker.new(screen_allowance: allowance),
+  }
+}
+
+// Packs and unpacks the next screen, and returns its size.
+pub fn Ends.check(edit self, name: Str, screen: Screen, max_size: Int = Int.max_value()) -> Size {
+  before = copy @packer
+  packed = timed(name, () => {
+    @packer = copy before
+    @packer.pack(screen)
+  })
+
+  expect_that(@unpacker.unpack(packed) == screen, "{name} is restored")
+  expect_that(packed.size <= max_size, "{name} is within {max_size} bytes")
+  packed.size
+}
+
+pub fn expect_that(is_true: Bool, statement: Str) {
+  if not is_true { fail error.other("it isn't so that {statement}") }
+}
+
+fn page(seed: Int) -> Screen { draw_page(width, height, 0xff_ff_ff, seed, () => 0) }
+
+fn noise(seed: Int, across: Int = width, down: Int = height) -> Screen {
+  var rng = random.new(seed)
+  Screen { width: across, height: down, rgb: rng.bytes(3 * across * down) }
+}
+
+fn refusal(edit unpacker: Unpacker, packed: [u8]) -> UnpackError? {
+  _ = unpacker.unpack(packed) catch e { return e }
+  none
+}
+
+fn check_repeats() {
+  for screen in [page(1), noise(1), noise(1, 30_841, 268), noise(1, 126, 65_535)] {
+    for limit in [smoothtext.default_memory_limit, 0] {
+      var ends = Ends.new(limit)
+      _ = ends.check("a screen", screen)
+      _ = ends.check("the same again", screen, 256)
+      expect_that(ends.packer.pixels_taken == screen.width * screen.height, "it's all taken")
+    }
+  }
+}
+
+fn check_small_changes() {
+  var screens = List.filled(3, noise(1)), ends = Ends.new()
+  for edit screen in screens[1..] {
+    paste(edit screen, Pane { left: 1001, top: 503, width: 100, height: 100 }, noise(2))
+  }
+
+  screens[2].rgb[allowance - 1] ^= 1
+  _ = ends.check("noise", screens[0])
+  var packer = copy ends.packer, unpacker = copy ends.unpacker
+  _ = ends.check("another square", screens[1], 40_000)
+  _ = ends.check("another level", screens[2], 2000)
+
+  (second, third) = (packer.pack(screens[1]), packer.pack(screens[2]))
+  var damaged = copy second
+  damaged[second.size / 2] ^= 4
+  expect_that(refusal(edit unpacker, third) == :out_of_order, "the third is refused")
+  expect_that(refusal(edit unpacker, damaged) == :damaged, "damage is refused")
+  expect_that(unpacker.unpack(second) == screens[1], "the second opens")
+  expect_that(unpacker.unpack(third) == screens[2], "the third opens")
+}
+
+fn check_scrolled_page() {
+  var ends = Ends.new(), screen = page(2)
+  scroll(edit screen, Pane { left: 0, top: 0, width, height }, page(1), 0, -41)
+  _ = ends.check("a page", page(1))
+  _ = ends.check("moved up", screen, 40_000)
+}
+
+fn check_three_panes() {
+  var ends = Ends.new(), first = page(1)
+  picture = Pane { left: 2000, top: 1200, width: 1500, height: 800 }
+  paste(edit first, picture, noise(1))
+  var second = copy first
+  for (pane, fresh, right, down) in [
+    (Pane { left: 0, top: 0, width: 1900, height }, page(2), 0, -13),
+    (Pane { left: 1900, top: 0, width: 1940, height: 1100 }, page(2), 0, 26),
+    (picture, noise(2), -5, 0),
+  ] {
+    paste(edit second, pane, fresh)
+    scroll(edit second, pane, first, right, down)
+  }
+
+  _ = ends.check("a page with noise", first)
+  _ = ends.check("three panes", second, 100_000)
+}
+
+// The sum leaves out the first screen, those with a photograph and those that follow one.
+fn check_floor() {
+  var floor = Floor.new(1), ends = Ends.new(), plain = Packer.new(), sum = 0, plain_sum = 0
+  for number in 0..60 {
+    screen = floor.next_screen()
+    size = ends.check("the floor, screen {number}", screen)
+    if number % 10 is 1..=8 { sum += size }
+    plain_sum += plain.pack(screen).size
+  }
+
+  Console.print("48 screens of the floor: {sum.with_commas()} bytes")
+  expect_that(sum <= 2_400_000, "they're within 2,400,000 bytes")
+  expect_that(plain_sum == 22_748_079, "no allowance gives the bytes that it always did")
+}
+
+fn check_allowances() {
+  screen = noise(1, 640, 480)
+  var packer = Packer.new(screen_allowance: 921_600), short = Packer.new(screen_allowance: 921_599)
+  var unpacker = Unpacker.new(screen_allowance: 921_600)
+  var short_unpacker = Unpacker.new(screen_allowance: 921_599)
+  var plain = Unpacker.new()
+  (first, second) = (packer.pack(screen), packer.pack(screen))
+  expect_that(second.size <= 256, "an allowance that just holds it is enough")
+  expect_that(unpacker.unpack(first) == screen and unpacker.unpack(second) == screen, "both open")
+  expect_that(short_unpacker.unpack(first) == screen, "the first opens with a byte less")
+  expect_that(
+    refusal(edit short_unpacker, second) == :needs_allowance(921_600),
+    "the second is refused",
+  )
+  for _ in 0..2 {
+    expect_that(
+      plain.unpack(short.pack(screen)) == screen and short.pixels_taken == 0,
+      "a byte less takes none",
+    )
+  }
+}
+
+fn check_fresh_starts() {
+  var ends = Ends.new()
+  _ = ends.check("a page", page(1))
+  ends.packer.restart()
+  expect_that(smoothtext.unpack(ends.packer.pack(page(1))) == page(1), "a restart opens alone")
+  expect_that(ends.packer.pixels_taken == 0, "a restart takes none")
+
+  ends = Ends.new()
+  wide = noise(1, 640, 480)
+  tall = Screen { width: 480, height: 640, rgb: wide.rgb }
+  _ = ends.check("wide", wide)
+  _ = ends.check("tall", tall)
+  expect_that(ends.packer.pixels_taken == 0, "another shape takes none")
+  _ = ends.check("tall again", tall, 256)
+}
+
+// The owner gave these cases.
+fn main() {
+  check_repeats()
+  check_small_changes()
+  check_scrolled_page()
+  check_three_panes()
+  check_floor()
+  check_allowances()
+  check_fresh_starts()
+}

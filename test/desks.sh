@@ -1,0 +1,5 @@
+#!/bin/sh
+set -e
+
+stet build bench/desks.stet -o tmp/desks
+tmp/desks
