@@ -177,7 +177,7 @@ fn read_shift(edit reader: Reader, edit shifts: List<Shift>) -> Shift? {
 
 // Copies the moves' pixels into a strip's RGB bytes.
 pub fn draw(moves: [Move], last: Picture, strip: Rect, edit rgb: [u8]) {
-  proved require last.rgb.size == 3 * last.width * last.height
+  proved require moves.is_empty() or last.rgb.size == 3 * last.width * last.height
   proved require strip.is_on_a_screen() and rgb.size == 3 * strip.right * (strip.bottom - strip.top)
   proved require are_inside(moves, strip, last.screen())
   claim never panics

@@ -57,12 +57,14 @@ inline fn Memory.after(self, pixel: Color) -> Memory {
 }
 
 // Codes a picture, row by row. Whatever lies beyond its edges is taken to have the color `outside`.
+// Pixels that are marked as `known` are ones that a reader has already. They're only learned from.
 pub fn code_rows<C: Coder>(
   edit coder: C,
   slots: Int,
   width: Int,
   edit pixels: [Color],
   outside: Color,
+  known: [Bool] = [],
 ) {
   proved require coder.has_slots(slots, slot_count)
   proved require not C.is_reader or (width > 0 and pixels.size % width == 0)
@@ -80,6 +82,7 @@ pub fn code_rows<C: Coder>(
       pixels[above..start],
       edit pixels[start..start + width],
       outside,
+      known.slice(start, start + width) else [],
     )
   }
 }
@@ -95,6 +98,7 @@ simd fn code_row<C: Coder>(
   above: [Color],
   edit row: [Color],
   outside: Color,
+  known: [Bool],
 ) {
   proved require coder.has_slots(slots, slot_count)
   claim coder.is_past(old coder)
@@ -104,7 +108,12 @@ simd fn code_row<C: Coder>(
     end = min(start + span, row.size)
     is_repeat = end <= min(higher.size, above.size)
       and higher[start..end] == above[start..end]
-      and coder.code_bit(slots + repeat_odds + Int(is_repeat), row[start..end] == above[start..end])
+      and if end <= known.size and not known[start..end].has(false) {
+        row[start..end] == above[start..end]
+      } else {
+        coder.code_bit(slots + repeat_odds + Int(is_repeat), row[start..end] == above[start..end])
+      }
+
     if is_repeat {
       row[start..end].copy_from(above[start..end])
       continue
@@ -125,8 +134,14 @@ simd fn code_row<C: Coder>(
       for step in 0..3 { far = mix(far, higher.get(x + step - 1) else outside) }
       wide = mix(mix(far, far_left), middle)
 
-      (row[x], outcome) =
-        code_pixel(edit coder, slots, [wide, middle, narrow], near, outcome, row[x])
+      if x < known.size and known[x] {
+        coder.remember(slots + recent_colors + recent_place(row[x]), row[x])
+        learn(edit coder, slots, [wide, middle, narrow], row[x])
+      } else {
+        (row[x], outcome) =
+          code_pixel(edit coder, slots, [wide, middle, narrow], near, outcome, row[x])
+      }
+
       (left, far_left) = (row[x], left)
     }
   }

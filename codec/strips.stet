@@ -331,7 +331,7 @@ pub fn PackedStrip.finish_page(
   slack: Int,
 ) {
   var left: List<u8> = if @needs_leftovers or @waste > slack {
-    leftovers.write(picture, strip, @holes(renditions))
+    leftovers.write(picture, strip, @holes(renditions), @moves)
   } else {
     []
   }
@@ -381,18 +381,9 @@ pub fn unpack(
 
   strip = strips.strip(number)
   var input = cursor.new(bytes)
-  var behind = read_backdrop(edit input, is_page, strips.width, strip.height(), edit rgb) catch _ {
+  source = Picture { width: strips.width, height: strips.height, rgb: last }
+  var behind = read_backdrop(edit input, is_page, strip, taken, source, edit rgb) catch _ {
     return none
-  }
-
-  if not taken.is_empty() {
-    behind.read_to(strip.height(), edit rgb) catch _ { return none }
-    moves.draw(
-      taken,
-      Picture { width: strips.width, height: strips.height, rgb: last },
-      strip,
-      edit rgb,
-    )
   }
 
   var stamps = if input.is_at_end() {
@@ -417,23 +408,38 @@ pub fn unpack(
   (checksum, stamps)
 }
 
-// Leftovers go straight into `rgb`, and then the reader has nothing more to do.
+// Leftovers go straight into `rgb`, and so does a backdrop that has moves drawn over it. Then the
+// reader has nothing more to do.
 fn read_backdrop(
   edit input: Cursor,
   is_page: Bool,
-  width: Side,
-  rows: Side,
+  strip: Rect,
+  taken: [Move],
+  last: Picture,
   edit rgb: [u8],
 ) -> backdrop.Reader fails Damaged | cursor.Error {
-  proved require 0 < width * rows <= 1 << 20 and rgb.size == 3 * width * rows
+  proved require strip.is_on_a_screen() and strip.left == 0
+  proved require 0 < strip.area() <= 1 << 20 and rgb.size == 3 * strip.area()
+  proved require taken.is_empty() or last.rgb.size == 3 * last.width * last.height
+  proved require are_inside(taken, strip, last.screen())
   claim never panics
   claim terminates
-  claim if succeeds { result.width == width }
+  claim if succeeds { result.width == strip.right }
 
   left: [u8] = if is_page { input.length_prefixed() } else { [] }
-  if left.is_empty() { return backdrop.Reader.new(edit input, width, rows) }
-  if not leftovers.read(left, width, rows, edit rgb) { fail Damaged {} }
-  backdrop.Reader.finished(width, rows)
+  if not left.is_empty() {
+    moves.draw(taken, last, strip, edit rgb)
+    if not leftovers.read(left, strip, edit rgb, taken) { fail Damaged {} }
+    return backdrop.Reader.finished(strip.right, strip.height())
+  }
+
+  var behind = backdrop.Reader.new(edit input, strip.right, strip.height())
+  if not taken.is_empty() {
+    behind.read_to(strip.height(), edit rgb)
+    moves.draw(taken, last, strip, edit rgb)
+  }
+
+  behind
 }
 
 simd fn read_cells(bytes: [u8], strips: Strips, number: Size, dictionary: Dictionary) -> Stamps? {
