@@ -15,6 +15,20 @@ pub inline fn Rect.contains(self, box: Rect) -> Bool {
   @left <= box.left < box.right <= @right and @top <= box.top < box.bottom <= @bottom
 }
 
+pub inline fn Rect.overlaps(self, box: Rect) -> Bool {
+  @left < box.right and box.left < @right and @top < box.bottom and box.top < @bottom
+}
+
+// The smallest box that has both.
+pub inline fn Rect.around(self, box: Rect) -> Rect {
+  Rect {
+    left: min(@left, box.left),
+    top: min(@top, box.top),
+    right: max(@right, box.right),
+    bottom: max(@bottom, box.bottom),
+  }
+}
+
 // Whether a box has some rows in a strip, and goes past neither its right edge nor the screen's
 // bottom.
 pub inline fn Rect.touches(self, strip: Rect, screen_height: Int) -> Bool {

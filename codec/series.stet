@@ -4,6 +4,7 @@ import crc
 import parallel
 import ./chooser { Counts }
 import ./dictionary { Dictionary, MemoryLimit }
+import ./followers
 import ./fringes
 import ./layout { Placement, are_within }
 import ./lessons { Forgetting, Full }
@@ -103,16 +104,24 @@ fn try_to_pack(
     }
   }
 
-  dictionary.set_layout(packed.map(strip => strip.placements[..]))
   if is_page {
     finish_page(picture, edit packed, dictionary, taught.bytes.size)
-    dictionary.end_page()
   }
+
+  pixels_taken = packed.sum(strip => strip.moves.sum(move => move.box.area()))
+  if pixels_taken > 0 {
+    parallel.each_index(packed.size, number => {
+      edit strip = packed[number]
+      followers.add(edit strip.placements, picture, strip.moves, dictionary)
+    })
+  }
+
+  dictionary.set_layout(packed.map(strip => strip.placements[..]))
+  if is_page { dictionary.end_page() }
 
   var counts = taught.counts
   for strip in packed { counts = counts.plus(strip.counts) }
   pixel_checksum = checksum_of(packed.map(strip => strip.checksum))
-  pixels_taken = packed.sum(strip => strip.moves.sum(move => move.box.area()))
   taken: List<u8> = if pixels_taken == 0 {
     []
   } else {
@@ -294,6 +303,17 @@ pub fn unpack(parts: Packet, edit dictionary: Dictionary, last: [u8] = []) -> Li
     stamps.adopt(edit dictionary)
     checksums.push(checksum)
     layout.push(take stamps.placements)
+  }
+
+  if kind.takes_pixels {
+    parallel.each_index(layout.size, number => {
+      followers.add(
+        edit layout[number],
+        Picture { width, height, rgb },
+        all_moves[number],
+        dictionary,
+      )
+    })
   }
 
   dictionary.set_layout(layout.map(placements => placements[..]))

@@ -141,3 +141,23 @@ test "a board costs no more after a page, though its masks have high numbers" {
     expect packing.has_pages == (overdue is not :everything)
   }
 }
+
+test "cells that scrolled are in both ends' layouts, and are then carried over" {
+  set_time_limit(120s)
+  var packing = Dictionary.new(200_000), unpacking = Dictionary.new(200_000)
+  board = draw_board(400, 200, Font.new(14), 1).0
+  (first, second) = (board.rgb[..1200 * 150], board.rgb[1200 * 31..1200 * 181])
+  (before, picture) = (
+    Picture { width: 400, height: 150, rgb: first },
+    Picture { width: 400, height: 150, rgb: second },
+  )
+  _ = expect_in_step(before, :nothing, edit packing, edit unpacking)
+  var plain = copy packing
+  _ = pack(picture, 0, :nothing, edit plain)
+
+  packed = pack(picture, 0, :nothing, edit packing, before)
+  parts = packet.read(packed.bytes) else panic("the packet was refused")
+  expect unpack(parts, edit unpacking, first) == second and packed.pixels_taken > 400 * 100
+  expect_same_contents(packing, unpacking, 1)
+  expect strips.pack(picture, 0, packing).carried == plain.layout.strip(0).size
+}
