@@ -33,5 +33,6 @@
 - An unpacker refuses a screen with more than one cell for every 20 pixels, counting a smaller screen as a 4K one. That's twice what a packer lifts.
 - Each end keeps the last screen if its pixels fit in the allowance, at three bytes each. The allocator may round that up to a page. The next may take pixels from it only if it has the same width and height, and no restart came between.
 - Areas that stayed cost next to nothing. So do panes of 256 × 128 or more that scrolled up, down, left or right by up to half their size, at least eight on a screen, even under grid lines or with a few prices changed. Characters in changed areas are still recognized in any colors.
+- Rule 10 comes first where it clashes with that. On a board where many prices change at once, characters that stayed or scrolled may be coded as with no allowance, as when the dictionary has just forgotten them.
 - An unpacker whose allowance is too small refuses only the screens that take pixels, and says how many bytes it needs.
 - A refused screen doesn't lose an Unpacker's place in its series or its kept screen, unless the damage was hidden behind a matching checksum. Then only the first screen of a series is accepted.

@@ -2,6 +2,7 @@
 // pays for more than what changed.
 import error
 import random
+import ../demo/desk { Desk, Habits, any_desk }
 import ../demo/drawing { Pane, paste, scroll }
 import ../demo/floor { Floor }
 import ../demo/page { draw_page }
@@ -161,8 +162,60 @@ fn check_fresh_starts() {
   _ = ends.check("tall again", tall, 256)
 }
 
-// The owner gave these cases.
+const sizes = [(1920, 1080), (1280, 720), (640, 480), (3840, 400)]
+const limits = [0, 20_000, 300_000, 1 << 20, 8 << 20, 8 << 20]
+
+// After each screen, the series is within 2% and 100 bytes a screen of one with no allowance.
+fn compare(name: Str, memory_limit: Int, count: Int, next_screen: fn() -> Screen) {
+  var ends = Ends.new(memory_limit), plain = Packer.new(memory_limit), size = 0, plain_size = 0
+  for number in 1..=count {
+    screen = next_screen()
+    packed = ends.packer.pack(screen)
+    expect_that(ends.unpacker.unpack(packed) == screen, "{name} is restored")
+    (size, plain_size) = (size + packed.size, plain_size + plain.pack(screen).size)
+    expect_that(size <= plain_size + plain_size / 50 + 100 * number, "{name} is within its bound")
+  }
+
+  Console.print("{name}: {size.with_commas()} bytes, against {plain_size.with_commas()}")
+}
+
+fn compare_any_desk(seed: Int) {
+  var rng = random.new(seed)
+  ((across, down), limit) = (sizes[rng.below(sizes.size)], limits[rng.below(limits.size)])
+  var desk = any_desk(seed, across, down)
+  compare("desk {seed}", limit, 10, () => desk.next_screen())
+}
+
+// Here nothing else is saved to make up for it, if taking pixels leaves the dictionary or the
+// layout worse off. That takes many screens to show.
+fn compare_any_board(seed: Int) {
+  var rng = random.new(seed), desk = Desk.new(seed, 1280, 720)
+  desk.add(
+    Pane { left: 0, top: 0, width: 1280, height: 720 },
+    Habits {
+      content: :prices,
+      is_sideways: rng.chance(0.3),
+      scrolls: [0.0, 0.02, 0.3][rng.below(3)],
+      max_step: 1 << rng.below(8),
+      is_replaced: [0.0, 0.03][rng.below(2)],
+      ticks: [15, 60, 180, 600][rng.below(4)],
+    },
+  )
+
+  limit = [60_000, 150_000, 300_000, 1 << 20, 8 << 20][rng.below(5)]
+  compare("board {seed}", limit, 50, () => desk.next_screen())
+}
+
+// Takes the first seed and the number of series to draw.
 fn main() {
+  [first, count] =
+    Env.args().filter_map(arg => arg.to_int()) else fail error.other("give two numbers")
+  for seed in first..first + count {
+    compare_any_desk(seed)
+    compare_any_board(seed)
+  }
+
+  // The owner gave these cases.
   check_repeats()
   check_small_changes()
   check_scrolled_page()

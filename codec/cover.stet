@@ -99,3 +99,13 @@ pub inline fn Cover.gap_around(self, x: Int, y: Side, left: Int, right: Int) -> 
   while bits == 0 and 64 * block > left { (block, bits) = (block - 1, @word(block - 1, y)) }
   (max(64 * block + bits.bit_width(), left), end)
 }
+
+// Returns a cover with all that this one hides, and what `more` does apart from `less`. They're all
+// of one strip.
+pub fn Cover.joined(self, more: Cover, less: Cover) -> Cover {
+  Cover {
+    top: @top,
+    rows: @rows,
+    words: List.filled_by(@words.size, i => @words[i] | (more.words[i] & ~less.words[i])),
+  }
+}

@@ -68,6 +68,8 @@ pub fn Layout.new(memory: Size) -> Layout {
 // The bytes that its lists take.
 pub spec fn Layout.memory(self) -> Int { placement_bytes * @placements.size + 4 * @ends.size }
 
+pub fn Layout.capacity(self) -> Size { @placements.size }
+
 pub fn Layout.clear(edit self) {
   claim @has_size_of(old self) and @strip_count == 0
 

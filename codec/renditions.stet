@@ -163,6 +163,11 @@ pub fn Renditions.room(self) -> Int {
   min(typical_bytes * (@entries.size - @size), @bytes.size - @bytes_used - patch_slack) / 3
 }
 
+// Whether there would be room for this many, with this many pixels in all, if it were empty.
+pub fn Renditions.could_hold(self, count: Int, area: Int) -> Bool {
+  count <= @entries.size and 3 * area <= @bytes.size
+}
+
 // Whether a key has no rendition yet, and one could be added with every key still to be found.
 pub fn Renditions.is_free(self, key: Key) -> Bool {
   @find(key) is none and @by_key.has_room(key.hash())

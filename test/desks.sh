@@ -2,4 +2,4 @@
 set -e
 
 stet build bench/desks.stet -o tmp/desks
-tmp/desks
+tmp/desks 0 16
