@@ -2,6 +2,7 @@ import crc
 import random
 import ./demo/board { draw_board }
 import ./demo/collage { Collage }
+import ./demo/desk { Desk, Habits }
 import ./demo/drawing { Font, Pane, Rounding, blank, fill, paste, scroll }
 import ./demo/ideographs { draw_ideographs }
 import ./demo/page { Prose, draw_page }
@@ -622,4 +623,16 @@ test "a pane that scrolled pays only for what came in" {
   fresh = right.abs() * pane.height + down.abs() * pane.width
   expect ends.send(screen) < 4 * fresh + 200
   expect ends.packer.pixels_taken == 150 * 110 - fresh
+}
+
+// The finder takes each square between the lines for a cell.
+test "grid lines that stay put don't lose a pane that scrolls under them" {
+  set_time_limit(120s)
+  var ends = Ends.new(), desk = Desk.new(1, 160, 100)
+  desk.add(
+    Pane { left: 0, top: 0, width: 160, height: 100 },
+    Habits { content: :noise, is_sideways: each(false, true), scrolls: 1.0, max_step: 4, grid: 20 },
+  )
+  first = ends.send(desk.next_screen())
+  expect 6 * ends.send(desk.next_screen()) < first
 }

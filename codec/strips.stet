@@ -35,7 +35,7 @@ import ./picture { Picture }
 import ./range_coder { Reader }
 import ./renditions { Key, Renditions }
 import ./scan { backdrop_behind, scan }
-import ./sift { Sifting }
+import ./sift { Sifting, is_blend, is_upright }
 import ./stamps { Stamps }
 
 // How a screen is cut into strips.
@@ -132,7 +132,8 @@ pub simd fn pack(
   if moves.is_empty() {
     behind.finish(edit packed.bytes)
   } else {
-    (hidden, count) = leave_out_taken(moves, strip, earlier, edit carrier, edit finder.cells)
+    (hidden, count) =
+      leave_out_taken(moves, picture, strip, earlier, edit carrier, edit finder.cells)
     backdrop_behind(picture, strip, hidden).finish(edit packed.bytes)
     taken_count = count
   }
@@ -179,6 +180,7 @@ pub simd fn pack(
 // the other cells hide, and how many characters are carried over although they're taken.
 simd fn leave_out_taken(
   moves: [Move],
+  picture: Picture,
   strip: Rect,
   earlier: [Placement],
   edit carrier: Carrier,
@@ -191,7 +193,7 @@ simd fn leave_out_taken(
   }
 
   carrier.give_up(scrolled)
-  found.retain(cell => not taken.hides(cell.box))
+  found.retain(cell => is_needed(cell, picture, taken))
 
   var hidden = copy taken
   for cell in found { hidden.add(cell.box) }
@@ -204,6 +206,16 @@ simd fn leave_out_taken(
   })
 
   (hidden, taken_count)
+}
+
+// A character may differ only a little from the one that was there before, and is still to be
+// recognized. But anything else that's mostly taken, such as a mark that a grid line has crossed,
+// is cheaper as the few pixels that are left.
+fn is_needed(cell: Cell, picture: Picture, taken: Cover) -> Bool {
+  if taken.hides(cell.box) { return false }
+  if cell.rendition is not none or 3 * taken.count(cell.box) < 2 * cell.box.area() { return true }
+  patch = picture.patch(cell.box)
+  is_upright(patch) and is_blend(cell.colors, patch.colors())
 }
 
 // With this for each pixel, a strip recolors at most a quarter of its share of the screen.

@@ -34,7 +34,7 @@ pub fn take_what_pays(
     strip = cut.strip(number)
     discount = if without.waste > 0 { leftover_discount } else { 1 }
     busy = planner.busy_pixels(picture, strip)
-    (hidden, cells) = mark_cells(without, picture, last, strip, dictionary, number < lasting)
+    (hidden, cells) = mark_cells(without, picture, last, strip, dictionary, busy, number < lasting)
     (worth, least) = (cells.joined(busy, hidden), min_worth * discount)
     chosen = without_crumbs(
       planner.plan(picture, last, guesses, strip, busy, worth, least),
@@ -48,7 +48,7 @@ pub fn take_what_pays(
     taking.waste = if without.waste > 0 { taking.backdrop_size } else { 0 }
     saved_behind = (without.backdrop_size - taking.backdrop_size) / discount
     saved_on_cells = min(
-      cell_bytes(without, dictionary) - cell_bytes(taking, dictionary),
+      cell_bytes(without, dictionary, busy) - cell_bytes(taking, dictionary, busy),
       chosen.sum(move => cells.count(move.box)),
     )
     if saved_behind + saved_on_cells > moves.write([(strip, chosen[..])]).size { without = taking }
@@ -114,20 +114,23 @@ fn could_hold_all(packed: [PackedStrip], renditions: Renditions) -> Bool {
 }
 
 // The lessons aren't written yet, so this is a low guess.
-fn cell_bytes(packed: PackedStrip, dictionary: Dictionary) -> Int {
-  packed.bytes.size - packed.backdrop_size + lesson_worths(packed.for_lessons, dictionary).sum() / 2
+fn cell_bytes(packed: PackedStrip, dictionary: Dictionary, busy: Cover) -> Int {
+  packed.bytes.size
+    - packed.backdrop_size
+    + lesson_worths(packed.for_lessons, dictionary, busy).sum() / 2
 }
 
 const known_worth = 2
 
-// An unfamiliar cell costs in proportion to its area, but its copies don't if it's remembered.
-fn lesson_worths(cells: [Cell], dictionary: Dictionary) -> List<Int> {
+// An unfamiliar cell costs in proportion to its busy pixels, but its copies don't if it's
+// remembered.
+fn lesson_worths(cells: [Cell], dictionary: Dictionary, busy: Cover) -> List<Int> {
   var remembered = Set<u32>(), area = 0
   cells.map(cell => {
     if cell.rendition is not none or remembered.has(cell.hash) { return known_worth }
     area += cell.box.area()
     if dictionary.renditions.could_hold(remembered.size + 1, area) { _ = remembered.add(cell.hash) }
-    max(cell.box.area() / 4, known_worth)
+    max(busy.count(cell.box), known_worth)
   })
 }
 
@@ -139,6 +142,7 @@ simd fn mark_cells(
   last: Picture,
   strip: Rect,
   dictionary: Dictionary,
+  busy: Cover,
   is_lasting: Bool,
 ) -> (Cover, Cover) {
   var hidden = Cover.new(strip), worth = Cover.new(strip)
@@ -150,7 +154,7 @@ simd fn mark_cells(
     }
   }
 
-  worths = lesson_worths(packed.for_lessons, dictionary)
+  worths = lesson_worths(packed.for_lessons, dictionary, busy)
   for i, cell in packed.for_lessons {
     hidden.add(cell.box)
     if not (is_lasting and has_stayed(cell.box, picture, last)) {
