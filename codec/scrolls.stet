@@ -69,7 +69,7 @@ simd fn Band.of(picture: Picture, row: Int) -> Band {
   Band { columns, rows }
 }
 
-// A tile looks up this many of its numbers, and tries this many of the nearest places on each side
+// A tile looks up this many of its steps, and tries this many of the nearest places on each side
 // for each.
 const max_anchors = 4
 const max_places = 8
@@ -77,17 +77,26 @@ const max_places = 8
 // A tile alone may fit in several places, so this much of the lane on each side has a say too.
 const margin = 48
 
-// Returns a shift for each tile of a lane.
-simd fn shifts_along(now: [u32], before: [u32]) -> List<i32> {
-  var shifts = List.filled(now.size.ceil_div(tile), i32(0))
-  if now == before { return shifts }
+// Hashes each number with the one before it, or gives zero if they're the same.
+inline fn steps_of(lane: [u32]) -> List<u32> {
+  List.filled_by(lane.size, i => if i == 0 or lane[i] == lane[i - 1] {
+    0
+  } else {
+    mix(lane[i - 1], lane[i])
+  })
+}
 
-  // A number tells something only if it has changed, and differs from its neighbor.
-  is_telling =
-    List.filled_by(now.size, i => u32(Int(i > 0 and now[i] != now[i - 1] and now[i] != before[i])))
+// Returns a shift for each tile of a lane.
+simd fn shifts_along(lane: [u32], last_lane: [u32]) -> List<i32> {
+  var shifts = List.filled(lane.size.ceil_div(tile), i32(0))
+  if lane == last_lane { return shifts }
+
+  // A step tells something only if it wasn't there before.
+  (now, before) = (steps_of(lane), steps_of(last_lane))
+  is_telling = List.filled_by(now.size, i => u32(Int(now[i] != 0 and now[i] != before[i])))
   var index = List<Int>(), telling = List<Int>(), latest = 0
-  for i in 1..before.size {
-    if before[i] != before[i - 1] { index.push(entry_for(before, i)) }
+  for i, step in before {
+    if step != 0 { index.push(entry_for(before, i)) }
   }
 
   index.sort_by_int(entry => entry)
@@ -98,10 +107,10 @@ simd fn shifts_along(now: [u32], before: [u32]) -> List<i32> {
       if is_telling[i] == 1 { telling.push(i) }
     }
 
-    // A shift has to explain half of the tile.
-    needed = max(telling.size / 2, 2)
-    if telling.size < needed { continue }
-    var best = 0
+    // A shift has to explain a third of the tile, and a lone step needs another to back it up.
+    if telling.is_empty() { continue }
+    needed = telling.size.ceil_div(3)
+    var best = 3
     each_candidate(now, index, telling, latest, candidate => {
       own = agreement(now, before, is_telling, start, end, candidate)
       if own < needed { return }
@@ -115,8 +124,8 @@ simd fn shifts_along(now: [u32], before: [u32]) -> List<i32> {
   shifts
 }
 
-// A hash of a number and the one before it, above its place.
-inline fn entry_for(lane: [u32], at: Int) -> Int { (Int(mix(lane[at - 1], lane[at])) << 16) + at }
+// A step, above its place.
+inline fn entry_for(steps: [u32], at: Int) -> Int { (Int(steps[at]) << 16) + at }
 
 // Visits the last tile's shift, and then those that lead to an anchor's copies, nearest first.
 inline fn each_candidate(now: [u32], index: [Int], telling: [Int], latest: Int, visit: fn(Int)) {
@@ -136,7 +145,7 @@ inline fn each_candidate(now: [u32], index: [Int], telling: [Int], latest: Int, 
   }
 }
 
-// How many of the telling numbers in a range are found at a shift.
+// How many of the telling steps in a range are found at a shift.
 inline fn agreement(
   now: [u32],
   before: [u32],

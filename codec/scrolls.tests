@@ -28,3 +28,12 @@ test "a scroll is told in each direction, under a grid that stays" {
 test "there's no guess for a tile that stayed, or for one that's new" {
   expect middle_guesses(view(each(Shift {}, Shift { y: 500 })), view(Shift {})).is_empty()
 }
+
+fn bars(from: Int) -> Sketch {
+  Sketch.of(96, List.filled_by(96 * 96, i => u32((i % 96 + from) / 30)))
+}
+
+test "so is a small scroll of wide bars, either way" {
+  x = each(-3, 3)
+  expect middle_guesses(bars(10 + x), bars(10)) == [Shift { x }]
+}
