@@ -220,6 +220,10 @@ fn is_a_board(packed: [PackedStrip]) -> Bool {
   )
 }
 
+// Moves may bring a strip's waste under the usual slack, and yet leave it larger than its leftovers
+// would have been without them.
+const slack_with_moves = 32
+
 fn finish_page(
   picture: Picture,
   edit packed: [PackedStrip],
@@ -229,7 +233,13 @@ fn finish_page(
   cut = Strips { width: picture.width, height: picture.height }
   slack = (lessons_size / 20 + spare_bytes) / cut.count()
   parallel.each_index(packed.size, number => {
-    packed[number].finish_page(picture, cut.strip(number), dictionary.renditions, slack)
+    edit strip = packed[number]
+    strip.finish_page(
+      picture,
+      cut.strip(number),
+      dictionary.renditions,
+      if strip.moves.is_empty() { slack } else { slack_with_moves },
+    )
   })
 }
 

@@ -2,15 +2,16 @@
 // shows where its bytes go. It's then packed with some, and keeps them only if they pay. This only
 // makes choices.
 import parallel
+import ./color { Color }
 import ./cover { Cover }
 import ./dictionary { Dictionary }
-import ./finder { Cell }
 import ./geometry { Rect }
-import ./moves { Move }
+import ./moves { Move, Shift }
 import ./picture { Picture }
 import ./planner
 import ./renditions { Renditions }
 import ./scrolls
+import ./sift { is_blend }
 import ./strips { PackedStrip, Strips }
 
 // A move takes about five bytes, and what's beside it has to be coded with less to go on.
@@ -32,53 +33,91 @@ pub fn take_what_pays(
   parallel.each_index(packed.size, number => {
     edit without = packed[number]
     strip = cut.strip(number)
+    view = View {
+      picture,
+      last,
+      strip,
+      renditions: dictionary.renditions,
+      busy: planner.busy_pixels(picture, strip),
+      is_lasting: number < lasting,
+    }
+
+    worths = lesson_worths(without, view)
+    (hidden, cells) = mark_cells(without, worths, view)
     discount = if without.waste > 0 { leftover_discount } else { 1 }
-    busy = planner.busy_pixels(picture, strip)
-    (hidden, cells) = mark_cells(without, picture, last, strip, dictionary, busy, number < lasting)
-    (worth, least) = (cells.joined(busy, hidden), min_worth * discount)
-    chosen = without_crumbs(
-      planner.plan(picture, last, guesses, strip, busy, worth, least),
-      worth,
-      cells,
-      least,
-    )
+    (worth, least) = (cells.joined(view.busy, hidden), min_worth * discount)
+    planned = planner.plan(picture, last, guesses, strip, view.busy, worth, least)
+    chosen = without_crumbs(planned, worth, cells, least)
     if chosen.is_empty() { return }
 
     var taking = strips.pack(picture, number, dictionary, has_fringes, :usual, chosen)
-    taking.waste = if without.waste > 0 { taking.backdrop_size } else { 0 }
+    taking.waste = waste_with_moves(without, taking, has_fringes)
     saved_behind = (without.backdrop_size - taking.backdrop_size) / discount
+    on_cells = cell_bytes(without, worths)
     saved_on_cells = min(
-      cell_bytes(without, dictionary, busy) - cell_bytes(taking, dictionary, busy),
+      on_cells - cell_bytes(taking, lesson_worths(taking, view)),
       chosen.sum(move => cells.count(move.box)),
     )
-    if saved_behind + saved_on_cells > moves.write([(strip, chosen[..])]).size { without = taking }
+
+    // Any move may change what the dictionary learns and when it forgets, which a small gain isn't
+    // worth.
+    gain = saved_behind + saved_on_cells - moves.write([(strip, chosen[..])]).size
+    if gain > on_cells / 8 { without = taking }
   })
 }
 
-const min_average_worth = 40
-const ample_worth = 320
+// A character may be missing from the dictionary or the layout, as after they forget. Taking it
+// then only puts off coding it, and meanwhile every screen needs moves around it. So it's worth
+// nothing, if the strip `is_lasting`: if there's room to remember its cells from now on.
+data View {
+  picture: Picture,
+  last: Picture,
+  strip: Rect,
+  renditions: read Renditions,
+  busy: Cover,
+  is_lasting: Bool,
+}
+
+inline fn View.has_stayed(self, box: Rect) -> Bool {
+  @picture.patch(box).has_same_pixels(@last.patch(box))
+}
+
+// What taking a familiar cell would save, if it isn't carried over.
+inline fn View.known_worth(self, box: Rect) -> Int {
+  if @is_lasting and @has_stayed(box) { 0 } else { known_worth }
+}
+
+// Too little of a strip may show for its text to be seen, so this goes by the strip without moves.
+// Cells that were dropped may leave some text on the backdrop too.
+fn waste_with_moves(without: PackedStrip, taking: PackedStrip, has_fringes: Bool) -> Int {
+  if without.waste > 0 { return taking.backdrop_size }
+  if has_fringes { max(taking.backdrop_size - without.backdrop_size, 0) } else { 0 }
+}
+
+const min_average_worth = 48
+const ample_worth = 1000
 
 // Cells that are taken may be left out of the dictionary and the layout, and later screens can pay
-// for that. So the moves that only their cells pay for have to be worth a lot on average. Where
-// many prices change they aren't, and then only those of ample worth are kept.
+// for that. So of the moves with one shift, those that only their cells pay for have to be worth a
+// lot on average. Where many prices change they aren't, and then only those of ample worth are
+// kept.
 fn without_crumbs(planned: [Move], worth: Cover, cells: Cover, least: Int) -> List<Move> {
-  stakes = planned.map(move => {
+  var surplus = Map<Shift, Int>(), kept = List<Move>()
+  is_crumb = planned.map(move => {
     of_cells = cells.count(move.box)
-    if worth.count(move.box) - of_cells < least { of_cells } else { 0 }
+    if of_cells == 0 or worth.count(move.box) - of_cells >= least { return false }
+    surplus.get_or_insert(move.shift, 0) += of_cells - min_average_worth
+    of_cells < ample_worth
   })
 
-  is_worth_it = stakes.sum() >= min_average_worth * stakes.count(stake => stake > 0)
-  var kept = List<Move>()
   for i, move in planned {
-    if is_worth_it or not 0 < stakes[i] < ample_worth { kept.push(move) }
+    if not is_crumb[i] or (surplus.get(move.shift) is some(left) and left >= 0) { kept.push(move) }
   }
 
   kept
 }
 
-// A cell that has stayed may be missing from the layout, as after the dictionary forgets. Coding it
-// once more is then cheaper, in the long run, than taking it again on every screen. Returns how
-// many strips that's so in, which is those whose cells the dictionary could remember.
+// Returns how many strips, from the top, have cells that the dictionary could remember.
 fn lasting_strips(packed: [PackedStrip], dictionary: Dictionary) -> Int {
   if not could_hold_all(packed, dictionary.renditions) { return 0 }
   var places: Int = dictionary.layout.capacity()
@@ -114,64 +153,51 @@ fn could_hold_all(packed: [PackedStrip], renditions: Renditions) -> Bool {
 }
 
 // The lessons aren't written yet, so this is a low guess.
-fn cell_bytes(packed: PackedStrip, dictionary: Dictionary, busy: Cover) -> Int {
-  packed.bytes.size
-    - packed.backdrop_size
-    + lesson_worths(packed.for_lessons, dictionary, busy).sum() / 2
+fn cell_bytes(packed: PackedStrip, worths: [Int]) -> Int {
+  packed.bytes.size - packed.backdrop_size + worths.sum() / 2
 }
 
 const known_worth = 2
 
-// An unfamiliar cell costs in proportion to its busy pixels, but its copies don't if it's
-// remembered.
-fn lesson_worths(cells: [Cell], dictionary: Dictionary, busy: Cover) -> List<Int> {
-  var remembered = Set<u32>(), area = 0
-  cells.map(cell => {
-    if cell.rendition is not none or remembered.has(cell.hash) { return known_worth }
-    area += cell.box.area()
-    if dictionary.renditions.could_hold(remembered.size + 1, area) { _ = remembered.add(cell.hash) }
-    max(busy.count(cell.box), known_worth)
+// Returns what taking each of a strip's lessons would save. An unfamiliar cell costs in proportion
+// to its busy pixels, but its copies don't, if there's a dictionary at all.
+fn lesson_worths(packed: PackedStrip, view: View) -> List<Int> {
+  var seen = Set<u32>(), pixels = List<Color>()
+  packed.for_lessons.map(cell => {
+    if cell.rendition is not none { return view.known_worth(cell.box) }
+    if view.is_lasting {
+      view.picture.patch(cell.box).read_colors(edit pixels)
+      if is_blend(cell.colors, pixels) { return 0 }
+    }
+
+    is_copy = not seen.add(cell.hash) and view.renditions.could_hold(1, cell.box.area())
+    if is_copy { known_worth } else { max(view.busy.count(cell.box), known_worth) }
   })
 }
 
 // Returns what a strip's cells hide, and a bit for about each byte that taking them would save.
 // Those are in the middle of each.
-simd fn mark_cells(
-  packed: PackedStrip,
-  picture: Picture,
-  last: Picture,
-  strip: Rect,
-  dictionary: Dictionary,
-  busy: Cover,
-  is_lasting: Bool,
-) -> (Cover, Cover) {
-  var hidden = Cover.new(strip), worth = Cover.new(strip)
+simd fn mark_cells(packed: PackedStrip, worths: [Int], view: View) -> (Cover, Cover) {
+  var hidden = Cover.new(view.strip), marks = Cover.new(view.strip)
   for i, placement in packed.placements {
-    box = placement.box(dictionary.renditions.patch(placement.rendition))
+    box = placement.box(view.renditions.patch(placement.rendition))
     hidden.add(box)
-    if not ((is_lasting or i < packed.carried) and has_stayed(box, picture, last)) {
-      worth.add(middle(box, known_worth))
+    if i >= packed.carried or not view.has_stayed(box) {
+      mark(edit marks, box, view.known_worth(box))
     }
   }
 
-  worths = lesson_worths(packed.for_lessons, dictionary, busy)
   for i, cell in packed.for_lessons {
     hidden.add(cell.box)
-    if not (is_lasting and has_stayed(cell.box, picture, last)) {
-      worth.add(middle(cell.box, worths[i]))
-    }
+    mark(edit marks, cell.box, worths[i])
   }
 
-  (hidden, worth)
+  (hidden, marks)
 }
 
-inline fn has_stayed(box: Rect, picture: Picture, last: Picture) -> Bool {
-  picture.patch(box).has_same_pixels(last.patch(box))
-}
-
-// Returns a part of a box that has about this many pixels.
-inline fn middle(box: Rect, pixels: Int) -> Rect {
-  rows = max(pixels / box.width(), 1)
+inline fn mark(edit marks: Cover, box: Rect, count: Int) {
+  if count == 0 { return }
+  rows = max(count / box.width(), 1)
   top = box.top + (box.height() - rows) / 2
-  Rect { ..box, top, right: min(box.left + pixels, box.right), bottom: top + rows }
+  marks.add(Rect { ..box, top, right: min(box.left + count, box.right), bottom: top + rows })
 }
