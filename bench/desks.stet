@@ -2,8 +2,13 @@
 // pays for more than what changed.
 import error
 import random
+import ../codec/geometry { Rect }
+import ../codec/moves
+import ../codec/packet
+import ../codec/strips { Strips }
+import ../demo/board { draw_board }
 import ../demo/desk { Desk, Habits, any_desk }
-import ../demo/drawing { Pane, paste, scroll }
+import ../demo/drawing { Font, Pane, blank, paste, scroll }
 import ../demo/floor { Floor }
 import ../demo/page { draw_page }
 import ../smoothtext { Packer, Screen, UnpackError, Unpacker }
@@ -14,17 +19,17 @@ const height = 2160
 const allowance = 3 * width * height
 
 // Both ends of a series.
-pub data Ends { packer: Packer, unpacker: Unpacker }
+data Ends { packer: Packer, unpacker: Unpacker }
 
-pub fn Ends.new(memory_limit: Int = smoothtext.default_memory_limit) -> Ends {
+fn Ends.new(memory_limit: Int = smoothtext.default_memory_limit) -> Ends {
   Ends {
     packer: Packer.new(memory_limit, allowance),
     unpacker: Unpacker.new(screen_allowance: allowance),
   }
 }
 
-// Packs and unpacks the next screen, and returns its size.
-pub fn Ends.check(edit self, name: Str, screen: Screen, max_size: Int = Int.max_value()) -> Size {
+// Packs and unpacks the next screen, and returns its bytes.
+fn Ends.check(edit self, name: Str, screen: Screen, max_size: Int = Int.max_value()) -> List<u8> {
   before = copy @packer
   packed = timed(name, () => {
     @packer = copy before
@@ -33,14 +38,16 @@ pub fn Ends.check(edit self, name: Str, screen: Screen, max_size: Int = Int.max_
 
   expect_that(@unpacker.unpack(packed) == screen, "{name} is restored")
   expect_that(packed.size <= max_size, "{name} is within {max_size} bytes")
-  packed.size
+  packed
 }
 
-pub fn expect_that(is_true: Bool, statement: Str) {
+fn expect_that(is_true: Bool, statement: Str) {
   if not is_true { fail error.other("it isn't so that {statement}") }
 }
 
 fn page(seed: Int) -> Screen { draw_page(width, height, 0xff_ff_ff, seed, () => 0) }
+
+fn board(seed: Int) -> Screen { draw_board(width, height, Font.new(14, :twice), seed).0 }
 
 fn noise(seed: Int, across: Int = width, down: Int = height) -> Screen {
   var rng = random.new(seed)
@@ -114,7 +121,7 @@ fn check_floor() {
   var floor = Floor.new(1), ends = Ends.new(), plain = Packer.new(), sum = 0, plain_sum = 0
   for number in 0..60 {
     screen = floor.next_screen()
-    size = ends.check("the floor, screen {number}", screen)
+    size = ends.check("the floor, screen {number}", screen).size
     if number % 10 is 1..=8 { sum += size }
     plain_sum += plain.pack(screen).size
   }
@@ -160,6 +167,45 @@ fn check_fresh_starts() {
   _ = ends.check("tall", tall)
   expect_that(ends.packer.pixels_taken == 0, "another shape takes none")
   _ = ends.check("tall again", tall, 256)
+}
+
+// Twelve of the smallest panes scroll, each in its own way, on a screen that otherwise stays. Nine
+// tenths of what's left of each has to be taken, and the screen may cost twice what came in.
+fn check_small_panes(name: Str, seed: Int, first: Screen, fresh: Screen) {
+  white = blank(width, height, 0xff_ff_ff)
+  var rng = random.new(seed), second = copy first, alone = copy white, remains = List<Rect>()
+  for i in 0..12 {
+    (left, top) = (i % 4 * 900 + rng.below(640), i / 4 * 700 + rng.below(570))
+    pane = Pane { left, top, width: 256, height: 128 }
+    half = if i % 2 == 0 { 128 } else { 64 }
+    distance = [1, half, rng.between(2, half)][i % 3] * if rng.chance(0.5) { 1 } else { -1 }
+    (right, down) = if i % 2 == 0 { (distance, 0) } else { (0, distance) }
+    paste(edit second, pane, fresh)
+    scroll(edit second, pane, first, right, down)
+    paste(edit alone, pane, fresh)
+    scroll(edit alone, pane, white, right, down)
+    remains.push(Rect {
+      left: left + max(right, 0),
+      top: top + max(down, 0),
+      right: left + 256 + min(right, 0),
+      bottom: top + 128 + min(down, 0),
+    })
+  }
+
+  var ends = Ends.new()
+  _ = ends.unpacker.unpack(ends.packer.pack(first))
+  packed = ends.check("small panes of {name}", second, 2 * smoothtext.pack(alone).size)
+  parts = packet.read(packed) else panic("the packet is real")
+  taken = (moves.read(parts.moves, Strips { width, height }) else panic("it has moves")).flatten()
+  for box in remains {
+    area = taken.sum(move => shared_area(move.box, box))
+    expect_that(10 * area >= 9 * box.area(), "the pane of {name} at {box} is followed")
+  }
+}
+
+fn shared_area(a: Rect, b: Rect) -> Int {
+  max(min(a.right, b.right) - max(a.left, b.left), 0)
+    * max(min(a.bottom, b.bottom) - max(a.top, b.top), 0)
 }
 
 const sizes = [(1920, 1080), (1280, 720), (640, 480), (3840, 400)]
@@ -213,6 +259,12 @@ fn main() {
   for seed in first..first + count {
     compare_any_desk(seed)
     compare_any_board(seed)
+  }
+
+  for seed in first..first + count by 8 {
+    check_small_panes("text", seed, page(1), page(2))
+    check_small_panes("noise", seed, noise(1), noise(2))
+    check_small_panes("prices", seed, board(1), board(2))
   }
 
   // The owner gave these cases.
