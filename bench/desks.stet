@@ -8,7 +8,7 @@ import ../codec/packet
 import ../codec/strips { Strips }
 import ../demo/board { draw_board }
 import ../demo/desk { Desk, Habits, any_desk }
-import ../demo/drawing { Font, Pane, blank, paste, scroll }
+import ../demo/drawing { Font, Pane, blank, fill, paste, scroll }
 import ../demo/floor { Floor }
 import ../demo/page { draw_page }
 import ../smoothtext { Packer, Screen, UnpackError, Unpacker }
@@ -169,6 +169,25 @@ fn check_fresh_starts() {
   _ = ends.check("tall again", tall, 256)
 }
 
+// A page's letters would use up a strip's time for unfamiliar cells, if those that are taken
+// counted.
+fn check_recognition() {
+  var ends = Ends.new(), screen = page(1)
+  font = Font.new(16)
+  for i in 0..3 {
+    for top in [10, 250, 1060, 2100] {
+      fill(edit screen, 3000, top, 200, 22, u32(0x10_20_08 * i))
+      font.draw(edit screen, 3010, top + 3, "0123456789", 0xff_ff_ff - u32(0x11_00_20 * i))
+    }
+
+    _ = ends.check("digits on a page", screen)
+    expect_that(
+      i == 0 or (ends.packer.counts.reused, ends.packer.counts.learned) == (40, 0),
+      "digits are recognized in new colors",
+    )
+  }
+}
+
 // Twelve of the smallest panes scroll, each in its own way, on a screen that otherwise stays. Nine
 // tenths of what's left of each has to be taken, and the screen may cost twice what came in.
 fn check_small_panes(name: Str, seed: Int, first: Screen, fresh: Screen) {
@@ -266,6 +285,8 @@ fn main() {
     check_small_panes("noise", seed, noise(1), noise(2))
     check_small_panes("prices", seed, board(1), board(2))
   }
+
+  check_recognition()
 
   // The owner gave these cases.
   check_repeats()

@@ -38,6 +38,7 @@ pub type Finder {
   max_cells: Int,
   pub area_left: Int,
   sift: Sift,
+  taken: Cover?,
   outliner: Outliner,
   splitter: Splitter = Splitter.new(),
   in_debt_until: List<Int>,  // A row for each band, in units of effort.
@@ -45,7 +46,8 @@ pub type Finder {
 }
 
 // Between them, the cells have at most `area_left` pixels. The finder's time is in proportion to
-// `budgeted_area`.
+// `budgeted_area`. Cells that are wholly `taken` from the last screen are to be dropped, so they
+// aren't sifted, and leave the time for those that changed.
 pub fn Finder.new(
   picture: Picture,
   renditions: read Renditions,
@@ -53,6 +55,7 @@ pub fn Finder.new(
   area_left: Int,
   budgeted_area: Int,
   sifting: Sifting = :usual,
+  take taken: Cover? = none,
 ) -> Finder {
   Finder {
     picture,
@@ -61,6 +64,7 @@ pub fn Finder.new(
     max_cells: budgeted_area / min_pixels_per_cell,
     area_left,
     sift: Sift.new(budgeted_area, sifting),
+    taken,
     outliner: Outliner.new(picture),
     in_debt_until: List.filled(
       picture.width.ceil_div(band_width),
@@ -184,8 +188,11 @@ simd fn Finder.lift(
   rendition = @renditions.find_pixels(patch, hash)
   ink = if rendition is some(number) {
     @renditions.key(number).colors.ink
+  } else if only_if_known {
+    return false
+  } else if @taken is some(taken) and taken.hides(box) {
+    background
   } else {
-    if only_if_known { return false }
     @sift.admit(patch, hash, background) else return false
   }
 

@@ -120,10 +120,12 @@ pub simd fn pack(
   strip = strips.strip(number)
   earlier = dictionary.layout.strip(number)
 
+  taken: Cover? = if moves.is_empty() { none } else { cover_of(moves, strip) }
+
   // A cell can cost much less than a bit, so a reader refuses more of them than would fill the
   // strip.
   var finder =
-    Finder.new(picture, dictionary.renditions, strip, strip.area(), strips.share(), sifting)
+    Finder.new(picture, dictionary.renditions, strip, strip.area(), strips.share(), sifting, taken)
   var carrier = Carrier.new(picture, dictionary.renditions, strip, earlier, is_page)
   (behind, cover, checksum) = scan(picture, strip, edit carrier, edit finder)
 
@@ -175,6 +177,12 @@ pub simd fn pack(
   packed
 }
 
+simd fn cover_of(moves: [Move], strip: Rect) -> Cover {
+  var cover = Cover.new(strip)
+  for move in moves { cover.add(move.box) }
+  cover
+}
+
 // Drops the cells that the moves make needless. Those that have stayed in place are still carried
 // over, since that costs next to nothing and keeps them in the layout. Returns what the moves and
 // the other cells hide, and how many characters are carried over although they're taken.
@@ -186,16 +194,11 @@ simd fn leave_out_taken(
   edit carrier: Carrier,
   edit found: List<Cell>,
 ) -> (Cover, Int) {
-  var taken = Cover.new(strip), scrolled = Cover.new(strip), taken_count = 0
-  for move in moves {
-    taken.add(move.box)
-    if move.shift != still { scrolled.add(move.box) }
-  }
-
-  carrier.give_up(scrolled)
+  taken = cover_of(moves, strip)
+  carrier.give_up(cover_of(moves.filter(move => move.shift != still), strip))
   found.retain(cell => is_needed(cell, picture, taken))
 
-  var hidden = copy taken
+  var hidden = copy taken, taken_count = 0
   for cell in found { hidden.add(cell.box) }
   carrier.each_carried((i, box) => {
     if not taken.hides(box) {
