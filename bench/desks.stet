@@ -11,6 +11,7 @@ import ../demo/desk { Desk, Habits, any_desk }
 import ../demo/drawing { Font, Pane, blank, fill, paste, scroll }
 import ../demo/floor { Floor }
 import ../demo/page { draw_page }
+import ../demo/tiling { Tiling }
 import ../smoothtext { Packer, Screen, UnpackError, Unpacker }
 import ./timing { timed }
 
@@ -227,6 +228,21 @@ fn shared_area(a: Rect, b: Rect) -> Int {
     * max(min(a.bottom, b.bottom) - max(a.top, b.top), 0)
 }
 
+// Specks break what can be taken into a great many boxes. That's the slowest to plan, and it's not
+// worth it if the marks were cheap anyway.
+fn check_specks(tiling: Tiling, memory_limit: Int, gap: Int) {
+  screen = tiling.draw()
+  var rng = random.new(gap)
+  var specked = copy screen
+  var ends = Ends.new(memory_limit)
+  var plain = Packer.new(memory_limit)
+  for _ in 0..screen.rgb.size / 3 / gap { specked.rgb[rng.below(screen.rgb.size)] ^= 1 }
+  _ = ends.unpacker.unpack(ends.packer.pack(specked))
+  _ = plain.pack(specked)
+  size = plain.pack(screen).size
+  _ = ends.check("{tiling} after specks", screen, size + size / 50 + 100)
+}
+
 const sizes = [(1920, 1080), (1280, 720), (640, 480), (3840, 400)]
 const limits = [0, 20_000, 300_000, 1 << 20, 8 << 20, 8 << 20]
 
@@ -287,6 +303,13 @@ fn main() {
   }
 
   check_recognition()
+  check_specks(Tiling { mark_width: 6, mark_height: 6 }, 20_000, 300)
+  check_specks(Tiling { mark_width: 3, mark_height: 4, kinds: 3000, grain: 20 }, 300_000, 10)
+  check_specks(
+    Tiling { mark_width: 29, mark_height: 29, kinds: 1 << 30, grain: 20, tint: 5 },
+    8 << 20,
+    10,
+  )
 
   // The owner gave these cases.
   check_repeats()

@@ -2,7 +2,7 @@
 // shows where its bytes go. It's then packed with some, and keeps them only if they pay. This only
 // makes choices.
 import parallel
-import ./color { Color }
+import ./color { Color, mix }
 import ./cover { Cover }
 import ./dictionary { Dictionary }
 import ./geometry { Rect }
@@ -160,17 +160,23 @@ fn cell_bytes(packed: PackedStrip, worths: [Int]) -> Int {
 const known_worth = 2
 
 // Returns what taking each of a strip's lessons would save. An unfamiliar cell costs in proportion
-// to its busy pixels, but its copies don't, if there's a dictionary at all.
+// to its busy pixels, but its copies don't, if there's a dictionary at all. One that follows its
+// neighbor just as it did the last time costs nothing.
 fn lesson_worths(packed: PackedStrip, view: View) -> List<Int> {
   var seen = Set<u32>(), pixels = List<Color>()
+  var followers = Map<u32, u32>(), before = (u32(0), 0)
   packed.for_lessons.map(cell => {
+    step = mix(cell.hash, u32.wrap(cell.box.left - before.1))
+    is_foreseen = replace(edit followers.get_or_insert(before.0, 0), step) == step
+    before = (cell.hash, cell.box.right)
+    is_copy = not seen.add(cell.hash) and view.renditions.could_hold(1, cell.box.area())
+    if is_copy and is_foreseen { return 0 }
     if cell.rendition is not none { return view.known_worth(cell.box) }
     if view.is_lasting {
       view.picture.patch(cell.box).read_colors(edit pixels)
       if is_blend(cell.colors, pixels) { return 0 }
     }
 
-    is_copy = not seen.add(cell.hash) and view.renditions.could_hold(1, cell.box.area())
     if is_copy { known_worth } else { max(view.busy.count(cell.box), known_worth) }
   })
 }
