@@ -39,11 +39,18 @@ inline fn unlike(a: Picture, a_start: Int, b: Picture, b_start: Int) -> u64 {
 // Even flat colors cost a little, so a box is worth one more for each this many pixels.
 const pixels_per_worth = 8192
 
-// Comparing a row of a box counts as this many pixels more than its width.
-const effort_per_row = 64
+// Effort is in pixels compared. Each row of a box counts as this many more, or an eighth of that if
+// its first pixel settles it.
+const effort_per_row = 128
 
-// The planner stops once it has compared this many pixels for each one of its strip.
-const effort_per_pixel = 128
+// Textures match by chance at every step. So each column of blocks earns this much effort for each
+// of its pixels, and is skipped while small boxes have left it in debt. That way they can't starve
+// a pane that's beside them.
+const effort_per_pixel = 12
+const max_credit = 64 * 64 * effort_per_pixel
+
+// Large boxes cause no debt, but a whole strip has this much for each pixel.
+const max_effort_per_pixel = 64
 
 type Planner {
   picture: Picture,
@@ -76,15 +83,22 @@ pub simd fn plan(
   }
 
   var chosen = List<Move>(), nearby = List.filled(picture.width.ceil_div(64), List<Shift>())
+  var credits = List.filled(nearby.size, max_credit)
   for y in strip.top..strip.bottom {
     if y == strip.top or y % tile == 0 { guess_shifts(scrolls, y, edit nearby) }
-    for block in 0..nearby.size {
+    for block, edit credit in credits {
+      credit = min(credit + 64 * effort_per_pixel, max_credit)
       var seeds = busy.word(block, y) & ~planner.tried.word(block, y)
-      if seeds == 0 or planner.effort > effort_per_pixel * strip.area() { continue }
+      if seeds == 0 or credit < 0 or planner.effort > max_effort_per_pixel * strip.area() {
+        continue
+      }
+
       seeds &= planner.matches(block, y, nearby[block])
-      while seeds != 0 and chosen.size < moves.max_count(strip) {
+      while seeds != 0 and credit >= 0 and chosen.size < moves.max_count(strip) {
+        var paid_for = planner.effort
         if planner.best_move(64 * block + seeds.trailing_zeros(), y, nearby[block])
             is some((move, gain)) {
+          paid_for += effort_per_pixel * move.box.area()
           planner.tried.add(move.box)
           if gain >= min_worth {
             planner.taken.add(move.box)
@@ -93,6 +107,7 @@ pub simd fn plan(
           }
         }
 
+        credit -= max(planner.effort - paid_for, 0)
         seeds = masks.clear_first_set_bit(seeds) & ~planner.tried.word(block, y)
       }
     }
@@ -175,7 +190,7 @@ inline fn Planner.grow(edit self, x: Int, y: Int, shift: Shift) -> Rect? {
 // Keeps the columns around `x` whose pixels in a row match and haven't been taken, unless there are
 // none.
 inline fn Planner.narrowed(edit self, box: Rect, x: Int, y: Int, shift: Shift) -> Rect? {
-  @effort += effort_per_row
+  @effort += effort_per_row / 8
   if @picture.at(x, y) != @last.at(x + shift.x, y + shift.y) { return none }
   (left, right) = try @taken.gap_around(x, y, box.left, box.right)
   ours = @picture.from(left, y)[..3 * (right - left)]
@@ -183,6 +198,6 @@ inline fn Planner.narrowed(edit self, box: Rect, x: Int, y: Int, shift: Shift) -
   middle = 3 * (x - left)
   before = ours[..middle].common_suffix(theirs[..middle]).size / 3
   after = ours[middle..].common_prefix(theirs[middle..]).size / 3
-  @effort += before + after
+  @effort += effort_per_row + before + after
   Rect { ..box, left: x - before, right: x + after }
 }
