@@ -68,7 +68,11 @@ pub fn Sift.admit(edit self, patch: Patch, hash: u32, background: Color) -> Colo
 }
 
 // Whether a cell has the proportions of a character, and not those of a piece of a chart's line.
-pub fn is_upright(patch: Patch) -> Bool { patch.width <= min(patch.height + 4, 32) }
+fn is_upright(patch: Patch) -> Bool { patch.width <= min(patch.height + 4, 32) }
+
+pub fn looks_like_character(patch: Patch, colors: Colors) -> Bool {
+  is_upright(patch) and is_blend(colors, patch.colors())
+}
 
 // Returns a pixel that's as far as any from the background.
 simd fn strongest(pixels: [Color], background: Color) -> Color {

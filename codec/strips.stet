@@ -35,7 +35,7 @@ import ./picture { Picture }
 import ./range_coder { Reader }
 import ./renditions { Key, Renditions }
 import ./scan { backdrop_behind, scan }
-import ./sift { Sifting, is_blend, is_upright }
+import ./sift { Sifting, looks_like_character }
 import ./stamps { Stamps }
 
 // How a screen is cut into strips.
@@ -217,8 +217,7 @@ simd fn leave_out_taken(
 fn is_needed(cell: Cell, picture: Picture, taken: Cover) -> Bool {
   if taken.hides(cell.box) { return false }
   if cell.rendition is not none or 3 * taken.count(cell.box) < 2 * cell.box.area() { return true }
-  patch = picture.patch(cell.box)
-  is_upright(patch) and is_blend(cell.colors, patch.colors())
+  looks_like_character(picture.patch(cell.box), cell.colors)
 }
 
 // With this for each pixel, a strip recolors at most a quarter of its share of the screen.

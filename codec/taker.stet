@@ -2,7 +2,7 @@
 // shows where its bytes go. It's then packed with some, and keeps them only if they pay. This only
 // makes choices.
 import parallel
-import ./color { Color, mix }
+import ./color { mix }
 import ./cover { Cover }
 import ./dictionary { Dictionary }
 import ./geometry { Rect }
@@ -11,7 +11,7 @@ import ./picture { Picture }
 import ./planner
 import ./renditions { Renditions }
 import ./scrolls
-import ./sift { is_blend }
+import ./sift { looks_like_character }
 import ./strips { PackedStrip, Strips }
 
 // A move takes about five bytes, and what's beside it has to be coded with less to go on.
@@ -163,7 +163,7 @@ const known_worth = 2
 // to its busy pixels, but its copies don't, if there's a dictionary at all. One that follows its
 // neighbor just as it did the last time costs nothing.
 fn lesson_worths(packed: PackedStrip, view: View) -> List<Int> {
-  var seen = Set<u32>(), pixels = List<Color>()
+  var seen = Set<u32>()
   var followers = Map<u32, u32>(), before = (u32(0), 0)
   packed.for_lessons.map(cell => {
     step = mix(cell.hash, u32.wrap(cell.box.left - before.1))
@@ -172,9 +172,8 @@ fn lesson_worths(packed: PackedStrip, view: View) -> List<Int> {
     is_copy = not seen.add(cell.hash) and view.renditions.could_hold(1, cell.box.area())
     if is_copy and is_foreseen { return 0 }
     if cell.rendition is not none { return view.known_worth(cell.box) }
-    if view.is_lasting {
-      view.picture.patch(cell.box).read_colors(edit pixels)
-      if is_blend(cell.colors, pixels) { return 0 }
+    if view.is_lasting and looks_like_character(view.picture.patch(cell.box), cell.colors) {
+      return 0
     }
 
     if is_copy { known_worth } else { max(view.busy.count(cell.box), known_worth) }
