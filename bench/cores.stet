@@ -5,16 +5,21 @@ import error
 import sha256
 import ../demo/board { draw_board }
 import ../demo/collage { Collage }
-import ../demo/drawing { Font }
+import ../demo/desk { Content, Desk, Habits }
+import ../demo/drawing { Font, Pane }
 import ../demo/floor { Floor }
 import ../demo/page { draw_page }
 import ../smoothtext { Packer, Screen, Unpacker }
 
 // The smaller dictionary keeps filling up, and then it matters which strip's cells come first.
 const limits = [200_000, smoothtext.default_memory_limit]
+const allowances = [0, 3 * 3840 * 2160]
 
 fn print_digests(count: Int, next_screen: fn() -> Screen) {
-  var ends = limits.map(limit => (Packer.new(limit), Unpacker.new(limit)))
+  var ends = limits.flat_map(limit => allowances.map(allowance => {
+    (Packer.new(limit, allowance), Unpacker.new(limit, screen_allowance: allowance))
+  }))
+
   for _ in 0..count {
     screen = next_screen()
     for edit (packer, unpacker) in ends {
@@ -29,6 +34,20 @@ fn main() {
   var floor = Floor.new(1), collage = Collage.new(1, 3840, 2160)
   print_digests(11, () => floor.next_screen())
   print_digests(5, () => collage.next_screen(2000))
+
+  var desk = Desk.new(1, 3840, 2160)
+  for i, content in Content.all {
+    pane = Pane { left: 760 * i, top: 100, width: 750, height: 2000 }
+    desk.add(pane, Habits {
+      content,
+      is_sideways: i % 2 == 0,
+      scrolls: 0.7,
+      max_step: 50,
+      ticks: 5,
+    })
+  }
+
+  print_digests(4, () => desk.next_screen())
 
   // This is a board, a page, and the board again.
   var is_page = true

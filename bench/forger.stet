@@ -9,6 +9,7 @@ import ../codec/dictionary { Dictionary }
 import ../codec/geometry { Rect }
 import ../codec/heading { Heading, Kind, Trail, code_opening, code_replacing }
 import ../codec/lessons { Forgetting }
+import ../codec/moves { Move, Shift }
 import ../codec/packet { Packet }
 import ../codec/patterns
 import ../codec/range_coder { Writer }
@@ -41,12 +42,19 @@ fn mangle(edit bytes: List<u8>, edit rng: Rng) {
 // `packed` is a real packet in the second format, and `dictionary` is what its reader has.
 pub fn forge(packed: [u8], dictionary: Dictionary, edit rng: Rng) -> List<u8> {
   parts = packet.read(packed) else panic("the packet is real")
-  var header = copy parts.header, lessons = copy parts.lessons
+  var header = copy parts.header, lessons = copy parts.lessons, taken = copy parts.moves
   var sections = parts.strips.map(strip => copy strip)
   cut = Strips { width: header.width, height: header.height }
   number = rng.below(sections.size)
   for _ in 0..rng.between(1, 2) {
-    match rng.below(9) {
+    // A repeat has only its header to change.
+    way = if parts.header.kind is :repeat {
+      8
+    } else {
+      rng.below(if header.kind.takes_pixels { 12 } else { 9 })
+    }
+
+    match way {
       0 => mangle(edit lessons, edit rng)
       1 => mangle(edit sections[number], edit rng)
       2 | 3 => sections[number] = with_mangled_stream(
@@ -62,6 +70,8 @@ pub fn forge(packed: [u8], dictionary: Dictionary, edit rng: Rng) -> List<u8> {
       }
       6 => lessons = false_lessons(cut, header.kind.is_page, dictionary, edit rng)
       7 => sections.swap(number, rng.below(sections.size))
+      9 => mangle(edit taken, edit rng)
+      10 | 11 => taken = false_moves(cut, edit rng)
       else => match rng.below(4) {
         0 => header.forgetting = Forgetting.all[rng.below(Forgetting.all.size)]
         1 => header.width = (header.width + rng.between(-9, 9)).clamp(0, 65_535)
@@ -71,12 +81,7 @@ pub fn forge(packed: [u8], dictionary: Dictionary, edit rng: Rng) -> List<u8> {
     }
   }
 
-  packet.write(Packet {
-    header,
-    strips: sections.map(strip => strip[..]),
-    lessons,
-    moves: parts.moves,
-  })
+  packet.write(Packet { header, strips: sections.map(strip => strip[..]), lessons, moves: taken })
 }
 
 // `packed` is a real packet in the first format.
@@ -170,6 +175,37 @@ fn Liar.any_draft(edit self, screen: Rect, dictionary: Dictionary, may_teach: Bo
   top = max(min(@rng.below(2 * screen.bottom), screen.bottom - height), 0)
   box = Rect { left, top, right: left + width, bottom: top + height }
   Draft { heading: Heading { kind, box, colors }, rendition, is_nudged: @rng.chance(0.5) }
+}
+
+// Boxes anywhere in each strip, from anywhere on the screen. They may overlap, and a few go over an
+// edge by one.
+fn false_moves(cut: Strips, edit rng: Rng) -> List<u8> {
+  all = List.filled_by(cut.count(), number => {
+    strip = cut.strip(number)
+    var made = List<Move>()
+    for top in strip.top..strip.bottom by rng.between(1, strip.height()) {
+      (left, over) = (rng.below(strip.right), Int(rng.chance(0.02)))
+      box = Rect {
+        left,
+        top,
+        right: rng.between(left + 1, strip.right + over),
+        bottom: rng.between(top + 1, min(top + 8, strip.bottom + over)),
+      }
+
+      (x, y) = (
+        rng.between(-left - over, cut.width - box.right + over),
+        rng.between(-top - over, cut.height - box.bottom + over),
+      )
+      made.push(Move {
+        box,
+        shift: [Shift {}, Shift { x }, Shift { y }, Shift { x, y }][rng.below(4)],
+      })
+    }
+
+    made
+  })
+
+  moves.write(List.filled_by(all.size, number => (cut.strip(number), all[number][..])))
 }
 
 fn false_lessons(cut: Strips, is_page: Bool, real: Dictionary, edit rng: Rng) -> List<u8> {

@@ -6,6 +6,8 @@ import ../codec/dictionary { Dictionary }
 import ../codec/packet
 import ../codec/series
 import ../demo/collage { Collage }
+import ../demo/desk { Content, Desk, Habits }
+import ../demo/drawing { Pane }
 import ../demo/page { Prose }
 import ../smoothtext { Packer, Screen, Unpacker }
 import ../stc1/dictionary as stc1_dictionary
@@ -42,20 +44,55 @@ pub fn try_series(seed: Int, width: Int, height: Int, forgeries: Int, has_pages:
 
     // A forger can mend the pixels' checksum too, and then the series goes on from what it taught.
     var misled = copy taught
-    for _ in 0..forgeries { read_anyway(forge(packed, misled, edit rng), edit misled) }
+    for _ in 0..forgeries {
+      read_anyway(forge(packed, misled, edit rng), edit misled, [])
+    }
 
-    read_anyway(packed, edit taught)
+    read_anyway(packed, edit taught, [])
     _ = unpacker.unpack(packed)
     _ = old_unpacker.unpack(old_packed)
     follows = stc1_packet.id(old_packed)
   }
 }
 
-fn read_anyway(packed: [u8], edit dictionary: Dictionary) {
+// The same for a desk whose screens take pixels from the last.
+pub fn try_desk(seed: Int, width: Int, height: Int, forgeries: Int) {
+  var rng = random.new(seed), desk = Desk.new(seed, width, height), last = List<u8>()
+  desk.add(
+    Pane { left: 0, top: 0, width, height },
+    Habits {
+      content: Content.all[seed % Content.all.size],
+      is_sideways: rng.chance(0.5),
+      scrolls: 0.7,
+      max_step: 4,
+    },
+  )
+
+  (limit, allowance) = (limits[rng.below(limits.size)], 3 * width * height)
+  var packer = Packer.new(limit, allowance), taught = Dictionary.new(limit)
+  var unpacker = Unpacker.new(limit, screen_allowance: allowance)
+  for _ in 0..4 {
+    screen = desk.next_screen()
+    packed = packer.pack(screen)
+    var misled = copy taught
+    for _ in 0..forgeries {
+      if is_fooled(unpacker, forge(packed, taught, edit rng), screen) {
+        fail error.other("desk {seed}: a forgery gave other pixels")
+      }
+
+      read_anyway(forge(packed, misled, edit rng), edit misled, last)
+    }
+
+    read_anyway(packed, edit taught, last)
+    last = unpacker.unpack(packed).rgb
+  }
+}
+
+fn read_anyway(packed: [u8], edit dictionary: Dictionary, last: [u8]) {
   proved require dictionary.is_sound()
   claim dictionary.is_sound()
 
-  if packet.read(packed) is some(parts) { _ = series.unpack(parts, edit dictionary) }
+  if packet.read(packed) is some(parts) { _ = series.unpack(parts, edit dictionary, last) }
 }
 
 fn is_fooled(unpacker: Unpacker, packed: [u8], screen: Screen) -> Bool {
@@ -88,5 +125,7 @@ fn main() {
     forgeries = if width * height > 100_000 { 5 } else { 50 }
     try_series(seed, width, height, forgeries, has_pages: false)
     if seed % 3 == 0 { try_series(seed, width, height, forgeries, has_pages: true) }
+    if seed % 10 == 0 { try_desk(seed / 10, 32_000, 40, 5) }
+    try_desk(seed, 333, 77, 30)
   }
 }

@@ -8,3 +8,8 @@ test "nor do forged pages" {
   set_time_limit(120s)
   expect try_series(each(0, 5), 120, 40, 4, has_pages: true) succeeds
 }
+
+test "nor do forged screens that take pixels from the last" {
+  set_time_limit(120s)
+  expect try_desk(each(0..5), 120, 64, 3) succeeds
+}
