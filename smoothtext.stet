@@ -154,6 +154,7 @@ pub fn Unpacker.unpack(edit self, packed: [u8]) -> Screen fails UnpackError {
   claim never panics
   claim terminates
   claim @memory_limit == old @memory_limit and @kept.allowance == old @kept.allowance
+  claim if fails :needs_allowance(_) or fails :out_of_order { identical(self, old self) }
 
   if stc1_packet.has_magic(packed) { return @unpack_stc1(packed) }
   if not packet.has_magic(packed) { fail :unknown_format }

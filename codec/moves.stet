@@ -164,6 +164,9 @@ fn read_strip(
 }
 
 fn read_shift(edit reader: Reader, edit shifts: List<Shift>) -> Shift? {
+  proved require reader.has_slots(0, slot_count)
+  claim reader.is_past(old reader)
+
   place = code_number(edit reader, place_slots, 0)
   if place > 0 { return shifts.get(place - 1) }
   shift = Shift {

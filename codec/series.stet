@@ -112,7 +112,7 @@ fn try_to_pack(
   if pixels_taken > 0 {
     parallel.each_index(packed.size, number => {
       edit strip = packed[number]
-      followers.add(edit strip.placements, picture, strip.moves, dictionary)
+      followers.add(edit strip.placements, picture, cut.strip(number), strip.moves, dictionary)
     })
   }
 
@@ -250,8 +250,12 @@ fn checksum_of(strip_checksums: [u32]) -> u32 {
 }
 
 fn checksum_of_pixels(cut: Strips, rgb: [u8]) -> u32 {
+  require rgb.size == 3 * cut.width * cut.height
+  claim never panics
+
   checksum_of(parallel.filled_by(cut.count(), number => {
-    crc.crc32c(0, rgb.chunk_up_to(number, 3 * cut.width * cut.rows()))
+    strip = cut.strip(number)
+    crc.crc32c(0, rgb[3 * cut.width * strip.top..3 * cut.width * strip.bottom])
   }))
 }
 
@@ -320,6 +324,7 @@ pub fn unpack(parts: Packet, edit dictionary: Dictionary, last: [u8] = []) -> Li
       followers.add(
         edit layout[number],
         Picture { width, height, rgb },
+        cut.strip(number),
         all_moves[number],
         dictionary,
       )
