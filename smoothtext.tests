@@ -636,3 +636,35 @@ test "grid lines that stay put don't lose a pane that scrolls under them" {
   first = ends.send(desk.next_screen())
   expect 6 * ends.send(desk.next_screen()) < first
 }
+
+// The first version that had a screen allowance packed `screens_that_scroll()`.
+const saved_moves = embed "samples/moves/"
+
+// Between them, these have a repeat, moves on a board and among a page's leftovers, and cells that
+// are carried over after they've scrolled.
+fn screens_that_scroll() -> List<Screen> {
+  board = draw_board(400, 150, Font.new(14), 1).0
+  page = Prose { width: 400, height: 150, line_height: 9 }.draw(line => line)
+  (first, scrolled) = (rows_of(board, 0), rows_of(board, 31))
+  var changed = copy scrolled
+  fill(edit changed, 57, 14, 56, 14, 0x10_60_10)
+  Font.new(14).draw(edit changed, 62, 14, "40.96", 0xff_ff_ff)
+  [first, scrolled, scrolled, changed, rows_of(page, 7), rows_of(page, 0)]
+}
+
+fn rows_of(screen: Screen, top: Int) -> Screen {
+  Screen {
+    width: screen.width,
+    height: 100,
+    rgb: screen.rgb[3 * screen.width * top..][..300 * screen.width],
+  }
+}
+
+// If this fails, the format has changed, and screens that people have kept can't be read.
+test "a series that was saved with an allowance can still be unpacked" {
+  set_time_limit(120s)
+  var unpacker = Unpacker.new(screen_allowance: 120_000)
+  screens = screens_that_scroll()
+  expect saved_moves.map(((_, packed)) => packed[3]) == "2MRMPQ".bytes
+  for i, (_, packed) in saved_moves { expect unpacker.unpack(packed) == screens[i] }
+}
