@@ -164,10 +164,10 @@ const known_worth = 2
 // neighbor just as it did the last time costs nothing.
 fn lesson_worths(packed: PackedStrip, view: View) -> List<Int> {
   var seen = Set<u32>()
-  var followers = Map<u32, u32>(), before = (u32(0), 0)
+  var next_steps = Map<u32, u32>(), before = (u32(0), 0)
   packed.for_lessons.map(cell => {
     step = mix(cell.hash, u32.wrap(cell.box.left - before.1))
-    is_foreseen = replace(edit followers.get_or_insert(before.0, 0), step) == step
+    is_foreseen = replace(edit next_steps.get_or_insert(before.0, 0), step) == step
     before = (cell.hash, cell.box.right)
     is_copy = not seen.add(cell.hash) and view.renditions.could_hold(1, cell.box.area())
     if is_copy and is_foreseen { return 0 }
