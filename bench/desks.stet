@@ -296,6 +296,9 @@ fn main() {
     compare_any_board(seed)
   }
 
+  // Its dictionary forgets during a scroll, and its layout is too small for the lower strips.
+  compare_any_board(1333)
+
   for seed in first..first + count by 8 {
     check_small_panes("text", seed, page(1), page(2))
     check_small_panes("noise", seed, noise(1), noise(2))

@@ -29,7 +29,9 @@ pub fn take_what_pays(
   edit packed: [PackedStrip],
 ) {
   cut = Strips { width: picture.width, height: picture.height }
-  (guesses, lasting) = (scrolls.find(picture, last), lasting_strips(packed, dictionary))
+  guesses = scrolls.find(picture, last)
+  can_learn_all = could_hold_all(packed, dictionary.renditions)
+  lasting = if can_learn_all { strips_in_layout(packed, dictionary) } else { 0 }
   parallel.each_index(packed.size, number => {
     edit without = packed[number]
     strip = cut.strip(number)
@@ -39,6 +41,7 @@ pub fn take_what_pays(
       strip,
       renditions: dictionary.renditions,
       busy: planner.busy_pixels(picture, strip),
+      can_learn_all,
       is_lasting: number < lasting,
     }
 
@@ -68,13 +71,15 @@ pub fn take_what_pays(
 
 // A character may be missing from the dictionary or the layout, as after they forget. Taking it
 // then only puts off coding it, and meanwhile every screen needs moves around it. So it's worth
-// nothing, if the strip `is_lasting`: if there's room to remember its cells from now on.
+// nothing, if there's room to remember it from now on. The dictionary has that if `can_learn_all`,
+// and the layout has it too if the strip `is_lasting`.
 data View {
   picture: Picture,
   last: Picture,
   strip: Rect,
   renditions: read Renditions,
   busy: Cover,
+  can_learn_all: Bool,
   is_lasting: Bool,
 }
 
@@ -117,9 +122,8 @@ fn without_crumbs(planned: [Move], worth: Cover, cells: Cover, least: Int) -> Li
   kept
 }
 
-// Returns how many strips, from the top, have cells that the dictionary could remember.
-fn lasting_strips(packed: [PackedStrip], dictionary: Dictionary) -> Int {
-  if not could_hold_all(packed, dictionary.renditions) { return 0 }
+// Returns how many strips, from the top, have cells that the layout has room for.
+fn strips_in_layout(packed: [PackedStrip], dictionary: Dictionary) -> Int {
   var places: Int = dictionary.layout.capacity()
   for number, strip in packed {
     count = strip.placements.size + strip.for_lessons.size
@@ -172,7 +176,7 @@ fn lesson_worths(packed: PackedStrip, view: View) -> List<Int> {
     is_copy = not seen.add(cell.hash) and view.renditions.could_hold(1, cell.box.area())
     if is_copy and is_foreseen { return 0 }
     if cell.rendition is not none { return view.known_worth(cell.box) }
-    if view.is_lasting and looks_like_character(view.picture.patch(cell.box), cell.colors) {
+    if view.can_learn_all and looks_like_character(view.picture.patch(cell.box), cell.colors) {
       return 0
     }
 
