@@ -299,6 +299,9 @@ fn main() {
   // Its dictionary forgets during a scroll, and its layout is too small for the lower strips.
   compare_any_board(1333)
 
+  // Its dictionary can't hold one screen's characters, so it forgets on each.
+  compare_any_board(2417)
+
   for seed in first..first + count by 8 {
     check_small_panes("text", seed, page(1), page(2))
     check_small_panes("noise", seed, noise(1), noise(2))

@@ -63,9 +63,10 @@ pub fn take_what_pays(
     )
 
     // Any move may change what the dictionary learns and when it forgets, which a small gain isn't
-    // worth.
+    // worth. If the characters can't all be learned, it also changes which ones get the room.
     gain = saved_behind + saved_on_cells - moves.write([(strip, chosen[..])]).size
-    if gain > on_cells / 8 { without = taking }
+    margin = if can_learn_all { on_cells / 8 } else { on_cells / 4 }
+    if gain > margin { without = taking }
   })
 }
 
