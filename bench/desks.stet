@@ -299,8 +299,8 @@ fn main() {
   // Its dictionary forgets during a scroll, and its layout is too small for the lower strips.
   compare_any_board(1333)
 
-  // Its dictionary can't hold one screen's characters, so it forgets on each.
-  compare_any_board(2417)
+  // Their dictionaries can't hold one screen's characters, so they forget on each.
+  for seed in [2417, 4040] { compare_any_board(seed) }
 
   for seed in first..first + count by 8 {
     check_small_panes("text", seed, page(1), page(2))

@@ -13,6 +13,7 @@ import ./renditions { Renditions }
 import ./scrolls
 import ./sift { looks_like_character }
 import ./strips { PackedStrip, Strips }
+import ./finder { Cell }
 
 // A move takes about five bytes, and what's beside it has to be coded with less to go on.
 const min_worth = 12
@@ -32,8 +33,8 @@ pub fn take_what_pays(
   guesses = scrolls.find(picture, last)
   can_learn_all = could_hold_all(packed, dictionary.renditions)
   lasting = if can_learn_all { strips_in_layout(packed, dictionary) } else { 0 }
-  parallel.each_index(packed.size, number => {
-    edit without = packed[number]
+  var options = parallel.filled_by(packed.size, number => {
+    without = packed[number]
     strip = cut.strip(number)
     view = View {
       picture,
@@ -51,7 +52,7 @@ pub fn take_what_pays(
     (worth, least) = (cells.joined(view.busy, hidden), min_worth * discount)
     planned = planner.plan(picture, last, guesses, strip, view.busy, worth, least)
     chosen = without_crumbs(planned, worth, cells, least)
-    if chosen.is_empty() { return }
+    if chosen.is_empty() { return none }
 
     var taking = strips.pack(picture, number, dictionary, has_fringes, :usual, chosen)
     taking.waste = waste_with_moves(without, taking, has_fringes)
@@ -63,11 +64,38 @@ pub fn take_what_pays(
     )
 
     // Any move may change what the dictionary learns and when it forgets, which a small gain isn't
-    // worth. If the characters can't all be learned, it also changes which ones get the room.
+    // worth.
     gain = saved_behind + saved_on_cells - moves.write([(strip, chosen[..])]).size
-    margin = if can_learn_all { on_cells / 8 } else { on_cells / 4 }
-    if gain > margin { without = taking }
+    if gain <= on_cells / 8 { return none }
+    thins_lessons = 8 * taking.for_lessons.size < 7 * without.for_lessons.size
+    some(Gainful { taking, gain, thins_lessons })
   })
+
+  may_thin =
+    can_learn_all or has_fringes or is_worth_thinning(packed, options, dictionary.renditions)
+  for number, edit option in options {
+    if option.take() is some(found) and (may_thin or not found.thins_lessons) {
+      packed[number] = found.taking
+    }
+  }
+}
+
+// A strip with moves, and about how many bytes they save.
+data Gainful { taking: PackedStrip, gain: Int, thins_lessons: Bool }
+
+// If the characters can't all be learned, the first get the room. Those that moves leave are the
+// rare ones, which may then crowd out the common ones below. That costs each copy about a byte.
+fn is_worth_thinning(packed: [PackedStrip], options: [Gainful?], renditions: Renditions) -> Bool {
+  var seen = Set<u32>(), balance = 0
+  for number, option in options {
+    if option is some(found) and found.thins_lessons { balance += found.gain }
+    cells: [Cell] = option?.taking.for_lessons else packed[number].for_lessons
+    for cell in cells {
+      if not seen.add(cell.hash) and renditions.could_hold(1, cell.box.area()) { balance -= 1 }
+    }
+  }
+
+  balance > 0
 }
 
 // A character may be missing from the dictionary or the layout, as after they forget. Taking it
