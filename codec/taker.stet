@@ -84,14 +84,18 @@ pub fn take_what_pays(
 data Gainful { taking: PackedStrip, gain: Int, thins_lessons: Bool }
 
 // If the characters can't all be learned, the first get the room. Those that moves leave are the
-// rare ones, which may then crowd out the common ones below. That costs each copy about a byte.
+// rare ones, which may then crowd out the common ones below. That may cost each copy this much.
+const crowding_cost = 2
+
 fn is_worth_thinning(packed: [PackedStrip], options: [Gainful?], renditions: Renditions) -> Bool {
   var seen = Set<u32>(), balance = 0
   for number, option in options {
     if option is some(found) and found.thins_lessons { balance += found.gain }
     cells: [Cell] = option?.taking.for_lessons else packed[number].for_lessons
     for cell in cells {
-      if not seen.add(cell.hash) and renditions.could_hold(1, cell.box.area()) { balance -= 1 }
+      if not seen.add(cell.hash) and renditions.could_hold(1, cell.box.area()) {
+        balance -= crowding_cost
+      }
     }
   }
 
