@@ -1,5 +1,8 @@
 # Notes
 
+## Open questions
+- Is it enough that rule 10 is tested, and not guaranteed? Taking pixels changes what the dictionary learns and when it forgets, and a packer could only know what that costs by keeping a second dictionary, which rule 4 has no room for. So it takes pixels only for a clear gain. No series that we know of breaks the rule, but about one drawn board in a thousand did while it was being tuned. All of those had a memory limit of 300,000 bytes or less.
+
 ## Rules that must always hold
 1. I get back every pixel that I packed, whatever was on the screen, and even where it differs from the last by one level in one pixel.
 2. A character that has been learned once is recognized in other colors, and then costs me only a number, a position, its colors and any corrections.
@@ -20,7 +23,7 @@
 - Rule 2 isn't promised for faint text, or for renderers that blend in linear light. Both are restored exactly.
 - A screen may be from 0 to 65,535 pixels wide and high, and a memory limit or a screen allowance from 0 bytes to just under 4 GiB.
 - The same screens, limit and allowance always give the same bytes, on any number of cores.
-- Screens that were packed earlier must still unpack, in either format. Any change to the models in codec/, or to what the dictionary keeps, is a change of format. A series may mix STC2 and STCP, but the first format with neither.
+- Screens that were packed earlier must still unpack, in either format. Any change to the models in codec/, or to what the dictionary keeps, is a change of format. A series may mix STC2 and its extensions, but the first format with none of them.
 - A character may be learned again if it overlaps its neighbor, or if it's drawn at another fraction of a pixel.
 - Text with subpixel smoothing is restored exactly, but is mostly recognized only in colors that it has already appeared in.
 - A screen is a page if about a quarter or more of its text has subpixel smoothing, in any order or direction of subpixels. Text in which only one channel changes, such as green on black, counts too. But it isn't a page if nearly all its text is lifted, and either most cells have stayed since the last screen or there are few different ones.

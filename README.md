@@ -1,5 +1,5 @@
 # smoothtext
-A lossless coder for screenshots that are full of smoothed (antialiased) text, such as a trading floor's displays. It learns each character's coverage once, and then recognizes it in other pairs of colors. A 4K screen with 42,000 characters and a chart packs to 151 KB in a fiftieth of a second, where a PNG takes 2.5 MB. Later screens of a series take a few milliseconds.
+A lossless coder for screenshots that are full of smoothed (antialiased) text, such as a trading floor's displays. It learns each character's coverage once, and then recognizes it in other pairs of colors. A 4K screen with 42,000 characters and a chart packs to 151 KB in a fiftieth of a second, where a PNG takes 2.5 MB. Later screens of a series take a few milliseconds, and with a screen allowance they pay only for what has changed.
 
 ## Using it
 Add the package to your project with `stet add PATH/TO/THIS/FOLDER trading/smoothtext`.
@@ -15,22 +15,25 @@ fn main() {
   packed = smoothtext.pack(screen)
   Console.print("{packed.size} bytes, restored: {smoothtext.unpack(packed) == screen}")
 
-  // A series shares one dictionary, and has to be unpacked in order.
-  var packer = Packer.new(memory_limit: 2 << 20)
-  var unpacker = Unpacker.new(max_pixels: 3840 * 2160)
+  // A series shares one dictionary, and has to be unpacked in order. With an allowance, each screen
+  // may also take pixels from the last.
+  var packer = Packer.new(memory_limit: 2 << 20, screen_allowance: 3 * 640 * 480)
+  var unpacker = Unpacker.new(max_pixels: 3840 * 2160, screen_allowance: 3 * 640 * 480)
   for _ in 0..3 {
     next = packer.pack(screen)
+    Console.print("{next.size} bytes, with {packer.pixels_taken} pixels taken")
     Console.print("restored: {unpacker.unpack(next) == screen}")
   }
 }
 ```
 
 - `memory_limit` is the most bytes that the dictionary may take, and is 8 MiB by default. Unpacking refuses a screen that was packed with a larger limit than its own.
+- `screen_allowance` is the most bytes that may be kept of the last screen, apart from the dictionary. It's 0 by default, and a 4K screen needs 24,883,200. See below.
 - `max_pixels` has no limit by default. Pass it if the bytes come from a stranger, since a few of them can stand for a huge screen. With it set to 4K, the worst forgery that we could make takes 150 MB to unpack.
 - `packer.restart()` begins a new series. Call it now and then in an archive, so that a lost screen takes only a few others with it.
 - `packer.counts` says how many of the last screen's characters were reused, learned or coded as plain pixels.
-- Unpacking fails with `unknown_format`, `damaged`, `out_of_order`, `too_many_pixels` or `needs_memory`.
-- Screens are packed in the second format, STC2, and pages of subpixel text in an extension of it, STCP. One series may have both. All that earlier versions packed still unpacks, but they can't read a newer format, so update the programs that unpack first.
+- Unpacking fails with `unknown_format`, `damaged`, `out_of_order`, `too_many_pixels`, `needs_memory` or `needs_allowance`.
+- Screens are packed in the second format, STC2, and pages of subpixel text in an extension of it, STCP. Those that take pixels from the last are STCM and STCQ, or STCR if nothing changed. One series may have all five. All that earlier versions packed still unpacks, but they can't read a newer format, so update the programs that unpack first.
 
 Two kinds of text are restored exactly, but may not be recognized in other colors, and are then paid for again in each pair of colors:
 - **Faint text.** Below a contrast of 128 levels an edge can round away, which leaves another shape. Over 130 made-up fonts, that missed under 1% of the characters at a contrast of 64, 5% at 32 and 21% at 8.
@@ -41,6 +44,19 @@ The demo packs three made-up boards of prices, or any binary PPM files that you 
     stet build demo/main.stet -o tmp/demo
     tmp/demo
     tmp/demo samples/cairo.ppm
+
+## Paying only for what changed
+Each end keeps the last screen if it fits in the `screen_allowance`, at three bytes a pixel. If the next has the same width and height, it takes the areas that stayed and the panes that scrolled from there, whatever they show. You don't say where the panes are. The first screen after a restart takes nothing.
+
+An unpacker whose allowance is too small fails with `needs_allowance`, which says how many bytes it needs. It keeps its place, and still opens screens that take no pixels.
+
+`packer.pixels_taken` says how many of the last screen's pixels came from the one before. Characters that lie wholly in those pixels aren't in `packer.counts`, so an unchanged screen counts none. One that's partly taken is counted as usual, if it's coded as a character. Pixels are taken only where that saves bytes, so the number may be well under what stayed: flat areas, and characters that the dictionary keeps in place, cost next to nothing anyway.
+
+A pane of 256 × 128 or more is followed if it scrolls up, down, left or right by a whole number of pixels, up to half its size. Twelve on one screen are tested. What comes into view is paid for, and so are characters that the pane's edge cuts, and pixels that come out from under a grid line. These are packed as with no allowance:
+- A pane that moves diagonally or by a fraction of a pixel, or is zoomed.
+- Text that moves over a gradient, stripes or a picture that stays.
+- Most of a pane under a grid that stays, if the lines are about 10 pixels apart or less. From about 20 it's followed. A small pane that moves sideways may be lost at 16.
+- A pane with very little in it, or a board where about a fifth of the prices change at once. Taking the rest would save too little. So may a pane of text on a board that's mostly changing, if the memory limit can't hold one screen's characters.
 
 ## How it works
 A screen is cut into strips, which are packed and unpacked on all the cores.
@@ -61,6 +77,16 @@ In small text with subpixel smoothing, neighboring letters run together, so few 
 | A sample of edges shows whether the text has colored fringes. A board of prices that mostly stays the same is still packed as above. | fringes, series |
 | Cells are kept if they have copies anywhere on the page, and are coded in one run, each guessed from the two before it. | lessons, sequence |
 | A new cell's pixels, and the text that's left on the backdrop, are guessed from what followed the same patterns of pixels before. | patterns, leftovers |
+
+With a screen allowance, a strip may also have *moves*, which are boxes that it takes from the last screen:
+
+| Step | Modules in codec/ |
+|-|-|
+| A screen that's the same as the kept one is only a header. | kept, series |
+| Hashes of rows and columns, in tiles of 32 pixels, suggest how far each part has scrolled. | scrolls |
+| Boxes are grown for as long as their pixels match exactly. | planner |
+| A strip is packed without moves and then with them, and keeps them if they pay. | taker, moves |
+| Characters that scrolled are moved in the layout too, so that the next screen can keep them. | followers |
 
 codec/packet.stet describes the layout of a packed screen. stc1/ has the first format.
 
@@ -100,17 +126,35 @@ These are 4K pages of 11 px DejaVu Serif with subpixel smoothing, each packed al
 | English words | 1,798 KB | 664 KB | 200 KB in 80 ms |
 | An order blotter of letters and digits | 1,898 KB | 901 KB | 314 KB in 67 ms |
 
-With the default memory limit, a page takes at most a tenth more than in the first format, plus 10,000 bytes, alone or in a series. test/full_screen.sh fails otherwise. Of 750 series that we drew with Cairo in random fonts, sizes and colors, we saw that missed only by these kinds of text:
+With the default memory limit, a page takes at most a tenth more than in the first format, plus 10,000 bytes, alone or in a series. test/full_screen.sh fails otherwise. That bound doesn't cover these kinds of text, which were the only ones to miss it in 750 series that we drew with Cairo in random fonts, sizes and colors:
 - Letters of 90 px or more, by up to 70%.
 - Text that's barely visible, at a contrast of 16. It may not be seen to be a page, and then takes over twice the bytes.
 - Tiny text that runs over the edges of its fields, on a page that repeats an earlier one. It took 43 KB for the first format's 13 KB.
 
 The slowest 4K screens that we could make up, in bench/full_screen.stet, take about 0.6 s, mostly on one core. A later screen of a series takes little longer, since it's only packed again if the dictionary fills up early in it. Pure noise takes 0.05 s, and grows by under 0.01%.
 
+These are later 4K screens of a series, most of them from bench/desks.stet. They were timed on a machine about a third slower than the one above.
+
+| Screen | No allowance | With one |
+|-|-:|-:|
+| A page of subpixel text, unchanged | 524 KB | 43 bytes in 5 ms |
+| Noise, unchanged | 24,885 KB | 43 bytes in 5 ms |
+| Noise with a new square of 100 × 100 | 24,885 KB | 30 KB in 30 ms |
+| A page that scrolled up by 41 rows | 622 KB | 21 KB in 41 ms |
+| Two panes of text and one of noise, each scrolling its own way | 4,263 KB | 25 KB in 55 ms |
+| A desk with prices, a still chart, a blotter and news, whose prices alone take 4.1 KB | 50 KB in 5 ms | 5.6 KB in 14 ms |
+| A screen of bench/series.stet without a photograph | 78 KB in 3 ms | 29 KB in 15 ms |
+
+That last screen unpacks in 5 ms instead of 3. The slowest screens that we could make up take about 0.1 s more with an allowance. Each end holds the kept screen, which is 24.9 MB at 4K, and the packer takes about 14 MB more while it plans. A process with both ends of that series grew from 67 MB to 132 MB.
+
+A series is at most 2%, plus 100 bytes a screen, larger than with no allowance. The packer can't check that, since it would need a second dictionary, so it takes pixels only for a clear gain. That's tuned on thousands of drawn series, with memory limits from 0 to the default. The few that broke the bound were boards with a limit of 300,000 bytes or less, and each is now within it, but there may be others like them.
+
 ## What's proved
 **Damaged bytes**
 - Unpacking never panics and always ends, whatever bytes it's given, in any format and at any point in a series. That doesn't cover running out of memory, or say how long it takes, so pass `max_pixels` for a stranger's bytes. `stet add` still counts the unpacker's guards as unproved, since they stay in the code.
 - In the second format, neither the lessons nor the strips read more than one cell for every 20 pixels of the screen, apart from those that replace the last screen's. A smaller screen counts as a 4K one. How much memory a cell takes isn't proved.
+- The moves that are read lie in their strip and come from inside the screen. A strip has at most one for every 32 pixels, and one more, and their areas add up to no more than its own.
+- An Unpacker that refuses a screen as `out_of_order` or `needs_allowance` is exactly as it was before. For `damaged`, that's only tested.
 
 **Restoring pixels.** These are the parts that are proved, whenever the code that writes them doesn't panic. The whole is only tested.
 - The second format's range coder reads back any series of decisions, and ends exactly where its bytes do. This leaves out trials, which the packer takes back.
@@ -130,6 +174,7 @@ The slowest 4K screens that we could make up, in bench/full_screen.stet, take ab
 
 **Memory**
 - The tables of a Packer's or an Unpacker's dictionary, with the last screen's layout, never add up to more than its `memory_limit`, and storing a mask in them allocates nothing. That their entries' real sizes and the allocator's rounding fit too is only tested, by measuring them.
+- The pixels that either end keeps of the last screen never take more bytes than its `screen_allowance`. That they take no more room on the heap, apart from rounding up to a page, is only tested.
 
 ## What's checked at run time
 - Unpacking checks each packet against its checksum, and each screen against a checksum of the original pixels. These are CRCs, so they find accidents but don't show who packed a screen. The second doesn't cover the width and height, so a forger can give the same pixels another shape.
@@ -143,6 +188,7 @@ The slowest 4K screens that we could make up, in bench/full_screen.stet, take ab
 - A mask is recognized among up to 3,000 others of its size.
 - A 4K screen packs within a second, alone or in a series whose dictionary keeps filling up. So do generated screens of marks that look alike, in several shapes and with small dictionaries too.
 - A page keeps within its size and its second. This is tested against the first format's packer, on series of pages that are drawn at random, and on one that keeps filling the dictionary.
-- The bytes are the same on 1, 2, 3 and 8 cores, or as many as the machine has.
+- With an allowance, every pixel is restored, an unchanged screen takes at most 256 bytes, small panes are followed, and a 4K screen packs within a second. The 2% bound is tested against a packer with no allowance, on desks and boards that are drawn at random. test/desks.sh runs these.
+- The bytes are the same on 1, 2, 3 and 8 cores, or as many as the machine has, with an allowance or without.
 - Screens that were saved in any format still unpack, including series that forget masks and renditions. samples/ has some of each.
-- Damaged or out-of-order bytes give no other pixels, even if the packet's own checksum was mended. bench/forger.stet forges headers, streams and cells.
+- Damaged or out-of-order bytes give no other pixels, even if the packet's own checksum was mended. bench/forger.stet forges headers, streams, cells and moves.
