@@ -135,6 +135,7 @@ fn read_strip(
   var moves = List<Move>(), before = Rect { ..strip, right: 0 }, area_left = strip.area()
   for done in 0..count {
     invariant moves.size == done and are_inside(moves, strip, screen)
+    invariant 0 <= before.top <= strip.bottom and 0 <= before.right <= strip.right
     invariant area_left >= 0 and moves.sum(move => move.box.area()) + area_left == strip.area()
 
     top = before.top + code_number(edit reader, top_slots, 0)
