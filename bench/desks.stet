@@ -300,7 +300,7 @@ fn main() {
   compare_any_board(1333)
 
   // Their dictionaries can't hold one screen's characters, so they forget on each.
-  for seed in [2417, 4040, 5077] { compare_any_board(seed) }
+  for seed in [2417, 4040, 5077, 7202] { compare_any_board(seed) }
 
   for seed in first..first + count by 8 {
     check_small_panes("text", seed, page(1), page(2))

@@ -84,8 +84,9 @@ pub fn take_what_pays(
 data Gainful { taking: PackedStrip, gain: Int, thins_lessons: Bool }
 
 // If the characters can't all be learned, the first get the room. Those that moves leave are the
-// rare ones, which may then crowd out the common ones below. That may cost each copy this much.
-const crowding_cost = 2
+// rare ones, which may then crowd out the common ones below. That may cost each copy this much,
+// on this screen and the next together.
+const crowding_cost = 4
 
 fn is_worth_thinning(packed: [PackedStrip], options: [Gainful?], renditions: Renditions) -> Bool {
   var seen = Set<u32>(), balance = 0
