@@ -1,7 +1,8 @@
 # Notes
 
 ## Open questions
-- Is it enough that rule 10 is tested, and not guaranteed? Taking pixels changes what the dictionary learns and when it forgets, and a packer could only know what that costs by keeping a second dictionary, which rule 4 has no room for. So it takes pixels only for a clear gain. No series that we know of breaks the rule, but about one drawn board in a thousand did while it was being tuned. All of those had a memory limit of 300,000 bytes or less.
+- Rule 10 isn't always met. Is that acceptable for now? With the default memory limit, boards 8753 and 8942 of bench/desks.stet go up to 2.3% over, and might go further in a longer series. After a scroll a few characters stay on the backdrop, and are paid for on every later screen. The likely cause is that codec/followers.stet follows characters that the pane's edge had cut. Mending that there would change the format.
+- Is it enough that rule 10 is tested, and not guaranteed? Taking pixels changes what the dictionary learns and when it forgets. A packer could only know what that costs by keeping a second dictionary, which rule 4 has no room for.
 
 ## Rules that must always hold
 1. I get back every pixel that I packed, whatever was on the screen, and even where it differs from the last by one level in one pixel.

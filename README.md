@@ -147,7 +147,7 @@ These are later 4K screens of a series, most of them from bench/desks.stet. They
 
 That last screen unpacks in 5 ms instead of 3. The slowest screens that we could make up take about 0.1 s more with an allowance. Each end holds the kept screen, which is 24.9 MB at 4K, and the packer takes about 14 MB more while it plans. A process with both ends of that series grew from 67 MB to 132 MB.
 
-A series is at most 2%, plus 100 bytes a screen, larger than with no allowance. The packer can't check that, since it would need a second dictionary, so it takes pixels only for a clear gain. That's tuned on thousands of drawn series, with memory limits from 0 to the default. The few that broke the bound were boards with a limit of 300,000 bytes or less, and each is now within it, but there may be others like them.
+A series is meant to be at most 2%, plus 100 bytes a screen, larger than with no allowance. The packer can't check that, since it would need a second dictionary, so it takes pixels only for a clear gain. No drawn desk of several panes broke the bound, but 2 of the last 1,000 boards of prices did, at up to 2.3% over 50 screens. After a scroll, a few of their characters stayed on the backdrop, which cost up to 600 bytes on each later screen. Boards with a small memory limit have also broken it, and each that we found is now within it.
 
 ## What's proved
 **Damaged bytes**
