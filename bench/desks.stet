@@ -302,6 +302,9 @@ fn main() {
   // Their dictionaries can't hold one screen's characters, so they forget on each.
   for seed in [2417, 4040, 5077, 7202] { compare_any_board(seed) }
 
+  // Some of its characters cross between two strips, and were found in only one before a scroll.
+  compare_any_board(8942)
+
   for seed in first..first + count by 8 {
     check_small_panes("text", seed, page(1), page(2))
     check_small_panes("noise", seed, noise(1), noise(2))

@@ -32,7 +32,10 @@ pub fn add(
   var area_left = max_passes * strip.area()
   cut = Strips { width: picture.width, height: picture.height }
   for pane in panes {
-    cut.each_touched(pane.source(), number => {
+    // A cell that crosses between two strips may have been found in only one of them.
+    source = pane.source()
+    (from, to) = (max(source.top - 1, 0), min(source.bottom + 1, picture.height))
+    cut.each_touched(Rect { ..source, top: from, bottom: to }, number => {
       for earlier in dictionary.layout.strip(number) {
         if area_left < 0 or placements.size > strip.area() / pixels_per_cell { return }
         patch = dictionary.renditions.patch(earlier.rendition)
