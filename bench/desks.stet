@@ -302,8 +302,8 @@ fn main() {
   // Their dictionaries can't hold one screen's characters, so they forget on each.
   for seed in [2417, 4040, 5077, 7202] { compare_any_board(seed) }
 
-  // Some of its characters cross between two strips, and were found in only one before a scroll.
-  compare_any_board(8942)
+  // A scroll leaves some of their characters across the top of a strip.
+  for seed in [8753, 8942] { compare_any_board(seed) }
 
   for seed in first..first + count by 8 {
     check_small_panes("text", seed, page(1), page(2))

@@ -135,7 +135,7 @@ pub simd fn pack(
     behind.finish(edit packed.bytes)
   } else {
     (hidden, count) =
-      leave_out_taken(moves, picture, strip, earlier, edit carrier, edit finder.cells)
+      leave_out_taken(moves, picture, strip, earlier, is_page, edit carrier, edit finder.cells)
     backdrop_behind(picture, strip, hidden).finish(edit packed.bytes)
     taken_count = count
   }
@@ -191,12 +191,18 @@ simd fn leave_out_taken(
   picture: Picture,
   strip: Rect,
   earlier: [Placement],
+  is_page: Bool,
   edit carrier: Carrier,
   edit found: List<Cell>,
 ) -> (Cover, Int) {
   taken = cover_of(moves, strip)
   carrier.give_up(cover_of(moves.filter(move => move.shift != still), strip))
-  found.retain(cell => is_needed(cell, picture, taken))
+
+  // A piece that the strip's top has cut off can't be followed from the last screen, and later ones
+  // wouldn't find it again among the cells that they carry over.
+  found.retain(
+    cell => (not is_page and cell.box.top == strip.top) or is_needed(cell, picture, taken)
+  )
 
   var hidden = copy taken, taken_count = 0
   for cell in found { hidden.add(cell.box) }
