@@ -1,7 +1,7 @@
 # Notes
 
 ## Open questions
-- Rule 10 isn't always met. Is that acceptable for now? With the default memory limit, boards 8753 and 8942 of bench/desks.stet go up to 2.3% over, and might go further in a longer series. After a scroll a few characters stay on the backdrop, and are paid for on every later screen. The likely cause is that codec/followers.stet follows characters that the pane's edge had cut. Mending that there would change the format.
+- Rule 10 isn't always met. Is that acceptable for now? About one drawn board of prices in a thousand breaks it. The one that's known is board 10698 of bench/desks.stet, which goes 3.9% over with the default memory limit. Its cause hasn't been found.
 - Is it enough that rule 10 is tested, and not guaranteed? Taking pixels changes what the dictionary learns and when it forgets. A packer could only know what that costs by keeping a second dictionary, which rule 4 has no room for.
 
 ## Rules that must always hold

@@ -50,7 +50,7 @@ Each end keeps the last screen if it fits in the `screen_allowance`, at three by
 
 An unpacker whose allowance is too small fails with `needs_allowance`, which says how many bytes it needs. It keeps its place, and still opens screens that take no pixels.
 
-`packer.pixels_taken` says how many of the last screen's pixels came from the one before. Characters that lie wholly in those pixels aren't in `packer.counts`, so an unchanged screen counts none. One that's partly taken is counted as usual, if it's coded as a character. Pixels are taken only where that saves bytes, so the number may be well under what stayed: flat areas, and characters that the dictionary keeps in place, cost next to nothing anyway.
+`packer.pixels_taken` says how many of the last screen's pixels came from the one before. Characters that lie wholly in those pixels aren't in `packer.counts`, so an unchanged screen counts none. One that's partly taken is counted as usual if it's coded as a character, and so are a few that are coded again at the top of a strip. Pixels are taken only where that saves bytes, so the number may be well under what stayed: flat areas, and characters that the dictionary keeps in place, cost next to nothing anyway.
 
 A pane of 256 × 128 or more is followed if it scrolls up, down, left or right by a whole number of pixels, up to half its size. Twelve on one screen are tested. What comes into view is paid for, and so are characters that the pane's edge cuts, and pixels that come out from under a grid line. These are packed as with no allowance:
 - A pane that moves diagonally or by a fraction of a pixel, or is zoomed.
@@ -147,7 +147,7 @@ These are later 4K screens of a series, most of them from bench/desks.stet. They
 
 That last screen unpacks in 5 ms instead of 3. The slowest screens that we could make up take about 0.1 s more with an allowance. Each end holds the kept screen, which is 24.9 MB at 4K, and the packer takes about 14 MB more while it plans. A process with both ends of that series grew from 67 MB to 132 MB.
 
-A series is meant to be at most 2%, plus 100 bytes a screen, larger than with no allowance. The packer can't check that, since it would need a second dictionary, so it takes pixels only for a clear gain. No drawn desk of several panes broke the bound, but 2 of the last 1,000 boards of prices did, at up to 2.3% over 50 screens. After a scroll, a few of their characters stayed on the backdrop, which cost up to 600 bytes on each later screen. Boards with a small memory limit have also broken it, and each that we found is now within it.
+A series is meant to be at most 2%, plus 100 bytes a screen, larger than with no allowance. The packer can't check that, since it would need a second dictionary, so it takes pixels only for a clear gain. No drawn desk of several panes has broken the bound, but about one drawn board of prices in a thousand does. In the last thousand, one went 3.9% over partway through its 50 screens, with the default memory limit. The others that we've found are mended, and test/desks.sh keeps them.
 
 ## What's proved
 **Damaged bytes**
