@@ -31,6 +31,7 @@ fn main() {
 - `screen_allowance` is the most bytes that may be kept of the last screen, apart from the dictionary. It's 0 by default, and a 4K screen needs 24,883,200. See below.
 - `max_pixels` has no limit by default. Pass it if the bytes come from a stranger, since a few of them can stand for a huge screen. With it set to 4K, the worst forgery that we could make takes 150 MB to unpack.
 - `packer.restart()` begins a new series. Call it now and then in an archive, so that a lost screen takes only a few others with it.
+- `packer.started_series` says whether the last screen that was packed started a series. Playback can begin at such a screen, even with no allowance.
 - `packer.counts` says how many of the last screen's characters were reused, learned or coded as plain pixels.
 - Unpacking fails with `unknown_format`, `damaged`, `out_of_order`, `too_many_pixels`, `needs_memory` or `needs_allowance`.
 - Screens are packed in the second format, STC2, and pages of subpixel text in an extension of it, STCP. Those that take pixels from the last are STCM and STCQ, or STCR if nothing changed. One series may have all five. All that earlier versions packed still unpacks, but they can't read a newer format, so update the programs that unpack first.

@@ -77,8 +77,9 @@ pub type Counts = chooser.Counts
 // Packs a series of screens with one dictionary. They have to be unpacked in the same order.
 pub type Packer {
   pub readonly memory_limit: MemoryLimit,
-  pub readonly counts: Counts = Counts {},  // For the last screen.
-  pub readonly pixels_taken: Size = 0,      // How many of its pixels came from the one before.
+  pub readonly counts: Counts = Counts {},    // For the last screen.
+  pub readonly pixels_taken: Size = 0,        // How many of its pixels came from the one before.
+  pub readonly started_series: Bool = false,  // Whether it can be unpacked alone.
   dictionary: Dictionary,
   kept: Kept,
   last_id: u32? = none,
@@ -106,7 +107,7 @@ pub fn Packer.pack(edit self, screen: Screen) -> List<u8> {
   last = @kept.source_for(screen.width, screen.height)
   packed = series.pack(picture, @last_id, @overdue, edit @dictionary, last)
   @kept.keep(picture)
-  @pixels_taken = packed.pixels_taken
+  (@pixels_taken, @started_series) = (packed.pixels_taken, @last_id is none)
   (@last_id, @counts, @overdue) = (packet.id(packed.bytes), packed.counts, packed.overdue)
   take packed.bytes
 }

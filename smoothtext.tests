@@ -158,6 +158,21 @@ test "after a restart, a screen needs none of the earlier ones" {
   expect packed == pack(small_board(2)) and unpacker.unpack(packed) == small_board(2)
 }
 
+test "a packer says whether its last screen started a series, until it packs another" {
+  var packer = Packer.new()
+  expect not packer.started_series
+  _ = packer.pack(noise(8, 6, 1))
+  expect packer.started_series
+  _ = packer.pack(noise(8, 6, 2))
+  expect not packer.started_series
+  packer.restart()
+  expect not packer.started_series
+  _ = packer.pack(noise(8, 6, 3))
+  expect packer.started_series
+  packer.restart()
+  expect packer.started_series
+}
+
 type Color = u32 where it <= 0xff_ffff
 
 const alphabet = "0123456789.+-AEKNRT"
