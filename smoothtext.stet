@@ -26,6 +26,12 @@ pub const default_memory_limit = 8 << 20
 // if it fits at three bytes a pixel, and then the next one pays only for what has changed.
 pub type ScreenAllowance = kept.ScreenAllowance
 
+// How many screens a series has before the packer starts another. With 0, it never does.
+pub type SeriesLength = Int where 0 <= it <= 0xffff_ffff
+
+// An unchanged screen is promised to be small if it has no more pixels than a 4K one.
+const max_unchanged_pixels = 3840 * 2160
+
 // `rgb` has three bytes for each pixel, row by row from the top, with no padding.
 pub data Screen { width: Side, height: Side, rgb: List<u8> } where rgb.size == 3 * width * height
 
@@ -82,6 +88,8 @@ pub type Packer {
   pub readonly started_series: Bool = false,  // Whether it can be unpacked alone.
   dictionary: Dictionary,
   kept: Kept,
+  series_length: SeriesLength,
+  series_size: Int = 0,  // How many screens this series has so far.
   last_id: u32? = none,
   overdue: Forgetting = :nothing,
 }
@@ -90,6 +98,7 @@ pub type Packer {
 pub fn Packer.new(
   memory_limit: MemoryLimit = default_memory_limit,
   screen_allowance: ScreenAllowance = 0,
+  series_length: SeriesLength = 0,
 ) -> Packer {
   claim result.memory_limit == memory_limit and result.kept.allowance == screen_allowance
 
@@ -97,19 +106,30 @@ pub fn Packer.new(
     memory_limit,
     dictionary: Dictionary.new(memory_limit),
     kept: Kept.new(screen_allowance),
+    series_length,
   }
 }
 
+// If the series is full, this screen starts another. But an unchanged one has to stay small, so the
+// series goes on until a screen differs.
 pub fn Packer.pack(edit self, screen: Screen) -> List<u8> {
   claim @memory_limit == old @memory_limit and @kept.allowance == old @kept.allowance
 
   picture = Picture { width: screen.width, height: screen.height, rgb: screen.rgb }
+  if 0 < @series_length <= @series_size and not @must_stay_small(picture) { @restart() }
   last = @kept.source_for(screen.width, screen.height)
   packed = series.pack(picture, @last_id, @overdue, edit @dictionary, last)
   @kept.keep(picture)
   (@pixels_taken, @started_series) = (packed.pixels_taken, @last_id is none)
   (@last_id, @counts, @overdue) = (packet.id(packed.bytes), packed.counts, packed.overdue)
+  @series_size += 1
   take packed.bytes
+}
+
+fn Packer.must_stay_small(self, picture: Picture) -> Bool {
+  picture.width * picture.height <= max_unchanged_pixels
+    and @kept.source_for(picture.width, picture.height) is some(last)
+    and last.rgb == picture.rgb
 }
 
 // Starts a new series, so that the next screen can be unpacked without the earlier ones.
@@ -118,7 +138,7 @@ pub fn Packer.restart(edit self) {
 
   @dictionary.forget(0)
   @kept.forget()
-  (@last_id, @overdue) = (none, :nothing)
+  (@series_size, @last_id, @overdue) = (0, none, :nothing)
 }
 
 // It holds a dictionary for one format at a time, and the other's limit is zero.

@@ -683,3 +683,72 @@ test "a series that was saved with an allowance can still be unpacked" {
   expect saved_moves.map(((_, packed)) => packed[3]) == "2MRMPQ".bytes
   for i, (_, packed) in saved_moves { expect unpacker.unpack(packed) == screens[i] }
 }
+
+// Packs the screens, and returns the numbers of those that started a series, counting from 1.
+fn starts_among(edit packer: Packer, screens: [Screen]) -> List<Int> {
+  var unpacker = Unpacker.new(screen_allowance: 1 << 24), starts = List<Int>()
+  for i, screen in screens {
+    packed = packer.pack(screen)
+    expect unpacker.unpack(packed) == screen
+    if packer.started_series {
+      expect packed == pack(screen, packer.memory_limit) and unpack(packed) == screen
+      starts.push(i + 1)
+    } else {
+      expect unpack(packed) fails :out_of_order | :needs_allowance(_)
+    }
+  }
+
+  starts
+}
+
+test "a new series starts each time that one has its length" {
+  (length, starts): (Int, List<Int>) =
+    each((0, [1]), (1, [1, 2, 3, 4, 5]), (2, [1, 3, 5]), (4, [1, 5]), (5, [1]), (0xffff_ffff, [1]))
+  var packer = Packer.new(100_000, each(0, 3600), series_length: length)
+  expect starts_among(edit packer, List.filled_by(5, seed => noise(8, 6, seed))) == starts
+}
+
+test "screens of any size count toward a series' length" {
+  var packer = Packer.new(each(0, 100_000), 3600, series_length: 3)
+  screens = [noise(8, 6, 1), noise(6, 8, 2), noise(0, 0, 3), noise(0, 0, 4), noise(8, 6, 5)]
+  expect starts_among(edit packer, screens) == [1, 4]
+}
+
+test "the count begins again at a restart, and a second restart changes nothing" {
+  var packer = Packer.new(100_000, series_length: 3)
+  screens = List.filled_by(7, seed => noise(8, 6, seed))
+  _ = starts_among(edit packer, screens[..each(0..=4)])
+  for _ in 0..each(1, 2) { packer.restart() }
+  expect starts_among(edit packer, screens) == [1, 4, 7]
+}
+
+test "a full series goes on while its screen is unchanged, so that the screen stays small" {
+  var ends = Ends { ..Ends.new(), packer: Packer.new(400_000, 1 << 24, each(1, 2, 3)) }
+  screen = each(noise(40, 30, 1), small_board(1), small_page(1))
+  _ = ends.send(screen)
+  for _ in 0..4 {
+    expect ends.send(screen) <= 256 and not ends.packer.started_series
+  }
+
+  _ = ends.send(small_board(2))
+  expect ends.packer.started_series
+}
+
+test "unchanged screens count, and after a late start the count begins there" {
+  var packer = Packer.new(100_000, 3600, series_length: 3)
+  screens = [1, 1, 1, 2, 3, 4, 4, 4, 5, 6, 7, 8].map(seed => noise(40, 30, seed))
+  expect starts_among(edit packer, screens) == [1, 4, 9, 12]
+}
+
+test "an unchanged screen starts a series on time if the allowance doesn't hold it" {
+  var packer = Packer.new(100_000, each(0, 3599), series_length: 2)
+  expect starts_among(edit packer, List.filled(5, noise(40, 30, 1))) == [1, 3, 5]
+}
+
+test "a restart isn't put off for an unchanged screen" {
+  var packer = Packer.new(100_000, 3600, series_length: 2)
+  screens = List.filled(each(1..=4), noise(40, 30, 1))
+  _ = starts_among(edit packer, screens)
+  packer.restart()
+  expect starts_among(edit packer, screens) == [1]
+}
