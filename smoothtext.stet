@@ -10,7 +10,7 @@ import ./codec/kept { Kept }
 import ./codec/lessons { Forgetting }
 import ./codec/packet { Header }
 import ./codec/picture { Picture }
-import ./codec/series
+import ./codec/series { Packed }
 import ./stc1/dictionary as stc1_dictionary
 import ./stc1/packet as stc1_packet
 import ./stc1/series as stc1_series
@@ -29,7 +29,8 @@ pub type ScreenAllowance = kept.ScreenAllowance
 // How many screens a series has before the packer starts another. With 0, it never does.
 pub type SeriesLength = Int where 0 <= it <= 0xffff_ffff
 
-// An unchanged screen is promised to be small if it has no more pixels than a 4K one.
+// An unchanged screen may take only this many bytes, if it has no more pixels than a 4K one.
+const max_unchanged_bytes = 256
 const max_unchanged_pixels = 3840 * 2160
 
 // `rgb` has three bytes for each pixel, row by row from the top, with no padding.
@@ -110,19 +111,29 @@ pub fn Packer.new(
   }
 }
 
-// If the series is full, this screen starts another. But an unchanged one has to stay small, so the
-// series goes on until a screen differs.
+// If the series is full, this screen starts another. But an unchanged one has to stay small. If it
+// wouldn't be, the series goes on until a screen differs.
 pub fn Packer.pack(edit self, screen: Screen) -> List<u8> {
   claim @memory_limit == old @memory_limit and @kept.allowance == old @kept.allowance
 
   picture = Picture { width: screen.width, height: screen.height, rgb: screen.rgb }
-  if 0 < @series_length <= @series_size and not @must_stay_small(picture) { @restart() }
+  var alone: Packed? = none
+  if 0 < @series_length <= @series_size {
+    if not @must_stay_small(picture) {
+      @restart()
+    } else if @series_size == @series_length {
+      // Once is enough, since the same screen would be as large again.
+      alone = @pack_alone_if_small(picture)
+    }
+  }
+
+  @started_series = @last_id is none or alone is not none
+  @series_size = if @started_series { 1 } else { @series_size + 1 }
   last = @kept.source_for(screen.width, screen.height)
-  packed = series.pack(picture, @last_id, @overdue, edit @dictionary, last)
+  packed = take alone else series.pack(picture, @last_id, @overdue, edit @dictionary, last)
   @kept.keep(picture)
-  (@pixels_taken, @started_series) = (packed.pixels_taken, @last_id is none)
+  @pixels_taken = packed.pixels_taken
   (@last_id, @counts, @overdue) = (packet.id(packed.bytes), packed.counts, packed.overdue)
-  @series_size += 1
   take packed.bytes
 }
 
@@ -130,6 +141,14 @@ fn Packer.must_stay_small(self, picture: Picture) -> Bool {
   picture.width * picture.height <= max_unchanged_pixels
     and @kept.source_for(picture.width, picture.height) is some(last)
     and last.rgb == picture.rgb
+}
+
+// This loses the series' dictionary even if it returns none. All that's left of a full series is
+// repeats, which don't use it.
+fn Packer.pack_alone_if_small(edit self, picture: Picture) -> Packed? {
+  @dictionary.forget(0)
+  packed = series.pack(picture, none, :nothing, edit @dictionary)
+  if packed.bytes.size <= max_unchanged_bytes { packed } else { none }
 }
 
 // Starts a new series, so that the next screen can be unpacked without the earlier ones.

@@ -752,3 +752,50 @@ test "a restart isn't put off for an unchanged screen" {
   packer.restart()
   expect starts_among(edit packer, screens) == [1]
 }
+
+test "an unchanged screen starts a series on time if it's small enough alone" {
+  var packer = Packer.new(100_000, 3600, series_length: 2)
+  expect starts_among(edit packer, List.filled(5, blank(40, 30, 0x10_20_30))) == [1, 3, 5]
+}
+
+test "small enough is 256 bytes" {
+  (screen, size) = each((noise(68, 1, 1), 256), (noise(32, 2, 1), 257))
+  expect pack(screen, 0).size == size
+  var packer = Packer.new(0, 3600, series_length: 1)
+  expect starts_among(edit packer, [screen, screen]).has(2) == (size == 256)
+}
+
+// The model is a recorder that counts screens and restarts its own packer.
+test "any series has the same bytes as if its packer was restarted by hand" (seed: u32) {
+  set_time_limit(120s)
+  var rng = random.new(seed), changing = Collage.new(seed, 60, 24)
+  (limit, allowance) = ([0, 3000, 50_000][rng.below(3)], [0, 2000, 4320, 4320][rng.below(4)])
+  length = rng.below(4)
+  var packer = Packer.new(limit, allowance, length), by_hand = Packer.new(limit, allowance)
+  var unpacker = Unpacker.new(screen_allowance: allowance), screen = blank(0, 0, 0), count = 0
+  for _ in 0..8 {
+    last = copy screen
+    if rng.chance(0.5) { screen = changing.next_screen(12) }
+    if rng.chance(0.1) {
+      packer.restart()
+      count = 0
+    }
+
+    is_held = screen == last and screen.rgb.size <= allowance and pack(screen, limit).size > 256
+    if 0 < length <= count and not is_held { count = 0 }
+    if count == 0 { by_hand.restart() }
+    count += 1
+
+    packed = packer.pack(screen)
+    expect packed == by_hand.pack(screen) and packer.started_series == (count == 1)
+    expect (packer.counts, packer.pixels_taken) == (by_hand.counts, by_hand.pixels_taken)
+
+    // Playback may begin at any screen that started a series.
+    if packer.started_series {
+      expect unpack(packed) == screen
+      if rng.chance(0.5) { unpacker = Unpacker.new(screen_allowance: allowance) }
+    }
+
+    expect unpacker.unpack(packed) == screen
+  }
+}
