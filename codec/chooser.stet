@@ -25,7 +25,8 @@ pub fn Counts.plus(self, more: Counts) -> Counts {
 }
 
 // After each cell, `draft` says how it was written, and the caller moves the trail on. `effort` is
-// about how many decisions its trials have taken back, with its searches counted in the same units.
+// about how many decisions have gone into weighing offers, apart from those that were reused, with
+// its searches counted in the same units.
 pub data Chooser {
   section: Section,
   writer: Writer,
@@ -150,12 +151,17 @@ pub inline fn Chooser.write(
 ) {
   require offer is none or offer?.key.colors.background == opening.background
 
-  if offer is some(offered) and @reuse(dictionary, picture, cell, opening, offered) { return }
+  if offer is some(offered) {
+    // After a mask that fits badly, a second one would be paid back only by this cell's copies.
+    is_written = @write_shorter(dictionary, picture, cell, opening, offered, () => {
+      offered.rendition is none and may_learn(true)
+    })
 
-  // After a mask that fits badly, a second one would be paid back only by this cell's copies.
+    if is_written { return }
+  }
+
   picture.patch(cell.box).read_colors(edit @draft.pixels)
-  is_new = offer?.rendition is none
-    and may_learn(offer is not none or not is_blend(cell.colors, @draft.pixels))
+  is_new = offer is not none or may_learn(not is_blend(cell.colors, @draft.pixels))
   if is_new {
     @draft.coverage = @draft.pixels.map(pixel => cell.colors.unblend(pixel))
   }
@@ -170,15 +176,17 @@ pub inline fn Chooser.write(
   write_draft(edit @writer, @section, @trail, opening, dictionary, picture, edit @draft)
 }
 
-// Writes the offer and returns true, if that's shorter than the plain pixels would be. Both are
-// really written, and the plain pixels only until they've lost.
-fn Chooser.reuse(
+// Writes the offer if that's shorter than the plain pixels, and otherwise those, unless the cell
+// `gets_own_mask`. Then it writes neither, and returns false. Both are really written to weigh
+// them, and the plain pixels only until they've lost.
+fn Chooser.write_shorter(
   edit self,
   dictionary: Dictionary,
   picture: Picture,
   cell: Cell,
   opening: Opening,
   offer: Offer,
+  gets_own_mask: fn() -> Bool,
 ) -> Bool {
   var floor = @first_floor()
   if offer.rendition is none {
@@ -186,7 +194,7 @@ fn Chooser.reuse(
     guess = floor.plus_bytes(
       if offer.is_nudged { nudges.size_for(coverage) + 2 } else { coverage.size / 4 }
     )
-    floor = @plain_length(dictionary, picture, cell, opening, guess)
+    floor = @plain_length(dictionary, picture, cell, opening, guess, _ => false)
   }
 
   loop {
@@ -203,8 +211,13 @@ fn Chooser.reuse(
     })
 
     if length.is_less_than(floor) { return true }
-    floor = @plain_length(dictionary, picture, cell, opening, length)
-    if not length.is_less_than(floor) { return false }
+    var is_kept = false
+    floor = @plain_length(dictionary, picture, cell, opening, length, plain => {
+      is_kept = not length.is_less_than(plain) and not gets_own_mask()
+      is_kept
+    })
+
+    if not length.is_less_than(floor) { return is_kept }
   }
 }
 
@@ -213,6 +226,7 @@ fn Chooser.reuse(
 inline fn Chooser.first_floor(self) -> Length { @writer.length().plus_bytes(size_bytes) }
 
 // Returns the length that the plain pixels lead to, or a shorter one that's over the budget.
+// They're taken back unless `is_kept` accepts it.
 fn Chooser.plain_length(
   edit self,
   dictionary: Dictionary,
@@ -220,12 +234,13 @@ fn Chooser.plain_length(
   cell: Cell,
   opening: Opening,
   budget: Length,
+  is_kept: fn(Length) -> Bool,
 ) -> Length {
   @draft_plain(picture, cell)
-  @writer.length_after(budget, (edit trial) => {
+  @writer.try_out(budget, (edit trial) => {
     write_draft(edit trial, @section, @trail, opening, dictionary, picture, edit @draft)
     @effort += trial.trial_effort()
-  })
+  }, is_kept)
 }
 
 simd fn write_draft(
@@ -250,7 +265,7 @@ simd fn write_draft(
 
 // The rest are laws. Each writes a cell's plain pixels in full, on a copy of the writer.
 
-// An offer that's under `reuse`'s first floor costs less than the plain pixels.
+// An offer that's under `write_shorter`'s first floor costs less than the plain pixels.
 pub fn shortcut_is_safe(
   chooser: Chooser,
   dictionary: Dictionary,

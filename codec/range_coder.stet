@@ -166,7 +166,9 @@ pub inline fn Writer.keep_if_below(edit self, bound: Length, write: fn(edit Writ
   @try_out(none, write, length => length.is_less_than(bound))
 }
 
-inline fn Writer.try_out(
+// Writes something, and takes it back unless `is_kept` accepts the length that it leads to. That
+// mustn't accept one that's over the budget, since `write` may have stopped early.
+pub inline fn Writer.try_out(
   edit self,
   budget: Length?,
   write: fn(edit Writer),
