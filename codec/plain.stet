@@ -152,7 +152,10 @@ inline fn code_level<C: Coder>(
   claim coder.is_past(old coder)
 
   odds = slots + hint.abs().bit_width() * residual_slots
-  corrected(predicted, code_residual(edit coder, odds, residual(given, predicted)))
+  error = code_residual(edit coder, odds, residual(given, predicted))
+
+  // A writer would only get back what it was given.
+  if C.is_reader { corrected(predicted, error) } else { given }
 }
 
 pub inline fn Neighbors.pattern(self) -> Int {

@@ -12,14 +12,14 @@ type Range = Int where min_range < it <= full_range
 
 // A slot's top 24 bits hold the chance of `true` minus a half, so that zero means even odds. Its
 // low byte counts decisions, and the odds move more slowly as that grows.
-data Pace { step: u16, next_count: u8 }
+data Pace { step: u16, next_count: u16 }
 
 const paces: [Pace; 256] = make_paces()
 
 fn make_paces() -> [Pace; 256] {
   var all = [Pace { step: 0, next_count: 0 }; 256]
   for seen, edit pace in all {
-    pace = Pace { step: u16(65_536 / (seen + 2)), next_count: u8(min(seen + 1, 255)) }
+    pace = Pace { step: u16(65_536 / (seen + 2)), next_count: u16(min(seen + 1, 255)) }
   }
 
   all
@@ -29,21 +29,25 @@ fn make_paces() -> [Pace; 256] {
 pub inline fn true_share(range: Range, odds: u32) -> Int {
   claim range >> 16 <= result <= range - (range >> 16)
 
-  (range >> 16) * (Int(u16.wrap((odds >> 16) ^ 0x8000) | 1))
+  (range >> 16) * Int((chance_of(odds) >> 16) | 1)
 }
 
-// Returns where a decision's part of the range starts, and its size, without a branch.
-inline fn part_for(bit: Bool, share: Int, rest: Int) -> (Int, Int) {
-  claim result == if bit { (0, share) } else { (share, rest) }
+// The chance of `true`, out of 1 << 32.
+inline fn chance_of(odds: u32) -> u32 { odds ^ 0x8000_0000 }
 
-  (share & (Int(bit) - 1), rest ^ ((share ^ rest) & -Int(bit)))
+// Returns where a decision's part of the range starts, and its size, without a branch.
+inline fn part_for(bit: Bool, share: Int, range: Range) -> (Int, Int) {
+  require 0 <= share <= range
+  claim result == if bit { (0, share) } else { (share, range - share) }
+
+  if_false = Int(bit) - 1
+  (share & if_false, share + ((range - share - share) & if_false))
 }
 
 pub inline fn updated(odds: u32, bit: Bool) -> u32 {
   pace = paces[u8.wrap(odds)]
-  chance = Int(i32.wrap(odds))
-  target = (Int(bit) << 32) - (1 << 31) - Int(bit)
-  (u32.wrap(chance + (((target - chance) * pace.step) >> 16)) & 0xffff_ff00) | pace.next_count
+  gap = Int(u32.wrap(-Int(bit))) - chance_of(odds)
+  ((odds +% u32.wrap((gap * pace.step) >> 16)) & 0xffff_ff00) | pace.next_count
 }
 
 // Exactly how much has been written, to a fraction of a bit: 24 * digits - log2(range), plus a
@@ -112,7 +116,7 @@ pub Writer is Coder {
     odds = @model[slot]
     @remember(slot, updated(odds, bit))
     share = true_share(@range, odds)
-    (start, range) = part_for(bit, share, @range - share)
+    (start, range) = part_for(bit, share, @range)
     @low += start
     @narrow(range)
     bit
@@ -279,7 +283,7 @@ pub Reader is Coder {
     share = true_share(@range, odds)
     bit = @offset < share
     @model[slot] = updated(odds, bit)
-    (start, range) = part_for(bit, share, @range - share)
+    (start, range) = part_for(bit, share, @range)
     @offset -= start
     @narrow(range)
     bit

@@ -121,3 +121,13 @@ test "a length plus some bytes is never more than writing them leads to" (
   for _ in 0..count { _ = writer.code_raw(8, 0) }
   expect not writer.length().is_less_than(floor) and floor.is_less_than(under)
 }
+
+// The format depends on these numbers, however they're worked out.
+test "odds move toward a decision by one part in two more than their count" (drawn: u32) {
+  (odds, bit) = (each(drawn, 0x7fff_ffff, 0x8000_0000), each(false, true))
+  (chance, seen) = (Int(i32.wrap(odds)), Int(odds % 256))
+  target = if bit { (1 << 31) - 1 } else { -(1 << 31) }
+  moved = chance + ((target - chance) * (65_536 / (seen + 2))).floor_div(65_536)
+  expect Int(i32.wrap(updated(odds, bit))) == 256 * moved.floor_div(256) + min(seen + 1, 255)
+  expect true_share(1 << 40, odds) == (((chance + (1 << 31)) / 65_536) | 1) << 24
+}
