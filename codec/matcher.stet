@@ -12,6 +12,9 @@ const max_mismatch = 100
 
 const max_area = max_width * max_height
 
+// A mask is compared this many pixels at a time, and most are ruled out by the first run.
+const run = 32
+
 // Returns the number of the mask that looks most like these pixels, if any is close. Adds to
 // `effort` about how many decisions could have been coded in the time.
 pub simd fn closest_mask(
@@ -33,8 +36,7 @@ pub simd fn closest_mask(
   masks.each_near(Shape.of(width, pixels.size / width, i => strengths[i]), number => {
     effort += 4 + pixels.size / 16
     if closest != number
-        and mismatch(strengths, u32(mass), masks.get(number).coverage) is some(share)
-        and share < least {
+        and mismatch(strengths, u32(mass), masks.get(number).coverage, least) is some(share) {
       (closest, least) = (number, share)
     }
   })
@@ -43,8 +45,8 @@ pub simd fn closest_mask(
 }
 
 // The cell and the mask are scaled to the same amount of ink, so that the colors don't matter.
-// Returns none if either has no ink.
-simd fn mismatch(strengths: [u16], cell_mass: u32, mask: [Coverage]) -> Int? {
+// Returns none if either has no ink, or as soon as the share is sure to reach `bound`.
+simd fn mismatch(strengths: [u16], cell_mass: u32, mask: [Coverage], bound: Int) -> Int? {
   require strengths.size == mask.size, mask.size <= max_area, cell_mass <= 765 * max_area
 
   var sum = 0
@@ -53,13 +55,20 @@ simd fn mismatch(strengths: [u16], cell_mass: u32, mask: [Coverage]) -> Int? {
   if cell_mass == 0 or mask_mass == 0 { return none }
 
   // This is at most twice the product of the masses, so it can't wrap.
-  var misplaced = u64(0)
-  for i, strength in strengths {
-    (in_cell, in_mask) = (u64(strength) * u64(mask_mass), u64(mask[i]) * u64(cell_mass))
-    misplaced = misplaced +% (max(in_cell, in_mask) - min(in_cell, in_mask))
+  var misplaced = 0
+  product = Int(cell_mass) * mask_mass
+  for start in 0..mask.size by run {
+    end = min(start + run, mask.size)
+    (cell_run, mask_run) = (strengths[start..end], mask[start..end])
+    for i, strength in cell_run {
+      (in_cell, in_mask) = (Int(strength) * mask_mass, Int(mask_run[i]) * cell_mass)
+      misplaced = misplaced +% (in_cell - in_mask).abs()
+    }
+
+    if 1000 * misplaced >= bound * product { return none }
   }
 
-  1000 * Int(misplaced) / (Int(cell_mass) * mask_mass)
+  1000 * misplaced / product
 }
 
 // Returns the ink in which a mask gives these pixels. `likely` are inks that would be cheap to

@@ -64,3 +64,20 @@ test "a mask is recognized however many others have its size, and whichever were
     expect closest(table, side, colors.background, pixels) == number
   }
 }
+
+test "a mask of several runs is matched as the plain matcher would, however near the bound" (
+  seed: u32,
+) {
+  var rng = random.new(seed), table = MaskTable.new(20_000)
+  var dictionary = plain_dictionary.Dictionary.new(40_000)
+  (side, grain) = (rng.between(6, 12), rng.between(1, 40))
+  base = List.filled_by(side * side, _ => rng.between(40, 215))
+  variants = List.filled_by(5, _ => base.map(level => u8(level + rng.between(-grain, grain))))
+  for coverage in variants[1..] {
+    _ = table.learn(Mask { width: side, height: side, coverage })
+    _ = dictionary.learn(plain_dictionary.Mask { width: side, height: side, coverage })
+  }
+
+  pixels = variants[0].map(gray => rgb(gray, gray, gray))
+  expect closest(table, side, 0, pixels) == plain.closest_mask(dictionary, side, 0, pixels)
+}
