@@ -95,6 +95,7 @@ pub type Packer {
   overdue: Forgetting = :nothing,
 }
   claim @dictionary.limit == @memory_limit and @dictionary.memory() <= @memory_limit
+  claim @series_size >= 0 and (@series_size == 0) == (@last_id is none)
 
 pub fn Packer.new(
   memory_limit: MemoryLimit = default_memory_limit,
@@ -102,6 +103,8 @@ pub fn Packer.new(
   series_length: SeriesLength = 0,
 ) -> Packer {
   claim result.memory_limit == memory_limit and result.kept.allowance == screen_allowance
+  claim result.series_length == series_length and result.series_size == 0
+  claim not result.started_series
 
   Packer {
     memory_limit,
@@ -115,6 +118,20 @@ pub fn Packer.new(
 // wouldn't be, the series goes on until a screen differs.
 pub fn Packer.pack(edit self, screen: Screen) -> List<u8> {
   claim @memory_limit == old @memory_limit and @kept.allowance == old @kept.allowance
+  claim @series_length == old @series_length
+  claim @series_size == if @started_series { 1 } else { old @series_size + 1 }
+  claim series.try_to_pack.calls.size <= 3
+
+  // A series starts when it's first, restarted or full, and never early.
+  claim if old @series_size == 0 { @started_series }
+  claim if @started_series {
+    old @series_size == 0 or 0 < @series_length <= old @series_size
+  }
+
+  // All that a series has beyond its length is copies of its last screen.
+  claim if 0 < @series_length < @series_size {
+    (old @kept).source_for(screen.width, screen.height) is some(last) and last.rgb == screen.rgb
+  }
 
   picture = Picture { width: screen.width, height: screen.height, rgb: screen.rgb }
   var alone: Packed? = none
@@ -154,6 +171,8 @@ fn Packer.pack_alone_if_small(edit self, picture: Picture) -> Packed? {
 // Starts a new series, so that the next screen can be unpacked without the earlier ones.
 pub fn Packer.restart(edit self) {
   claim @memory_limit == old @memory_limit and @kept.allowance == old @kept.allowance
+  claim @series_length == old @series_length and @series_size == 0
+  claim @started_series == old @started_series
 
   @dictionary.forget(0)
   @kept.forget()

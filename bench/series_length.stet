@@ -1,0 +1,181 @@
+// Packs series with a series length. It fails if one starts at the wrong screen, doesn't open from
+// there, or has a screen that takes a second.
+import error
+import random
+import ../demo/drawing { blank }
+import ../demo/floor { Floor }
+import ../demo/page { draw_page }
+import ../demo/tiling { Tiling }
+import ../smoothtext { Packer, Screen, UnpackError, Unpacker, default_memory_limit }
+import ./timing { timed }
+
+const width = 3840
+const height = 2160
+const allowance = 3 * width * height
+
+// Screens are counted from 1, and `starts` has those that started a series.
+data Recorder {
+  packer: Packer,
+  unpacker: Unpacker,
+  packed: List<List<u8>> = [],
+  starts: List<Int> = [],
+}
+
+fn Recorder.new(
+  series_length: Int,
+  screen_allowance: Int = allowance,
+  memory_limit: Int = default_memory_limit,
+) -> Recorder {
+  Recorder {
+    packer: Packer.new(memory_limit, screen_allowance, series_length),
+    unpacker: Unpacker.new(screen_allowance: screen_allowance),
+  }
+}
+
+fn Recorder.record(edit self, screen: Screen) {
+  packed = @packer.pack(screen)
+  expect_that(@unpacker.unpack(packed) == screen, "each screen is restored")
+  @packed.push(packed)
+  if @packer.started_series { @starts.push(@packed.size) }
+}
+
+fn Recorder.size(self) -> Int { @packed.sum(packed => packed.size) }
+
+fn expect_that(is_true: Bool, statement: Str) {
+  if not is_true { fail error.other("it isn't so that {statement}") }
+}
+
+fn refusal(edit unpacker: Unpacker, packed: [u8]) -> UnpackError? {
+  _ = unpacker.unpack(packed) catch e { return e }
+  none
+}
+
+fn noise(seed: Int, across: Int = 640, down: Int = 480) -> Screen {
+  var rng = random.new(seed)
+  Screen { width: across, height: down, rgb: rng.bytes(3 * across * down) }
+}
+
+// The floor is slow to draw, so all its cases share one pass.
+fn check_floor() {
+  var floor = Floor.new(1), lossy = Unpacker.new(screen_allowance: allowance)
+  var twenties = [Recorder.new(20), Recorder.new(20, 0)]
+  var by_hand = [Packer.new(screen_allowance: allowance), Packer.new()]
+  var unbroken = [0, 60, 4_294_967_295].map(length => Recorder.new(length))
+  for number in 1..=60 {
+    screen = floor.next_screen()
+    for edit recorder in unbroken { recorder.record(screen) }
+    for i, edit recorder in twenties {
+      if number is 21 | 41 { by_hand[i].restart() }
+      recorder.record(screen)
+      expect_that(recorder.packed.last() == by_hand[i].pack(screen), "restarts give the same bytes")
+    }
+
+    check_loss_of_fifth(edit lossy, number, twenties[0].packed[number - 1], screen)
+  }
+
+  for i, size in [20_360_491, 23_317_348] {
+    expect_that(twenties[i].starts == [1, 21, 41], "every twentieth screen starts a series")
+    expect_that(twenties[i].size() == size, "the floor takes {size} bytes")
+  }
+
+  for recorder in unbroken {
+    expect_that(recorder.starts == [1], "there's only one series")
+    expect_that(recorder.size() == 19_702_025, "one series has the bytes that it always did")
+  }
+}
+
+fn check_loss_of_fifth(edit unpacker: Unpacker, number: Int, packed: [u8], screen: Screen) {
+  match number {
+    5 => {}
+    6..=20 => expect_that(refusal(edit unpacker, packed) == :out_of_order, "{number} is refused")
+    else => expect_that(unpacker.unpack(packed) == screen, "{number} opens")
+  }
+
+  if number == 41 {
+    expect_that(smoothtext.unpack(packed) == screen, "41 opens alone")
+  }
+}
+
+fn check_length_of_one() {
+  var floor = Floor.new(1), recorder = Recorder.new(1)
+  for i, size in [98_769, 100_089, 103_363] {
+    screen = floor.next_screen()
+    recorder.record(screen)
+    expect_that(recorder.packer.started_series, "each screen starts a series")
+    expect_that(recorder.packer.pixels_taken == 0, "it takes no pixels")
+    expect_that(recorder.packed[i] == smoothtext.pack(screen), "it has the same bytes as alone")
+    expect_that(recorder.packed[i].size == size, "it takes {size} bytes")
+  }
+}
+
+fn check_restarts(restarts: [Int], starts: [Int]) {
+  var recorder = Recorder.new(3)
+  for number in 1..=9 {
+    for _ in 0..restarts.count(before => before == number) { recorder.packer.restart() }
+    recorder.record(noise(number))
+  }
+
+  expect_that(recorder.starts == starts, "the count begins again at a restart")
+}
+
+fn check_other_sizes() {
+  for limit in [default_memory_limit, 0] {
+    var recorder = Recorder.new(3, memory_limit: limit)
+    var fresh = Unpacker.new(screen_allowance: allowance)
+    for screen in [noise(1), noise(2, 480, 640), noise(3, 0, 0), noise(4), noise(5)] {
+      recorder.record(screen)
+    }
+
+    expect_that(recorder.starts == [1, 4], "screens of any size count")
+    expect_that(refusal(edit fresh, recorder.packed[1]) == :out_of_order, "2 is refused alone")
+  }
+}
+
+fn check_what_is_told() {
+  var packer = Packer.new(screen_allowance: allowance), told = List<Bool>()
+  for number in 1..=3 {
+    if number == 3 { packer.restart() }
+    if number != 2 { told.push(packer.started_series) }
+    _ = packer.pack(noise(number))
+    told.push(packer.started_series)
+  }
+
+  expect_that(told == [false, true, false, false, true], "only packing changes what's told")
+}
+
+// Packs one screen three times with a length of 1. The second is tried alone, which takes longest.
+fn check_unchanged(name: Str, screen: Screen, starts_series: Bool) {
+  var recorder = Recorder.new(1, screen.rgb.size)
+  recorder.record(screen)
+  for _ in 0..2 {
+    packed = timed("{name}, unchanged", () => {
+      var packer = copy recorder.packer
+      packer.pack(screen)
+    })
+
+    recorder.record(screen)
+    expect_that(recorder.packer.started_series == starts_series, "{name} starts when it should")
+    expect_that(packed.size <= 256 or screen.rgb.size > allowance, "{name} stays small")
+  }
+
+  recorder.record(noise(1))
+  expect_that(recorder.packer.started_series, "the next screen that differs starts a series")
+}
+
+fn main() {
+  slow = Tiling { mark_width: 29, mark_height: 29, kinds: 1 << 30, grain: 20, tint: 5 }
+  check_unchanged("marks that look alike", slow.draw(), starts_series: false)
+  check_unchanged("a page", draw_page(width, height, 0xff_ff_ff, 1, () => 0), starts_series: false)
+  check_unchanged("noise", noise(1, width, height), starts_series: false)
+  check_unchanged("tall noise", noise(1, 126, 65_535), starts_series: false)
+  check_unchanged("noise over 4K", noise(1, width, height + 1), starts_series: true)
+  check_unchanged("a blank screen", blank(width, height, 0x10_20_30), starts_series: true)
+
+  // The owner gave these cases.
+  check_floor()
+  check_length_of_one()
+  check_restarts([3, 3], [1, 3, 6, 9])
+  check_restarts([4], [1, 4, 7])
+  check_other_sizes()
+  check_what_is_told()
+}
