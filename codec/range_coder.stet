@@ -1,4 +1,5 @@
 // An adaptive binary range coder. It moves three bytes at a time, so that it seldom has to.
+import hint
 import ./coder { Coder, RawWidth }
 import ./interval { Interval, Source, byte_at, digit_at, digits_spell, shortened, value_of, window }
 
@@ -35,18 +36,19 @@ pub inline fn true_share(range: Range, odds: u32) -> Int {
 // The chance of `true`, out of 1 << 32.
 inline fn chance_of(odds: u32) -> u32 { odds ^ 0x8000_0000 }
 
-// Returns where a decision's part of the range starts, and its size, without a branch.
-inline fn part_for(bit: Bool, share: Int, range: Range) -> (Int, Int) {
-  require 0 <= share <= range
-  claim result == if bit { (0, share) } else { (share, range - share) }
+// Returns where a decision's part of the range starts, and its size. With both sides worked out
+// first, that compiles to no branch.
+inline fn part_for(bit: Bool, share: Int, rest: Int) -> (Int, Int) {
+  claim result == if bit { (0, share) } else { (share, rest) }
 
-  if_false = Int(bit) - 1
-  (share & if_false, share + ((range - share - share) & if_false))
+  start = if bit { 0 } else { share }
+  (start, if bit { share } else { rest })
 }
 
 pub inline fn updated(odds: u32, bit: Bool) -> u32 {
   pace = paces[u8.wrap(odds)]
-  gap = Int(u32.wrap(-Int(bit))) - chance_of(odds)
+  target = u32.wrap(-Int(bit))  // All ones for `true`.
+  gap = Int(target) - chance_of(odds)
   ((odds +% u32.wrap((gap * pace.step) >> 16)) & 0xffff_ff00) | pace.next_count
 }
 
@@ -116,7 +118,7 @@ pub Writer is Coder {
     odds = @model[slot]
     @remember(slot, updated(odds, bit))
     share = true_share(@range, odds)
-    (start, range) = part_for(bit, share, @range)
+    (start, range) = part_for(bit, share, @range - share)
     @low += start
     @narrow(range)
     bit
@@ -143,14 +145,16 @@ pub Writer is Coder {
 }
 
 inline fn Writer.narrow(edit self, range: Int) {
-  if range > min_range {
-    @range = range
-    return
-  }
+  require 1 << 16 <= range <= full_range
 
-  @digits.push(u32(@low >> 32))
-  @low = (@low & (min_range - 1)) << digit_bits
-  @range = range << digit_bits
+  if range <= min_range {
+    hint.cold_path()
+    @digits.push(u32(@low >> 32))
+    @low = (@low & (min_range - 1)) << digit_bits
+    @range = range << digit_bits
+  } else {
+    @range = range
+  }
 }
 
 pub inline fn Writer.length(self) -> Length { Length { digits: @digits.size, range: @range } }
@@ -283,7 +287,7 @@ pub Reader is Coder {
     share = true_share(@range, odds)
     bit = @offset < share
     @model[slot] = updated(odds, bit)
-    (start, range) = part_for(bit, share, @range)
+    (start, range) = part_for(bit, share, @range - share)
     @offset -= start
     @narrow(range)
     bit
