@@ -48,6 +48,13 @@ pub trait Coder {
   has_given_up(self) -> Bool
 }
 
+// Codes a decision that the caller goes on to branch on. A writer branches first, since a constant
+// decision takes fewer instructions.
+pub inline fn code_branch<C: Coder>(edit coder: C, slot: Int, bit: Bool) -> Bool {
+  if C.is_reader { return coder.code_bit(slot, bit) }
+  if bit { coder.code_bit(slot, true) } else { coder.code_bit(slot, false) }
+}
+
 // Whether it has to code the value that leads to `end`. A writer does if it's given that value, and
 // a reader does if its bytes lie there.
 pub spec fn Coder.is_bound_for(self, end: Interval, is_given: Bool) -> Bool {

@@ -1,6 +1,6 @@
 // Codes a cell's pixels as corrections to its mask, blended in its colors.
 import ./blend { Colors, Coverage, scaled_blend }
-import ./coder { Coder }
+import ./coder { Coder, code_branch }
 import ./color { Channel, Color, are_colors, level, rgb }
 import ./interval { Interval }
 import ./numbers { after_residual, code_residual, corrected, residual, residual_slots }
@@ -103,7 +103,7 @@ inline fn code_pixel<C: Coder>(
 
   blended = colors.blend(coverage)
   odds = slots + pixel_odds + 3 * scale + Int(coverage > 0) + Int(coverage == 255)
-  if coder.code_bit(odds, given == blended) { return blended }
+  if code_branch(edit coder, odds, given == blended) { return blended }
   code_errors(
     edit coder,
     slots + residual_odds + scale * residuals_per_scale,
@@ -184,7 +184,12 @@ inline fn code_errors<C: Coder>(
     sign = if level(colors.ink, channel) >= level(colors.background, channel) { i8(1) } else { -1 }
     odds = slots + (situation(colors, channel, coverage, sign) * trends + trend) * residual_slots
     error = code_residual(edit coder, odds, residual(level(given, channel), blended) *% sign)
-    levels[channel] = corrected(blended, error *% sign)
+    levels[channel] = if C.is_reader {
+      corrected(blended, error *% sign)
+    } else {
+      level(given, channel)
+    }
+
     if error != 0 or channel == 0 { trend = Int(error).clamp(-2, 2) + 2 }
   }
 
@@ -199,7 +204,7 @@ inline fn situation(colors: Colors, channel: Channel, coverage: Coverage, sign: 
   rounded_off =
     scaled_blend(background, ink, coverage) - 255 * Int(colors.blend_channel(channel, coverage))
   contrast = (Int(ink) - background).abs()
-  (sign * rounded_off + 128) / 64 * contrasts + Int(contrast > 0) + Int(contrast > 96)
+  ((sign * rounded_off + 128) >> 6) * contrasts + Int(contrast > 0) + Int(contrast > 96)
 }
 
 // The rest is only for proofs. numbers.stet explains the `after_` functions.

@@ -3,7 +3,7 @@
 //
 // An `after_` function gives the interval that a value leads to. Its `code_` function claims that a
 // writer which is given that value, or a reader whose bytes lie there, returns it and ends there.
-import ./coder { Coder }
+import ./coder { Coder, code_branch }
 import ./interval { Interval }
 
 // A node's number is a one, and then the decisions that lead to it.
@@ -186,10 +186,11 @@ pub inline fn code_residual<C: Coder>(edit coder: C, slots: Int, value: i8) -> i
     }
   }
 
-  if coder.code_bit(slots, value == 0) { return 0 }
+  if code_branch(edit coder, slots, value == 0) { return 0 }
 
   is_negative = coder.code_bit(slots + 8, value < 0)
   magnitude = code_magnitude(edit coder, slots, max(Int(value).abs(), 1))
+  if not C.is_reader { return value }
   i8.wrap(if is_negative { -magnitude } else { magnitude })
 }
 

@@ -3,7 +3,7 @@
 // Letters that run together seldom make the same cell twice, but their pixels come in the same
 // patterns over and over. A wide pattern tells letters apart, and a narrow one still matches next
 // to a new neighbor. So each pixel is guessed from three, widest first.
-import ./coder { Coder }
+import ./coder { Coder, code_branch }
 import ./color { Color, mix }
 import ./numbers { code_tree }
 import ./plain { Neighbors, code_difference, difference_slots }
@@ -111,7 +111,11 @@ simd fn code_row<C: Coder>(
       and if end <= known.size and not known[start..end].has(false) {
         row[start..end] == above[start..end]
       } else {
-        coder.code_bit(slots + repeat_odds + Int(is_repeat), row[start..end] == above[start..end])
+        code_branch(
+          edit coder,
+          slots + repeat_odds + Int(is_repeat),
+          row[start..end] == above[start..end],
+        )
       }
 
     if is_repeat {
@@ -167,7 +171,7 @@ inline fn code_pixel<C: Coder>(
     guess = Memory.of(coder.recall(slots + slot_of(hash)), hash)
     if guess.trust == 0 or wrong.has(guess.color) { continue }
     kind = 2 * (4 * rank + guess.trust) + Int(has_guessed)
-    if coder.code_bit(slots + guess_odds + 48 * kind + situation, given == guess.color) {
+    if code_branch(edit coder, slots + guess_odds + 48 * kind + situation, given == guess.color) {
       if rank > 0 or guess.trust < 3 { learn(edit coder, slots, hashes, guess.color) }
       return (guess.color, if has_guessed { :later_guess } else { :first_guess })
     }
@@ -177,9 +181,10 @@ inline fn code_pixel<C: Coder>(
 
   continued = if near.left == near.above_left { near.above } else { near.left }
   pixel = if not wrong.has(continued)
-      and coder.code_bit(slots + continued_odds + situation, given == continued) {
+      and code_branch(edit coder, slots + continued_odds + situation, given == continued) {
     continued
-  } else if coder.code_bit(
+  } else if code_branch(
+    edit coder,
     slots + is_recent_odds + situation,
     coder.recall(slots + recent_colors + recent_place(given)) == given,
   ) {

@@ -2,7 +2,7 @@
 //
 // Screens repeat exact colors, so a pixel is first compared with a few guesses. Only if they all
 // miss is it coded as a difference from a prediction, as a photograph's would be.
-import ./coder { Coder }
+import ./coder { Coder, code_branch }
 import ./color { Color, level, mix, rgb }
 import ./numbers { code_residual, code_tree, corrected, residual, residual_slots }
 
@@ -87,19 +87,21 @@ inline fn code_pixel<C: Coder>(
 
   // This carries on both flat areas and straight edges.
   continued = if near.left == near.above_left { near.above } else { near.left }
-  if coder.code_bit(odds, given == continued) { return (continued, :continued) }
+  if code_branch(edit coder, odds, given == continued) { return (continued, :continued) }
 
   // This is the color that came after the same four neighbors last time.
   follower = slots + followers + Int(near.hash() >> (32 - follower_bits))
   recalled = coder.recall(follower)
-  if recalled != continued and coder.code_bit(odds + 1, given == recalled) {
+  if recalled != continued and code_branch(edit coder, odds + 1, given == recalled) {
     return (recalled, :recalled)
   }
 
   is_above_untried = near.above != continued and near.above != recalled
-  (pixel, outcome) = if is_above_untried and coder.code_bit(odds + 2, given == near.above) {
+  (pixel, outcome) = if is_above_untried
+      and code_branch(edit coder, odds + 2, given == near.above) {
     (near.above, Outcome.above)
-  } else if coder.code_bit(
+  } else if code_branch(
+    edit coder,
     odds + 3,
     coder.recall(slots + recent_colors + recent_place(given)) == given,
   ) {
