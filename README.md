@@ -16,12 +16,13 @@ fn main() {
   Console.print("{packed.size} bytes, restored: {smoothtext.unpack(packed) == screen}")
 
   // A series shares one dictionary, and has to be unpacked in order. With an allowance, each screen
-  // may also take pixels from the last.
-  var packer = Packer.new(memory_limit: 2 << 20, screen_allowance: 3 * 640 * 480)
+  // may also take pixels from the last. With a length, a new series starts every so many screens.
+  var packer = Packer.new(memory_limit: 2 << 20, screen_allowance: 3 * 640 * 480, series_length: 20)
   var unpacker = Unpacker.new(max_pixels: 3840 * 2160, screen_allowance: 3 * 640 * 480)
   for _ in 0..3 {
     next = packer.pack(screen)
     Console.print("{next.size} bytes, with {packer.pixels_taken} pixels taken")
+    Console.print("playback can begin here: {packer.started_series}")
     Console.print("restored: {unpacker.unpack(next) == screen}")
   }
 }
@@ -30,7 +31,8 @@ fn main() {
 - `memory_limit` is the most bytes that the dictionary may take, and is 8 MiB by default. Unpacking refuses a screen that was packed with a larger limit than its own.
 - `screen_allowance` is the most bytes that may be kept of the last screen, apart from the dictionary. It's 0 by default, and a 4K screen needs 24,883,200. See below.
 - `max_pixels` has no limit by default. Pass it if the bytes come from a stranger, since a few of them can stand for a huge screen. With it set to 4K, the worst forgery that we could make takes 150 MB to unpack.
-- `packer.restart()` begins a new series. Call it now and then in an archive, so that a lost screen takes only a few others with it.
+- `series_length` is how many screens a series has before the packer starts another, up to 4,294,967,295. It's 0 by default, for no limit. Set it in an archive, so that a lost screen takes only a few others with it. See below.
+- `packer.restart()` begins a new series at the next screen, and the count begins again there.
 - `packer.started_series` says whether the last screen that was packed started a series. Playback can begin at such a screen, even with no allowance.
 - `packer.counts` says how many of the last screen's characters were reused, learned or coded as plain pixels.
 - Unpacking fails with `unknown_format`, `damaged`, `out_of_order`, `too_many_pixels`, `needs_memory` or `needs_allowance`.
@@ -47,7 +49,7 @@ The demo packs three made-up boards of prices, or any binary PPM files that you 
     tmp/demo samples/cairo.ppm
 
 ## Paying only for what changed
-Each end keeps the last screen if it fits in the `screen_allowance`, at three bytes a pixel. If the next has the same width and height, it takes the areas that stayed and the panes that scrolled from there, whatever they show. You don't say where the panes are. The first screen after a restart takes nothing.
+Each end keeps the last screen if it fits in the `screen_allowance`, at three bytes a pixel. If the next has the same width and height, it takes the areas that stayed and the panes that scrolled from there, whatever they show. You don't say where the panes are. The first screen of a series takes nothing.
 
 An unpacker whose allowance is too small fails with `needs_allowance`, which says how many bytes it needs. It keeps its place, and still opens screens that take no pixels.
 
@@ -58,6 +60,23 @@ A pane of 256 × 128 or more is followed if it scrolls up, down, left or right b
 - Text that moves over a gradient, stripes or a picture that stays.
 - Most of a pane under a grid that stays, if the lines are about 10 pixels apart or less. From about 20 it's followed. A small pane that moves sideways may be lost at 16.
 - A pane with very little in it, or a board where about a fifth of the prices change at once. Taking the rest would save too little. So may a pane of text on a board that's mostly changing, if the memory limit can't hold one screen's characters.
+
+## Starting a new series every so many screens
+A lost screen takes the rest of its series with it. With a `series_length` of 20, screens 1, 21, 41 and so on each start a series, whatever their sizes. Note the screens for which `packer.started_series` is true, since playback can begin there. Unpackers need no option.
+
+A series' first screen has the same bytes as if it were packed alone, and the next few pay to learn their colors again. These are the bytes for the 60 screens of bench/series.stet:
+
+| Series length | No allowance | With one |
+|-|-:|-:|
+| 0 | 22,748,079 | 19,702,025 |
+| 20 | 23,317,348 (+2.5%) | 20,360,491 (+3.3%) |
+| 10 | 24,019,053 (+5.6%) | 21,185,281 (+7.5%) |
+| 5 | 25,063,859 (+10%) | 22,531,867 (+14%) |
+| 1 | 26,430,257 (+16%) | 26,430,257 (+34%) |
+
+Each new series costs about 300 KB there. Six photographs take most of those bytes, so the share is larger for screens that have only text.
+
+**A series can run past its length while the screen doesn't change.** With an allowance that holds it, an unchanged screen of up to 4K takes at most 256 bytes, and that comes first. So if it would take more alone, it stays in the old series, and the next screen that differs starts the new one. Finding that out takes as long as packing the screen alone, once for each series. Your own `restart()` is never put off.
 
 ## How it works
 A screen is cut into strips, which are packed and unpacked on all the cores.
@@ -132,7 +151,7 @@ With the default memory limit, a page takes at most a tenth more than in the fir
 - Text that's barely visible, at a contrast of 16. It may not be seen to be a page, and then takes over twice the bytes.
 - Tiny text that runs over the edges of its fields, on a page that repeats an earlier one. It took 43 KB for the first format's 13 KB.
 
-The slowest 4K screens that we could make up, in bench/full_screen.stet, take about 0.6 s, mostly on one core. A later screen of a series takes little longer, since it's only packed again if the dictionary fills up early in it. Pure noise takes 0.05 s, and grows by under 0.01%.
+The slowest 4K screens that we could make up, in bench/full_screen.stet, take about 0.6 s, mostly on one core. Where other work shares that core they can take about a second, and then the scripts that time them may fail. A later screen of a series takes little longer, since it's only packed again if the dictionary fills up early in it. Pure noise takes 0.05 s, and grows by under 0.01%.
 
 These are later 4K screens of a series, most of them from bench/desks.stet. They were timed on a machine about a third slower than the one above.
 
@@ -170,6 +189,10 @@ A series is meant to be at most 2%, plus 100 bytes a screen, larger than with no
 - Plain pixels always cost more than the two bytes under which the packer reuses a mask without writing them.
 - They also cost more than any one decision, at any odds. One decision is what a character pays to be kept from the last screen, though that count is only tested.
 
+**Series length**
+- A packer says that a series started at its first screen and at the first after a restart. Otherwise it says so only once a series has reached its length, and never with a length of 0. A restart doesn't change what it says of the last screen.
+- Any screen that a series has beyond its length is the same as the kept screen before it. Which of those start a series, and that a screen which started one opens alone, are only tested.
+
 **Time**
 - A screen is tried three times at most, however often the dictionary fills up. A try may go over the strips twice, and how long it takes is only tested.
 
@@ -190,6 +213,7 @@ A series is meant to be at most 2%, plus 100 bytes a screen, larger than with no
 - A 4K screen packs within a second, alone or in a series whose dictionary keeps filling up. So do generated screens of marks that look alike, in several shapes and with small dictionaries too.
 - A page keeps within its size and its second. This is tested against the first format's packer, on series of pages that are drawn at random, and on one that keeps filling the dictionary.
 - With an allowance, every pixel is restored, an unchanged screen takes at most 256 bytes, small panes are followed, and a 4K screen packs within a second. The 2% bound is tested against a packer with no allowance, on desks and boards that are drawn at random. test/desks.sh runs these.
+- With a series length or without, a packer gives the same bytes as one that's restarted by hand, and each series opens from its first screen. This is tested on generated series, and by test/series_length.sh at 4K.
 - The bytes are the same on 1, 2, 3 and 8 cores, or as many as the machine has, with an allowance or without.
 - Screens that were saved in any format still unpack, including series that forget masks and renditions. samples/ has some of each.
 - Damaged or out-of-order bytes give no other pixels, even if the packet's own checksum was mended. bench/forger.stet forges headers, streams, cells and moves.
