@@ -74,7 +74,7 @@ A series' first screen has the same bytes as if it were packed alone, and the ne
 | 5 | 25,063,859 (+10%) | 22,531,867 (+14%) |
 | 1 | 26,430,257 (+16%) | 26,430,257 (+34%) |
 
-Each new series costs about 300 KB there. Six photographs take most of those bytes, so the share is larger for screens that have only text.
+With a length of 20, each new series costs about 300 KB there. Six photographs take most of those bytes, so the share is larger for screens that have only text.
 
 **A series can run past its length while the screen doesn't change.** With an allowance that holds it, an unchanged screen of up to 4K takes at most 256 bytes, and that comes first. So if it would take more alone, it stays in the old series, and the next screen that differs starts the new one. Finding that out takes as long as packing the screen alone, once for each series. Your own `restart()` is never put off.
 
