@@ -1,5 +1,4 @@
 // An adaptive binary range coder. It moves three bytes at a time, so that it seldom has to.
-import hint
 import ./coder { Coder, RawWidth }
 import ./interval { Interval, Source, byte_at, digit_at, digits_spell, shortened, value_of, window }
 
@@ -145,16 +144,14 @@ pub Writer is Coder {
 }
 
 inline fn Writer.narrow(edit self, range: Int) {
-  require 1 << 16 <= range <= full_range
-
-  if range <= min_range {
-    hint.cold_path()
-    @digits.push(u32(@low >> 32))
-    @low = (@low & (min_range - 1)) << digit_bits
-    @range = range << digit_bits
-  } else {
+  if range > min_range {
     @range = range
+    return
   }
+
+  @digits.push(u32(@low >> 32))
+  @low = (@low & (min_range - 1)) << digit_bits
+  @range = range << digit_bits
 }
 
 pub inline fn Writer.length(self) -> Length { Length { digits: @digits.size, range: @range } }
