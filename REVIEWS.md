@@ -1,0 +1,34 @@
+# Reviews
+
+## 2027-01-09, at 80d5c35
+**Tried,** through a caller that isn't committed, mostly on text that Cairo drew in DejaVu fonts:
+- About 1,200 random series of prose, prices, charts and pictures, with scrolls, grids, changes of size, restarts, series lengths and memory limits from 0 to 64 MiB. Every pixel came back, nothing panicked, and each screen that started a series opened alone.
+- Screens from 0 × 5 to 65,535 × 2,000, the largest memory limit and allowance, and 3,000 copies of a packet that were cut short, changed or added to. All of those copies were refused, and the series went on.
+- Digits of 10 to 100 px in new colors, 360 scrolls of one pane, and crowded 4K boards in random colors. The slowest of those boards packed in 0.9 s.
+- Subpixel text against the first format, and series with an allowance against the same with none.
+
+### Bugs
+**1. Subpixel text can cost more than rule 7 allows.** A page may take a tenth more than in the first format, plus 10,000 bytes. These screens are 3840 × 2160, have the default limit and no allowance, and are packed as pages (STCP). Their letters are small and clear, and stay inside their fields, so none of the rule's exceptions applies.
+
+- *A heat map of prices.* Tile a screen of 0x101218 with whole fields of 70 × 21. Fill each with red or green, at one of the levels 0x40, 0x50 … 0xb0. Draw a random price from 0.00 to 999.99 at (4, 15) in each, in white 14 px DejaVu Sans with RGB subpixel smoothing and slight hinting. Draw each screen of the series afresh. Other seeds fail too.
+- *A window of text on a wallpaper.* With `d` the whole-pixel distance from (1920, 1080), each pixel is `(60 - d / 40, 130 - d / 20, 255 - d / 11)`. Paste the top left 800 × 600 of `Prose { vocabulary: 3000, gap: 1 }.draw(line => line)` over it, and pack it alone.
+
+| Screen | First format | Allowed | Packed |
+|-|-:|-:|-:|
+| Heat map, screen 1 | 67,504 | 84,254 | 85,309 |
+| Heat map, screen 2, and much the same after it | 40,353 | 54,388 | 57,885 |
+| Window on a wallpaper | 306,874 | 347,561 | 371,804 |
+
+Half a screen of Cairo's 12 px English beside a smooth, wavy wallpaper took 2,622,741 bytes, against the first format's 1,628,787. Of 670 random series with no wallpaper, three boards of prices broke the bound too. The worst scrolled under a grid, and took 85,373 against 48,022.
+
+**2. An unpacker whose allowance is too small also refuses screens that take no pixels.** NOTES.md says that it "refuses only the screens that take pixels", and README.md that it "still opens screens that take no pixels".
+
+- *Input.* With `Packer.new(screen_allowance: 921_600)`, pack 640 × 480 noise, the same again, and then other noise. Give all three in order to `Unpacker.new()`.
+- *Right answer.* The second is refused with `needs_allowance`. The third opens, since it's STC2 and its `pixels_taken` is 0.
+- *What happened.* The third is refused with `out_of_order`. So a player with too small an allowance loses the rest of the series after one refusal.
+
+### For the owner to decide
+- **On an idle display, one lost screen takes more than the series length with it.** This is the open question in NOTES.md. With a length of 20 and an allowance, I packed one 4K board 300 times. Only screen 1 started a series, and losing screen 5 lost the other 295. Each new series would have cost 29,920 bytes.
+- **A series can cost twice as much as its screens do alone, when every price changes.** No rule forbids it for gray smoothing, but README.md shows only that a shorter series costs more. With gray smoothing, the heat map above takes 64,000 to 72,000 bytes a screen after the first, with an allowance or without. Each takes about 30,000 alone, and 23,000 in the first format. With no colored fields, it's 36,000 against 19,500 alone.
+- **The 2% bound can be missed by more than "a few percent".** One of about 400 series missed it, with the default limit. It was a 1920 × 1080 ruled board in 14 px subpixel text, with a tenth of its prices changing and an occasional scroll. After 15 screens it had taken 91,458 bytes against 84,368 with no allowance, which is 8.4% more.
+- **By default, a few bytes can make an unpacker take gigabytes.** README.md warns of it. A black screen of 20,000 × 20,000 packs to 9,262 bytes, and unpacks to 1.2 GB unless `max_pixels` is set.
