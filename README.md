@@ -170,35 +170,37 @@ That last screen unpacks in 5 ms instead of 3. The slowest screens that we could
 A series is meant to be at most 2%, plus 100 bytes a screen, larger than with no allowance. The packer can't check that, since it would need a second dictionary, so it takes pixels only for a clear gain. No drawn desk of several panes has broken the bound, but about one drawn board of prices in a thousand does. In the last thousand, one went 3.9% over partway through its 50 screens, with the default memory limit. The others that we've found are mended, and test/desks.sh keeps them.
 
 ## What's proved
+Nothing here proves that packing finishes without a panic. What's proved of a packer holds whenever it does.
+
 **Damaged bytes**
 - Unpacking never panics and always ends, whatever bytes it's given, in any format and at any point in a series. That doesn't cover running out of memory, or say how long it takes, so pass `max_pixels` for a stranger's bytes. `stet add` still counts the unpacker's guards as unproved, since they stay in the code.
-- In the second format, neither the lessons nor the strips read more than one cell for every 20 pixels of the screen, apart from those that replace the last screen's. A smaller screen counts as a 4K one. How much memory a cell takes isn't proved.
-- The moves that are read lie in their strip and come from inside the screen. A strip has at most one for every 32 pixels, and one more, and their areas add up to no more than its own.
-- An Unpacker that refuses a screen as `out_of_order` or `needs_allowance` is exactly as it was before. For `damaged`, that's only tested.
+- In the second format, a forged screen can't make an unpacker read more than one character for every 10 pixels, plus one for each that the last screen had. A smaller screen counts as a 4K one. How much memory a character takes isn't proved.
+- The boxes that a screen takes from the last one lie inside both screens, and their areas add up to no more than the screen's.
+- An Unpacker that refuses a screen as `out_of_order` or `needs_allowance` is exactly as it was before. That it keeps its place after `damaged` is only tested, and it doesn't if the damage was hidden behind a matching checksum. Then it may accept only the start of a series.
 
-**Restoring pixels.** These are the parts that are proved, whenever the code that writes them doesn't panic. The whole is only tested.
-- The second format's range coder reads back any series of decisions, and ends exactly where its bytes do. This leaves out trials, which the packer takes back.
-- A cell's corrections are read back exactly, however badly its mask fits. So are its nudges, whenever `can_nudge` allows them. codec/round_trips.stet has these laws.
-- Bytes in a prefix code or in tANS are read back exactly, with any complete code or any table that has them all. Choosing the code or the table, and passing it on in the block's header, is only tested.
-- If a packer's dictionary and an unpacker's agree, they give the same answers, and still agree after both learn a mask, add a rendition, set the layout, end a page or forget. That holds even if the packer has thrown away a try at the screen. codec/in_step.stet has these laws, for the second format. That both ends make the same changes, in the same order, is only tested.
-- The comparison that decides whether a character has the same pixels as a rendition is exact.
-- If some coverage blends to exactly a given pixel, then the coverage that's worked out from that pixel does too.
-- A blend is the exact mix of its two colors, rounded to the nearest level.
+**Every pixel is restored.** That's only tested for a whole screen. These steps of it are proved:
+- The second format's range coder reads back whatever decisions were written, and ends exactly where its bytes do. Taking back a trial, as the packer does to compare two ways of writing a character, is only tested.
+- The corrections to a character's pixels are read back exactly, however badly its mask fits. So are *nudges*, their short form, wherever that form is allowed. See codec/round_trips.stet.
+- The backdrop's two ways of compressing bytes, a prefix code and tANS, read back exactly what they wrote, given a table that has all those bytes. Choosing the table and passing it to the unpacker are only tested.
+- In the second format, a packer's dictionary and an unpacker's stay the same as long as both make the same changes in the same order, even if the packer throws away a try at a screen. That they do make the same changes is only tested. See codec/in_step.stet.
+- The test of whether a character has the same pixels as one in the dictionary is exact. Finding the areas that stayed or scrolled uses another comparison, which is only tested.
+- A blend is the exact mix of its two colors, rounded to the nearest level. If a pixel is such a blend, the coverage that's worked out from it gives that pixel again.
 
-**Reusing a mask only when it's cheaper**
-- Plain pixels always cost more than the two bytes under which the packer reuses a mask without writing them.
-- They also cost more than any one decision, at any odds. One decision is what a character pays to be kept from the last screen, though that count is only tested.
+**A mask is reused only when it's cheaper than the plain pixels.** The packer usually compares the two, which is only tested. It has two shortcuts:
+- It skips the comparison if reusing the mask costs under two bytes. It's proved that plain pixels always cost more than that.
+- It skips it for a character that's kept in place from the last screen. It's proved that plain pixels cost more than any one yes-or-no decision. That keeping a character costs only one is tested.
 
-**Series length**
-- A packer says that a series started at its first screen and at the first after a restart. Otherwise it says so only once a series has reached its length, and never with a length of 0. A restart doesn't change what it says of the last screen.
-- Any screen that a series has beyond its length is the same as the kept screen before it. Which of those start a series, and that a screen which started one opens alone, are only tested.
+**A new series starts on time**
+- `started_series` is true for a packer's first screen, and for the first after a restart. Otherwise it's true only once a series has reached its length, and never with a length of 0. A restart doesn't change it until the next screen is packed.
+- A series runs past its length only with screens that are the same as the one that the packer has kept.
+- It's only tested that the kept screen is the last one, that an unchanged screen starts a series if it's small enough alone, and that a screen which started a series opens alone.
 
-**Time**
-- A screen is tried three times at most, however often the dictionary fills up. A try may go over the strips twice, and how long it takes is only tested.
+**A full screen packs within a second.** That's only tested. It's proved that a screen is tried three times at most, however often the dictionary fills up.
 
-**Memory**
-- The tables of a Packer's or an Unpacker's dictionary, with the last screen's layout, never add up to more than its `memory_limit`, and storing a mask in them allocates nothing. That their entries' real sizes and the allocator's rounding fit too is only tested, by measuring them.
-- The pixels that either end keeps of the last screen never take more bytes than its `screen_allowance`. That they take no more room on the heap, apart from rounding up to a page, is only tested.
+**Memory stays within your limits.** They cover what's kept between screens, and not the working memory for packing or unpacking one.
+- At either end, the dictionary's tables never add up to more than the `memory_limit`. That includes where the last screen's characters were. Learning a mask allocates nothing.
+- At either end, the pixels that are kept of the last screen never take more bytes than the `screen_allowance`.
+- Both proofs count bytes from the sizes of lists. The real room on the heap is only tested, by measuring it, and the kept screen's may be rounded up to a page.
 
 ## What's checked at run time
 - Unpacking checks each packet against its checksum, and each screen against a checksum of the original pixels. These are CRCs, so they find accidents but don't show who packed a screen. The second doesn't cover the width and height, so a forger can give the same pixels another shape.
