@@ -32,3 +32,35 @@ Half a screen of Cairo's 12 px English beside a smooth, wavy wallpaper took 2,62
 - **A series can cost twice as much as its screens do alone, when every price changes.** No rule forbids it for gray smoothing, but README.md shows only that a shorter series costs more. With gray smoothing, the heat map above takes 64,000 to 72,000 bytes a screen after the first, with an allowance or without. Each takes about 30,000 alone, and 23,000 in the first format. With no colored fields, it's 36,000 against 19,500 alone.
 - **The 2% bound can be missed by more than "a few percent".** One of about 400 series missed it, with the default limit. It was a 1920 × 1080 ruled board in 14 px subpixel text, with a tenth of its prices changing and an occasional scroll. After 15 screens it had taken 91,458 bytes against 84,368 with no allowance, which is 8.4% more.
 - **By default, a few bytes can make an unpacker take gigabytes.** README.md warns of it. A black screen of 20,000 × 20,000 packs to 9,262 bytes, and unpacks to 1.2 GB unless `max_pixels` is set.
+
+## 2027-01-09, second review, at fc61a7d
+**Tried,** through callers that aren't committed, where the first review didn't look. Its two bugs weren't tried again, and the code hasn't changed since.
+- About 3,700 random series with dithered, tinted or JPEG text, box drawing, other scripts, specks and patterns. They had sides of 1 to 32,767 pixels and limits of 0 to 64 MiB. Every pixel came back and nothing panicked. A quarter were also packed on three cores, and had the same bytes as on one.
+- About 25,000 screens from the packers of five earlier commits (e4926a1, 5aa27a6, 399992e, 14d2572 and f0bdd1d), in all six kinds of packet. All unpacked exactly. In 437 series, today's packer gave the same bytes as f0bdd1d's, as rule 11 asks.
+- About 1,500 crowded 4K screens with an allowance, many of them scaled, dithered or on a gradient. The slowest packed in 0.62 s.
+- 69 characters in three fonts, six sizes, two weights and eleven pairs of colors. At most one on a sheet was learned again or coded as plain pixels.
+- 288 scrolls of one pane or eight, three series of 12,000 screens, and README.md's example through `stet add`. I found no bug in those.
+- Panes that stay still beside others that change, which is where both bugs are.
+
+### Bugs
+Both break the rule in NOTES.md that "areas that stayed cost next to nothing". Its exception is for a board where many prices change at once, or where taking pixels clashes with the 2% bound, and neither applies. The screens are 3840 × 2160, with the default memory limit and an allowance of 24,883,200. All were restored exactly.
+
+**1. A window that hasn't changed is sometimes paid for again, at 20 to over 100 times the screen's usual bytes.**
+- *Input.* With Cairo, fill a 1097 × 1234 picture of 0x101218 with random words in 0xe0e0e0. Use 13 px DejaVu Sans Mono with gray smoothing and slight hinting, on lines 16 pixels apart. Enlarge it to 1920 × 2160 with Cairo's default filter, as a display at 175% does to an old program's window. That's the right half of all 24 screens, and never changes. The left half is unscaled, in 13 px DejaVu Sans. It's either new words on each screen, or a board on which one price in 20 changes.
+- *Right answer.* Each screen after the first takes the right half's 4,147,200 pixels, and costs about what the left half does with nothing beside it. That's 37,000 bytes for the words, and 5,700 for the board.
+- *What happened.* See the table. With the words, every other screen from 3 to 17 took over 766,000 bytes. Screen 3 failed with both left halves for all five seeds of the window that I tried, and with the words, three of the seeds kept failing. Other fonts and scales had smaller jumps, or none.
+
+| Left half | Screen 2 | Screen 3 | Screen 4 | Screen 5 | Pixels that screen 3 took |
+|-|-:|-:|-:|-:|-:|
+| New words | 31,655 | 876,290 | 30,638 | 840,305 | 497,280 |
+| One price in 20 changes | 4,301 | 740,058 | 4,950 | 4,779 | 1,620,476 |
+
+**2. A still pane of text isn't taken at all, if the text beside it keeps changing.**
+- *Input.* The right half of each screen is `Prose { width: 1920, gap: 1 }.draw(line => line)`, from demo/page.stet. The left half of screen `n`, from 1 to 12, is `Prose { width: 1920, vocabulary: 3000, gap: 1 }.draw(line => 1000 * n + line)`.
+- *Right answer.* About 75,000 bytes for each screen after the first. That's what they take if the right half is blank, and also if it's drawn with `gap: 0`, when it's taken whole.
+- *What happened.* Screens 2 to 12 took 102,474 to 139,988 bytes each, and `pixels_taken` was always 0. Those are the same sizes as with no allowance.
+
+Cairo's text does it too, if either half has subpixel smoothing. New words in gray 11 px DejaVu Sans take 50,000 bytes a screen, and 97,000 beside a still pane of subpixel DejaVu Sans Mono.
+
+### For the owner to decide
+- **On an idle display of scaled text, changing one pixel can cost 57 KB every time.** I enlarged 13 px DejaVu Serif with gray smoothing by a tenth, to fill a 4K screen, and changed one corner pixel 20 times. The 20th screen still took 57,158 bytes, where most unscaled text takes about 300. That's about 1% of the screen alone, so you may count it as next to nothing. But a clock that ticks each second would cost 5 GB a day. With a memory limit of 64 KB, a scaled heat map took 92,066 bytes each time, which is 3% of it.
