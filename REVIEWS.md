@@ -48,7 +48,7 @@ Both break the rule in NOTES.md that "areas that stayed cost next to nothing". I
 **1. A window that hasn't changed is sometimes paid for again, at 20 to over 100 times the screen's usual bytes.**
 - *Input.* With Cairo, fill a 1097 × 1234 picture of 0x101218 with random words in 0xe0e0e0. Use 13 px DejaVu Sans Mono with gray smoothing and slight hinting, on lines 16 pixels apart. Enlarge it to 1920 × 2160 with Cairo's default filter, as a display at 175% does to an old program's window. That's the right half of all 24 screens, and never changes. The left half is unscaled, in 13 px DejaVu Sans. It's either new words on each screen, or a board on which one price in 20 changes.
 - *Right answer.* Each screen after the first takes the right half's 4,147,200 pixels, and costs about what the left half does with nothing beside it. That's 37,000 bytes for the words, and 5,700 for the board.
-- *What happened.* See the table. With the words, every other screen from 3 to 17 took over 766,000 bytes. Screen 3 failed with both left halves for all five seeds of the window that I tried, and with the words, three of the seeds kept failing. Other fonts and scales had smaller jumps, or none.
+- *What happened.* See the table. With the words, every other screen from 3 to 17 took over 766,000 bytes. Screen 3 failed with both left halves for all five seeds of the window that I tried, and with the words, three of the seeds kept failing. Most other fonts and scales had smaller jumps or none, but the same font enlarged by about a tenth once took 931,311 bytes.
 
 | Left half | Screen 2 | Screen 3 | Screen 4 | Screen 5 | Pixels that screen 3 took |
 |-|-:|-:|-:|-:|-:|
