@@ -1,8 +1,5 @@
 # Notes
 
-## Open questions
-- Should an unchanged screen start a series when one is due, whatever that costs? The series length asks for that, but rule 8 allows the screen only 256 bytes, and 4K noise takes 24.9 MB alone. Rule 8 is kept, so the series runs past its length until a screen changes. On a display that's idle for hours, one lost screen can then take those hours with it.
-
 ## Rules that must always hold
 1. I get back every pixel that I packed, whatever was on the screen, and even where it differs from the last by one level in one pixel.
 2. A character that has been learned once is recognized in other colors, and then costs me only a number, a position, its colors and any corrections.
@@ -10,15 +7,14 @@
 4. The dictionary never takes more memory than I allowed it.
 5. A full screen packs within a second, with a screen allowance or without.
 6. Damaged bytes are refused. They never give me a wrong picture or crash my program.
-7. A page of subpixel text never costs me much more than it did in the first format. With the default memory limit, and at any size up to 4K, that's at most a tenth more plus 10,000 bytes, alone or as any page of a series. It doesn't cover letters of 90 px or more, barely visible text, or text that overruns its fields.
+7. A page of subpixel text never costs me much more than it did in the first format. With the default memory limit, and at any size up to 4K, that's at most a tenth more plus 10,000 bytes, alone or as any page of a series. It doesn't cover letters of 90 px or more, barely visible text, text that overruns its fields, or what a wallpaper or a photograph adds.
 8. With an allowance that holds it, an unchanged screen of up to 4K costs at most 256 bytes.
 9. Neither end keeps more of the last screen than I allowed.
 10. A screen that I'm told started a series opens alone, even with no allowance, and the rest of its series then opens in order.
-11. With no series length, every packed screen has the same bytes as before there was that option.
 
 ## Other rules
 - A full screen is 3840 × 2160, and a larger one takes longer in proportion. A pixel is three bytes, with no alpha channel. The caller picks the memory limit.
-- Speed may cost a few bytes, but no more than rule 7 allows.
+- Speed may cost a few bytes, but no more than rule 7 allows. The tests that time a screen try it five times, and get no more tries.
 - Rule 3 is judged cell by cell, and not for a whole screen. The plain pixels cost what the same cell would if it were predicted from its neighbors, at the same point in the same screen, on the background that's around it. For a cell that takes another's place, that's taken to be its rendition's.
 - Someone who mends the checksums may pass off another screen, or the same pixels in another shape, but may never crash an unpacker.
 - Rule 2 isn't promised for faint text, or for renderers that blend in linear light. Both are restored exactly.
@@ -34,13 +30,15 @@
 - The dictionary forgets only between screens. If a screen fills a table that was already over half full, it's packed again after forgetting the renditions, or the masks too if they're what ran out. If that happens after about 250,000 pixels of a 4K screen's unfamiliar characters, there's no time to start again, so the next screen forgets instead. A page forgets only if about a sixteenth of it or more lacks room, and then always starts again. New characters that don't fit are coded as plain pixels.
 - To keep within the second, a 4K screen gets about 200,000 cells, and unfamiliar ones may cover about half of it. Each strip has an equal share of that. The rest is coded as plain pixels. Copies of an unfamiliar cell count toward that half only if the dictionary has no room to remember them all.
 - If a screen has a great many marks that nearly match known masks, the packer stops looking for masks partway down it, and sooner on a page. Later characters in new colors are then learned again, or coded as plain pixels.
+- An unpacker has no limit on pixels unless I give it one.
 - An unpacker refuses a screen with more than one cell for every 20 pixels, counting a smaller screen as a 4K one. That's twice what a packer lifts.
 - Each end keeps the last screen if its pixels fit in the allowance, at three bytes each. The allocator may round that up to a page. The next may take pixels from it only if it has the same width and height, and is in the same series.
 - Areas that stayed cost next to nothing. So do panes of 256 × 128 or more that scrolled up, down, left or right by up to half their size, at least eight on a screen, even under grid lines or with a few prices changed. Characters in changed areas are still recognized in any colors.
-- A whole series is at most 2%, plus 100 bytes a screen, larger than the same series with no allowance. That isn't guaranteed: about one drawn board of prices in a thousand misses it by a few percent, as board 10698 of bench/desks.stet does, and I accept that.
+- On an idle display of enlarged text, a change of one pixel may go on costing about 1% of the screen alone.
+- A whole series is at most 2%, plus 100 bytes a screen, larger than the same series with no allowance, if both are cut at the same screens. That's tested and not guaranteed. A rare series misses it, and I accept that.
 - That bound comes first where it clashes with taking what stayed or scrolled. On a board where many prices change at once, characters that stayed or scrolled may be coded as with no allowance, as when the dictionary has just forgotten them.
 - Once a series has as many screens as the series length, the next screen starts a new one. The count includes the first screen, and screens of any size. A length of 0 means that a series goes on until I restart it.
-- Rule 8 comes first where it clashes with that. An unchanged screen of up to 4K's pixels, which the allowance holds, stays in the old series if it would take over 256 bytes alone. The next screen that differs then starts a series, and the count begins there.
+- Rule 8 comes first where it clashes with that. An unchanged screen of up to 4K's pixels, which the allowance holds, stays in the old series if it would take over 256 bytes alone. The next screen that differs then starts a series, and the count begins there. I can restart an idle display by hand.
 - My own restart takes effect at the next screen, even an unchanged one, and the count begins again there. Restarting twice in a row is the same as once.
 - A packer tells me whether the screen that it last packed started a series, with a length or without. That's false before it has packed any, and changes only when it packs another.
 - An unpacker whose allowance is too small refuses only the screens that take pixels, and says how many bytes it needs.

@@ -76,7 +76,7 @@ A series' first screen has the same bytes as if it were packed alone, and the ne
 
 With a length of 20, each new series costs about 300 KB there. Six photographs take most of those bytes, so the share is larger for screens that have only text.
 
-**A series can run past its length while the screen doesn't change.** With an allowance that holds it, an unchanged screen of up to 4K takes at most 256 bytes, and that comes first. So if it would take more alone, it stays in the old series, and the next screen that differs starts the new one. Finding that out takes as long as packing the screen alone, once for each series. Your own `restart()` is never put off.
+**A series can run past its length while the screen doesn't change.** With an allowance that holds it, an unchanged screen of up to 4K takes at most 256 bytes, and that comes first. So if it would take more alone, it stays in the old series, and the next screen that differs starts the new one. Finding that out takes as long as packing the screen alone, once for each series. Your own `restart()` is never put off, so a recorder can restart an idle display by hand.
 
 ## How it works
 A screen is cut into strips, which are packed and unpacked on all the cores.
@@ -151,6 +151,8 @@ With the default memory limit, a page takes at most a tenth more than in the fir
 - Text that's barely visible, at a contrast of 16. It may not be seen to be a page, and then takes over twice the bytes.
 - Tiny text that runs over the edges of its fields, on a page that repeats an earlier one. It took 43 KB for the first format's 13 KB.
 
+Nor does it cover what a wallpaper or a photograph adds to a page. A smooth wallpaper can take twice the first format's bytes.
+
 The slowest 4K screens that we could make up, in bench/full_screen.stet, take about 0.6 s, mostly on one core. Where other work shares that core they can take about a second, and then the scripts that time them may fail. A later screen of a series takes little longer, since it's only packed again if the dictionary fills up early in it. Pure noise takes 0.05 s, and grows by under 0.01%.
 
 These are later 4K screens of a series, most of them from bench/desks.stet. They were timed on a machine about a third slower than the one above.
@@ -167,7 +169,7 @@ These are later 4K screens of a series, most of them from bench/desks.stet. They
 
 That last screen unpacks in 5 ms instead of 3. The slowest screens that we could make up take about 0.1 s more with an allowance. Each end holds the kept screen, which is 24.9 MB at 4K, and the packer takes about 14 MB more while it plans. A process with both ends of that series grew from 67 MB to 132 MB.
 
-A series is meant to be at most 2%, plus 100 bytes a screen, larger than with no allowance. The packer can't check that, since it would need a second dictionary, so it takes pixels only for a clear gain. No drawn desk of several panes has broken the bound, but about one drawn board of prices in a thousand does. In the last thousand, one went 3.9% over partway through its 50 screens, with the default memory limit. The others that we've found are mended, and test/desks.sh keeps them.
+A series is meant to be at most 2%, plus 100 bytes a screen, larger than with no allowance, if both are cut at the same screens. That's tested and not guaranteed. The packer can't check it, since it would need a second dictionary, so it takes pixels only for a clear gain. No drawn desk of several panes has broken the bound, but about one drawn board of prices in a thousand does. In the last thousand, one went 3.9% over partway through its 50 screens, with the default memory limit. One series that Cairo drew, a ruled board of subpixel prices that sometimes scrolled, was 8.4% larger. The others that we've found are mended, and test/desks.sh keeps them.
 
 ## What's proved
 Nothing here proves that packing finishes without a panic. What's proved of a packer holds whenever it does.
