@@ -41,5 +41,5 @@
 - Rule 8 comes first where it clashes with that. An unchanged screen of up to 4K's pixels, which the allowance holds, stays in the old series if it would take over 256 bytes alone. The next screen that differs then starts a series, and the count begins there. I can restart an idle display by hand.
 - My own restart takes effect at the next screen, even an unchanged one, and the count begins again there. Restarting twice in a row is the same as once.
 - A packer tells me whether the screen that it last packed started a series, with a length or without. That's false before it has packed any, and changes only when it packs another.
-- An unpacker whose allowance is too small refuses only the screens that take pixels, and says how many bytes it needs.
+- An unpacker whose allowance is too small refuses a screen that takes pixels, and says how many bytes it needs. The rest of that series is refused too, even screens that take none, and it picks up at the next screen that starts one.
 - A refused screen doesn't lose an Unpacker's place in its series or its kept screen, unless the damage was hidden behind a matching checksum. Then only the first screen of a series is accepted.

@@ -51,7 +51,7 @@ The demo packs three made-up boards of prices, or any binary PPM files that you 
 ## Paying only for what changed
 Each end keeps the last screen if it fits in the `screen_allowance`, at three bytes a pixel. If the next has the same width and height, it takes the areas that stayed and the panes that scrolled from there, whatever they show. You don't say where the panes are. The first screen of a series takes nothing.
 
-An unpacker whose allowance is too small fails with `needs_allowance`, which says how many bytes it needs. It keeps its place, and still opens screens that take no pixels.
+An unpacker whose allowance is too small opens a series up to the first screen that takes pixels. That one fails with `needs_allowance`, which says how many bytes it needs. The rest of the series is refused too, with `out_of_order` if a screen takes no pixels, and the unpacker picks up at the next screen that starts a series.
 
 `packer.pixels_taken` says how many of the last screen's pixels came from the one before. Characters that lie wholly in those pixels aren't in `packer.counts`, so an unchanged screen counts none. One that's partly taken is counted as usual if it's coded as a character, and so are a few that are coded again at the top of a strip. Pixels are taken only where that saves bytes, so the number may be well under what stayed: flat areas, and characters that the dictionary keeps in place, cost next to nothing anyway.
 
@@ -218,6 +218,7 @@ Nothing here proves that packing finishes without a panic. What's proved of a pa
 - A page keeps within its size and its second. This is tested against the first format's packer, on series of pages that are drawn at random, and on one that keeps filling the dictionary.
 - With an allowance, every pixel is restored, an unchanged screen takes at most 256 bytes, small panes are followed, and a 4K screen packs within a second. The 2% bound is tested against a packer with no allowance, on desks and boards that are drawn at random. test/desks.sh runs these.
 - With a series length or without, a packer gives the same bytes as one that's restarted by hand, and each series opens from its first screen. This is tested on generated series, and by test/series_length.sh at 4K.
+- An unpacker whose allowance is too small opens each series up to the first screen that takes pixels, and refuses the rest of it.
 - The bytes are the same on 1, 2, 3 and 8 cores, or as many as the machine has, with an allowance or without.
 - Screens that were saved in any format still unpack, including series that forget masks and renditions. samples/ has some of each.
 - Damaged or out-of-order bytes give no other pixels, even if the packet's own checksum was mended. bench/forger.stet forges headers, streams, cells and moves.

@@ -195,7 +195,7 @@ pub type Unpacker {
 type Format = stc1 | stc2
 
 // It refuses screens that were packed with a larger `memory_limit`, and those that take pixels from
-// a screen that its `screen_allowance` can't hold.
+// a screen that its `screen_allowance` can't hold. The rest of that series is then out of order.
 pub fn Unpacker.new(
   memory_limit: MemoryLimit = default_memory_limit,
   max_pixels: Size = system.default_decode_limit,

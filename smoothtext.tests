@@ -577,6 +577,23 @@ test "an unpacker whose allowance is too small says what it needs, and keeps its
   expect unpacker.unpack(other.pack(noise(40, 30, 2))) == noise(40, 30, 2)
 }
 
+test "it then refuses the rest of that series, and picks up at the next" (seed: u32) {
+  var rng = random.new(seed), packer = Packer.new(0, 360, series_length: rng.below(5))
+  var unpacker = Unpacker.new(screen_allowance: each(0, 359)), is_lost = false
+  for _ in 0..10 {
+    screen = noise(12, 10, rng.below(2))
+    packed = packer.pack(screen)
+    is_lost = packer.pixels_taken > 0 or (is_lost and not packer.started_series)
+    if packer.pixels_taken > 0 {
+      expect unpacker.unpack(packed) fails :needs_allowance(360)
+    } else if is_lost {
+      expect unpacker.unpack(packed) fails :out_of_order
+    } else {
+      expect unpacker.unpack(packed) == screen
+    }
+  }
+}
+
 test "nothing is taken after a restart, or from a screen of another shape or an earlier one" {
   var ends = Ends.new(3600)
   wide = noise(40, 30, 1)

@@ -143,6 +143,19 @@ fn check_what_is_told() {
   expect_that(told == [false, true, false, false, true], "only packing changes what's told")
 }
 
+fn check_player_with_no_allowance() {
+  var recorder = Recorder.new(3, 921_600), player = Unpacker.new()
+  screens = [1, 1, 2, 3, 3].map(seed => noise(seed))
+  for screen in screens { recorder.record(screen) }
+  short = UnpackError.needs_allowance(921_600)
+  packed = recorder.packed
+  expect_that(player.unpack(packed[0]) == screens[0], "1 opens")
+  expect_that(refusal(edit player, packed[1]) == short, "2 needs the allowance")
+  expect_that(refusal(edit player, packed[2]) == :out_of_order, "3 is out of order")
+  expect_that(player.unpack(packed[3]) == screens[3], "4 opens")
+  expect_that(refusal(edit player, packed[4]) == short, "5 needs the allowance")
+}
+
 // Packs one screen three times with a length of 1. The second is tried alone, which takes longest.
 fn check_unchanged(name: Str, screen: Screen, starts_series: Bool) {
   var recorder = Recorder.new(1, screen.rgb.size)
@@ -178,4 +191,5 @@ fn main() {
   check_restarts([4], [1, 4, 7])
   check_other_sizes()
   check_what_is_told()
+  check_player_with_no_allowance()
 }
