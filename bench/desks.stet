@@ -13,38 +13,10 @@ import ../demo/floor { Floor }
 import ../demo/page { draw_page }
 import ../demo/tiling { Tiling }
 import ../smoothtext { Packer, Screen, UnpackError, Unpacker }
-import ./timing { timed }
+import ./ends { Ends, allowance, expect_that }
 
 const width = 3840
 const height = 2160
-const allowance = 3 * width * height
-
-// Both ends of a series.
-data Ends { packer: Packer, unpacker: Unpacker }
-
-fn Ends.new(memory_limit: Int = smoothtext.default_memory_limit) -> Ends {
-  Ends {
-    packer: Packer.new(memory_limit, allowance),
-    unpacker: Unpacker.new(screen_allowance: allowance),
-  }
-}
-
-// Packs and unpacks the next screen, and returns its bytes.
-fn Ends.check(edit self, name: Str, screen: Screen, max_size: Int = Int.max_value()) -> List<u8> {
-  before = copy @packer
-  packed = timed(name, () => {
-    @packer = copy before
-    @packer.pack(screen)
-  })
-
-  expect_that(@unpacker.unpack(packed) == screen, "{name} is restored")
-  expect_that(packed.size <= max_size, "{name} is within {max_size} bytes")
-  packed
-}
-
-fn expect_that(is_true: Bool, statement: Str) {
-  if not is_true { fail error.other("it isn't so that {statement}") }
-}
 
 fn page(seed: Int) -> Screen { draw_page(width, height, 0xff_ff_ff, seed, () => 0) }
 
