@@ -1,0 +1,33 @@
+// Packs series of boards of prices. It fails if a screen isn't restored, takes a second, or takes
+// more than a tenth and 2,000 bytes over what it does alone.
+import ../demo/quotes { Quotes, Style }
+import ../smoothtext { Screen }
+import ./ends { Ends }
+
+fn bound_for(screen: Screen) -> Int {
+  alone = smoothtext.pack(screen).size
+  alone + alone / 10 + 2000
+}
+
+// `max_sizes` are for a later screen with an allowance, and with none.
+fn check(style: Style, seed: Int, count: Int, max_sizes: [Int] = []) {
+  Console.print("series {seed}: {style}")
+  var quotes = Quotes.new(seed, style)
+  var both = [Ends.new(), Ends.new(screen_allowance: 0)]
+  for number in 1..=count {
+    screen = quotes.next_screen()
+    bound = bound_for(screen)
+    for i, edit ends in both {
+      max_size = if number > 1 and not max_sizes.is_empty() { max_sizes[i] } else { bound }
+      _ = ends.check("  screen {number} (at most {max_size.with_commas()})", screen, max_size)
+    }
+  }
+}
+
+fn main() {
+  // The owner gave these cases. A quiet heat map may grow by a tenth from 10,300 and 16,000 bytes.
+  check(Style { shades: 8 }, 1, 6)
+  check(Style { shades: 8, share: 0.5 }, 1, 6)
+  check(Style { shades: 8, share: 0.05 }, 1, 6, [11_330, 17_600])
+  check(Style {}, 1, 8)
+}

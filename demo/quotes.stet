@@ -1,0 +1,76 @@
+// Makes series of boards that have a price in each field, for tests.
+import random { Rng }
+import ../smoothtext { Screen }
+import ./drawing { blank, fill }
+import ./face { Face }
+
+// What happens to a field: it's drawn afresh, or only its cents or its color change.
+pub type Change = afresh | cents | color
+
+// On each screen, each field changes with the chance `share`. With any `shades`, it's a heat map,
+// whose fields are red or green at one of that many levels. Prices are below `max_cents`.
+pub data Style {
+  width: Int = 3840,
+  height: Int = 2160,
+  face: Face = :digits_14,
+  field_width: Int = 70,
+  field_height: Int = 21,
+  shades: Int = 0,
+  inks: List<u32> = [0xff_ff_ff],
+  max_cents: Int = 100_000,
+  share: F64 = 1.0,
+  change: Change = :afresh,
+}
+
+pub const paper: u32 = 0x10_12_18
+
+data Field { cents: Int, background: u32, ink: u32 }
+
+pub type Quotes { style: Style, rng: Rng, fields: List<Field> }
+
+pub fn Quotes.new(seed: Int, style: Style) -> Quotes {
+  var rng = random.new(seed)
+  count = (style.width / style.field_width) * (style.height / style.field_height)
+  fields = List.filled_by(count, _ => any_field(edit rng, style))
+  Quotes { style, rng, fields }
+}
+
+fn any_field(edit rng: Rng, style: Style) -> Field {
+  background = if style.shades == 0 {
+    paper
+  } else {
+    u32(0x40 + 0x80 * rng.below(style.shades) / style.shades) << (8 * rng.between(1, 2))
+  }
+
+  Field {
+    cents: rng.below(style.max_cents),
+    background,
+    ink: style.inks[rng.below(style.inks.size)],
+  }
+}
+
+pub fn Quotes.next_screen(edit self) -> Screen {
+  Style { width, height, face, field_width, field_height, share, change, .. } = @style
+  var screen = blank(width, height, paper)
+  columns = width / field_width
+  for i, edit field in @fields {
+    if @rng.chance(share) { field = field.changed(change, any_field(edit @rng, @style)) }
+    (left, top) = (i % columns * field_width, i / columns * field_height)
+    if field.background != paper {
+      fill(edit screen, left, top, field_width, field_height, field.background)
+    }
+
+    price = "{field.cents / 100}.{(field.cents % 100).zero_pad(2)}"
+    face.draw(edit screen, left + 4, top + 15, price, field.ink)
+  }
+
+  screen
+}
+
+fn Field.changed(self, change: Change, other: Field) -> Field {
+  match change {
+    :afresh => other
+    :cents => Field { ..self, cents: @cents - @cents % 100 + other.cents % 100 }
+    :color => Field { ..self, background: other.background }
+  }
+}

@@ -1,0 +1,5 @@
+#!/bin/sh
+set -e
+
+stet build bench/boards.stet -o tmp/boards
+tmp/boards
