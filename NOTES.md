@@ -35,6 +35,7 @@
 - Each end keeps the last screen if its pixels fit in the allowance, at three bytes each. The allocator may round that up to a page. The next may take pixels from it only if it has the same width and height, and is in the same series.
 - Areas that stayed cost next to nothing. So do panes of 256 × 128 or more that scrolled up, down, left or right by up to half their size, at least eight on a screen, even under grid lines or with a few prices changed. Characters in changed areas are still recognized in any colors.
 - On an idle display of enlarged text, a change of one pixel may go on costing about 1% of the screen alone.
+- With the default memory limit, a later screen of a board of prices takes at most a tenth more than it does alone, plus 2,000 bytes, with an allowance or without, however many prices change. That's tested and not guaranteed.
 - A whole series is at most 2%, plus 100 bytes a screen, larger than the same series with no allowance, if both are cut at the same screens. That's tested and not guaranteed. A rare series misses it, and I accept that.
 - That bound comes first where it clashes with taking what stayed or scrolled. On a board where many prices change at once, characters that stayed or scrolled may be coded as with no allowance, as when the dictionary has just forgotten them.
 - Once a series has as many screens as the series length, the next screen starts a new one. The count includes the first screen, and screens of any size. A length of 0 means that a series goes on until I restart it.

@@ -1,6 +1,8 @@
 // Packs series of boards of prices. It fails if a screen isn't restored, takes a second, or takes
 // more than a tenth and 2,000 bytes over what it does alone.
-import ../demo/quotes { Quotes, Style }
+import error
+import random
+import ../demo/quotes { Quotes, Style, any_style }
 import ../smoothtext { Screen }
 import ./ends { Ends }
 
@@ -24,7 +26,16 @@ fn check(style: Style, seed: Int, count: Int, max_sizes: [Int] = []) {
   }
 }
 
+// Takes the first seed and the number of series to draw.
 fn main() {
+  [first, count] =
+    Env.args().filter_map(arg => arg.to_int()) else fail error.other("give two numbers")
+  for seed in first..first + count {
+    var rng = random.new(seed)
+    (width, height) = [(3840, 2160), (3840, 2160), (1920, 1080), (800, 2160)][rng.below(4)]
+    check(any_style(edit rng, width, height), seed, 10)
+  }
+
   // The owner gave these cases. A quiet heat map may grow by a tenth from 10,300 and 16,000 bytes.
   check(Style { shades: 8 }, 1, 6)
   check(Style { shades: 8, share: 0.5 }, 1, 6)

@@ -24,6 +24,22 @@ pub data Style {
 
 pub const paper: u32 = 0x10_12_18
 
+pub fn any_style(edit rng: Rng, width: Int, height: Int) -> Style {
+  inks: List<u32> = [0xff_ff_ff, 0xff_e0_40, 0x60_c0_ff]
+  Style {
+    width,
+    height,
+    face: [Face.digits_13, :digits_14, :subpixel_digits_14][rng.below(3)],
+    field_width: rng.between(58, 90),
+    field_height: rng.between(17, 24),
+    shades: [0, 0, 1, 8, 8, 32][rng.below(6)],
+    inks: inks[..[1, 1, 3][rng.below(3)]],
+    max_cents: [1000, 100_000, 100_000][rng.below(3)],
+    share: [0.02, 0.05, 0.1, 0.15, 0.3, 0.5, 0.8, 1.0][rng.below(8)],
+    change: [Change.afresh, :afresh, :afresh, :cents, :color][rng.below(5)],
+  }
+}
+
 data Field { cents: Int, background: u32, ink: u32 }
 
 pub type Quotes { style: Style, rng: Rng, fields: List<Field> }

@@ -2,4 +2,4 @@
 set -e
 
 stet build bench/boards.stet -o tmp/boards
-tmp/boards
+tmp/boards 0 24
