@@ -47,7 +47,7 @@ pub type Finder {
 
 // Between them, the cells have at most `area_left` pixels. The finder's time is in proportion to
 // `budgeted_area`. Cells that are wholly `taken` from the last screen are to be dropped, so they
-// aren't sifted, and leave the time for those that changed.
+// aren't sifted, and leave the time for those that changed. Those at the strip's top may be kept.
 pub fn Finder.new(
   picture: Picture,
   renditions: read Renditions,
@@ -190,7 +190,7 @@ simd fn Finder.lift(
     @renditions.key(number).colors.ink
   } else if only_if_known {
     return false
-  } else if @taken is some(taken) and taken.hides(box) {
+  } else if @taken is some(taken) and box.top != @strip.top and taken.hides(box) {
     background
   } else {
     @sift.admit(patch, hash, background) else return false
