@@ -73,7 +73,7 @@ fn check_floor() {
     check_loss_of_fifth(edit lossy, number, twenties[0].packed[number - 1], screen)
   }
 
-  for i, size in [20_360_491, 23_317_348] {
+  for i, size in [20_271_315, 23_228_333] {
     expect_that(twenties[i].starts == [1, 21, 41], "every twentieth screen starts a series")
     expect_that(twenties[i].size() == size, "the floor takes {size} bytes")
   }

@@ -1,7 +1,9 @@
 // Carries the last screen's cells over to a strip of this one. Most have the same pixels as before,
 // and most of the rest have those of another rendition, as when a background fades.
 import ./cover { Cover }
+import ./finder { Cell }
 import ./geometry { Rect }
+import ./heading { is_neighbor }
 import ./layout { Placement }
 import ./picture { Picture }
 import ./renditions { Renditions }
@@ -9,12 +11,17 @@ import ./spots { Spot }
 
 pub const gone = u32.max_value()
 
+// What's carried over: each cell that's there or has a successor, or only words that haven't
+// changed.
+pub type Carrying = cells | words
+
 data Changed { spot: Spot, hash: u32 }
 
 // It works down the strip a few rows at a time, while they're in the cache.
 pub type Carrier {
   picture: Picture,
   renditions: read Renditions,
+  earlier: [Placement],
   spots: List<Spot>,
   done: Size = 0,
   changed: List<Changed> = [],
@@ -30,6 +37,7 @@ pub fn Carrier.new(
   strip: Rect,
   earlier: [Placement],
   is_page: Bool = false,
+  carrying: Carrying = :cells,
 ) -> Carrier {
   var in_order = spots.by_top(earlier, renditions, strip), tallest = 0
   var successors = earlier.map(placement => placement.rendition)
@@ -42,12 +50,26 @@ pub fn Carrier.new(
     false
   })
 
+  // Words are only known once the finder has lifted them, so nothing is covered before then.
+  if carrying is :words {
+    successors.fill(gone)
+    return Carrier {
+      picture,
+      renditions,
+      earlier,
+      done: in_order.size,
+      spots: in_order,
+      tallest,
+      successors,
+    }
+  }
+
   if is_page and not have_mostly_stayed(in_order, picture, renditions) {
     in_order.clear()
     successors.fill(gone)
   }
 
-  Carrier { picture, renditions, spots: in_order, tallest, successors }
+  Carrier { picture, renditions, earlier, spots: in_order, tallest, successors }
 }
 
 const sample_size = 64
@@ -76,6 +98,46 @@ pub fn Carrier.advance(edit self, row: Int, edit cover: Cover, edit area_left: I
   )
   @done = end
   @find_successors(edit cover, edit area_left)
+}
+
+// Small text may have no spaces that are wide enough to end a word, so this many cells are as good.
+const long_run = 12
+
+// Carries over the words among the finder's cells that haven't changed, and leaves it the others.
+pub fn Carrier.carry_words(edit self, edit found: List<Cell>) {
+  by_corner = Map.of(@spots, spot => ((Int(spot.left), Int(spot.top)), spot))
+  earlier = found.map(cell => {
+    spot = try by_corner.get((cell.box.left, cell.box.top))
+    if spot.box() == cell.box
+        and @renditions.pixels(spot.extent).has_same_pixels(@picture.patch(cell.box)) {
+      some(spot.index)
+    } else {
+      none
+    }
+  })
+
+  var others = List<Cell>(), start = 0
+  while start < found.size {
+    var end = start + 1
+    while is_joined(found, end) and (earlier[end] is none) == (earlier[start] is none) { end += 1 }
+    is_whole = end - start >= long_run or not (is_joined(found, start) or is_joined(found, end))
+    for i in start..end {
+      if is_whole and earlier[i] is some(index) {
+        @successors[index] = @earlier[index].rendition
+      } else {
+        others.push(found[i])
+      }
+    }
+
+    start = end
+  }
+
+  found = others
+}
+
+// Whether there's a cell here that goes on with the word of the one before.
+fn is_joined(found: [Cell], at: Int) -> Bool {
+  0 < at < found.size and is_neighbor(found[at - 1].box, found[at].box)
 }
 
 // Gives up the cells that are wholly hidden by `scrolled`.

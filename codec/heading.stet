@@ -221,7 +221,7 @@ inline fn step_between(last: Rect, box: Rect) -> Step {
 }
 
 // Whether a box seems to be the next character of the same word.
-inline fn is_neighbor(last: Rect, box: Rect) -> Bool {
+pub inline fn is_neighbor(last: Rect, box: Rect) -> Bool {
   height = max(last.height(), box.height())
   0 <= box.left - last.right <= 4 + (height >> 3) and (box.bottom - last.bottom).abs() <= height + 4
 }

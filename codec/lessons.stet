@@ -1,16 +1,16 @@
 // Codes the cells that the dictionary had no renditions of when the screen began, and learns from
-// each in turn. It's the one part of a screen that isn't spread over the cores. A new page's
-// familiar cells are here too.
+// each in turn. It's the one part of a screen that isn't spread over the cores. The familiar
+// cells of a new page or a busy board are here too.
 import ./cells { Draft, Section, code_count, learn_from, read_cell, read_opening }
 import ./chooser { Chooser, Counts, Offer, lookalike }
 import ./coder { Coder }
 import ./color { Color }
 import ./dictionary { Dictionary, room_for }
 import ./finder { Cell }
-import ./heading { Trail }
+import ./heading { Heading, Trail, code_heading, code_opening }
 import ./layout { Placement }
 import ./picture { Picture }
-import ./range_coder { Reader }
+import ./range_coder { Reader, Writer }
 import ./sift { allowance_for, effort_per_cell, is_blend }
 import ./stamps { Stamps }
 import ./strips { PackedStrip, Strips, pixels_per_cell }
@@ -225,6 +225,32 @@ pub simd fn write(
   }
 
   Lessons { bytes: chooser.writer.finish(), counts, overdue }
+}
+
+// Guesses how many bytes one strip's cells add to the lessons. The other strips will have taught
+// the odds, so the familiar cells are written twice, and the second time counts.
+pub simd fn likely_size(found: [Cell], picture: Picture, dictionary: Dictionary) -> Int {
+  var writer = Writer.new(heading.slot_count), taught = 0
+  for _ in 0..2 {
+    taught = writer.size()
+    var trail = Trail {}
+    for cell in found {
+      key = dictionary.renditions.key(cell.rendition else continue)
+      given = Heading { kind: :known(key.mask), box: cell.box, colors: key.colors }
+      opening = code_opening(edit writer, trail, cell.box, key.colors.background)
+      _ = code_heading(edit writer, trail, opening, dictionary.masks, picture.screen(), given)
+      trail = trail.then(given)
+    }
+  }
+
+  var seen = Set<u32>(), size = writer.size() - taught
+  for cell in found {
+    if cell.rendition is not none { continue }
+    is_copy = not seen.add(cell.hash) and dictionary.renditions.could_hold(1, cell.box.area())
+    size += if is_copy { 1 } else { cell.box.area() / 2 }
+  }
+
+  size
 }
 
 // A cell that crosses from one strip to another is usually found in both, and is listed once.

@@ -156,6 +156,9 @@ inline fn Writer.narrow(edit self, range: Int) {
 
 pub inline fn Writer.length(self) -> Length { Length { digits: @digits.size, range: @range } }
 
+// About how many bytes have been written.
+pub fn Writer.size(self) -> Int { digit_bytes * @digits.size }
+
 // About how many decisions have been coded in the trial that's under way.
 pub inline fn Writer.trial_effort(self) -> Size { @overwritten.size }
 

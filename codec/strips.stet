@@ -4,7 +4,7 @@
 // A strip's bytes are its backdrop, and then its cells: which of the last screen's are gone, those
 // that replace them, and the others that the dictionary has renditions of. If all are gone and
 // there are no others, that part is left out. Cells that the dictionary has to learn from are left
-// for the lessons.
+// for the lessons, and so are all the others of a strip that has changed a lot.
 //
 // Pixels that moves take from the last screen are hidden from the backdrop, as those of cells are.
 //
@@ -12,7 +12,7 @@
 // the backdrop's place.
 import cursor { Cursor }
 import ./backdrop
-import ./carrier { Carrier, gone }
+import ./carrier { Carrier, Carrying, gone }
 import ./cells {
   Draft, code_count, code_gone, code_is_replaced, read_cell, read_opening, strip_slot_count,
 }
@@ -29,6 +29,7 @@ import ./geometry { Rect, Side }
 import ./heading { Opening, Trail, code_replacing }
 import ./layout { Placement }
 import ./leftovers { Hole }
+import ./lessons
 import ./moves { Move, are_inside, still }
 import ./nudges { can_nudge }
 import ./picture { Picture }
@@ -37,6 +38,7 @@ import ./renditions { Key, Renditions }
 import ./scan { backdrop_behind, scan }
 import ./sift { Sifting, looks_like_character }
 import ./stamps { Stamps }
+import ./turnover { Turnover }
 
 // How a screen is cut into strips.
 pub data Strips { width: Side, height: Side }
@@ -92,6 +94,7 @@ pub data PackedStrip {
   backdrop_size: Size = 0,
   checksum: u32,
   carried: Size = 0,
+  turnover: Turnover = Turnover {},
   waste: Int = 0,
   needs_leftovers: Bool = false,  // Cells may be put back, and its backdrop doesn't have them.
   placements: List<Placement> = [],
@@ -108,13 +111,43 @@ pub const few_masks = 32
 // Noise takes more bytes than this for each pixel, and would be slow as leftovers. Text doesn't.
 const noise_bytes = 2
 
-pub simd fn pack(
+// Where many prices change, some digits stay or are replaced by chance, and break up their words.
+// So a busy strip is packed again with only whole words carried over, and the cheaper way is kept.
+pub fn pack(
   picture: Picture,
   number: Size,
   dictionary: Dictionary,
   is_page: Bool = false,
   sifting: Sifting = :usual,
   moves: [Move] = [],
+) -> PackedStrip {
+  usual = pack_carrying(:cells, picture, number, dictionary, is_page, sifting, moves)
+  if usual.carried == 0 or not usual.turnover.is_busy() { return usual }
+
+  by_words = pack_carrying(:words, picture, number, dictionary, is_page, sifting, moves)
+  if by_words.likely_size(picture, dictionary) < usual.likely_size(picture, dictionary) {
+    by_words
+  } else {
+    usual
+  }
+}
+
+pub fn PackedStrip.likely_cell_size(self, picture: Picture, dictionary: Dictionary) -> Int {
+  @likely_size(picture, dictionary) - @backdrop_size
+}
+
+fn PackedStrip.likely_size(self, picture: Picture, dictionary: Dictionary) -> Int {
+  @bytes.size + lessons.likely_size(@for_lessons, picture, dictionary)
+}
+
+simd fn pack_carrying(
+  carrying: Carrying,
+  picture: Picture,
+  number: Size,
+  dictionary: Dictionary,
+  is_page: Bool,
+  sifting: Sifting,
+  moves: [Move],
 ) -> PackedStrip {
   strips = Strips { width: picture.width, height: picture.height }
   strip = strips.strip(number)
@@ -126,8 +159,9 @@ pub simd fn pack(
   // strip.
   var finder =
     Finder.new(picture, dictionary.renditions, strip, strip.area(), strips.share(), sifting, taken)
-  var carrier = Carrier.new(picture, dictionary.renditions, strip, earlier, is_page)
+  var carrier = Carrier.new(picture, dictionary.renditions, strip, earlier, is_page, carrying)
   (behind, cover, checksum) = scan(picture, strip, edit carrier, edit finder)
+  if carrying is :words { carrier.carry_words(edit finder.cells) }
 
   var packed = PackedStrip { checksum, needs_leftovers: sifting is :later, moves }
   var taken_count = 0
@@ -143,6 +177,7 @@ pub simd fn pack(
   packed.backdrop_size = packed.bytes.size
   carried = carrier.successors.count(successor => successor != gone)
   packed.carried = carried
+  packed.turnover = Turnover.of(earlier, carrier.successors, finder.cells, dictionary.renditions)
 
   // Each cell that's carried over saves about a byte.
   if is_page
@@ -151,7 +186,12 @@ pub simd fn pack(
     packed.waste = packed.backdrop_size - carried
   }
 
-  offers = if is_page and finder.cells.size > carried and dictionary.masks.size > few_masks {
+  // Each strip would learn anew which characters and colors are common, and the lessons do so once.
+  is_for_lessons = carrying is :words
+    or packed.turnover.is_busy()
+    or packed.turnover.is_mostly_fresh()
+    or (is_page and finder.cells.size > carried and dictionary.masks.size > few_masks)
+  offers = if is_for_lessons {
     List<Offer?>.filled(finder.cells.size, none)
   } else {
     offers_for(finder.cells, carried, picture, strips, dictionary)

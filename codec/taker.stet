@@ -63,9 +63,13 @@ pub fn take_what_pays(
       chosen.sum(move => cells.count(move.box)),
     )
 
+    // What's left to the lessons may cost more for each cell, if the moves break up its words.
+    saved_now =
+      without.likely_cell_size(picture, dictionary) - taking.likely_cell_size(picture, dictionary)
+
     // Any move may change what the dictionary learns and when it forgets, which a small gain isn't
     // worth.
-    gain = saved_behind + saved_on_cells - moves.write([(strip, chosen[..])]).size
+    gain = saved_behind + min(saved_on_cells, saved_now) - moves.write([(strip, chosen[..])]).size
     if gain <= on_cells / 8 { return none }
     thins_lessons = 8 * taking.for_lessons.size < 7 * without.for_lessons.size
     some(Gainful { taking, gain, thins_lessons })
