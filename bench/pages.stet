@@ -5,6 +5,7 @@ import random
 import ../demo/board { draw_board }
 import ../demo/drawing { Font, blank }
 import ../demo/page { Prose, any_prose, draw_page }
+import ../demo/quotes { Quotes, Style }
 import ../demo/tiling { Tiling, any_tiling }
 import ../smoothtext { Packer, Screen, Unpacker }
 import ../stc1/dictionary { Dictionary }
@@ -98,6 +99,14 @@ fn check_prose(seed: Int) {
   }
 }
 
+fn check_prices(style: Style, seed: Int) {
+  Console.print("prices {seed}: {style}")
+  var quotes = Quotes.new(seed, style), comparison = Comparison {}
+  for number in 1..=4 {
+    comparison.check_page("  screen {number}", quotes.next_screen())
+  }
+}
+
 // The crowded pages fill the dictionary in both formats, which forget at different times. The
 // simple ones between them are cheap only while their words are remembered.
 fn check_long_series() {
@@ -145,6 +154,7 @@ fn main() {
   // most words have copies on the page but not in their own strip. The third has two boards.
   for seed in [21, 45, 17] { check_prose(seed) }
   check_known_pages()
+  check_prices(Style { face: :subpixel_digits_14, shades: 8 }, 1)
   check_long_series()
   check_damage()
 
