@@ -7,7 +7,7 @@
 4. The dictionary never takes more memory than I allowed it.
 5. A full screen packs within a second, with a screen allowance or without.
 6. Damaged bytes are refused. They never give me a wrong picture or crash my program.
-7. A page of subpixel text never costs me much more than it did in the first format. With the default memory limit, and at any size up to 4K, that's at most a tenth more plus 10,000 bytes, alone or as any page of a series. It doesn't cover letters of 90 px or more, barely visible text, text that overruns its fields, or what a wallpaper or a photograph adds.
+7. A page of subpixel text never costs me much more than it did in the first format. With the default memory limit, and at any size up to 4K, that's at most a tenth more plus 10,000 bytes, alone or as any page of a series, even of prices in colored fields. It doesn't cover letters of 90 px or more, barely visible text, text that overruns its fields, or what a wallpaper or a photograph adds.
 8. With an allowance that holds it, an unchanged screen of up to 4K costs at most 256 bytes.
 9. Neither end keeps more of the last screen than I allowed.
 10. A screen that I'm told started a series opens alone, even with no allowance, and the rest of its series then opens in order.

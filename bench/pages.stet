@@ -5,7 +5,7 @@ import random
 import ../demo/board { draw_board }
 import ../demo/drawing { Font, blank }
 import ../demo/page { Prose, any_prose, draw_page }
-import ../demo/quotes { Quotes, Style }
+import ../demo/quotes { Quotes, Style, any_style }
 import ../demo/tiling { Tiling, any_tiling }
 import ../smoothtext { Packer, Screen, Unpacker }
 import ../stc1/dictionary { Dictionary }
@@ -107,6 +107,11 @@ fn check_prices(style: Style, seed: Int) {
   }
 }
 
+fn check_any_prices(seed: Int) {
+  var rng = random.new(seed)
+  check_prices(Style { ..any_style(edit rng, 3840, 2160), face: :subpixel_digits_14 }, seed)
+}
+
 // The crowded pages fill the dictionary in both formats, which forget at different times. The
 // simple ones between them are cheap only while their words are remembered.
 fn check_long_series() {
@@ -146,6 +151,7 @@ fn main() {
     Env.args().filter_map(arg => arg.to_int()) else fail error.other("give two numbers")
   for seed in first..first + count {
     check_prose(seed)
+    check_any_prices(seed)
     var rng = random.new(seed)
     check_tiling(any_tiling(edit rng), [0, 300_000, smoothtext.default_memory_limit][seed % 3])
   }
