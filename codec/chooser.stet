@@ -118,19 +118,25 @@ pub inline fn Chooser.open(edit self, cell: Cell, offer: Offer?) -> Opening {
 }
 
 // Returns the offer of a mask that looks like the cell, whose colors are `pixels`. The search adds
-// to `effort`.
+// to `effort`. No ink fits a cell that `has_fringes`, so it keeps its own.
 pub fn lookalike(
   dictionary: Dictionary,
   cell: Cell,
   pixels: [Color],
   last_ink: Color,
   edit effort: Int,
+  has_fringes: Bool = false,
 ) -> Offer? {
   background = cell.colors.background
   number =
     try matcher.closest_mask(dictionary.masks, cell.box.width(), background, pixels, edit effort)
   coverage = dictionary.masks.get(number).coverage
-  ink = matcher.ink_for(coverage, background, pixels, [last_ink, cell.colors.ink])
+  ink = if has_fringes {
+    cell.colors.ink
+  } else {
+    matcher.ink_for(coverage, background, pixels, [last_ink, cell.colors.ink])
+  }
+
   key = Key { mask: u32(number), colors: Colors { background, ink } }
 
   // If the mask has come out otherwise in these colors, then this is another character.

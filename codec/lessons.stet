@@ -1,10 +1,11 @@
 // Codes the cells that the dictionary had no renditions of when the screen began, and learns from
 // each in turn. It's the one part of a screen that isn't spread over the cores. The familiar
 // cells of a new page or a busy board are here too.
+import ./blend { Colors }
 import ./cells { Draft, Section, code_count, learn_from, read_cell, read_opening }
 import ./chooser { Chooser, Counts, Offer, lookalike }
 import ./coder { Coder }
-import ./color { Color }
+import ./color { Color, distance }
 import ./dictionary { Dictionary, room_for }
 import ./finder { Cell }
 import ./heading { Heading, Trail, code_heading, code_opening }
@@ -106,8 +107,8 @@ fn unfamiliar_area(cell: Cell) -> Int {
 // dictionary.
 const spare_masks = 3000
 
-// On a page, a new mask costs no more than its pixels, and is much quicker than correcting a known
-// one for fringes. So if there's room, as for a board of prices, every cell with fringes gets one.
+// On a page, a new mask costs no more than its pixels. So if there's room, as for a board of
+// prices, every cell with fringes gets one, unless a known mask is cheaper.
 fn has_room_for_all(found: [Cell], dictionary: Dictionary) -> Bool {
   var hashes = Set<u32>()
   for cell in found {
@@ -126,6 +127,14 @@ const effort_per_pixel = 5
 
 // A page has to keep half of its second for the leftovers.
 const page_effort_per_pixel = 1
+
+// With fringes, few pixels have all of the ink, so the strongest differs from one character to the
+// next. Each copy would have to say so. The pixels are coded exactly anyway, so the last ink will
+// do if it's near.
+fn steadied(colors: Colors, last_ink: Color) -> Colors {
+  is_near = 2 * distance(colors.ink, last_ink) < distance(colors.background, last_ink)
+  if is_near { Colors { ..colors, ink: last_ink } } else { colors }
+}
 
 fn section_for(is_page: Bool) -> Section {
   if is_page { :page_lessons } else { :lessons }
@@ -162,10 +171,10 @@ pub simd fn write(
   max_effort = strips.budgeted_area()
     * if is_page { page_effort_per_pixel } else { effort_per_pixel }
   _ = code_count(edit chooser.writer, found.size)
-  for cell in found {
+  for lifted in found {
     invariant dictionary.has_grown_from(old dictionary)
 
-    var is_worth_a_mask = false
+    var cell = copy lifted, is_worth_a_mask = false
     rendition = dictionary.renditions.find_pixels(picture.patch(cell.box), cell.hash)
     offer = if rendition is some(number) {
       chooser.vet(dictionary, picture, cell, Offer.of(dictionary, number))
@@ -177,13 +186,16 @@ pub simd fn write(
       // own.
       has_fringes = is_page and not is_blend(cell.colors, chooser.draft.pixels)
       is_worth_a_mask = if has_fringes { learns_all } else { is_page }
-      if chooser.effort < max_effort and not (has_fringes and learns_all) {
+      last_ink = chooser.trail.last.colors.ink
+      if has_fringes { cell.colors = steadied(cell.colors, last_ink) }
+      if chooser.effort < max_effort {
         lookalike(
           dictionary,
           cell,
           chooser.draft.pixels,
-          chooser.trail.last.colors.ink,
+          last_ink,
           edit chooser.effort,
+          has_fringes,
         )
       } else {
         none
