@@ -161,6 +161,10 @@ fn main() {
   for seed in [21, 45, 17] { check_prose(seed) }
   check_known_pages()
   check_prices(Style { face: :subpixel_digits_14, shades: 8 }, 1)
+
+  // This has more digits in more colors than the dictionary holds.
+  inks = List.filled_by(12, i => u32(0xff_ff_ff - 0x00_10_14 * i))
+  check_prices(Style { face: :subpixel_digits_14, field_width: 100, shades: 128, inks }, 1)
   check_long_series()
   check_damage()
 
