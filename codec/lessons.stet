@@ -93,10 +93,22 @@ fn unfamiliar_areas(found: [Cell], dictionary: Dictionary) -> (Int, Int) {
 
 // Pages keep bringing rare runs of letters, so they fill any dictionary, but by then it has the
 // common ones. Forgetting those is only worth it if room is lacking for a sixteenth of the lessons,
-// and for a pixel more for each cell that the strips have placed.
+// and for a pixel more for each cell that the strips have placed. It also has to be lacking for
+// more than the lessons would then have to learn again.
 fn needs_room(found: [Cell], packed: [PackedStrip], dictionary: Dictionary) -> Bool {
   placed = packed.sum(strip => strip.placements.size)
-  unfamiliar_areas(found, dictionary).1 > found.sum(cell => cell.box.area()) / 16 + placed
+  lacking = unfamiliar_areas(found, dictionary).1
+  lacking > found.sum(cell => cell.box.area()) / 16 + placed and lacking > familiar_area(found)
+}
+
+// The area of the different renditions among the cells.
+fn familiar_area(found: [Cell]) -> Int {
+  var seen = Set<Int>(), area = 0
+  for cell in found {
+    if cell.rendition is some(number) and seen.add(number) { area += cell.box.area() }
+  }
+
+  area
 }
 
 fn unfamiliar_area(cell: Cell) -> Int {
