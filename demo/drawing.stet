@@ -122,3 +122,38 @@ pub fn scroll(edit screen: Screen, pane: Pane, from: Screen, right: Int, down: I
     screen.rgb[3 * (y * screen.width + left)..][..size].copy_from(row)
   }
 }
+
+// Copies all of a smaller screen, with its top left corner here.
+pub fn place(edit screen: Screen, left: Int, top: Int, window: Screen) {
+  for y in 0..window.height {
+    row = window.rgb.chunk(y, 3 * window.width)
+    screen.rgb[3 * ((top + y) * screen.width + left)..][..row.size].copy_from(row)
+  }
+}
+
+// Each pixel is a mix of the four nearest, as when a display scales an old program's window.
+pub fn enlarged(small: Screen, width: Int, height: Int) -> Screen {
+  var screen = blank(width, height, 0)
+  for y in 0..height {
+    (above, below, down) = nearest_two(y, height, small.height)
+    (upper, lower) =
+      (small.rgb.chunk(above, 3 * small.width), small.rgb.chunk(below, 3 * small.width))
+    for x in 0..width {
+      (left, right, across) = nearest_two(x, width, small.width)
+      for channel in 0..3 {
+        (a, b) = (3 * left + channel, 3 * right + channel)
+        high = (128 - across) * upper[a] + across * upper[b]
+        low = (128 - across) * lower[a] + across * lower[b]
+        screen.rgb[3 * (y * width + x) + channel] = u8(((128 - down) * high + down * low) >> 14)
+      }
+    }
+  }
+
+  screen
+}
+
+// Returns the small places on each side of a large one, and the second's share out of 128.
+fn nearest_two(at: Int, size: Int, small_size: Int) -> (Int, Int, Int) {
+  center = max(64 * (2 * at + 1) * small_size / size - 64, 0)
+  (center / 128, min(center / 128 + 1, small_size - 1), center % 128)
+}

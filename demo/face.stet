@@ -1,5 +1,7 @@
 // Draws text in a real renderer's characters.
+import random
 import ../smoothtext { Screen }
+import ./drawing { blank }
 import ./ppm
 
 // Cairo and FreeType drew these in white on black, in DejaVu Sans and Sans Mono with slight
@@ -13,6 +15,8 @@ pub table Face       | characters: Str              | advances: Str             
   digits_14          | "0123456789."                | "99999999994"                | 4
   subpixel_digits_14 | "0123456789."                | "99999999994"                | 4
 }
+
+pub const paper: u32 = 0x10_12_18
 
 const tiles_ppm: [u8] = embed "../samples/dejavu.ppm"
 const tiles: Screen = ppm.read(tiles_ppm) else panic("the sample is a PPM file")
@@ -36,6 +40,25 @@ pub fn Face.draw(self, edit screen: Screen, left: Int, baseline: Int, text: Str,
     draw_tile(edit screen, pen - pen_left, baseline - pen_top, first + place, ink)
     pen += @advances[place].to_digit(16) else panic("an advance is a hex digit")
   }
+}
+
+// Fills a screen with words of 2 to 9 random letters. Each seed gives other words.
+pub fn Face.draw_words(self, width: Int, height: Int, line_height: Int, seed: Int) -> Screen {
+  var screen = blank(width, height, paper), rng = random.new(seed)
+  for baseline in pen_top..height by line_height {
+    var line = ""
+    while line.size < width / 3 {
+      for _ in 0..rng.between(2, 9) {
+        line.push_char(Char(@characters[rng.below(@characters.size)]))
+      }
+
+      line.add(" ")
+    }
+
+    @draw(edit screen, pen_left, baseline, line, 0xe0_e0_e0)
+  }
+
+  screen
 }
 
 // Each channel has a coverage of its own, and the ink's share is rounded apart, as Cairo's is.

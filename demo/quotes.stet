@@ -2,7 +2,7 @@
 import random { Rng }
 import ../smoothtext { Screen }
 import ./drawing { blank, fill }
-import ./face { Face }
+import ./face { Face, paper }
 
 // What happens to a field: it's drawn afresh, or only its cents or its color change.
 pub type Change = afresh | cents | color
@@ -21,8 +21,6 @@ pub data Style {
   share: F64 = 1.0,
   change: Change = :afresh,
 }
-
-pub const paper: u32 = 0x10_12_18
 
 pub fn any_style(edit rng: Rng, width: Int, height: Int) -> Style {
   inks: List<u32> = [0xff_ff_ff, 0xff_e0_40, 0x60_c0_ff]

@@ -1,0 +1,5 @@
+#!/bin/sh
+set -e
+
+stet build bench/windows.stet -o tmp/windows
+tmp/windows
