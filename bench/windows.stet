@@ -2,6 +2,7 @@
 // restored, takes a second, or pays for the window again.
 import ../demo/drawing { blank, enlarged, place }
 import ../demo/face { Face }
+import ../demo/page { Prose }
 import ../demo/quotes { Quotes, Style }
 import ../smoothtext { Screen }
 import ./ends { Ends }
@@ -53,4 +54,24 @@ fn check_enlarged_windows() {
   }
 }
 
-fn main() { check_enlarged_windows() }
+fn check_subpixel_panes() {
+  changing = Prose { width: 1920, vocabulary: 3000, gap: 1 }
+  for gap in [1, 0] {
+    still = Prose { width: 1920, gap }.draw(line => line)
+    check(
+      "prose",
+      still,
+      12,
+      number => changing.draw(line => 1000 * number + line),
+      paper: 0xff_ff_ff,
+    )
+  }
+
+  pane = Face.subpixel_mono_11.draw_words(1920, height, 14, 1)
+  check("small words", pane, 8, number => Face.sans_11.draw_words(1920, height, 14, 100 + number))
+}
+
+fn main() {
+  check_enlarged_windows()
+  check_subpixel_panes()
+}
