@@ -11,6 +11,7 @@
 8. With an allowance that holds it, an unchanged screen of up to 4K costs at most 256 bytes.
 9. Neither end keeps more of the last screen than I allowed.
 10. A screen that I'm told started a series opens alone, even with no allowance, and the rest of its series then opens in order.
+11. With an allowance, an area that stays still costs next to nothing, whatever changes beside it. With the default memory limit, a later screen takes at most a tenth more than it would with that area blank throughout, plus 2% of what the area takes alone. Those sizes are tested and not guaranteed.
 
 ## Other rules
 - A full screen is 3840 × 2160, and a larger one takes longer in proportion. A pixel is three bytes, with no alpha channel. The caller picks the memory limit.

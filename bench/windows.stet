@@ -1,9 +1,12 @@
 // Packs series that have a still window beside a pane that changes. It fails if a screen isn't
 // restored, takes a second, or pays for the window again.
-import ../demo/drawing { blank, enlarged, place }
+import error
+import random { Rng }
+import ../demo/desk { Content, Desk, Habits }
+import ../demo/drawing { Pane, blank, enlarged, place }
 import ../demo/face { Face }
-import ../demo/page { Prose }
-import ../demo/quotes { Quotes, Style }
+import ../demo/page { Prose, any_prose }
+import ../demo/quotes { Quotes, Style, any_style }
 import ../smoothtext { Screen }
 import ./ends { Ends }
 
@@ -71,7 +74,82 @@ fn check_subpixel_panes() {
   check("small words", pane, 8, number => Face.sans_11.draw_words(1920, height, 14, 100 + number))
 }
 
+// What a pane shows. Only a board's prices and a desk's may stay from one screen to the next.
+type Showing = words(Face, Int) | scaled(Face, Int) | prose(Prose) | prices(Quotes) | other(Desk)
+
+fn any_showing(edit rng: Rng, across: Int, down: Int) -> (Showing, Text) {
+  (font, seed) = (Face.all[rng.below(4)], rng.below(1 << 30))
+  match rng.below(9) {
+    0 | 1 => {
+      line_height = rng.between(14, 18)
+      (:words(font, line_height), "{font} on lines of {line_height}")
+    }
+    2 | 3 => {
+      percent = [110, 125, 150, 175, 200][rng.below(5)]
+      (:scaled(font, percent), "{font} at {percent}%")
+    }
+    4 | 5 => {
+      prose = Prose { ..any_prose(edit rng), width: across, height: down }
+      (:prose(prose), "{prose}")
+    }
+    6 | 7 => {
+      style = any_style(edit rng, across, down)
+      (:prices(Quotes.new(seed, style)), "{style}")
+    }
+    else => {
+      habits = Habits { content: Content.all[rng.below(Content.all.size)], is_replaced: 1.0 }
+      var desk = Desk.new(seed, across, down)
+      desk.add(Pane { left: 0, top: 0, width: across, height: down }, habits)
+      (:other(desk), "{habits.content}")
+    }
+  }
+}
+
+fn Showing.next(edit self, across: Int, down: Int, seed: Int) -> Screen {
+  match edit self {
+    :words(font, line_height) => font.draw_words(across, down, line_height, seed)
+    :scaled(font, percent) => enlarged(
+      font.draw_words(100 * across / percent, 100 * down / percent, 16, seed),
+      across,
+      down,
+    )
+    :prose(prose) => prose.draw(line => 1000 * seed + line)
+    :prices(quotes) => quotes.next_screen()
+    :other(desk) => desk.next_screen()
+  }
+}
+
+// The window is to the left or right of the pane, or above or below it, and has a tenth to nine
+// tenths of the screen.
+fn check_any(seed: Int) {
+  var rng = random.new(seed)
+  (is_beside, is_first) = (rng.chance(0.7), rng.chance(0.5))
+  whole = if is_beside { width } else { height }
+  size = rng.between(whole / 10, 9 * whole / 10)
+  (start, pane_start) = if is_first { (0, size) } else { (whole - size, 0) }
+  (places, window_size, pane_size) = if is_beside {
+    (Places { window: (start, 0), pane: (pane_start, 0) }, (size, height), (whole - size, height))
+  } else {
+    (Places { window: (0, start), pane: (0, pane_start) }, (width, size), (width, whole - size))
+  }
+
+  var (still, still_name) = any_showing(edit rng, window_size.0, window_size.1)
+  var (changing, name) = any_showing(edit rng, pane_size.0, pane_size.1)
+  window = still.next(window_size.0, window_size.1, 0)
+  check(
+    "series {seed}: {still_name} in {window_size} at {places.window}, beside {name}",
+    window,
+    6,
+    number => changing.next(pane_size.0, pane_size.1, number),
+    places,
+  )
+}
+
+// Takes the first seed and the number of series to draw.
 fn main() {
+  [first, count] =
+    Env.args().filter_map(arg => arg.to_int()) else fail error.other("give two numbers")
+  for seed in first..first + count { check_any(seed) }
   check_enlarged_windows()
   check_subpixel_panes()
 }

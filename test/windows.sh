@@ -2,4 +2,4 @@
 set -e
 
 stet build bench/windows.stet -o tmp/windows
-tmp/windows
+tmp/windows 0 12
