@@ -626,6 +626,14 @@ test "only what changed is paid for, even if it's one level of one pixel" {
   expect ends.send(screen) < 150 and ends.packer.pixels_taken > 5980
 }
 
+// A strip this small may have only a move or two.
+test "a thin screen is restored, however many parts of it stayed" {
+  var ends = Ends.new(memory_limit: 0), screen = noise(each(27, 31, 63, 127), 1, 1)
+  _ = ends.send(screen)
+  for x in 13..screen.width by each(14, 17) { screen.rgb[3 * x] ^= 1 }
+  _ = ends.send(screen)
+}
+
 test "characters that are taken aren't counted, and those that changed are still recognized" {
   var ends = Ends.new(), screen = noise(200, 60, 1)
   font = Font.new(16)

@@ -101,7 +101,7 @@ fn check_floor() {
 
   Console.print("48 screens of the floor: {sum.with_commas()} bytes")
   expect_that(sum <= 2_400_000, "they're within 2,400,000 bytes")
-  expect_that(plain_sum == 22_748_079, "no allowance gives the bytes that it always did")
+  expect_that(plain_sum == 22_748_082, "the floor takes 22,748,082 bytes with no allowance")
 }
 
 fn check_allowances() {

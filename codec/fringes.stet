@@ -27,8 +27,15 @@ fn Tally.edges(self) -> Int { @bluer + @redder + @gray + @unsure }
 fn Tally.is_plainly_gray(self) -> Bool { @gray >= 16 + 3 * (@edges() - @gray) }
 
 // Whether much of a screen's text has subpixel smoothing. Noise leans both ways, and cancels out.
-pub fn is_page(picture: Picture) -> Bool {
-  tallies(picture, _ => true).any(tally => {
+pub fn is_page(picture: Picture) -> Bool { has_fringes(tallies(picture, _ => true)) }
+
+// The same, of the text that differs from the last screen's.
+pub fn is_page_where_changed(picture: Picture, last: Picture) -> Bool {
+  has_fringes(tallies(picture, at => color_at(picture.rgb, at) != color_at(last.rgb, at)))
+}
+
+fn has_fringes(seen: [Tally]) -> Bool {
+  seen.any(tally => {
     fringes = (tally.bluer - tally.redder).abs() + tally.unsure
     fringes >= 8 and 4 * fringes >= tally.edges()
   })

@@ -196,7 +196,7 @@ pub simd fn write(
 
       // On a page, even a blend's plain pixels often beat a mask that nearly fits. Then it gets its
       // own.
-      has_fringes = is_page and not is_blend(cell.colors, chooser.draft.pixels)
+      has_fringes = not is_blend(cell.colors, chooser.draft.pixels)
       is_worth_a_mask = if has_fringes { learns_all } else { is_page }
       last_ink = chooser.trail.last.colors.ink
       if has_fringes { cell.colors = steadied(cell.colors, last_ink) }
@@ -254,6 +254,7 @@ pub simd fn write(
 // Guesses how many bytes one strip's cells add to the lessons. The other strips will have taught
 // the odds, so the familiar cells are written twice, and the second time counts.
 pub simd fn likely_size(found: [Cell], picture: Picture, dictionary: Dictionary) -> Int {
+  if found.is_empty() { return 0 }
   var writer = Writer.new(heading.slot_count), taught = 0
   for _ in 0..2 {
     taught = writer.size()
@@ -267,7 +268,12 @@ pub simd fn likely_size(found: [Cell], picture: Picture, dictionary: Dictionary)
     }
   }
 
-  var seen = Set<u32>(), size = writer.size() - taught
+  writer.size() - taught + learning_size(found, dictionary)
+}
+
+// The part of that guess that's for unfamiliar cells.
+pub fn learning_size(found: [Cell], dictionary: Dictionary) -> Int {
+  var seen = Set<u32>(), size = 0
   for cell in found {
     if cell.rendition is not none { continue }
     is_copy = not seen.add(cell.hash) and dictionary.renditions.could_hold(1, cell.box.area())

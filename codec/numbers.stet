@@ -73,6 +73,9 @@ const max_width = 32
 const learned_width = 11
 pub const number_slots = max_width + (2 << learned_width)
 
+// The numbers below this have odds of their own.
+pub const learned_count = (2 << learned_width) - 1
+
 // Codes the width of value + 1 in unary, and then its lower bits. Each number below 4,095 has odds
 // of its own, so one that's common becomes cheap.
 pub simd fn code_number<C: Coder>(edit coder: C, slots: Int, value: Int) -> Int {

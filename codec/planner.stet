@@ -83,6 +83,14 @@ pub simd fn plan(
   }
 
   var chosen = List<Move>(), nearby = List.filled(picture.width.ceil_div(64), List<Shift>())
+  for box in still_columns(picture, last, strip) {
+    if worth_of(box, worth) >= min_worth and chosen.size < moves.max_count(strip) {
+      planner.tried.add(box)
+      planner.taken.add(box)
+      chosen.push(Move { box, shift: still })
+    }
+  }
+
   var credits = List.filled(nearby.size, max_credit)
   for y in strip.top..strip.bottom {
     if y == strip.top or y % tile == 0 { guess_shifts(scrolls, y, edit nearby) }
@@ -113,8 +121,51 @@ pub simd fn plan(
     }
   }
 
-  chosen.sort_by_int(move => (move.box.top << 16) + move.box.left)
-  chosen
+  in_order(chosen)
+}
+
+// A box that has stayed is wide or large if it's one part in this many of its strip.
+pub const window_share = 8
+
+// Returns the wide parts of a strip that have stayed from its top to its bottom. They come first,
+// or boxes that grow from beside them would cut them into slices.
+fn still_columns(picture: Picture, last: Picture, strip: Rect) -> List<Rect> {
+  // A few rows rule out most of a strip.
+  still_parts(picture, last, strip, 16).flat_map(part => still_parts(picture, last, part, 1))
+}
+
+// Cuts a box at the columns that have changed in every `step`th row, and returns the wide parts.
+simd fn still_parts(picture: Picture, last: Picture, box: Rect, step: Int) -> List<Rect> {
+  var changed = List.filled(box.width().ceil_div(64), u64(0))
+  for y in box.top..box.bottom by step {
+    for block, edit bits in changed {
+      at = y * picture.width + box.left + 64 * block
+      bits |= unlike(picture, at, last, at)
+    }
+  }
+
+  var parts = List<Rect>(), start = 0
+  for x in 0..=box.width() {
+    if x < box.width() and (changed[x / 64] >> (x % 64)) & 1 == 0 { continue }
+    if window_share * (x - start) >= picture.width {
+      parts.push(Rect { ..box, left: box.left + start, right: box.left + x })
+    }
+
+    start = x + 1
+  }
+
+  parts
+}
+
+// Puts moves in the order that they're written in.
+pub fn in_order(take chosen: List<Move>) -> List<Move> {
+  var sorted = chosen
+  sorted.sort_by_int(move => (move.box.top << 16) + move.box.left)
+  sorted
+}
+
+pub inline fn worth_of(box: Rect, worth: Cover) -> Int {
+  worth.count(box) + box.area() / pixels_per_worth
 }
 
 // Lists the shifts to try in each block of a row of tiles. A tile at a pane's edge may have no
@@ -155,7 +206,7 @@ simd fn Planner.best_move(edit self, x: Int, y: Int, shifts: [Shift]) -> (Move, 
   var best: (Move, Int)? = none
   for shift in shifts {
     box = @grow(x, y, shift) else continue
-    gain = @worth.count(box) + box.area() / pixels_per_worth
+    gain = worth_of(box, @worth)
     if gain > (best?.1 else -1) { best = (Move { box, shift }, gain) }
   }
 

@@ -9,6 +9,7 @@ import ./fringes
 import ./layout { Placement, are_within }
 import ./lessons { Forgetting, Full }
 import ./moves { Move }
+import ./numbers
 import ./packet { Header, Kind, Packet }
 import ./picture { Picture }
 import ./strips { PackedStrip, Strips }
@@ -95,7 +96,8 @@ fn try_to_pack(
   Picture { width, height, .. } = picture
   cut = Strips { width, height }
   var packed = List<PackedStrip>()
-  is_page = pack_strips(picture, last, dictionary, edit packed)
+  is_page =
+    pack_strips(picture, last, dictionary, edit packed) or needs_high_odds(packed, dictionary)
   taught = lessons.write(picture, is_page, edit packed, edit dictionary)
   for edit strip in packed {
     for cell in strip.recolored {
@@ -159,6 +161,7 @@ fn pack_strips(
 ) -> Bool {
   cut = Strips { width: picture.width, height: picture.height }
   has_fringes = fringes.is_page(picture)
+    or (last is some(kept) and fringes.is_page_where_changed(picture, kept))
   packed =
     parallel.filled_by(cut.count(), number => strips.pack(picture, number, dictionary, has_fringes))
 
@@ -204,13 +207,14 @@ fn sift_again(picture: Picture, is_page: Bool, dictionary: Dictionary, edit pack
 const spare_bytes = 6000
 
 // Packing a page is slower, and a board of prices can do without it. It leaves little text behind,
-// and either most of its cells have stayed since the last screen, or it has few different ones.
+// and either most cells have stayed in the parts that changed, or it has few different ones.
 fn is_a_board(packed: [PackedStrip]) -> Bool {
   if packed.any(strip => strip.needs_leftovers) or packed.sum(strip => strip.waste) > spare_bytes {
     return false
   }
 
-  if packed.sum(strip => strip.carried - strip.for_lessons.size) > 0 { return true }
+  stayed = packed.sum(strip => strip.turnover.kept + strip.turnover.recolored)
+  if stayed > packed.sum(strip => strip.for_lessons.size) { return true }
 
   var hashes = Set<u32>()
   packed.all(
@@ -218,6 +222,15 @@ fn is_a_board(packed: [PackedStrip]) -> Bool {
       cell => not hashes.add(cell.hash) or hashes.size <= strips.few_masks
     )
   )
+}
+
+// High mask numbers have no odds until there has been a page, and take about two bytes each. A
+// still window may have used up the low ones. So the next screen that has little to learn becomes a
+// page.
+fn needs_high_odds(packed: [PackedStrip], dictionary: Dictionary) -> Bool {
+  if dictionary.has_pages or dictionary.masks.size <= numbers.learned_count { return false }
+  cells = packed.flat_map(strip => strip.for_lessons)
+  8 * Set.of(cells.filter(cell => cell.rendition is none).map(cell => cell.hash)).size <= cells.size
 }
 
 // Moves may bring a strip's waste under the usual slack, and yet leave it larger than its leftovers

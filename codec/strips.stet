@@ -124,12 +124,20 @@ pub fn pack(
   usual = pack_carrying(:cells, picture, number, dictionary, is_page, sifting, moves)
   if usual.carried == 0 or not usual.turnover.is_busy() { return usual }
 
+  // Where the backdrop and the new characters take nearly all the bytes, they take the time too.
+  if 16 * (usual.bytes.size - usual.backdrop_size) < usual.fixed_size(dictionary) { return usual }
+
   by_words = pack_carrying(:words, picture, number, dictionary, is_page, sifting, moves)
   if by_words.likely_size(picture, dictionary) < usual.likely_size(picture, dictionary) {
     by_words
   } else {
     usual
   }
+}
+
+// About what its backdrop and its unfamiliar cells take, however the others are coded.
+pub fn PackedStrip.fixed_size(self, dictionary: Dictionary) -> Int {
+  @backdrop_size + lessons.learning_size(@for_lessons, dictionary)
 }
 
 pub fn PackedStrip.likely_cell_size(self, picture: Picture, dictionary: Dictionary) -> Int {
@@ -236,12 +244,14 @@ simd fn leave_out_taken(
   edit found: List<Cell>,
 ) -> (Cover, Int) {
   taken = cover_of(moves, strip)
-  carrier.give_up(cover_of(moves.filter(move => move.shift != still), strip))
+  scrolled = cover_of(moves.filter(move => move.shift != still), strip)
+  carrier.give_up(scrolled)
 
-  // A piece that the strip's top has cut off can't be followed from the last screen, and later ones
+  // A piece that the strip's top has cut off can't be followed if it scrolled, and later screens
   // wouldn't find it again among the cells that they carry over.
   found.retain(
-    cell => (not is_page and cell.box.top == strip.top) or is_needed(cell, picture, taken)
+    cell => (not is_page and cell.box.top == strip.top and scrolled.count(cell.box) > 0)
+      or is_needed(cell, picture, taken)
   )
 
   var hidden = copy taken, taken_count = 0

@@ -1,16 +1,16 @@
 // Decides what each strip takes from the last screen. A strip is first packed without moves, which
-// shows where its bytes go. It's then packed with some, and keeps them only if they pay. This only
-// makes choices.
+// shows where its bytes go. It's then packed with its still windows, and then with other moves too,
+// and keeps each only if they pay. This only makes choices.
 import parallel
 import ./color { mix }
 import ./cover { Cover }
 import ./dictionary { Dictionary }
 import ./geometry { Rect }
-import ./moves { Move, Shift }
+import ./moves { Move, Shift, still }
 import ./picture { Picture }
 import ./planner
 import ./renditions { Renditions }
-import ./scrolls
+import ./scrolls { Scrolls }
 import ./sift { looks_like_character }
 import ./strips { PackedStrip, Strips }
 import ./finder { Cell }
@@ -34,69 +34,132 @@ pub fn take_what_pays(
   can_learn_all = could_hold_all(packed, dictionary.renditions)
   lasting = if can_learn_all { strips_in_layout(packed, dictionary) } else { 0 }
   var options = parallel.filled_by(packed.size, number => {
-    without = packed[number]
     strip = cut.strip(number)
+
+    // While a page keeps changing it carries nothing over, so the layout is no use to it.
+    is_carrying = not has_fringes or packed[number].carried > 0
     view = View {
       picture,
       last,
+      number,
       strip,
-      renditions: dictionary.renditions,
+      dictionary,
+      has_fringes,
       busy: planner.busy_pixels(picture, strip),
       can_learn_all,
-      is_lasting: number < lasting,
+      is_lasting: number < lasting and is_carrying,
     }
 
-    worths = lesson_worths(without, view)
-    (hidden, cells) = mark_cells(without, worths, view)
-    discount = if without.waste > 0 { leftover_discount } else { 1 }
-    (worth, least) = (cells.joined(view.busy, hidden), min_worth * discount)
-    planned = planner.plan(picture, last, guesses, strip, view.busy, worth, least)
-    chosen = without_crumbs(planned, worth, cells, least)
-    if chosen.is_empty() { return none }
-
-    var taking = strips.pack(picture, number, dictionary, has_fringes, :usual, chosen)
-    taking.waste = waste_with_moves(without, taking, has_fringes)
-    saved_behind = (without.backdrop_size - taking.backdrop_size) / discount
-    on_cells = cell_bytes(without, worths)
-    saved_on_cells = min(
-      on_cells - cell_bytes(taking, lesson_worths(taking, view)),
-      chosen.sum(move => cells.count(move.box)),
-    )
-
-    // What's left to the lessons may cost more for each cell, if the moves break up its words.
-    saved_now =
-      without.likely_cell_size(picture, dictionary) - taking.likely_cell_size(picture, dictionary)
-
-    // Any move may change what the dictionary learns and when it forgets, which a small gain isn't
-    // worth.
-    gain = saved_behind + min(saved_on_cells, saved_now) - moves.write([(strip, chosen[..])]).size
-    if gain <= on_cells / 8 { return none }
-    thins_lessons = 8 * taking.for_lessons.size < 7 * without.for_lessons.size
-    some(Gainful { taking, gain, thins_lessons })
+    view.options(packed[number], guesses)
   })
+
+  for number, edit option in options {
+    if option.with_windows.take() is some(taking) { packed[number] = taking }
+  }
 
   may_thin =
     can_learn_all or has_fringes or is_worth_thinning(packed, options, dictionary.renditions)
   for number, edit option in options {
-    if option.take() is some(found) and (may_thin or not found.thins_lessons) {
+    if option.with_more.take() is some(found) and (may_thin or not found.thins_lessons) {
       packed[number] = found.taking
     }
   }
 }
 
+// A strip with just its windows, and with other moves too, as far as each pays.
+data Options { with_windows: PackedStrip?, with_more: Gainful? }
+
 // A strip with moves, and about how many bytes they save.
 data Gainful { taking: PackedStrip, gain: Int, thins_lessons: Bool }
+
+simd fn View.options(self, without: PackedStrip, guesses: Scrolls) -> Options {
+  discount = if without.waste > 0 { leftover_discount } else { 1 }
+  least = min_worth * discount
+  Marks { cost, worth, cells } = @marks(without)
+  planned = planner.plan(@picture, @last, guesses, @strip, @busy, cost, least)
+  useful = planned.filter(move => planner.worth_of(move.box, worth) >= least)
+  var windows = planned.filter(move => @is_window(move, cost))
+  var others =
+    without_crumbs(useful, worth, cells, least).filter(move => not @is_window(move, cost))
+
+  // A heavy strip is too slow to pack twice more, and a few bad moves hardly matter in it.
+  if not windows.is_empty() and without.fixed_size(@dictionary) > @strip.area() / 16 {
+    (windows, others) = (planner.in_order(windows + others), [])
+  }
+
+  var with_windows: PackedStrip? = none
+  if not windows.is_empty() {
+    taking = @pack(without, windows)
+    if @saving(without, taking, discount).sum() > 0 { with_windows = taking }
+  }
+
+  // The other moves have to pay for themselves, as they would if the windows were blank.
+  if others.is_empty() { return Options { with_windows, with_more: none } }
+  before = with_windows else without
+  taking = @pack(without, planner.in_order(before.moves + others))
+  saving = @saving(before, taking, discount)
+  var gain = saving.sum(), least_gain = 0
+  if with_windows is none {
+    on_cells = cell_bytes(without, self)
+    saved = min(on_cells - cell_bytes(taking, self), others.sum(move => cells.count(move.box)))
+
+    // A strip's first move may change what the dictionary learns and when it forgets, which a small
+    // gain isn't worth.
+    (gain, least_gain) = (saving.elsewhere + min(saving.on_cells, saved), on_cells / 8)
+  }
+
+  if gain <= least_gain { return Options { with_windows, with_more: none } }
+  thins_lessons = 8 * taking.for_lessons.size < 7 * before.for_lessons.size
+  Options { with_windows, with_more: Gainful { taking, gain, thins_lessons } }
+}
+
+// This is about 200 familiar characters.
+const window_cost = 400
+
+// A *window* is a large box that has stayed. It's taken if that pays on this screen, since there
+// may never be a need to learn it. A smaller box counts if it costs a lot, unless taking it could
+// leave the rare characters of a board to crowd out the common ones.
+inline fn View.is_window(self, move: Move, cost: Cover) -> Bool {
+  if move.shift != still { return false }
+  planner.window_share * move.box.area() >= @strip.area()
+    or ((@can_learn_all or @has_fringes) and cost.count(move.box) >= window_cost)
+}
+
+fn View.pack(self, without: PackedStrip, chosen: [Move]) -> PackedStrip {
+  var taking = strips.pack(@picture, @number, @dictionary, @has_fringes, :usual, chosen)
+  taking.waste = waste_with_moves(without, taking, @has_fringes)
+  taking
+}
+
+// In bytes of this screen. `elsewhere` is on the backdrop, less what the moves themselves add.
+data Saving { on_cells: Int, elsewhere: Int }
+
+fn Saving.sum(self) -> Int { @on_cells + @elsewhere }
+
+fn View.saving(self, before: PackedStrip, after: PackedStrip, discount: Int) -> Saving {
+  Saving {
+    on_cells: before.likely_cell_size(@picture, @dictionary)
+      - after.likely_cell_size(@picture, @dictionary),
+    elsewhere: (before.backdrop_size - after.backdrop_size) / discount
+      + @moves_size(before.moves)
+      - @moves_size(after.moves),
+  }
+}
+
+fn View.moves_size(self, chosen: [Move]) -> Int {
+  if chosen.is_empty() { 0 } else { moves.write([(@strip, chosen)]).size }
+}
 
 // If the characters can't all be learned, the first get the room. Those that moves leave are the
 // rare ones, which may then crowd out the common ones below. That may cost each copy this much,
 // on this screen and the next together.
 const crowding_cost = 4
 
-fn is_worth_thinning(packed: [PackedStrip], options: [Gainful?], renditions: Renditions) -> Bool {
+fn is_worth_thinning(packed: [PackedStrip], options: [Options], renditions: Renditions) -> Bool {
   var seen = Set<u32>(), balance = 0
   for number, option in options {
-    if option is some(found) and found.thins_lessons { balance += found.gain }
-    cells: [Cell] = option?.taking.for_lessons else packed[number].for_lessons
+    if option.with_more is some(found) and found.thins_lessons { balance += found.gain }
+    cells: [Cell] = option.with_more?.taking.for_lessons else packed[number].for_lessons
     for cell in cells {
       if not seen.add(cell.hash) and renditions.could_hold(1, cell.box.area()) {
         balance -= crowding_cost
@@ -108,14 +171,16 @@ fn is_worth_thinning(packed: [PackedStrip], options: [Gainful?], renditions: Ren
 }
 
 // A character may be missing from the dictionary or the layout, as after they forget. Taking it
-// then only puts off coding it, and meanwhile every screen needs moves around it. So it's worth
-// nothing, if there's room to remember it from now on. The dictionary has that if `can_learn_all`,
-// and the layout has it too if the strip `is_lasting`.
+// then only puts off coding it, and meanwhile every screen needs moves around it. So outside a
+// window it's worth nothing, if there's room to remember it from now on. The dictionary has that if
+// `can_learn_all`, and the layout has it too if the strip `is_lasting`.
 data View {
   picture: Picture,
   last: Picture,
+  number: Size,
   strip: Rect,
-  renditions: read Renditions,
+  dictionary: read Dictionary,
+  has_fringes: Bool,
   busy: Cover,
   can_learn_all: Bool,
   is_lasting: Bool,
@@ -123,11 +188,6 @@ data View {
 
 inline fn View.has_stayed(self, box: Rect) -> Bool {
   @picture.patch(box).has_same_pixels(@last.patch(box))
-}
-
-// What taking a familiar cell would save, if it isn't carried over.
-inline fn View.known_worth(self, box: Rect) -> Int {
-  if @is_lasting and @has_stayed(box) { 0 } else { known_worth }
 }
 
 // Too little of a strip may show for its text to be seen, so this goes by the strip without moves.
@@ -195,51 +255,68 @@ fn could_hold_all(packed: [PackedStrip], renditions: Renditions) -> Bool {
 }
 
 // The lessons aren't written yet, so this is a low guess.
-fn cell_bytes(packed: PackedStrip, worths: [Int]) -> Int {
-  packed.bytes.size - packed.backdrop_size + worths.sum() / 2
+fn cell_bytes(packed: PackedStrip, view: View) -> Int {
+  packed.bytes.size
+    - packed.backdrop_size
+    + lesson_worths(packed, view).sum(worth => worth else 0) / 2
 }
 
 const known_worth = 2
 
-// Returns what taking each of a strip's lessons would save. An unfamiliar cell costs in proportion
-// to its busy pixels, but its copies don't, if there's a dictionary at all. One that follows its
-// neighbor just as it did the last time costs nothing.
-fn lesson_worths(packed: PackedStrip, view: View) -> List<Int> {
+// Returns what taking each of a strip's lessons would save, or none if that only puts it off. An
+// unfamiliar cell costs in proportion to its busy pixels, but its copies don't, if there's a
+// dictionary at all. One that follows its neighbor just as it did the last time costs nothing.
+fn lesson_worths(packed: PackedStrip, view: View) -> List<Int?> {
   var seen = Set<u32>()
   var next_steps = Map<u32, u32>(), before = (u32(0), 0)
   packed.for_lessons.map(cell => {
     step = mix(cell.hash, u32.wrap(cell.box.left - before.1))
     is_foreseen = replace(edit next_steps.get_or_insert(before.0, 0), step) == step
     before = (cell.hash, cell.box.right)
-    is_copy = not seen.add(cell.hash) and view.renditions.could_hold(1, cell.box.area())
-    if is_copy and is_foreseen { return 0 }
-    if cell.rendition is not none { return view.known_worth(cell.box) }
-    if view.can_learn_all and looks_like_character(view.picture.patch(cell.box), cell.colors) {
-      return 0
+    is_copy = not seen.add(cell.hash) and view.dictionary.renditions.could_hold(1, cell.box.area())
+    if is_copy and is_foreseen { return some(0) }
+    if cell.rendition is not none {
+      return if view.is_lasting and view.has_stayed(cell.box) { none } else { some(known_worth) }
     }
 
-    if is_copy { known_worth } else { max(view.busy.count(cell.box), known_worth) }
+    if view.can_learn_all and looks_like_character(view.picture.patch(cell.box), cell.colors) {
+      return none
+    }
+
+    some(if is_copy { known_worth } else { max(view.busy.count(cell.box), known_worth) })
   })
 }
 
-// Returns what a strip's cells hide, and a bit for about each byte that taking them would save.
-// Those are in the middle of each.
-simd fn mark_cells(packed: PackedStrip, worths: [Int], view: View) -> (Cover, Cover) {
-  var hidden = Cover.new(view.strip), marks = Cover.new(view.strip)
+// Each has a bit for about each byte that taking a strip's pixels would save. A cell's are in its
+// middle, and `cells` has only those. `cost` is like `worth`, but also has those that are put off.
+data Marks { cost: Cover, worth: Cover, cells: Cover }
+
+simd fn View.marks(self, packed: PackedStrip) -> Marks {
+  var hidden = Cover.new(@strip), cells = Cover.new(@strip), put_off = List<Rect>()
   for i, placement in packed.placements {
-    box = placement.box(view.renditions.patch(placement.rendition))
+    box = placement.box(@dictionary.renditions.patch(placement.rendition))
     hidden.add(box)
-    if i >= packed.carried or not view.has_stayed(box) {
-      mark(edit marks, box, view.known_worth(box))
+    if not @has_stayed(box) or (i >= packed.carried and not @is_lasting) {
+      mark(edit cells, box, known_worth)
+    } else if i >= packed.carried {
+      put_off.push(box)
     }
   }
 
+  worths = lesson_worths(packed, self)
   for i, cell in packed.for_lessons {
     hidden.add(cell.box)
-    mark(edit marks, cell.box, worths[i])
+    if worths[i] is some(count) {
+      mark(edit cells, cell.box, count)
+    } else {
+      put_off.push(cell.box)
+    }
   }
 
-  (hidden, marks)
+  worth = cells.joined(@busy, hidden)
+  var cost = copy worth
+  for box in put_off { mark(edit cost, box, known_worth) }
+  Marks { cost, worth, cells }
 }
 
 inline fn mark(edit marks: Cover, box: Rect, count: Int) {
