@@ -73,14 +73,14 @@ fn check_floor() {
     check_loss_of_fifth(edit lossy, number, twenties[0].packed[number - 1], screen)
   }
 
-  for i, size in [20_266_141, 23_229_767] {
+  for i, size in [20_266_914, 23_229_767] {
     expect_that(twenties[i].starts == [1, 21, 41], "every twentieth screen starts a series")
     expect_that(twenties[i].size() == size, "the floor takes {size} bytes")
   }
 
   for recorder in unbroken {
     expect_that(recorder.starts == [1], "there's only one series")
-    expect_that(recorder.size() == 19_696_724, "one series takes 19,696,724 bytes")
+    expect_that(recorder.size() == 19_697_497, "one series takes 19,696,724 bytes")
   }
 }
 

@@ -48,6 +48,7 @@ pub type Finder {
 // Between them, the cells have at most `area_left` pixels. The finder's time is in proportion to
 // `budgeted_area`. Cells that are wholly `taken` from the last screen are to be dropped, so they
 // aren't sifted, and leave the time for those that changed. Those at the strip's top may be kept.
+// No cell reaches into the columns of the `blanks`.
 pub fn Finder.new(
   picture: Picture,
   renditions: read Renditions,
@@ -56,6 +57,7 @@ pub fn Finder.new(
   budgeted_area: Int,
   sifting: Sifting = :usual,
   take taken: Cover? = none,
+  take blanks: List<Rect> = [],
 ) -> Finder {
   Finder {
     picture,
@@ -65,7 +67,7 @@ pub fn Finder.new(
     area_left,
     sift: Sift.new(budgeted_area, sifting),
     taken,
-    outliner: Outliner.new(picture),
+    outliner: Outliner.new(picture, blanks),
     in_debt_until: List.filled(
       picture.width.ceil_div(band_width),
       -max_saved_rows * effort_per_row,

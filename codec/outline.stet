@@ -18,17 +18,22 @@ type Place = Int where -1 <= it <= 1 << 17
 // a bit for each pixel in a window 64 wide, which is set for ink.
 pub type Outliner {
   picture: Picture,
+  blanks: List<Rect>,
   background: Color = 0,
   pub readonly top: Place = 0,
   pub readonly bottom: Place = 0,
   origin: Place = 0,  // The window's left edge.
   rows: [u64; kept_rows] = [0; kept_rows],
+  blank: u64 = 0,                // The columns that are in the blanks.
   inked: u64 = 0,                // The columns that have ink in the line.
   bonded: u64 = 0,               // Those whose ink touches ink on their left.
   pub readonly effort: Int = 0,  // So that the caller can ration attempts that come to nothing.
 }
 
-pub fn Outliner.new(picture: Picture) -> Outliner { Outliner { picture } }
+// It sees no ink in the columns of the `blanks`.
+pub fn Outliner.new(picture: Picture, take blanks: List<Rect> = []) -> Outliner {
+  Outliner { picture, blanks }
+}
 
 // Starts a line with a box's rows, and looks near the box.
 pub inline fn Outliner.start(edit self, background: Color, box: Rect) {
@@ -45,13 +50,17 @@ inline fn Outliner.ink(self, x: Int, y: Int) -> u64 {
 inline fn Outliner.row(self, y: Int) -> u64 { @rows[y & (kept_rows - 1)] }
 
 simd fn Outliner.slide(edit self, origin: Int) {
-  (@origin, @inked, @bonded) = (max(origin, 0), 0, 0)
+  (@origin, @blank, @inked, @bonded) = (max(origin, 0), 0, 0, 0)
+  for box in @blanks {
+    @blank |= bits_between(box.left - @origin, box.right - @origin)
+  }
+
   for y in @top - 1..=@bottom { @load(y) }
   for y in @top..@bottom { @include(y) }
 }
 
 inline fn Outliner.load(edit self, y: Int) {
-  @rows[y & (kept_rows - 1)] = @ink(@origin, y)
+  @rows[y & (kept_rows - 1)] = @ink(@origin, y) & ~@blank
   @effort += 1
 }
 

@@ -51,16 +51,19 @@ inline fn with_row(picture: Picture, y: Int, use: fn([u8])) {
   use(if is_inside { picture.rgb[start..] } else { spare[..] })
 }
 
-// Returns the backdrop, what the cells hide, and the CRC-32C of the strip's pixels.
+// Returns the backdrop, what the cells hide, and the CRC-32C of the strip's pixels. The
+// `unsearched` boxes count as hidden from the start.
 pub simd fn scan(
   picture: Picture,
   strip: Rect,
   edit carrier: Carrier,
   edit finder: Finder,
+  unsearched: [Rect] = [],
 ) -> (backdrop.Writer, Cover, u32) {
   var writer = backdrop.Writer.new(picture.width, picture.at(0, strip.top))
   var survey = Survey.new(strip)
   var cover = Cover.new(strip)
+  for box in unsearched { cover.add(box) }
   var blocks = List.filled(survey.blocks, Block {})
   for y in strip.top..strip.bottom {
     // A line's old cells have to be covered before the finder follows it, down to its periods.

@@ -161,14 +161,23 @@ simd fn pack_carrying(
   strip = strips.strip(number)
   earlier = dictionary.layout.strip(number)
 
+  unsearched = unsearched_boxes(moves, strip)
   taken: Cover? = if moves.is_empty() { none } else { cover_of(moves, strip) }
 
   // A cell can cost much less than a bit, so a reader refuses more of them than would fill the
   // strip.
-  var finder =
-    Finder.new(picture, dictionary.renditions, strip, strip.area(), strips.share(), sifting, taken)
+  var finder = Finder.new(
+    picture,
+    dictionary.renditions,
+    strip,
+    strip.area(),
+    strips.share(),
+    sifting,
+    taken,
+    blanks: unsearched.filter(box => box.height() == strip.height()),
+  )
   var carrier = Carrier.new(picture, dictionary.renditions, strip, earlier, is_page, carrying)
-  (behind, cover, checksum) = scan(picture, strip, edit carrier, edit finder)
+  (behind, cover, checksum) = scan(picture, strip, edit carrier, edit finder, unsearched)
   if carrying is :words { carrier.carry_words(edit finder.cells) }
 
   var packed = PackedStrip { checksum, needs_leftovers: sifting is :later, moves }
@@ -223,6 +232,21 @@ simd fn pack_carrying(
 
   packed.bytes.append(chooser.writer.finish())
   packed
+}
+
+// A character that changed may have the same top rows as before, and has to be found from its top.
+const searched_rows = 16
+
+// Returns the large boxes that have stayed, which aren't searched for characters. Otherwise their
+// text could run into that beside them, and spoil its outlines or use up the finder's effort.
+fn unsearched_boxes(moves: [Move], strip: Rect) -> List<Rect> {
+  moves
+    .filter(move => move.shift == still and 16 * move.box.area() >= strip.area())
+    .map(move => {
+      margin = if move.box.bottom < strip.bottom { searched_rows } else { 0 }
+      Rect { ..move.box, bottom: move.box.bottom - margin }
+    })
+    .filter(box => box.top < box.bottom)
 }
 
 simd fn cover_of(moves: [Move], strip: Rect) -> Cover {

@@ -53,6 +53,26 @@ test "characters across a strip's edge are learned once, kept in place, and move
   expect kept == Counts { reused: 5 } and moved == kept and kept_size < moved_size
 }
 
+// The screen is 400 × 120, and its first 100 columns are taken.
+fn cells_beside_window(rgb: [u8]) -> List<Rect> {
+  window = Move { box: Rect { left: 0, top: 0, right: 100, bottom: 120 }, shift: still }
+  packed =
+    pack(Picture { width: 400, height: 120, rgb }, 0, Dictionary.new(50_000), moves: [window])
+  packed.for_lessons.map(cell => cell.box)
+}
+
+test "characters are lifted as usual where a still window's pixels touch them" {
+  var screen = blank(400, 120, 0x10_10_10)
+  for top in 4..100 by 18 {
+    Font.new(14).draw(edit screen, 96, top, "4096 8.25", 0xff_ff_ff)
+  }
+
+  fill(edit screen, 0, 0, 100, 120, 0x10_10_10)
+  beside_blank = cells_beside_window(screen.rgb)
+  for y in 0..120 { fill(edit screen, 0, y, 100, 1, u32(0x80_80_00 + y)) }
+  expect beside_blank.size == 6 * 8 and cells_beside_window(screen.rgb) == beside_blank
+}
+
 test "strips cover a screen exactly" (width: Side, height: Side) {
   strips = Strips { width, height }
   expect List.filled_by(strips.count(), number => strips.strip(number).area()).sum()
