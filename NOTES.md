@@ -1,5 +1,8 @@
 # Notes
 
+## Open questions
+- Should rule 7 cover a board with more characters in more colors than the dictionary holds? The two formats forget at different screens, so one screen can take up to 4.5 times the first format's bytes. For now README.md gives that as an exception.
+
 ## Rules that must always hold
 1. I get back every pixel that I packed, whatever was on the screen, and even where it differs from the last by one level in one pixel.
 2. A character that has been learned once is recognized in other colors, and then costs me only a number, a position, its colors and any corrections.
@@ -23,22 +26,22 @@
 - The same screens, restarts, limit, allowance and series length always give the same bytes, on any number of cores.
 - Screens that were packed earlier must still unpack, in either format. Any change to the models in codec/, or to what the dictionary keeps, is a change of format. A series may mix STC2 and its extensions, but the first format with none of them.
 - A character may be learned again if it overlaps its neighbor, or if it's drawn at another fraction of a pixel.
-- Text with subpixel smoothing is restored exactly, but is mostly recognized only in colors that it has already appeared in.
-- A screen is a page if about a quarter or more of its text has subpixel smoothing, in any order or direction of subpixels. Text in which only one channel changes, such as green on black, counts too. But it isn't a page if nearly all its text is lifted, and either most cells have stayed since the last screen or there are few different ones.
+- Text with subpixel smoothing is restored exactly, but may be recognized only in colors that it has already appeared in.
+- A screen is a page if about a quarter or more of its text has subpixel smoothing, or of the text that differs from the kept screen's. That's in any order or direction of subpixels. Text in which only one channel changes, such as green on black, counts too. But it isn't a page if nearly all its text is lifted, and either most cells have stayed in the parts that changed or there are few different ones. Once the dictionary has over 4,095 masks, one screen of any text may be packed as a page too.
 - A subpixel board may count as a page when most prices change at once, even if that makes it a little larger.
 - Text on a gradient or a picture, and any mark over 96 pixels high or 256 wide, is coded as plain pixels.
 - The memory limit also covers where the last screen's characters were. That takes an eighth of it, which by default is room for about 128,000. Any others are found afresh on each screen.
-- The dictionary forgets only between screens. If a screen fills a table that was already over half full, it's packed again after forgetting the renditions, or the masks too if they're what ran out. If that happens after about 250,000 pixels of a 4K screen's unfamiliar characters, there's no time to start again, so the next screen forgets instead. A page forgets only if about a sixteenth of it or more lacks room, and then always starts again. New characters that don't fit are coded as plain pixels.
+- The dictionary forgets only between screens. If a screen fills a table that was already over half full, it's packed again after forgetting the renditions, or the masks too if they're what ran out. If that happens after about 250,000 pixels of a 4K screen's unfamiliar characters, there's no time to start again, so the next screen forgets instead. A page forgets only if about a sixteenth of it or more lacks room, and that's more than it would have to learn again. It then always starts again. New characters that don't fit are coded as plain pixels.
 - To keep within the second, a 4K screen gets about 200,000 cells, and unfamiliar ones may cover about half of it. Each strip has an equal share of that. The rest is coded as plain pixels. Copies of an unfamiliar cell count toward that half only if the dictionary has no room to remember them all.
 - If a screen has a great many marks that nearly match known masks, the packer stops looking for masks partway down it, and sooner on a page. Later characters in new colors are then learned again, or coded as plain pixels.
 - An unpacker has no limit on pixels unless I give it one.
 - An unpacker refuses a screen with more than one cell for every 20 pixels, counting a smaller screen as a 4K one. That's twice what a packer lifts.
 - Each end keeps the last screen if its pixels fit in the allowance, at three bytes each. The allocator may round that up to a page. The next may take pixels from it only if it has the same width and height, and is in the same series.
-- Areas that stayed cost next to nothing. So do panes of 256 × 128 or more that scrolled up, down, left or right by up to half their size, at least eight on a screen, even under grid lines or with a few prices changed. Characters in changed areas are still recognized in any colors.
+- Panes of 256 × 128 or more cost next to nothing if they scrolled up, down, left or right by up to half their size, at least eight on a screen, even under grid lines or with a few prices changed. Characters in changed areas are still recognized in any colors.
 - On an idle display of enlarged text, a change of one pixel may go on costing about 1% of the screen alone.
 - With the default memory limit, a later screen of a board of prices takes at most a tenth more than it does alone, plus 2,000 bytes, with an allowance or without, however many prices change. That's tested and not guaranteed.
 - A whole series is at most 2%, plus 100 bytes a screen, larger than the same series with no allowance, if both are cut at the same screens. That's tested and not guaranteed. A rare series misses it, and I accept that.
-- That bound comes first where it clashes with taking what stayed or scrolled. On a board where many prices change at once, characters that stayed or scrolled may be coded as with no allowance, as when the dictionary has just forgotten them.
+- That bound comes first where it clashes with taking what scrolled, or the scattered prices that stayed, but not a still area as in rule 11. On a board where many prices change at once, characters that stayed or scrolled may be coded as with no allowance, as when the dictionary has just forgotten them.
 - Once a series has as many screens as the series length, the next screen starts a new one. The count includes the first screen, and screens of any size. A length of 0 means that a series goes on until I restart it.
 - Rule 8 comes first where it clashes with that. An unchanged screen of up to 4K's pixels, which the allowance holds, stays in the old series if it would take over 256 bytes alone. The next screen that differs then starts a series, and the count begins there. I can restart an idle display by hand.
 - My own restart takes effect at the next screen, even an unchanged one, and the count begins again there. Restarting twice in a row is the same as once.

@@ -55,11 +55,13 @@ An unpacker whose allowance is too small opens a series up to the first screen t
 
 `packer.pixels_taken` says how many of the last screen's pixels came from the one before. Characters that lie wholly in those pixels aren't in `packer.counts`, so an unchanged screen counts none. One that's partly taken is counted as usual if it's coded as a character, and so are a few that are coded again at the top of a strip. Pixels are taken only where that saves bytes, so the number may be well under what stayed: flat areas, and characters that the dictionary keeps in place, cost next to nothing anyway.
 
+An area that stays still is taken whatever changes beside it. Beside changing words, a window of enlarged text that takes 1,430 KB alone adds about 2 KB to each later screen. "What a later screen may take" below has the bound and its exceptions.
+
 A pane of 256 × 128 or more is followed if it scrolls up, down, left or right by a whole number of pixels, up to half its size. Twelve on one screen are tested. What comes into view is paid for, and so are characters that the pane's edge cuts, and pixels that come out from under a grid line. These are packed as with no allowance:
 - A pane that moves diagonally or by a fraction of a pixel, or is zoomed.
 - Text that moves over a gradient, stripes or a picture that stays.
 - Most of a pane under a grid that stays, if the lines are about 10 pixels apart or less. From about 20 it's followed. A small pane that moves sideways may be lost at 16.
-- A pane with very little in it, or a board where about a fifth of the prices change at once. Taking the rest would save too little. So may a pane of text on a board that's mostly changing, if the memory limit can't hold one screen's characters.
+- A pane with very little in it, or the prices that stay on a board where about a fifth change at once. Taking those would save too little. So may a small or scrolling pane of text on a board that's mostly changing, if the memory limit can't hold one screen's characters.
 
 ## Starting a new series every so many screens
 A lost screen takes the rest of its series with it. With a `series_length` of 20, screens 1, 21, 41 and so on each start a series, whatever their sizes. Note the screens for which `packer.started_series` is true, since playback can begin there. Unpackers need no option.
@@ -68,13 +70,13 @@ A series' first screen has the same bytes as if it were packed alone, and the ne
 
 | Series length | No allowance | With one |
 |-|-:|-:|
-| 0 | 22,748,079 | 19,702,025 |
-| 20 | 23,317,348 (+2.5%) | 20,360,491 (+3.3%) |
-| 10 | 24,019,053 (+5.6%) | 21,185,281 (+7.5%) |
-| 5 | 25,063,859 (+10%) | 22,531,867 (+14%) |
-| 1 | 26,430,257 (+16%) | 26,430,257 (+34%) |
+| 0 | 22,748,082 | 19,697,497 |
+| 20 | 23,229,767 (+2.1%) | 20,266,914 (+2.9%) |
+| 10 | 23,826,134 (+4.7%) | 20,983,740 (+6.5%) |
+| 5 | 24,667,345 (+8.4%) | 22,125,115 (+12%) |
+| 1 | 26,430,260 (+16%) | 26,430,260 (+34%) |
 
-With a length of 20, each new series costs about 300 KB there. Six photographs take most of those bytes, so the share is larger for screens that have only text.
+With a length of 20, each new series costs 240 to 290 KB there. Six photographs take most of those bytes, so the share is larger for screens that have only text.
 
 **A series can run past its length while the screen doesn't change.** With an allowance that holds it, an unchanged screen of up to 4K takes at most 256 bytes, and that comes first. So if it would take more alone, it stays in the old series, and the next screen that differs starts the new one. Finding that out takes as long as packing the screen alone, once for each series. Your own `restart()` is never put off, so a recorder can restart an idle display by hand.
 
@@ -83,7 +85,7 @@ A screen is cut into strips, which are packed and unpacked on all the cores.
 
 | Step | Modules in codec/ |
 |-|-|
-| Characters that are where they were on the last screen are checked and kept. | layout, carrier, spots |
+| Characters that are where they were on the last screen are checked and kept. Where many prices change, only whole words may be kept, and the rest are coded as on a new screen. | layout, carrier, spots, turnover |
 | Other characters on a flat background are lifted off the screen as *cells*, each with a background and an ink. No grid or font is needed. | scan, finder, outline, split, sift |
 | A new cell's pixels are unblended into a *mask* of coverage. Masks are hashed by size and center of mass, which hardly depend on color, and more finely where those are crowded. This step runs on one core. | lessons, blend, shape, mask_table |
 | A later cell is a mask's number, a position and colors, with corrections where the blend misses. The corrected pixels are remembered for each pair of colors, as a *rendition*. | matcher, heading, corrections, nudges, renditions, cells |
@@ -105,7 +107,7 @@ With a screen allowance, a strip may also have *moves*, which are boxes that it 
 | A screen that's the same as the kept one is only a header. | kept, series |
 | Hashes of rows and columns, in tiles of 32 pixels, suggest how far each part has scrolled. | scrolls |
 | Boxes are grown for as long as their pixels match exactly. | planner |
-| A strip is packed without moves and then with them, and keeps them if they pay. | taker, moves |
+| A strip is packed without moves, then with its large still boxes, and then with the others too. It keeps those that pay. | taker, moves |
 | Characters that scrolled are moved in the layout too, so that the next screen can keep them. | followers |
 
 codec/packet.stet describes the layout of a packed screen. stc1/ has the first format.
@@ -135,21 +137,23 @@ These 3840 × 2160 screens were drawn by Cairo and FreeType, and each was packed
 
 Content that isn't clean text costs more than in the first format: about a tenth more for a photograph, and a quarter to two fifths more for specks, grain and text that overlaps.
 
-These are 4K pages of 11 px DejaVu Serif with subpixel smoothing, each packed alone. The first three are from demo/page.stet, and the rest were drawn by Cairo in black on white, with unhinted widths.
+These are 4K pages of 11 px DejaVu Serif with subpixel smoothing, each packed alone. The first three are from demo/page.stet, and the rest were drawn by Cairo in black on white, with unhinted widths. Cairo's subpixel screens, here and above, were measured with an earlier packer.
 
 | Page | PNG | First format | Now |
 |-|-:|-:|-:|
-| Random letters with uneven gaps, black on white | 2,472 KB | 1,854 KB | 664 KB in 123 ms |
-| The same in amber on a dark gray | 2,501 KB | 1,498 KB | 547 KB in 105 ms |
+| Random letters with uneven gaps, black on white | 2,472 KB | 1,854 KB | 637 KB in 123 ms |
+| The same in amber on a dark gray | 2,501 KB | 1,498 KB | 529 KB in 105 ms |
 | The same with each word in a random color | 7,982 KB | 7,180 KB | 6,990 KB in 160 ms |
 | Made-up words | 2,000 KB | 1,679 KB | 518 KB in 160 ms |
 | English words | 1,798 KB | 664 KB | 200 KB in 80 ms |
 | An order blotter of letters and digits | 1,898 KB | 901 KB | 314 KB in 67 ms |
 
-With the default memory limit, a page takes at most a tenth more than in the first format, plus 10,000 bytes, alone or in a series. test/full_screen.sh fails otherwise. That bound doesn't cover these kinds of text, which were the only ones to miss it in 750 series that we drew with Cairo in random fonts, sizes and colors:
+With the default memory limit, a page takes at most a tenth more than in the first format, plus 10,000 bytes, alone or in a series, and even if it's prices in colored fields. test/full_screen.sh fails otherwise. That bound doesn't cover these kinds of text, which missed it in series that we drew with Cairo in random fonts, sizes and colors:
 - Letters of 90 px or more, by up to 70%.
 - Text that's barely visible, at a contrast of 16. It may not be seen to be a page, and then takes over twice the bytes.
 - Tiny text that runs over the edges of its fields, on a page that repeats an earlier one. It took 43 KB for the first format's 13 KB.
+
+It can also be missed on a board with more characters in more colors than the dictionary holds, such as 24 px digits in 4 inks on 256 shades. The two formats forget at different screens, and a screen that forgets took up to 4.5 times the first format's bytes.
 
 Nor does it cover what a wallpaper or a photograph adds to a page. A smooth wallpaper can take twice the first format's bytes.
 
@@ -159,17 +163,27 @@ These are later 4K screens of a series, most of them from bench/desks.stet. They
 
 | Screen | No allowance | With one |
 |-|-:|-:|
-| A page of subpixel text, unchanged | 524 KB | 43 bytes in 5 ms |
+| A page of subpixel text, unchanged | 523 KB | 43 bytes in 5 ms |
 | Noise, unchanged | 24,885 KB | 43 bytes in 5 ms |
 | Noise with a new square of 100 × 100 | 24,885 KB | 30 KB in 30 ms |
-| A page that scrolled up by 41 rows | 622 KB | 21 KB in 41 ms |
-| Two panes of text and one of noise, each scrolling its own way | 4,263 KB | 25 KB in 55 ms |
+| A page that scrolled up by 41 rows | 594 KB | 20 KB in 41 ms |
+| Two panes of text and one of noise, each scrolling its own way | 4,240 KB | 25 KB in 55 ms |
 | A desk with prices, a still chart, a blotter and news, whose prices alone take 4.1 KB | 50 KB in 5 ms | 5.6 KB in 14 ms |
 | A screen of bench/series.stet without a photograph | 78 KB in 3 ms | 29 KB in 15 ms |
 
 That last screen unpacks in 5 ms instead of 3. The slowest screens that we could make up take about 0.1 s more with an allowance. Each end holds the kept screen, which is 24.9 MB at 4K, and the packer takes about 14 MB more while it plans. A process with both ends of that series grew from 67 MB to 132 MB.
 
-A series is meant to be at most 2%, plus 100 bytes a screen, larger than with no allowance, if both are cut at the same screens. That's tested and not guaranteed. The packer can't check it, since it would need a second dictionary, so it takes pixels only for a clear gain. No drawn desk of several panes has broken the bound, but about one drawn board of prices in a thousand does. In the last thousand, one went 3.9% over partway through its 50 screens, with the default memory limit. One series that Cairo drew, a ruled board of subpixel prices that sometimes scrolled, was 8.4% larger. The others that we've found are mended, and test/desks.sh keeps them.
+## What a later screen may take
+These bounds are tested and not guaranteed. The first two are for the default memory limit.
+
+**A still area.** With an allowance, a later screen takes at most a tenth more than it would with that area blank throughout, plus 2% of what the area takes alone. Of 710 series that bench/windows.stet drew at random, 39 missed that on some screen, and so did 4 of 80 that Cairo drew. These are the exceptions that we found:
+- What changes beside the area fills the dictionary by itself, as new enlarged text on every screen does. The dictionary then forgets at other screens than it would have. Most such misses are by under a third, but a screen can take four times the bound.
+- The first screen spent the dictionary on the still area, so that the characters beside it are learned later, or from worse masks. Most such misses are by under a tenth, and the worst took 2.7 times the bound on one screen.
+- The window's edge is translucent, and tints the text that changes beside it. That text is then coded as plain pixels, which took up to twice the bound.
+
+**A board of prices.** A later screen takes at most a tenth more than it does alone, plus 2,000 bytes, with an allowance or without, however many prices change. A heat map that takes 30 KB alone takes 29 KB if every price changes, and 21 KB if half do. None of 240 series that bench/boards.stet drew missed that. One of about 360 that Cairo drew did, by 2%. It had 10 px subpixel digits that ran together.
+
+**A whole series.** A series is meant to be at most 2%, plus 100 bytes a screen, larger than with no allowance, if both are cut at the same screens. That's tested and not guaranteed. The packer can't check it, since it would need a second dictionary, so it takes pixels only for a clear gain. No drawn desk of several panes has broken the bound, but about one drawn board of prices in a thousand has, by up to 3.9%. One series that Cairo drew, a ruled board of subpixel prices that sometimes scrolled, was 8.4% larger. test/desks.sh keeps the boards that have been mended.
 
 ## What's proved
 Nothing here proves that packing finishes without a panic. What's proved of a packer holds whenever it does.
@@ -217,6 +231,7 @@ Nothing here proves that packing finishes without a panic. What's proved of a pa
 - A 4K screen packs within a second, alone or in a series whose dictionary keeps filling up. So do generated screens of marks that look alike, in several shapes and with small dictionaries too.
 - A page keeps within its size and its second. This is tested against the first format's packer, on series of pages that are drawn at random, and on one that keeps filling the dictionary.
 - With an allowance, every pixel is restored, an unchanged screen takes at most 256 bytes, small panes are followed, and a 4K screen packs within a second. The 2% bound is tested against a packer with no allowance, on desks and boards that are drawn at random. test/desks.sh runs these.
+- A still area and a board of prices keep within their bounds, on the series that showed the faults and on others that are drawn at random. test/windows.sh and test/boards.sh run these.
 - With a series length or without, a packer gives the same bytes as one that's restarted by hand, and each series opens from its first screen. This is tested on generated series, and by test/series_length.sh at 4K.
 - An unpacker whose allowance is too small opens each series up to the first screen that takes pixels, and refuses the rest of it.
 - The bytes are the same on 1, 2, 3 and 8 cores, or as many as the machine has, with an allowance or without.
