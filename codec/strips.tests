@@ -55,6 +55,8 @@ test "characters across a strip's edge are learned once, kept in place, and move
 
 // The screen is 400 × 120, and its first 100 columns are taken.
 fn cells_beside_window(rgb: [u8]) -> List<Rect> {
+  require rgb.size == 3 * 400 * 120
+
   window = Move { box: Rect { left: 0, top: 0, right: 100, bottom: 120 }, shift: still }
   packed =
     pack(Picture { width: 400, height: 120, rgb }, 0, Dictionary.new(50_000), moves: [window])
