@@ -179,7 +179,7 @@ These bounds are tested and not guaranteed. The first two are for the default me
 **A still area.** With an allowance, a later screen takes at most a tenth more than it would with that area blank throughout, plus 2% of what the area takes alone. Of 710 series that bench/windows.stet drew at random, 39 missed that on some screen, and so did 4 of 80 that Cairo drew. These are the exceptions that we found:
 - What changes beside the area fills the dictionary by itself, as new enlarged text on every screen does. The dictionary then forgets at other screens than it would have. Most such misses are by under a third, but a screen can take four times the bound.
 - The first screen spent the dictionary on the still area, so that the characters beside it are learned later, or from worse masks. Most such misses are by under a tenth, and the worst took 2.7 times the bound on one screen.
-- The window's edge is translucent, and tints the text that changes beside it. That text is then coded as plain pixels, which took up to twice the bound.
+- The area's edge is translucent, and tints the text that changes beside it. That text is then coded as plain pixels, which went over the bound by up to 40%. Beside a sharp edge that cuts through text, the worst was 7%.
 
 **A board of prices.** A later screen takes at most a tenth more than it does alone, plus 2,000 bytes, with an allowance or without, however many prices change. A heat map that takes 30 KB alone takes 29 KB if every price changes, and 21 KB if half do. None of 240 series that bench/boards.stet drew missed that. One of about 360 that Cairo drew did, by 2%. It had 10 px subpixel digits that ran together.
 
