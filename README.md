@@ -148,7 +148,7 @@ These are 4K pages of 11 px DejaVu Serif with subpixel smoothing, each packed al
 | English words | 1,798 KB | 664 KB | 200 KB in 80 ms |
 | An order blotter of letters and digits | 1,898 KB | 901 KB | 314 KB in 67 ms |
 
-With the default memory limit, a page takes at most a tenth more than in the first format, plus 10,000 bytes, alone or in a series, and even if it's prices in colored fields. test/full_screen.sh fails otherwise. That bound doesn't cover these kinds of text, which missed it in series that we drew with Cairo in random fonts, sizes and colors:
+With the default memory limit, a page takes at most a tenth more than in the first format, plus 10,000 bytes, alone or in a series, and even if it's prices in colored fields. test/pages.sh fails otherwise. That bound doesn't cover these kinds of text, which missed it in series that we drew with Cairo in random fonts, sizes and colors:
 - Letters of 90 px or more, by up to 70%.
 - Text that's barely visible, at a contrast of 16. It may not be seen to be a page, and then takes over twice the bytes.
 - Tiny text that runs over the edges of its fields, on a page that repeats an earlier one. It took 43 KB for the first format's 13 KB.
