@@ -1,8 +1,5 @@
 # Notes
 
-## Open questions
-- Should rule 7 cover a board with more characters in more colors than the dictionary holds? The two formats forget at different screens, so one screen can take up to 4.5 times the first format's bytes. For now README.md gives that as an exception.
-
 ## Rules that must always hold
 1. I get back every pixel that I packed, whatever was on the screen, and even where it differs from the last by one level in one pixel.
 2. A character that has been learned once is recognized in other colors, and then costs me only a number, a position, its colors and any corrections.
@@ -10,11 +7,11 @@
 4. The dictionary never takes more memory than I allowed it.
 5. A full screen packs within a second, with a screen allowance or without.
 6. Damaged bytes are refused. They never give me a wrong picture or crash my program.
-7. A page of subpixel text never costs me much more than it did in the first format. With the default memory limit, and at any size up to 4K, that's at most a tenth more plus 10,000 bytes, alone or as any page of a series, even of prices in colored fields. It doesn't cover letters of 90 px or more, barely visible text, text that overruns its fields, or what a wallpaper or a photograph adds.
+7. A page of subpixel text never costs me much more than it did in the first format. With the default memory limit, and at any size up to 4K, that's at most a tenth more plus 10,000 bytes, alone or as any page of a series, even of prices in colored fields. It doesn't cover letters of 90 px or more, barely visible text, text that overruns its fields, a board with more characters in more colors than the dictionary holds, or what a wallpaper or a photograph adds.
 8. With an allowance that holds it, an unchanged screen of up to 4K costs at most 256 bytes.
 9. Neither end keeps more of the last screen than I allowed.
 10. A screen that I'm told started a series opens alone, even with no allowance, and the rest of its series then opens in order.
-11. With an allowance, an area that stays still costs next to nothing, whatever changes beside it. With the default memory limit, a later screen takes at most a tenth more than it would with that area blank throughout, plus 2% of what the area takes alone. Those sizes are tested and not guaranteed.
+11. With an allowance, an area that stays still costs next to nothing, whatever changes beside it. With the default memory limit, a later screen takes at most a tenth more than it would with that area blank throughout, plus 2% of what the area takes alone. Those sizes are tested and not guaranteed, and I accept the exceptions that README.md gives.
 
 ## Other rules
 - A full screen is 3840 × 2160, and a larger one takes longer in proportion. A pixel is three bytes, with no alpha channel. The caller picks the memory limit.
