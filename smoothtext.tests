@@ -4,6 +4,7 @@ import ./demo/board { draw_board }
 import ./demo/collage { Collage }
 import ./demo/desk { Desk, Habits }
 import ./demo/drawing { Font, Pane, Rounding, blank, fill, paste, scroll }
+import ./demo/face { Face }
 import ./demo/ideographs { draw_ideographs }
 import ./demo/page { Prose, draw_page }
 import ./demo/ppm
@@ -74,6 +75,24 @@ test "lines that touch can't be lifted, and are still packed small" {
   expect packed.size < 17_000 and unpack(packed) == page
 }
 
+test "gray text is a page once, when the dictionary has over 4,095 masks" {
+  set_time_limit(120s)
+  (count, kinds) =
+    each((4096, ["STC2", "STCP", "STC2", "STC2"]), (4095, ["STC2", "STC2", "STCP", "STC2"]))
+  var packer = Packer.new(), unpacker = Unpacker.new()
+  for i, kind in kinds {
+    screen = if i == 0 {
+      draw_ideographs(count, 12, 0, 0xff_ff_ff)
+    } else {
+      Face.mono_13.draw_words(640, 480, 16, i)
+    }
+
+    packed = packer.pack(screen)
+    expect packed.starts_with(kind) and unpacker.unpack(packed) == screen
+    expect i > 0 or packer.counts.learned == count
+  }
+}
+
 test "a screen of several strips is restored" {
   // At the largest width, a strip has 16 rows.
   var screen = Screen { width: 65_535, height: 17, rgb: List.filled(3 * 65_535 * 17, u8(9)) }
@@ -116,6 +135,49 @@ test "a refusal names the limit to raise" {
   expect "{UnpackError.needs_allowance(60)}" == "the screen needs a screen_allowance of 60 bytes"
   expect "{UnpackError.too_many_pixels(20)}"
     == "the screen has 20 pixels, which is more than max_pixels"
+}
+
+// Packs 40 × 30 noise with a memory limit of 5,000 and an allowance that just holds it.
+fn small_series(seeds: [Int]) -> List<List<u8>> {
+  var packer = Packer.new(5000, 3600)
+  seeds.map(seed => packer.pack(noise(40, 30, seed)))
+}
+
+test "a screen is refused for its pixels, then its memory, then its allowance, then its order" {
+  (max_pixels, limit, allowance, expected): (Int, Int, Int, UnpackError) = each(
+    (1199, 4999, 3599, :too_many_pixels(1200)),
+    (1200, 4999, 3599, :needs_memory(5000)),
+    (1200, 5000, 3599, :needs_allowance(3600)),
+    (1200, 5000, 3600, :out_of_order),
+  )
+  var unpacker = Unpacker.new(limit, max_pixels, allowance)
+  refused: UnpackError? = {
+    _ = unpacker.unpack(small_series([1, 1])[1])
+    none
+  } catch e {
+    e
+  }
+
+  expect refused == expected
+}
+
+test "a stranger's packets don't lose an unpacker's place" {
+  series = small_series([1, 1])
+  var unpacker = Unpacker.new(5000, 1200, 3600)
+  expect unpacker.unpack(series[0]) == noise(40, 30, 1)
+  expect unpacker.unpack([]) fails :unknown_format
+  expect unpacker.unpack(pack(noise(41, 30, 2), 5000)) fails :too_many_pixels(1230)
+  expect unpacker.unpack(pack(noise(40, 30, 3), 5001)) fails :needs_memory(5001)
+  expect unpacker.unpack(series[1]) == noise(40, 30, 1)
+}
+
+test "an unpacker can rewind to the start of its series, and then has to go on from there" {
+  seeds = [1, 1, 2, 2]
+  series = small_series(seeds)
+  var unpacker = Unpacker.new(screen_allowance: 3600)
+  for i in [0, 1, 2, 0] { expect unpacker.unpack(series[i]) == noise(40, 30, seeds[i]) }
+  expect unpacker.unpack(series[3]) fails :out_of_order
+  for i in [1, 2, 3] { expect unpacker.unpack(series[i]) == noise(40, 30, seeds[i]) }
 }
 
 fn small_board(seed: Int) -> Screen { draw_board(300, 60, Font.new(14, :twice), seed).0 }
@@ -624,6 +686,16 @@ test "only what changed is paid for, even if it's one level of one pixel" {
   at = each(0, 3 * 2950 + 1, 3 * 6000 - 1)
   screen.rgb[at] ^= 1
   expect ends.send(screen) < 150 and ends.packer.pixels_taken > 5980
+}
+
+test "exactly the still half of a screen is taken" {
+  set_time_limit(120s)
+  var ends = Ends.new(921_600, each(default_memory_limit, 0)), screen = noise(640, 480, 1)
+  _ = ends.send(screen)
+  paste(edit screen, Pane { left: 0, top: 0, width: 320, height: 480 }, noise(640, 480, 2))
+  packed = ends.packer.pack(screen)
+  expect packed.starts_with("STCM") and packed.size < 462_000
+  expect ends.packer.pixels_taken == 153_600 and ends.unpacker.unpack(packed) == screen
 }
 
 // A strip this small may have only a move or two.

@@ -8,7 +8,7 @@ import ../demo/face { Face }
 import ../demo/page { Prose, any_prose }
 import ../demo/quotes { Quotes, Style, any_style }
 import ../smoothtext { Screen }
-import ./ends { Ends }
+import ./ends { Ends, expect_that }
 
 const width = 3840
 const height = 2160
@@ -72,6 +72,18 @@ fn check_subpixel_panes() {
 
   pane = Face.subpixel_mono_11.draw_words(1920, height, 14, 1)
   check("small words", pane, 8, number => Face.sans_11.draw_words(1920, height, 14, 100 + number))
+}
+
+// Only an eighth of the text has fringes. That makes a page only if it's seen to be what changed,
+// which takes an allowance.
+fn check_page_by_what_changed(screen_allowance: Int, expected: [(Str, Int)]) {
+  var ends = Ends.new(screen_allowance: screen_allowance)
+  var screen = Face.mono_13.draw_words(1920, 1080, 16, 1)
+  for i, (kind, size) in expected {
+    place(edit screen, 0, 0, Prose { width: 240, height: 1080 }.draw(line => 1000 * (i + 1) + line))
+    packed = ends.check("a column of subpixel text, screen {i + 1}", screen)
+    expect_that(packed.starts_with(kind) and packed.size == size, "it's {kind} of {size} bytes")
+  }
 }
 
 // What a pane shows. Only a board's prices and a desk's may stay from one screen to the next.
@@ -152,4 +164,6 @@ fn main() {
   for seed in first..first + count { check_any(seed) }
   check_enlarged_windows()
   check_subpixel_panes()
+  check_page_by_what_changed(6_220_800, [("STC2", 88_859), ("STCQ", 22_123), ("STCQ", 20_167)])
+  check_page_by_what_changed(0, [("STC2", 88_859), ("STC2", 62_407), ("STC2", 52_217)])
 }
