@@ -30,13 +30,13 @@ pub type Carrier {
 }
 
 // A few cells stay in place by chance, and those cost more than they save, since each breaks up a
-// word. So a page's cells are only carried over if most of them have stayed.
+// word. So on a screen that `has_fringes`, cells are only carried over if most of them have stayed.
 pub fn Carrier.new(
   picture: Picture,
   renditions: read Renditions,
   strip: Rect,
   earlier: [Placement],
-  is_page: Bool = false,
+  has_fringes: Bool = false,
   carrying: Carrying = :cells,
 ) -> Carrier {
   var in_order = spots.by_top(earlier, renditions, strip), tallest = 0
@@ -64,7 +64,7 @@ pub fn Carrier.new(
     }
   }
 
-  if is_page and not have_mostly_stayed(in_order, picture, renditions) {
+  if has_fringes and not have_mostly_stayed(in_order, picture, renditions) {
     in_order.clear()
     successors.fill(gone)
   }

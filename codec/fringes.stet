@@ -26,15 +26,16 @@ fn Tally.edges(self) -> Int { @bluer + @redder + @gray + @unsure }
 // Most screens are, and stopping early keeps them quick.
 fn Tally.is_plainly_gray(self) -> Bool { @gray >= 16 + 3 * (@edges() - @gray) }
 
-// Whether much of a screen's text has subpixel smoothing. Noise leans both ways, and cancels out.
-pub fn is_page(picture: Picture) -> Bool { has_fringes(tallies(picture, _ => true)) }
-
-// The same, of the text that differs from the last screen's.
-pub fn is_page_where_changed(picture: Picture, last: Picture) -> Bool {
-  has_fringes(tallies(picture, at => color_at(picture.rgb, at) != color_at(last.rgb, at)))
+// Whether much of a screen's text has subpixel smoothing, or much of the text that differs from the
+// `last` screen's.
+pub fn are_seen(picture: Picture, last: Picture? = none) -> Bool {
+  if are_common(tallies(picture, _ => true)) { return true }
+  last is some(kept)
+    and are_common(tallies(picture, at => color_at(picture.rgb, at) != color_at(kept.rgb, at)))
 }
 
-fn has_fringes(seen: [Tally]) -> Bool {
+// Noise leans both ways, and cancels out.
+fn are_common(seen: [Tally]) -> Bool {
   seen.any(tally => {
     fringes = (tally.bluer - tally.redder).abs() + tally.unsure
     fringes >= 8 and 4 * fringes >= tally.edges()

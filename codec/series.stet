@@ -9,8 +9,8 @@ import ./fringes
 import ./layout { Placement, are_within }
 import ./lessons { Forgetting, Full }
 import ./moves { Move }
-import ./numbers
 import ./packet { Header, Kind, Packet }
+import ./pages { Signs, spare_bytes }
 import ./picture { Picture }
 import ./strips { PackedStrip, Strips }
 import ./taker
@@ -95,9 +95,8 @@ fn try_to_pack(
 
   Picture { width, height, .. } = picture
   cut = Strips { width, height }
-  var packed = List<PackedStrip>()
-  is_page =
-    pack_strips(picture, last, dictionary, edit packed) or needs_high_odds(packed, dictionary)
+  var (packed, signs) = pack_strips(picture, last, dictionary)
+  is_page = pages.is_page(signs, packed, dictionary)
   taught = lessons.write(picture, is_page, edit packed, edit dictionary)
   for edit strip in packed {
     for cell in strip.recolored {
@@ -107,7 +106,7 @@ fn try_to_pack(
   }
 
   if is_page {
-    finish_page(picture, edit packed, dictionary, taught.bytes.size)
+    pages.finish(picture, edit packed, dictionary.renditions, taught.bytes.size)
   }
 
   pixels_taken = packed.sum(strip => strip.moves.sum(move => move.box.area()))
@@ -152,42 +151,39 @@ fn try_to_pack(
   Packed { bytes: packet.write(parts), counts, pixels_taken, overdue: taught.overdue }
 }
 
-// Fills in the strips, and returns whether the screen is a page.
+// Returns the strips, and what was seen on the way that bears on whether the screen is a page.
 fn pack_strips(
   picture: Picture,
   last: Picture?,
   dictionary: Dictionary,
-  edit packed: List<PackedStrip>,
-) -> Bool {
+) -> (List<PackedStrip>, Signs) {
   cut = Strips { width: picture.width, height: picture.height }
-  has_fringes = fringes.is_page(picture)
-    or (last is some(kept) and fringes.is_page_where_changed(picture, kept))
-  packed =
+  has_fringes = fringes.are_seen(picture, last)
+  var signs = Signs.new(has_fringes)
+  var packed =
     parallel.filled_by(cut.count(), number => strips.pack(picture, number, dictionary, has_fringes))
-
-  // What moves leave of a page may look like a board, but it's still cheaper as a page.
-  var was_page = false
   if last is some(before) {
-    was_page = has_fringes and not is_a_board(packed)
+    signs.note_before_moves(packed)
     taker.take_what_pays(picture, before, dictionary, has_fringes, edit packed)
   }
 
   sift_again(picture, has_fringes, dictionary, edit packed)
-  if packed.any(strip => not strip.moves.is_empty()) {
-    was_page or packed.any(strip => strip.needs_leftovers)
-  } else {
-    has_fringes and not is_a_board(packed)
-  }
+  (packed, signs)
 }
 
 // Whether a cell has copies, and whether the dictionary will remember it, is known only once all
 // the strips' cells have been found.
-fn sift_again(picture: Picture, is_page: Bool, dictionary: Dictionary, edit packed: [PackedStrip]) {
+fn sift_again(
+  picture: Picture,
+  has_fringes: Bool,
+  dictionary: Dictionary,
+  edit packed: [PackedStrip],
+) {
   if packed.any(strip => strip.waste > spare_bytes) {
     parallel.each_index(packed.size, number => {
       if packed[number].waste > spare_bytes {
         packed[number] =
-          strips.pack(picture, number, dictionary, is_page, :later, packed[number].moves)
+          strips.pack(picture, number, dictionary, has_fringes, :later, packed[number].moves)
       }
     })
 
@@ -198,61 +194,7 @@ fn sift_again(picture: Picture, is_page: Bool, dictionary: Dictionary, edit pack
   if lessons.can_afford_copies(cut, packed, dictionary) { return }
   parallel.each_index(packed.size, number => {
     packed[number] =
-      strips.pack(picture, number, dictionary, is_page, :strict, packed[number].moves)
-  })
-}
-
-// A page may take a tenth and 10,000 bytes more than in the first format. About half of that may be
-// wasted on the backdrops, so that a board of prices needn't spend time on a few stray letters.
-const spare_bytes = 6000
-
-// Packing a page is slower, and a board of prices can do without it. It leaves little text behind,
-// and either most cells have stayed in the parts that changed, or it has few different ones.
-fn is_a_board(packed: [PackedStrip]) -> Bool {
-  if packed.any(strip => strip.needs_leftovers) or packed.sum(strip => strip.waste) > spare_bytes {
-    return false
-  }
-
-  stayed = packed.sum(strip => strip.turnover.kept + strip.turnover.recolored)
-  if stayed > packed.sum(strip => strip.for_lessons.size) { return true }
-
-  var hashes = Set<u32>()
-  packed.all(
-    strip => strip.for_lessons.all(
-      cell => not hashes.add(cell.hash) or hashes.size <= strips.few_masks
-    )
-  )
-}
-
-// High mask numbers have no odds until there has been a page, and take about two bytes each. A
-// still window may have used up the low ones. So the next screen that has little to learn becomes a
-// page.
-fn needs_high_odds(packed: [PackedStrip], dictionary: Dictionary) -> Bool {
-  if dictionary.has_pages or dictionary.masks.size <= numbers.learned_count { return false }
-  cells = packed.flat_map(strip => strip.for_lessons)
-  8 * Set.of(cells.filter(cell => cell.rendition is none).map(cell => cell.hash)).size <= cells.size
-}
-
-// Moves may bring a strip's waste under the usual slack, and yet leave it larger than its leftovers
-// would have been without them.
-const slack_with_moves = 32
-
-fn finish_page(
-  picture: Picture,
-  edit packed: [PackedStrip],
-  dictionary: Dictionary,
-  lessons_size: Size,
-) {
-  cut = Strips { width: picture.width, height: picture.height }
-  slack = (lessons_size / 20 + spare_bytes) / cut.count()
-  parallel.each_index(packed.size, number => {
-    edit strip = packed[number]
-    strip.finish_page(
-      picture,
-      cut.strip(number),
-      dictionary.renditions,
-      if strip.moves.is_empty() { slack } else { slack_with_moves },
-    )
+      strips.pack(picture, number, dictionary, has_fringes, :strict, packed[number].moves)
   })
 }
 

@@ -28,7 +28,7 @@ import ./fringes
 import ./geometry { Rect, Side }
 import ./heading { Opening, Trail, code_replacing }
 import ./layout { Placement }
-import ./leftovers { Hole }
+import ./leftovers
 import ./lessons
 import ./moves { Move, are_inside, still }
 import ./nudges { can_nudge }
@@ -87,8 +87,9 @@ pub fn Strips.patience(self) -> Int { @budgeted_area() / 32 }
 // A cell of a known mask in new colors, which is to become a rendition once the strips are done.
 pub data Recolored { box: Rect, key: Key, hash: u32 }
 
-// `checksum` is the CRC-32C of its pixels, and `placements` are its part of the next layout. On a
-// page, `waste` is how many bytes its backdrop spends on text, less what carrying cells has saved.
+// `checksum` is the CRC-32C of its pixels, and `placements` are its part of the next layout. If the
+// screen has fringes, `waste` is how many bytes its backdrop spends on text, less what carrying
+// cells has saved.
 pub data PackedStrip {
   bytes: List<u8> = [],
   backdrop_size: Size = 0,
@@ -117,17 +118,17 @@ pub fn pack(
   picture: Picture,
   number: Size,
   dictionary: Dictionary,
-  is_page: Bool = false,
+  has_fringes: Bool = false,
   sifting: Sifting = :usual,
   moves: [Move] = [],
 ) -> PackedStrip {
-  usual = pack_carrying(:cells, picture, number, dictionary, is_page, sifting, moves)
+  usual = pack_carrying(:cells, picture, number, dictionary, has_fringes, sifting, moves)
   if usual.carried == 0 or not usual.turnover.is_busy() { return usual }
 
   // Where the backdrop and the new characters take nearly all the bytes, they take the time too.
   if 16 * (usual.bytes.size - usual.backdrop_size) < usual.fixed_size(dictionary) { return usual }
 
-  by_words = pack_carrying(:words, picture, number, dictionary, is_page, sifting, moves)
+  by_words = pack_carrying(:words, picture, number, dictionary, has_fringes, sifting, moves)
   if by_words.likely_size(picture, dictionary) < usual.likely_size(picture, dictionary) {
     by_words
   } else {
@@ -153,7 +154,7 @@ simd fn pack_carrying(
   picture: Picture,
   number: Size,
   dictionary: Dictionary,
-  is_page: Bool,
+  has_fringes: Bool,
   sifting: Sifting,
   moves: [Move],
 ) -> PackedStrip {
@@ -176,7 +177,7 @@ simd fn pack_carrying(
     taken,
     blanks: unsearched.filter(box => box.height() == strip.height()),
   )
-  var carrier = Carrier.new(picture, dictionary.renditions, strip, earlier, is_page, carrying)
+  var carrier = Carrier.new(picture, dictionary.renditions, strip, earlier, has_fringes, carrying)
   (behind, cover, checksum) = scan(picture, strip, edit carrier, edit finder, unsearched)
   if carrying is :words { carrier.carry_words(edit finder.cells) }
 
@@ -186,7 +187,7 @@ simd fn pack_carrying(
     behind.finish(edit packed.bytes)
   } else {
     (hidden, count) =
-      leave_out_taken(moves, picture, strip, earlier, is_page, edit carrier, edit finder.cells)
+      leave_out_taken(moves, picture, strip, earlier, has_fringes, edit carrier, edit finder.cells)
     backdrop_behind(picture, strip, hidden).finish(edit packed.bytes)
     taken_count = count
   }
@@ -197,7 +198,7 @@ simd fn pack_carrying(
   packed.turnover = Turnover.of(earlier, carrier.successors, finder.cells, dictionary.renditions)
 
   // Each cell that's carried over saves about a byte.
-  if is_page
+  if has_fringes
       and carried < packed.backdrop_size < noise_bytes * strip.area()
       and fringes.is_text_left(picture, strip, cover) {
     packed.waste = packed.backdrop_size - carried
@@ -207,7 +208,7 @@ simd fn pack_carrying(
   is_for_lessons = carrying is :words
     or packed.turnover.is_busy()
     or packed.turnover.is_mostly_fresh()
-    or (is_page and finder.cells.size > carried and dictionary.masks.size > few_masks)
+    or (has_fringes and finder.cells.size > carried and dictionary.masks.size > few_masks)
   offers = if is_for_lessons {
     List<Offer?>.filled(finder.cells.size, none)
   } else {
@@ -263,7 +264,7 @@ simd fn leave_out_taken(
   picture: Picture,
   strip: Rect,
   earlier: [Placement],
-  is_page: Bool,
+  has_fringes: Bool,
   edit carrier: Carrier,
   edit found: List<Cell>,
 ) -> (Cover, Int) {
@@ -274,7 +275,7 @@ simd fn leave_out_taken(
   // A piece that the strip's top has cut off can't be followed if it scrolled, and later screens
   // wouldn't find it again among the cells that they carry over.
   found.retain(
-    cell => (not is_page and cell.box.top == strip.top and scrolled.count(cell.box) > 0)
+    cell => (not has_fringes and cell.box.top == strip.top and scrolled.count(cell.box) > 0)
       or is_needed(cell, picture, taken)
   )
 
@@ -412,39 +413,6 @@ inline fn PackedStrip.write_cell(
   } else {
     @recolored.push(Recolored { box: cell.box, key: offer.key, hash: cell.hash })
   }
-}
-
-// Puts the bytes into the form that a page has, with leftovers if it wastes more than `slack`.
-// That's done after the lessons, since those may have the strips packed again, and leftovers are
-// too slow to write twice.
-pub fn PackedStrip.finish_page(
-  edit self,
-  picture: Picture,
-  strip: Rect,
-  renditions: Renditions,
-  slack: Int,
-) {
-  var left: List<u8> = if @needs_leftovers or @waste > slack {
-    leftovers.write(picture, strip, @holes(renditions), @moves)
-  } else {
-    []
-  }
-
-  if not @needs_leftovers and left.size >= @backdrop_size { left.clear() }
-
-  var bytes = List<u8>()
-  cursor.put_length_prefixed(edit bytes, left)
-  bytes.extend(if left.is_empty() { @bytes[..] } else { @bytes[@backdrop_size..] })
-  @bytes = bytes
-}
-
-fn PackedStrip.holes(self, renditions: Renditions) -> List<Hole> {
-  placed = @placements.map(placement => Hole {
-    box: placement.box(renditions.patch(placement.rendition)),
-    background: renditions.key(placement.rendition).colors.background,
-  })
-
-  placed + @for_lessons.map(cell => Hole { box: cell.box, background: cell.colors.background })
 }
 
 // Fills in a strip's RGB bytes. Returns their checksum and the strip's cells, or

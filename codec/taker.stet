@@ -36,7 +36,7 @@ pub fn take_what_pays(
   var options = parallel.filled_by(packed.size, number => {
     strip = cut.strip(number)
 
-    // While a page keeps changing it carries nothing over, so the layout is no use to it.
+    // While text with fringes keeps changing it carries nothing over, so it can't use the layout.
     is_carrying = not has_fringes or packed[number].carried > 0
     view = View {
       picture,
