@@ -14,7 +14,8 @@ import ./picture { Picture }
 import ./range_coder { Reader, Writer }
 import ./sift { allowance_for, effort_per_cell, is_blend }
 import ./stamps { Stamps }
-import ./strips { PackedStrip, Strips, pixels_per_cell }
+import ./strip_packer { PackedStrip }
+import ./strips { Strips, pixels_per_cell }
 
 // What the dictionary forgets before a screen.
 pub type Forgetting = nothing | renditions | everything

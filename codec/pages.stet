@@ -11,7 +11,8 @@ import ./leftovers { Hole }
 import ./numbers
 import ./picture { Picture }
 import ./renditions { Renditions }
-import ./strips { PackedStrip, Strips, few_masks }
+import ./strip_packer { PackedStrip, few_masks }
+import ./strips { Strips }
 
 // A page may take a tenth and 10,000 bytes more than in the first format. About half of that may be
 // wasted on the backdrops, so that a board of prices needn't spend time on a few stray letters.

@@ -12,7 +12,9 @@ import ./moves { Move }
 import ./packet { Header, Kind, Packet }
 import ./pages { Signs, spare_bytes }
 import ./picture { Picture }
-import ./strips { PackedStrip, Strips }
+import ./strip_packer { PackedStrip }
+import ./strip_reader
+import ./strips { Strips }
 import ./taker
 
 // `overdue` is what the dictionary should forget before the next screen.
@@ -160,8 +162,10 @@ fn pack_strips(
   cut = Strips { width: picture.width, height: picture.height }
   has_fringes = fringes.are_seen(picture, last)
   var signs = Signs.new(has_fringes)
-  var packed =
-    parallel.filled_by(cut.count(), number => strips.pack(picture, number, dictionary, has_fringes))
+  var packed = parallel.filled_by(
+    cut.count(),
+    number => strip_packer.pack(picture, number, dictionary, has_fringes),
+  )
   if last is some(before) {
     signs.note_before_moves(packed)
     taker.take_what_pays(picture, before, dictionary, has_fringes, edit packed)
@@ -183,7 +187,7 @@ fn sift_again(
     parallel.each_index(packed.size, number => {
       if packed[number].waste > spare_bytes {
         packed[number] =
-          strips.pack(picture, number, dictionary, has_fringes, :later, packed[number].moves)
+          strip_packer.pack(picture, number, dictionary, has_fringes, :later, packed[number].moves)
       }
     })
 
@@ -194,7 +198,7 @@ fn sift_again(
   if lessons.can_afford_copies(cut, packed, dictionary) { return }
   parallel.each_index(packed.size, number => {
     packed[number] =
-      strips.pack(picture, number, dictionary, has_fringes, :strict, packed[number].moves)
+      strip_packer.pack(picture, number, dictionary, has_fringes, :strict, packed[number].moves)
   })
 }
 
@@ -242,7 +246,7 @@ pub fn unpack(parts: Packet, edit dictionary: Dictionary, last: [u8] = []) -> Li
   var rgb = List.filled(3 * width * height, u8(0))
   bounds = List.filled_by(cut.count() + 1, number => 3 * width * min(number * cut.rows(), height))
   unpacked = parallel.map_parts(edit rgb, bounds, (number, edit strip) => {
-    strips.unpack(
+    strip_reader.unpack(
       parts.strips[number],
       is_page,
       cut,

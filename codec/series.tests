@@ -159,5 +159,5 @@ test "cells that scrolled are in both ends' layouts, and are then carried over" 
   parts = packet.read(packed.bytes) else panic("the packet was refused")
   expect unpack(parts, edit unpacking, first) == second and packed.pixels_taken > 400 * 100
   expect_same_contents(packing, unpacking, 1)
-  expect strips.pack(picture, 0, packing).carried == plain.layout.strip(0).size
+  expect strip_packer.pack(picture, 0, packing).carried == plain.layout.strip(0).size
 }

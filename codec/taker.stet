@@ -12,7 +12,8 @@ import ./planner
 import ./renditions { Renditions }
 import ./scrolls { Scrolls }
 import ./sift { looks_like_character }
-import ./strips { PackedStrip, Strips }
+import ./strip_packer { PackedStrip }
+import ./strips { Strips }
 import ./finder { Cell }
 
 // A move takes about five bytes, and what's beside it has to be coded with less to go on.
@@ -126,7 +127,7 @@ inline fn View.is_window(self, move: Move, cost: Cover) -> Bool {
 }
 
 fn View.pack(self, without: PackedStrip, chosen: [Move]) -> PackedStrip {
-  var taking = strips.pack(@picture, @number, @dictionary, @has_fringes, :usual, chosen)
+  var taking = strip_packer.pack(@picture, @number, @dictionary, @has_fringes, :usual, chosen)
   taking.waste = waste_with_moves(without, taking, @has_fringes)
   taking
 }

@@ -3,7 +3,7 @@ import ../demo/drawing { Font, blank }
 import ./dictionary { Dictionary }
 import ./picture { Picture }
 import ./series
-import ./strips { PackedStrip }
+import ./strip_packer { PackedStrip }
 
 const lines = 30
 
@@ -30,7 +30,7 @@ fn second_strip(text: Str, still: Str = "") -> PackedStrip {
   pictures = screens.map(one => Picture { width: one.width, height: one.height, rgb: one.rgb })
   var dictionary = Dictionary.new(400_000)
   _ = series.pack(pictures[0], none, :nothing, edit dictionary)
-  strips.pack(pictures[1], 0, dictionary)
+  strip_packer.pack(pictures[1], 0, dictionary)
 }
 
 test "a changed digit on each line doesn't make a strip busy" {
