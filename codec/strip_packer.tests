@@ -1,8 +1,10 @@
 import cursor
 import ../demo/drawing { Font, blank, fill }
-import ./backdrop
-import ./cells { Draft, code_cell, read_cell, read_opening, strip_slot_count }
-import ./heading { Heading, Trail, code_opening }
+import ./cells {
+  Draft, code_cell, code_count, code_gone, code_is_replaced, read_cell, read_opening,
+  strip_slot_count,
+}
+import ./heading { Heading, Opening, Trail, code_opening, code_replacing }
 import ./lessons
 import ./range_coder { Length, Reader, Writer }
 import ./series
