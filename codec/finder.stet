@@ -48,7 +48,7 @@ pub type Finder {
 // Between them, the cells have at most `area_left` pixels. The finder's time is in proportion to
 // `budgeted_area`. Cells that are wholly `taken` from the last screen are to be dropped, so they
 // aren't sifted, and leave the time for those that changed. Those at the strip's top may be kept.
-// No cell reaches into the columns of the `blanks`.
+// No cell reaches into an `unsearched` box that goes from the strip's top to its bottom.
 pub fn Finder.new(
   picture: Picture,
   renditions: read Renditions,
@@ -57,8 +57,10 @@ pub fn Finder.new(
   budgeted_area: Int,
   sifting: Sifting = :usual,
   take taken: Cover? = none,
-  take blanks: List<Rect> = [],
+  unsearched: [Rect] = [],
 ) -> Finder {
+  from picture, renditions
+
   Finder {
     picture,
     renditions,
@@ -67,7 +69,7 @@ pub fn Finder.new(
     area_left,
     sift: Sift.new(budgeted_area, sifting),
     taken,
-    outliner: Outliner.new(picture, blanks),
+    outliner: Outliner.new(picture, unsearched.filter(box => box.height() == strip.height())),
     in_debt_until: List.filled(
       picture.width.ceil_div(band_width),
       -max_saved_rows * effort_per_row,

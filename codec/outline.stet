@@ -18,21 +18,21 @@ type Place = Int where -1 <= it <= 1 << 17
 // a bit for each pixel in a window 64 wide, which is set for ink.
 pub type Outliner {
   picture: Picture,
-  blanks: List<Rect>,
+  unsearched: List<Rect>,
   background: Color = 0,
   pub readonly top: Place = 0,
   pub readonly bottom: Place = 0,
   origin: Place = 0,  // The window's left edge.
   rows: [u64; kept_rows] = [0; kept_rows],
-  blank: u64 = 0,                // The columns that are in the blanks.
+  ignored: u64 = 0,              // The columns of the unsearched boxes.
   inked: u64 = 0,                // The columns that have ink in the line.
   bonded: u64 = 0,               // Those whose ink touches ink on their left.
   pub readonly effort: Int = 0,  // So that the caller can ration attempts that come to nothing.
 }
 
-// It sees no ink in the columns of the `blanks`.
-pub fn Outliner.new(picture: Picture, take blanks: List<Rect> = []) -> Outliner {
-  Outliner { picture, blanks }
+// It sees no ink in the columns of the `unsearched` boxes.
+pub fn Outliner.new(picture: Picture, take unsearched: List<Rect> = []) -> Outliner {
+  Outliner { picture, unsearched }
 }
 
 // Starts a line with a box's rows, and looks near the box.
@@ -50,9 +50,9 @@ inline fn Outliner.ink(self, x: Int, y: Int) -> u64 {
 inline fn Outliner.row(self, y: Int) -> u64 { @rows[y & (kept_rows - 1)] }
 
 simd fn Outliner.slide(edit self, origin: Int) {
-  (@origin, @blank, @inked, @bonded) = (max(origin, 0), 0, 0, 0)
-  for box in @blanks {
-    @blank |= bits_between(box.left - @origin, box.right - @origin)
+  (@origin, @ignored, @inked, @bonded) = (max(origin, 0), 0, 0, 0)
+  for box in @unsearched {
+    @ignored |= bits_between(box.left - @origin, box.right - @origin)
   }
 
   for y in @top - 1..=@bottom { @load(y) }
@@ -60,7 +60,7 @@ simd fn Outliner.slide(edit self, origin: Int) {
 }
 
 inline fn Outliner.load(edit self, y: Int) {
-  @rows[y & (kept_rows - 1)] = @ink(@origin, y) & ~@blank
+  @rows[y & (kept_rows - 1)] = @ink(@origin, y) & ~@ignored
   @effort += 1
 }
 

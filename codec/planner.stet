@@ -7,6 +7,7 @@ import ./geometry { Rect }
 import ./moves { Move, Shift, still }
 import ./picture { Picture, bits_between, block_bytes, padded, unlike_pixels }
 import ./scrolls { Scrolls, tile }
+import ./windows
 
 // Returns a bit for each pixel of a strip that differs both from the one above it and from the
 // next. Flat colors and straight lines have next to none.
@@ -124,18 +125,22 @@ pub simd fn plan(
   in_order(chosen)
 }
 
-// A box that has stayed is wide or large if it's one part in this many of its strip.
-pub const window_share = 8
-
-// Returns the wide parts of a strip that have stayed from its top to its bottom. They come first,
-// or boxes that grow from beside them would cut them into slices.
+// Returns the large boxes that have stayed from a strip's top to its bottom. They come first, or
+// boxes that grow from beside them would cut them into slices.
 fn still_columns(picture: Picture, last: Picture, strip: Rect) -> List<Rect> {
   // A few rows rule out most of a strip.
-  still_parts(picture, last, strip, 16).flat_map(part => still_parts(picture, last, part, 1))
+  still_parts(picture, last, strip, strip, 16)
+    .flat_map(part => still_parts(picture, last, strip, part, 1))
 }
 
-// Cuts a box at the columns that have changed in every `step`th row, and returns the wide parts.
-simd fn still_parts(picture: Picture, last: Picture, box: Rect, step: Int) -> List<Rect> {
+// Cuts a box at the columns that have changed in every `step`th row, and returns the large parts.
+simd fn still_parts(
+  picture: Picture,
+  last: Picture,
+  strip: Rect,
+  box: Rect,
+  step: Int,
+) -> List<Rect> {
   var changed = List.filled(box.width().ceil_div(64), u64(0))
   for y in box.top..box.bottom by step {
     for block, edit bits in changed {
@@ -147,10 +152,8 @@ simd fn still_parts(picture: Picture, last: Picture, box: Rect, step: Int) -> Li
   var parts = List<Rect>(), start = 0
   for x in 0..=box.width() {
     if x < box.width() and (changed[x / 64] >> (x % 64)) & 1 == 0 { continue }
-    if window_share * (x - start) >= picture.width {
-      parts.push(Rect { ..box, left: box.left + start, right: box.left + x })
-    }
-
+    part = Rect { ..box, left: box.left + start, right: box.left + x }
+    if windows.is_large(part, strip) { parts.push(part) }
     start = x + 1
   }
 

@@ -22,6 +22,7 @@ import ./sift { Sifting, looks_like_character }
 import ./strip_writer
 import ./strips { Strips }
 import ./turnover { Turnover }
+import ./windows
 
 // A cell of a known mask in new colors, which is to become a rendition once the strips are done.
 pub data Recolored { box: Rect, key: Key, hash: u32 }
@@ -151,7 +152,7 @@ data Lifted {
 }
 
 inline fn Job.lift(self, carrying: Carrying) -> Lifted {
-  unsearched = unsearched_boxes(@moves, @strip)
+  unsearched = windows.unsearched(@moves, @strip)
   taken: Cover? = if @moves.is_empty() { none } else { cover_of(@moves, @strip) }
 
   // A cell can cost much less than a bit, so a reader refuses more of them than would fill the
@@ -164,28 +165,13 @@ inline fn Job.lift(self, carrying: Carrying) -> Lifted {
     @cut.share(),
     @sifting,
     taken,
-    blanks: unsearched.filter(box => box.height() == @strip.height()),
+    unsearched,
   )
   var carrier =
     Carrier.new(@picture, @dictionary.renditions, @strip, @earlier, @has_fringes, carrying)
   (behind, cover, checksum) = scan(@picture, @strip, edit carrier, edit finder, unsearched)
   if carrying is :words { carrier.carry_words(edit finder.cells) }
   Lifted { carrier, found: take finder.cells, behind, cover, checksum }
-}
-
-// A character that changed may have the same top rows as before, and has to be found from its top.
-const searched_rows = 16
-
-// Returns the large boxes that have stayed, which aren't searched for characters. Otherwise their
-// text could run into that beside them, and spoil its outlines or use up the finder's effort.
-fn unsearched_boxes(moves: [Move], strip: Rect) -> List<Rect> {
-  moves
-    .filter(move => move.shift == still and 16 * move.box.area() >= strip.area())
-    .map(move => {
-      margin = if move.box.bottom < strip.bottom { searched_rows } else { 0 }
-      Rect { ..move.box, bottom: move.box.bottom - margin }
-    })
-    .filter(box => box.top < box.bottom)
 }
 
 simd fn cover_of(moves: [Move], strip: Rect) -> Cover {

@@ -5,6 +5,7 @@ import parallel
 import ./color { mix }
 import ./cover { Cover }
 import ./dictionary { Dictionary }
+import ./finder { Cell }
 import ./geometry { Rect }
 import ./moves { Move, Shift, still }
 import ./picture { Picture }
@@ -14,7 +15,7 @@ import ./scrolls { Scrolls }
 import ./sift { looks_like_character }
 import ./strip_packer { PackedStrip }
 import ./strips { Strips }
-import ./finder { Cell }
+import ./windows { is_window }
 
 // A move takes about five bytes, and what's beside it has to be coded with less to go on.
 const min_worth = 12
@@ -114,16 +115,10 @@ simd fn View.options(self, without: PackedStrip, guesses: Scrolls) -> Options {
   Options { with_windows, with_more: Gainful { taking, gain, thins_lessons } }
 }
 
-// This is about 200 familiar characters.
-const window_cost = 400
-
-// A *window* is a large box that has stayed. It's taken if that pays on this screen, since there
-// may never be a need to learn it. A smaller box counts if it costs a lot, unless taking it could
-// leave the rare characters of a board to crowd out the common ones.
+// Taking a small window could leave the rare characters of a board to crowd out the common ones, if
+// the dictionary can't hold them all.
 inline fn View.is_window(self, move: Move, cost: Cover) -> Bool {
-  if move.shift != still { return false }
-  planner.window_share * move.box.area() >= @strip.area()
-    or ((@can_learn_all or @has_fringes) and cost.count(move.box) >= window_cost)
+  is_window(move, @strip, cost, may_be_small: @can_learn_all or @has_fringes)
 }
 
 fn View.pack(self, without: PackedStrip, chosen: [Move]) -> PackedStrip {
