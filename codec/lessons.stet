@@ -8,10 +8,10 @@ import ./coder { Coder }
 import ./color { Color, distance }
 import ./dictionary { Dictionary, room_for }
 import ./finder { Cell }
-import ./heading { Heading, Trail, code_heading, code_opening }
+import ./heading { Trail }
 import ./layout { Placement }
 import ./picture { Picture }
-import ./range_coder { Reader, Writer }
+import ./range_coder { Reader }
 import ./sift { allowance_for, effort_per_cell, is_blend }
 import ./stamps { Stamps }
 import ./strip_packer { PackedStrip }
@@ -250,38 +250,6 @@ pub simd fn write(
   }
 
   Lessons { bytes: chooser.writer.finish(), counts, overdue }
-}
-
-// Guesses how many bytes one strip's cells add to the lessons. The other strips will have taught
-// the odds, so the familiar cells are written twice, and the second time counts.
-pub simd fn likely_size(found: [Cell], picture: Picture, dictionary: Dictionary) -> Int {
-  if found.is_empty() { return 0 }
-  var writer = Writer.new(heading.slot_count), taught = 0
-  for _ in 0..2 {
-    taught = writer.size()
-    var trail = Trail {}
-    for cell in found {
-      key = dictionary.renditions.key(cell.rendition else continue)
-      given = Heading { kind: :known(key.mask), box: cell.box, colors: key.colors }
-      opening = code_opening(edit writer, trail, cell.box, key.colors.background)
-      _ = code_heading(edit writer, trail, opening, dictionary.masks, picture.screen(), given)
-      trail = trail.then(given)
-    }
-  }
-
-  writer.size() - taught + learning_size(found, dictionary)
-}
-
-// The part of that guess that's for unfamiliar cells.
-pub fn learning_size(found: [Cell], dictionary: Dictionary) -> Int {
-  var seen = Set<u32>(), size = 0
-  for cell in found {
-    if cell.rendition is not none { continue }
-    is_copy = not seen.add(cell.hash) and dictionary.renditions.could_hold(1, cell.box.area())
-    size += if is_copy { 1 } else { cell.box.area() / 2 }
-  }
-
-  size
 }
 
 // A cell that crosses from one strip to another is usually found in both, and is listed once.

@@ -8,11 +8,11 @@ import ./color { Color }
 import ./corrections { rounding_error, worst_error }
 import ./cover { Cover }
 import ./dictionary { Dictionary }
+import ./estimates { size_by_trial, size_without_familiar_cells }
 import ./finder { Cell, Finder }
 import ./fringes
 import ./geometry { Rect }
 import ./layout { Placement }
-import ./lessons
 import ./moves { Move, still }
 import ./nudges { can_nudge }
 import ./picture { Picture }
@@ -74,27 +74,13 @@ pub fn pack(
   if usual.carried == 0 or not usual.turnover.is_busy() { return usual }
 
   // Where the backdrop and the new characters take nearly all the bytes, they take the time too.
-  if 16 * (usual.bytes.size - usual.backdrop_size) < usual.fixed_size(dictionary) { return usual }
+  cells_size = usual.bytes.size - usual.backdrop_size
+  if 16 * cells_size < size_without_familiar_cells(usual, dictionary) { return usual }
 
   by_words = job.pack(:words)
-  if by_words.likely_size(picture, dictionary) < usual.likely_size(picture, dictionary) {
-    by_words
-  } else {
-    usual
-  }
-}
-
-// About what its backdrop and its unfamiliar cells take, however the others are coded.
-pub fn PackedStrip.fixed_size(self, dictionary: Dictionary) -> Int {
-  @backdrop_size + lessons.learning_size(@for_lessons, dictionary)
-}
-
-pub fn PackedStrip.likely_cell_size(self, picture: Picture, dictionary: Dictionary) -> Int {
-  @likely_size(picture, dictionary) - @backdrop_size
-}
-
-fn PackedStrip.likely_size(self, picture: Picture, dictionary: Dictionary) -> Int {
-  @bytes.size + lessons.likely_size(@for_lessons, picture, dictionary)
+  is_smaller =
+    size_by_trial(by_words, picture, dictionary) < size_by_trial(usual, picture, dictionary)
+  if is_smaller { by_words } else { usual }
 }
 
 // Goes through the steps below, in their order.

@@ -2,9 +2,9 @@
 // shows where its bytes go. It's then packed with its still windows, and then with other moves too,
 // and keeps each only if they pay. This only makes choices.
 import parallel
-import ./color { mix }
 import ./cover { Cover }
 import ./dictionary { Dictionary }
+import ./estimates { size_by_trial, size_without_familiar_cells }
 import ./finder { Cell }
 import ./geometry { Rect }
 import ./moves { Move, Shift, still }
@@ -12,10 +12,10 @@ import ./picture { Picture }
 import ./planner
 import ./renditions { Renditions }
 import ./scrolls { Scrolls }
-import ./sift { looks_like_character }
 import ./strip_packer { PackedStrip }
 import ./strips { Strips }
 import ./windows { is_window }
+import ./worth { Appraiser, Marks }
 
 // A move takes about five bytes, and what's beside it has to be coded with less to go on.
 const min_worth = 12
@@ -47,9 +47,15 @@ pub fn take_what_pays(
       strip,
       dictionary,
       has_fringes,
-      busy: planner.busy_pixels(picture, strip),
-      can_learn_all,
-      is_lasting: number < lasting and is_carrying,
+      appraiser: Appraiser {
+        picture,
+        last,
+        strip,
+        dictionary,
+        busy: planner.busy_pixels(picture, strip),
+        can_learn_all,
+        is_lasting: number < lasting and is_carrying,
+      },
     }
 
     view.options(packed[number], guesses)
@@ -77,15 +83,16 @@ data Gainful { taking: PackedStrip, gain: Int, thins_lessons: Bool }
 simd fn View.options(self, without: PackedStrip, guesses: Scrolls) -> Options {
   discount = if without.waste > 0 { leftover_discount } else { 1 }
   least = min_worth * discount
-  Marks { cost, worth, cells } = @marks(without)
-  planned = planner.plan(@picture, @last, guesses, @strip, @busy, cost, least)
+  Marks { cost, worth, cell_worth: cells } = @appraiser.marks(without)
+  planned = planner.plan(@picture, @last, guesses, @strip, @appraiser.busy, cost, least)
   useful = planned.filter(move => planner.worth_of(move.box, worth) >= least)
   var windows = planned.filter(move => @is_window(move, cost))
   var others =
     without_crumbs(useful, worth, cells, least).filter(move => not @is_window(move, cost))
 
   // A heavy strip is too slow to pack twice more, and a few bad moves hardly matter in it.
-  if not windows.is_empty() and without.fixed_size(@dictionary) > @strip.area() / 16 {
+  if not windows.is_empty()
+      and size_without_familiar_cells(without, @dictionary) > @strip.area() / 16 {
     (windows, others) = (planner.in_order(windows + others), [])
   }
 
@@ -102,8 +109,9 @@ simd fn View.options(self, without: PackedStrip, guesses: Scrolls) -> Options {
   saving = @saving(before, taking, discount)
   var gain = saving.sum(), least_gain = 0
   if with_windows is none {
-    on_cells = cell_bytes(without, self)
-    saved = min(on_cells - cell_bytes(taking, self), others.sum(move => cells.count(move.box)))
+    on_cells = @appraiser.worth_of_cells(without)
+    saved =
+      min(on_cells - @appraiser.worth_of_cells(taking), others.sum(move => cells.count(move.box)))
 
     // A strip's first move may change what the dictionary learns and when it forgets, which a small
     // gain isn't worth.
@@ -118,7 +126,7 @@ simd fn View.options(self, without: PackedStrip, guesses: Scrolls) -> Options {
 // Taking a small window could leave the rare characters of a board to crowd out the common ones, if
 // the dictionary can't hold them all.
 inline fn View.is_window(self, move: Move, cost: Cover) -> Bool {
-  is_window(move, @strip, cost, may_be_small: @can_learn_all or @has_fringes)
+  is_window(move, @strip, cost, may_be_small: @appraiser.can_learn_all or @has_fringes)
 }
 
 fn View.pack(self, without: PackedStrip, chosen: [Move]) -> PackedStrip {
@@ -133,12 +141,12 @@ data Saving { on_cells: Int, elsewhere: Int }
 fn Saving.sum(self) -> Int { @on_cells + @elsewhere }
 
 fn View.saving(self, before: PackedStrip, after: PackedStrip, discount: Int) -> Saving {
+  on_backdrop = before.backdrop_size - after.backdrop_size
+  in_all =
+    size_by_trial(before, @picture, @dictionary) - size_by_trial(after, @picture, @dictionary)
   Saving {
-    on_cells: before.likely_cell_size(@picture, @dictionary)
-      - after.likely_cell_size(@picture, @dictionary),
-    elsewhere: (before.backdrop_size - after.backdrop_size) / discount
-      + @moves_size(before.moves)
-      - @moves_size(after.moves),
+    on_cells: in_all - on_backdrop,
+    elsewhere: on_backdrop / discount + @moves_size(before.moves) - @moves_size(after.moves),
   }
 }
 
@@ -166,10 +174,6 @@ fn is_worth_thinning(packed: [PackedStrip], options: [Options], renditions: Rend
   balance > 0
 }
 
-// A character may be missing from the dictionary or the layout, as after they forget. Taking it
-// then only puts off coding it, and meanwhile every screen needs moves around it. So outside a
-// window it's worth nothing, if there's room to remember it from now on. The dictionary has that if
-// `can_learn_all`, and the layout has it too if the strip `is_lasting`.
 data View {
   picture: Picture,
   last: Picture,
@@ -177,13 +181,7 @@ data View {
   strip: Rect,
   dictionary: read Dictionary,
   has_fringes: Bool,
-  busy: Cover,
-  can_learn_all: Bool,
-  is_lasting: Bool,
-}
-
-inline fn View.has_stayed(self, box: Rect) -> Bool {
-  @picture.patch(box).has_same_pixels(@last.patch(box))
+  appraiser: Appraiser,
 }
 
 // Too little of a strip may show for its text to be seen, so this goes by the strip without moves.
@@ -248,76 +246,4 @@ fn could_hold_all(packed: [PackedStrip], renditions: Renditions) -> Bool {
   }
 
   renditions.could_hold(hashes.size + is_used.count(flag => flag), area)
-}
-
-// The lessons aren't written yet, so this is a low guess.
-fn cell_bytes(packed: PackedStrip, view: View) -> Int {
-  packed.bytes.size
-    - packed.backdrop_size
-    + lesson_worths(packed, view).sum(worth => worth else 0) / 2
-}
-
-const known_worth = 2
-
-// Returns what taking each of a strip's lessons would save, or none if that only puts it off. An
-// unfamiliar cell costs in proportion to its busy pixels, but its copies don't, if there's a
-// dictionary at all. One that follows its neighbor just as it did the last time costs nothing.
-fn lesson_worths(packed: PackedStrip, view: View) -> List<Int?> {
-  var seen = Set<u32>()
-  var next_steps = Map<u32, u32>(), before = (u32(0), 0)
-  packed.for_lessons.map(cell => {
-    step = mix(cell.hash, u32.wrap(cell.box.left - before.1))
-    is_foreseen = replace(edit next_steps.get_or_insert(before.0, 0), step) == step
-    before = (cell.hash, cell.box.right)
-    is_copy = not seen.add(cell.hash) and view.dictionary.renditions.could_hold(1, cell.box.area())
-    if is_copy and is_foreseen { return some(0) }
-    if cell.rendition is not none {
-      return if view.is_lasting and view.has_stayed(cell.box) { none } else { some(known_worth) }
-    }
-
-    if view.can_learn_all and looks_like_character(view.picture.patch(cell.box), cell.colors) {
-      return none
-    }
-
-    some(if is_copy { known_worth } else { max(view.busy.count(cell.box), known_worth) })
-  })
-}
-
-// Each has a bit for about each byte that taking a strip's pixels would save. A cell's are in its
-// middle, and `cells` has only those. `cost` is like `worth`, but also has those that are put off.
-data Marks { cost: Cover, worth: Cover, cells: Cover }
-
-simd fn View.marks(self, packed: PackedStrip) -> Marks {
-  var hidden = Cover.new(@strip), cells = Cover.new(@strip), put_off = List<Rect>()
-  for i, placement in packed.placements {
-    box = placement.box(@dictionary.renditions.patch(placement.rendition))
-    hidden.add(box)
-    if not @has_stayed(box) or (i >= packed.carried and not @is_lasting) {
-      mark(edit cells, box, known_worth)
-    } else if i >= packed.carried {
-      put_off.push(box)
-    }
-  }
-
-  worths = lesson_worths(packed, self)
-  for i, cell in packed.for_lessons {
-    hidden.add(cell.box)
-    if worths[i] is some(count) {
-      mark(edit cells, cell.box, count)
-    } else {
-      put_off.push(cell.box)
-    }
-  }
-
-  worth = cells.joined(@busy, hidden)
-  var cost = copy worth
-  for box in put_off { mark(edit cost, box, known_worth) }
-  Marks { cost, worth, cells }
-}
-
-inline fn mark(edit marks: Cover, box: Rect, count: Int) {
-  if count == 0 { return }
-  rows = max(count / box.width(), 1)
-  top = box.top + (box.height() - rows) / 2
-  marks.add(Rect { ..box, top, right: min(box.left + count, box.right), bottom: top + rows })
 }
