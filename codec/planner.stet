@@ -1,6 +1,6 @@
 // Picks a strip's moves. From each pixel that would cost something, it grows the largest box that
-// the last screen has too, and keeps it if it's worth its own bytes. This only makes choices, but
-// it's what sees to it that a move's pixels are exactly the same.
+// the last screen has too, and keeps it if it would save its own bytes. This only makes choices,
+// but it's what sees to it that a move's pixels are exactly the same.
 import masks
 import ./cover { Cover }
 import ./geometry { Rect }
@@ -37,8 +37,8 @@ inline fn unlike(a: Picture, a_start: Int, b: Picture, b_start: Int) -> u64 {
   })
 }
 
-// Even flat colors cost a little, so a box is worth one more for each this many pixels.
-const pixels_per_worth = 8192
+// Even flat colors cost a little, so a box counts one more byte for each this many pixels.
+const flat_pixels_per_byte = 8192
 
 // Effort is in pixels compared. Each row of a box counts as this many more, or an eighth of that if
 // its first pixel settles it.
@@ -57,13 +57,13 @@ type Planner {
   picture: Picture,
   last: Picture,
   strip: Rect,
-  worth: read Cover,
+  cost: read Cover,
   taken: Cover,
   tried: Cover,
   effort: Int = 0,
 }
 
-// `worth` has a bit for about each byte that the strip would cost without moves. The moves don't
+// `cost` has a bit for about each byte that the strip would cost without moves. The moves don't
 // overlap, and are in the order that they're written in.
 pub simd fn plan(
   picture: Picture,
@@ -71,21 +71,21 @@ pub simd fn plan(
   scrolls: Scrolls,
   strip: Rect,
   busy: Cover,
-  worth: Cover,
-  min_worth: Int,
+  cost: Cover,
+  min_cost: Int,
 ) -> List<Move> {
   var planner = Planner {
     picture,
     last,
     strip,
-    worth,
+    cost,
     taken: Cover.new(strip),
     tried: Cover.new(strip),
   }
 
   var chosen = List<Move>(), nearby = List.filled(picture.width.ceil_div(64), List<Shift>())
   for box in still_columns(picture, last, strip) {
-    if worth_of(box, worth) >= min_worth and chosen.size < moves.max_count(strip) {
+    if bytes_in(box, cost) >= min_cost and chosen.size < moves.max_count(strip) {
       planner.tried.add(box)
       planner.taken.add(box)
       chosen.push(Move { box, shift: still })
@@ -109,7 +109,7 @@ pub simd fn plan(
             is some((move, gain)) {
           paid_for += effort_per_pixel * move.box.area()
           planner.tried.add(move.box)
-          if gain >= min_worth {
+          if gain >= min_cost {
             planner.taken.add(move.box)
             chosen.push(move)
             pass_on(move, edit nearby)
@@ -167,8 +167,9 @@ pub fn in_order(take chosen: List<Move>) -> List<Move> {
   sorted
 }
 
-pub inline fn worth_of(box: Rect, worth: Cover) -> Int {
-  worth.count(box) + box.area() / pixels_per_worth
+// `marks` has a bit for about each byte.
+pub inline fn bytes_in(box: Rect, marks: Cover) -> Int {
+  marks.count(box) + box.area() / flat_pixels_per_byte
 }
 
 // Lists the shifts to try in each block of a row of tiles. A tile at a pane's edge may have no
@@ -204,12 +205,12 @@ inline fn Planner.matches(self, block: Int, y: Int, shifts: [Shift]) -> u64 {
   bits
 }
 
-// Returns the move around a pixel that's worth the most, and its worth.
+// Returns the move around a pixel that covers the most cost, and that cost.
 simd fn Planner.best_move(edit self, x: Int, y: Int, shifts: [Shift]) -> (Move, Int)? {
   var best: (Move, Int)? = none
   for shift in shifts {
     box = @grow(x, y, shift) else continue
-    gain = worth_of(box, @worth)
+    gain = bytes_in(box, @cost)
     if gain > (best?.1 else -1) { best = (Move { box, shift }, gain) }
   }
 

@@ -17,12 +17,6 @@ import ./strips { Strips }
 import ./windows { is_window }
 import ./worth { Appraiser, Marks }
 
-// A move takes about five bytes, and what's beside it has to be coded with less to go on.
-const min_worth = 12
-
-// Text that's left on a page's backdrop ends up this many times cheaper, or less.
-const leftover_discount = 8
-
 // `packed` has each strip without moves.
 pub fn take_what_pays(
   picture: Picture,
@@ -47,6 +41,7 @@ pub fn take_what_pays(
       strip,
       dictionary,
       has_fringes,
+      without: packed[number],
       appraiser: Appraiser {
         picture,
         last,
@@ -58,7 +53,7 @@ pub fn take_what_pays(
       },
     }
 
-    view.options(packed[number], guesses)
+    view.options(guesses)
   })
 
   for number, edit option in options {
@@ -68,59 +63,67 @@ pub fn take_what_pays(
   may_thin =
     can_learn_all or has_fringes or is_worth_thinning(packed, options, dictionary.renditions)
   for number, edit option in options {
-    if option.with_more.take() is some(found) and (may_thin or not found.thins_lessons) {
+    if option.with_others.take() is some(found) and (may_thin or not found.thins_lessons) {
       packed[number] = found.taking
     }
   }
 }
 
+// One strip, and how it was packed `without` moves.
+data View {
+  picture: Picture,
+  last: Picture,
+  number: Size,
+  strip: Rect,
+  dictionary: read Dictionary,
+  has_fringes: Bool,
+  without: read PackedStrip,
+  appraiser: Appraiser,
+}
+
 // A strip with just its windows, and with other moves too, as far as each pays.
-data Options { with_windows: PackedStrip?, with_more: Gainful? }
+data Options { with_windows: PackedStrip?, with_others: Gainful? }
 
 // A strip with moves, and about how many bytes they save.
 data Gainful { taking: PackedStrip, gain: Int, thins_lessons: Bool }
 
-simd fn View.options(self, without: PackedStrip, guesses: Scrolls) -> Options {
-  discount = if without.waste > 0 { leftover_discount } else { 1 }
-  least = min_worth * discount
-  Marks { cost, worth, cell_worth: cells } = @appraiser.marks(without)
-  planned = planner.plan(@picture, @last, guesses, @strip, @appraiser.busy, cost, least)
-  useful = planned.filter(move => planner.worth_of(move.box, worth) >= least)
-  var windows = planned.filter(move => @is_window(move, cost))
-  var others =
-    without_crumbs(useful, worth, cells, least).filter(move => not @is_window(move, cost))
+simd fn View.options(self, guesses: Scrolls) -> Options {
+  marks = @appraiser.marks(@without)
+  (windows, others) = @propose(guesses, marks)
+  with_windows = @try_windows(windows)
+  with_others = @try_others(others, with_windows else @without, marks.cell_worth)
+  Options { with_windows, with_others }
+}
+
+// A move takes about five bytes, and what's beside it has to be coded with less to go on.
+const min_move_bytes = 12
+
+// Text that's left on a page's backdrop ends up this many times cheaper, or less.
+const leftover_discount = 8
+
+fn View.discount(self) -> Int {
+  if @without.waste > 0 { leftover_discount } else { 1 }
+}
+
+// A strip is heavy if it takes more than a byte for this many pixels.
+const heavy_pixels_per_byte = 16
+
+// Returns the moves for the first try, and those to add for the second. A window goes by what it
+// costs on this screen, but any other move has to be worth its bytes for good.
+inline fn View.propose(self, guesses: Scrolls, marks: Marks) -> (List<Move>, List<Move>) {
+  least = min_move_bytes * @discount()
+  planned = planner.plan(@picture, @last, guesses, @strip, @appraiser.busy, marks.cost, least)
+  useful = planned.filter(move => planner.bytes_in(move.box, marks.worth) >= least)
+  windows = planned.filter(move => @is_window(move, marks.cost))
+  others = without_crumbs(useful, marks, least).filter(move => not @is_window(move, marks.cost))
 
   // A heavy strip is too slow to pack twice more, and a few bad moves hardly matter in it.
-  if not windows.is_empty()
-      and size_without_familiar_cells(without, @dictionary) > @strip.area() / 16 {
-    (windows, others) = (planner.in_order(windows + others), [])
-  }
+  if not windows.is_empty() and @is_heavy() { return (planner.in_order(windows + others), []) }
+  (windows, others)
+}
 
-  var with_windows: PackedStrip? = none
-  if not windows.is_empty() {
-    taking = @pack(without, windows)
-    if @saving(without, taking, discount).sum() > 0 { with_windows = taking }
-  }
-
-  // The other moves have to pay for themselves, as they would if the windows were blank.
-  if others.is_empty() { return Options { with_windows, with_more: none } }
-  before = with_windows else without
-  taking = @pack(without, planner.in_order(before.moves + others))
-  saving = @saving(before, taking, discount)
-  var gain = saving.sum(), least_gain = 0
-  if with_windows is none {
-    on_cells = @appraiser.worth_of_cells(without)
-    saved =
-      min(on_cells - @appraiser.worth_of_cells(taking), others.sum(move => cells.count(move.box)))
-
-    // A strip's first move may change what the dictionary learns and when it forgets, which a small
-    // gain isn't worth.
-    (gain, least_gain) = (saving.elsewhere + min(saving.on_cells, saved), on_cells / 8)
-  }
-
-  if gain <= least_gain { return Options { with_windows, with_more: none } }
-  thins_lessons = 8 * taking.for_lessons.size < 7 * before.for_lessons.size
-  Options { with_windows, with_more: Gainful { taking, gain, thins_lessons } }
+fn View.is_heavy(self) -> Bool {
+  size_without_familiar_cells(@without, @dictionary) > @strip.area() / heavy_pixels_per_byte
 }
 
 // Taking a small window could leave the rare characters of a board to crowd out the common ones, if
@@ -129,10 +132,51 @@ inline fn View.is_window(self, move: Move, cost: Cover) -> Bool {
   is_window(move, @strip, cost, may_be_small: @appraiser.can_learn_all or @has_fringes)
 }
 
-fn View.pack(self, without: PackedStrip, chosen: [Move]) -> PackedStrip {
+fn View.try_windows(self, windows: [Move]) -> PackedStrip? {
+  if windows.is_empty() { return none }
+  taking = @pack(windows)
+  if @saving(@without, taking).sum() > 0 { taking } else { none }
+}
+
+// A strip's first move may change what the dictionary learns and when it forgets, which a small
+// gain isn't worth. So it has to save more than one part in this many of what the cells are worth.
+const first_move_share = 8
+
+// Moves thin a strip's lessons if they take away more than one cell in this many.
+const thinning_share = 8
+
+// The other moves have to pay for themselves, as they would if the windows were blank. `before` is
+// the strip with its windows, if those paid.
+simd fn View.try_others(self, others: [Move], before: PackedStrip, cell_worth: Cover) -> Gainful? {
+  if others.is_empty() { return none }
+  taking = @pack(planner.in_order(before.moves + others))
+  var saving = @saving(before, taking), least_gain = 0
+  if before.moves.is_empty() {
+    // The cells count for no more than what they're worth, in all or under these moves.
+    worth = @appraiser.worth_of_cells(before)
+    worth_taken =
+      min(worth - @appraiser.worth_of_cells(taking), others.sum(move => cell_worth.count(move.box)))
+    saving.on_cells = min(saving.on_cells, worth_taken)
+    least_gain = worth / first_move_share
+  }
+
+  if saving.sum() <= least_gain { return none }
+  lessons_taken = before.for_lessons.size - taking.for_lessons.size
+  thins_lessons = thinning_share * lessons_taken > before.for_lessons.size
+  Gainful { taking, gain: saving.sum(), thins_lessons }
+}
+
+fn View.pack(self, chosen: [Move]) -> PackedStrip {
   var taking = strip_packer.pack(@picture, @number, @dictionary, @has_fringes, :usual, chosen)
-  taking.waste = waste_with_moves(without, taking, @has_fringes)
+  taking.waste = @waste_with_moves(taking)
   taking
+}
+
+// Too little of a strip may show for its text to be seen, so this goes by the strip without moves.
+// Cells that were dropped may leave some text on the backdrop too.
+fn View.waste_with_moves(self, taking: PackedStrip) -> Int {
+  if @without.waste > 0 { return taking.backdrop_size }
+  if @has_fringes { max(taking.backdrop_size - @without.backdrop_size, 0) } else { 0 }
 }
 
 // In bytes of this screen. `elsewhere` is on the backdrop, less what the moves themselves add.
@@ -140,13 +184,13 @@ data Saving { on_cells: Int, elsewhere: Int }
 
 fn Saving.sum(self) -> Int { @on_cells + @elsewhere }
 
-fn View.saving(self, before: PackedStrip, after: PackedStrip, discount: Int) -> Saving {
+fn View.saving(self, before: PackedStrip, after: PackedStrip) -> Saving {
   on_backdrop = before.backdrop_size - after.backdrop_size
   in_all =
     size_by_trial(before, @picture, @dictionary) - size_by_trial(after, @picture, @dictionary)
   Saving {
     on_cells: in_all - on_backdrop,
-    elsewhere: on_backdrop / discount + @moves_size(before.moves) - @moves_size(after.moves),
+    elsewhere: on_backdrop / @discount() + @moves_size(before.moves) - @moves_size(after.moves),
   }
 }
 
@@ -162,8 +206,8 @@ const crowding_cost = 4
 fn is_worth_thinning(packed: [PackedStrip], options: [Options], renditions: Renditions) -> Bool {
   var seen = Set<u32>(), balance = 0
   for number, option in options {
-    if option.with_more is some(found) and found.thins_lessons { balance += found.gain }
-    cells: [Cell] = option.with_more?.taking.for_lessons else packed[number].for_lessons
+    if option.with_others is some(found) and found.thins_lessons { balance += found.gain }
+    cells: [Cell] = option.with_others?.taking.for_lessons else packed[number].for_lessons
     for cell in cells {
       if not seen.add(cell.hash) and renditions.could_hold(1, cell.box.area()) {
         balance -= crowding_cost
@@ -174,23 +218,6 @@ fn is_worth_thinning(packed: [PackedStrip], options: [Options], renditions: Rend
   balance > 0
 }
 
-data View {
-  picture: Picture,
-  last: Picture,
-  number: Size,
-  strip: Rect,
-  dictionary: read Dictionary,
-  has_fringes: Bool,
-  appraiser: Appraiser,
-}
-
-// Too little of a strip may show for its text to be seen, so this goes by the strip without moves.
-// Cells that were dropped may leave some text on the backdrop too.
-fn waste_with_moves(without: PackedStrip, taking: PackedStrip, has_fringes: Bool) -> Int {
-  if without.waste > 0 { return taking.backdrop_size }
-  if has_fringes { max(taking.backdrop_size - without.backdrop_size, 0) } else { 0 }
-}
-
 const min_average_worth = 48
 const ample_worth = 1000
 
@@ -198,11 +225,11 @@ const ample_worth = 1000
 // for that. So of the moves with one shift, those that only their cells pay for have to be worth a
 // lot on average. Where many prices change they aren't, and then only those of ample worth are
 // kept.
-fn without_crumbs(planned: [Move], worth: Cover, cells: Cover, least: Int) -> List<Move> {
+fn without_crumbs(planned: [Move], marks: Marks, least: Int) -> List<Move> {
   var surplus = Map<Shift, Int>(), kept = List<Move>()
   is_crumb = planned.map(move => {
-    of_cells = cells.count(move.box)
-    if of_cells == 0 or worth.count(move.box) - of_cells >= least { return false }
+    of_cells = marks.cell_worth.count(move.box)
+    if of_cells == 0 or marks.worth.count(move.box) - of_cells >= least { return false }
     surplus.get_or_insert(move.shift, 0) += of_cells - min_average_worth
     of_cells < ample_worth
   })
