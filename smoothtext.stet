@@ -5,9 +5,9 @@ pub module
 import system
 import ./codec/chooser
 import ./codec/dictionary { Dictionary }
+import ./codec/forgetting { Forgetting }
 import ./codec/geometry
 import ./codec/kept { Kept }
-import ./codec/lessons { Forgetting }
 import ./codec/packet { Header }
 import ./codec/picture { Picture }
 import ./codec/series { Packed }

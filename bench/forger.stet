@@ -6,9 +6,9 @@ import ../codec/blend { Colors }
 import ../codec/cells { Draft, Section, code_cell, code_count, code_gone, code_is_replaced }
 import ../codec/coder { Coder, RawWidth }
 import ../codec/dictionary { Dictionary }
+import ../codec/forgetting { Forgetting }
 import ../codec/geometry { Rect }
 import ../codec/heading { Heading, Kind, Trail, code_opening, code_replacing }
-import ../codec/lessons { Forgetting }
 import ../codec/moves { Move, Shift }
 import ../codec/packet { Packet }
 import ../codec/patterns

@@ -118,20 +118,20 @@ pub inline fn Chooser.open(edit self, cell: Cell, offer: Offer?) -> Opening {
 }
 
 // Returns the offer of a mask that looks like the cell, whose colors are `pixels`. The search adds
-// to `effort`. No ink fits a cell that `has_fringes`, so it keeps its own.
+// to `effort`. No ink fits a cell that isn't a blend, so `keeps_ink` leaves it its own.
 pub fn lookalike(
   dictionary: Dictionary,
   cell: Cell,
   pixels: [Color],
   last_ink: Color,
   edit effort: Int,
-  has_fringes: Bool = false,
+  keeps_ink: Bool = false,
 ) -> Offer? {
   background = cell.colors.background
   number =
     try matcher.closest_mask(dictionary.masks, cell.box.width(), background, pixels, edit effort)
   coverage = dictionary.masks.get(number).coverage
-  ink = if has_fringes {
+  ink = if keeps_ink {
     cell.colors.ink
   } else {
     matcher.ink_for(coverage, background, pixels, [last_ink, cell.colors.ink])

@@ -1,36 +1,23 @@
 // Codes the cells that the dictionary had no renditions of when the screen began, and learns from
 // each in turn. It's the one part of a screen that isn't spread over the cores. The familiar
 // cells of a new page or a busy board are here too.
-import ./blend { Colors }
 import ./cells { Draft, Section, code_count, learn_from, read_cell, read_opening }
-import ./chooser { Chooser, Counts, Offer, lookalike }
+import ./census { has_copies, lesson_cells, unfamiliar_areas }
+import ./chooser { Chooser, Counts }
 import ./coder { Coder }
-import ./color { Color, distance }
-import ./dictionary { Dictionary, room_for }
+import ./color { Color }
+import ./dictionary { Dictionary }
 import ./finder { Cell }
+import ./forgetting { Forgetting, Full, Shortage, Watch, would_make_room }
 import ./heading { Trail }
 import ./layout { Placement }
+import ./offerer { Lesson, Offerer }
 import ./picture { Picture }
 import ./range_coder { Reader }
-import ./sift { allowance_for, effort_per_cell, is_blend }
+import ./sift { allowance_for, is_blend }
 import ./stamps { Stamps }
 import ./strip_packer { PackedStrip }
 import ./strips { Strips, pixels_per_cell }
-
-// What the dictionary forgets before a screen.
-pub type Forgetting = nothing | renditions | everything
-
-// The dictionary ran out of room, and the screen would be better packed again after forgetting
-// this.
-pub data Full { forgetting: Forgetting }
-
-pub spec fn would_make_room(forgetting: Forgetting, dictionary: Dictionary) -> Bool {
-  match forgetting {
-    :nothing => false
-    :renditions => dictionary.renditions.is_half_full()
-    :everything => dictionary.masks.is_half_full()
-  }
-}
 
 // `bytes` is empty if there are no such cells. `overdue` is what the next screen should forget,
 // because room ran out too late for this one to be packed again.
@@ -74,79 +61,8 @@ pub fn can_afford_copies(strips: Strips, packed: [PackedStrip], dictionary: Dict
   slow_copies == 0 or firsts + slow_copies <= allowance
 }
 
-// Returns the area of the different unfamiliar cells, and that of the copies of those that the
-// dictionary has no room for.
-fn unfamiliar_areas(found: [Cell], dictionary: Dictionary) -> (Int, Int) {
-  var room = dictionary.room(), is_remembered = Map<u32, Bool>(), firsts = 0, slow_copies = 0
-  for cell in found {
-    if cell.rendition is not none { continue }
-    if is_remembered.get(cell.hash) is some(is_quick) {
-      if not is_quick { slow_copies += cell.box.area() }
-    } else {
-      room -= room_for(cell.box.area())
-      is_remembered[cell.hash] = room >= 0
-      firsts += cell.box.area()
-    }
-  }
-
-  (firsts, slow_copies)
-}
-
-// Pages keep bringing rare runs of letters, so they fill any dictionary, but by then it has the
-// common ones. Forgetting those is only worth it if room is lacking for a sixteenth of the lessons,
-// and for a pixel more for each cell that the strips have placed. It also has to be lacking for
-// more than the lessons would then have to learn again.
-fn needs_room(found: [Cell], packed: [PackedStrip], dictionary: Dictionary) -> Bool {
-  placed = packed.sum(strip => strip.placements.size)
-  lacking = unfamiliar_areas(found, dictionary).1
-  lacking > found.sum(cell => cell.box.area()) / 16 + placed and lacking > familiar_area(found)
-}
-
-// The area of the different renditions among the cells.
-fn familiar_area(found: [Cell]) -> Int {
-  var seen = Set<Int>(), area = 0
-  for cell in found {
-    if cell.rendition is some(number) and seen.add(number) { area += cell.box.area() }
-  }
-
-  area
-}
-
 fn unfamiliar_area(cell: Cell) -> Int {
   if cell.rendition is none { cell.box.area() } else { 0 }
-}
-
-// A board of prices has fewer different cells than this. A page's rare ones would fill the
-// dictionary.
-const spare_masks = 3000
-
-// On a page, a new mask costs no more than its pixels. So if there's room, as for a board of
-// prices, every cell with fringes gets one, unless a known mask is cheaper.
-fn has_room_for_all(found: [Cell], dictionary: Dictionary) -> Bool {
-  var hashes = Set<u32>()
-  for cell in found {
-    if cell.rendition is none { _ = hashes.add(cell.hash) }
-  }
-
-  dictionary.masks.size + hashes.size <= spare_masks
-    and unfamiliar_areas(found, dictionary).0 <= dictionary.room() / 2
-}
-
-// Finding and weighing a mask that fits badly can take four times as long as writing the cell does.
-// So once this many decisions have been wasted for each pixel of the screen, no more masks are
-// looked for. A screen on which every number has colors of its own takes from one to a little over
-// three.
-const effort_per_pixel = 5
-
-// A page has to keep half of its second for the leftovers.
-const page_effort_per_pixel = 1
-
-// With fringes, few pixels have all of the ink, so the strongest differs from one character to the
-// next. Each copy would have to say so. The pixels are coded exactly anyway, so the last ink will
-// do if it's near.
-fn steadied(colors: Colors, last_ink: Color) -> Colors {
-  is_near = 2 * distance(colors.ink, last_ink) < distance(colors.background, last_ink)
-  if is_near { Colors { ..colors, ink: last_ink } } else { colors }
 }
 
 fn section_for(is_page: Bool) -> Section {
@@ -167,115 +83,61 @@ pub simd fn write(
   found = lesson_cells(strips, packed)
   if found.is_empty() { return Lessons {} }
 
-  if is_page and needs_room(found, packed, dictionary) {
-    if dictionary.masks.is_half_full() { fail Full { forgetting: :everything } }
-    if dictionary.renditions.is_half_full() { fail Full { forgetting: :renditions } }
+  var (watch, offerer) = if is_page {
+    (Watch.for_page(found, packed, dictionary), Offerer.for_page(found, strips, dictionary))
+  } else {
+    (Watch.for_board(strips, dictionary), Offerer.for_board(found, strips))
   }
 
-  // What earlier screens left may be forgotten to make room, but not this screen's own. If those
-  // don't all fit, learning them over and over would cost more than their plain pixels. A page
-  // has just had its chance.
-  has_old_masks = not is_page and dictionary.masks.is_half_full()
-  has_old_renditions = not is_page and dictionary.renditions.is_half_full()
-  var chooser = Chooser.new(section_for(is_page))
-  var counts = Counts {}, overdue = Forgetting.nothing, patience = strips.patience()
-  var copies = Map<u32, Int>()
-  learns_all = is_page and has_room_for_all(found, dictionary)
-  max_effort = strips.budgeted_area()
-    * if is_page { page_effort_per_pixel } else { effort_per_pixel }
+  var chooser = Chooser.new(section_for(is_page)), counts = Counts {}
   _ = code_count(edit chooser.writer, found.size)
   for lifted in found {
-    invariant dictionary.has_grown_from(old dictionary)
+    invariant dictionary.has_grown_from(old dictionary) and watch.suits(old dictionary)
 
-    var cell = copy lifted, is_worth_a_mask = false
-    rendition = dictionary.renditions.find_pixels(picture.patch(cell.box), cell.hash)
-    offer = if rendition is some(number) {
-      chooser.vet(dictionary, picture, cell, Offer.of(dictionary, number))
-    } else {
-      patience -= effort_per_cell + cell.box.area()
-      picture.patch(cell.box).read_colors(edit chooser.draft.pixels)
-
-      // On a page, even a blend's plain pixels often beat a mask that nearly fits. Then it gets its
-      // own.
-      has_fringes = not is_blend(cell.colors, chooser.draft.pixels)
-      is_worth_a_mask = if has_fringes { learns_all } else { is_page }
-      last_ink = chooser.trail.last.colors.ink
-      if has_fringes { cell.colors = steadied(cell.colors, last_ink) }
-      if chooser.effort < max_effort {
-        lookalike(
-          dictionary,
-          cell,
-          chooser.draft.pixels,
-          last_ink,
-          edit chooser.effort,
-          has_fringes,
-        )
-      } else {
-        none
-      }
-    }
-
-    var lacks_room = false
-    opening = chooser.open(cell, offer)
-    chooser.write(dictionary, picture, cell, opening, offer, needs_copies => {
-      if needs_copies and not is_worth_a_mask and not has_copies(cell, found, edit copies) {
-        return false
-      }
-
-      lacks_room = not dictionary.masks.has_room(cell.box.area())
-      not lacks_room
-    })
-
-    if lacks_room and has_old_masks { overdue = :everything }
-    match chooser.draft.heading.kind {
-      :known(_) => counts.reused += 1
-      :new => counts.learned += 1
-      :plain => counts.plain += 1
-    }
-
-    learn_from(edit chooser.draft, edit dictionary, cell.hash)
-    chooser.trail = chooser.trail.then(chooser.draft.heading)
+    lesson = offerer.lesson_for(lifted, picture, dictionary, edit chooser)
+    shortage = teach(lesson, picture, edit offerer, edit chooser, edit counts, edit dictionary)
     if chooser.draft.rendition is some(number) {
       strips.each_touched(
-        cell.box,
-        strip => packed[strip].placements.push(Placement.of(cell.box, number)),
+        lifted.box,
+        strip => packed[strip].placements.push(Placement.of(lifted.box, number)),
       )
-    } else if has_old_renditions
-        and overdue is :nothing
-        and chooser.draft.heading.kind is :known(_) {
-      overdue = :renditions
     }
 
-    if overdue is not :nothing and patience >= 0 { fail Full { forgetting: overdue } }
+    watch.note(lifted, lesson.is_familiar, shortage)
   }
 
-  Lessons { bytes: chooser.writer.finish(), counts, overdue }
+  Lessons { bytes: chooser.writer.finish(), counts, overdue: watch.overdue }
 }
 
-// A cell that crosses from one strip to another is usually found in both, and is listed once.
-fn lesson_cells(strips: Strips, packed: [PackedStrip]) -> List<Cell> {
-  var found = List<Cell>(), crossing = Set<(Int, Int, Int, Int)>()
-  found.reserve_exact(packed.sum(strip => strip.for_lessons.size))
-  for number, one in packed {
-    strip = strips.strip(number)
-    for cell in one.for_lessons {
-      box = cell.box
-      if strip.contains(box) or crossing.add((box.left, box.top, box.right, box.bottom)) {
-        found.push(cell)
-      }
-    }
+// Writes one cell, counts it and learns from it. Returns the table that lacked room for it, if any.
+inline fn teach(
+  lesson: Lesson,
+  picture: Picture,
+  edit offerer: Offerer,
+  edit chooser: Chooser,
+  edit counts: Counts,
+  edit dictionary: Dictionary,
+) -> Shortage? {
+  Lesson { cell, offer, .. } = lesson
+  var lacks_room = false
+  opening = chooser.open(cell, offer)
+  chooser.write(dictionary, picture, cell, opening, offer, needs_copies => {
+    if needs_copies and not offerer.repays_mask(lesson) { return false }
+    lacks_room = not dictionary.masks.has_room(cell.box.area())
+    not lacks_room
+  })
+
+  match chooser.draft.heading.kind {
+    :known(_) => counts.reused += 1
+    :new => counts.learned += 1
+    :plain => counts.plain += 1
   }
 
-  found
-}
-
-// Few screens need the cells' hashes counted, so that's done when it's first asked.
-fn has_copies(cell: Cell, found: [Cell], edit copies: Map<u32, Int>) -> Bool {
-  if copies.is_empty() {
-    for other in found { copies.increment(other.hash) }
-  }
-
-  copies.get(cell.hash) != 1
+  learn_from(edit chooser.draft, edit dictionary, cell.hash)
+  chooser.trail = chooser.trail.then(chooser.draft.heading)
+  if lacks_room { return :masks }
+  has_mask = chooser.draft.heading.kind is :known(_)
+  if has_mask and chooser.draft.rendition is none { :renditions } else { none }
 }
 
 // Returns the cells that touch each strip, or none if the bytes are damaged.

@@ -11,8 +11,8 @@
 import crc
 import cursor
 import ./dictionary { MemoryLimit }
+import ./forgetting { Forgetting }
 import ./geometry { Side }
-import ./lessons { Forgetting }
 import ./strips { Strips }
 
 // A page is one of subpixel text, and a repeat has just the pixels of the screen before.

@@ -5,9 +5,10 @@ import parallel
 import ./chooser { Counts }
 import ./dictionary { Dictionary, MemoryLimit }
 import ./followers
+import ./forgetting { Forgetting, Full, would_make_room }
 import ./fringes
 import ./layout { Placement, are_within }
-import ./lessons { Forgetting, Full }
+import ./lessons
 import ./moves { Move }
 import ./packet { Header, Kind, Packet }
 import ./pages { Signs, spare_bytes }
@@ -93,7 +94,7 @@ fn try_to_pack(
   edit dictionary: Dictionary,
 ) -> Packed fails Full {
   claim dictionary.limit == (old dictionary).limit
-  claim if fails Full { forgetting: needed } { lessons.would_make_room(needed, old dictionary) }
+  claim if fails Full { forgetting: needed } { would_make_room(needed, old dictionary) }
 
   Picture { width, height, .. } = picture
   cut = Strips { width, height }

@@ -1,6 +1,7 @@
 import ../demo/page { Prose }
 import ./mask_table { Mask }
 import ./packet
+import ./picture { Picture }
 import ./series
 
 // Packs a page of words in one ink, and returns what was forgotten first.
