@@ -1,18 +1,13 @@
-import crc
 import random
+import ./bench/checks { forged, refusal }
 import ./demo/board { draw_board }
 import ./demo/collage { Collage }
 import ./demo/desk { Desk, Habits }
-import ./demo/drawing { Font, Pane, Rounding, blank, fill, paste, scroll }
+import ./demo/drawing { Font, Pane, Rounding, blank, fill, noise, paste, scroll }
 import ./demo/face { Face }
 import ./demo/ideographs { draw_ideographs }
 import ./demo/page { Prose, draw_page }
 import ./demo/ppm
-
-fn noise(width: Side, height: Side, seed: Int) -> Screen {
-  var rng = random.new(seed)
-  Screen { width, height, rgb: rng.bytes(3 * width * height) }
-}
 
 test "noise of any small size is restored" (seed: u8) {
   screen = noise(each(0, 1, 2, 17), each(0, 1, 2, 9), seed)
@@ -103,19 +98,16 @@ test "a screen of several strips is restored" {
 
 test "bytes that are cut short or changed are refused" {
   packed = pack(noise(5, 4, 1))
+  var unpacker = Unpacker.new()
   for at in 0..packed.size {
     expected: UnpackError = if at < 4 { :unknown_format } else { :damaged }
     var changed = copy packed
     changed[at] ^= 0x10
-    expect refusal(packed[..at]) == expected and refusal(changed) == expected
+    expect refusal(edit unpacker, packed[..at]) == expected
+    expect refusal(edit unpacker, changed) == expected
   }
 
-  expect refusal(packed + [0]) == :damaged
-}
-
-fn refusal(packed: [u8]) -> UnpackError? {
-  _ = unpack(packed) catch e { return e }
-  none
+  expect unpack(packed + [0]) fails :damaged
 }
 
 test "a screen with more pixels than the caller allows is refused" {
@@ -151,14 +143,7 @@ test "a screen is refused for its pixels, then its memory, then its allowance, t
     (1200, 5000, 3600, :out_of_order),
   )
   var unpacker = Unpacker.new(limit, max_pixels, allowance)
-  refused: UnpackError? = {
-    _ = unpacker.unpack(small_series([1, 1])[1])
-    none
-  } catch e {
-    e
-  }
-
-  expect refused == expected
+  expect refusal(edit unpacker, small_series([1, 1])[1]) == expected
 }
 
 test "a stranger's packets don't lose an unpacker's place" {
@@ -411,14 +396,6 @@ test "one unpacker takes series of either format, but neither goes on after the 
   expect unpacker.unpack(series[0]) == small_board(0)
   expect unpacker.unpack(old_series[2].1) fails :out_of_order
   expect unpacker.unpack(series[1]) == small_board(1)
-}
-
-// Changes a byte, and then mends the packet's checksum, as an attacker could.
-fn forged(packed: [u8], at: Int, change: u8) -> List<u8> {
-  var bytes = copy packed[..packed.size - 4]
-  bytes[at] ^= change
-  bytes.put_le32(crc.crc32c(0, bytes))
-  bytes
 }
 
 test "damage behind a good checksum gives the right screen or none" (seed: u32) {

@@ -1,9 +1,9 @@
 // Packs series of boards of prices. It fails if a screen isn't restored, takes a second, or takes
 // more than a tenth and 2,000 bytes over what it does alone.
-import error
 import random
 import ../demo/quotes { Quotes, Style, any_style }
 import ../smoothtext { Screen }
+import ./checks { seeds_from_args }
 import ./ends { Ends }
 
 fn bound_for(screen: Screen) -> Int {
@@ -26,11 +26,8 @@ fn check(style: Style, seed: Int, count: Int, max_sizes: [Int] = []) {
   }
 }
 
-// Takes the first seed and the number of series to draw.
 fn main() {
-  [first, count] =
-    Env.args().filter_map(arg => arg.to_int()) else fail error.other("give two numbers")
-  for seed in first..first + count {
+  for seed in seeds_from_args() {
     var rng = random.new(seed)
     (width, height) = [(3840, 2160), (3840, 2160), (1920, 1080), (800, 2160)][rng.below(4)]
     check(any_style(edit rng, width, height), seed, 10)

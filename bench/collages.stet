@@ -1,6 +1,5 @@
 // Packs series of collages, many of them of several strips, with this packer and the first format's
 // plain one. It fails unless both are restored, forged copies are refused, and the sizes are close.
-import crc
 import error
 import random
 import ../demo/collage { Collage }
@@ -8,6 +7,7 @@ import ../smoothtext { Packer, Screen, Unpacker }
 import ../stc1/dictionary { Dictionary }
 import ../stc1/packet
 import ../stc1/series
+import ./checks { forged, seeds_from_args }
 
 const sizes = [(70, 40), (333, 77), (1, 300), (4096, 260), (33_000, 40), (65_535, 20)]
 const limits = [0, 900, 3000, 20_000, 100_000, 8 << 20]
@@ -25,7 +25,7 @@ fn try_series(seed: Int) -> (Int, Int) {
     screen = collage.next_screen(min(width, 60))
     packed = packer.pack(screen)
     for _ in 0..4 {
-      if is_fooled(copy unpacker, forged(packed, edit rng), screen) {
+      if is_fooled(copy unpacker, any_forgery(packed, edit rng), screen) {
         fail error.other("series {seed}: a forgery gave another screen")
       }
     }
@@ -44,14 +44,11 @@ fn try_series(seed: Int) -> (Int, Int) {
   (size, plain_size)
 }
 
-// Changes a byte, and then mends the packet's checksum, as an attacker could.
-fn forged(packed: [u8], edit rng: random.Rng) -> List<u8> {
-  var bytes = copy packed[..packed.size - 4]
-  bytes[rng.below(bytes.size)] ^= u8(
-    if rng.chance(0.5) { 1 << rng.below(8) } else { rng.between(1, 255) }
-  )
-  bytes.put_le32(crc.crc32c(0, bytes))
-  bytes
+// Half of the changes are to one bit.
+fn any_forgery(packed: [u8], edit rng: random.Rng) -> List<u8> {
+  at = rng.below(packed.size - 4)
+  change = if rng.chance(0.5) { 1 << rng.below(8) } else { rng.between(1, 255) }
+  forged(packed, at, u8(change))
 }
 
 fn is_fooled(take unpacker: Unpacker, packed: [u8], screen: Screen) -> Bool {
@@ -59,12 +56,9 @@ fn is_fooled(take unpacker: Unpacker, packed: [u8], screen: Screen) -> Bool {
   (spare.unpack(packed) != screen) catch _ { false }
 }
 
-// Takes the first seed and the number of series.
 fn main() {
-  [first, count] =
-    Env.args().filter_map(arg => arg.to_int()) else fail error.other("give two numbers")
   var size = 0, plain_size = 0
-  for seed in first..first + count {
+  for seed in seeds_from_args() {
     (more, plain_more) = try_series(seed)
     (size, plain_size) = (size + more, plain_size + plain_more)
   }

@@ -1,6 +1,5 @@
 // Packs series with a screen allowance. It fails if a screen isn't restored, takes a second, or
 // pays for more than what changed.
-import error
 import random
 import ../codec/geometry { Rect }
 import ../codec/moves
@@ -8,12 +7,13 @@ import ../codec/packet
 import ../codec/strips { Strips }
 import ../demo/board { draw_board }
 import ../demo/desk { Desk, Habits, any_desk }
-import ../demo/drawing { Font, Pane, blank, fill, paste, scroll }
+import ../demo/drawing { Font, Pane, blank, fill, noise, paste, scroll }
 import ../demo/floor { Floor }
 import ../demo/page { draw_page }
 import ../demo/tiling { Tiling }
-import ../smoothtext { Packer, Screen, UnpackError, Unpacker }
-import ./ends { Ends, allowance, expect_that }
+import ../smoothtext { Packer, Screen, Unpacker }
+import ./checks { expect_that, refusal, seeds_from_args }
+import ./ends { Ends, allowance }
 
 const width = 3840
 const height = 2160
@@ -22,18 +22,8 @@ fn page(seed: Int) -> Screen { draw_page(width, height, 0xff_ff_ff, seed, () => 
 
 fn board(seed: Int) -> Screen { draw_board(width, height, Font.new(14, :twice), seed).0 }
 
-fn noise(seed: Int, across: Int = width, down: Int = height) -> Screen {
-  var rng = random.new(seed)
-  Screen { width: across, height: down, rgb: rng.bytes(3 * across * down) }
-}
-
-fn refusal(edit unpacker: Unpacker, packed: [u8]) -> UnpackError? {
-  _ = unpacker.unpack(packed) catch e { return e }
-  none
-}
-
 fn check_repeats() {
-  for screen in [page(1), noise(1), noise(1, 30_841, 268), noise(1, 126, 65_535)] {
+  for screen in [page(1), noise(width, height, 1), noise(30_841, 268, 1), noise(126, 65_535, 1)] {
     for limit in [smoothtext.default_memory_limit, 0] {
       var ends = Ends.new(limit)
       _ = ends.check("a screen", screen)
@@ -44,9 +34,13 @@ fn check_repeats() {
 }
 
 fn check_small_changes() {
-  var screens = List.filled(3, noise(1)), ends = Ends.new()
+  var screens = List.filled(3, noise(width, height, 1)), ends = Ends.new()
   for edit screen in screens[1..] {
-    paste(edit screen, Pane { left: 1001, top: 503, width: 100, height: 100 }, noise(2))
+    paste(
+      edit screen,
+      Pane { left: 1001, top: 503, width: 100, height: 100 },
+      noise(width, height, 2),
+    )
   }
 
   screens[2].rgb[allowance - 1] ^= 1
@@ -74,12 +68,12 @@ fn check_scrolled_page() {
 fn check_three_panes() {
   var ends = Ends.new(), first = page(1)
   picture = Pane { left: 2000, top: 1200, width: 1500, height: 800 }
-  paste(edit first, picture, noise(1))
+  paste(edit first, picture, noise(width, height, 1))
   var second = copy first
   for (pane, fresh, right, down) in [
     (Pane { left: 0, top: 0, width: 1900, height }, page(2), 0, -13),
     (Pane { left: 1900, top: 0, width: 1940, height: 1100 }, page(2), 0, 26),
-    (picture, noise(2), -5, 0),
+    (picture, noise(width, height, 2), -5, 0),
   ] {
     paste(edit second, pane, fresh)
     scroll(edit second, pane, first, right, down)
@@ -105,7 +99,7 @@ fn check_floor() {
 }
 
 fn check_allowances() {
-  screen = noise(1, 640, 480)
+  screen = noise(640, 480, 1)
   var packer = Packer.new(screen_allowance: 921_600), short = Packer.new(screen_allowance: 921_599)
   var unpacker = Unpacker.new(screen_allowance: 921_600)
   var short_unpacker = Unpacker.new(screen_allowance: 921_599)
@@ -134,7 +128,7 @@ fn check_fresh_starts() {
   expect_that(ends.packer.pixels_taken == 0, "a restart takes none")
 
   ends = Ends.new()
-  wide = noise(1, 640, 480)
+  wide = noise(640, 480, 1)
   tall = Screen { width: 480, height: 640, rgb: wide.rgb }
   _ = ends.check("wide", wide)
   _ = ends.check("tall", tall)
@@ -259,11 +253,9 @@ fn compare_any_board(seed: Int) {
   compare("board {seed}", limit, 50, () => desk.next_screen())
 }
 
-// Takes the first seed and the number of series to draw.
 fn main() {
-  [first, count] =
-    Env.args().filter_map(arg => arg.to_int()) else fail error.other("give two numbers")
-  for seed in first..first + count {
+  seeds = seeds_from_args()
+  for seed in seeds {
     compare_any_desk(seed)
     compare_any_board(seed)
   }
@@ -277,9 +269,10 @@ fn main() {
   // A scroll leaves some of their characters across the top of a strip.
   for seed in [8753, 8942] { compare_any_board(seed) }
 
-  for seed in first..first + count by 8 {
+  for i in 0..seeds.size by 8 {
+    seed = seeds[i]
     check_small_panes("text", seed, page(1), page(2))
-    check_small_panes("noise", seed, noise(1), noise(2))
+    check_small_panes("noise", seed, noise(width, height, 1), noise(width, height, 2))
     check_small_panes("prices", seed, board(1), board(2))
   }
 

@@ -1,6 +1,6 @@
 // Both ends of a series, for the programs that check its sizes and times.
-import error
 import ../smoothtext { Packer, Screen, Unpacker }
+import ./checks { expect_that }
 import ./timing { timed }
 
 // This holds a 4K screen.
@@ -34,8 +34,4 @@ pub fn Ends.check(
   expect_that(@unpacker.unpack(packed) == screen, "{name} is restored")
   expect_that(packed.size <= max_size, "{name} is within {max_size} bytes")
   packed
-}
-
-pub fn expect_that(is_true: Bool, statement: Str) {
-  if not is_true { fail error.other("it isn't so that {statement}") }
 }

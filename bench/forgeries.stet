@@ -13,6 +13,7 @@ import ../smoothtext { Packer, Screen, Unpacker }
 import ../stc1/dictionary as stc1_dictionary
 import ../stc1/packet as stc1_packet
 import ../stc1/series as stc1_series
+import ./checks { seeds_from_args }
 import ./forger { flooded, forge, forge_stc1 }
 
 const sizes = [(70, 40), (50, 150), (333, 77), (333, 77), (1, 300), (9, 9), (33_000, 20)]
@@ -115,12 +116,9 @@ fn is_accepted(packed: [u8]) -> Bool {
   (smoothtext.unpack(packed).width > 0) catch _ { false }
 }
 
-// Takes the first seed and the number of series.
 fn main() {
-  [first, count] =
-    Env.args().filter_map(arg => arg.to_int()) else fail error.other("give two numbers")
   check_floods()
-  for seed in first..first + count {
+  for seed in seeds_from_args() {
     (width, height) = sizes[seed % sizes.size]
     forgeries = if width * height > 100_000 { 5 } else { 50 }
     try_series(seed, width, height, forgeries, has_pages: false)

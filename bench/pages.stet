@@ -10,6 +10,7 @@ import ../demo/tiling { Tiling, any_tiling }
 import ../smoothtext { Packer, Screen, Unpacker }
 import ../stc1/dictionary { Dictionary }
 import ../stc1/series as stc1_series
+import ./checks { expect_that, refusal, seeds_from_args }
 import ./timing { timed }
 
 // Both ends of a series.
@@ -132,9 +133,8 @@ fn check_damage() {
     packed = packer.pack(screen)
     var damaged = copy packed
     damaged[packed.size / 2] ^= 4
-    is_refused = (unpacker.unpack(damaged).width < 0) catch e { e is :damaged }
-    if not is_refused { fail error.other("a damaged screen wasn't refused") }
-    if unpacker.unpack(packed) != screen { fail error.other("the series didn't go on") }
+    expect_that(refusal(edit unpacker, damaged) == :damaged, "a damaged screen is refused")
+    expect_that(unpacker.unpack(packed) == screen, "the series goes on")
   }
 }
 
@@ -145,11 +145,8 @@ fn check_tiling(tiling: Tiling, memory_limit: Int) {
   series.check("{fringed} in {memory_limit}", fringed.draw())
 }
 
-// Takes the first seed and the number of series to draw.
 fn main() {
-  [first, count] =
-    Env.args().filter_map(arg => arg.to_int()) else fail error.other("give two numbers")
-  for seed in first..first + count {
+  for seed in seeds_from_args() {
     check_prose(seed)
     check_any_prices(seed)
     var rng = random.new(seed)

@@ -1,12 +1,11 @@
 // Packs series with a series length. It fails if one starts at the wrong screen, doesn't open from
 // there, or has a screen that takes a second.
-import error
-import random
-import ../demo/drawing { blank }
+import ../demo/drawing { blank, noise }
 import ../demo/floor { Floor }
 import ../demo/page { draw_page }
 import ../demo/tiling { Tiling }
 import ../smoothtext { Packer, Screen, UnpackError, Unpacker, default_memory_limit }
+import ./checks { expect_that, refusal }
 import ./timing { timed }
 
 const width = 3840
@@ -41,20 +40,6 @@ fn Recorder.record(edit self, screen: Screen) {
 
 fn Recorder.size(self) -> Int { @packed.sum(packed => packed.size) }
 
-fn expect_that(is_true: Bool, statement: Str) {
-  if not is_true { fail error.other("it isn't so that {statement}") }
-}
-
-fn refusal(edit unpacker: Unpacker, packed: [u8]) -> UnpackError? {
-  _ = unpacker.unpack(packed) catch e { return e }
-  none
-}
-
-fn noise(seed: Int, across: Int = 640, down: Int = 480) -> Screen {
-  var rng = random.new(seed)
-  Screen { width: across, height: down, rgb: rng.bytes(3 * across * down) }
-}
-
 // The floor is slow to draw, so all its cases share one pass.
 fn check_floor() {
   var floor = Floor.new(1), lossy = Unpacker.new(screen_allowance: allowance)
@@ -80,7 +65,7 @@ fn check_floor() {
 
   for recorder in unbroken {
     expect_that(recorder.starts == [1], "there's only one series")
-    expect_that(recorder.size() == 19_697_497, "one series takes 19,696,724 bytes")
+    expect_that(recorder.size() == 19_697_497, "one series takes 19,697,497 bytes")
   }
 }
 
@@ -112,7 +97,7 @@ fn check_restarts(restarts: [Int], starts: [Int]) {
   var recorder = Recorder.new(3)
   for number in 1..=9 {
     for _ in 0..restarts.count(before => before == number) { recorder.packer.restart() }
-    recorder.record(noise(number))
+    recorder.record(noise(640, 480, number))
   }
 
   expect_that(recorder.starts == starts, "the count begins again at a restart")
@@ -122,7 +107,13 @@ fn check_other_sizes() {
   for limit in [default_memory_limit, 0] {
     var recorder = Recorder.new(3, memory_limit: limit)
     var fresh = Unpacker.new(screen_allowance: allowance)
-    for screen in [noise(1), noise(2, 480, 640), noise(3, 0, 0), noise(4), noise(5)] {
+    for screen in [
+      noise(640, 480, 1),
+      noise(480, 640, 2),
+      noise(0, 0, 3),
+      noise(640, 480, 4),
+      noise(640, 480, 5),
+    ] {
       recorder.record(screen)
     }
 
@@ -136,7 +127,7 @@ fn check_what_is_told() {
   for number in 1..=3 {
     if number == 3 { packer.restart() }
     if number != 2 { told.push(packer.started_series) }
-    _ = packer.pack(noise(number))
+    _ = packer.pack(noise(640, 480, number))
     told.push(packer.started_series)
   }
 
@@ -145,7 +136,7 @@ fn check_what_is_told() {
 
 fn check_player_with_no_allowance() {
   var recorder = Recorder.new(3, 921_600), player = Unpacker.new()
-  screens = [1, 1, 2, 3, 3].map(seed => noise(seed))
+  screens = [1, 1, 2, 3, 3].map(seed => noise(640, 480, seed))
   for screen in screens { recorder.record(screen) }
   short = UnpackError.needs_allowance(921_600)
   packed = recorder.packed
@@ -171,7 +162,7 @@ fn check_unchanged(name: Str, screen: Screen, starts_series: Bool) {
     expect_that(packed.size <= 256 or screen.rgb.size > allowance, "{name} stays small")
   }
 
-  recorder.record(noise(1))
+  recorder.record(noise(640, 480, 1))
   expect_that(recorder.packer.started_series, "the next screen that differs starts a series")
 }
 
@@ -179,9 +170,9 @@ fn main() {
   slow = Tiling { mark_width: 29, mark_height: 29, kinds: 1 << 30, grain: 20, tint: 5 }
   check_unchanged("marks that look alike", slow.draw(), starts_series: false)
   check_unchanged("a page", draw_page(width, height, 0xff_ff_ff, 1, () => 0), starts_series: false)
-  check_unchanged("noise", noise(1, width, height), starts_series: false)
-  check_unchanged("tall noise", noise(1, 126, 65_535), starts_series: false)
-  check_unchanged("noise over 4K", noise(1, width, height + 1), starts_series: true)
+  check_unchanged("noise", noise(width, height, 1), starts_series: false)
+  check_unchanged("tall noise", noise(126, 65_535, 1), starts_series: false)
+  check_unchanged("noise over 4K", noise(width, height + 1, 1), starts_series: true)
   check_unchanged("a blank screen", blank(width, height, 0x10_20_30), starts_series: true)
 
   // The owner gave these cases.

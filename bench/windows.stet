@@ -1,6 +1,5 @@
 // Packs series that have a still window beside a pane that changes. It fails if a screen isn't
 // restored, takes a second, or pays for the window again.
-import error
 import random { Rng }
 import ../demo/desk { Content, Desk, Habits }
 import ../demo/drawing { Pane, blank, enlarged, place }
@@ -8,7 +7,8 @@ import ../demo/face { Face }
 import ../demo/page { Prose, any_prose }
 import ../demo/quotes { Quotes, Style, any_style }
 import ../smoothtext { Screen }
-import ./ends { Ends, expect_that }
+import ./checks { expect_that, seeds_from_args }
+import ./ends { Ends }
 
 const width = 3840
 const height = 2160
@@ -157,11 +157,8 @@ fn check_any(seed: Int) {
   )
 }
 
-// Takes the first seed and the number of series to draw.
 fn main() {
-  [first, count] =
-    Env.args().filter_map(arg => arg.to_int()) else fail error.other("give two numbers")
-  for seed in first..first + count { check_any(seed) }
+  for seed in seeds_from_args() { check_any(seed) }
   check_enlarged_windows()
   check_subpixel_panes()
   check_page_by_what_changed(6_220_800, [("STC2", 88_859), ("STCQ", 22_123), ("STCQ", 20_167)])

@@ -1,4 +1,5 @@
 // Draws smoothed text for the demo and the tests. It shares no code with the coder.
+import random
 import ../smoothtext { Screen }
 
 // Each stroke is a series of points "xy". A digit spans 0 to 4 across, and 0 to 8 down.
@@ -73,6 +74,12 @@ fn Point.distance_to_line(self, from: Point, to: Point) -> F64 {
 // Colors are 0xRRGGBB.
 pub fn blank(width: Int, height: Int, color: u32) -> Screen {
   Screen { width, height, rgb: color.be_bytes()[1..].repeat(width * height) }
+}
+
+// Each seed gives other random bytes.
+pub fn noise(width: Int, height: Int, seed: Int) -> Screen {
+  var rng = random.new(seed)
+  Screen { width, height, rgb: rng.bytes(3 * width * height) }
 }
 
 // Whatever falls outside the screen is left out.
