@@ -1,5 +1,6 @@
 import random
 import ./bench/checks { forged, refusal }
+import ./bench/ends { Ends }
 import ./demo/board { draw_board }
 import ./demo/collage { Collage }
 import ./demo/desk { Desk, Habits }
@@ -561,30 +562,23 @@ test "a screen that fills the dictionary late isn't packed again, and the next o
   expect forgetting_before(packer.pack(small_board(1))) == :nothing
 }
 
-// Both ends of a series with a screen allowance.
-data Ends { packer: Packer, unpacker: Unpacker }
-
-fn Ends.new(screen_allowance: Int = 1 << 24, memory_limit: Int = 400_000) -> Ends {
-  Ends {
-    packer: Packer.new(memory_limit, screen_allowance),
-    unpacker: Unpacker.new(screen_allowance: screen_allowance),
-  }
-}
-
-// Packs and unpacks the next screen, and returns its size.
-fn Ends.send(edit self, screen: Screen) -> Size {
-  packed = @packer.pack(screen)
-  expect @unpacker.unpack(packed) == screen
-  packed.size
+// A small dictionary is quicker to set up.
+fn small_ends(
+  memory_limit: Int = 400_000,
+  screen_allowance: Int = 1 << 24,
+  series_length: Int = 0,
+) -> Ends {
+  Ends.new(memory_limit, screen_allowance, series_length)
 }
 
 test "an unchanged screen is taken whole, at any memory limit" {
-  var ends = Ends.new(memory_limit: each(0, 400_000))
+  var ends = small_ends(memory_limit: each(0, 400_000))
   screen = each(noise(40, 30, 1), small_board(1), small_page(1))
   _ = ends.send(screen)
   expect ends.packer.pixels_taken == 0
   for _ in 0..2 {
-    expect ends.send(screen) <= 256 and ends.packer.pixels_taken == screen.width * screen.height
+    expect ends.send(screen).size <= 256
+      and ends.packer.pixels_taken == screen.width * screen.height
     expect ends.packer.counts == Counts {}
   }
 
@@ -634,7 +628,7 @@ test "it then refuses the rest of that series, and picks up at the next" (seed: 
 }
 
 test "nothing is taken after a restart, or from a screen of another shape or an earlier one" {
-  var ends = Ends.new(3600)
+  var ends = small_ends(screen_allowance: 3600)
   wide = noise(40, 30, 1)
   tall = Screen { width: 30, height: 40, rgb: wide.rgb }
   for screen in [wide, tall, noise(41, 30, 1), tall] {
@@ -642,7 +636,7 @@ test "nothing is taken after a restart, or from a screen of another shape or an 
     expect ends.packer.pixels_taken == 0
   }
 
-  expect ends.send(tall) <= 256
+  expect ends.send(tall).size <= 256
   ends.packer.restart()
   expect unpack(ends.packer.pack(tall)) == tall and ends.packer.pixels_taken == 0
 }
@@ -658,72 +652,72 @@ test "a screen that's out of order or damaged doesn't lose the kept one" {
 }
 
 test "only what changed is paid for, even if it's one level of one pixel" {
-  var ends = Ends.new(), screen = noise(100, 60, 1)
+  var ends = small_ends(), screen = noise(100, 60, 1)
   _ = ends.send(screen)
   at = each(0, 3 * 2950 + 1, 3 * 6000 - 1)
   screen.rgb[at] ^= 1
-  expect ends.send(screen) < 150 and ends.packer.pixels_taken > 5980
+  expect ends.send(screen).size < 150 and ends.packer.pixels_taken > 5980
 }
 
 test "exactly the still half of a screen is taken" {
   set_time_limit(120s)
-  var ends = Ends.new(921_600, each(default_memory_limit, 0)), screen = noise(640, 480, 1)
+  var ends = small_ends(each(default_memory_limit, 0), 921_600), screen = noise(640, 480, 1)
   _ = ends.send(screen)
   paste(edit screen, Pane { left: 0, top: 0, width: 320, height: 480 }, noise(640, 480, 2))
-  packed = ends.packer.pack(screen)
+  packed = ends.send(screen)
   expect packed.starts_with("STCM") and packed.size < 462_000
-  expect ends.packer.pixels_taken == 153_600 and ends.unpacker.unpack(packed) == screen
+  expect ends.packer.pixels_taken == 153_600
 }
 
 // A strip this small may have only a move or two.
 test "a thin screen is restored, however many parts of it stayed" {
-  var ends = Ends.new(memory_limit: 0), screen = noise(each(27, 31, 63, 127), 1, 1)
+  var ends = small_ends(memory_limit: 0), screen = noise(each(27, 31, 63, 127), 1, 1)
   _ = ends.send(screen)
   for x in 13..screen.width by each(14, 17) { screen.rgb[3 * x] ^= 1 }
-  _ = ends.send(screen)
+  expect ends.send(screen) succeeds
 }
 
 test "characters that are taken aren't counted, and those that changed are still recognized" {
-  var ends = Ends.new(), screen = noise(200, 60, 1)
+  var ends = small_ends(), screen = noise(200, 60, 1)
   font = Font.new(16)
   fill(edit screen, 20, 10, 160, 44, 0)
   font.draw(edit screen, 24, 12, "0123456789", 0xff_ff_ff)
   _ = ends.send(screen)
   fill(edit screen, 30, 32, 100, 20, 0x10_60_10)
   font.draw(edit screen, 34, 34, "4096", 0xff_e0_40)
-  expect ends.send(screen) < 200 and ends.packer.counts == Counts { reused: 4 }
+  expect ends.send(screen).size < 200 and ends.packer.counts == Counts { reused: 4 }
 }
 
 test "any series of collages is restored with an allowance" (seed: u32) {
   set_time_limit(120s)
-  var ends = Ends.new(memory_limit: [0, 3000, 50_000][seed % 3])
+  var ends = small_ends(memory_limit: [0, 3000, 50_000][seed % 3])
   var changing = Collage.new(seed, 90, 40)
-  for _ in 0..5 { _ = ends.send(changing.next_screen(6)) }
+  for _ in 0..5 { expect ends.send(changing.next_screen(6)) succeeds }
 }
 
 test "a pane that scrolled pays only for what came in" {
   set_time_limit(120s)
-  var ends = Ends.new(), screen = noise(150, 110, 1)
+  var ends = small_ends(), screen = noise(150, 110, 1)
   (first, pane) = (copy screen, Pane { left: 7, top: 5, width: 130, height: 100 })
   (right, down) = each((3, 0), (-50, 0), (0, 40), (0, -1))
   _ = ends.send(first)
   paste(edit screen, pane, noise(150, 110, 2))
   scroll(edit screen, pane, first, right, down)
   fresh = right.abs() * pane.height + down.abs() * pane.width
-  expect ends.send(screen) < 4 * fresh + 200
+  expect ends.send(screen).size < 4 * fresh + 200
   expect ends.packer.pixels_taken == 150 * 110 - fresh
 }
 
 // The finder takes each square between the lines for a cell.
 test "grid lines that stay put don't lose a pane that scrolls under them" {
   set_time_limit(120s)
-  var ends = Ends.new(), desk = Desk.new(1, 160, 100)
+  var ends = small_ends(), desk = Desk.new(1, 160, 100)
   desk.add(
     Pane { left: 0, top: 0, width: 160, height: 100 },
     Habits { content: :noise, is_sideways: each(false, true), scrolls: 1.0, max_step: 4, grid: 20 },
   )
-  first = ends.send(desk.next_screen())
-  expect 6 * ends.send(desk.next_screen()) < first
+  first = ends.send(desk.next_screen()).size
+  expect 6 * ends.send(desk.next_screen()).size < first
 }
 
 // The first version that had a screen allowance packed `screens_that_scroll()`.
@@ -797,11 +791,11 @@ test "the count begins again at a restart, and a second restart changes nothing"
 }
 
 test "a full series goes on while its screen is unchanged, so that the screen stays small" {
-  var ends = Ends { ..Ends.new(), packer: Packer.new(400_000, 1 << 24, each(1, 2, 3)) }
+  var ends = small_ends(series_length: each(1, 2, 3))
   screen = each(noise(40, 30, 1), small_board(1), small_page(1))
   _ = ends.send(screen)
   for _ in 0..4 {
-    expect ends.send(screen) <= 256 and not ends.packer.started_series
+    expect ends.send(screen).size <= 256 and not ends.packer.started_series
   }
 
   _ = ends.send(small_board(2))

@@ -33,9 +33,11 @@ fn main() {
     check(any_style(edit rng, width, height), seed, 10)
   }
 
-  // The owner gave these cases. A quiet heat map may grow by a tenth from 10,300 and 16,000 bytes.
+  // Where most prices change, digits that stay by chance mustn't make a screen dearer than alone.
   check(Style { shades: 8 }, 1, 6)
   check(Style { shades: 8, share: 0.5 }, 1, 6)
-  check(Style { shades: 8, share: 0.05 }, 1, 6, [11_330, 17_600])
   check(Style {}, 1, 8)
+
+  // A quiet heat map mustn't pay for that. It may grow by a tenth from 10,300 and 16,000 bytes.
+  check(Style { shades: 8, share: 0.05 }, 1, 6, [11_330, 17_600])
 }

@@ -1,7 +1,6 @@
 // Packs and unpacks series of 4K screens, and prints a digest of each packet. test/cores.sh
 // compares what it prints on different numbers of cores.
 import codec
-import error
 import sha256
 import ../demo/board { draw_board }
 import ../demo/collage { Collage }
@@ -9,24 +8,18 @@ import ../demo/desk { Content, Desk, Habits }
 import ../demo/drawing { Font, Pane }
 import ../demo/floor { Floor }
 import ../demo/page { draw_page }
-import ../smoothtext { Packer, Screen, Unpacker }
+import ../smoothtext { Screen }
+import ./ends { Ends }
 
 // The smaller dictionary keeps filling up, and then it matters which strip's cells come first.
 const limits = [200_000, smoothtext.default_memory_limit]
 const allowances = [0, 3 * 3840 * 2160]
 
 fn print_digests(count: Int, next_screen: fn() -> Screen) {
-  var ends = limits.flat_map(limit => allowances.map(allowance => {
-    (Packer.new(limit, allowance), Unpacker.new(limit, screen_allowance: allowance))
-  }))
-
+  var all = limits.flat_map(limit => allowances.map(allowance => Ends.new(limit, allowance)))
   for _ in 0..count {
     screen = next_screen()
-    for edit (packer, unpacker) in ends {
-      packed = packer.pack(screen)
-      if unpacker.unpack(packed) != screen { fail error.other("a screen wasn't restored") }
-      Console.print(codec.hex(sha256.sha256(packed)))
-    }
+    for edit ends in all { Console.print(codec.hex(sha256.sha256(ends.send(screen)))) }
   }
 }
 

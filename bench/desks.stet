@@ -22,6 +22,7 @@ fn page(seed: Int) -> Screen { draw_page(width, height, 0xff_ff_ff, seed, () => 
 
 fn board(seed: Int) -> Screen { draw_board(width, height, Font.new(14, :twice), seed).0 }
 
+// An unchanged screen takes at most 256 bytes, in any shape and even with no dictionary.
 fn check_repeats() {
   for screen in [page(1), noise(width, height, 1), noise(30_841, 268, 1), noise(126, 65_535, 1)] {
     for limit in [smoothtext.default_memory_limit, 0] {
@@ -33,6 +34,7 @@ fn check_repeats() {
   }
 }
 
+// A small change costs little, and a refused screen doesn't lose the one that an unpacker keeps.
 fn check_small_changes() {
   var screens = List.filled(3, noise(width, height, 1)), ends = Ends.new()
   for edit screen in screens[1..] {
@@ -58,6 +60,7 @@ fn check_small_changes() {
   expect_that(unpacker.unpack(third) == screens[2], "the third opens")
 }
 
+// A page that scrolls pays only for the rows that come in.
 fn check_scrolled_page() {
   var ends = Ends.new(), screen = page(2)
   scroll(edit screen, Pane { left: 0, top: 0, width, height }, page(1), 0, -41)
@@ -65,6 +68,7 @@ fn check_scrolled_page() {
   _ = ends.check("moved up", screen, 40_000)
 }
 
+// Panes that scroll in different ways on one screen are all followed.
 fn check_three_panes() {
   var ends = Ends.new(), first = page(1)
   picture = Pane { left: 2000, top: 1200, width: 1500, height: 800 }
@@ -83,7 +87,9 @@ fn check_three_panes() {
   _ = ends.check("three panes", second, 100_000)
 }
 
-// The sum leaves out the first screen, those with a photograph and those that follow one.
+// An allowance pays on a real load, and the floor's exact size with none shows any change in the
+// packer's choices. The sum leaves out the first screen, those with a photograph and those that
+// follow one.
 fn check_floor() {
   var floor = Floor.new(1), ends = Ends.new(), plain = Packer.new(), sum = 0, plain_sum = 0
   for number in 0..60 {
@@ -98,6 +104,7 @@ fn check_floor() {
   expect_that(plain_sum == 22_748_082, "the floor takes 22,748,082 bytes with no allowance")
 }
 
+// Each end keeps a screen only if its allowance holds it, to the byte.
 fn check_allowances() {
   screen = noise(640, 480, 1)
   var packer = Packer.new(screen_allowance: 921_600), short = Packer.new(screen_allowance: 921_599)
@@ -120,6 +127,7 @@ fn check_allowances() {
   }
 }
 
+// Nothing is taken after a restart, or from a screen of another shape.
 fn check_fresh_starts() {
   var ends = Ends.new()
   _ = ends.check("a page", page(1))
@@ -179,7 +187,7 @@ fn check_small_panes(name: Str, seed: Int, first: Screen, fresh: Screen) {
   }
 
   var ends = Ends.new()
-  _ = ends.unpacker.unpack(ends.packer.pack(first))
+  _ = ends.send(first)
   packed = ends.check("small panes of {name}", second, 2 * smoothtext.pack(alone).size)
   parts = packet.read(packed) else panic("the packet is real")
   taken = (moves.read(parts.moves, Strips { width, height }) else panic("it has moves")).flatten()
@@ -203,7 +211,7 @@ fn check_specks(tiling: Tiling, memory_limit: Int, gap: Int) {
   var ends = Ends.new(memory_limit)
   var plain = Packer.new(memory_limit)
   for _ in 0..screen.rgb.size / 3 / gap { specked.rgb[rng.below(screen.rgb.size)] ^= 1 }
-  _ = ends.unpacker.unpack(ends.packer.pack(specked))
+  _ = ends.send(specked)
   _ = plain.pack(specked)
   size = plain.pack(screen).size
   _ = ends.check("{tiling} after specks", screen, size + size / 50 + 100)
@@ -214,16 +222,19 @@ const limits = [0, 20_000, 300_000, 1 << 20, 8 << 20, 8 << 20]
 
 // After each screen, the series is within 2% and 100 bytes a screen of one with no allowance.
 fn compare(name: Str, memory_limit: Int, count: Int, next_screen: fn() -> Screen) {
-  var ends = Ends.new(memory_limit), plain = Packer.new(memory_limit), size = 0, plain_size = 0
+  Console.print(name)
+  var ends = Ends.new(memory_limit), plain = Packer.new(memory_limit), plain_size = 0
   for number in 1..=count {
     screen = next_screen()
-    packed = ends.packer.pack(screen)
-    expect_that(ends.unpacker.unpack(packed) == screen, "{name} is restored")
-    (size, plain_size) = (size + packed.size, plain_size + plain.pack(screen).size)
-    expect_that(size <= plain_size + plain_size / 50 + 100 * number, "{name} is within its bound")
+    _ = ends.send(screen)
+    plain_size += plain.pack(screen).size
+    expect_that(
+      ends.size <= plain_size + plain_size / 50 + 100 * number,
+      "{name} is within its bound",
+    )
   }
 
-  Console.print("{name}: {size.with_commas()} bytes, against {plain_size.with_commas()}")
+  Console.print("  {ends.size.with_commas()} bytes, against {plain_size.with_commas()}")
 }
 
 fn compare_any_desk(seed: Int) {
@@ -285,7 +296,6 @@ fn main() {
     10,
   )
 
-  // The owner gave these cases.
   check_repeats()
   check_small_changes()
   check_scrolled_page()

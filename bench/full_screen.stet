@@ -9,36 +9,23 @@ import ../demo/board { draw_board }
 import ../demo/drawing { Font, blank, fill, paint }
 import ../demo/page { draw_page }
 import ../demo/tiling { Tiling, any_tiling }
-import ../smoothtext { Packer, Screen, Unpacker }
-import ./timing { timed }
+import ../smoothtext { Packer, Screen }
+import ./checks { expect_that }
+import ./ends { Ends, check_alone }
 
 const width = 3840
 const height = 2160
 const limits = [0, 20_000, 300_000, smoothtext.default_memory_limit]
 
-fn check(name: Str, screen: Screen, max_size: Int) {
-  packed = timed(name, () => smoothtext.pack(screen))
-  if smoothtext.unpack(packed) != screen { fail error.other("{name}: it wasn't restored") }
-  if packed.size > max_size { fail error.other("{name}: it's over {max_size} bytes") }
-}
-
 // A later screen is slowest when the dictionary fills up, so the series has to make it forget.
-fn check_series(name: Str, memory_limit: Int, count: Int, next_screen: fn() -> Screen) {
-  var packer = Packer.new(memory_limit)
-  var unpacker = Unpacker.new(memory_limit)
-  var has_forgotten = false
+fn check_forgetful_series(name: Str, memory_limit: Int, count: Int, next_screen: fn() -> Screen) {
+  var ends = Ends.new(memory_limit, screen_allowance: 0), has_forgotten = false
   for number in 0..count {
-    (screen, before) = (next_screen(), copy packer)
-    packed = timed("{name}, screen {number}", () => {
-      packer = copy before
-      packer.pack(screen)
-    })
-
-    if unpacker.unpack(packed) != screen { fail error.other("{name}: it wasn't restored") }
+    packed = ends.check("{name}, screen {number}", next_screen())
     has_forgotten = has_forgotten or packet.read(packed)?.header.forgetting != :nothing
   }
 
-  if not has_forgotten { fail error.other("{name}: the dictionary never forgot") }
+  expect_that(has_forgotten, "the dictionary forgot during {name}")
 }
 
 fn grays(level_at: fn(Int, Int) -> Int) -> Screen {
@@ -78,7 +65,7 @@ fn check_prices_in_own_colors() {
     }
   }
 
-  check("prices in colors of their own", screen, 2_200_000)
+  check_alone("prices in colors of their own", screen, 2_200_000)
   _ = packer.pack(screen)
   if packer.counts.learned + packer.counts.plain > 100 { fail error.other("{packer.counts}") }
 }
@@ -123,9 +110,7 @@ fn check_large_copies() {
 }
 
 fn check_tiling(tiling: Tiling, memory_limit: Int = smoothtext.default_memory_limit) {
-  screen = tiling.draw()
-  packed = timed("{tiling} in {memory_limit}", () => smoothtext.pack(screen, memory_limit))
-  if smoothtext.unpack(packed) != screen { fail error.other("{tiling}: it wasn't restored") }
+  check_alone("{tiling} in {memory_limit}", tiling.draw(), memory_limit: memory_limit)
 }
 
 // A screen may begin by forgetting what its last try learned, the renditions, or everything. The
@@ -155,20 +140,24 @@ fn check_forgetting(edit rng: random.Rng) {
 fn main() {
   for size in [12, 16, 40] {
     (screen, characters) = draw_board(width, height, Font.new(size, :twice), 1)
-    check("{characters} characters", screen, 2 * characters + 50_000)
+    check_alone("{characters} characters", screen, 2 * characters + 50_000)
   }
 
   var rng = random.new(1)
   raw_size = 3 * width * height
-  check("noise", Screen { width, height, rgb: rng.bytes(raw_size) }, raw_size + raw_size / 100)
-  check("dots", grays((x, y) => x % 2 * (y % 2) * 255), 10_000)
-  check("specks", grays((_, _) => if rng.below(4) == 0 { 255 } else { 0 }), raw_size / 16)
-  check("marks that never repeat", marks(edit rng), raw_size / 3)
-  check("blots that repeat once", blots_twice(edit rng), raw_size)
+  check_alone(
+    "noise",
+    Screen { width, height, rgb: rng.bytes(raw_size) },
+    raw_size + raw_size / 100,
+  )
+  check_alone("dots", grays((x, y) => x % 2 * (y % 2) * 255), 10_000)
+  check_alone("specks", grays((_, _) => if rng.below(4) == 0 { 255 } else { 0 }), raw_size / 16)
+  check_alone("marks that never repeat", marks(edit rng), raw_size / 3)
+  check_alone("blots that repeat once", blots_twice(edit rng), raw_size)
 
   // Words in random colors don't repeat, so they're not worth forgetting for. The later ones are.
   var pages = 0
-  check_series("subpixel text in random colors, then in one", 1 << 20, 6, () => {
+  check_forgetful_series("subpixel text in random colors, then in one", 1 << 20, 6, () => {
     pages += 1
     if pages > 4 {
       return draw_page(width, height, 0x10_10_10, pages, () => u32(pages << 20))
@@ -177,11 +166,11 @@ fn main() {
     draw_page(width, height, 0x10_10_10, rng.below(1000), () => u32(rng.below(1 << 24)))
   })
 
-  check_series("blots", smoothtext.default_memory_limit, 3, () => blots_twice(edit rng))
+  check_forgetful_series("blots", smoothtext.default_memory_limit, 3, () => blots_twice(edit rng))
 
   // With these limits, room runs out early in a screen and then just before the end of one.
-  check_series("marks", smoothtext.default_memory_limit, 2, () => marks(edit rng))
-  check_series("marks in 32 MiB", 32 << 20, 3, () => marks(edit rng))
+  check_forgetful_series("marks", smoothtext.default_memory_limit, 2, () => marks(edit rng))
+  check_forgetful_series("marks in 32 MiB", 32 << 20, 3, () => marks(edit rng))
 
   for _ in 0..40 {
     check_tiling(any_tiling(edit rng), limits[rng.below(limits.size)])

@@ -1,6 +1,5 @@
 // Packs pages of subpixel text. It fails if one isn't restored, takes a second, or takes more than
 // a tenth and 10,000 bytes over what the first format does.
-import error
 import random
 import ../demo/board { draw_board }
 import ../demo/drawing { Font, blank }
@@ -11,41 +10,18 @@ import ../smoothtext { Packer, Screen, Unpacker }
 import ../stc1/dictionary { Dictionary }
 import ../stc1/series as stc1_series
 import ./checks { expect_that, refusal, seeds_from_args }
-import ./timing { timed }
-
-// Both ends of a series.
-type Series { packer: Packer, unpacker: Unpacker = Unpacker.new() }
-
-fn Series.new(memory_limit: Int = smoothtext.default_memory_limit) -> Series {
-  Series { packer: Packer.new(memory_limit) }
-}
-
-// Packs and unpacks the next screen.
-fn Series.check(edit self, name: Str, screen: Screen, max_size: Int = Int.max_value()) {
-  before = copy @packer
-  packed = timed(name, () => {
-    @packer = copy before
-    @packer.pack(screen)
-  })
-
-  if @unpacker.unpack(packed) != screen { fail error.other("{name}: it wasn't restored") }
-  if packed.size > max_size { fail error.other("{name}: it's over {max_size} bytes") }
-}
-
-fn check_alone(name: Str, screen: Screen, max_size: Int) {
-  var series = Series.new()
-  series.check(name, screen, max_size)
-}
+import ./ends { Ends, check_alone }
 
 fn black_on_white(seed: Int, width: Int = 3840, height: Int = 2160) -> Screen {
   draw_page(width, height, 0xff_ff_ff, seed, () => 0)
 }
 
-// The owner gave these sizes.
+// An archive of such pages mustn't grow when it leaves the first format. Each size is what that
+// format takes, with a tenth and 10,000 bytes added.
 fn check_known_pages() {
-  var series = Series.new(), rng = random.new(1)
+  var ends = Ends.new(screen_allowance: 0), rng = random.new(1)
   for i, max_size in [2_049_925, 1_654_285, 1_554_607] {
-    series.check("black on white, page {i + 1}", black_on_white(i + 1), max_size)
+    _ = ends.check("black on white, page {i + 1}", black_on_white(i + 1), max_size)
   }
 
   check_alone("amber", draw_page(3840, 2160, 0x10_12_18, 2, () => 0xff_b0_00), 1_657_296)
@@ -55,14 +31,13 @@ fn check_known_pages() {
   check_alone("640 by 480", black_on_white(1, 640, 480), 105_482)
 
   for limit in [0, 200_000] {
-    var cramped = Series.new(limit)
-    cramped.check("a limit of {limit}", black_on_white(1))
+    check_alone("a limit of {limit}", black_on_white(1), memory_limit: limit)
   }
 }
 
 // A series that's packed in the first format too.
 type Comparison {
-  series: Series = Series.new(),
+  ends: Ends = Ends.new(screen_allowance: 0),
   dictionary: Dictionary = Dictionary.new(smoothtext.default_memory_limit),
 }
 
@@ -72,7 +47,7 @@ fn Comparison.first_format_size(edit self, screen: Screen) -> Size {
 
 fn Comparison.check_page(edit self, name: Str, page: Screen) {
   size = @first_format_size(page)
-  @series.check("{name} (first format {size.with_commas()})", page, size + size / 10 + 10_000)
+  _ = @ends.check("{name} (first format {size.with_commas()})", page, size + size / 10 + 10_000)
 }
 
 // After the first page, each is a new one, has some lines rewritten, or comes after a board.
@@ -95,7 +70,7 @@ fn check_prose(seed: Int) {
       // However many masks the pages have left, it takes about what it would had they been blank.
       _ = without_pages.pack(blank(prose.width, prose.height, 0))
       size = without_pages.pack(board).size
-      comparison.series.check("  a board", board, size + size / 8)
+      _ = comparison.ends.check("  a board", board, size + size / 8)
     }
   }
 }
@@ -141,8 +116,7 @@ fn check_damage() {
 // Marks that only look like a page have no size to keep to, but they do have the second.
 fn check_tiling(tiling: Tiling, memory_limit: Int) {
   fringed = Tiling { ..tiling, has_fringes: true }
-  var series = Series.new(memory_limit)
-  series.check("{fringed} in {memory_limit}", fringed.draw())
+  check_alone("{fringed} in {memory_limit}", fringed.draw(), memory_limit: memory_limit)
 }
 
 fn main() {

@@ -6,66 +6,38 @@ import ../demo/page { draw_page }
 import ../demo/tiling { Tiling }
 import ../smoothtext { Packer, Screen, UnpackError, Unpacker, default_memory_limit }
 import ./checks { expect_that, refusal }
-import ./timing { timed }
+import ./ends { Ends, allowance }
 
 const width = 3840
 const height = 2160
-const allowance = 3 * width * height
 
-// Screens are counted from 1, and `starts` has those that started a series.
-data Recorder {
-  packer: Packer,
-  unpacker: Unpacker,
-  packed: List<List<u8>> = [],
-  starts: List<Int> = [],
-}
-
-fn Recorder.new(
-  series_length: Int,
-  screen_allowance: Int = allowance,
-  memory_limit: Int = default_memory_limit,
-) -> Recorder {
-  Recorder {
-    packer: Packer.new(memory_limit, screen_allowance, series_length),
-    unpacker: Unpacker.new(screen_allowance: screen_allowance),
-  }
-}
-
-fn Recorder.record(edit self, screen: Screen) {
-  packed = @packer.pack(screen)
-  expect_that(@unpacker.unpack(packed) == screen, "each screen is restored")
-  @packed.push(packed)
-  if @packer.started_series { @starts.push(@packed.size) }
-}
-
-fn Recorder.size(self) -> Int { @packed.sum(packed => packed.size) }
-
-// The floor is slow to draw, so all its cases share one pass.
+// A length gives the same bytes as restarts by hand, a lost screen takes only the rest of its own
+// series with it, and a length that's never reached changes nothing. The floor is slow to draw, so
+// these share one pass.
 fn check_floor() {
   var floor = Floor.new(1), lossy = Unpacker.new(screen_allowance: allowance)
-  var twenties = [Recorder.new(20), Recorder.new(20, 0)]
+  var twenties = [Ends.new(series_length: 20), Ends.new(screen_allowance: 0, series_length: 20)]
   var by_hand = [Packer.new(screen_allowance: allowance), Packer.new()]
-  var unbroken = [0, 60, 4_294_967_295].map(length => Recorder.new(length))
+  var unbroken = [0, 60, 4_294_967_295].map(length => Ends.new(series_length: length))
   for number in 1..=60 {
     screen = floor.next_screen()
-    for edit recorder in unbroken { recorder.record(screen) }
-    for i, edit recorder in twenties {
+    for edit ends in unbroken { _ = ends.send(screen) }
+    for i, edit ends in twenties {
       if number is 21 | 41 { by_hand[i].restart() }
-      recorder.record(screen)
-      expect_that(recorder.packed.last() == by_hand[i].pack(screen), "restarts give the same bytes")
+      packed = ends.send(screen)
+      expect_that(packed == by_hand[i].pack(screen), "restarts give the same bytes")
+      if i == 0 { check_loss_of_fifth(edit lossy, number, packed, screen) }
     }
-
-    check_loss_of_fifth(edit lossy, number, twenties[0].packed[number - 1], screen)
   }
 
   for i, size in [20_266_914, 23_229_767] {
     expect_that(twenties[i].starts == [1, 21, 41], "every twentieth screen starts a series")
-    expect_that(twenties[i].size() == size, "the floor takes {size} bytes")
+    expect_that(twenties[i].size == size, "the floor takes {size} bytes")
   }
 
-  for recorder in unbroken {
-    expect_that(recorder.starts == [1], "there's only one series")
-    expect_that(recorder.size() == 19_697_497, "one series takes 19,697,497 bytes")
+  for ends in unbroken {
+    expect_that(ends.starts == [1], "there's only one series")
+    expect_that(ends.size == 19_697_497, "one series takes 19,697,497 bytes")
   }
 }
 
@@ -81,44 +53,45 @@ fn check_loss_of_fifth(edit unpacker: Unpacker, number: Int, packed: [u8], scree
   }
 }
 
+// An archive in which every screen opens alone pays no more than `smoothtext.pack` would.
 fn check_length_of_one() {
-  var floor = Floor.new(1), recorder = Recorder.new(1)
-  for i, size in [98_769, 100_089, 103_363] {
+  var floor = Floor.new(1), ends = Ends.new(series_length: 1)
+  for size in [98_769, 100_089, 103_363] {
     screen = floor.next_screen()
-    recorder.record(screen)
-    expect_that(recorder.packer.started_series, "each screen starts a series")
-    expect_that(recorder.packer.pixels_taken == 0, "it takes no pixels")
-    expect_that(recorder.packed[i] == smoothtext.pack(screen), "it has the same bytes as alone")
-    expect_that(recorder.packed[i].size == size, "it takes {size} bytes")
+    packed = ends.send(screen)
+    expect_that(ends.packer.started_series, "each screen starts a series")
+    expect_that(ends.packer.pixels_taken == 0, "it takes no pixels")
+    expect_that(packed == smoothtext.pack(screen), "it has the same bytes as alone")
+    expect_that(packed.size == size, "it takes {size} bytes")
   }
 }
 
+// `restarts` has the screens that come just after one, counting from 1.
 fn check_restarts(restarts: [Int], starts: [Int]) {
-  var recorder = Recorder.new(3)
+  var ends = Ends.new(series_length: 3)
   for number in 1..=9 {
-    for _ in 0..restarts.count(before => before == number) { recorder.packer.restart() }
-    recorder.record(noise(640, 480, number))
+    for _ in 0..restarts.count(before => before == number) { ends.packer.restart() }
+    _ = ends.send(noise(640, 480, number))
   }
 
-  expect_that(recorder.starts == starts, "the count begins again at a restart")
+  expect_that(ends.starts == starts, "the count begins again at a restart")
 }
 
+// A change of size neither starts a series nor stops the count.
 fn check_other_sizes() {
   for limit in [default_memory_limit, 0] {
-    var recorder = Recorder.new(3, memory_limit: limit)
+    var ends = Ends.new(limit, series_length: 3)
     var fresh = Unpacker.new(screen_allowance: allowance)
-    for screen in [
+    screens = [
       noise(640, 480, 1),
       noise(480, 640, 2),
       noise(0, 0, 3),
       noise(640, 480, 4),
       noise(640, 480, 5),
-    ] {
-      recorder.record(screen)
-    }
-
-    expect_that(recorder.starts == [1, 4], "screens of any size count")
-    expect_that(refusal(edit fresh, recorder.packed[1]) == :out_of_order, "2 is refused alone")
+    ]
+    packed = screens.map(screen => ends.send(screen))
+    expect_that(ends.starts == [1, 4], "screens of any size count")
+    expect_that(refusal(edit fresh, packed[1]) == :out_of_order, "2 is refused alone")
   }
 }
 
@@ -134,12 +107,12 @@ fn check_what_is_told() {
   expect_that(told == [false, true, false, false, true], "only packing changes what's told")
 }
 
+// A player that can't keep a screen still picks up at each start of a series.
 fn check_player_with_no_allowance() {
-  var recorder = Recorder.new(3, 921_600), player = Unpacker.new()
+  var ends = Ends.new(screen_allowance: 921_600, series_length: 3), player = Unpacker.new()
   screens = [1, 1, 2, 3, 3].map(seed => noise(640, 480, seed))
-  for screen in screens { recorder.record(screen) }
+  packed = screens.map(screen => ends.send(screen))
   short = UnpackError.needs_allowance(921_600)
-  packed = recorder.packed
   expect_that(player.unpack(packed[0]) == screens[0], "1 opens")
   expect_that(refusal(edit player, packed[1]) == short, "2 needs the allowance")
   expect_that(refusal(edit player, packed[2]) == :out_of_order, "3 is out of order")
@@ -149,21 +122,16 @@ fn check_player_with_no_allowance() {
 
 // Packs one screen three times with a length of 1. The second is tried alone, which takes longest.
 fn check_unchanged(name: Str, screen: Screen, starts_series: Bool) {
-  var recorder = Recorder.new(1, screen.rgb.size)
-  recorder.record(screen)
+  var ends = Ends.new(screen_allowance: screen.rgb.size, series_length: 1)
+  _ = ends.send(screen)
   for _ in 0..2 {
-    packed = timed("{name}, unchanged", () => {
-      var packer = copy recorder.packer
-      packer.pack(screen)
-    })
-
-    recorder.record(screen)
-    expect_that(recorder.packer.started_series == starts_series, "{name} starts when it should")
+    packed = ends.check("{name}, unchanged", screen)
+    expect_that(ends.packer.started_series == starts_series, "{name} starts when it should")
     expect_that(packed.size <= 256 or screen.rgb.size > allowance, "{name} stays small")
   }
 
-  recorder.record(noise(640, 480, 1))
-  expect_that(recorder.packer.started_series, "the next screen that differs starts a series")
+  _ = ends.send(noise(640, 480, 1))
+  expect_that(ends.packer.started_series, "the next screen that differs starts a series")
 }
 
 fn main() {
@@ -175,7 +143,6 @@ fn main() {
   check_unchanged("noise over 4K", noise(width, height + 1, 1), starts_series: true)
   check_unchanged("a blank screen", blank(width, height, 0x10_20_30), starts_series: true)
 
-  // The owner gave these cases.
   check_floor()
   check_length_of_one()
   check_restarts([3, 3], [1, 3, 6, 9])

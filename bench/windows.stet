@@ -42,7 +42,7 @@ fn enlarged_words(seed: Int) -> Screen {
   enlarged(Face.mono_13.draw_words(1097, 1234, 16, seed), 1920, height)
 }
 
-// The owner gave these cases.
+// Enlarged text overflows the dictionary, so it's never learned for good, and has to be taken.
 fn check_enlarged_windows() {
   check(
     "words",
@@ -57,6 +57,7 @@ fn check_enlarged_windows() {
   }
 }
 
+// A still pane is taken even beside text that keeps changing, when either has subpixel smoothing.
 fn check_subpixel_panes() {
   changing = Prose { width: 1920, vocabulary: 3000, gap: 1 }
   for gap in [1, 0] {
