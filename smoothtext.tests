@@ -7,8 +7,8 @@ import ./demo/desk { Desk, Habits }
 import ./demo/drawing { Font, Pane, Rounding, blank, fill, noise, paste, scroll }
 import ./demo/face { Face }
 import ./demo/ideographs { draw_ideographs }
-import ./demo/page { Prose, draw_page }
-import ./demo/ppm
+import ./demo/page { Prose }
+import ./tests/screens { Color, cairo_screen, fading, forgetting_before, small_board, small_page }
 
 test "noise of any small size is restored" (seed: u8) {
   screen = noise(each(0, 1, 2, 17), each(0, 1, 2, 9), seed)
@@ -19,8 +19,6 @@ test "a board of prices is restored" {
   (screen, _) = draw_board(300, 90, Font.new(each(9, 16), each(Rounding.all)), 1)
   expect unpack(pack(screen, memory_limit: each(0, 1000, 8000, 400_000))) == screen
 }
-
-fn small_page(seed: Int) -> Screen { draw_page(200, 52, 0xff_ff_ff, seed, () => 0) }
 
 test "pages of subpixel text and boards are restored from one series" {
   set_time_limit(120s)
@@ -166,8 +164,6 @@ test "an unpacker can rewind to the start of its series, and then has to go on f
   for i in [1, 2, 3] { expect unpacker.unpack(series[i]) == noise(40, 30, seeds[i]) }
 }
 
-fn small_board(seed: Int) -> Screen { draw_board(300, 60, Font.new(14, :twice), seed).0 }
-
 test "a series learns its characters once" {
   var packer = Packer.new(), unpacker = Unpacker.new()
   screen = small_board(1)
@@ -221,8 +217,6 @@ test "a packer says whether its last screen started a series, until it packs ano
   expect packer.started_series
 }
 
-type Color = u32 where it <= 0xff_ffff
-
 const alphabet = "0123456789.+-AEKNRT"
 
 fn alphabet_in(font: Font, background: Color, ink: Color) -> Screen {
@@ -270,138 +264,19 @@ test "a board of prices costs a fraction of its plain pixels" {
   expect size < 2 * characters and 5 * size < pack(screen, memory_limit: 0).size
 }
 
-// Cairo and FreeType drew this: four prices in four pairs of colors, then ordinary text, text with
-// colored fringes, and a gradient.
-const cairo_ppm: [u8] = embed "samples/cairo.ppm"
-const cairo_packed: [u8] = embed "samples/cairo.stc"
-
-fn cairo_screen() -> Screen { ppm.read(cairo_ppm) else panic("the sample is a PPM file") }
-
 test "a real renderer's text is restored, and its digits are recognized in each color" {
   var packer = Packer.new()
   expect unpack(packer.pack(cairo_screen())) == cairo_screen()
   expect packer.counts.reused >= 3 * 11
 }
 
-// If this fails, the format has changed, and screens that people have kept can't be read.
-test "a screen that an earlier version packed can still be unpacked" {
-  expect unpack(cairo_packed) == cairo_screen()
-}
-
-// Its dictionary of 20,000 bytes fills up with renditions along the way.
-const old_series = embed "samples/series/"
-
-test "a series that an earlier version packed can still be unpacked" {
-  var unpacker = Unpacker.new()
-  expect old_series.size == 3
-  for seed, (_, packed) in old_series { expect unpacker.unpack(packed) == small_board(seed) }
-}
-
-// This format packed `sample_screens()`, with a dictionary of 200,000 bytes.
-const saved_series = embed "samples/series2/"
-
-// Between them, these have known masks, fades, two strips, and a photograph with long streams.
-fn sample_screens() -> List<Screen> {
-  font = Font.new(16, :twice)
-  photo =
-    List.filled_by(3 * 128 * 100, i => u8(i % 384 / 4 + i / 384 + (i / 3) * (i / 3) % 10_007 % 8))
-  [
-    cairo_screen(),
-    small_board(0),
-    small_board(1),
-    fading(font, 0x10_90_10),
-    fading(font, 0x10_70_10),
-    Screen { width: 128, height: 100, rgb: photo },
-  ]
-}
-
-// If this fails, the format has changed, and screens that people have kept can't be read.
-test "a series that was saved in the second format can still be unpacked" {
-  set_time_limit(120s)
-  var unpacker = Unpacker.new()
-  screens = sample_screens()
-  expect saved_series.size == screens.size
-  for i, (_, packed) in saved_series { expect unpacker.unpack(packed) == screens[i] }
-}
-
-// The last version that packed every screen in the second format saved these.
-const board_and_page = embed "samples/board_and_page/"
-
-test "a page of subpixel text that was saved in the second format can still be unpacked" {
-  set_time_limit(120s)
-  var unpacker = Unpacker.new()
-  screens = [small_board(1), draw_page(640, 480, 0xff_ff_ff, 1, () => 0), small_board(1)]
-  expect board_and_page.size == screens.size
-  for i, (_, packed) in board_and_page { expect unpacker.unpack(packed) == screens[i] }
-}
-
-// The first version that had a format for pages packed `sample_pages()`.
-const saved_pages = embed "samples/pages/"
-
-// Between them, these have leftovers, new and known cells, and a board after a page.
-fn sample_pages() -> List<Screen> {
-  words = Prose { width: 400, height: 60, vocabulary: 30 }
-  [
-    Prose { width: 400, height: 100, line_height: 9 }.draw(line => line),
-    words.draw(line => line),
-    small_board(1),
-    words.draw(line => 10 + line),
-  ]
-}
-
-// If this fails, the format has changed, and screens that people have kept can't be read.
-test "a series that was saved with pages in their own format can still be unpacked" {
-  set_time_limit(120s)
-  var unpacker = Unpacker.new(screen_allowance: each(0, 24_883_200))
-  screens = sample_pages()
-  expect saved_pages.map(((_, packed)) => packed.starts_with("STCP")) == [true, true, false, true]
-  for i, (_, packed) in saved_pages { expect unpacker.unpack(packed) == screens[i] }
-}
-
-// Each format packed `boards_that_overflow()`, the first with a dictionary of 12,000 bytes and the
-// second with one of 24,000.
-const forgetting_in_stc1 = embed "samples/forgetting1/"
-const forgetting_in_stc2 = embed "samples/forgetting2/"
-
-// Each font brings new masks. A board that's repeated is coded by what the last one left behind.
-fn boards_that_overflow() -> List<Screen> {
-  sizes = [14, 14, 14, 12, 16, 16, 18, 18, 18, 14]
-  seeds = [0, 1, 1, 2, 3, 3, 4, 4, 5, 0]
-  heights = [60, 16, 16, 60, 60, 60, 20, 20, 60, 60]
-  List.filled_by(10, i => draw_board(300, heights[i], Font.new(sizes[i], :twice), seeds[i]).0)
-}
-
-// If this fails, a full dictionary forgets in another way, and old archives can't be read.
-test "a saved series whose dictionary filled up and forgot can still be unpacked" {
-  set_time_limit(120s)
-  screens = boards_that_overflow()
-  for saved in [forgetting_in_stc1[..], forgetting_in_stc2[..]] {
-    var unpacker = Unpacker.new()
-    expect saved.size == screens.size
-    for i, (_, packed) in saved { expect unpacker.unpack(packed) == screens[i] }
-  }
-}
-
-test "that series forgets in every way that the second format has" {
-  ways = forgetting_in_stc2.filter_map(((_, packed)) => forgetting_before(packed))
-  expect ways.has(each(Forgetting.all))
-}
-
-test "one unpacker takes series of either format, but neither goes on after the other" {
-  var packer = Packer.new(), unpacker = Unpacker.new()
-  series = List.filled_by(2, seed => packer.pack(small_board(seed)))
-  expect unpacker.unpack(old_series[0].1) == small_board(0)
-  expect unpacker.unpack(series[1]) fails :out_of_order
-  expect unpacker.unpack(old_series[1].1) == small_board(1)
-
-  expect unpacker.unpack(series[0]) == small_board(0)
-  expect unpacker.unpack(old_series[2].1) fails :out_of_order
-  expect unpacker.unpack(series[1]) == small_board(1)
-}
+// These are `cairo_screen()`, as STC1 and as STC2.
+const saved_stc1: [u8] = embed "samples/cairo.stc"
+const saved_stc2: [u8] = embed "samples/series2/0.stc"
 
 test "damage behind a good checksum gives the right screen or none" (seed: u32) {
   var rng = random.new(seed)
-  saved = if each(false, true) { cairo_packed } else { saved_series[0].1 }
+  saved = if each(false, true) { saved_stc1 } else { saved_stc2 }
   packed = forged(saved, rng.below(saved.size - 4), u8(rng.between(1, 255)))
   screen: Screen? = (some(unpack(packed, max_pixels: 20_000))) catch _ { none }
   expect screen is none or screen == cairo_screen()
@@ -497,15 +372,6 @@ test "they are in any font, and between any two dark backgrounds, however alike"
   expect counts_beside_dot(Font.new(rng.between(8, 16)), first, second).learned == 0
 }
 
-// At this width, a strip has 128 rows.
-fn fading(font: Font, shade: Color) -> Screen {
-  var screen = blank(4096, 130, 0x10_10_10)
-  font.draw(edit screen, 4, 4, "0123456789 9876543210", 0xff_ff_ff)
-  fill(edit screen, 0, 30, 100, 20, shade)
-  font.draw(edit screen, 4, 32, "40.96", 0xff_ff_ff)
-  screen
-}
-
 test "a flash's shades are paid for once, though its screens have several strips" {
   set_time_limit(120s)
   var packer = Packer.new(100_000), unpacker = Unpacker.new(), sizes = List<Int>()
@@ -543,8 +409,6 @@ fn marks(seed: Int) -> Screen {
 
   screen
 }
-
-fn forgetting_before(packed: [u8]) -> Forgetting? { packet.read(packed)?.header.forgetting }
 
 // Packing it again would take twice as long, which for a 4K screen was over a second.
 test "a screen that fills the dictionary late isn't packed again, and the next one forgets" {
@@ -718,38 +582,6 @@ test "grid lines that stay put don't lose a pane that scrolls under them" {
   )
   first = ends.send(desk.next_screen()).size
   expect 6 * ends.send(desk.next_screen()).size < first
-}
-
-// The first version that had a screen allowance packed `screens_that_scroll()`.
-const saved_moves = embed "samples/moves/"
-
-// Between them, these have a repeat, moves on a board and among a page's leftovers, and cells that
-// are carried over after they've scrolled.
-fn screens_that_scroll() -> List<Screen> {
-  board = draw_board(400, 150, Font.new(14), 1).0
-  page = Prose { width: 400, height: 150, line_height: 9 }.draw(line => line)
-  (first, scrolled) = (rows_of(board, 0), rows_of(board, 31))
-  var changed = copy scrolled
-  fill(edit changed, 57, 14, 56, 14, 0x10_60_10)
-  Font.new(14).draw(edit changed, 62, 14, "40.96", 0xff_ff_ff)
-  [first, scrolled, scrolled, changed, rows_of(page, 7), rows_of(page, 0)]
-}
-
-fn rows_of(screen: Screen, top: Int) -> Screen {
-  Screen {
-    width: screen.width,
-    height: 100,
-    rgb: screen.rgb[3 * screen.width * top..][..300 * screen.width],
-  }
-}
-
-// If this fails, the format has changed, and screens that people have kept can't be read.
-test "a series that was saved with an allowance can still be unpacked" {
-  set_time_limit(120s)
-  var unpacker = Unpacker.new(screen_allowance: 120_000)
-  screens = screens_that_scroll()
-  expect saved_moves.map(((_, packed)) => packed[3]) == "2MRMPQ".bytes
-  for i, (_, packed) in saved_moves { expect unpacker.unpack(packed) == screens[i] }
 }
 
 // Packs the screens, and returns the numbers of those that started a series, counting from 1.
