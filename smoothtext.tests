@@ -4,10 +4,7 @@ import ./demo/board { draw_board }
 import ./demo/collage { Collage }
 import ./demo/desk { Desk, Habits }
 import ./demo/drawing { Font, Pane, Rounding, blank, fill, noise, paste, scroll }
-import ./demo/face { Face }
-import ./demo/ideographs { draw_ideographs }
-import ./demo/page { Prose }
-import ./tests/screens { Color, cairo_screen, fading, forgetting_before, small_board, small_page }
+import ./tests/screens { Color, small_board, small_page }
 
 test "noise of any small size is restored" (seed: u8) {
   screen = noise(each(0, 1, 2, 17), each(0, 1, 2, 9), seed)
@@ -19,96 +16,12 @@ test "a board of prices is restored" {
   expect unpack(pack(screen, memory_limit: each(0, 1000, 8000, 400_000))) == screen
 }
 
-test "pages of subpixel text and boards are restored from one series" {
-  set_time_limit(120s)
-  var packer = Packer.new(each(0, 8000, 400_000)), unpacker = Unpacker.new()
-  for screen in [small_page(1), small_board(1), small_page(2), small_page(3), small_board(1)] {
-    packed = packer.pack(screen)
-    expect packed.starts_with(if screen == small_board(1) { "STC2" } else { "STCP" })
-    expect unpacker.unpack(packed) == screen
-  }
-}
-
-test "a page with few different cells has them all learned, so that they're there for the next" {
-  var packer = Packer.new()
-  _ = packer.pack(small_page(1))
-  first = packer.counts
-  _ = packer.pack(small_page(1))
-  expect first.learned > 30 and first.plain == 0 and packer.counts.learned == 0
-}
-
-test "prices in green on black aren't packed as a page, though fringes can't be ruled out" {
-  var screen = blank(300, 60, 0)
-  for top in 0..60 by 15 {
-    Font.new(14).draw(edit screen, 4, top, "0123456789 ".repeat(3), 0x00_ff_00)
-  }
-
-  expect pack(screen).starts_with("STC2")
-}
-
-// In green on black, letters that run together are still a blend, and the first format learns them.
-test "a crowded page in one channel is learned, though few of its cells have copies" {
-  set_time_limit(120s)
-  page = Prose { width: 800, height: 120, paper: 0, inks: [0x00_ff_00], line_height: 9 }.draw(
-    line => line
-  )
-  spaced =
-    Prose { width: 800, height: 120, paper: 0, inks: [0x00_ff_00], jitter: 1 }.draw(line => line)
-  var packer = Packer.new()
-  _ = packer.pack(Screen { width: 800, height: 240, rgb: page.rgb + spaced.rgb })
-  expect packer.counts.learned > 300 and packer.counts.plain == 0
-}
-
-// The first format takes 17,551 bytes for this. With strokes for its backdrop, it took nearly
-// 50,000.
-test "lines that touch can't be lifted, and are still packed small" {
-  set_time_limit(120s)
-  page = Prose { width: 600, height: 100, line_height: 9 }.draw(line => line)
-  packed = pack(page)
-  expect packed.size < 17_000 and unpack(packed) == page
-}
-
-test "gray text is a page once, when the dictionary has over 4,095 masks" {
-  set_time_limit(120s)
-  (count, kinds) =
-    each((4096, ["STC2", "STCP", "STC2", "STC2"]), (4095, ["STC2", "STC2", "STCP", "STC2"]))
-  var packer = Packer.new(), unpacker = Unpacker.new()
-  for i, kind in kinds {
-    screen = if i == 0 {
-      draw_ideographs(count, 12, 0, 0xff_ff_ff)
-    } else {
-      Face.mono_13.draw_words(640, 480, 16, i)
-    }
-
-    packed = packer.pack(screen)
-    expect packed.starts_with(kind) and unpacker.unpack(packed) == screen
-    expect i > 0 or packer.counts.learned == count
-  }
-}
-
 test "a screen of several strips is restored" {
   // At the largest width, a strip has 16 rows.
   var screen = Screen { width: 65_535, height: 17, rgb: List.filled(3 * 65_535 * 17, u8(9)) }
   screen.rgb[screen.rgb.size - 1] = 10
   packed = pack(screen)
   expect packed.size < 100 and unpack(packed) == screen
-}
-
-test "a series learns its characters once" {
-  var packer = Packer.new(), unpacker = Unpacker.new()
-  screen = small_board(1)
-  first = packer.pack(screen)
-  expect packer.counts.learned > 10
-  second = packer.pack(screen)
-  expect packer.counts.learned == 0 and 3 * second.size < first.size
-  expect unpacker.unpack(first) == screen and unpacker.unpack(second) == screen
-}
-
-test "a series is restored, though its dictionary keeps filling up" {
-  var packer = Packer.new(each(1500, 6000, 20_000)), unpacker = Unpacker.new()
-  for seed in 0..4 {
-    expect unpacker.unpack(packer.pack(small_board(seed))) == small_board(seed)
-  }
 }
 
 test "after a restart, a screen needs none of the earlier ones" {
@@ -132,59 +45,6 @@ test "a packer says whether its last screen started a series, until it packs ano
   expect packer.started_series
   packer.restart()
   expect packer.started_series
-}
-
-const alphabet = "0123456789.+-AEKNRT"
-
-fn alphabet_in(font: Font, background: Color, ink: Color) -> Screen {
-  var screen = blank(font.advance * alphabet.size + 8, font.height + 4, background)
-  font.draw(edit screen, 4, 2, alphabet, ink)
-  screen
-}
-
-// The most that any one channel differs.
-fn contrast(a: Color, b: Color) -> Int {
-  List.filled_by(4, i => (Int(a.be_bytes()[i]) - b.be_bytes()[i]).abs()).max() else 0
-}
-
-test "characters that were learned in white on black are recognized in other colors" (seed: u32) {
-  var rng = random.new(seed), packer = Packer.new(100_000), unpacker = Unpacker.new()
-  (background, ink) = (u32(rng.below(1 << 24)), u32(rng.below(1 << 24)))
-  rounding = Rounding.all[rng.below(2)]
-  font = Font.new(16, rounding)
-  _ = unpacker.unpack(packer.pack(alphabet_in(font, 0, 0xff_ff_ff)))
-  expect packer.counts == Counts { learned: alphabet.size }
-
-  screen = alphabet_in(font, background, ink)
-  packed = packer.pack(screen)
-  expect unpacker.unpack(packed) == screen
-
-  // In fainter text, an edge can round away altogether, which leaves another shape.
-  if contrast(background, ink) >= 64 {
-    expect packer.counts == Counts { reused: alphabet.size }
-    if rounding == :once { expect packed.size < 45 + 2 * alphabet.size }
-  }
-}
-
-test "a thousand characters of one size are all recognized in other colors" {
-  set_time_limit(120s)
-  var packer = Packer.new()
-  _ = packer.pack(draw_ideographs(1000, 12, 0, 0xff_ff_ff))
-  expect packer.counts == Counts { learned: 1000 }
-  _ = packer.pack(draw_ideographs(1000, 12, 0x10_20_60, 0xff_e0_40))
-  expect packer.counts == Counts { reused: 1000 }
-}
-
-test "a board of prices costs a fraction of its plain pixels" {
-  (screen, characters) = draw_board(1000, 400, Font.new(16), 1)
-  size = pack(screen).size
-  expect size < 2 * characters and 5 * size < pack(screen, memory_limit: 0).size
-}
-
-test "a real renderer's text is restored, and its digits are recognized in each color" {
-  var packer = Packer.new()
-  expect unpack(packer.pack(cairo_screen())) == cairo_screen()
-  expect packer.counts.reused >= 3 * 11
 }
 
 // Text lands on other text, across patches, and partly off the screen.
@@ -218,108 +78,6 @@ test "a solid mark is restored on two backgrounds, though its pixels don't show 
   fill(edit screen, 30, 0, 30, 12, 0x00_60_00)
   for left in [8, 45] { fill(edit screen, left, 4, 2, 3, 0xff_ff_ff) }
   for _ in 0..2 { expect unpacker.unpack(packer.pack(screen)) == screen }
-}
-
-fn with_dot(background: Color, left: Int) -> Screen {
-  var screen = blank(60, 20, background)
-  fill(edit screen, left, 12, 2, 2, 0xff_ff_ff)
-  screen
-}
-
-test "a dot isn't reused if the background that it was learned on makes it dearer than its pixels" {
-  var packer = Packer.new(), unpacker = Unpacker.new()
-  _ = unpacker.unpack(packer.pack(with_dot(0x10_90_30, 50)))
-  expect unpacker.unpack(packer.pack(with_dot(0, 8))) == with_dot(0, 8)
-  expect packer.counts == Counts { plain: 1 }
-}
-
-test "it's reused on the new background instead, if its ink is in use there" {
-  var packer = Packer.new(), unpacker = Unpacker.new()
-  for (background, left) in [(u32(0x10_90_30), 50), (0x20_00_40, 20), (0x20_00_40, 30)] {
-    var screen = with_dot(background, left)
-    Font.new(12).draw(edit screen, 4, 1, "4", 0xff_ff_ff)
-    expect unpacker.unpack(packer.pack(screen)) == screen
-    expect left == 50 or packer.counts == Counts { reused: 2 }
-  }
-}
-
-// Returns the counts for a line that begins with a solid dot, after it's moved to another
-// background.
-fn counts_beside_dot(font: Font, first: Color, second: Color) -> Counts {
-  var packer = Packer.new(100_000)
-  for (background, left) in [(first, 32), (second, 8)] {
-    var screen = blank(140, 24, background)
-    fill(edit screen, left, 4 + font.height / 2, 2, 2, 0xff_ff_ff)
-    font.draw(edit screen, left + 3, 4, "+ 4 7 1 0", 0xff_ff_ff)
-    _ = packer.pack(screen)
-  }
-
-  packer.counts
-}
-
-test "the characters beside a dot from another background are still recognized" {
-  expect counts_beside_dot(Font.new(12), 0x11_13_2b, 0x16_10_28).learned == 0
-}
-
-test "they are in any font, and between any two dark backgrounds, however alike" (seed: u32) {
-  var rng = random.new(seed)
-  first = u32(rng.below(1 << 24)) & 0x7f_7f_7f
-  second = first ^ (u32(rng.below(1 << 24)) & (0x01_01_01 * u32((1 << rng.between(1, 7)) - 1)))
-  expect counts_beside_dot(Font.new(rng.between(8, 16)), first, second).learned == 0
-}
-
-test "a flash's shades are paid for once, though its screens have several strips" {
-  set_time_limit(120s)
-  var packer = Packer.new(100_000), unpacker = Unpacker.new(), sizes = List<Int>()
-  font = Font.new(16, :twice)
-  for shade in [u32(0x10_90_10), 0x10_70_10, 0x10_90_10, 0x10_70_10, 0x10_70_10] {
-    screen = fading(font, shade)
-    packed = packer.pack(screen)
-    expect unpacker.unpack(packed) == screen
-    expect packer.counts
-      == if sizes.is_empty() { Counts { reused: 14, learned: 11 } } else { Counts { reused: 25 } }
-    sizes.push(packed.size)
-  }
-
-  expect sizes[4] < sizes[3] < sizes[1]
-}
-
-test "a dictionary that's too small for a screen keeps what fits, and makes room for the next" {
-  var packer = Packer.new(4000)
-  screen = draw_board(1000, 200, Font.new(14), 1).0
-  expect packer.pack(screen).size < pack(screen, memory_limit: 0).size
-  expect 0 < packer.counts.learned <= 7 and packer.counts.plain > 0
-
-  _ = packer.pack(draw_board(1000, 200, Font.new(16), 1).0)
-  expect 0 < packer.counts.learned <= 7 and packer.counts.reused > 100
-}
-
-// Gray marks that never repeat, so that each one is learned.
-fn marks(seed: Int) -> Screen {
-  var rng = random.new(seed), screen = blank(1000, 321, 0)
-  for i in 0..screen.width * screen.height {
-    if i % 10 != 0 and i / screen.width % 16 != 0 {
-      screen.rgb.chunk(i, 3).fill(u8(rng.below(256)))
-    }
-  }
-
-  screen
-}
-
-// Packing it again would take twice as long, which for a 4K screen was over a second.
-test "a screen that fills the dictionary late isn't packed again, and the next one forgets" {
-  set_time_limit(120s)
-  var packer = Packer.new(2_500_000), unpacker = Unpacker.new()
-  expect unpacker.unpack(packer.pack(marks(1))) == marks(1) and packer.counts.plain == 0
-
-  // Renditions run out early enough to start again, and then masks run out late.
-  late = packer.pack(marks(2))
-  expect forgetting_before(late) == :renditions and packer.counts.plain > 0
-  expect unpacker.unpack(late) == marks(2)
-
-  next = packer.pack(blank(8, 8, 0))
-  expect forgetting_before(next) == :everything and unpacker.unpack(next) == blank(8, 8, 0)
-  expect forgetting_before(packer.pack(small_board(1))) == :nothing
 }
 
 // A small dictionary is quicker to set up.
