@@ -1,5 +1,6 @@
 // Screens and helpers that several of the test files share. The saved samples were packed from
 // these screens, so what they draw mustn't change.
+import ../bench/ends { Ends }
 import ../codec/forgetting { Forgetting }
 import ../codec/packet
 import ../demo/board { draw_board }
@@ -30,3 +31,12 @@ pub fn fading(font: Font, shade: Color) -> Screen {
 }
 
 pub fn forgetting_before(packed: [u8]) -> Forgetting? { packet.read(packed)?.header.forgetting }
+
+// A small dictionary is quicker to set up.
+pub fn small_ends(
+  memory_limit: Int = 400_000,
+  screen_allowance: Int = 1 << 24,
+  series_length: Int = 0,
+) -> Ends {
+  Ends.new(memory_limit, screen_allowance, series_length)
+}
