@@ -116,7 +116,7 @@ test "a known mask is reused exactly when it costs less than the plain pixels" (
   _ = expect_cheaper_choices(Sketch { width: 60, height: 22, rgb: screen.rgb }, each(false, true))
 }
 
-test "that holds on a page too, whose plain pixels cost less" (a: Ink, b: Ink, seed: u8) {
+test "on a page, a known mask is reused exactly when it's cheaper" (a: Ink, b: Ink, seed: u8) {
   set_time_limit(120s)
   rgb = [a, b].map(ink => draw_page(70, 26, 0x20_20_20, seed, () => ink).rgb)
   _ = expect_cheaper_choices(
@@ -136,7 +136,7 @@ fn dotted(backgrounds: [Ink; 3], places: [u8; 6]) -> Sketch {
   Sketch { width: 60, height: 48, rgb: screen.rgb }
 }
 
-test "that holds for solid marks too, which may have been learned on another background" (
+test "a solid mark from another background is reused only when it's cheaper" (
   before: [Ink; 3],
   now: [Ink; 3],
   places: [u8; 6],

@@ -10,7 +10,7 @@ fn any_box(edit rng: random.Rng) -> Rect {
   }
 }
 
-test "it hides just the pixels of its boxes, and those past the edge" (seed: u32) {
+test "a cover hides just the pixels of its boxes, and those past the edge" (seed: u32) {
   var rng = random.new(seed), cover = Cover.new(Rect { left: 0, top: 5, right: 140, bottom: 25 })
   var model = List.filled_by(192 * 60, i => i % 192 >= 140)
   for _ in 0..5 {

@@ -26,7 +26,7 @@ test "a mask is found by its shape until it's forgotten" {
 type Row = List<u8> where 1 <= it.size <= 256
 type SmallLimit = Int where 0 <= it <= 12_000
 
-test "it gives back what it had room for, and never outgrows its limit" (
+test "a dictionary gives back what it had room for, and never outgrows its limit" (
   limit: SmallLimit,
   rows: List<Row>,
 ) {

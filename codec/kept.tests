@@ -9,7 +9,7 @@ fn heap_bytes(kept: Kept) -> Int {
 }
 
 // This measures the list's real room, which the claim about its size can't see.
-test "it holds no more than the last screen, whatever it held before" {
+test "no more than the last screen is kept, whatever was kept before" {
   var kept = Kept.new(921_600)
   for (width, height) in [(320, 480), (640, 480), (480, 640), (641, 480), (640, 480), (64, 64)] {
     rgb = List.filled(3 * width * height, u8.wrap(width))

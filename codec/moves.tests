@@ -50,7 +50,7 @@ test "a move that leaves its strip, or comes from off the screen, is refused" {
   expect read(written([move]), cut) is none
 }
 
-test "so are more moves or more pixels than a strip has room for" {
+test "more moves or more pixels than a strip has room for are refused" {
   dots = List.filled_by(5002, x => move_of(x, 16, x + 1, 17))
   expect read(written([], dots[..5001]), cut) is not none and read(written([], dots), cut) is none
   expect read(written([move_of(0, 0, 40_000, 16), move_of(0, 1, 1, 2)]), cut) is none

@@ -33,7 +33,7 @@ fn bars(from: Int) -> Sketch {
   Sketch.of(96, List.filled_by(96 * 96, i => u32((i % 96 + from) / 30)))
 }
 
-test "so is a small scroll of wide bars, either way" {
+test "a small scroll of wide bars is told, either way" {
   x = each(-3, 3)
   expect middle_guesses(bars(10 + x), bars(10)) == [Shift { x }]
 }

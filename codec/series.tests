@@ -65,7 +65,7 @@ fn flashing(font: Font, shade: Color) -> List<u8> {
   screen.rgb
 }
 
-test "they still do when strips bring new renditions, until there's no room and they're forgotten" {
+test "both ends stay in step as strips bring new renditions, and when those are forgotten" {
   set_time_limit(120s)
   var packing = Dictionary.new(16_000), unpacking = Dictionary.new(16_000)
   font = Font.new(14, :twice)

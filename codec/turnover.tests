@@ -43,7 +43,7 @@ test "a busy strip carries over its words that stayed, and not the digits that d
   expect packed.carried == 4 * lines and packed.for_lessons.size == 12 * lines
 }
 
-test "still text beside it doesn't hide that it's busy" {
+test "still text beside a busy band doesn't hide that it's busy" {
   packed = second_strip("xxxxxx", "035689035689035689035689")
   expect packed.carried == 3 * 24 * lines and packed.for_lessons.size == 6 * lines
 }
